@@ -1,0 +1,34 @@
+// The routes for a daycare center and its settings.
+import json { Json }
+import sql { Row }
+import tzdata
+import server/db { Tx }
+import server/http { Created }
+import server/row
+import server/row_ids { Id }
+import server/verbs { Verbs }
+import ./access { Centers, Operator }
+
+pub fn add_routes(edit router: http.Router<Text>) { router.change("POST /centers", add_center) }
+
+pub type Name = Text
+  where not it.is_blank() and it.char_count() <= 200, "must have 1 to 200 characters"
+
+type ZoneName = Text where tzdata.load(it) is not none, "must be a time zone, such as Europe/Oslo"
+type PlanningMonths = Int where 1 <= it <= 60
+
+data Settings is Json { name: Name, time_zone: ZoneName, planning_months: PlanningMonths = 24 }
+
+data Center is Json, Row {
+  id: Id<Centers>,
+  name: Name,
+  time_zone: ZoneName,
+  planning_months: PlanningMonths,
+}
+
+fn add_center(operator: Operator, edit tx: Tx, new: Settings) -> Created<Center> {
+  Created(row.required(tx.execute_one<Center>("""
+    insert into {access.all_centers(operator)} (name, time_zone, planning_months)
+    values ({new.name}, {new.time_zone}, {new.planning_months}) returning *
+    """)))
+}

@@ -1,0 +1,25 @@
+// The tables.
+import server/db
+import server/idempotency_sql
+
+pub type Migrations {}
+
+// At startup the server runs any of these that it hasn't run before. To change a table, add a step
+// at the end, and never edit one that has run.
+pub Migrations is db.Schema {
+  plain = []
+  steps = [
+    db.app_id("09ed27a21b82cda2"),
+    idempotency_sql.create_table,
+    db.step(
+      "create_center",
+      """
+        create table center (
+          id bigserial primary key,
+          name text not null,
+          time_zone text not null,
+          planning_months bigint not null check (planning_months between 1 and 60))
+        """,
+    ),
+  ]
+}

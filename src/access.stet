@@ -1,24 +1,73 @@
 // Who is calling, and which rows they may reach. A statement takes each table from one of these
 // functions, and the library adds the center's condition, so a handler can't forget it.
+import error
+import json { Json }
 import keys
-import sql
+import sql { Row }
 import server/auth
-import server/http { Staff }
+import server/db { Tx }
+import server/http { SignedIn, Staff }
+import server/owned
 import server/row_ids
-import server/tables
+import server/tables { Admits }
+import server/verbs
 
 // ## Callers
 
 // Whoever runs the service. The library calls them staff.
 pub type Operator = Staff<Text>
 pub const operator_role = 1
+const operator_id: Str = "0"  // Accounts are numbered from 1.
 
+// An account's role at its center isn't given to the library, since `admit` reads it.
+const account_role = 0
+
+data TokenOwner is Row { id: Int }
+
+// The operator's token is a setting. Every other is stored, as its hash.
 pub fn sign_in(request: http.SignInRequest, admin_token: keys.Key) -> auth.SignIn<Text> {
   proof = auth.verify_key("ADMIN_TOKEN", request.bearer(), admin_token) catch e {
     return auth.key_unavailable(e)
   }
 
-  auth.by_proof_lookup(proof, _ => :found("operator", operator_role))
+  if proof is not none {
+    return auth.by_proof_lookup(proof, _ => :found(copy operator_id, operator_role))
+  }
+
+  auth.by_hash(request.bearer(), hash => {
+    owner = Accounts.whole().find_by_token<TokenOwner>("token_hash", hash) else return :unknown
+    :found("{owner.id}", account_role)
+  })
+}
+
+pub type Role = parent | director
+pub Role is Json
+pub Role is Row
+
+data InCenter { center: Int }
+data Membership is Row { id: Int, role: Role }
+
+// A parent or a director of the center in the path. Anyone else gets 404.
+pub check Member { center: owned.TenantOf<CenterTenant>, account: Membership }
+
+pub Member is verbs.Caller<Text> {
+  checks = ["member"]
+  fn admit(take by: SignedIn<Text>, given: InCenter, edit tx: Tx) -> Member {
+    (center, account) = Accounts.admit_in(edit tx, by.owner(), "{given.center}")
+    Member { center, account }
+  }
+}
+
+// A director of the center in the path. Its parents get 403.
+pub check Director { center: owned.TenantOf<CenterTenant> }
+
+pub Director is verbs.Caller<Text> {
+  checks = ["member", "director"]
+  fn admit(take by: SignedIn<Text>, given: InCenter, edit tx: Tx) -> Director {
+    (center, account) = Accounts.admit_in(edit tx, by.owner(), "{given.center}")
+    if account.role is not :director { fail error.forbidden("Only a director may do that.") }
+    Director { center }
+  }
 }
 
 // ## Tables
@@ -42,3 +91,25 @@ pub Centers is row_ids.Table {
 pub fn all_centers(operator: Operator) -> sql.Writable<Centers, sql.Everyone> {
   Centers.whole().for_staff(operator)
 }
+
+pub fn Member.own_center(self) -> sql.Rows<Centers> { Centers.readable(@center) }
+pub fn Director.own_center(self) -> sql.Writable<Centers> { Centers.writable(@center) }
+
+pub type Accounts {}
+
+Accounts is tables.OfTenant {
+  Tenant = CenterTenant
+  name = "account"
+  tenant_column = "center_id"
+}
+
+Accounts is Admits {
+  Row = Membership
+  member_column = "id"
+}
+
+pub fn all_accounts(operator: Operator) -> sql.Writable<Accounts, sql.Everyone> {
+  Accounts.whole().for_staff(operator)
+}
+
+pub fn Director.accounts(self) -> sql.Writable<Accounts> { Accounts.writable(@center) }

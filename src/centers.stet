@@ -7,9 +7,13 @@ import server/http { Created }
 import server/row
 import server/row_ids { Id }
 import server/verbs { Verbs }
-import ./access { Centers, Operator }
+import ./access { Centers, Director, Member, Operator }
 
-pub fn add_routes(edit router: http.Router<Text>) { router.change("POST /centers", add_center) }
+pub fn add_routes(edit router: http.Router<Text>) {
+  router.change("POST /centers", add_center)
+  router.query("GET /centers/:center", show_center)
+  router.change("PATCH /centers/:center", change_center)
+}
 
 pub type Name = Text
   where not it.is_blank() and it.char_count() <= 200, "must have 1 to 200 characters"
@@ -31,4 +35,25 @@ fn add_center(operator: Operator, edit tx: Tx, new: Settings) -> Created<Center>
     insert into {access.all_centers(operator)} (name, time_zone, planning_months)
     values ({new.name}, {new.time_zone}, {new.planning_months}) returning *
     """)))
+}
+
+fn show_center(member: Member, edit tx: Tx) -> Center {
+  row.required(tx.one<Center>("select * from {member.own_center()}"))
+}
+
+fn load(director: Director, edit tx: Tx) -> Center {
+  row.required(tx.one<Center>("select * from {director.own_center()}"))
+}
+
+fn change_center(director: Director, edit tx: Tx, patch: http.Patch<Settings>) -> Center {
+  center = load(director, edit tx)
+  Settings { name, time_zone, planning_months } = patch.applied_to(Settings {
+    name: center.name,
+    time_zone: center.time_zone,
+    planning_months: center.planning_months,
+  })
+
+  changed = Center { id: center.id, name, time_zone, planning_months }
+  tx.save(director.own_center(), center, changed)
+  changed
 }

@@ -1,6 +1,6 @@
 import keys
 import server/scenarios { anonymous }
-import ./scenes { operator, test_keys, with_server }
+import ./scenes { open_center, operator, test_keys, with_server }
 
 with scenarios
 with Keys, keys.KeyChecks = test_keys()
@@ -25,5 +25,17 @@ test "a center needs a name, a real time zone and a planning period" {
     ] {
       expect operator().post("/centers", body).status() == 400
     }
+  })
+}
+
+test "a center is shown to its own people, and changed by its directors" {
+  with_server(() => {
+    (acorn, birch) = (open_center("acorn"), open_center("birch"))
+    ann = acorn.add_parent("ann")
+    expect acorn.patch("", `{"planning_months":36}`).status() == 200
+    expect ann.patch(acorn.path, `{"planning_months":1}`).status() == 403
+    expect ann.get(acorn.path).int_at("planning_months") == 36
+    expect birch.director.get(acorn.path).status() == 404
+    expect operator().get(acorn.path).status() == 404
   })
 }

@@ -21,5 +21,17 @@ pub Migrations is db.Schema {
           planning_months bigint not null check (planning_months between 1 and 60))
         """,
     ),
+    db.step(
+      "create_account",
+      """
+        create table account (
+          id bigserial primary key,
+          center_id bigint not null references center,
+          name text not null,
+          role text not null check (role in ('parent', 'director')),
+          token_hash bytea not null unique,
+          unique (center_id, id))
+        """,
+    ),
   ]
 }

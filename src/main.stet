@@ -9,11 +9,13 @@ import server/config
 import server/db { Db }
 import server/http
 import ./access
+import ./accounts
 import ./centers
 import ./database
 
 fn add_routes(edit router: http.Router<Text>) {
   centers.add_routes(edit router)
+  accounts.add_routes(edit router)
   router.health("/healthz", () => true)
 }
 

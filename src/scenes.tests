@@ -1,8 +1,9 @@
 // Helpers for the tests that run the real server beside an empty database, on a simulated network
 // and clock. The clock starts on Monday 2027-03-01.
+import json
 import keys { FakeKeys }
 import server/db { Schema }
-import server/scenarios { TestClient, as_user }
+import server/scenarios { Reply, TestClient, as_user }
 import server/test_db
 import ./database
 import ./main
@@ -21,3 +22,29 @@ pub fn with_token(name: Str, token: Str) -> TestClient {
 }
 
 pub fn operator() -> TestClient { with_token("operator", admin_token) }
+
+// A center, whose methods send requests as its director.
+pub data TestCenter { path: Text, director: TestClient }
+
+pub fn open_center(name: Str) -> TestCenter {
+  settings = json.object().put("name", name).put("time_zone", "UTC").finish()
+  path = "/centers/{operator().post("/centers", settings).int_at("id")}"
+  added = operator().post("{path}/directors", json.object().put("name", "{name} director").finish())
+  TestCenter { path, director: with_token("{name} director", added.text_at("token")) }
+}
+
+pub fn TestCenter.get(self, path: Str) -> Reply { @director.get("{@path}{path}") }
+pub fn TestCenter.delete(self, path: Str) -> Reply { @director.delete("{@path}{path}") }
+
+pub fn TestCenter.post(self, path: Str, body: Str = "") -> Reply {
+  @director.post("{@path}{path}", body)
+}
+
+pub fn TestCenter.patch(self, path: Str, body: Str) -> Reply {
+  @director.patch("{@path}{path}", body)
+}
+
+pub fn TestCenter.add_parent(self, name: Str) -> TestClient {
+  added = @post("/accounts", json.object().put("name", name).put("role", "parent").finish())
+  with_token(name, added.text_at("token"))
+}

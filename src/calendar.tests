@@ -1,0 +1,25 @@
+fn date(text: Str) -> Date { Date.parse(text) else panic("not a date") }
+
+test "a date's day is that date, or the Monday after a weekend" (given: GivenDate) {
+  days_closed = match given.weekday() {
+    6 => 2
+    7 => 1
+    else => 0
+  }
+
+  opens = date_of(day_of(given))
+  expect opens == given.plus_days(days_closed)
+  expect Int(weekday_of(day_of(given))) + 1 == opens.weekday()
+}
+
+test "the day after a Friday or a weekend is Monday" {
+  last_day = date(each("2027-03-05", "2027-03-06", "2027-03-07"))
+  expect date_of(day_after(last_day)) == date("2027-03-08")
+}
+
+test "an age is reached on the same day of the month, or the last day of a shorter one" {
+  expect date_of(day_at_age(date("2026-03-10"), 12)) == date("2027-03-10")
+  expect date_of(day_at_age(date("2026-03-31"), 13)) == date("2027-04-30")
+  expect date_of(day_at_age(date("2024-02-29"), 12)) == date("2025-02-28")
+  expect date_of(day_at_age(date("2026-03-06"), 12)) == date("2027-03-08")  // after a Saturday
+}

@@ -1,0 +1,112 @@
+// A plan says which room each child is in on each day. The search only proposes one. This module
+// decides whether it keeps the rules, and is the only one that can make a Plan.
+import ./calendar { Day, Weekday, day_at_age }
+import ./roster { Child, Room, RoomIndex, Roster }
+
+// From this day on, a child is in this room, or has left if it's none.
+pub data Step { day: Day, room: RoomIndex? }
+
+// One child's steps, in order.
+pub type Route = List<Step>
+
+pub fn room_on(route: [Step], day: Day) -> RoomIndex? {
+  step = try route.last_where(each => each.day <= day)
+  step.room
+}
+
+// It has a route for each of the roster's children, in the same order.
+pub type Plan { pub readonly roster: Roster, pub readonly routes: List<Route> }
+  claim @routes.size == @roster.children.size
+
+  // No room has more children than its capacity, for any weekday, on any day.
+  claim every day in @roster.period.start..@roster.period.end {
+    every weekday: Weekday { has_no_crowded_room(@roster, @routes, day, weekday) }
+  }
+
+  // On each day that a child attends, they have a room that suits their age.
+  claim every day in @roster.period.start..@roster.period.end {
+    every at, child in @roster.children {
+      if child.attends.start <= day < child.attends.end {
+        has_suitable_room(@roster.rooms, child, @routes[at], day)
+      }
+    }
+  }
+
+spec fn headcount(
+  children: [Child],
+  routes: [Route],
+  room: Int,
+  day: Day,
+  weekday: Weekday,
+) -> Int {
+  last = children.last() else return 0
+  at = children.size - 1
+  is_there = last.weekdays.has(weekday)
+    and routes.get(at) is some(route)
+    and room_on(route, day) is some(theirs)
+    and theirs == room
+  headcount(children[..at], routes, room, day, weekday) + if is_there { 1 } else { 0 }
+}
+
+spec fn has_no_crowded_room(roster: Roster, routes: [Route], day: Day, weekday: Weekday) -> Bool {
+  every at, room in roster.rooms {
+    headcount(roster.children, routes, at, day, weekday) <= room.capacity
+  }
+}
+
+spec fn has_suitable_room(rooms: [Room], child: Child, route: Route, day: Day) -> Bool {
+  room_on(route, day) is some(index)
+    and rooms.get(index) is some(room)
+    and day >= day_at_age(child.born_on, room.min_age)
+    and (day < day_at_age(child.born_on, room.max_age)
+      or (child.overstay is some(span) and span.start <= day < span.end))
+}
+
+// Returns none if the routes break a rule.
+pub fn Plan.of(take roster: Roster, take routes: List<Route>) -> Plan? {
+  if routes.size != roster.children.size { return none }
+
+  keeps_rules = every day in roster.period.start..roster.period.end {
+    everyone_has_a_room(roster, routes, day)
+      and Weekday.all.all(weekday => rooms_have_space(roster, routes, day, weekday))
+  }
+
+  if keeps_rules { Plan { roster, routes } } else { none }
+}
+
+fn everyone_has_a_room(roster: Roster, routes: [Route], day: Day) -> Bool {
+  require routes.size == roster.children.size
+
+  every at, child in roster.children {
+    not child.attends.has(day) or is_suitable(roster.rooms, child, routes[at], day)
+  }
+}
+
+fn is_suitable(rooms: [Room], child: Child, route: Route, day: Day) -> Bool {
+  claim result == has_suitable_room(rooms, child, route, day)
+
+  index = room_on(route, day) else return false
+  room = rooms.get(index) else return false
+  if day < day_at_age(child.born_on, room.min_age) { return false }
+  day < day_at_age(child.born_on, room.max_age) or child.is_overstaying(day)
+}
+
+fn rooms_have_space(roster: Roster, routes: [Route], day: Day, weekday: Weekday) -> Bool {
+  require routes.size == roster.children.size
+  claim if result { has_no_crowded_room(roster, routes, day, weekday) }
+
+  var counts = List.filled(roster.rooms.size, 0)
+  for at, child in roster.children {
+    invariant counts.size == roster.rooms.size
+    invariant every room, count in counts {
+      count == headcount(roster.children[..at], routes, room, day, weekday) and 0 <= count <= at
+    }
+
+    if child.weekdays.has(weekday) and room_on(routes[at], day) is some(room) {
+      if room >= counts.size { return false }
+      counts[room] += 1
+    }
+  }
+
+  every at, room in roster.rooms { counts[at] <= room.capacity }
+}

@@ -1,0 +1,34 @@
+// What the planner is told: a center's rooms, and the children who need a place in them.
+import time { Date }
+import ./calendar { Day, Months, Span, Weekday }
+
+// A child may join on reaching `min_age`, and has to be out on reaching `max_age`.
+pub data Room { id: Int, name: Text, min_age: Months, max_age: Months, capacity: Size }
+
+// Children only move up. Two rooms for the same ages are side by side, so nobody moves between
+// them.
+pub fn Room.is_above(self, other: Room) -> Bool {
+  @max_age > other.max_age or (@max_age == other.max_age and @min_age > other.min_age)
+}
+
+// Positions in a Roster's lists.
+pub type RoomIndex = Size
+pub type ChildIndex = Size
+
+pub data Child {
+  id: Int,
+  name: Text,
+  born_on: Date,
+  weekdays: List<Weekday>,
+  // Where an enrolled child is now. It's none for one who has yet to start.
+  room: RoomIndex?,
+  // The child holds all of their weekdays on each of these days.
+  attends: Span,
+  // The days on which the child may be kept in a room that they've outgrown. This is only for
+  // reporting on a center that has too few places.
+  overstay: Span? = none,
+}
+
+pub fn Child.is_overstaying(self, day: Day) -> Bool { @overstay is some(span) and span.has(day) }
+
+pub data Roster { period: Span, rooms: List<Room>, children: List<Child> }

@@ -1,0 +1,104 @@
+// A slow, plain planner to compare the real one with. It goes through the calendar a date at a time,
+// keeping every way in which the children could be placed, and calls none of the planner's code.
+import random
+import time { Date }
+import ./calendar { Day, Span, Weekday }
+import ./roster { Child, Room, RoomIndex, Roster }
+
+// Where each child is.
+type Placing = List<RoomIndex?>
+
+// Day 0 is a Monday, and a week has five days.
+fn date_for(day: Day) -> Date {
+  Date { year: 1969, month: 12, day: 29 }.plus_days(day / 5 * 7 + day % 5) else panic("too late")
+}
+
+pub fn may_follow(rooms: [Room], before: RoomIndex?, after: RoomIndex) -> Bool {
+  was = before else return true
+  was == after or (rooms[was].max_age, rooms[was].min_age) < (rooms[after].max_age, rooms[after].min_age)
+}
+
+fn places_for(rooms: [Room], child: Child, before: RoomIndex?, day: Day) -> List<RoomIndex?> {
+  if day < child.attends.start or day >= child.attends.end { return [none] }
+
+  var places = List<RoomIndex?>()
+  for at, room in rooms {
+    old_enough = child.born_on.plus_months(room.min_age) else panic("too late")
+    too_old = child.born_on.plus_months(room.max_age) else panic("too late")
+    is_excused = child.overstay is some(span) and span.start <= day < span.end
+    if date_for(day) >= old_enough and (date_for(day) < too_old or is_excused) and may_follow(rooms, before, at) { places.push(at) }
+  }
+
+  places
+}
+
+fn fits(roster: Roster, placing: Placing) -> Bool {
+  var counts = Map<(Int, Weekday), Int>()
+  for at, place in placing {
+    room = place else continue
+    for weekday in roster.children[at].weekdays { counts.increment((room, weekday)) }
+  }
+
+  counts.all((key, count) => count <= roster.rooms[key.0].capacity)
+}
+
+pub fn has_plan(roster: Roster) -> Bool {
+  var placings: List<Placing> = [roster.children.map(child => child.room)]
+  for day in roster.period.start..roster.period.end {
+    var next = Set<Placing>()
+    for before in placings {
+      var partial: List<Placing> = [[]]
+      for at, child in roster.children {
+        places = places_for(roster.rooms, child, before[at], day)
+        partial = partial.flat_map(start => places.map(place => start + [place]))
+      }
+
+      next.extend(partial)
+    }
+
+    placings = next.keys().filter(placing => fits(roster, placing))
+  }
+
+  not placings.is_empty()
+}
+
+// ## Made-up centers
+// They're tiny and crowded, and their children grow up in a few months, so that chains are common.
+
+const period = Span { start: 15_000, end: 15_060 }
+
+pub fn random_child(edit rng: random.Rng, id: Int, age_in_days: Int) -> Child {
+  var weekdays = Weekday.all[..3].filter(_ => rng.chance(0.6))
+  if weekdays.is_empty() { weekdays = [:monday, :friday] }
+
+  born_on = date_for(period.start).plus_days(-age_in_days) else panic("too early")
+  end = if rng.chance(0.5) { period.end } else { rng.between(period.start + 1, period.end) }
+  Child { id, name: "child {id}", born_on, weekdays, room: none, attends: Span { start: period.start, end } }
+}
+
+// Its enrolled children come first. They're old enough for their rooms, and fit in them today.
+pub fn random_center(edit rng: random.Rng) -> Roster {
+  var roster = Roster { period, rooms: [], children: [] }
+  for id in 0..rng.between(2, 4) {
+    min_age = if id == 0 { 0 } else { rng.between(1, 4) }
+    max_age = if id == 1 { 9 } else { min_age + rng.between(2, 4) }
+    room = Room { id, name: "room {id}", min_age, max_age, capacity: rng.between(1, 2) }
+    roster.rooms.push(if id > 1 and rng.chance(0.4) { Room { ..roster.rooms[rng.below(id)], id } } else { room })
+  }
+
+  for id in 0..rng.between(2, 6) {
+    room = rng.below(roster.rooms.size)
+    age_in_days = roster.rooms[room].min_age * 31 + rng.below(90)
+    roster.children.push(Child { ..random_child(edit rng, id, age_in_days), room })
+    if not fits(roster, roster.children.map(child => child.room)) { _ = roster.children.pop() }
+  }
+
+  for id in 10..10 + rng.below(3) {
+    age_in_days = rng.below(60)
+    var child = random_child(edit rng, id, age_in_days)
+    child.attends.start = rng.between(period.start, child.attends.end - 1)
+    roster.children.push(child)
+  }
+
+  roster
+}

@@ -1,0 +1,297 @@
+// Looks for a route for every child. It goes forward in time, and moves a child only when it has
+// to: when they start, outgrow their room or leave, or when their room has too many children. That
+// last move can crowd the room above, which is how a chain of moves is followed.
+//
+// Moving late loses no plan, since a child who could have moved up earlier can still do so. But
+// which child moves, and where, does matter. So at a dead end the search goes back to the latest
+// choice that helped to cause it, and tries another (conflict-directed backjumping).
+import ./calendar { Day, Span, Weekday, day_at_age }
+import ./plan { Route, Step, room_on }
+import ./roster { ChildIndex, RoomIndex, Roster }
+
+pub type Outcome = found(List<Route>) | impossible
+
+// An earlier plan's routes, by child id. The search tries their moves first, so that a small change
+// to the roster makes a small change to the plan.
+pub type Guide = Map<Int, Route>
+
+pub fn find_routes(roster: Roster, guide: Guide) -> Outcome {
+  var search = Search.new(roster, guide)
+  while search.next_choice() is some(next) {
+    var choice = next
+    while choice.options.is_empty() {
+      choice = search.go_back(choice.blame) else return :impossible
+    }
+
+    search.take_best(choice)
+  }
+
+  :found(search.routes())
+}
+
+// ## The state of a search
+
+// A position in `Search.trail`.
+type TrailIndex = Size
+
+// If `room` is none, the child leaves.
+data Move { child: ChildIndex, room: RoomIndex? }
+
+// One of the options has to happen on this day, unless one of the moves in `blame` is undone. The
+// best option is the last.
+data Choice { day: Day, options: List<Move>, blame: Set<TrailIndex> = Set() }
+
+data Position {
+  room: RoomIndex?,
+  // When the child next has to start, move or leave.
+  due: Day,
+  moved_by: TrailIndex? = none,
+}
+
+// A move that was made, with what's needed to undo it and to try the others.
+data Taken { move: Move, before: Position, rest: Choice }
+
+type Search {
+  roster: read Roster,
+  guide: read Guide,
+  // For each child and room, the days on which the child's age is in the room's range.
+  of_age: List<List<Span>>,
+  positions: List<Position>,
+  // For each room, who is in it, and how many of them come on each weekday.
+  occupants: List<List<ChildIndex>>,
+  headcounts: List<[Int; 5]>,
+  trail: List<Taken> = [],
+}
+
+fn Search.new(roster: Roster, guide: Guide) -> Search {
+  var search = Search {
+    roster,
+    guide,
+    of_age: roster.children.map(child => roster.rooms.map(room => Span {
+      start: day_at_age(child.born_on, room.min_age),
+      end: day_at_age(child.born_on, room.max_age),
+    })),
+    positions: roster.children.map(child => Position { room: none, due: child.attends.start }),
+    occupants: List.filled(roster.rooms.size, List<ChildIndex>()),
+    headcounts: List.filled(roster.rooms.size, [0; 5]),
+  }
+
+  for at, child in roster.children {
+    if child.room is some(room) {
+      search.put(at, Position { room, due: search.must_leave(at, room, roster.period.start) })
+    }
+  }
+
+  search
+}
+
+fn Search.put(edit self, child: ChildIndex, position: Position) {
+  weekdays = @roster.children[child].weekdays
+  if @positions[child].room is some(room) {
+    @occupants[room].retain(other => other != child)
+    for weekday in weekdays { @headcounts[room][Int(weekday)] -= 1 }
+  }
+
+  if position.room is some(room) {
+    @occupants[room].push(child)
+    for weekday in weekdays { @headcounts[room][Int(weekday)] += 1 }
+  }
+
+  @positions[child] = position
+}
+
+fn Search.take_best(edit self, take choice: Choice) {
+  move = choice.options.pop() else panic("a choice with no options is a dead end")
+  due = if move.room is some(room) {
+    @must_leave(move.child, room, choice.day)
+  } else {
+    @roster.period.end
+  }
+
+  @trail.push(Taken { move, before: @positions[move.child], rest: choice })
+  @put(move.child, Position { room: move.room, due, moved_by: @trail.size - 1 })
+}
+
+// Undoes moves up to the latest one in `blame`, and returns what's left of its choice. Returns none
+// if no move is to blame.
+fn Search.go_back(edit self, blame: Set<TrailIndex>) -> Choice? {
+  while @trail.pop() is some(taken) {
+    @put(taken.move.child, taken.before)
+    if blame.has(@trail.size) {
+      var choice = taken.rest
+      choice.blame.extend(blame.filter(index => index < @trail.size).keys())
+      return choice
+    }
+  }
+
+  none
+}
+
+fn Search.routes(self) -> List<Route> {
+  var routes = List.filled(@roster.children.size, List<Step>())
+  for at, child in @roster.children {
+    // A child's present room dates from before the period, since they may move on its first day.
+    if child.room is some(room) {
+      routes[at].push(Step { day: @roster.period.start - 1, room })
+    }
+  }
+
+  for taken in @trail {
+    routes[taken.move.child].push(Step { day: taken.rest.day, room: taken.move.room })
+  }
+
+  routes
+}
+
+// ## Where a child may go
+
+// Returns the first day, from `day` on, on which the child has outgrown the room or left the
+// center.
+fn Search.must_leave(self, child: ChildIndex, room: RoomIndex, day: Day) -> Day {
+  var outgrown = max(day, @of_age[child][room].end)
+  if @roster.children[child].overstay is some(span) and span.has(outgrown) { outgrown = span.end }
+  min(outgrown, @roster.children[child].attends.end)
+}
+
+fn Search.suits(self, child: ChildIndex, room: RoomIndex, day: Day) -> Bool {
+  @of_age[child][room].start <= day < @must_leave(child, room, day)
+}
+
+// Returns the rooms that suit the child on this day, and that are above `from` if it's given.
+fn Search.rooms_for(self, child: ChildIndex, from: RoomIndex?, day: Day) -> List<RoomIndex> {
+  var rooms = List<RoomIndex>()
+  for at, room in @roster.rooms {
+    if from is some(current) and not room.is_above(@roster.rooms[current]) { continue }
+    if @suits(child, at, day) { rooms.push(at) }
+  }
+
+  rooms
+}
+
+fn Search.moves_up(self, child: ChildIndex, day: Day) -> List<Move> {
+  @rooms_for(child, @positions[child].room, day).map(room => Move { child, room })
+}
+
+// ## Choices
+
+// Returns none once the whole period is planned.
+fn Search.next_choice(self) -> Choice? {
+  today = @trail.last()?.rest.day else @roster.period.start
+  child = try @next_due()
+  due = @positions[child].due
+
+  // A room isn't crowded until everyone who's due to leave it today has gone.
+  if due > today and @crowded_room() is some((room, weekday)) {
+    return @make_space(room, weekday, today)
+  }
+
+  if due >= @roster.period.end { return none }
+  if due >= @roster.children[child].attends.end {
+    return Choice { day: due, options: [Move { child, room: none }] }
+  }
+
+  // Every room that suits a child is above one that they've outgrown, so no earlier move is to
+  // blame.
+  Choice { day: due, options: @ranked(@moves_up(child, due), due) }
+}
+
+// Of those who are due on the same day, the oldest goes first, and so makes space for the next.
+fn Search.next_due(self) -> ChildIndex? {
+  var next = try @positions.find_min_by(position => position.due)
+  for at, position in @positions {
+    if position.due == @positions[next].due
+        and @roster.children[at].born_on < @roster.children[next].born_on {
+      next = at
+    }
+  }
+
+  next
+}
+
+fn Search.free_places(self, room: RoomIndex, weekday: Weekday) -> Int {
+  @roster.rooms[room].capacity - @headcounts[room][Int(weekday)]
+}
+
+fn Search.crowded_room(self) -> (RoomIndex, Weekday)? {
+  for room in 0..@roster.rooms.size {
+    for weekday in Weekday.all {
+      if @free_places(room, weekday) < 0 { return (room, weekday) }
+    }
+  }
+
+  none
+}
+
+// One of the children who come on the crowded weekday has to move up.
+fn Search.make_space(self, room: RoomIndex, weekday: Weekday, day: Day) -> Choice {
+  var options = List<Move>(), blame = Set<TrailIndex>()
+  for child in @occupants[room] {
+    if not @roster.children[child].weekdays.has(weekday) { continue }
+
+    moves = @moves_up(child, day)
+    if @positions[child].moved_by is some(index) {
+      if @had_room_no_higher(child, room, day) { blame.add(index) }
+
+      // A child moves once in a day. Their other rooms are options of the choice that moved them.
+      if @trail[index].rest.day == day {
+        if not moves.is_empty() { blame.add(index) }
+        continue
+      }
+    }
+
+    options.append(moves)
+  }
+
+  Choice { day, options: @ranked(options, day), blame }
+}
+
+// Returns whether other choices could have left the child below this room today, or beside it.
+fn Search.had_room_no_higher(self, child: ChildIndex, room: RoomIndex, day: Day) -> Bool {
+  first_room = @roster.children[child].room
+  if first_room is some(first) and @suits(child, first, day) { return true }
+  @rooms_for(child, first_room, day)
+    .any(other => other != room and not @roster.rooms[other].is_above(@roster.rooms[room]))
+}
+
+// ## Which option to try first
+// This only affects which plan is found, and how soon.
+
+fn Search.ranked(self, take options: List<Move>, day: Day) -> List<Move> {
+  var ranked = options.map(move => (@rank(move, day), move))
+  ranked.sort_by(((rank, _)) => rank)
+  ranked.reversed().map(((_, move)) => move)
+}
+
+// Lower is better. After the guide's move comes the one whose effect ends soonest: a child who
+// moves early only takes up an extra place until they would have had to move anyway.
+fn Search.rank(self, move: Move, day: Day) -> (Bool, Day, Int) {
+  room = move.room else panic("leaving is never one of several options")
+  child = @roster.children[move.child]
+  is_guided = @guide.get(child.id) is some(route) and room_on(route, day) == room
+
+  var effect_ends = day
+  for at, other in @roster.rooms {
+    if @roster.rooms[room].is_above(other) and @suits(move.child, at, day) {
+      effect_ends = max(effect_ends, @must_leave(move.child, at, day))
+    }
+  }
+
+  var full_weekdays = 0
+  for weekday in child.weekdays {
+    if @free_places(room, weekday) > 0 { continue }
+    full_weekdays += 1
+    effect_ends = max(effect_ends, @next_vacancy(room, weekday))
+  }
+
+  (not is_guided, effect_ends, full_weekdays)
+}
+
+fn Search.next_vacancy(self, room: RoomIndex, weekday: Weekday) -> Day {
+  var day = @roster.period.end
+  for child in @occupants[room] {
+    due = @positions[child].due
+    if due < day and @roster.children[child].weekdays.has(weekday) { day = due }
+  }
+
+  day
+}

@@ -1,0 +1,76 @@
+import random
+import ./model
+import ./plan { Plan }
+import ./roster { Room }
+import ./samples { child, full_rooms, infants, on, preschool, small_center, toddlers }
+
+fn routes_for(roster: Roster, guide: Guide = Map()) -> List<Route>? {
+  match find_routes(roster, guide) {
+    :found(routes) => {
+      expect Plan.of(roster, routes) is not none
+      routes
+    }
+    :impossible => none
+  }
+}
+
+test "a baby's start pushes an infant and a toddler up, once the preschooler has left" {
+  children = full_rooms(pias_last_day: "2027-05-31")
+  expect routes_for(small_center(children + [child("Bea", "2027-01-01", first_day: "2027-05-31")]))
+    is none
+
+  center = small_center(children + [child("Bea", "2027-01-01", first_day: "2027-06-01")])
+  routes = routes_for(center) else panic("no plan")
+  expect routes.map(route => room_on(route, on("2027-05-31")))
+    == [infants, toddlers, preschool, none]
+  expect routes.map(route => room_on(route, on("2027-06-01")))
+    == [toddlers, preschool, none, infants]
+}
+
+test "the younger infant moves if the older one's weekdays would crowd the toddlers later" {
+  var center = small_center([
+    child("Ivy", "2026-01-01", infants, last_day: "2027-06-15", weekdays: [:monday, :tuesday]),
+    child("Ian", "2026-02-01", infants, weekdays: [:monday]),
+    child("Bea", "2026-12-01", weekdays: [:monday]),
+    child("Tom", "2025-06-01", first_day: "2027-05-04", weekdays: [:tuesday]),
+  ])
+  center.rooms[infants].capacity = 2
+
+  routes = routes_for(center) else panic("no plan")
+  expect routes.map(route => room_on(route, on("2027-05-04")))
+    == [infants, toddlers, infants, toddlers]
+}
+
+test "of two rooms for the same ages, a child gets the one in the guide" {
+  var center = small_center([child("Bea", "2026-12-01")])
+  center.rooms.push(Room { ..center.rooms[infants], id: 13 })
+
+  route: Route = [Step { day: center.period.start, room: each(infants, 3) }]
+  expect routes_for(center, Map.of_pairs([(0, route)])) == [route]
+}
+
+test "an empty center has an empty plan" { expect routes_for(small_center([])) == [] }
+
+test "the search finds a plan exactly when the slow model does, and only moves children up" {
+  set_time_limit(120s)
+  var found = 0
+  for seed in 0..3_000 {
+    var rng = random.new(u64(seed))
+    center = model.random_center(edit rng)
+    routes = routes_for(center)
+    expect (seed, routes is not none) == (seed, model.has_plan(center))
+
+    for route in routes else continue {
+      for at in 1..route.size {
+        expect route[at - 1].day < route[at].day
+        if route[at].room is some(room) {
+          expect model.may_follow(center.rooms, route[at - 1].room, room)
+        }
+      }
+    }
+
+    found += 1
+  }
+
+  expect 600 < found < 2_400  // Both answers are common.
+}

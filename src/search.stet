@@ -8,17 +8,32 @@
 import ./calendar { Day, Span, Weekday, day_at_age }
 import ./plan { Route, Step, room_on }
 import ./roster { ChildIndex, RoomIndex, Roster }
+import ./shortage { Need }
 
-pub type Outcome = found(List<Route>) | impossible
+pub type Outcome = found(List<Route>) | impossible | undecided
 
 // An earlier plan's routes, by child id. The search tries their moves first, so that a small change
 // to the roster makes a small change to the plan.
 pub type Guide = Map<Int, Route>
 
-pub fn find_routes(roster: Roster, guide: Guide) -> Outcome {
-  var search = Search.new(roster, guide)
-  while search.next_choice() is some(next) {
-    var choice = next
+// Packing weekdays into rooms is NP-hard, so a search has to be able to give up. This counts the
+// moves that all of a request's searches may still try.
+pub data Effort { moves_left: Int = 1_000_000 }
+
+const max_moves_per_search = 20_000
+
+pub fn find_routes(roster: Roster, guide: Guide, edit effort: Effort) -> Outcome {
+  if effort.moves_left <= 0 { return :undecided }
+
+  var search = Search.new(roster, guide), counted_days = Set<Day>()
+  for _ in 0..min(effort.moves_left, max_moves_per_search) {
+    effort.moves_left -= 1
+    var choice = search.next_choice() else return :found(search.routes())
+    if choice.options.is_empty() and not counted_days.has(choice.day) {
+      if search.is_short_on(choice.day) { return :impossible }
+      counted_days.add(choice.day)
+    }
+
     while choice.options.is_empty() {
       choice = search.go_back(choice.blame) else return :impossible
     }
@@ -26,7 +41,7 @@ pub fn find_routes(roster: Roster, guide: Guide) -> Outcome {
     search.take_best(choice)
   }
 
-  :found(search.routes())
+  :undecided
 }
 
 // ## The state of a search
@@ -168,8 +183,27 @@ fn Search.rooms_for(self, child: ChildIndex, from: RoomIndex?, day: Day) -> List
   rooms
 }
 
+// Returns every room that some plan could have the child in on this day, if it had space.
+fn Search.possible_rooms(self, child: ChildIndex, day: Day) -> List<RoomIndex> {
+  first_room = @roster.children[child].room
+  var rooms = @rooms_for(child, first_room, day)
+  if first_room is some(room) and @suits(child, room, day) { rooms.push(room) }
+  rooms
+}
+
 fn Search.moves_up(self, child: ChildIndex, day: Day) -> List<Move> {
   @rooms_for(child, @positions[child].room, day).map(room => Move { child, room })
+}
+
+fn Search.is_short_on(self, day: Day) -> Bool {
+  var needs = List<Need>()
+  for at, child in @roster.children {
+    if child.attends.has(day) {
+      needs.push(Need { weekdays: child.weekdays, rooms: @possible_rooms(at, day) })
+    }
+  }
+
+  shortage.is_short(@roster.rooms, needs)
 }
 
 // ## Choices
@@ -247,9 +281,7 @@ fn Search.make_space(self, room: RoomIndex, weekday: Weekday, day: Day) -> Choic
 
 // Returns whether other choices could have left the child below this room today, or beside it.
 fn Search.had_room_no_higher(self, child: ChildIndex, room: RoomIndex, day: Day) -> Bool {
-  first_room = @roster.children[child].room
-  if first_room is some(first) and @suits(child, first, day) { return true }
-  @rooms_for(child, first_room, day)
+  @possible_rooms(child, day)
     .any(other => other != room and not @roster.rooms[other].is_above(@roster.rooms[room]))
 }
 

@@ -5,12 +5,14 @@ import ./roster { Room }
 import ./samples { child, full_rooms, infants, on, preschool, small_center, toddlers }
 
 fn routes_for(roster: Roster, guide: Guide = Map()) -> List<Route>? {
-  match find_routes(roster, guide) {
+  var effort = Effort {}
+  match find_routes(roster, guide, edit effort) {
     :found(routes) => {
       expect Plan.of(roster, routes) is not none
       routes
     }
     :impossible => none
+    :undecided => panic("the search gave up")
   }
 }
 
@@ -73,4 +75,17 @@ test "the search finds a plan exactly when the slow model does, and only moves c
   }
 
   expect 600 < found < 2_400  // Both answers are common.
+}
+
+test "a shortage is found without trying every order in which thirty infants could move" {
+  infants_now = List.filled(30, child("Ivy", "2026-02-01", infants))
+  var center = small_center(infants_now + List.filled(20, child("Bea", "2026-12-01")))
+  center.rooms[infants].capacity = 30
+  center.rooms[toddlers].capacity = 19
+  expect routes_for(center) is none
+}
+
+test "a search that runs out of effort doesn't call the plan impossible" {
+  var effort = Effort { moves_left: each(0, 1, 2) }
+  expect find_routes(small_center(full_rooms("2027-05-31")), Map(), edit effort) is :undecided
 }

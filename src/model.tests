@@ -1,5 +1,6 @@
-// A slow, plain planner to compare the real one with. It goes through the calendar a date at a time,
-// keeping every way in which the children could be placed, and calls none of the planner's code.
+// A slow, plain planner to compare the real one with. It goes through the calendar a date at a
+// time, keeping every way in which the children could be placed, and calls none of the planner's
+// code.
 import random
 import time { Date }
 import ./calendar { Day, Span, Weekday }
@@ -15,7 +16,8 @@ fn date_for(day: Day) -> Date {
 
 pub fn may_follow(rooms: [Room], before: RoomIndex?, after: RoomIndex) -> Bool {
   was = before else return true
-  was == after or (rooms[was].max_age, rooms[was].min_age) < (rooms[after].max_age, rooms[after].min_age)
+  was == after
+    or (rooms[was].max_age, rooms[was].min_age) < (rooms[after].max_age, rooms[after].min_age)
 }
 
 fn places_for(rooms: [Room], child: Child, before: RoomIndex?, day: Day) -> List<RoomIndex?> {
@@ -26,7 +28,11 @@ fn places_for(rooms: [Room], child: Child, before: RoomIndex?, day: Day) -> List
     old_enough = child.born_on.plus_months(room.min_age) else panic("too late")
     too_old = child.born_on.plus_months(room.max_age) else panic("too late")
     is_excused = child.overstay is some(span) and span.start <= day < span.end
-    if date_for(day) >= old_enough and (date_for(day) < too_old or is_excused) and may_follow(rooms, before, at) { places.push(at) }
+    if date_for(day) >= old_enough
+        and (date_for(day) < too_old or is_excused)
+        and may_follow(rooms, before, at) {
+      places.push(at)
+    }
   }
 
   places
@@ -73,7 +79,14 @@ pub fn random_child(edit rng: random.Rng, id: Int, age_in_days: Int) -> Child {
 
   born_on = date_for(period.start).plus_days(-age_in_days) else panic("too early")
   end = if rng.chance(0.5) { period.end } else { rng.between(period.start + 1, period.end) }
-  Child { id, name: "child {id}", born_on, weekdays, room: none, attends: Span { start: period.start, end } }
+  Child {
+    id,
+    name: "child {id}",
+    born_on,
+    weekdays,
+    room: none,
+    attends: Span { start: period.start, end },
+  }
 }
 
 // Its enrolled children come first. They're old enough for their rooms, and fit in them today.
@@ -83,7 +96,9 @@ pub fn random_center(edit rng: random.Rng) -> Roster {
     min_age = if id == 0 { 0 } else { rng.between(1, 4) }
     max_age = if id == 1 { 9 } else { min_age + rng.between(2, 4) }
     room = Room { id, name: "room {id}", min_age, max_age, capacity: rng.between(1, 2) }
-    roster.rooms.push(if id > 1 and rng.chance(0.4) { Room { ..roster.rooms[rng.below(id)], id } } else { room })
+    roster.rooms.push(
+      if id > 1 and rng.chance(0.4) { Room { ..roster.rooms[rng.below(id)], id } } else { room }
+    )
   }
 
   for id in 0..rng.between(2, 6) {

@@ -64,6 +64,8 @@ spec fn has_suitable_room(rooms: [Room], child: Child, route: Route, day: Day) -
 
 // Returns none if the routes break a rule.
 pub fn Plan.of(take roster: Roster, take routes: List<Route>) -> Plan? {
+  claim if result is some(plan) { plan.roster == old roster }
+
   if routes.size != roster.children.size { return none }
 
   keeps_rules = every day in roster.period.start..roster.period.end {

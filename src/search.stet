@@ -6,7 +6,7 @@
 // which child moves, and where, does matter. So at a dead end the search goes back to the latest
 // choice that helped to cause it, and tries another (conflict-directed backjumping).
 import ./calendar { Day, Span, Weekday, day_at_age }
-import ./plan { Route, Step, room_on }
+import ./plan { Plan, Route, Step, room_on }
 import ./roster { ChildIndex, RoomIndex, Roster }
 import ./shortage { Need }
 
@@ -15,6 +15,12 @@ pub type Outcome = found(List<Route>) | impossible | undecided
 // An earlier plan's routes, by child id. The search tries their moves first, so that a small change
 // to the roster makes a small change to the plan.
 pub type Guide = Map<Int, Route>
+
+pub fn guide_from(roster: Roster, routes: [Route]) -> Guide {
+  var guide = Map<Int, Route>()
+  for at, child in roster.children { guide[child.id] = routes[at] }
+  guide
+}
 
 // Packing weekdays into rooms is NP-hard, so a search has to be able to give up. This counts the
 // moves that all of a request's searches may still try.
@@ -42,6 +48,11 @@ pub fn find_routes(roster: Roster, guide: Guide, edit effort: Effort) -> Outcome
   }
 
   :undecided
+}
+
+// Routes that were found go through here before anyone is shown them or promised anything.
+pub fn checked(take roster: Roster, take routes: List<Route>) -> Plan {
+  Plan.of(roster, routes) else panic("the search found routes that break a rule")
 }
 
 // ## The state of a search

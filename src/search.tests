@@ -1,6 +1,5 @@
 import random
 import ./model
-import ./plan { Plan }
 import ./roster { Room }
 import ./samples { child, full_rooms, infants, on, preschool, small_center, toddlers }
 

@@ -27,7 +27,9 @@ pub fn is_short(rooms: [Room], needs: [Need]) -> Bool {
   ranges.sort_by_int(range => range.highest)
   for range in ranges {
     for weekday in range.weekdays {
-      edit level = free[range.lowest..range.highest + 1].first_where(places => places[Int(weekday)] > 0) else return true
+      edit level = free[range.lowest..range.highest + 1].first_where(
+        places => places[Int(weekday)] > 0
+      ) else return true
       level[Int(weekday)] -= 1
     }
   }

@@ -1,0 +1,79 @@
+import random
+import ./calendar { Weekday, date_of }
+import ./model
+import ./samples { child, full_rooms, infants, preschool, small_center, toddlers }
+
+// Returns the date that's offered, or why none is.
+fn answer(roster: Roster, applicant: Child) -> Text {
+  offer = earliest(roster, applicant, Map()) catch reason { return "{reason.name}" }
+  expect offer.is_earliest
+  "{date_of(offer.start)}"
+}
+
+fn bea(weekdays: [Weekday] = samples.all_week) -> Child {
+  child("Bea", "2027-01-01", weekdays: weekdays)
+}
+
+test "a crib opens when the last link of the chain is ready" {
+  expect answer(small_center(full_rooms(pias_last_day: "2027-05-31")), bea()) == "2027-06-01"
+
+  // Here Pia leaves before Tom is old enough for her place.
+  expect answer(small_center(full_rooms(pias_last_day: "2027-03-31")), bea()) == "2027-05-10"
+}
+
+test "the first day is one of the family's weekdays" {
+  expect answer(small_center(full_rooms("2027-05-31")), bea([:monday, :friday])) == "2027-06-04"
+}
+
+test "a baby starts when they're old enough, and no sooner than the family wants" {
+  expect answer(small_center([]), child("Unborn", "2027-07-09")) == "2027-09-09"
+  expect answer(small_center([]), child("Bea", "2027-01-01", first_day: "2027-08-02"))
+    == "2027-08-02"
+  expect answer(small_center([]), child("Bea", "2027-01-01", first_day: "2028-03-01")) == "no_place"
+}
+
+test "a part-time baby takes the weekdays that another leaves free" {
+  center = small_center([child("Ivy", "2026-04-15", infants, weekdays: [:monday, :tuesday])])
+  expect answer(center, bea([:wednesday, :thursday])) == "2027-03-03"
+  expect answer(center, bea([:tuesday, :thursday])) == "2027-04-15"
+}
+
+test "an empty crib isn't offered if the baby would outgrow it with nowhere to go" {
+  // Tom can't leave the toddlers until 2027-12-01, and Cal would have to join them on 2027-11-01.
+  center = small_center([child("Tom", "2025-06-01", toddlers)])
+  expect answer(center, child("Cal", "2026-05-01")) == "2027-12-01"
+}
+
+test "a free place isn't offered if an enrolled child will need it" {
+  center = small_center([child("Tom", "2024-11-10", toddlers)])
+  expect answer(center, child("Pat", "2023-12-01")) == "no_place"
+}
+
+test "nothing is offered while an enrolled child has no room to move to" {
+  expect answer(small_center(full_rooms(pias_last_day: "2027-12-31")), bea()) == "center_overfull"
+}
+
+test "the day that's offered is the first for which the slow model has a plan" {
+  set_time_limit(120s)
+  var delayed = 0
+  for seed in 0..600 {
+    var rng = random.new(u64(seed))
+    center = model.random_center(edit rng)
+    applicant = model.random_child(edit rng, id: 99, age_in_days: seed % 90)
+
+    var expected = if model.has_plan(center) { "no_place" } else { "center_overfull" }
+    for start in applicant.attends.start..applicant.attends.end {
+      if not applicant.weekdays.has(Weekday.all[start % 5]) { continue }
+      starter = Child { ..applicant, attends: Span { ..applicant.attends, start } }
+      if model.has_plan(Roster { ..center, children: center.children + [starter] }) {
+        expected = "{date_of(start)}"
+        if start >= center.period.start + 5 { delayed += 1 }
+        break
+      }
+    }
+
+    expect (seed, answer(center, applicant)) == (seed, expected)
+  }
+
+  expect delayed > 50
+}

@@ -22,21 +22,24 @@ pub fn guide_from(roster: Roster, routes: [Route]) -> Guide {
   guide
 }
 
-// Packing weekdays into rooms is NP-hard, so a search has to be able to give up. This counts the
-// moves that all of a request's searches may still try.
-pub data Effort { moves_left: Int = 1_000_000 }
+// Packing weekdays into rooms is NP-hard, so a search has to be able to give up. This is the work
+// that all of a request's searches may still do, where a unit is weighing one move or counting one
+// child. Unlike a time limit, it gives the same answer however busy the machine is.
+pub data Effort { left: Int = 5_000_000 }
 
 const max_moves_per_search = 20_000
 
 pub fn find_routes(roster: Roster, guide: Guide, edit effort: Effort) -> Outcome {
-  if effort.moves_left <= 0 { return :undecided }
+  if effort.left <= 0 { return :undecided }
 
   var search = Search.new(roster, guide), counted_days = Set<Day>()
-  for _ in 0..min(effort.moves_left, max_moves_per_search) {
-    effort.moves_left -= 1
+  for _ in 0..max_moves_per_search {
     var choice = search.next_choice() else return :found(search.routes())
+    effort.left -= 1 + choice.options.size
+    if effort.left <= 0 { return :undecided }
+
     if choice.options.is_empty() and not counted_days.has(choice.day) {
-      if search.is_short_on(choice.day) { return :impossible }
+      if search.is_short_on(choice.day, edit effort) { return :impossible }
       counted_days.add(choice.day)
     }
 
@@ -45,6 +48,11 @@ pub fn find_routes(roster: Roster, guide: Guide, edit effort: Effort) -> Outcome
     }
 
     search.take_best(choice)
+  }
+
+  // It may have been stuck on one day, when a later one rules out every plan.
+  for day in roster.period.start..roster.period.end {
+    if search.is_short_on(day, edit effort) { return :impossible }
   }
 
   :undecided
@@ -206,7 +214,7 @@ fn Search.moves_up(self, child: ChildIndex, day: Day) -> List<Move> {
   @rooms_for(child, @positions[child].room, day).map(room => Move { child, room })
 }
 
-fn Search.is_short_on(self, day: Day) -> Bool {
+fn Search.is_short_on(self, day: Day, edit effort: Effort) -> Bool {
   var needs = List<Need>()
   for at, child in @roster.children {
     if child.attends.has(day) {
@@ -214,6 +222,7 @@ fn Search.is_short_on(self, day: Day) -> Bool {
     }
   }
 
+  effort.left -= needs.size
   shortage.is_short(@roster.rooms, needs)
 }
 
@@ -307,7 +316,7 @@ fn Search.ranked(self, take options: List<Move>, day: Day) -> List<Move> {
 
 // Lower is better. After the guide's move comes the one whose effect ends soonest: a child who
 // moves early only takes up an extra place until they would have had to move anyway.
-fn Search.rank(self, move: Move, day: Day) -> (Bool, Day, Int) {
+fn Search.rank(self, move: Move, day: Day) -> (Bool, Day, Int, Int) {
   room = move.room else panic("leaving is never one of several options")
   child = @roster.children[move.child]
   is_guided = @guide.get(child.id) is some(route) and room_on(route, day) == room
@@ -326,7 +335,11 @@ fn Search.rank(self, move: Move, day: Day) -> (Bool, Day, Int) {
     effect_ends = max(effect_ends, @next_vacancy(room, weekday))
   }
 
-  (not is_guided, effect_ends, full_weekdays)
+  // Filling a room's quietest weekdays keeps whole weeks free for others.
+  free_all_week = Weekday.all.sum(weekday => @free_places(room, weekday))
+  unevenness = child.weekdays.sum(weekday => free_all_week - 5 * @free_places(room, weekday))
+
+  (not is_guided, effect_ends, full_weekdays, unevenness)
 }
 
 fn Search.next_vacancy(self, room: RoomIndex, weekday: Weekday) -> Day {

@@ -85,6 +85,17 @@ test "a shortage is found without trying every order in which thirty infants cou
 }
 
 test "a search that runs out of effort doesn't call the plan impossible" {
-  var effort = Effort { moves_left: each(0, 1, 2) }
+  var effort = Effort { left: each(0, 1, 2) }
   expect find_routes(small_center(full_rooms("2027-05-31")), Map(), edit effort) is :undecided
+}
+
+test "a part-time baby joins the room where that leaves a whole place free" {
+  var center = small_center([
+    child("Ivy", "2026-11-01", each(infants, 3), weekdays: [:monday]),
+    child("Bea", "2026-12-01", weekdays: [:friday]),
+  ])
+  center.rooms.push(Room { ..center.rooms[infants], id: 13 })
+
+  routes = routes_for(center) else panic("no plan")
+  expect room_on(routes[1], center.period.start) == center.children[0].room
 }

@@ -73,7 +73,7 @@ pub fn earliest(roster: Roster, applicant: Child, last_plan: Guide) -> Offer {
   }
 }
 
-fn possible_starts(period: Span, applicant: Child) -> List<Day> {
+pub fn possible_starts(period: Span, applicant: Child) -> List<Day> {
   claim every day in result {
     period.has(day) and applicant.attends.has(day) and applicant.weekdays.has(weekday_of(day))
   }
@@ -86,7 +86,7 @@ fn possible_starts(period: Span, applicant: Child) -> List<Day> {
   days
 }
 
-fn with_applicant(roster: Roster, applicant: Child, start: Day) -> Roster {
+pub fn with_applicant(roster: Roster, applicant: Child, start: Day) -> Roster {
   starter = Child { ..applicant, attends: Span { start, end: applicant.attends.end } }
   Roster { ..roster, children: roster.children + [starter] }
 }

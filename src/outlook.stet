@@ -1,0 +1,124 @@
+// Plans for everyone who's enrolled or promised. If they don't all fit, it says who's affected.
+import ./calendar { Day, Span }
+import ./offer { possible_starts, with_applicant }
+import ./plan { Plan, Route }
+import ./roster { Child, Roster }
+import ./search { Effort, Guide, find_routes }
+
+pub data Outlook {
+  // It has every enrolled child, and the promises that can be kept. An enrolled child who will have
+  // no suitable room has an `overstay` here, and so still takes up a place.
+  plan: Plan,
+  threats: List<Threat>,
+  // It's false if a search gave up, so that things may be better than this says.
+  is_exact: Bool,
+}
+
+// A promise that can't be kept, and the day on which its child could start instead.
+pub data Threat { child: Child, could_start: Day? }
+
+// Enrolled children come first, from the oldest down. Then come promises, in the roster's order.
+pub fn assess(roster: Roster, last_plan: Guide) -> Outlook {
+  var effort = Effort {}
+  outcome = find_routes(roster, last_plan, edit effort)
+  if outcome is :found(routes) {
+    return Outlook { plan: search.checked(roster, routes), threats: [], is_exact: true }
+  }
+
+  enrolled =
+    roster.children.filter(child => child.room is not none).sorted_by(child => child.born_on)
+  var draft = Draft.with_nobody_moving(Roster { ..roster, children: enrolled }, last_plan, effort)
+  draft.move_on_time(0, enrolled.size)
+
+  broken = draft.keep_promises(roster.children.filter(child => child.room is none))
+  plan = search.checked(draft.roster, draft.routes)
+
+  var threats = List<Threat>()
+  for child in broken {
+    threats.push(Threat { child, could_start: draft.start_later(child) })
+  }
+
+  Outlook { plan, threats, is_exact: draft.is_exact }
+}
+
+// A roster that has routes. More is asked of it bit by bit, and each demand is kept if it can be
+// met.
+type Draft {
+  roster: Roster,
+  routes: List<Route>,
+  guide: Guide,
+  effort: Effort,
+  is_exact: Bool = true,
+}
+
+fn Draft.with_nobody_moving(take roster: Roster, take guide: Guide, take effort: Effort) -> Draft {
+  period = roster.period
+  for edit child in roster.children { child.overstay = period }
+
+  // This search has no choices to make, and mustn't fail for lack of effort.
+  var own_effort = Effort {}
+  :found(routes) = find_routes(roster, guide, edit own_effort)
+    else panic("enrolled children fit in their present rooms")
+  Draft { roster, routes, guide, effort }
+}
+
+// Changes to this roster if it has a plan, and returns whether it did.
+fn Draft.adopt(edit self, take roster: Roster) -> Bool {
+  outcome = find_routes(roster, @guide, edit @effort)
+  if outcome is :undecided { @is_exact = false }
+  :found(routes) = outcome else return false
+  @roster = roster
+  @routes = routes
+  true
+}
+
+// Ends the overstays of the children from `first` up to `end`, or shortens those that are needed.
+// Most aren't, so it tries many at once.
+fn Draft.move_on_time(edit self, first: Size, end: Size) {
+  var punctual = @roster
+  for at in first..end { punctual.children[at].overstay = none }
+  if first == end or @adopt(punctual) { return }
+  if end - first == 1 { return @shorten_overstay(first) }
+
+  middle = (first + end) / 2
+  @move_on_time(first, middle)
+  @move_on_time(middle, end)
+}
+
+// Bisects for the overstay's earliest end, and then for its latest start.
+fn Draft.shorten_overstay(edit self, child: Size) {
+  period = @roster.period
+  days = List.filled_by(period.end - period.start, at => period.start + at)
+  end = period.start + days.partition_point(day => not @adopt_overstay(child, Span {
+    start: period.start,
+    end: day,
+  }))
+
+  _ = days.partition_point(day => day < end and @adopt_overstay(child, Span { start: day, end }))
+}
+
+fn Draft.adopt_overstay(edit self, child: Size, overstay: Span) -> Bool {
+  var changed = @roster
+  changed.children[child].overstay = overstay
+  @adopt(changed)
+}
+
+// Adds each of these children who fits after those before them, and returns the others.
+fn Draft.keep_promises(edit self, promised: [Child]) -> List<Child> {
+  if promised.is_empty() or @adopt(Roster { ..@roster, children: @roster.children + promised }) {
+    return []
+  }
+
+  if promised.size == 1 { return promised }
+
+  middle = promised.size / 2
+  broken = @keep_promises(promised[..middle])
+  broken + @keep_promises(promised[middle..])
+}
+
+// Adds the child from the earliest day that works, so that the next isn't suggested the same place.
+fn Draft.start_later(edit self, child: Child) -> Day? {
+  before = copy @roster
+  days = possible_starts(before.period, child)
+  days.get(days.partition_point(day => not @adopt(with_applicant(before, child, day))))
+}

@@ -1,0 +1,85 @@
+import random
+import ./calendar { date_of }
+import ./model
+import ./samples { child, full_rooms, small_center }
+
+// Describes each overstay and each threat.
+fn troubles(roster: Roster) -> List<Text> {
+  outlook = assess(roster, Map())
+  expect outlook.is_exact
+
+  overstays = outlook.plan.roster.children.filter_map(each => {
+    span = try each.overstay
+    "{each.name} waits from {date_of(span.start)} to {date_of(span.end)}"
+  })
+
+  overstays + outlook.threats.map(threat => match threat.could_start {
+    some(day) => "{threat.child.name} could start on {date_of(day)}"
+    none => "{threat.child.name} can't start"
+  })
+}
+
+fn with_bea_promised(pias_last_day: Str) -> Roster {
+  small_center(full_rooms(pias_last_day) + [child("Bea", "2027-01-01", first_day: "2027-06-01")])
+}
+
+test "a preschooler who stays one more day threatens a baby's promise" {
+  expect troubles(with_bea_promised(pias_last_day: "2027-05-31")) == []
+  expect troubles(with_bea_promised(pias_last_day: "2027-06-01"))
+    == ["Bea could start on 2027-06-02"]
+}
+
+test "children with nowhere to move keep their places, and so hold up those below" {
+  expect troubles(with_bea_promised(pias_last_day: "2027-12-31")) == [
+    "Tom waits from 2027-11-10 to 2028-01-03",
+    "Ivy waits from 2027-10-15 to 2028-01-03",
+    "Bea could start on 2028-01-03",
+  ]
+}
+
+test "of two promises for one place the earlier is kept, and one on other weekdays is safe" {
+  center = small_center([
+    child("Bea", "2027-01-01", first_day: "2027-09-06", weekdays: [:monday]),
+    child("Cal", "2027-02-01", first_day: "2027-06-07", weekdays: [:monday]),
+    child("Dee", "2027-01-01", first_day: "2027-06-04", weekdays: [:friday]),
+    child("Eli", "2027-02-01", first_day: "2027-06-07", weekdays: [:monday]),
+  ])
+  expect troubles(center) == ["Cal could start on 2028-01-03", "Eli can't start"]
+}
+
+test "the slow model agrees about which promises are threatened, and that each overstay is needed" {
+  set_time_limit(120s)
+  for seed in 0..1_500 {
+    var rng = random.new(u64(seed))
+    center = model.random_center(edit rng)
+    outlook = assess(center, Map())
+
+    enrolled = Roster { ..center, children: center.children.filter(each => each.room is not none) }
+    var kept = Roster {
+      ..center,
+      children: outlook.plan.roster.children.filter(each => each.room is not none),
+    }
+
+    expect kept.children.map(each => Child { ..each, overstay: none }).sorted_by(each => each.id)
+      == enrolled.children
+    expect model.has_plan(enrolled) == kept.children.all(each => each.overstay is none)
+
+    for at, waiting in kept.children {
+      span = waiting.overstay else continue
+      for shorter in [Span { ..span, start: span.start + 1 }, Span { ..span, end: span.end - 1 }] {
+        var tighter = copy kept
+        tighter.children[at].overstay = shorter
+        expect (seed, model.has_plan(tighter)) == (seed, false)
+      }
+    }
+
+    var broken = List<Child>()
+    for promised in center.children.filter(each => each.room is none) {
+      with_promise = Roster { ..kept, children: kept.children + [promised] }
+      if model.has_plan(with_promise) { kept = with_promise } else { broken.push(promised) }
+    }
+
+    expect (seed, outlook.threats.map(threat => threat.child)) == (seed, broken)
+    expect outlook.plan.roster == kept
+  }
+}

@@ -1,0 +1,56 @@
+// Reads a plan as a list of moves, and finds the chains of moves that a child's place depends on.
+import ./calendar { Day, Weekday }
+import ./plan { Plan, room_on }
+import ./roster { ChildIndex, RoomIndex }
+
+// A start has no `from`, and a departure has no `to`.
+pub data Move { day: Day, child: ChildIndex, from: RoomIndex?, to: RoomIndex? }
+
+// On each day the oldest child is listed first, which is the order in which a chain unfolds.
+pub fn all_in(plan: Plan) -> List<Move> {
+  var moves = List<Move>()
+  for child, route in plan.routes {
+    for step in route {
+      if plan.roster.period.has(step.day) {
+        moves.push(Move { day: step.day, child, from: room_on(route, step.day - 1), to: step.room })
+      }
+    }
+  }
+
+  moves.sorted_by(move => (move.day, plan.roster.children[move.child].born_on))
+}
+
+// Returns the child's start and moves up, the moves that open a place for each of those, the moves
+// that open a place for these, and so on.
+pub fn behind(plan: Plan, child: ChildIndex) -> List<Move> {
+  moves = all_in(plan)
+  var to_explain = moves.filter(move => move.child == child and move.to is not none)
+  var needed = Set<Move>()
+  while to_explain.pop() is some(move) {
+    if needed.has(move) { continue }
+    needed.add(move)
+
+    room = move.to else continue
+    for weekday in plan.roster.children[move.child].weekdays {
+      to_explain.append(openers(plan, moves, room, weekday, move.day))
+    }
+  }
+
+  moves.filter(move => needed.has(move))
+}
+
+// Returns the moves out of a room that let someone join it on this day. If it then has places to
+// spare, that many of the latest weren't needed. Moves on the same day count equally.
+fn openers(plan: Plan, moves: [Move], room: RoomIndex, weekday: Weekday, day: Day) -> List<Move> {
+  children = plan.roster.children
+  var spare: Int = plan.roster.rooms[room].capacity
+  for at, child in children {
+    if child.weekdays.has(weekday) and room_on(plan.routes[at], day) == room { spare -= 1 }
+  }
+
+  exits = moves.filter(
+    move => move.from == room and move.day <= day and children[move.child].weekdays.has(weekday)
+  )
+  last_needed = exits.get(exits.size - 1 - spare) else return []
+  exits.filter(move => move.day == last_needed.day)
+}

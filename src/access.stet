@@ -113,3 +113,18 @@ pub fn all_accounts(operator: Operator) -> sql.Writable<Accounts, sql.Everyone> 
 }
 
 pub fn Director.accounts(self) -> sql.Writable<Accounts> { Accounts.writable(@center) }
+
+pub type Rooms {}
+
+Rooms is tables.OfTenant {
+  Tenant = CenterTenant
+  name = "room"
+  tenant_column = "center_id"
+}
+
+pub Rooms is row_ids.Table {
+  Key = Int
+  fn column() -> row_ids.Column { Rooms.whole().ids_in("id") }
+}
+
+pub fn Director.rooms(self) -> sql.Writable<Rooms> { Rooms.writable(@center) }

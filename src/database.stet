@@ -33,5 +33,18 @@ pub Migrations is db.Schema {
           unique (center_id, id))
         """,
     ),
+    db.step(
+      "create_room",
+      """
+        create table room (
+          id bigserial primary key,
+          center_id bigint not null references center,
+          name text not null,
+          min_age_months bigint not null check (min_age_months >= 0),
+          max_age_months bigint not null check (max_age_months > min_age_months),
+          capacity bigint not null check (capacity >= 0),
+          unique (center_id, id))
+        """,
+    ),
   ]
 }

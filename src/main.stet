@@ -12,10 +12,12 @@ import ./access
 import ./accounts
 import ./centers
 import ./database
+import ./rooms
 
 fn add_routes(edit router: http.Router<Text>) {
   centers.add_routes(edit router)
   accounts.add_routes(edit router)
+  rooms.add_routes(edit router)
   router.health("/healthz", () => true)
 }
 

@@ -48,3 +48,14 @@ pub fn TestCenter.add_parent(self, name: Str) -> TestClient {
   added = @post("/accounts", json.object().put("name", name).put("role", "parent").finish())
   with_token(name, added.text_at("token"))
 }
+
+pub fn TestCenter.add_room(
+  self,
+  name: Str,
+  min_age: Int,
+  max_age: Int,
+  capacity: Int = 1,
+) -> Reply {
+  ages = json.object().put("min_age_months", min_age).put("max_age_months", max_age)
+  @post("/rooms", ages.put("name", name).put("capacity", capacity).finish())
+}

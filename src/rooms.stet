@@ -1,0 +1,80 @@
+// The routes for a center's rooms.
+import error
+import json { Json }
+import sql { Row }
+import server/db { Page, Tx }
+import server/http { Created }
+import server/owned
+import server/row
+import server/row_ids { Id }
+import server/verbs { Verbs }
+import ./access { Director, Rooms }
+import ./calendar { Months }
+import ./centers { Name }
+
+pub fn add_routes(edit router: http.Router<Text>) {
+  router.query("GET /centers/:center/rooms", list_rooms)
+  router.change("POST /centers/:center/rooms", add_room)
+  router.change("PATCH /centers/:center/rooms/:id", change_room)
+  router.change("DELETE /centers/:center/rooms/:id", delete_room)
+}
+
+const max_rooms = 40
+
+type Capacity = Int where 0 <= it <= 500
+
+data RoomDetails is Json {
+  name: Name,
+  min_age_months: Months,
+  max_age_months: Months,
+  capacity: Capacity,
+} where min_age_months < max_age_months, "min_age_months must be less than max_age_months"
+
+pub data RoomRow is Json, Row {
+  id: Id<Rooms>,
+  name: Name,
+  min_age_months: Months,
+  max_age_months: Months,
+  capacity: Capacity,
+}
+
+fn list_rooms(director: Director, edit tx: Tx, paging: owned.Wanted<100>) -> Page<RoomRow> {
+  tx.page<RoomRow>(director.rooms(), "id", paging.page())
+}
+
+fn add_room(director: Director, edit tx: Tx, new: RoomDetails) -> Created<RoomRow> {
+  if row.required(tx.one<Int>("select count(*) from {director.rooms()}")) >= max_rooms {
+    fail error.conflict("A center may have {max_rooms} rooms.", code: "too_many_rooms")
+  }
+
+  Created(row.required(tx.execute_one<RoomRow>("""
+    insert into {director.rooms()} (name, min_age_months, max_age_months, capacity)
+    values ({new.name}, {new.min_age_months}, {new.max_age_months}, {new.capacity}) returning *
+    """)))
+}
+
+fn change_room(
+  director: Director,
+  edit tx: Tx,
+  id: Int,
+  patch: http.Patch<RoomDetails>,
+) -> RoomRow {
+  room = error.found(tx.find<RoomRow>(director.rooms(), id))
+  RoomDetails { name, min_age_months, max_age_months, capacity } = patch.applied_to(room.details())
+  changed = RoomRow { id: room.id, name, min_age_months, max_age_months, capacity }
+  tx.save(director.rooms(), room, changed)
+  changed
+}
+
+fn RoomRow.details(self) -> RoomDetails {
+  RoomDetails {
+    name: @name,
+    min_age_months: @min_age_months,
+    max_age_months: @max_age_months,
+    capacity: @capacity,
+  }
+}
+
+fn delete_room(director: Director, edit tx: Tx, id: Int) {
+  tx.must_change("delete from {director.rooms()} where id = {id}")
+}

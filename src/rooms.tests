@@ -1,0 +1,38 @@
+import keys
+import server/scenarios
+import ./scenes { open_center, test_keys, with_server }
+
+with scenarios
+with Keys, keys.KeyChecks = test_keys()
+
+test "a director adds, changes and deletes rooms" {
+  with_server(() => {
+    acorn = open_center("acorn")
+    id = acorn.add_room("Infants", 2, 18).int_at("id")
+    expect acorn.patch("/rooms/{id}", `{"capacity":8}`).status() == 200
+    expect acorn.get("/rooms").json_at("items.0")
+      == `{"id":1,"name":"Infants","min_age_months":2,"max_age_months":18,"capacity":8}`
+    expect acorn.delete("/rooms/{id}").status() == 204
+    expect acorn.delete("/rooms/{id}").status() == 404
+  })
+}
+
+test "a room's ages and capacity have to make sense" {
+  with_server(() => {
+    acorn = open_center("acorn")
+    expect acorn.add_room("Empty range", 12, 12).status() == 400
+    expect acorn.add_room("Unborn", -1, 12).status() == 400
+    expect acorn.add_room("Negative", 0, 12, capacity: -1).status() == 400
+
+    id = acorn.add_room("Infants", 2, 18).int_at("id")
+    expect acorn.patch("/rooms/{id}", `{"min_age_months":18}`).status() == 400
+  })
+}
+
+test "a center has a quota of rooms" {
+  with_server(() => {
+    acorn = open_center("acorn")
+    for _ in 0..40 { expect acorn.add_room("Infants", 2, 18).status() == 201 }
+    expect acorn.add_room("Infants", 2, 18).text_at("code") == "too_many_rooms"
+  })
+}

@@ -128,3 +128,18 @@ pub Rooms is row_ids.Table {
 }
 
 pub fn Director.rooms(self) -> sql.Writable<Rooms> { Rooms.writable(@center) }
+
+pub type Children {}
+
+Children is tables.OfTenant {
+  Tenant = CenterTenant
+  name = "child"
+  tenant_column = "center_id"
+}
+
+pub Children is row_ids.Table {
+  Key = Int
+  fn column() -> row_ids.Column { Children.whole().ids_in("id") }
+}
+
+pub fn Director.children(self) -> sql.Writable<Children> { Children.writable(@center) }

@@ -1,6 +1,7 @@
 // The routes for a daycare center and its settings.
 import json { Json }
 import sql { Row }
+import time { Date }
 import tzdata
 import server/db { Tx }
 import server/http { Created }
@@ -8,6 +9,7 @@ import server/row
 import server/row_ids { Id }
 import server/verbs { Verbs }
 import ./access { Centers, Director, Member, Operator }
+import ./records
 
 pub fn add_routes(edit router: http.Router<Text>) {
   router.change("POST /centers", add_center)
@@ -23,11 +25,16 @@ type PlanningMonths = Int where 1 <= it <= 60
 
 data Settings is Json { name: Name, time_zone: ZoneName, planning_months: PlanningMonths = 24 }
 
-data Center is Json, Row {
+pub data Center is Json, Row {
   id: Id<Centers>,
   name: Name,
   time_zone: ZoneName,
   planning_months: PlanningMonths,
+}
+
+pub fn Center.today(self) -> Date {
+  zone = tzdata.load(@time_zone) else panic("a ZoneName names a zone")
+  zone.to_local(Clock.now()).date
 }
 
 fn add_center(operator: Operator, edit tx: Tx, new: Settings) -> Created<Center> {
@@ -41,7 +48,7 @@ fn show_center(member: Member, edit tx: Tx) -> Center {
   row.required(tx.one<Center>("select * from {member.own_center()}"))
 }
 
-fn load(director: Director, edit tx: Tx) -> Center {
+pub fn load(director: Director, edit tx: Tx) -> Center {
   row.required(tx.one<Center>("select * from {director.own_center()}"))
 }
 
@@ -55,5 +62,6 @@ fn change_center(director: Director, edit tx: Tx, patch: http.Patch<Settings>) -
 
   changed = Center { id: center.id, name, time_zone, planning_months }
   tx.save(director.own_center(), center, changed)
+  records.check_today(director, edit tx)  // It may be another date in the new time zone.
   changed
 }

@@ -46,5 +46,20 @@ pub Migrations is db.Schema {
           unique (center_id, id))
         """,
     ),
+    db.step(
+      "create_child",
+      """
+        create table child (
+          id bigserial primary key,
+          center_id bigint not null references center,
+          name text not null,
+          born_on date not null,
+          weekdays text[] not null,
+          room_id bigint not null,
+          last_day date,
+          unique (center_id, id),
+          foreign key (center_id, room_id) references room (center_id, id))
+        """,
+    ),
   ]
 }

@@ -11,6 +11,7 @@ import server/http
 import ./access
 import ./accounts
 import ./centers
+import ./children
 import ./database
 import ./rooms
 
@@ -18,6 +19,7 @@ fn add_routes(edit router: http.Router<Text>) {
   centers.add_routes(edit router)
   accounts.add_routes(edit router)
   rooms.add_routes(edit router)
+  children.add_routes(edit router)
   router.health("/healthz", () => true)
 }
 

@@ -11,6 +11,7 @@ import server/verbs { Verbs }
 import ./access { Director, Rooms }
 import ./calendar { Months }
 import ./centers { Name }
+import ./records
 
 pub fn add_routes(edit router: http.Router<Text>) {
   router.query("GET /centers/:center/rooms", list_rooms)
@@ -30,7 +31,7 @@ data RoomDetails is Json {
   capacity: Capacity,
 } where min_age_months < max_age_months, "min_age_months must be less than max_age_months"
 
-pub data RoomRow is Json, Row {
+data RoomRow is Json, Row {
   id: Id<Rooms>,
   name: Name,
   min_age_months: Months,
@@ -63,6 +64,7 @@ fn change_room(
   RoomDetails { name, min_age_months, max_age_months, capacity } = patch.applied_to(room.details())
   changed = RoomRow { id: room.id, name, min_age_months, max_age_months, capacity }
   tx.save(director.rooms(), room, changed)
+  records.check_today(director, edit tx)
   changed
 }
 
@@ -76,5 +78,21 @@ fn RoomRow.details(self) -> RoomDetails {
 }
 
 fn delete_room(director: Director, edit tx: Tx, id: Int) {
+  if tx.one<Int>("select id from {director.children()} where room_id = {id} limit 1") is not none {
+    fail error.conflict(
+      "First move or delete its children, including those who have left.",
+      code: "room_in_use",
+    )
+  }
+
   tx.must_change("delete from {director.rooms()} where id = {id}")
+}
+
+// Checks the `room_id` in a request's body.
+pub fn check_exists(director: Director, edit tx: Tx, id: Int) {
+  _ = error.check_field(
+    "room_id",
+    tx.find<RoomRow>(director.rooms(), id),
+    "isn't one of this center's rooms",
+  )
 }

@@ -1,6 +1,6 @@
 // What the planner is told: a center's rooms, and the children who need a place in them.
 import time { Date }
-import ./calendar { Day, Months, Span, Weekday }
+import ./calendar { Day, Months, Span, Weekday, day_after, day_at_age, day_of }
 
 // A child may join on reaching `min_age`, and has to be out on reaching `max_age`.
 pub data Room { id: Int, name: Text, min_age: Months, max_age: Months, capacity: Size }
@@ -32,3 +32,15 @@ pub data Child {
 pub fn Child.is_overstaying(self, day: Day) -> Bool { @overstay is some(span) and span.has(day) }
 
 pub data Roster { period: Span, rooms: List<Room>, children: List<Child> }
+
+// Returns the days from now on for which a child needs a place. One who has no `last_day` leaves on
+// outgrowing the last room.
+pub fn Roster.attendance(self, born_on: Date, first_day: Date, last_day: Date?) -> Span {
+  start = max(day_of(first_day), @period.start)
+  end = match last_day {
+    some(date) => day_after(date)
+    none => @rooms.map(room => day_at_age(born_on, room.max_age)).max() else start
+  }
+
+  Span { start, end: max(start, end) }
+}

@@ -3,8 +3,9 @@
 import json
 import keys { FakeKeys }
 import server/db { Schema }
-import server/scenarios { Reply, TestClient, as_user }
+import server/scenarios { Reply, TestClient, as_user, day, kill, start, wait }
 import server/test_db
+import ./calendar { Weekday }
 import ./database
 import ./main
 
@@ -58,4 +59,43 @@ pub fn TestCenter.add_room(
 ) -> Reply {
   ages = json.object().put("min_age_months", min_age).put("max_age_months", max_age)
   @post("/rooms", ages.put("name", name).put("capacity", capacity).finish())
+}
+
+pub fn TestCenter.add_child(self, name: Str, born_on: Str, room_id: Int) -> Reply {
+  child = json.object().put("name", name).put("born_on", born_on).put("weekdays", Weekday.all)
+  @post("/children", child.put("room_id", room_id).finish())
+}
+
+pub fn TestCenter.move(self, child_id: Int, room_id: Int) -> Reply {
+  @patch("/children/{child_id}", json.object().put("room_id", room_id).finish())
+}
+
+pub fn TestCenter.set_last_day(self, child_id: Int, last_day: Str) {
+  expect @patch("/children/{child_id}", json.object().put("last_day", last_day).finish()).status()
+    == 200
+}
+
+pub data Ids { infants: Int, toddlers: Int, preschool: Int, ivy: Int, tom: Int, pia: Int }
+
+// Three rooms with one place each, all taken. Ivy may move up from 2027-04-15 and Tom from
+// 2027-05-10, and Pia's last day is 2027-05-31.
+pub fn full_center(name: Str) -> (TestCenter, Ids) {
+  center = open_center(name)
+  expect center.patch("", `{"planning_months":12}`).status() == 200
+
+  infants = center.add_room("Infants", 2, 18).int_at("id")
+  toddlers = center.add_room("Toddlers", 12, 36).int_at("id")
+  preschool = center.add_room("Preschool", 30, 60).int_at("id")
+  ivy = center.add_child("Ivy", "2026-04-15", infants).int_at("id")
+  tom = center.add_child("Tom", "2024-11-10", toddlers).int_at("id")
+  pia = center.add_child("Pia", "2023-06-01", preschool).int_at("id")
+  center.set_last_day(pia, "2027-05-31")
+  (center, Ids { infants, toddlers, preschool, ivy, tom, pia })
+}
+
+// Time passes quickest while the server is off.
+pub fn skip_days(count: Int) {
+  kill()
+  wait(day * count)
+  start([])
 }

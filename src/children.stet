@@ -1,0 +1,86 @@
+// The routes for enrolled children. A director records a move by changing a child's room.
+import error
+import json { Json }
+import sql { Row }
+import server/db { Page, Tx }
+import server/http { Created }
+import server/owned
+import server/row
+import server/row_ids { Id }
+import server/verbs { Verbs }
+import ./access { Children, Director }
+import ./calendar { GivenDate, Weekdays }
+import ./centers { Name }
+import ./records
+import ./rooms
+
+pub fn add_routes(edit router: http.Router<Text>) {
+  router.query("GET /centers/:center/children", list_children)
+  router.change("POST /centers/:center/children", add_child)
+  router.change("PATCH /centers/:center/children/:id", change_child)
+  router.change("DELETE /centers/:center/children/:id", delete_child)
+}
+
+data ChildDetails is Json {
+  name: Name,
+  born_on: GivenDate,
+  weekdays: Weekdays,
+  room_id: Int,
+  last_day: GivenDate? = none,
+} where (last_day else born_on) >= born_on, "last_day can't be before born_on"
+
+data ChildRow is Row {
+  id: Id<Children>,
+  name: Name,
+  born_on: GivenDate,
+  weekdays: Weekdays,
+  room_id: Int,
+  last_day: GivenDate?,
+}
+
+ChildRow is Json { writes_null = true }
+
+fn list_children(director: Director, edit tx: Tx, paging: owned.Wanted<100>) -> Page<ChildRow> {
+  tx.page<ChildRow>(director.children(), "id", paging.page())
+}
+
+fn add_child(director: Director, edit tx: Tx, new: ChildDetails) -> Created<ChildRow> {
+  rooms.check_exists(director, edit tx, new.room_id)
+  added = row.required(tx.execute_one<ChildRow>("""
+    insert into {director.children()} (name, born_on, weekdays, room_id, last_day)
+    values ({new.name}, {new.born_on}, {new.weekdays}::text[], {new.room_id}, {new.last_day})
+    returning *
+    """))
+  records.check_today(director, edit tx)
+  Created(added)
+}
+
+fn change_child(
+  director: Director,
+  edit tx: Tx,
+  id: Int,
+  patch: http.Patch<ChildDetails>,
+) -> ChildRow {
+  child = error.found(tx.find<ChildRow>(director.children(), id))
+  ChildDetails { name, born_on, weekdays, room_id, last_day } = patch.applied_to(child.details())
+  rooms.check_exists(director, edit tx, room_id)
+
+  changed = ChildRow { id: child.id, name, born_on, weekdays, room_id, last_day }
+  tx.save(director.children(), child, changed)
+  records.check_today(director, edit tx)
+  changed
+}
+
+fn ChildRow.details(self) -> ChildDetails {
+  ChildDetails {
+    name: @name,
+    born_on: @born_on,
+    weekdays: @weekdays,
+    room_id: @room_id,
+    last_day: @last_day,
+  }
+}
+
+fn delete_child(director: Director, edit tx: Tx, id: Int) {
+  tx.must_change("delete from {director.children()} where id = {id}")
+}

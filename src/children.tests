@@ -1,0 +1,79 @@
+import keys
+import server/scenarios
+import ./scenes { full_center, skip_days, test_keys, with_server }
+
+with scenarios
+with Keys, keys.KeyChecks = test_keys()
+
+test "a director changes a child's weekdays, clears their last day and deletes them" {
+  with_server(() => {
+    (acorn, ids) = full_center("acorn")
+    expect acorn.patch("/children/{ids.pia}", `{"weekdays":["friday"],"last_day":null}`).status()
+      == 200
+
+    listed = acorn.get("/children")
+    expect listed.json_at("items.2.weekdays") == `["friday"]`
+    expect listed.json_at("items.2.last_day") == "null"
+
+    expect acorn.delete("/rooms/{ids.preschool}").text_at("code") == "room_in_use"
+    expect acorn.delete("/children/{ids.pia}").status() == 204
+    expect acorn.delete("/rooms/{ids.preschool}").status() == 204
+  })
+}
+
+test "no write puts a room over its capacity today" {
+  with_server(() => {
+    (acorn, ids) = full_center("acorn")
+    expect acorn.add_child("Ian", "2026-10-01", ids.infants).text_at("code") == "room_full"
+    expect acorn.patch("/rooms/{ids.infants}", `{"capacity":0}`).text_at("code") == "room_full"
+    expect acorn.move(ids.pia, ids.toddlers).text_at("code") == "room_full"
+    expect acorn.get("/children").int_at("items.size") == 3
+  })
+}
+
+test "no write leaves a child too young for their room" {
+  with_server(() => {
+    (acorn, ids) = full_center("acorn")
+    _ = acorn.patch("/rooms/{ids.toddlers}", `{"capacity":5}`)
+    for refused in [
+      acorn.move(ids.ivy, ids.toddlers),
+      acorn.add_child("Ian", "2026-03-02", ids.toddlers),
+      acorn.patch("/children/{ids.tom}", `{"born_on":"2026-11-10"}`),
+      acorn.patch("/rooms/{ids.toddlers}", `{"min_age_months":28}`),
+    ] {
+      expect refused.text_at("code") == "too_young"
+    }
+
+    expect acorn.add_child("Ian", "2026-03-01", ids.toddlers).status() == 201
+  })
+}
+
+test "a place is held until the last day has ended in the center's time zone" {
+  with_server(() => {
+    (acorn, ids) = full_center("acorn")
+    _ = acorn.patch("", `{"time_zone":"Pacific/Honolulu"}`)
+    skip_days(92)  // It's 09:00 on June 1 in UTC, and still May 31 in Honolulu.
+    expect acorn.move(ids.tom, ids.preschool).text_at("code") == "room_full"
+
+    _ = acorn.patch("", `{"time_zone":"UTC"}`)
+    expect acorn.move(ids.tom, ids.preschool).status() == 200
+    expect acorn.patch("", `{"time_zone":"Pacific/Honolulu"}`).text_at("code") == "room_full"
+  })
+}
+
+test "a child's details have to make sense" {
+  with_server(() => {
+    (acorn, ids) = full_center("acorn")
+    for body in [
+      `{"weekdays":[]}`,
+      `{"weekdays":["monday","monday"]}`,
+      `{"weekdays":["sunday"]}`,
+      `{"born_on":"2026-02-30"}`,
+      `{"last_day":"9999-12-31"}`,
+      `{"last_day":"2020-01-01"}`,
+      `{"room_id":99}`,
+    ] {
+      expect (body, acorn.patch("/children/{ids.ivy}", body).status()) == (body, 400)
+    }
+  })
+}

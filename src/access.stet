@@ -58,6 +58,9 @@ pub Member is verbs.Caller<Text> {
   }
 }
 
+pub fn Member.id(self) -> Int { @account.id }
+pub fn Member.is_parent(self) -> Bool { @account.role is :parent }
+
 // A director of the center in the path. Its parents get 403.
 pub check Director { center: owned.TenantOf<CenterTenant> }
 
@@ -143,3 +146,26 @@ pub Children is row_ids.Table {
 }
 
 pub fn Director.children(self) -> sql.Writable<Children> { Children.writable(@center) }
+
+pub type Requests {}
+
+Requests is tables.OfTenant {
+  Tenant = CenterTenant
+  name = "request"
+  tenant_column = "center_id"
+  fixed = ["family_id"]
+}
+
+pub Requests is row_ids.Table {
+  Key = Int
+  fn column() -> row_ids.Column { Requests.whole().ids_in("id") }
+}
+
+// A director sees every family's requests, and a parent only their own.
+pub fn Member.requests(self) -> sql.Writable<Requests> {
+  all = Requests.writable(@center)
+  match @account.role {
+    :director => all
+    :parent => all.restrict_to("family_id = {@account.id}")
+  }
+}

@@ -61,5 +61,22 @@ pub Migrations is db.Schema {
           foreign key (center_id, room_id) references room (center_id, id))
         """,
     ),
+    // Requests and children are numbered together, so that a child keeps their id on enrolling.
+    db.step(
+      "create_request",
+      """
+        create table request (
+          id bigint primary key default nextval('child_id_seq'),
+          center_id bigint not null references center,
+          family_id bigint not null,
+          name text not null,
+          born_on date not null,
+          weekdays text[] not null,
+          wanted_from date not null,
+          status text not null,
+          foreign key (center_id, family_id) references account (center_id, id));
+        create index request_by_family on request (center_id, family_id, id)
+        """,
+    ),
   ]
 }

@@ -99,3 +99,14 @@ pub fn skip_days(count: Int) {
   wait(day * count)
   start([])
 }
+
+// Asks for a place as soon as possible, for a baby who's two months old.
+pub fn TestCenter.request(
+  self,
+  parent: TestClient,
+  name: Str,
+  weekdays: [Weekday] = Weekday.all,
+) -> Reply {
+  baby = json.object().put("name", name).put("born_on", "2027-01-01").put("weekdays", weekdays)
+  parent.post("{@path}/requests", baby.put("wanted_from", "2027-03-01").finish())
+}

@@ -1,0 +1,97 @@
+// The routes for a family's requests for a place. Apart from the center's settings, these are all
+// that a parent can call, and each reply is made from that family's own rows.
+import error
+import json { Json }
+import sql { Row }
+import time { Date }
+import server/db { Page, Tx }
+import server/http { Created }
+import server/owned
+import server/row
+import server/row_ids { Id }
+import server/verbs { Verbs }
+import ./access { Requests, Member }
+import ./calendar { GivenDate, Weekdays }
+import ./centers { Name }
+
+pub fn add_routes(edit router: http.Router<Text>) {
+  router.query("GET /centers/:center/requests", list_requests)
+  router.change("POST /centers/:center/requests", add_request)
+  router.query("GET /centers/:center/requests/:id", show_request)
+  router.change("DELETE /centers/:center/requests/:id", withdraw)
+}
+
+const max_requests_per_family = 50
+
+pub type Status = waiting | enrolled
+pub Status is Json
+pub Status is Row
+
+// For a baby who isn't born yet, `born_on` is the due date.
+data NewRequest is Json {
+  name: Name,
+  born_on: GivenDate,
+  weekdays: Weekdays,
+  wanted_from: GivenDate,
+}
+
+// Its id is also the child's, once they're enrolled.
+pub data Request is Row {
+  id: Id<Requests>,
+  family_id: Int,
+  name: Text,
+  born_on: Date,
+  weekdays: Weekdays,
+  wanted_from: Date,
+  status: Status,
+}
+
+pub Request is Json { writes_null = true }
+
+data Filter is http.Query { status: Status? = none }
+
+fn list_requests(
+  member: Member,
+  edit tx: Tx,
+  filter: Filter,
+  paging: owned.Wanted<100>,
+) -> Page<Request> {
+  var rows = member.requests()
+  if filter.status is some(status) { rows = rows.where("status = {status}") }
+  tx.page<Request>(rows, "id", paging.page())
+}
+
+fn add_request(member: Member, edit tx: Tx, new: NewRequest) -> Created<Request> {
+  if member.is_parent()
+      and row.required(tx.one<Int>("select count(*) from {member.requests()}"))
+        >= max_requests_per_family {
+    fail error.conflict(
+      "A family may have {max_requests_per_family} requests.",
+      code: "too_many_requests",
+    )
+  }
+
+  Created(row.required(tx.execute_one<Request>("""
+    insert into {member.requests()} (status, family_id, name, born_on, weekdays, wanted_from)
+    values ({Status.waiting}, {member.id()}, {new.name}, {new.born_on}, {new.weekdays}::text[],
+      {new.wanted_from})
+    returning *
+    """)))
+}
+
+// Another family's request gets 404, as if it didn't exist.
+fn show_request(member: Member, edit tx: Tx, id: Int) -> Request {
+  error.found(tx.find<Request>(member.requests(), id))
+}
+
+fn withdraw(member: Member, edit tx: Tx, id: Int) {
+  request = error.found(tx.find<Request>(member.requests(), id))
+  if request.status is :enrolled {
+    fail error.conflict(
+      "The child is enrolled, so a director sets their last day.",
+      code: "wrong_status",
+    )
+  }
+
+  tx.delete(member.requests(), request)
+}

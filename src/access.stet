@@ -169,3 +169,16 @@ pub fn Member.requests(self) -> sql.Writable<Requests> {
     :parent => all.restrict_to("family_id = {@account.id}")
   }
 }
+
+pub fn Director.requests(self) -> sql.Writable<Requests> { Requests.writable(@center) }
+
+// The plan behind a center's latest offer.
+pub type PlannedSteps {}
+
+PlannedSteps is tables.OfTenant {
+  Tenant = CenterTenant
+  name = "planned_step"
+  tenant_column = "center_id"
+}
+
+pub fn Director.planned_steps(self) -> sql.Writable<PlannedSteps> { PlannedSteps.writable(@center) }

@@ -78,5 +78,23 @@ pub Migrations is db.Schema {
         create index request_by_family on request (center_id, family_id, id)
         """,
     ),
+    db.step(
+      "add_offers",
+      """
+        create sequence offer_number;
+        alter table request
+          add starts_on date,
+          add offer_number bigint,
+          add constraint offer_has_date check ((status = 'waiting') = (starts_on is null)),
+          add constraint offer_has_number check ((status = 'waiting') = (offer_number is null));
+        create table planned_step (
+          center_id bigint not null references center,
+          child_id bigint not null,
+          day date not null,
+          room_id bigint not null,
+          primary key (center_id, child_id, day),
+          foreign key (center_id, room_id) references room (center_id, id) on delete cascade)
+        """,
+    ),
   ]
 }

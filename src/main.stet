@@ -13,6 +13,7 @@ import ./accounts
 import ./centers
 import ./children
 import ./database
+import ./promises
 import ./requests
 import ./rooms
 
@@ -22,6 +23,7 @@ fn add_routes(edit router: http.Router<Text>) {
   rooms.add_routes(edit router)
   children.add_routes(edit router)
   requests.add_routes(edit router)
+  promises.add_routes(edit router)
   router.health("/healthz", () => true)
 }
 

@@ -1,12 +1,16 @@
-// Reads a center's rows as the planner's Roster.
+// Reads a center's rows as the planner's Roster, and saves what the planner decides.
 import error
 import sql { Row }
 import time { Date }
 import server/db { Tx }
 import ./access { Director }
-import ./calendar { Months, Span, Weekday, day_at_age, day_of }
+import ./calendar { Months, Span, Weekday, date_of, day_after, day_at_age, day_of }
 import ./centers
+import ./offer { Offer }
+import ./plan { Route, Step }
+import ./requests { Request, Status }
 import ./roster { Child, Room, RoomIndex, Roster }
+import ./search { Guide }
 
 const max_children = 500
 
@@ -16,6 +20,7 @@ data PlannedChild is Row {
   born_on: Date,
   weekdays: List<Weekday>,
   room_id: Int?,
+  starts_on: Date?,
   last_day: Date?,
 }
 
@@ -27,37 +32,74 @@ data PlannedRoom is Row {
   capacity: Size,
 }
 
+// The enrolled children come first, and then the promised ones, in the order of their offers.
 pub fn load_roster(director: Director, edit tx: Tx) -> Roster {
+  // So no offer relies on keeping a child in a room that they've outgrown.
+  claim if succeeds {
+    every child in result.children { child.overstay is none }
+  }
+
   center = centers.load(director, edit tx)
   today = center.today()
   rooms = tx.all<PlannedRoom>("select * from {director.rooms()} order by id")
   children = tx.all<PlannedChild>("""
-    select * from {director.children()} where last_day is null or last_day >= {today} order by id
+    select id, name, born_on, weekdays, room_id, null::date as starts_on, last_day,
+        0::bigint as offer_number
+      from {director.children()} where last_day is null or last_day >= {today}
+    union all
+    select id, name, born_on, weekdays, null, starts_on, null, offer_number
+      from {director.requests()} where status not in ({Status.waiting}, {Status.enrolled})
+    order by offer_number, id
     """)
 
-  end = day_at_age(today, center.planning_months)
-  var roster = Roster {
+  // The period reaches every promised start, even if it has been shortened since the offer.
+  var end = day_at_age(today, center.planning_months)
+  for child in children {
+    if child.starts_on is some(date) { end = max(end, day_after(date)) }
+  }
+
+  empty = Roster {
     period: Span { start: day_of(today), end },
-    rooms: rooms.map(room => Room {
-      id: room.id,
-      name: room.name,
-      min_age: room.min_age_months,
-      max_age: room.max_age_months,
-      capacity: room.capacity,
-    }),
+    rooms: rooms.map(room => room.for_planner()),
     children: [],
   }
 
-  roster.children = children.map(child => Child {
-    id: child.id,
-    name: child.name,
-    born_on: child.born_on,
-    weekdays: child.weekdays,
-    room: child.room_id.map(id => room_index(roster, id)),
-    attends: roster.attendance(child.born_on, today, child.last_day),
-  })
+  Roster { ..empty, children: children.map(child => child.for_planner(empty)) }
+}
 
-  roster
+// Returns the child that a waiting request would add.
+pub fn applicant(roster: Roster, request: Request) -> Child {
+  Request { id, name, born_on, weekdays, wanted_from, .. } = request
+  PlannedChild {
+    id: id.value,
+    name,
+    born_on,
+    weekdays,
+    room_id: none,
+    starts_on: wanted_from,
+    last_day: none,
+  }.for_planner(roster)
+}
+
+fn PlannedRoom.for_planner(self) -> Room {
+  Room {
+    id: @id,
+    name: @name,
+    min_age: @min_age_months,
+    max_age: @max_age_months,
+    capacity: @capacity,
+  }
+}
+
+fn PlannedChild.for_planner(self, roster: Roster) -> Child {
+  Child {
+    id: @id,
+    name: @name,
+    born_on: @born_on,
+    weekdays: @weekdays,
+    room: @room_id.map(id => room_index(roster, id)),
+    attends: roster.attendance(@born_on, @starts_on, @last_day),
+  }
 }
 
 fn room_index(roster: Roster, id: Int) -> RoomIndex {
@@ -89,4 +131,42 @@ pub fn check_today(director: Director, edit tx: Tx) {
       }
     }
   }
+}
+
+// ## Offers and their plans
+// The latest offer's plan guides later searches. So its moves stay the same while they work, and a
+// plan that was hard to find doesn't have to be found again.
+
+data SavedStep is Row { child_id: Int, day: Date, room_id: Int }
+
+pub fn save_offer(director: Director, edit tx: Tx, request_id: Int, offer: Offer) {
+  tx.must_change("""
+    update {director.requests()}
+    set status = {Status.offered}, starts_on = {date_of(offer.start)},
+      offer_number = nextval('offer_number')
+    where id = {request_id}
+    """)
+
+  var steps = List<SavedStep>()
+  for at, child in offer.plan.roster.children {
+    for step in offer.plan.routes[at] {
+      room = offer.plan.roster.rooms[step.room else continue]
+      steps.push(SavedStep { child_id: child.id, day: date_of(step.day), room_id: room.id })
+    }
+  }
+
+  tx.execute("delete from {director.planned_steps()}")
+  _ = tx.insert_all(director.planned_steps(), steps)
+}
+
+pub fn load_plan(director: Director, edit tx: Tx, roster: Roster) -> Guide {
+  var guide = Map<Int, Route>()
+  for saved in tx.all<SavedStep>(
+    "select * from {director.planned_steps()} order by child_id, day"
+  ) {
+    step = Step { day: day_of(saved.day), room: room_index(roster, saved.room_id) }
+    guide.get_or_insert(saved.child_id, []).push(step)
+  }
+
+  guide
 }

@@ -23,7 +23,7 @@ pub fn add_routes(edit router: http.Router<Text>) {
 
 const max_requests_per_family = 50
 
-pub type Status = waiting | enrolled
+pub type Status = waiting | offered | enrolled
 pub Status is Json
 pub Status is Row
 
@@ -44,9 +44,16 @@ pub data Request is Row {
   weekdays: Weekdays,
   wanted_from: Date,
   status: Status,
+  starts_on: Date?,
 }
 
 pub Request is Json { writes_null = true }
+
+pub fn Request.check_status(self, allowed: [Status]) {
+  if not allowed.has(@status) {
+    fail error.conflict("That can't be done to a request that's {@status}.", code: "wrong_status")
+  }
+}
 
 data Filter is http.Query { status: Status? = none }
 
@@ -86,12 +93,6 @@ fn show_request(member: Member, edit tx: Tx, id: Int) -> Request {
 
 fn withdraw(member: Member, edit tx: Tx, id: Int) {
   request = error.found(tx.find<Request>(member.requests(), id))
-  if request.status is :enrolled {
-    fail error.conflict(
-      "The child is enrolled, so a director sets their last day.",
-      code: "wrong_status",
-    )
-  }
-
+  request.check_status([:waiting, :offered])
   tx.delete(member.requests(), request)
 }

@@ -35,12 +35,14 @@ pub data Roster { period: Span, rooms: List<Room>, children: List<Child> }
 
 // Returns the days from now on for which a child needs a place. One who has no `last_day` leaves on
 // outgrowing the last room.
-pub fn Roster.attendance(self, born_on: Date, first_day: Date, last_day: Date?) -> Span {
-  start = max(day_of(first_day), @period.start)
+pub fn Roster.attendance(self, born_on: Date, starts_on: Date?, last_day: Date?) -> Span {
+  start = if starts_on is some(date) { max(day_of(date), @period.start) } else { @period.start }
   end = match last_day {
     some(date) => day_after(date)
     none => @rooms.map(room => day_at_age(born_on, room.max_age)).max() else start
   }
 
-  Span { start, end: max(start, end) }
+  // A child who has yet to start needs at least a day, or a promise to one who's too old for every
+  // room would count as kept.
+  Span { start, end: max(end, if starts_on is none { start } else { start + 1 }) }
 }

@@ -110,3 +110,5 @@ pub fn TestCenter.request(
   baby = json.object().put("name", name).put("born_on", "2027-01-01").put("weekdays", weekdays)
   parent.post("{@path}/requests", baby.put("wanted_from", "2027-03-01").finish())
 }
+
+pub fn TestCenter.offer(self, request_id: Int) -> Reply { @post("/requests/{request_id}/offer") }

@@ -1,0 +1,64 @@
+// The routes that promise a place to a family. An offer holds its place from when it's made.
+import error
+import json { Json }
+import time { Date }
+import server/db { Tx }
+import server/http { Created }
+import server/verbs { Verbs }
+import ./access { Director }
+import ./calendar { date_of }
+import ./offer { NoOffer }
+import ./records
+import ./requests { Request, Status }
+
+pub fn add_routes(edit router: http.Router<Text>) {
+  // An offer is planned inside its transaction, so that offers take turns, and that can't be done
+  // on a helper thread. It usually takes milliseconds, and the search limits its own effort.
+  router.with(http.Options { cpu: 20s }, group => {
+    group.change("POST /centers/:center/requests/:id/offer", make_offer)
+  })
+
+  router.change("DELETE /centers/:center/requests/:id/offer", take_back_offer)
+}
+
+data Terms is Json { starts_on: Date, is_earliest: Bool, planned_through: Date }
+
+// The center is locked from before the roster is read until the offer is saved.
+fn make_offer(director: Director, edit tx: Tx, id: Int) -> Created<Terms> {
+  request = error.found(tx.find<Request>(director.requests(), id))
+  request.check_status([:waiting])
+
+  roster = records.load_roster(director, edit tx)
+  last_plan = records.load_plan(director, edit tx, roster)
+  applicant = records.applicant(roster, request)
+  made = offer.earliest(roster, applicant, last_plan) catch reason { fail refusal(reason) }
+
+  records.save_offer(director, edit tx, id, made)
+  records.check_today(director, edit tx)
+  Created(Terms {
+    starts_on: date_of(made.start),
+    is_earliest: made.is_earliest,
+    planned_through: date_of(roster.period.end - 1),
+  })
+}
+
+fn refusal(reason: NoOffer) -> error.Error {
+  error.conflict(
+    match reason {
+      :no_place => "No start date in the planning period keeps working."
+      :center_overfull => "Those who are enrolled or promised don't all fit. See the center's plan."
+      :undecided => "The search for a start date gave up. Try a shorter planning period."
+    },
+    code: "{reason}",
+  )
+}
+
+// The request waits again, and can then be offered another date.
+fn take_back_offer(director: Director, edit tx: Tx, id: Int) {
+  request = error.found(tx.find<Request>(director.requests(), id))
+  request.check_status([:offered])
+  tx.must_change("""
+    update {director.requests()} set status = {Status.waiting}, starts_on = null, offer_number = null
+    where id = {id}
+    """)
+}

@@ -83,4 +83,5 @@ fn ChildRow.details(self) -> ChildDetails {
 
 fn delete_child(director: Director, edit tx: Tx, id: Int) {
   tx.must_change("delete from {director.children()} where id = {id}")
+  tx.execute("delete from {director.requests()} where id = {id}")
 }

@@ -5,11 +5,13 @@ import time { Date }
 import server/db { Tx }
 import server/http { Created }
 import server/verbs { Verbs }
-import ./access { Director }
+import ./access { Director, Member }
 import ./calendar { date_of }
+import ./centers
 import ./offer { NoOffer }
 import ./records
 import ./requests { Request, Status }
+import ./rooms
 
 pub fn add_routes(edit router: http.Router<Text>) {
   // An offer is planned inside its transaction, so that offers take turns, and that can't be done
@@ -19,6 +21,8 @@ pub fn add_routes(edit router: http.Router<Text>) {
   })
 
   router.change("DELETE /centers/:center/requests/:id/offer", take_back_offer)
+  router.change("POST /centers/:center/requests/:id/accept", accept_offer)
+  router.change("POST /centers/:center/requests/:id/enroll", enroll)
 }
 
 data Terms is Json { starts_on: Date, is_earliest: Bool, planned_through: Date }
@@ -56,9 +60,47 @@ fn refusal(reason: NoOffer) -> error.Error {
 // The request waits again, and can then be offered another date.
 fn take_back_offer(director: Director, edit tx: Tx, id: Int) {
   request = error.found(tx.find<Request>(director.requests(), id))
-  request.check_status([:offered])
+  request.check_status([:offered, :accepted])
   tx.must_change("""
     update {director.requests()} set status = {Status.waiting}, starts_on = null, offer_number = null
     where id = {id}
     """)
+}
+
+// The family names the date, in case it has been offered another since it looked.
+data Acceptance is Json { starts_on: Date }
+
+fn accept_offer(member: Member, edit tx: Tx, id: Int, acceptance: Acceptance) -> Request {
+  request = error.found(tx.find<Request>(member.requests(), id))
+  request.check_status([:offered])
+  if request.starts_on != acceptance.starts_on {
+    fail error.conflict("The offer is for another date.", code: "offer_changed")
+  }
+
+  accepted = Request { ..request, status: :accepted }
+  tx.save(member.requests(), request, accepted)
+  accepted
+}
+
+data Arrival is Json { room_id: Int }
+
+// Records that the child has started, which turns the promise into an enrolled child.
+fn enroll(director: Director, edit tx: Tx, id: Int, arrival: Arrival) -> Request {
+  request = error.found(tx.find<Request>(director.requests(), id))
+  request.check_status([:accepted])
+  rooms.check_exists(director, edit tx, arrival.room_id)
+
+  starts_on = request.starts_on else panic("a constraint gives each offer a date")
+  if centers.load(director, edit tx).today() < starts_on {
+    fail error.conflict("The start date hasn't come yet.", code: "too_early")
+  }
+
+  tx.execute("""
+    insert into {director.children()} (id, name, born_on, weekdays, room_id)
+    values ({id}, {request.name}, {request.born_on}, {request.weekdays}::text[], {arrival.room_id})
+    """)
+  enrolled = Request { ..request, status: :enrolled }
+  tx.save(director.requests(), request, enrolled)
+  records.check_today(director, edit tx)
+  enrolled
 }

@@ -1,3 +1,4 @@
+import json
 import keys
 import tasks
 import server/scenarios
@@ -73,5 +74,34 @@ test "a center with no rooms, or with too few places for its own children, offer
     acorn.set_last_day(ids.pia, "2027-12-31")
     bea = acorn.request(acorn.director, "Bea").int_at("id")
     expect acorn.offer(bea).text_at("code") == "center_overfull"
+  })
+}
+
+test "a family accepts its offer, and the baby is enrolled once the others have moved up" {
+  with_server(() => {
+    (acorn, ids) = full_center("acorn")
+    ann = acorn.add_parent("ann")
+    bea = acorn.request(ann, "Bea").int_at("id")
+    (path, in_infants) =
+      ("{acorn.path}/requests/{bea}", json.object().put("room_id", ids.infants).finish())
+    expect ann.post("{path}/accept", `{"starts_on":"2027-06-01"}`).text_at("code") == "wrong_status"
+
+    _ = acorn.offer(bea)
+    expect acorn.director.post("{path}/enroll", in_infants).text_at("code") == "wrong_status"
+    expect ann.post("{path}/accept", `{"starts_on":"2027-05-03"}`).text_at("code")
+      == "offer_changed"
+    expect ann.post("{path}/accept", `{"starts_on":"2027-06-01"}`).text_at("status") == "accepted"
+    expect acorn.offer(acorn.request(ann, "Cal").int_at("id")).text_at("code") == "no_place"
+    expect acorn.director.post("{path}/enroll", in_infants).text_at("code") == "too_early"
+
+    skip_days(92)
+    expect acorn.director.post("{path}/enroll", in_infants).text_at("code") == "room_full"
+    expect acorn.move(ids.tom, ids.preschool).status() == 200
+    expect acorn.move(ids.ivy, ids.toddlers).status() == 200
+    expect acorn.director.post("{path}/enroll", in_infants).text_at("status") == "enrolled"
+    expect acorn.get("/children").text_at("items.3.name") == "Bea"
+
+    expect ann.delete(path).text_at("code") == "wrong_status"
+    expect acorn.delete("/children/{bea}").status() == 204 and ann.get(path).status() == 404
   })
 }

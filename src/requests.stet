@@ -23,7 +23,7 @@ pub fn add_routes(edit router: http.Router<Text>) {
 
 const max_requests_per_family = 50
 
-pub type Status = waiting | offered | enrolled
+pub type Status = waiting | offered | accepted | enrolled
 pub Status is Json
 pub Status is Row
 
@@ -93,6 +93,6 @@ fn show_request(member: Member, edit tx: Tx, id: Int) -> Request {
 
 fn withdraw(member: Member, edit tx: Tx, id: Int) {
   request = error.found(tx.find<Request>(member.requests(), id))
-  request.check_status([:waiting, :offered])
+  request.check_status([:waiting, :offered, :accepted])
   tx.delete(member.requests(), request)
 }

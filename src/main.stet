@@ -14,6 +14,7 @@ import ./centers
 import ./children
 import ./database
 import ./promises
+import ./reports
 import ./requests
 import ./rooms
 
@@ -24,6 +25,7 @@ fn add_routes(edit router: http.Router<Text>) {
   children.add_routes(edit router)
   requests.add_routes(edit router)
   promises.add_routes(edit router)
+  reports.add_routes(edit router)
   router.health("/healthz", () => true)
 }
 

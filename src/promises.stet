@@ -8,10 +8,12 @@ import server/verbs { Verbs }
 import ./access { Director, Member }
 import ./calendar { date_of }
 import ./centers
-import ./offer { NoOffer }
+import ./offer { NoOffer, Offer }
 import ./records
 import ./requests { Request, Status }
 import ./rooms
+import ./roster { Roster }
+import ./search { Guide }
 
 pub fn add_routes(edit router: http.Router<Text>) {
   // An offer is planned inside its transaction, so that offers take turns, and that can't be done
@@ -32,11 +34,8 @@ fn make_offer(director: Director, edit tx: Tx, id: Int) -> Created<Terms> {
   request = error.found(tx.find<Request>(director.requests(), id))
   request.check_status([:waiting])
 
-  roster = records.load_roster(director, edit tx)
-  last_plan = records.load_plan(director, edit tx, roster)
-  applicant = records.applicant(roster, request)
-  made = offer.earliest(roster, applicant, last_plan) catch reason { fail refusal(reason) }
-
+  (roster, last_plan) = records.load(director, edit tx)
+  made = plan_offer(roster, last_plan, request)
   records.save_offer(director, edit tx, id, made)
   records.check_today(director, edit tx)
   Created(Terms {
@@ -44,6 +43,11 @@ fn make_offer(director: Director, edit tx: Tx, id: Int) -> Created<Terms> {
     is_earliest: made.is_earliest,
     planned_through: date_of(roster.period.end - 1),
   })
+}
+
+pub fn plan_offer(roster: Roster, last_plan: Guide, request: Request) -> Offer {
+  applicant = records.applicant(roster, request)
+  offer.earliest(roster, applicant, last_plan) catch reason { fail refusal(reason) }
 }
 
 fn refusal(reason: NoOffer) -> error.Error {

@@ -32,8 +32,15 @@ data PlannedRoom is Row {
   capacity: Size,
 }
 
+// Returns the center as it is today, and the plan behind its latest offer.
+pub fn load(director: Director, edit tx: Tx) -> (Roster, Guide) {
+  roster = load_roster(director, edit tx)
+  last_plan = load_plan(director, edit tx, roster)
+  (roster, last_plan)
+}
+
 // The enrolled children come first, and then the promised ones, in the order of their offers.
-pub fn load_roster(director: Director, edit tx: Tx) -> Roster {
+fn load_roster(director: Director, edit tx: Tx) -> Roster {
   // So no offer relies on keeping a child in a room that they've outgrown.
   claim if succeeds {
     every child in result.children { child.overstay is none }
@@ -159,7 +166,7 @@ pub fn save_offer(director: Director, edit tx: Tx, request_id: Int, offer: Offer
   _ = tx.insert_all(director.planned_steps(), steps)
 }
 
-pub fn load_plan(director: Director, edit tx: Tx, roster: Roster) -> Guide {
+fn load_plan(director: Director, edit tx: Tx, roster: Roster) -> Guide {
   var guide = Map<Int, Route>()
   for saved in tx.all<SavedStep>(
     "select * from {director.planned_steps()} order by child_id, day"

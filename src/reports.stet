@@ -1,0 +1,129 @@
+// The routes that show a director the plan: its moves, the moves behind one offer, and the promises
+// that are threatened. They name other families' children, so none of them is for parents.
+import error
+import json { Json }
+import time { Date }
+import server/db
+import server/http
+import server/verbs { Verbs }
+import ./access { Director }
+import ./calendar { GivenDate, date_of }
+import ./moves { Move }
+import ./outlook
+import ./plan { Plan }
+import ./promises
+import ./records
+import ./requests { Request }
+import ./roster { Child, Room, Roster }
+import ./search { Guide }
+
+pub fn add_routes(edit router: http.Router<Text>) {
+  router.read("GET /centers/:center/plan", show_plan)
+  router.read("GET /centers/:center/children/:id/what-if", show_what_if)
+  router.read("GET /centers/:center/requests/:id/opening", show_opening)
+}
+
+// ## The whole center
+
+data PlanReport is Json {
+  planned_through: Date,
+  is_exact: Bool,
+  threatened_promises: List<ShownThreat>,
+  children_without_room: List<ShownOverstay>,
+  moves: List<ShownMove>,
+}
+
+data ShownThreat { child: Named, promised_from: Date, could_start_on: Date? }
+ShownThreat is Json { writes_null = true }
+
+data ShownOverstay { child: Named, from: Date, through: Date }
+
+fn show_plan(director: Director, call: http.Request) -> PlanReport {
+  (roster, last_plan) = db.snapshot(tx => records.load(director, edit tx))
+  call.compute(() => report(roster, last_plan))
+}
+
+data WhatIf is http.Query { last_day: GivenDate }
+
+// Shows the plan as it would be if this child had another last day, and saves nothing.
+fn show_what_if(director: Director, call: http.Request, id: Int, what_if: WhatIf) -> PlanReport {
+  (roster, last_plan) = db.snapshot(tx => records.load(director, edit tx))
+  var changed = copy roster
+  edit child = changed.children.first_where(each => each.id == id and each.room is not none)
+    else fail error.not_found()
+  child.attends = roster.attendance(child.born_on, starts_on: none, last_day: what_if.last_day)
+  call.compute(() => report(changed, last_plan))
+}
+
+fn report(roster: Roster, last_plan: Guide) -> PlanReport {
+  outlook.Outlook { plan, threats, is_exact } = outlook.assess(roster, last_plan)
+  PlanReport {
+    planned_through: date_of(roster.period.end - 1),
+    is_exact,
+    threatened_promises: threats.map(threat => ShownThreat {
+      child: named_child(threat.child),
+      promised_from: date_of(threat.child.attends.start),
+      could_start_on: threat.could_start.map(day => date_of(day)),
+    }),
+    children_without_room: plan.roster.children.filter_map(child => {
+      span = try child.overstay
+      ShownOverstay {
+        child: named_child(child),
+        from: date_of(span.start),
+        through: date_of(span.end - 1),
+      }
+    }),
+    moves: moves.all_in(plan).map(move => shown(plan, move)),
+  }
+}
+
+// ## One request
+
+data Opening is Json { starts_on: Date, is_earliest: Bool? = none, moves: List<ShownMove> }
+
+// Shows the moves that an offer depends on now. For a waiting request, it shows the offer that
+// would be made.
+fn show_opening(director: Director, call: http.Request, id: Int) -> Opening {
+  (request, (roster, last_plan)) = db.snapshot(tx => {
+    found = error.found(tx.find<Request>(director.requests(), id))
+    (found, records.load(director, edit tx))
+  })
+
+  request.check_status([:waiting, :offered, :accepted])
+
+  call.compute(() => {
+    if request.status is not :waiting { return opening(outlook.assess(roster, last_plan).plan, id) }
+    offer = promises.plan_offer(roster, last_plan, request)
+    Opening { ..opening(offer.plan, id), is_earliest: offer.is_earliest }
+  })
+}
+
+fn opening(plan: Plan, id: Int) -> Opening {
+  child = plan.roster.children.find_where(each => each.id == id) else fail error.conflict(
+    "This promise is threatened. See the center's plan.",
+    code: "threatened",
+  )
+  Opening {
+    starts_on: date_of(plan.roster.children[child].attends.start),
+    moves: moves.behind(plan, child).map(move => shown(plan, move)),
+  }
+}
+
+// ## Moves
+
+data Named { id: Int, name: Text }
+
+data ShownMove { date: Date, child: Named, from: Named?, to: Named? }
+ShownMove is Json { writes_null = true }
+
+fn shown(plan: Plan, move: Move) -> ShownMove {
+  ShownMove {
+    date: date_of(move.day),
+    child: named_child(plan.roster.children[move.child]),
+    from: move.from.map(room => named_room(plan.roster.rooms[room])),
+    to: move.to.map(room => named_room(plan.roster.rooms[room])),
+  }
+}
+
+fn named_child(child: Child) -> Named { Named { id: child.id, name: child.name } }
+fn named_room(room: Room) -> Named { Named { id: room.id, name: room.name } }

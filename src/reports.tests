@@ -1,0 +1,106 @@
+import keys
+import server/scenarios { Reply }
+import ./scenes { TestCenter, full_center, open_center, skip_days, test_keys, with_server }
+
+with scenarios
+with Keys, keys.KeyChecks = test_keys()
+
+fn moves_in(reply: Reply) -> List<Text> {
+  json.decode<List<ShownMove>>(reply.json_at("moves")).map(
+    move => "{move.date} {move.child.name}: {move.from?.name else "home"} to {move.to?.name else "home"}"
+  )
+}
+
+fn chain_on(date: Str) -> List<Text> {
+  [
+    "{date} Pia: Preschool to home",
+    "{date} Tom: Toddlers to Preschool",
+    "{date} Ivy: Infants to Toddlers",
+    "{date} Bea: home to Infants",
+  ]
+}
+
+fn promise_bea(center: TestCenter) -> Int {
+  bea = center.request(center.add_parent("ann"), "Bea").int_at("id")
+  expect center.offer(bea).status() == 201
+  bea
+}
+
+test "a director sees the moves behind an offer, before and after making it" {
+  with_server(() => {
+    (acorn, _) = full_center("acorn")
+    bea = acorn.request(acorn.add_parent("ann"), "Bea").int_at("id")
+    expect moves_in(acorn.get("/requests/{bea}/opening")) == chain_on("2027-06-01")
+    expect not acorn.get("/plan").contains("Bea")
+
+    _ = acorn.offer(bea)
+    expect moves_in(acorn.get("/requests/{bea}/opening")) == chain_on("2027-06-01")
+    expect moves_in(acorn.get("/plan")) == chain_on("2027-06-01")
+  })
+}
+
+test "a director sees which promise a longer stay threatens, and offers the family a new date" {
+  with_server(() => {
+    (acorn, ids) = full_center("acorn")
+    bea = promise_bea(acorn)
+
+    what_if = acorn.get("/children/{ids.pia}/what-if?last_day=2027-07-30")
+    expect what_if.json_at("threatened_promises")
+      == `[{"child":{"id":4,"name":"Bea"},"promised_from":"2027-06-01","could_start_on":"2027-08-02"}]`
+    expect acorn.get("/plan").int_at("threatened_promises.size") == 0
+
+    acorn.set_last_day(ids.pia, "2027-07-30")
+    expect acorn.get("/plan").body == what_if.body
+    expect acorn.get("/requests/{bea}/opening").text_at("code") == "threatened"
+
+    _ = acorn.delete("/requests/{bea}/offer")
+    expect acorn.offer(bea).text_at("starts_on") == "2027-08-02"
+    expect moves_in(acorn.get("/plan")) == chain_on("2027-08-02")
+  })
+}
+
+test "the plan names the enrolled children whom a longer stay leaves without a room" {
+  with_server(() => {
+    (acorn, ids) = full_center("acorn")
+    acorn.set_last_day(ids.pia, "2027-10-29")
+    expect acorn.get("/plan").json_at("children_without_room")
+      == `[{"child":{"id":1,"name":"Ivy"},"from":"2027-10-15","through":"2027-10-29"}]`
+  })
+}
+
+test "moves that nobody has recorded are planned for today" {
+  with_server(() => {
+    (acorn, _) = full_center("acorn")
+    _ = promise_bea(acorn)
+    skip_days(96)  // to a Saturday
+    expect moves_in(acorn.get("/plan")) == chain_on("2027-06-07")[1..]
+  })
+}
+
+test "the later offer is the one that's threatened, even if its request came first" {
+  with_server(() => {
+    acorn = open_center("acorn")
+    room = acorn.add_room("Infants", 2, 18, capacity: 2).int_at("id")
+    cal = acorn.request(acorn.director, "Cal").int_at("id")
+    _ = promise_bea(acorn)
+    _ = acorn.offer(cal)
+
+    _ = acorn.patch("/rooms/{room}", `{"capacity":1}`)
+    expect acorn.get("/plan").text_at("threatened_promises.0.child.name") == "Cal"
+
+    expect acorn.delete("/rooms/{room}").status() == 204
+    expect acorn.get("/plan").int_at("threatened_promises.size") == 2
+  })
+}
+
+test "a baby keeps the room that their offer planned, when another becomes as good" {
+  with_server(() => {
+    acorn = open_center("acorn")
+    closed = acorn.add_room("Ducklings", 2, 18, capacity: 0).int_at("id")
+    _ = acorn.add_room("Goslings", 2, 18)
+    bea = promise_bea(acorn)
+
+    _ = acorn.patch("/rooms/{closed}", `{"capacity":1}`)
+    expect moves_in(acorn.get("/requests/{bea}/opening")) == ["2027-03-01 Bea: home to Goslings"]
+  })
+}

@@ -81,6 +81,8 @@ fn Draft.move_on_time(edit self, first: Size, end: Size) {
   if end - first == 1 { return @shorten_overstay(first) }
 
   middle = (first + end) / 2
+
+  // allow(deep-input): each call has half as many children.
   @move_on_time(first, middle)
   @move_on_time(middle, end)
 }
@@ -112,6 +114,8 @@ fn Draft.keep_promises(edit self, promised: [Child]) -> List<Child> {
   if promised.size == 1 { return promised }
 
   middle = promised.size / 2
+
+  // allow(deep-input): each call has half as many children.
   broken = @keep_promises(promised[..middle])
   broken + @keep_promises(promised[middle..])
 }

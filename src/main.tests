@@ -1,0 +1,85 @@
+// These tests find each route by themselves, including any that's added later.
+import json
+import keys
+import server/access_test { Customer }
+import server/scenarios
+import server/test_db
+import server/two_worlds
+import ./scenes { full_center, test_keys, with_server }
+
+with scenarios
+with Keys, keys.KeyChecks = test_keys()
+
+fn set_up_center(name: Str) -> Customer {
+  center = scenes.open_center(name)
+  _ = center.patch("", `{"planning_months":37}`)  // A small number would be taken for an id.
+  room = center.add_room("{name} infants", 2, 18, capacity: 99).int_at("id")
+  _ = center.delete("/rooms/{center.add_room("{name} annex", 2, 18).int_at("id")}")
+  _ = center.add_room("{name} toddlers", 12, 36, capacity: 99)
+  child = center.add_child("{name} enrolled child", "2026-10-01", room).int_at("id")
+  _ = center.get("/children/{child}/what-if?last_day=2027-03-15")
+
+  (parent, neighbor) = (center.add_parent("{name} parent"), center.add_parent("{name} neighbor"))
+  own = center.request(parent, "{name} own baby")
+  family = own.int_at("family_id")
+  _ = center.offer(own.int_at("id"))
+
+  // The neighbor has a request at each stage.
+  ids = [0, 1, 2, 3].map(n => center.request(neighbor, "{name} other baby {n}").int_at("id"))
+  for id in ids[1..] { _ = center.offer(id) }
+  for id in ids[2..] {
+    _ = center.post("/requests/{id}/accept", `{"starts_on":"2027-03-01"}`)
+  }
+
+  _ = center.post("/requests/{ids[3]}/enroll", json.object().put("room_id", room).finish())
+
+  for list in ["accounts", "rooms", "children", "requests"] {
+    _ = center.get("/{list}?after={center.get("/{list}?limit=1").text_at("next")}")
+  }
+
+  Customer {
+    people: [center.director, parent, neighbor],
+    never_sees: [
+      (
+        [parent],
+        "select name from child union select name from request where family_id <> {family}",
+      ),
+      ([parent], "select name from account where id <> {family}"),
+    ],
+    never_changes: [
+      ([parent], "select * from request where family_id <> {family}"),
+      ([parent], "select * from child"),
+      ([parent], "select * from center"),
+    ],
+    refused: [
+      (
+        parent,
+        "/centers/:center/* except /centers/:center /centers/:center/requests /centers/:center/requests/:id /centers/:center/requests/:id/accept",
+      ),
+    ],
+  }
+}
+
+test "each route keeps centers apart, and keeps parents from other families' details" {
+  set_time_limit(10m)
+  access_test.run(
+    with_server,
+    set_up_center,
+    // Only the operator can call these, as accounts.tests shows.
+    [:untested("POST /centers"), :untested("POST /centers/:center/directors")],
+    read_rows: test_db.rows,
+  )
+}
+
+test "a parent can't tell that another family has been offered a place" {
+  set_time_limit(5m)
+  two_worlds.run(with_server, worlds => {
+    (acorn, _) = full_center("acorn")
+    (ann, bo) = (acorn.add_parent("ann"), acorn.add_parent("bo"))
+    _ = acorn.request(bo, "Cal")
+    bea = acorn.request(ann, "Bea").int_at("id")
+    _ = worlds.secretly(owner: ann, outsiders: [bo], () => acorn.offer(bea))
+    expect bo.post("{acorn.path}/requests/{bea}/accept", `{"starts_on":"2027-06-01"}`).status()
+      == 404
+  })
+}

@@ -21,9 +21,11 @@ pub type Name = Text
   where not it.is_blank() and it.char_count() <= 200, "must have 1 to 200 characters"
 
 type ZoneName = Text where tzdata.load(it) is not none, "must be a time zone, such as Europe/Oslo"
-type PlanningMonths = Int where 1 <= it <= 60
+type PlanningMonths = Int where 1 <= it <= 72
 
-data Settings is Json { name: Name, time_zone: ZoneName, planning_months: PlanningMonths = 24 }
+// Six years follow an unborn baby until school. With less, an offer can cause a shortage just
+// beyond the period, which comes into view later.
+data Settings is Json { name: Name, time_zone: ZoneName, planning_months: PlanningMonths = 72 }
 
 pub data Center is Json, Row {
   id: Id<Centers>,

@@ -5,13 +5,13 @@ import ./scenes { open_center, operator, test_keys, with_server }
 with scenarios
 with Keys, keys.KeyChecks = test_keys()
 
-test "the operator adds a center, which plans two years ahead" {
+test "the operator adds a center, which plans six years ahead" {
   with_server(() => {
     body = `{"name":"Acorn","time_zone":"America/Chicago"}`
     expect anonymous().post("/centers", body).status() == 401
 
     added = operator().post("/centers", body)
-    expect added.status() == 201 and added.int_at("planning_months") == 24
+    expect added.status() == 201 and added.int_at("planning_months") == 72
   })
 }
 
@@ -21,7 +21,7 @@ test "a center needs a name, a real time zone and a planning period" {
       `{"name":" ","time_zone":"UTC"}`,
       `{"name":"Acorn","time_zone":"Mars/Olympus"}`,
       `{"name":"Acorn","time_zone":"UTC","planning_months":0}`,
-      `{"name":"Acorn","time_zone":"UTC","planning_months":61}`,
+      `{"name":"Acorn","time_zone":"UTC","planning_months":73}`,
     ] {
       expect operator().post("/centers", body).status() == 400
     }

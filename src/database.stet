@@ -18,7 +18,7 @@ pub Migrations is db.Schema {
           id bigserial primary key,
           name text not null,
           time_zone text not null,
-          planning_months bigint not null check (planning_months between 1 and 60))
+          planning_months bigint not null check (planning_months between 1 and 72))
         """,
     ),
     db.step(

@@ -105,3 +105,16 @@ test "a family accepts its offer, and the baby is enrolled once the others have 
     expect acorn.delete("/children/{bea}").status() == 204 and ann.get(path).status() == 404
   })
 }
+
+test "by default, an offer has to keep working until the baby starts school" {
+  with_server(() => {
+    acorn = open_center("acorn")
+    nursery = acorn.add_room("Nursery", 2, 48, capacity: 2).int_at("id")
+    _ = acorn.add_room("Pre-K", 48, 60)
+    _ = acorn.add_child("Ivy", "2026-04-15", nursery)
+
+    // There's a place today, but both would need Pre-K in 2031.
+    bea = acorn.request(acorn.director, "Bea").int_at("id")
+    expect acorn.offer(bea).text_at("starts_on") == "2031-04-15"
+  })
+}

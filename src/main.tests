@@ -5,6 +5,7 @@ import server/access_test { Customer }
 import server/scenarios
 import server/test_db
 import server/two_worlds
+import ./calendar { Weekday }
 import ./scenes { full_center, test_keys, with_server }
 
 with scenarios
@@ -17,7 +18,10 @@ fn set_up_center(name: Str) -> Customer {
   _ = center.delete("/rooms/{center.add_room("{name} annex", 2, 18).int_at("id")}")
   _ = center.add_room("{name} toddlers", 12, 36, capacity: 99)
   child = center.add_child("{name} enrolled child", "2026-10-01", room).int_at("id")
-  _ = center.patch("/children/{child}", `{"weekdays":["monday","friday"]}`)
+  _ = center.patch(
+    "/children/{child}",
+    json.object().put("weekdays", Weekday.all).put("last_day", "2027-12-31").finish(),
+  )
   _ = center.get("/children/{child}/what-if?last_day=2027-03-15")
 
   (parent, neighbor) = (center.add_parent("{name} parent"), center.add_parent("{name} neighbor"))

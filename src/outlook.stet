@@ -1,9 +1,9 @@
 // Plans for everyone who's enrolled or promised. If they don't all fit, it says who's affected.
-import ./calendar { Day, Span }
+import ./calendar { Day, Span, day_at_age }
 import ./offer { possible_starts, with_applicant }
 import ./plan { Plan, Route }
 import ./roster { Child, Roster }
-import ./search { Effort, Guide, find_routes }
+import ./search { Effort, Guide, find_routes, guide_from }
 
 pub data Outlook {
   // It has every enrolled child, and the promises that can be kept. An enrolled child who will have
@@ -67,6 +67,9 @@ fn Draft.adopt(edit self, take roster: Roster) -> Bool {
   outcome = find_routes(roster, @guide, edit @effort)
   if outcome is :undecided { @is_exact = false }
   :found(routes) = outcome else return false
+
+  // The next search starts from these routes, or it would have to solve their tight spots again.
+  for id, route in guide_from(roster, routes) { @guide[id] = route }
   @roster = roster
   @routes = routes
   true
@@ -82,7 +85,7 @@ fn Draft.move_on_time(edit self, first: Size, end: Size) {
 
   middle = (first + end) / 2
 
-  // allow(deep-input): each call has half as many children.
+  // allow(may-not-terminate): each call has half as many children.
   @move_on_time(first, middle)
   @move_on_time(middle, end)
 }
@@ -96,7 +99,12 @@ fn Draft.shorten_overstay(edit self, child: Size) {
     end: day,
   }))
 
-  _ = days.partition_point(day => day < end and @adopt_overstay(child, Span { start: day, end }))
+  // It can only start when the child outgrows a room.
+  born_on = @roster.children[child].born_on
+  var starts =
+    @roster.rooms.map(room => max(day_at_age(born_on, room.max_age), period.start)).sorted()
+  starts.dedup()
+  _ = starts.partition_point(start => start < end and @adopt_overstay(child, Span { start, end }))
 }
 
 fn Draft.adopt_overstay(edit self, child: Size, overstay: Span) -> Bool {
@@ -115,7 +123,7 @@ fn Draft.keep_promises(edit self, promised: [Child]) -> List<Child> {
 
   middle = promised.size / 2
 
-  // allow(deep-input): each call has half as many children.
+  // allow(may-not-terminate): each call has half as many children.
   broken = @keep_promises(promised[..middle])
   broken + @keep_promises(promised[middle..])
 }

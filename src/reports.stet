@@ -18,9 +18,12 @@ import ./roster { Child, Room, Roster }
 import ./search { Guide }
 
 pub fn add_routes(edit router: http.Router<Text>) {
-  router.read("GET /centers/:center/plan", show_plan)
-  router.read("GET /centers/:center/children/:id/what-if", show_what_if)
-  router.read("GET /centers/:center/requests/:id/opening", show_opening)
+  // The report on a large, overfull center takes seconds.
+  router.with(http.Options { slow: :finish }, group => {
+    group.read("GET /centers/:center/plan", show_plan)
+    group.read("GET /centers/:center/children/:id/what-if", show_what_if)
+    group.read("GET /centers/:center/requests/:id/opening", show_opening)
+  })
 }
 
 // ## The whole center

@@ -25,15 +25,19 @@ pub fn guide_from(roster: Roster, routes: [Route]) -> Guide {
 // Packing weekdays into rooms is NP-hard, so a search has to be able to give up. This is the work
 // that all of a request's searches may still do, where a unit is weighing one move or counting one
 // child. Unlike a time limit, it gives the same answer however busy the machine is.
-pub data Effort { left: Int = 5_000_000 }
+pub data Effort { left: Int = 10_000_000 }
 
-const max_moves_per_search = 20_000
+// With less than this left, searches give up sooner, so that a few hard questions don't leave the
+// many easy ones unanswered.
+const reserved_effort = 6_000_000
 
 pub fn find_routes(roster: Roster, guide: Guide, edit effort: Effort) -> Outcome {
   if effort.left <= 0 { return :undecided }
 
+  is_hurried = effort.left < reserved_effort
+  max_moves_undone = if is_hurried { 200 } else { 20_000 }
   var search = Search.new(roster, guide), counted_days = Set<Day>()
-  for _ in 0..max_moves_per_search {
+  while search.moves_undone < max_moves_undone {
     var choice = search.next_choice() else return :found(search.routes())
     effort.left -= 1 + choice.options.size
     if effort.left <= 0 { return :undecided }
@@ -49,6 +53,8 @@ pub fn find_routes(roster: Roster, guide: Guide, edit effort: Effort) -> Outcome
 
     search.take_best(choice)
   }
+
+  if is_hurried { return :undecided }
 
   // It may have been stuck on one day, when a later one rules out every plan.
   for day in roster.period.start..roster.period.end {
@@ -95,6 +101,7 @@ type Search {
   occupants: List<List<ChildIndex>>,
   headcounts: List<[Int; 5]>,
   trail: List<Taken> = [],
+  moves_undone: Int = 0,
 }
 
 fn Search.new(roster: Roster, guide: Guide) -> Search {
@@ -151,6 +158,7 @@ fn Search.take_best(edit self, take choice: Choice) {
 fn Search.go_back(edit self, blame: Set<TrailIndex>) -> Choice? {
   while @trail.pop() is some(taken) {
     @put(taken.move.child, taken.before)
+    @moves_undone += 1
     if blame.has(@trail.size) {
       var choice = taken.rest
       choice.blame.extend(blame.filter(index => index < @trail.size).keys())

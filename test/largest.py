@@ -1,0 +1,186 @@
+#!/usr/bin/env python3
+"""Runs two copies of the built server on one database. It races them for the last places in a
+room, and then takes the largest center that's allowed through each route that plans."""
+import calendar
+import json
+import os
+import random
+import subprocess
+import time
+import urllib.error
+import urllib.request
+from concurrent.futures import ThreadPoolExecutor
+from datetime import date, datetime, timedelta, timezone
+
+PORTS = [int(os.environ["PORT"]), int(os.environ["PORT"]) + 1]
+OPERATOR = "the-operator-token-for-this-script"
+WEEK = ["monday", "tuesday", "wednesday", "thursday", "friday"]
+TODAY = datetime.now(timezone.utc).date()
+
+
+def send(token, method, path, body=None, port=PORTS[0]):
+    request = urllib.request.Request(
+        f"http://127.0.0.1:{port}{path}",
+        data=None if body is None else json.dumps(body, default=str).encode(),
+        method=method,
+        headers={"authorization": f"Bearer {token}", "content-type": "application/json"},
+    )
+    try:
+        reply = urllib.request.urlopen(request, timeout=60)
+    except urllib.error.HTTPError as refusal:
+        reply = refusal
+    return reply.status, json.loads(reply.read() or "null")
+
+
+def expect(status, reply):
+    assert reply[0] == status, reply
+    return reply[1]
+
+
+class Center:
+    def __init__(self):
+        center = expect(201, send(OPERATOR, "POST", "/centers", {"name": "A", "time_zone": "UTC"}))
+        self.path = f"/centers/{center['id']}"
+        director = expect(201, send(OPERATOR, "POST", self.path + "/directors", {"name": "Dana"}))
+        self.token = director["token"]
+
+    def send(self, method, path, body=None, port=PORTS[0]):
+        return send(self.token, method, self.path + path, body, port)
+
+    def add(self, path, **body):
+        return expect(201, self.send("POST", path, {"name": "n" * 200, **body}))
+
+    def timed(self, status, method, path):
+        began = time.monotonic()
+        reply = expect(status, self.send(method, path))
+        print(f"{time.monotonic() - began:5.2f} s  {method} {path}")
+        return reply
+
+
+def race_for_the_last_places():
+    center = Center()
+    center.add("/rooms", min_age_months=0, max_age_months=12, capacity=3)
+    requests = [
+        center.add("/requests", born_on=TODAY, weekdays=WEEK, wanted_from=TODAY) for _ in range(12)
+    ]
+
+    def offer(request):
+        return center.send("POST", f"/requests/{request['id']}/offer", port=PORTS[request["id"] % 2])
+
+    with ThreadPoolExecutor(12) as pool:
+        statuses = sorted(status for status, _ in pool.map(offer, requests))
+    assert statuses == [201] * 3 + [409] * 9, statuses
+
+
+def date_at_age(child, months):
+    born = date.fromisoformat(child["born_on"])
+    year, month = divmod(born.year * 12 + born.month - 1 + months, 12)
+    return str(date(year, month + 1, min(born.day, calendar.monthrange(year, month + 1)[1])))
+
+
+def replay(plan, rooms, children):
+    """Follows a plan's moves as a director would, and checks the rules on every open day."""
+    places = {id: child["room_id"] for id, child in children.items() if "room_id" in child}
+    waits = {wait["child"]["id"]: wait for wait in plan["children_without_room"]}
+    moves = plan["moves"][::-1]
+    first = datetime.now(timezone.utc).date()
+    for count in range((date.fromisoformat(plan["planned_through"]) - first).days + 1):
+        if (first + timedelta(count)).weekday() >= 5:
+            continue
+
+        day = str(first + timedelta(count))
+        while moves and moves[-1]["date"] <= day:
+            move = moves.pop()
+            assert places.pop(move["child"]["id"], None) == (move["from"] or {}).get("id"), move
+            if move["to"]:
+                places[move["child"]["id"]] = move["to"]["id"]
+
+        free = {id: dict.fromkeys(WEEK, room["capacity"]) for id, room in rooms.items()}
+        for id, room_id in places.items():
+            child, room = children[id], rooms[room_id]
+            is_reported = id in waits and waits[id]["from"] <= day <= waits[id]["through"]
+            assert day >= date_at_age(child, room["min_age_months"]), (day, id)
+            assert day < date_at_age(child, room["max_age_months"]) or is_reported, (day, id)
+            for weekday in child["weekdays"]:
+                free[room_id][weekday] -= 1
+                assert free[room_id][weekday] >= 0, (day, room_id)
+
+
+def plan_the_largest_center():
+    center, rng = Center(), random.Random(1)
+    rooms, children = {}, {}
+
+    def weekdays():
+        return WEEK if rng.random() < 0.6 else rng.sample(WEEK, rng.randint(2, 4))
+
+    for youngest, oldest, capacity, enrolled in 10 * [
+        (2, 18, 9, 9), (12, 30, 11, 10), (24, 48, 14, 14), (36, 60, 17, 15)
+    ]:
+        room = center.add("/rooms", min_age_months=youngest, max_age_months=oldest, capacity=capacity)
+        rooms[room["id"]] = room
+        for _ in range(enrolled):
+            born_on = TODAY - timedelta(rng.randint(youngest * 31, oldest * 30 - 10))
+            child = center.add("/children", born_on=born_on, weekdays=weekdays(), room_id=room["id"])
+            children[child["id"]] = child
+
+    def ask():
+        born_on = TODAY - timedelta(rng.randint(0, 120))
+        return center.add("/requests", born_on=born_on, weekdays=weekdays(), wanted_from=TODAY)
+
+    while len(children) < 500:
+        request = ask()
+        center.timed(201, "POST", f"/requests/{request['id']}/offer")
+        children[request["id"]] = request
+
+    one_more = ask()["id"]
+    center.timed(200, "GET", f"/requests/{one_more}/opening")
+    assert center.timed(409, "POST", f"/requests/{one_more}/offer")["code"] == "too_many_children"
+    assert center.timed(200, "GET", f"/requests/{request['id']}/opening")["moves"]
+
+    plan = center.timed(200, "GET", "/plan")
+    assert plan["threatened_promises"] == plan["children_without_room"] == []
+    replay(plan, rooms, children)
+    what_if = center.timed(200, "GET", f"/children/{child['id']}/what-if?last_day=2999-12-31")
+    assert child["id"] in [wait["child"]["id"] for wait in what_if["children_without_room"]]
+    replay(what_if, rooms, children)
+
+    # At its busiest the oldest group is now a few places short, which should strand only a few.
+    for id, room in rooms.items():
+        if room["max_age_months"] == 60:
+            rooms[id] = expect(200, center.send("PATCH", f"/rooms/{id}", {"capacity": 15}))
+    plan = center.timed(200, "GET", "/plan")
+    assert 0 < len(plan["children_without_room"]) < 50
+    replay(plan, rooms, children)
+
+    # With a gap between the first two age groups, most infants are stranded.
+    for id, room in rooms.items():
+        if room["max_age_months"] == 18:
+            rooms[id] = expect(200, center.send("PATCH", f"/rooms/{id}", {"max_age_months": 3}))
+    plan = center.timed(200, "GET", "/plan")
+    assert plan["threatened_promises"] and plan["children_without_room"]
+    replay(plan, rooms, children)
+
+
+def wait_until_ready(port):
+    for _ in range(300):
+        try:
+            return urllib.request.urlopen(f"http://127.0.0.1:{port}/healthz", timeout=5).close()
+        except OSError:
+            time.sleep(0.1)
+    raise SystemExit("the server didn't start")
+
+
+servers = []
+try:
+    for port in PORTS:
+        settings = {**os.environ, "PORT": str(port), "ADMIN_TOKEN": OPERATOR}
+        with open(f"{port}.log", "w") as log:
+            servers.append(subprocess.Popen([os.environ["PROGRAM"]], env=settings, stderr=log))
+        wait_until_ready(port)
+
+    race_for_the_last_places()
+    plan_the_largest_center()
+finally:
+    for server in servers:
+        server.terminate()
+        server.wait()

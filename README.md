@@ -1,4 +1,109 @@
 # When a Crib Opens
 
-An HTTP service, on Postgres, that follows children moving up through a daycare's rooms to find the
-earliest date on which a new baby can be promised a place.
+An HTTP service, on Postgres, that finds the earliest date on which a daycare can promise a new baby
+a place. A crib opens when an infant moves to the toddler room, which may wait on a toddler moving
+to preschool. The service follows those chains to the end of the planning period, so the date keeps
+working as everyone grows. Directors see the moves behind each offer, and which promises are
+threatened when a child stays longer. Parents see only their own requests.
+
+## Running it
+
+Build it with `stet build`. It needs Postgres 14 or later, and creates its own tables.
+
+    export ADMIN_TOKEN=$(openssl rand -hex 16)   # the operator's token
+    kit/bin/with-database tmp/main &             # on a development database
+
+In production, set `DATABASE_URL` and run the program by itself. It listens on `HOST` and `PORT`
+(127.0.0.1:8080), and `HOSTS` lists the names that it answers to. Copies can share a database.
+
+## An example
+
+    call() { curl -s "127.0.0.1:8080$2" -H "Authorization: Bearer $1" ${3:+--json "$3"}; echo; }
+    token() { sed 's/.*"token":"\([^"]*\)".*/\1/'; }
+    WEEK='["monday","tuesday","wednesday","thursday","friday"]'
+    in_months() { date -d "$1 months" +%F; }
+
+    call $ADMIN_TOKEN /centers '{"name":"Acorn","time_zone":"America/Chicago"}'
+    DANA=$(call $ADMIN_TOKEN /centers/1/directors '{"name":"Dana"}' | token)
+    ANN=$(call $DANA /centers/1/accounts '{"name":"Ann","role":"parent"}' | token)
+
+    # Dana enters two full rooms. Tom leaves in three months.
+    call $DANA /centers/1/rooms '{"name":"Infants","min_age_months":2,"max_age_months":18,"capacity":1}'
+    call $DANA /centers/1/rooms '{"name":"Toddlers","min_age_months":12,"max_age_months":24,"capacity":1}'
+    call $DANA /centers/1/children '{"name":"Ivy","born_on":"'$(in_months -11)'","weekdays":'$WEEK',"room_id":1}'
+    call $DANA /centers/1/children '{"name":"Tom","born_on":"'$(in_months -19)'","weekdays":'$WEEK',"room_id":2,"last_day":"'$(in_months 3)'"}'
+
+    # Ann asks for Mondays, and is offered the first one after Tom leaves, when Ivy can move up.
+    call $ANN /centers/1/requests '{"name":"Bea","born_on":"'$(in_months -2)'","weekdays":["monday"],"wanted_from":"'$(in_months 0)'"}'
+    call $DANA /centers/1/requests/3/offer '{}'
+    call $DANA /centers/1/requests/3/opening
+    call $ANN /centers/1/requests/3
+
+    # If Tom stayed another month, the promise to Bea would be threatened.
+    call $DANA "/centers/1/children/2/what-if?last_day=$(in_months 4)"
+
+## Routes
+
+Send JSON, with `Authorization: Bearer TOKEN`. The operator adds a center with `POST /centers`
+(`name`, `time_zone`, and `planning_months`, which is 1 to 72 and by default 72). The other routes
+are under `/centers/:center`.
+
+| Route | Who | What it does |
+|-|-|-|
+| `POST /directors` | operator | Adds a director (`name`), and shows their token once |
+| `GET`, `PATCH` the center | parent or director; director | Shows or changes its settings |
+| `GET`, `POST /accounts` | director | Lists accounts, or adds one (`name`, `role`: `parent` or `director`) and shows its token once |
+| `POST /accounts/:id/token` | director | Replaces an account's token |
+| `GET`, `POST /rooms`; `PATCH`, `DELETE /rooms/:id` | director | `name`, `min_age_months`, `max_age_months`, `capacity` |
+| `GET`, `POST /children`; `PATCH`, `DELETE /children/:id` | director | `name`, `born_on`, `weekdays`, `room_id`, and optionally `last_day`. Change `room_id` to record a move |
+| `GET`, `POST /requests`; `GET`, `DELETE /requests/:id` | parent or director | `name`, `born_on` (or the due date), `weekdays`, `wanted_from`. The list takes `?status=`: `waiting`, `offered`, `accepted` or `enrolled` |
+| `GET /requests/:id/opening` | director | Shows the start date and the moves behind it, for an offer that was made or that would be |
+| `POST`, `DELETE /requests/:id/offer` | director | Offers the earliest date and holds the place, or takes the offer back |
+| `POST /requests/:id/accept` | parent or director | Accepts the offer for `starts_on` |
+| `POST /requests/:id/enroll` | director | Records that the child has started in `room_id` |
+| `GET /plan` | director | Lists all `moves`, `threatened_promises` (each with the date that it `could_start_on`), and `children_without_room` |
+| `GET /children/:id/what-if?last_day=` | director | The same, as if that child had another last day. Saves nothing |
+
+A move's `from` is null for a start, and its `to` is null for a departure, whose date is the first
+open day without the child. Lists take `limit` and `after`, writes take an `Idempotency-Key`, and
+`/healthz` is for readiness checks. A 409 has a `code`: `no_place`, `center_overfull`, `undecided`,
+`threatened`, `room_full`, `too_young`, `too_early`, `offer_changed`, `wrong_status`, `room_in_use`,
+or one that begins with `too_many_`.
+
+## What's proved, and what isn't
+
+**Checked on every call.** The search only proposes a plan. Before its moves are shown or an offer
+is made on it, a separate check goes through each open day of the planning period. It's proved that
+in a plan which passes:
+
+- No room has more children than its capacity, for any weekday, on any day.
+- On each day that a child attends, they have a room that they're old enough for and haven't
+  outgrown. The one exception is the waits that a report lists in `children_without_room`.
+
+**Proved.**
+
+- The plan behind an offer has the new child, and everyone who was read from the database, with
+  their dates and weekdays unchanged. Reading the right rows, and saving the offer, are only tested.
+- The offered day is in the planning period, on one of the family's weekdays, and no sooner than
+  the first day that they asked for. Turning dates and ages into the planner's days, and back, is
+  only tested, apart from the arithmetic that skips weekends.
+
+**Only tested.**
+
+- That the date is the earliest, that children only move up, and that the right promises are called
+  threatened. These are compared with a slow, exhaustive planner on thousands of small centers.
+- That the moves in a reply match the plan that was checked, which of them are behind an offer, and
+  a threatened promise's `could_start_on`.
+- That simultaneous offers never share a place, even from two copies of the server.
+- That parents see nothing of other families, and centers nothing of each other, on every route
+  that they can call.
+
+**The search can give up.** Packing part-time weeks into rooms is a hard problem, so its effort is
+limited. In made-up centers, that mattered where several full rooms had the same ages and many
+children were part-time: there it affected a fifth to a half of the offers. Such an offer is as safe
+as any other, but says `"is_earliest": false`, since an earlier date wasn't ruled out. A report says
+`"is_exact": false` if it may list more trouble than there is. At 500 children in 40 rooms, an offer
+took about 0.15 s, and the report on a badly overfull center 5 s.
+
+NOTES.md has the decisions that the spec left open. To read the code, start with src/plan.stet and
+src/search.stet.

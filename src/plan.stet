@@ -99,7 +99,6 @@ fn rooms_have_space(roster: Roster, routes: [Route], day: Day, weekday: Weekday)
 
   var counts = List.filled(roster.rooms.size, 0)
   for at, child in roster.children {
-    invariant counts.size == roster.rooms.size
     invariant every room, count in counts {
       count == headcount(roster.children[..at], routes, room, day, weekday) and 0 <= count <= at
     }

@@ -71,12 +71,14 @@ pub fn has_plan(roster: Roster) -> Bool {
 // ## Made-up centers
 // They're tiny and crowded, and their children grow up in a few months, so that chains are common.
 
-const period = Span { start: 15_000, end: 15_060 }
+pub fn random_weekdays(edit rng: random.Rng) -> List<Weekday> {
+  var weekdays = copy Weekday.all[..]
+  rng.shuffle(edit weekdays)
+  weekdays[..rng.between(1, 5)]
+}
 
-pub fn random_child(edit rng: random.Rng, id: Int, age_in_days: Int) -> Child {
-  var weekdays = Weekday.all[..3].filter(_ => rng.chance(0.6))
-  if weekdays.is_empty() { weekdays = [:monday, :friday] }
-
+pub fn random_child(edit rng: random.Rng, period: Span, id: Int, age_in_days: Int) -> Child {
+  weekdays = random_weekdays(edit rng)
   born_on = date_for(period.start).plus_days(-age_in_days) else panic("too early")
   end = if rng.chance(0.5) { period.end } else { rng.between(period.start + 1, period.end) }
   Child {
@@ -91,6 +93,8 @@ pub fn random_child(edit rng: random.Rng, id: Int, age_in_days: Int) -> Child {
 
 // Its enrolled children come first. They're old enough for their rooms, and fit in them today.
 pub fn random_center(edit rng: random.Rng) -> Roster {
+  start = 15_000 + rng.below(5)
+  period = Span { start, end: start + 60 }
   var roster = Roster { period, rooms: [], children: [] }
   for id in 0..rng.between(2, 4) {
     min_age = if id == 0 { 0 } else { rng.between(1, 4) }
@@ -104,13 +108,13 @@ pub fn random_center(edit rng: random.Rng) -> Roster {
   for id in 0..rng.between(2, 6) {
     room = rng.below(roster.rooms.size)
     age_in_days = roster.rooms[room].min_age * 31 + rng.below(90)
-    roster.children.push(Child { ..random_child(edit rng, id, age_in_days), room })
+    roster.children.push(Child { ..random_child(edit rng, period, id, age_in_days), room })
     if not fits(roster, roster.children.map(child => child.room)) { _ = roster.children.pop() }
   }
 
   for id in 10..10 + rng.below(3) {
     age_in_days = rng.below(60)
-    var child = random_child(edit rng, id, age_in_days)
+    var child = random_child(edit rng, period, id, age_in_days)
     child.attends.start = rng.between(period.start, child.attends.end - 1)
     roster.children.push(child)
   }

@@ -1,11 +1,12 @@
 import random
 import ./calendar { Weekday, date_of }
+import ./guides
 import ./model
 import ./samples { child, full_rooms, infants, preschool, small_center, toddlers }
 
 // Returns the date that's offered, or why none is.
-fn answer(roster: Roster, applicant: Child) -> Text {
-  offer = earliest(roster, applicant, Map()) catch reason { return "{reason.name}" }
+fn answer(roster: Roster, applicant: Child, last_plan: Guide = Map()) -> Text {
+  offer = earliest(roster, applicant, last_plan) catch reason { return "{reason.name}" }
   expect offer.is_earliest
   "{date_of(offer.start)}"
 }
@@ -59,7 +60,7 @@ test "the day that's offered is the first for which the slow model has a plan" {
   for seed in 0..600 {
     var rng = random.new(u64(seed))
     center = model.random_center(edit rng)
-    applicant = model.random_child(edit rng, id: 99, age_in_days: seed % 90)
+    applicant = model.random_child(edit rng, center.period, id: 99, age_in_days: seed % 90)
 
     var expected = if model.has_plan(center) { "no_place" } else { "center_overfull" }
     for start in applicant.attends.start..applicant.attends.end {
@@ -72,7 +73,9 @@ test "the day that's offered is the first for which the slow model has a plan" {
       }
     }
 
-    expect (seed, answer(center, applicant)) == (seed, expected)
+    for guide in guides.for_center(edit rng, center) {
+      expect (seed, answer(center, applicant, guide)) == (seed, expected)
+    }
   }
 
   expect delayed > 50

@@ -1,5 +1,6 @@
 import random
 import ./calendar { date_of }
+import ./guides
 import ./model
 import ./samples { child, full_rooms, small_center }
 
@@ -53,6 +54,14 @@ test "the slow model agrees about which promises are threatened, and that each o
     var rng = random.new(u64(seed))
     center = model.random_center(edit rng)
     outlook = assess(center, Map())
+
+    // A saved plan can change the moves, but not who's in trouble.
+    for guide in guides.for_center(edit rng, center) {
+      guided = assess(center, guide)
+      expect guided.is_exact
+      expect (seed, guided.plan.roster, guided.threats)
+        == (seed, outlook.plan.roster, outlook.threats)
+    }
 
     enrolled = Roster { ..center, children: center.children.filter(each => each.room is not none) }
     var kept = Roster {

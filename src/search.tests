@@ -1,4 +1,5 @@
 import random
+import ./guides
 import ./model
 import ./roster { Room }
 import ./samples { child, full_rooms, infants, on, preschool, small_center, toddlers }
@@ -58,19 +59,22 @@ test "the search finds a plan exactly when the slow model does, and only moves c
   for seed in 0..3_000 {
     var rng = random.new(u64(seed))
     center = model.random_center(edit rng)
-    routes = routes_for(center)
-    expect (seed, routes is not none) == (seed, model.has_plan(center))
+    has_plan = model.has_plan(center)
+    if has_plan { found += 1 }
 
-    for route in routes else continue {
-      for at in 1..route.size {
-        expect route[at - 1].day < route[at].day
-        if route[at].room is some(room) {
-          expect model.may_follow(center.rooms, route[at - 1].room, room)
+    for guide in guides.for_center(edit rng, center) {
+      routes = routes_for(center, guide)
+      expect (seed, routes is not none) == (seed, has_plan)
+
+      for route in routes else continue {
+        for at in 1..route.size {
+          expect route[at - 1].day < route[at].day
+          if route[at].room is some(room) {
+            expect model.may_follow(center.rooms, route[at - 1].room, room)
+          }
         }
       }
     }
-
-    found += 1
   }
 
   expect 600 < found < 2_400  // Both answers are common.

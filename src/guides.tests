@@ -1,0 +1,48 @@
+// Saved plans for the planner's tests. A real one is often out of date, and has to make no
+// difference to any answer but which plan is found.
+import random
+import ./model
+import ./plan { Route, Step }
+import ./roster { Roster }
+import ./search { Effort, Guide }
+
+// Returns no plan, a nonsensical one, and one from before the center changed.
+pub fn for_center(edit rng: random.Rng, center: Roster) -> List<Guide> {
+  [Map(), nonsense(edit rng, center), outdated(edit rng, center)]
+}
+
+// It puts children in any room on any day, and has children who aren't there.
+fn nonsense(edit rng: random.Rng, center: Roster) -> Guide {
+  var guide = Map<Int, Route>()
+  for id in center.children.map(child => child.id) + [98, 99] {
+    var day = center.period.start - 20
+    while day < center.period.end {
+      guide.get_or_insert(id, []).push(Step { day, room: rng.below(center.rooms.size) })
+      day += rng.between(1, 40)
+    }
+  }
+
+  guide
+}
+
+// Since it was made, rooms have shrunk, and children have come, changed weekdays or stayed longer.
+fn outdated(edit rng: random.Rng, center: Roster) -> Guide {
+  var was = copy center
+  for edit room in was.rooms { room.capacity += rng.below(2) }
+  was.children.retain(_ => rng.chance(0.8))
+  for edit child in was.children {
+    if rng.chance(0.3) { child.weekdays = model.random_weekdays(edit rng) }
+    if rng.chance(0.3) {
+      child.attends.end = rng.between(child.attends.start + 1, child.attends.end)
+    }
+  }
+
+  loop {
+    var effort = Effort {}
+    if search.find_routes(was, Map(), edit effort) is :found(routes) {
+      return search.guide_from(was, routes)
+    }
+
+    _ = was.children.pop()
+  }
+}

@@ -1,6 +1,6 @@
 // Reads a plan as a list of moves, and finds the chains of moves that a child's place depends on.
 import ./calendar { Day, Weekday }
-import ./plan { Plan, room_on }
+import ./plan { Plan, room_before, room_on }
 import ./roster { ChildIndex, RoomIndex }
 
 // A start has no `from`, and a departure has no `to`.
@@ -12,7 +12,7 @@ pub fn all_in(plan: Plan) -> List<Move> {
   for child, route in plan.routes {
     for step in route {
       if plan.roster.period.has(step.day) {
-        moves.push(Move { day: step.day, child, from: room_on(route, step.day - 1), to: step.room })
+        moves.push(Move { day: step.day, child, from: room_before(route, step.day), to: step.room })
       }
     }
   }

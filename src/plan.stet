@@ -14,6 +14,14 @@ pub fn room_on(route: [Step], day: Day) -> RoomIndex? {
   step.room
 }
 
+// Returns where the child is before any step that they take on this day.
+pub fn room_before(route: [Step], day: Day) -> RoomIndex? {
+  claim if day > Int.min_value() { result == room_on(route, day - 1) }
+
+  step = try route.last_where(each => each.day < day)
+  step.room
+}
+
 // It has a route for each of the roster's children, in the same order.
 pub type Plan { pub readonly roster: Roster, pub readonly routes: List<Route> }
   claim @routes.size == @roster.children.size
@@ -31,6 +39,36 @@ pub type Plan { pub readonly roster: Roster, pub readonly routes: List<Route> }
       }
     }
   }
+
+  // Each child sets out from the room that they're in today, and takes at most one step in a day.
+  claim every at, child in @roster.children {
+    room_before(@routes[at], @roster.period.start) == child.room and is_in_order(@routes[at])
+  }
+
+  // A child has no room on a day that they don't attend. From one day to the next, they stay where
+  // they are or move up.
+  claim every day in @roster.period.start..@roster.period.end {
+    every at, child in @roster.children {
+      if room_on(@routes[at], day) is some(room) {
+        child.attends.start <= day < child.attends.end
+          and stays_or_rises(@roster.rooms, room_before(@routes[at], day), room)
+      }
+    }
+  }
+
+pub spec fn is_in_order(route: [Step]) -> Bool {
+  every later in 0..route.size {
+    every earlier in 0..later { route[earlier].day < route[later].day }
+  }
+}
+
+spec fn stays_or_rises(rooms: [Room], before: RoomIndex?, after: RoomIndex) -> Bool {
+  was = before else return true
+  was == after
+    or (rooms.get(was) is some(from)
+      and rooms.get(after) is some(to)
+      and (to.max_age > from.max_age or (to.max_age == from.max_age and to.min_age > from.min_age)))
+}
 
 spec fn headcount(
   children: [Child],
@@ -68,16 +106,63 @@ pub fn Plan.of(take roster: Roster, take routes: List<Route>) -> Plan? {
 
   if routes.size != roster.children.size { return none }
 
+  starts_from_today = every at, child in roster.children {
+    room_before(routes[at], roster.period.start) == child.room and has_steps_in_order(routes[at])
+  }
+
+  if not starts_from_today { return none }
+
   keeps_rules = every day in roster.period.start..roster.period.end {
     everyone_has_a_room(roster, routes, day)
+      and everyone_stays_or_rises(roster, routes, day)
       and Weekday.all.all(weekday => rooms_have_space(roster, routes, day, weekday))
   }
 
   if keeps_rules { Plan { roster, routes } } else { none }
 }
 
+fn has_steps_in_order(route: [Step]) -> Bool {
+  claim result == is_in_order(route)
+
+  every later in 0..route.size {
+    every earlier in 0..later { route[earlier].day < route[later].day }
+  }
+}
+
+fn everyone_stays_or_rises(roster: Roster, routes: [Route], day: Day) -> Bool {
+  require routes.size == roster.children.size
+  claim if result {
+    every at, child in roster.children {
+      if room_on(routes[at], day) is some(room) {
+        child.attends.start <= day < child.attends.end
+          and stays_or_rises(roster.rooms, room_before(routes[at], day), room)
+      }
+    }
+  }
+
+  every at, child in roster.children {
+    room_on(routes[at], day) is not some(room)
+      or (child.attends.has(day) and may_follow(roster.rooms, room_before(routes[at], day), room))
+  }
+}
+
+fn may_follow(rooms: [Room], before: RoomIndex?, after: RoomIndex) -> Bool {
+  claim result == stays_or_rises(rooms, before, after)
+
+  was = before else return true
+  was == after
+    or (rooms.get(was) is some(from) and rooms.get(after) is some(to) and to.is_above(from))
+}
+
 fn everyone_has_a_room(roster: Roster, routes: [Route], day: Day) -> Bool {
   require routes.size == roster.children.size
+  claim if result {
+    every at, child in roster.children {
+      if child.attends.start <= day < child.attends.end {
+        has_suitable_room(roster.rooms, child, routes[at], day)
+      }
+    }
+  }
 
   every at, child in roster.children {
     not child.attends.has(day) or is_suitable(roster.rooms, child, routes[at], day)

@@ -4,9 +4,12 @@ fn route(steps: [(Str, RoomIndex?)]) -> Route {
   steps.map(((day, room)) => Step { day: on(day), room })
 }
 
+// An enrolled child's route begins on the last open day before the period.
+const yesterday: Str = "2027-02-26"
+
 fn may_move_up_on(day: Str) -> Bool {
   center = small_center([child("Ivy", "2026-04-15", infants)])
-  Plan.of(center, [route([("2027-03-01", infants), (day, toddlers)])]) is not none
+  Plan.of(center, [route([(yesterday, infants), (day, toddlers)])]) is not none
 }
 
 test "a child moves up no sooner than the minimum age, and no later than the maximum" {
@@ -16,10 +19,12 @@ test "a child moves up no sooner than the minimum age, and no later than the max
 
 test "a plan can't leave a child without a room, even on its last day" {
   center = small_center([child("Bea", "2026-12-01", infants)])
-  expect Plan.of(center, [route([("2027-03-01", infants)])]) is not none
-  expect Plan.of(center, [route([("2027-03-01", infants), ("2028-02-29", none)])]) is none
-  expect Plan.of(center, [route([("2027-03-02", infants)])]) is none
-  expect Plan.of(center, [route([("2027-03-01", 7)])]) is none
+  expect Plan.of(center, [route([(yesterday, infants)])]) is not none
+  expect Plan.of(center, [route([(yesterday, infants), ("2028-02-29", none)])]) is none
+  expect Plan.of(center, [
+    route([(yesterday, infants), ("2027-03-01", none), ("2027-03-02", infants)]),
+  ]) is none
+  expect Plan.of(center, [route([(yesterday, infants), ("2027-03-01", 7)])]) is none
   expect Plan.of(center, []) is none
 }
 
@@ -29,6 +34,44 @@ test "two children share a place only if they have no weekday in common" {
     child("Bea", "2026-12-01", infants, weekdays: [beas]),
     child("Cal", "2026-12-01", first_day: "2028-02-29", weekdays: [cals]),
   ])
-  plan = Plan.of(center, [route([("2027-03-01", infants)]), route([("2028-02-29", infants)])])
+  plan = Plan.of(center, [route([(yesterday, infants)]), route([("2028-02-29", infants)])])
   expect (plan is none) == (beas == cals)
+}
+
+// Ivy is old enough for the toddlers, and young enough for the infants, until her last day.
+fn ivy_may_follow(room_today: RoomIndex?, steps: [(Str, RoomIndex?)]) -> Bool {
+  var center = small_center([child("Ivy", "2026-02-01", room_today, last_day: "2027-05-31")])
+  center.rooms.push(Room { ..center.rooms[infants], id: 13 })
+  Plan.of(center, [route(steps)]) is not none
+}
+
+const leaves: (Str, RoomIndex?) = ("2027-06-01", none)
+
+test "a route sets out from the room that the child is in today" {
+  expect ivy_may_follow(toddlers, [(yesterday, toddlers), leaves])
+  expect not ivy_may_follow(toddlers, [(yesterday, infants), leaves])
+  expect not ivy_may_follow(toddlers, [("2027-03-01", infants), leaves])
+  expect ivy_may_follow(none, [("2027-03-01", infants), leaves])
+  expect not ivy_may_follow(none, [(yesterday, infants), leaves])
+}
+
+test "a route never goes down or sideways, even on its first day" {
+  day = each("2027-03-01", "2027-04-01")
+  expect ivy_may_follow(infants, [(yesterday, infants), (day, toddlers), leaves])
+  expect not ivy_may_follow(toddlers, [(yesterday, toddlers), (day, infants), leaves])
+  expect not ivy_may_follow(infants, [(yesterday, infants), (day, 3), leaves])
+}
+
+test "a route has its steps in order, and ends when the child leaves" {
+  expect not ivy_may_follow(infants, [(yesterday, infants)])
+  expect not ivy_may_follow(infants, [(yesterday, infants), ("2027-06-02", none)])
+
+  // The step to the toddlers would be shown as a move, though it never takes effect.
+  second = each("2027-04-01", "2027-03-31")
+  expect not ivy_may_follow(infants, [
+    (yesterday, infants),
+    ("2027-04-01", toddlers),
+    (second, infants),
+    leaves,
+  ])
 }

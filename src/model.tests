@@ -68,6 +68,22 @@ pub fn has_plan(roster: Roster) -> Bool {
   not placings.is_empty()
 }
 
+pub fn with_starter(roster: Roster, child: Child, start: Day) -> Roster {
+  starter = Child { ..child, attends: Span { ..child.attends, start } }
+  Roster { ..roster, children: roster.children + [starter] }
+}
+
+// Returns the first of the child's days from which they could be added.
+pub fn first_start(roster: Roster, child: Child) -> Day? {
+  for start in child.attends.start..min(child.attends.end, roster.period.end) {
+    if child.weekdays.has(Weekday.all[start % 5]) and has_plan(with_starter(roster, child, start)) {
+      return start
+    }
+  }
+
+  none
+}
+
 // ## Made-up centers
 // They're tiny and crowded, and their children grow up in a few months, so that chains are common.
 

@@ -21,7 +21,12 @@ pub type NoOffer =
   | undecided
 
 // The applicant's `attends` begins on the first day that their family would accept.
-pub fn earliest(roster: Roster, applicant: Child, last_plan: Guide) -> Offer {
+pub fn earliest(
+  roster: Roster,
+  applicant: Child,
+  last_plan: Guide,
+  allowed: Effort = Effort {},
+) -> Offer {
   // The plan behind an offer covers the whole period and the real rooms. It has everyone who was
   // enrolled or promised, with their dates and weekdays unchanged, and the applicant.
   claim if succeeds {
@@ -41,7 +46,7 @@ pub fn earliest(roster: Roster, applicant: Child, last_plan: Guide) -> Offer {
       and applicant.weekdays.has(weekday_of(result.start))
   }
 
-  var effort = Effort {}
+  var effort = allowed
   var guide = match find_routes(roster, last_plan, edit effort) {
     :found(routes) => guide_from(roster, routes)
     :impossible => fail NoOffer.center_overfull

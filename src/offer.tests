@@ -1,4 +1,5 @@
 import random
+import time { Date }
 import ./calendar { Weekday, date_of }
 import ./guides
 import ./model
@@ -54,6 +55,12 @@ test "nothing is offered while an enrolled child has no room to move to" {
   expect answer(small_center(full_rooms(pias_last_day: "2027-12-31")), bea()) == "center_overfull"
 }
 
+fn models_answer(center: Roster, applicant: Child) -> Text {
+  if not model.has_plan(center) { return "center_overfull" }
+  start = model.first_start(center, applicant) else return "no_place"
+  "{date_of(start)}"
+}
+
 test "the day that's offered is the first for which the slow model has a plan" {
   set_time_limit(120s)
   var delayed = 0
@@ -62,15 +69,9 @@ test "the day that's offered is the first for which the slow model has a plan" {
     center = model.random_center(edit rng)
     applicant = model.random_child(edit rng, center.period, id: 99, age_in_days: seed % 90)
 
-    var expected = if model.has_plan(center) { "no_place" } else { "center_overfull" }
-    for start in applicant.attends.start..applicant.attends.end {
-      if not applicant.weekdays.has(Weekday.all[start % 5]) { continue }
-      starter = Child { ..applicant, attends: Span { ..applicant.attends, start } }
-      if model.has_plan(Roster { ..center, children: center.children + [starter] }) {
-        expected = "{date_of(start)}"
-        if start >= center.period.start + 5 { delayed += 1 }
-        break
-      }
+    expected = models_answer(center, applicant)
+    if Date.parse(expected) is some(date) and date >= date_of(center.period.start + 5) {
+      delayed += 1
     }
 
     for guide in guides.for_center(edit rng, center) {
@@ -79,4 +80,35 @@ test "the day that's offered is the first for which the slow model has a plan" {
   }
 
   expect delayed > 50
+}
+
+test "wherever the search gives up, its answer is the slow model's or says that it may not be" {
+  set_time_limit(120s)
+  var refused = 0, late = 0
+  for seed in 0..300 {
+    var rng = random.new(u64(seed))
+    center = model.random_center(edit rng)
+    applicant = model.random_child(edit rng, center.period, id: 99, age_in_days: seed % 90)
+    expected = models_answer(center, applicant)
+
+    for left in 0..120 by 5 {
+      offer = earliest(center, applicant, Map(), Effort { left }) catch reason {
+        if reason is :undecided {
+          refused += 1
+        } else {
+          expect (seed, "{reason.name}") == (seed, expected)
+        }
+
+        continue
+      }
+
+      if "{date_of(offer.start)}" != expected {
+        expect (seed, offer.is_earliest) == (seed, false)
+        expect model.has_plan(model.with_starter(center, applicant, offer.start))
+        late += 1
+      }
+    }
+  }
+
+  expect refused > 500 and late > 200
 }

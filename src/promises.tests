@@ -2,7 +2,9 @@ import json
 import keys
 import tasks
 import server/scenarios
-import ./scenes { full_center, open_center, skip_days, test_keys, with_server }
+import ./scenes {
+  clashing_weeks, tangled_center, full_center, open_center, skip_days, test_keys, with_server,
+}
 
 with scenarios
 with Keys, keys.KeyChecks = test_keys()
@@ -116,5 +118,29 @@ test "by default, an offer has to keep working until the baby starts school" {
     // There's a place today, but both would need Pre-K in 2031.
     bea = acorn.request(acorn.director, "Bea").int_at("id")
     expect acorn.offer(bea).text_at("starts_on") == "2031-04-15"
+  })
+}
+
+test "the director is told when the search couldn't rule out an earlier date" {
+  set_time_limit(120s)
+  with_server(() => {
+    (acorn, _) = tangled_center("acorn", room_count: 8)
+    bea = acorn.request_for("Bea", "2027-01-01", clashing_weeks[2])
+
+    opening = acorn.get("/requests/{bea}/opening")
+    expect opening.text_at("starts_on") == "2027-03-15"
+      and opening.json_at("is_earliest") == "false"
+    expect acorn.offer(bea).body
+      == `{"starts_on":"2027-03-15","is_earliest":false,"planned_through":"2027-03-31"}`
+  })
+}
+
+test "a search that gives up on every date promises nothing, and doesn't say there's no place" {
+  set_time_limit(120s)
+  with_server(() => {
+    (acorn, _) = tangled_center("acorn", room_count: 8)
+    cal = acorn.request_for("Cal", "2025-09-15", clashing_weeks[2])
+    expect acorn.offer(cal).text_at("code") == "undecided"
+    expect acorn.get("/requests/{cal}").text_at("status") == "waiting"
   })
 }

@@ -112,3 +112,32 @@ pub fn TestCenter.request(
 }
 
 pub fn TestCenter.offer(self, request_id: Int) -> Reply { @post("/requests/{request_id}/offer") }
+
+// Asks, as the director, for a place from today.
+pub fn TestCenter.request_for(self, name: Str, born_on: Str, weekdays: [Weekday]) -> Int {
+  baby = json.object().put("name", name).put("born_on", born_on).put("weekdays", weekdays)
+  @post("/requests", baby.put("wanted_from", "2027-03-01").finish()).int_at("id")
+}
+
+// Each of these shares a weekday with the others.
+pub const clashing_weeks: List<List<Weekday>> = [
+  [:monday, :tuesday],
+  [:tuesday, :wednesday],
+  [:monday, :wednesday],
+]
+
+// Rooms for the same ages with one place each, which are promised to children who outgrow them on
+// 2027-03-15. No two of them can share a place. But no weekday is full, so with one child more, the
+// search has to try every order, and gives up. Returns the center and one of its rooms.
+pub fn tangled_center(name: Str, room_count: Int) -> (TestCenter, Int) {
+  center = open_center(name)
+  expect center.patch("", `{"planning_months":1}`).status() == 200
+
+  rooms = List.filled_by(room_count, at => center.add_room("Room {at}", 2, 18).int_at("id"))
+  for at in 0..room_count {
+    id = center.request_for("Kid {at}", "2025-09-15", clashing_weeks[at % 3])
+    expect center.offer(id).json_at("is_earliest") == "true"
+  }
+
+  (center, rooms[0])
+}

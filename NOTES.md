@@ -36,6 +36,8 @@
   causes trouble later is saved, and the plan reports it. A promised date never changes by itself.
 - A child with no suitable room keeps a place in one that they've outgrown. If that happens to them
   twice, the report gives one range of dates that covers both.
+- Once a report's search has given up on someone, it lists every promise that comes after them as
+  threatened. One that may well be safe can then have its own start as its `could_start_on`.
 - A new child may start in any room that suits their age.
 - The planning period always reaches the latest promised start, even after it has been shortened.
 - Directors choose which request gets an offer. Parents can't ask what a date would be, and aren't

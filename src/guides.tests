@@ -1,5 +1,5 @@
-// Saved plans for the planner's tests. A real one is often out of date, and has to make no
-// difference to any answer but which plan is found.
+// Saved plans and limits for the planner's tests. A real saved plan is often out of date, and has
+// to make no difference to any answer but which plan is found.
 import random
 import ./model
 import ./plan { Route, Step }
@@ -45,4 +45,14 @@ fn outdated(edit rng: random.Rng, center: Roster) -> Guide {
 
     _ = was.children.pop()
   }
+}
+
+// These make searches in a tiny center give up. With the last two, a later one can still succeed.
+pub fn small_efforts(edit rng: random.Rng) -> List<Effort> {
+  [
+    Effort { left: rng.below(60) },
+    Effort { left: rng.below(300) },
+    Effort { max_moves_undone: 1 },
+    Effort { max_moves_undone: rng.between(2, 6) },
+  ]
 }

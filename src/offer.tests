@@ -90,9 +90,11 @@ test "wherever the search gives up, its answer is the slow model's or says that 
     center = model.random_center(edit rng)
     applicant = model.random_child(edit rng, center.period, id: 99, age_in_days: seed % 90)
     expected = models_answer(center, applicant)
+    guide = guides.for_center(edit rng, center)[seed % 3]
 
-    for left in 0..120 by 5 {
-      offer = earliest(center, applicant, Map(), Effort { left }) catch reason {
+    for effort in List.filled_by(24, at => Effort { left: at * 5 })
+        + guides.small_efforts(edit rng) {
+      offer = earliest(center, applicant, guide, effort) catch reason {
         if reason is :undecided {
           refused += 1
         } else {

@@ -10,16 +10,17 @@ pub data Outlook {
   // no suitable room has an `overstay` here, and so still takes up a place.
   plan: Plan,
   threats: List<Threat>,
-  // It's false if a search gave up, so that things may be better than this says.
+  // It's false if a search gave up, so that things may be better than this says. `threats` then has
+  // every promise that might be threatened.
   is_exact: Bool,
 }
 
-// A promise that can't be kept, and the day on which its child could start instead.
+// A promise that the plan doesn't keep, and the day on which its child could start instead.
 pub data Threat { child: Child, could_start: Day? }
 
 // Enrolled children come first, from the oldest down. Then come promises, in the roster's order.
-pub fn assess(roster: Roster, last_plan: Guide) -> Outlook {
-  var effort = Effort {}
+pub fn assess(roster: Roster, last_plan: Guide, allowed: Effort = Effort {}) -> Outlook {
+  var effort = allowed
   outcome = find_routes(roster, last_plan, edit effort)
   if outcome is :found(routes) {
     return Outlook { plan: search.checked(roster, routes), threats: [], is_exact: true }
@@ -62,17 +63,28 @@ fn Draft.with_nobody_moving(take roster: Roster, take guide: Guide, take effort:
   Draft { roster, routes, guide, effort }
 }
 
-// Changes to this roster if it has a plan, and returns whether it did.
+type Verdict = adopted | impossible | undecided
+
+// Like `propose`, for when someone's place hangs on the answer.
 fn Draft.adopt(edit self, take roster: Roster) -> Bool {
-  outcome = find_routes(roster, @guide, edit @effort)
-  if outcome is :undecided { @is_exact = false }
-  :found(routes) = outcome else return false
+  verdict = @propose(roster)
+  if verdict is :undecided { @is_exact = false }
+  verdict is :adopted
+}
+
+// Changes to this roster if the search finds it a plan.
+fn Draft.propose(edit self, take roster: Roster) -> Verdict {
+  routes = match find_routes(roster, @guide, edit @effort) {
+    :found(found) => found
+    :impossible => return :impossible
+    :undecided => return :undecided
+  }
 
   // The next search starts from these routes, or it would have to solve their tight spots again.
   for id, route in guide_from(roster, routes) { @guide[id] = route }
   @roster = roster
   @routes = routes
-  true
+  :adopted
 }
 
 // Ends the overstays of the children from `first` up to `end`, or shortens those that are needed.
@@ -80,7 +92,7 @@ fn Draft.adopt(edit self, take roster: Roster) -> Bool {
 fn Draft.move_on_time(edit self, first: Size, end: Size) {
   var punctual = @roster
   for at in first..end { punctual.children[at].overstay = none }
-  if first == end or @adopt(punctual) { return }
+  if first == end or @propose(punctual) is :adopted { return }
   if end - first == 1 { return @shorten_overstay(first) }
 
   middle = (first + end) / 2
@@ -109,17 +121,22 @@ fn Draft.shorten_overstay(edit self, child: Size) {
 
 fn Draft.adopt_overstay(edit self, child: Size, overstay: Span) -> Bool {
   var changed = @roster
-  changed.children[child].overstay = overstay
+  changed.children[child].overstay = if overstay.start < overstay.end { overstay } else { none }
   @adopt(changed)
 }
 
 // Adds each of these children who fits after those before them, and returns the others.
 fn Draft.keep_promises(edit self, promised: [Child]) -> List<Child> {
-  if promised.is_empty() or @adopt(Roster { ..@roster, children: @roster.children + promised }) {
-    return []
+  // Once a search has given up, a place may only look free because whoever comes first for it was
+  // left out. So no later promise can be called safe.
+  if promised.is_empty() or not @is_exact { return promised }
+
+  with_all = Roster { ..@roster, children: @roster.children + promised }
+  if promised.size == 1 {
+    return if @adopt(with_all) { [] } else { promised }
   }
 
-  if promised.size == 1 { return promised }
+  if @propose(with_all) is :adopted { return [] }
 
   middle = promised.size / 2
 

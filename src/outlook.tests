@@ -92,3 +92,37 @@ test "the slow model agrees about which promises are threatened, and that each o
     expect outlook.plan.roster == kept
   }
 }
+
+fn planned(outlook: Outlook) -> List<Child> {
+  outlook.plan.roster.children.sorted_by(each => each.id)
+}
+
+// The test above compares the full search's answer with the slow model's.
+test "wherever a search gives up, the report says so and still lists every threatened promise" {
+  set_time_limit(120s)
+  var inexact_with_threats = 0
+  for seed in 0..1_500 {
+    var rng = random.new(u64(seed))
+    center = model.random_center(edit rng)
+    full = assess(center, Map())
+
+    for guide in guides.for_center(edit rng, center) {
+      for effort in guides.small_efforts(edit rng) {
+        hurried = assess(center, guide, effort)
+        listed = hurried.threats.map(threat => threat.child)
+        expect (seed, full.threats.filter(threat => not listed.has(threat.child))) == (seed, [])
+        for each in hurried.plan.roster.children {
+          if each.overstay is some(span) { expect span.start < span.end }
+        }
+
+        if hurried.is_exact {
+          expect (seed, planned(hurried), hurried.threats) == (seed, planned(full), full.threats)
+        } else if not full.threats.is_empty() {
+          inexact_with_threats += 1
+        }
+      }
+    }
+  }
+
+  expect inexact_with_threats > 500
+}

@@ -1,6 +1,9 @@
 import keys
 import server/scenarios { Reply }
-import ./scenes { TestCenter, full_center, open_center, skip_days, test_keys, with_server }
+import ./scenes {
+  TestCenter, clashing_weeks, tangled_center, full_center, open_center, skip_days, test_keys,
+  with_server,
+}
 
 with scenarios
 with Keys, keys.KeyChecks = test_keys()
@@ -102,5 +105,42 @@ test "a baby keeps the room that their offer planned, when another becomes as go
 
     _ = acorn.patch("/rooms/{closed}", `{"capacity":1}`)
     expect moves_in(acorn.get("/requests/{bea}/opening")) == ["2027-03-01 Bea: home to Goslings"]
+  })
+}
+
+test "a report whose search gave up says so, and lists the promise that can't be kept" {
+  with_server(() => {
+    (acorn, room) = tangled_center("acorn", room_count: 9)
+    expect acorn.get("/plan").json_at("is_exact") == "true"
+
+    _ = acorn.patch("/rooms/{room}", `{"capacity":0}`)
+    plan = acorn.get("/plan")
+    expect plan.json_at("is_exact") == "false" and plan.int_at("threatened_promises.size") == 1
+    expect plan.text_at("threatened_promises.0.child.name") == "Kid 8"
+  })
+}
+
+test "a promise isn't called safe because the search gave up on an earlier one" {
+  with_server(() => {
+    acorn = open_center("acorn")
+    _ = acorn.patch("", `{"planning_months":1}`)
+    rooms = List.filled_by(10, at => acorn.add_room("Infants {at}", 2, 18).int_at("id"))
+    _ = acorn.offer(acorn.request_for("Ivy", "2026-01-01", clashing_weeks[0]))
+    for at in 1..10 {
+      _ = acorn.offer(acorn.request_for("Kid {at}", "2026-12-01", clashing_weeks[at % 3]))
+    }
+
+    _ = acorn.add_room("Toddlers", 12, 36)
+    expect acorn.offer(acorn.request_for("Tom", "2025-06-01", [:monday])).status() == 201
+
+    // They're all overdue now, and so start on the same day. Kid 9 fits if Ivy takes Tom's place,
+    // but the search gives up before it tries that.
+    skip_days(7)
+    _ = acorn.patch("/rooms/{rooms[9]}", `{"capacity":0}`)
+    plan = acorn.get("/plan")
+    expect plan.json_at("is_exact") == "false"
+    expect json.decode<List<ShownThreat>>(plan.json_at("threatened_promises"))
+        .map(threat => threat.child.name)
+      == ["Kid 9", "Tom"]
   })
 }

@@ -25,7 +25,11 @@ pub fn guide_from(roster: Roster, routes: [Route]) -> Guide {
 // Packing weekdays into rooms is NP-hard, so a search has to be able to give up. This is the work
 // that all of a request's searches may still do, where a unit is weighing one move or counting one
 // child. Unlike a time limit, it gives the same answer however busy the machine is.
-pub data Effort { left: Int = 10_000_000 }
+pub data Effort {
+  left: Int = 10_000_000,
+  // One search also gives up once it has undone this many moves, and leaves the rest for the next.
+  max_moves_undone: Int = 20_000,
+}
 
 // With less than this left, searches give up sooner, so that a few hard questions don't leave the
 // many easy ones unanswered.
@@ -35,7 +39,7 @@ pub fn find_routes(roster: Roster, guide: Guide, edit effort: Effort) -> Outcome
   if effort.left <= 0 { return :undecided }
 
   is_hurried = effort.left < reserved_effort
-  max_moves_undone = if is_hurried { 200 } else { 20_000 }
+  max_moves_undone = if is_hurried { 200 } else { effort.max_moves_undone }
   var search = Search.new(roster, guide), counted_days = Set<Day>()
   while search.moves_undone < max_moves_undone {
     var choice = search.next_choice() else return :found(search.routes())

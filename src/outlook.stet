@@ -20,6 +20,25 @@ pub data Threat { child: Child, could_start: Day? }
 
 // Enrolled children come first, from the oldest down. Then come promises, in the roster's order.
 pub fn assess(roster: Roster, last_plan: Guide, allowed: Effort = Effort {}) -> Outlook {
+  // The plan covers the whole period and the real rooms.
+  claim result.plan.roster.period == roster.period and result.plan.roster.rooms == roster.rooms
+
+  // Even if a search gives up, each promise is either in the plan, unchanged, or listed as a
+  // threat.
+  claim every child in roster.children {
+    if child.room is none {
+      result.plan.roster.children.has(child)
+        or result.threats.map(threat => threat.child).has(child)
+    }
+  }
+
+  // No enrolled child is left out of the plan, or changed in anything but their `overstay`.
+  claim every child in roster.children {
+    if child.room is not none {
+      any planned in result.plan.roster.children { is_same_child(planned, child) }
+    }
+  }
+
   var effort = allowed
   outcome = find_routes(roster, last_plan, edit effort)
   if outcome is :found(routes) {
@@ -35,11 +54,22 @@ pub fn assess(roster: Roster, last_plan: Guide, allowed: Effort = Effort {}) -> 
   plan = search.checked(draft.roster, draft.routes)
 
   var threats = List<Threat>()
-  for child in broken {
+  for at, child in broken {
+    invariant threats.map(threat => threat.child) == broken[..at]
+
     threats.push(Threat { child, could_start: draft.start_later(child) })
   }
 
   Outlook { plan, threats, is_exact: draft.is_exact }
+}
+
+spec fn is_same_child(a: Child, b: Child) -> Bool { a == Child { ..b, overstay: a.overstay } }
+
+spec fn differs_only_in_overstays(a: Roster, b: Roster) -> Bool {
+  a.period == b.period
+    and a.rooms == b.rooms
+    and a.children.size == b.children.size
+    and every at, child in a.children { is_same_child(child, b.children[at]) }
 }
 
 // A roster that has routes. More is asked of it bit by bit, and each demand is kept if it can be
@@ -53,6 +83,8 @@ type Draft {
 }
 
 fn Draft.with_nobody_moving(take roster: Roster, take guide: Guide, take effort: Effort) -> Draft {
+  claim differs_only_in_overstays(result.roster, old roster)
+
   period = roster.period
   for edit child in roster.children { child.overstay = period }
 
@@ -74,6 +106,8 @@ fn Draft.adopt(edit self, take roster: Roster) -> Bool {
 
 // Changes to this roster if the search finds it a plan.
 fn Draft.propose(edit self, take roster: Roster) -> Verdict {
+  claim @roster == if result is :adopted { old roster } else { old @roster }
+
   routes = match find_routes(roster, @guide, edit @effort) {
     :found(found) => found
     :impossible => return :impossible
@@ -90,6 +124,8 @@ fn Draft.propose(edit self, take roster: Roster) -> Verdict {
 // Ends the overstays of the children from `first` up to `end`, or shortens those that are needed.
 // Most aren't, so it tries many at once.
 fn Draft.move_on_time(edit self, first: Size, end: Size) {
+  claim differs_only_in_overstays(@roster, old @roster)
+
   var punctual = @roster
   for at in first..end { punctual.children[at].overstay = none }
   if first == end or @propose(punctual) is :adopted { return }
@@ -104,6 +140,8 @@ fn Draft.move_on_time(edit self, first: Size, end: Size) {
 
 // Bisects for the overstay's earliest end, and then for its latest start.
 fn Draft.shorten_overstay(edit self, child: Size) {
+  claim differs_only_in_overstays(@roster, old @roster)
+
   period = @roster.period
   days = List.filled_by(period.end - period.start, at => period.start + at)
   end = period.start + days.partition_point(day => not @adopt_overstay(child, Span {
@@ -120,6 +158,8 @@ fn Draft.shorten_overstay(edit self, child: Size) {
 }
 
 fn Draft.adopt_overstay(edit self, child: Size, overstay: Span) -> Bool {
+  claim differs_only_in_overstays(@roster, old @roster)
+
   var changed = @roster
   changed.children[child].overstay = if overstay.start < overstay.end { overstay } else { none }
   @adopt(changed)
@@ -127,6 +167,10 @@ fn Draft.adopt_overstay(edit self, child: Size, overstay: Span) -> Bool {
 
 // Adds each of these children who fits after those before them, and returns the others.
 fn Draft.keep_promises(edit self, promised: [Child]) -> List<Child> {
+  claim @roster.period == (old @roster).period and @roster.rooms == (old @roster).rooms
+  claim every child in (old @roster).children { @roster.children.has(child) }
+  claim every child in promised { @roster.children.has(child) or result.has(child) }
+
   // Once a search has given up, a place may only look free because whoever comes first for it was
   // left out. So no later promise can be called safe.
   if promised.is_empty() or not @is_exact { return promised }

@@ -8,6 +8,18 @@ pub data Move { day: Day, child: ChildIndex, from: RoomIndex?, to: RoomIndex? }
 
 // On each day the oldest child is listed first, which is the order in which a chain unfolds.
 pub fn all_in(plan: Plan) -> List<Move> {
+  // Each move is one that the checked plan makes.
+  claim every move in result { is_made(plan, move) }
+
+  // Whenever the plan changes a child's room, a move says so.
+  claim every child, route in plan.routes {
+    every day in plan.roster.period.start..plan.roster.period.end {
+      if room_before(route, day) != room_on(route, day) {
+        any move in result { move.child == child and move.day == day }
+      }
+    }
+  }
+
   var moves = List<Move>()
   for child, route in plan.routes {
     for step in route {
@@ -20,9 +32,18 @@ pub fn all_in(plan: Plan) -> List<Move> {
   moves.sorted_by(move => (move.day, plan.roster.children[move.child].born_on))
 }
 
+spec fn is_made(plan: Plan, move: Move) -> Bool {
+  plan.roster.period.start <= move.day < plan.roster.period.end
+    and plan.routes.get(move.child) is some(route)
+    and move.from == room_before(route, move.day)
+    and move.to == room_on(route, move.day)
+}
+
 // Returns the child's start and moves up, the moves that open a place for each of those, the moves
 // that open a place for these, and so on.
 pub fn behind(plan: Plan, child: ChildIndex) -> List<Move> {
+  claim every move in result { is_made(plan, move) }
+
   moves = all_in(plan)
   var to_explain = moves.filter(move => move.child == child and move.to is not none)
   var needed = Set<Move>()

@@ -1,5 +1,8 @@
+import random
 import ./calendar { date_of }
+import ./model
 import ./offer
+import ./outlook
 import ./roster { Child, Roster }
 import ./samples { child, full_rooms, infants, small_center }
 
@@ -35,4 +38,76 @@ test "each weekday has its own chain, and other weekdays' moves are left out" {
   ])
   expect behind_offer(center, child("Bea", "2027-01-01", weekdays: [:monday, :tuesday]))
     == ["2027-03-09 Ivy to home", "2027-03-17 Ian to home", "2027-03-22 Bea to Infants"]
+}
+
+// ## Made-up centers
+
+// Finds the moves by comparing each day with the one before.
+fn changes_of_room(plan: Plan) -> List<Move> {
+  var changes = List<Move>()
+  for day in plan.roster.period.start..plan.roster.period.end {
+    for child, route in plan.routes {
+      (from, to) = (room_on(route, day - 1), room_on(route, day))
+      if from != to { changes.push(Move { day, child, from, to }) }
+    }
+  }
+
+  changes
+}
+
+// Would the room be crowded after `arrival`, if nobody had left it since the day of `exit`?
+fn is_crowded_without(plan: Plan, exit: Move, arrival: Move, weekday: Weekday) -> Bool {
+  room = arrival.to else return false
+  var count = 0
+  for at, each in plan.roster.children {
+    var was_there = false
+    for day in exit.day - 1..=arrival.day {
+      was_there = was_there or room_on(plan.routes[at], day) == room
+    }
+
+    if was_there and each.weekdays.has(weekday) { count += 1 }
+  }
+
+  count > plan.roster.rooms[room].capacity
+}
+
+// An arrival waits for the latest exits without which its room would be crowded.
+fn waits_for(plan: Plan, changes: [Move], arrival: Move) -> List<Move> {
+  children = plan.roster.children
+  children[arrival.child].weekdays.flat_map(weekday => {
+    needed = changes.filter(
+      exit => exit.from == arrival.to
+        and exit.day <= arrival.day
+        and children[exit.child].weekdays.has(weekday)
+        and is_crowded_without(plan, exit, arrival, weekday)
+    )
+    needed.filter(exit => needed.all(other => other.day <= exit.day))
+  })
+}
+
+test "the moves behind a place are just those that it waits for, however long the chain" {
+  set_time_limit(120s)
+  var long_chains = 0
+  for seed in 0..3_000 {
+    var rng = random.new(u64(seed))
+    plan = outlook.assess(model.random_center(edit rng), Map()).plan
+    changes = changes_of_room(plan)
+    listed = all_in(plan)
+    expect (seed, listed.sorted_by(move => (move.day, move.child))) == (seed, changes)
+    expect listed.map(move => move.day).is_sorted()
+
+    for at in 0..plan.routes.size {
+      var chain = changes.filter(move => move.child == at and move.to is not none), explained = 0
+      own_moves = chain.size
+      while explained < chain.size {
+        for exit in waits_for(plan, changes, chain[explained]) { _ = chain.push_unique(exit) }
+        explained += 1
+      }
+
+      expect (seed, behind(plan, at)) == (seed, listed.filter(move => chain.has(move)))
+      if chain.size >= own_moves + 2 { long_chains += 1 }
+    }
+  }
+
+  expect long_chains > 200
 }

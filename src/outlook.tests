@@ -48,8 +48,9 @@ test "of two promises for one place the earlier is kept, and one on other weekda
   expect troubles(center) == ["Cal could start on 2028-01-03", "Eli can't start"]
 }
 
-test "the slow model agrees about which promises are threatened, and that each overstay is needed" {
+test "the slow model agrees about each threat, its new date, and that each overstay is needed" {
   set_time_limit(120s)
+  var could_start_later = 0
   for seed in 0..1_500 {
     var rng = random.new(u64(seed))
     center = model.random_center(edit rng)
@@ -90,7 +91,17 @@ test "the slow model agrees about which promises are threatened, and that each o
 
     expect (seed, outlook.threats.map(threat => threat.child)) == (seed, broken)
     expect outlook.plan.roster == kept
+
+    // Each is offered the first day that's left by the kept promises and the threats before it.
+    for threat in outlook.threats {
+      start = model.first_start(kept, threat.child)
+      expect (seed, threat.could_start) == (seed, start)
+      kept = model.with_starter(kept, threat.child, start else continue)
+      could_start_later += 1
+    }
   }
+
+  expect could_start_later > 100
 }
 
 fn planned(outlook: Outlook) -> List<Child> {

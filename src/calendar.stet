@@ -26,13 +26,31 @@ pub data Span { start: Day, end: Day }
 
 pub fn Span.has(self, day: Day) -> Bool { @start <= day < @end }
 
+// These say how an open day compares with a date, without rounding either.
+pub spec fn is_before(day: Int, date: Date) -> Bool { calendar_number(day) < date.day_number() }
+pub spec fn is_after(day: Int, date: Date) -> Bool { calendar_number(day) > date.day_number() }
+
+spec fn calendar_number(day: Int) -> Int { day + 2 * day.floor_div(5) - 3 }
+
 // Returns the first open day that's on or after `date`.
-pub fn day_of(date: Date) -> Day { day_of_number(date.day_number()) }
+pub fn day_of(date: Date) -> Day {
+  claim every day: Int { (day < result) == is_before(day, date) }
+
+  day_of_number(date.day_number())
+}
 
 // Returns the first open day that's after `date`.
-pub fn day_after(date: Date) -> Day { day_of_number(date.day_number() + 1) }
+pub fn day_after(date: Date) -> Day {
+  claim every day: Int { (day >= result) == is_after(day, date) }
 
-pub fn date_of(day: Day) -> Date { Date.from_day_number(number_of_day(day)) }
+  day_of_number(date.day_number() + 1)
+}
+
+pub fn date_of(day: Day) -> Date {
+  claim not is_before(day, result) and not is_after(day, result)
+
+  Date.from_day_number(number_of_day(day))
+}
 
 pub fn weekday_of(day: Day) -> Weekday { Weekday.all[day.floor_mod(5)] }
 
@@ -42,7 +60,11 @@ pub fn date_at_age(born_on: Date, age: Months) -> Date {
 }
 
 // Returns the first open day on which a child has reached this age.
-pub fn day_at_age(born_on: Date, age: Months) -> Day { day_of(date_at_age(born_on, age)) }
+pub fn day_at_age(born_on: Date, age: Months) -> Day {
+  claim every day: Int { (day < result) == is_before(day, date_at_age(born_on, age)) }
+
+  day_of(date_at_age(born_on, age))
+}
 
 // A date's number counts every day from Thursday 1970-01-01.
 fn day_of_number(number: Int) -> Day {

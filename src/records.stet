@@ -4,12 +4,14 @@ import sql { Row }
 import time { Date }
 import server/db { Tx }
 import ./access { Director }
-import ./calendar { Months, Span, Weekday, date_of, day_after, day_at_age, day_of }
+import ./calendar {
+  Months, Span, Weekday, date_at_age, date_of, day_after, day_at_age, day_of, is_after, is_before,
+}
 import ./centers
 import ./offer { Offer }
 import ./plan { Route, Step }
 import ./requests { Request, Status }
-import ./roster { Child, Room, RoomIndex, Roster }
+import ./roster { Child, Room, RoomIndex, Roster, is_expected }
 import ./search { Guide }
 
 const max_children = 500
@@ -59,8 +61,42 @@ fn load_roster(director: Director, edit tx: Tx) -> Roster {
     order by offer_number, id
     """)
 
+  roster_of(today, center.planning_months, rooms, children)
+}
+
+fn roster_of(
+  today: Date,
+  months: Months,
+  rooms: [PlannedRoom],
+  children: [PlannedChild],
+) -> Roster {
+  // Each room keeps its ages and its capacity.
+  claim result.rooms.size == rooms.size and every at, row in rooms {
+    result.rooms[at].id == row.id
+      and result.rooms[at].min_age == row.min_age_months
+      and result.rooms[at].max_age == row.max_age_months
+      and result.rooms[at].capacity == row.capacity
+  }
+
+  // Each child is planned for, in the order that they were read.
+  claim result.children.size == children.size
+    and every at, row in children { stands_for(result, result.children[at], row) }
+
+  // The period has each open day from today for that many months, and each promised start.
+  claim every day: Int {
+    if not is_before(day, today) and is_before(day, date_at_age(today, months)) {
+      result.period.start <= day < result.period.end
+    }
+  }
+
+  claim every row in children {
+    if row.starts_on is some(date) { is_after(result.period.end, date) }
+  }
+
+  claim not is_before(result.period.start, today)
+
   // The period reaches every promised start, even if it has been shortened since the offer.
-  var end = day_at_age(today, center.planning_months)
+  var end = day_at_age(today, months)
   for child in children {
     if child.starts_on is some(date) { end = max(end, day_after(date)) }
   }
@@ -74,8 +110,40 @@ fn load_roster(director: Director, edit tx: Tx) -> Roster {
   Roster { ..empty, children: children.map(child => child.for_planner(empty)) }
 }
 
+// The child is in the row's room, and holds its weekdays whenever they're expected.
+spec fn stands_for(roster: Roster, child: Child, row: PlannedChild) -> Bool {
+  is_in_saved_room = match child.room {
+    some(index) => roster.rooms.get(index) is some(room) and row.room_id == room.id
+    none => row.room_id is none
+  }
+
+  is_in_saved_room
+    and child.id == row.id
+    and child.born_on == row.born_on
+    and child.weekdays == row.weekdays
+    and child.overstay is none
+    and every day in roster.period.start..roster.period.end {
+      not is_expected(roster.rooms, row.born_on, row.starts_on, row.last_day, day)
+        or child.attends.start <= day < child.attends.end
+    }
+}
+
 // Returns the child that a waiting request would add.
 pub fn applicant(roster: Roster, request: Request) -> Child {
+  claim result.id == request.id.value
+    and result.born_on == request.born_on
+    and result.weekdays == request.weekdays
+    and result.room is none
+    and result.overstay is none
+
+  // They start no sooner than their family asked, and stay until they outgrow the oldest room.
+  claim not is_before(result.attends.start, request.wanted_from)
+  claim every day in roster.period.start..roster.period.end {
+    if is_expected(roster.rooms, request.born_on, request.wanted_from, none, day) {
+      result.attends.start <= day < result.attends.end
+    }
+  }
+
   Request { id, name, born_on, weekdays, wanted_from, .. } = request
   PlannedChild {
     id: id.value,

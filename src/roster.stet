@@ -1,6 +1,8 @@
 // What the planner is told: a center's rooms, and the children who need a place in them.
 import time { Date }
-import ./calendar { Day, Months, Span, Weekday, day_after, day_at_age, day_of }
+import ./calendar {
+  Day, Months, Span, Weekday, date_at_age, day_after, day_at_age, day_of, is_after, is_before,
+}
 
 // A child may join on reaching `min_age`, and has to be out on reaching `max_age`.
 pub data Room { id: Int, name: Text, min_age: Months, max_age: Months, capacity: Size }
@@ -36,6 +38,17 @@ pub data Roster { period: Span, rooms: List<Room>, children: List<Child> }
 // Returns the days from now on for which a child needs a place. One who has no `last_day` leaves on
 // outgrowing the last room.
 pub fn Roster.attendance(self, born_on: Date, starts_on: Date?, last_day: Date?) -> Span {
+  // A place is held on every day that the child is expected.
+  claim every day in @period.start..@period.end {
+    if is_expected(@rooms, born_on, starts_on, last_day, day) { result.start <= day < result.end }
+  }
+
+  // It's held on no other, apart from the first day of one who has yet to start.
+  claim every day in result.start..result.end {
+    is_expected(@rooms, born_on, starts_on, last_day, day)
+      or (starts_on is not none and day == result.start)
+  }
+
   start = if starts_on is some(date) { max(day_of(date), @period.start) } else { @period.start }
   end = match last_day {
     some(date) => day_after(date)
@@ -45,4 +58,18 @@ pub fn Roster.attendance(self, born_on: Date, starts_on: Date?, last_day: Date?)
   // A child who has yet to start needs at least a day, or a promise to one who's too old for every
   // room would count as kept.
   Span { start, end: max(end, if starts_on is none { start } else { start + 1 }) }
+}
+
+pub spec fn is_expected(
+  rooms: [Room],
+  born_on: Date,
+  starts_on: Date?,
+  last_day: Date?,
+  day: Int,
+) -> Bool {
+  if starts_on is some(first) and is_before(day, first) { return false }
+  match last_day {
+    some(last) => not is_after(day, last)
+    none => any room in rooms { is_before(day, date_at_age(born_on, room.max_age)) }
+  }
 }

@@ -73,6 +73,12 @@ pub Director is verbs.Caller<Text> {
   }
 }
 
+// The right to write the tables that say who's in a room today: the center's settings, its rooms
+// and its children. Handlers get one from `records.change`, which checks what they've written.
+pub type Editor { director: read Director }
+
+pub fn Director.editor(self) -> Editor { Editor { director: self } }
+
 // ## Tables
 
 pub type CenterTenant {}
@@ -96,7 +102,8 @@ pub fn all_centers(operator: Operator) -> sql.Writable<Centers, sql.Everyone> {
 }
 
 pub fn Member.own_center(self) -> sql.Rows<Centers> { Centers.readable(@center) }
-pub fn Director.own_center(self) -> sql.Writable<Centers> { Centers.writable(@center) }
+pub fn Director.own_center(self) -> sql.Rows<Centers> { Centers.readable(@center) }
+pub fn Editor.own_center(self) -> sql.Writable<Centers> { Centers.writable(@director.center) }
 
 pub type Accounts {}
 
@@ -130,7 +137,8 @@ pub Rooms is row_ids.Table {
   fn column() -> row_ids.Column { Rooms.whole().ids_in("id") }
 }
 
-pub fn Director.rooms(self) -> sql.Writable<Rooms> { Rooms.writable(@center) }
+pub fn Director.rooms(self) -> sql.Rows<Rooms> { Rooms.readable(@center) }
+pub fn Editor.rooms(self) -> sql.Writable<Rooms> { Rooms.writable(@director.center) }
 
 pub type Children {}
 
@@ -145,7 +153,8 @@ pub Children is row_ids.Table {
   fn column() -> row_ids.Column { Children.whole().ids_in("id") }
 }
 
-pub fn Director.children(self) -> sql.Writable<Children> { Children.writable(@center) }
+pub fn Director.children(self) -> sql.Rows<Children> { Children.readable(@center) }
+pub fn Editor.children(self) -> sql.Writable<Children> { Children.writable(@director.center) }
 
 pub type Requests {}
 

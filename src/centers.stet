@@ -63,7 +63,12 @@ fn change_center(director: Director, edit tx: Tx, patch: http.Patch<Settings>) -
   })
 
   changed = Center { id: center.id, name, time_zone, planning_months }
-  tx.save(director.own_center(), center, changed)
-  records.check_today(director, edit tx)  // It may be another date in the new time zone.
+
+  // It may be another date in the new time zone.
+  records.change(
+    director,
+    edit tx,
+    (same, editor) => same.save(editor.own_center(), center, changed),
+  )
   changed
 }

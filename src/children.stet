@@ -46,13 +46,12 @@ fn list_children(director: Director, edit tx: Tx, paging: owned.Wanted<100>) -> 
 
 fn add_child(director: Director, edit tx: Tx, new: ChildDetails) -> Created<ChildRow> {
   rooms.check_exists(director, edit tx, new.room_id)
-  added = row.required(tx.execute_one<ChildRow>("""
-    insert into {director.children()} (name, born_on, weekdays, room_id, last_day)
+  added = records.change(director, edit tx, (same, editor) => same.execute_one<ChildRow>("""
+    insert into {editor.children()} (name, born_on, weekdays, room_id, last_day)
     values ({new.name}, {new.born_on}, {new.weekdays}::text[], {new.room_id}, {new.last_day})
     returning *
     """))
-  records.check_today(director, edit tx)
-  Created(added)
+  Created(row.required(added))
 }
 
 fn change_child(
@@ -66,8 +65,7 @@ fn change_child(
   rooms.check_exists(director, edit tx, room_id)
 
   changed = ChildRow { id: child.id, name, born_on, weekdays, room_id, last_day }
-  tx.save(director.children(), child, changed)
-  records.check_today(director, edit tx)
+  records.change(director, edit tx, (same, editor) => same.save(editor.children(), child, changed))
   changed
 }
 
@@ -82,6 +80,8 @@ fn ChildRow.details(self) -> ChildDetails {
 }
 
 fn delete_child(director: Director, edit tx: Tx, id: Int) {
-  tx.must_change("delete from {director.children()} where id = {id}")
-  tx.execute("delete from {director.requests()} where id = {id}")
+  records.change(director, edit tx, (same, editor) => {
+    same.must_change("delete from {editor.children()} where id = {id}")
+    same.execute("delete from {director.requests()} where id = {id}")
+  })
 }

@@ -1,4 +1,5 @@
 import keys
+import tasks
 import server/scenarios
 import ./scenes { full_center, skip_days, test_keys, with_server }
 
@@ -75,5 +76,21 @@ test "a child's details have to make sense" {
     ] {
       expect (body, acorn.patch("/children/{ids.ivy}", body).status()) == (body, 400)
     }
+  })
+}
+
+test "writes at the same time can't crowd a room between them" {
+  with_server(() => {
+    (acorn, ids) = full_center("acorn")
+    _ = acorn.patch("/rooms/{ids.toddlers}", `{"capacity":2}`)
+
+    // Each needs the toddlers' spare place.
+    statuses = simulate(only: [], () => tasks.map_index(3, at => match at {
+      0 => acorn.add_child("Ian", "2025-10-01", ids.toddlers).status()
+      1 => acorn.move(ids.pia, ids.toddlers).status()
+      else => acorn.patch("/rooms/{ids.toddlers}", `{"capacity":1}`).status()
+    }))
+
+    expect statuses is [201, 409, 409] | [409, 200, 409] | [409, 409, 200]
   })
 }

@@ -14,9 +14,16 @@ import ./centers
 import ./children
 import ./database
 import ./promises
+import ./records
 import ./reports
 import ./requests
 import ./rooms
+
+// No route writes a center's settings, rooms or children without the check that follows it there.
+claim never uses access.Director.editor except [records.change]
+
+// Nor does any save an offer without planning it.
+claim never uses records.save_offer except [promises.make_offer]
 
 fn add_routes(edit router: http.Router<Text>) {
   centers.add_routes(edit router)

@@ -31,13 +31,19 @@ data Terms is Json { starts_on: Date, is_earliest: Bool, planned_through: Date }
 
 // The center is locked from before the roster is read until the offer is saved.
 fn make_offer(director: Director, edit tx: Tx, id: Int) -> Created<Terms> {
+  // The offer that's saved has a checked plan for everyone in the roster that was just read.
+  claim before records.save_offer(_, _, saved_id, saved) {
+    saved_id == id and last records.load returned loaded and makes_room_beside(saved, loaded.0)
+  }
+
   request = error.found(tx.find<Request>(director.requests(), id))
   request.check_status([:waiting])
 
   (roster, last_plan) = records.load(director, edit tx)
   made = plan_offer(roster, last_plan, request)
-  records.save_offer(director, edit tx, id, made)
-  records.check_today(director, edit tx)
+
+  // The offer counts toward the children that a center may have.
+  records.change(director, edit tx, (same, _) => records.save_offer(director, edit same, id, made))
   Created(Terms {
     starts_on: date_of(made.start),
     is_earliest: made.is_earliest,
@@ -45,7 +51,18 @@ fn make_offer(director: Director, edit tx: Tx, id: Int) -> Created<Terms> {
   })
 }
 
+spec fn makes_room_beside(offer: Offer, roster: Roster) -> Bool {
+  planned = offer.plan.roster
+  planned.period == roster.period
+    and planned.rooms == roster.rooms
+    and planned.children.size == roster.children.size + 1
+    and planned.children[..roster.children.size] == roster.children
+    and planned.children[roster.children.size].attends.start == offer.start
+}
+
 pub fn plan_offer(roster: Roster, last_plan: Guide, request: Request) -> Offer {
+  claim if succeeds { makes_room_beside(result, roster) }
+
   applicant = records.applicant(roster, request)
   offer.earliest(roster, applicant, last_plan) catch reason { fail refusal(reason) }
 }
@@ -99,12 +116,14 @@ fn enroll(director: Director, edit tx: Tx, id: Int, arrival: Arrival) -> Request
     fail error.conflict("The start date hasn't come yet.", code: "too_early")
   }
 
-  tx.execute("""
-    insert into {director.children()} (id, name, born_on, weekdays, room_id)
-    values ({id}, {request.name}, {request.born_on}, {request.weekdays}::text[], {arrival.room_id})
-    """)
   enrolled = Request { ..request, status: :enrolled }
-  tx.save(director.requests(), request, enrolled)
-  records.check_today(director, edit tx)
+  records.change(director, edit tx, (same, editor) => {
+    same.execute("""
+      insert into {editor.children()} (id, name, born_on, weekdays, room_id)
+      values ({id}, {request.name}, {request.born_on}, {request.weekdays}::text[], {arrival.room_id})
+      """)
+    same.save(director.requests(), request, enrolled)
+  })
+
   enrolled
 }

@@ -48,10 +48,11 @@ fn add_room(director: Director, edit tx: Tx, new: RoomDetails) -> Created<RoomRo
     fail error.conflict("A center may have {max_rooms} rooms.", code: "too_many_rooms")
   }
 
-  Created(row.required(tx.execute_one<RoomRow>("""
-    insert into {director.rooms()} (name, min_age_months, max_age_months, capacity)
+  added = records.change(director, edit tx, (same, editor) => same.execute_one<RoomRow>("""
+    insert into {editor.rooms()} (name, min_age_months, max_age_months, capacity)
     values ({new.name}, {new.min_age_months}, {new.max_age_months}, {new.capacity}) returning *
-    """)))
+    """))
+  Created(row.required(added))
 }
 
 fn change_room(
@@ -63,8 +64,7 @@ fn change_room(
   room = error.found(tx.find<RoomRow>(director.rooms(), id))
   RoomDetails { name, min_age_months, max_age_months, capacity } = patch.applied_to(room.details())
   changed = RoomRow { id: room.id, name, min_age_months, max_age_months, capacity }
-  tx.save(director.rooms(), room, changed)
-  records.check_today(director, edit tx)
+  records.change(director, edit tx, (same, editor) => same.save(editor.rooms(), room, changed))
   changed
 }
 
@@ -85,7 +85,9 @@ fn delete_room(director: Director, edit tx: Tx, id: Int) {
     )
   }
 
-  tx.must_change("delete from {director.rooms()} where id = {id}")
+  records.change(director, edit tx, (same, editor) => {
+    same.must_change("delete from {editor.rooms()} where id = {id}")
+  })
 }
 
 // Checks the `room_id` in a request's body.

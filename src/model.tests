@@ -7,10 +7,10 @@ import ./calendar { Day, Span, Weekday }
 import ./roster { Child, Room, RoomIndex, Roster }
 
 // Where each child is.
-type Placing = List<RoomIndex?>
+pub type Placing = List<RoomIndex?>
 
 // Day 0 is a Monday, and a week has five days.
-fn date_for(day: Day) -> Date {
+pub fn date_for(day: Day) -> Date {
   Date { year: 1969, month: 12, day: 29 }.plus_days(day / 5 * 7 + day % 5) else panic("too late")
 }
 
@@ -20,7 +20,7 @@ pub fn may_follow(rooms: [Room], before: RoomIndex?, after: RoomIndex) -> Bool {
     or (rooms[was].max_age, rooms[was].min_age) < (rooms[after].max_age, rooms[after].min_age)
 }
 
-fn places_for(rooms: [Room], child: Child, before: RoomIndex?, day: Day) -> List<RoomIndex?> {
+pub fn places_for(rooms: [Room], child: Child, before: RoomIndex?, day: Day) -> List<RoomIndex?> {
   if day < child.attends.start or day >= child.attends.end { return [none] }
 
   var places = List<RoomIndex?>()
@@ -38,7 +38,7 @@ fn places_for(rooms: [Room], child: Child, before: RoomIndex?, day: Day) -> List
   places
 }
 
-fn fits(roster: Roster, placing: Placing) -> Bool {
+pub fn fits(roster: Roster, placing: Placing) -> Bool {
   var counts = Map<(Int, Weekday), Int>()
   for at, place in placing {
     room = place else continue

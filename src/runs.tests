@@ -1,0 +1,328 @@
+// Draws runs of writes, offers and passing days, and sends them through the routes. After each
+// step, the saved rows and the plan have to agree with a ledger.
+import json
+import keys
+import random
+import time { Date }
+import server/scenarios { Reply, TestClient, day, move_clock }
+import ./ledger { Asked, Enrolled, Ledger, Move, Report, days_from }
+import ./model
+import ./roster { Room }
+import ./scenes { TestCenter, open_center, test_keys, with_server }
+
+with scenarios
+with Keys, keys.KeyChecks = test_keys()
+
+const families: List<Text> = ["ann", "bo"]
+
+type Run {
+  rng: random.Rng,
+  center: TestCenter,
+  parents: List<TestClient>,
+  ledger: Ledger,
+  // It's about 09:00 in UTC, and so still the day before in Honolulu.
+  is_in_honolulu: Bool = false,
+  // What has happened, so that a test can tell that its runs reach each case.
+  seen: Set<Text> = Set(),
+}
+
+fn play(seed: u64) -> Set<Text> {
+  center = open_center("center {seed}")
+  expect center.patch("", `{"planning_months":2}`).status() == 200
+
+  var run = Run {
+    rng: random.new(seed),
+    center,
+    parents: families.map(name => center.add_parent("{name} {seed}")),
+    ledger: Ledger {
+      today: Date.from_day_number(Clock.now().seconds() / 86_400),
+      planning_months: 2,
+    },
+  }
+
+  for _ in 0..3 { run.add_room() }
+  for _ in 0..4 { run.add_child() }
+  for _ in 0..50 {
+    run.step()
+    run.check()
+  }
+
+  run.seen
+}
+
+fn Run.step(edit self) {
+  match @rng.below(30) {
+    0 => @add_room()
+    1..=2 => @change_room()
+    3 => @delete_room()
+    4..=5 => @add_child()
+    6..=9 => @change_child()
+    10 => @delete_child()
+    11..=14 => @ask()
+    15..=24 => @advance_request()
+    25 => @change_settings()
+    26 => @what_if()
+    else => @pass_days()
+  }
+}
+
+// Takes `changed` as the ledger if it's sound. If it isn't, the write must have been refused.
+fn Run.settle(edit self, reply: Reply, changed: Ledger) {
+  if changed.is_sound_today() {
+    expect reply.status() is 200 | 201 | 204
+    @ledger = changed
+  } else {
+    expect reply.text_at("code") == "room_full" or reply.text_at("code") == "too_young"
+    @seen.add(reply.text_at("code"))
+  }
+}
+
+fn new_id(reply: Reply) -> Int {
+  if reply.status() == 201 { reply.int_at("id") } else { 0 }
+}
+
+fn Run.pick(edit self, count: Int) -> Size? {
+  if count == 0 { none } else { @rng.below(count) }
+}
+
+fn Run.near_today(edit self, low: Int, high: Int) -> Date {
+  days_from(@ledger.today, @rng.between(low, high))
+}
+
+// The slow model can't take many more.
+fn Run.is_large(self) -> Bool { @ledger.present().size + @ledger.promised().size >= 6 }
+
+// ## Rooms and settings
+
+fn Run.add_room(edit self) {
+  if @ledger.rooms.size >= 4 { return }
+  min_age = max(@rng.between(-1, 1) + @ledger.rooms.size, 0)
+  (max_age, capacity) = (min_age + @rng.between(2, 4), @rng.between(1, 2))
+  id = @center.add_room("room", min_age, max_age, capacity).int_at("id")
+  @ledger.rooms.push(Room { id, name: "room", min_age, max_age, capacity })
+}
+
+fn Run.change_room(edit self) {
+  var changed = copy @ledger
+  edit room = changed.rooms[@pick(changed.rooms.size) else return]
+  match @rng.below(3) {
+    0 => room.capacity = @rng.between(0, 2)
+    1 => room.min_age = @rng.below(room.max_age)
+    else => room.max_age = room.min_age + @rng.between(1, 5)
+  }
+
+  ages = json.object().put("min_age_months", room.min_age).put("max_age_months", room.max_age)
+  @settle(@center.patch("/rooms/{room.id}", ages.put("capacity", room.capacity).finish()), changed)
+}
+
+fn Run.delete_room(edit self) {
+  id = @ledger.rooms[@pick(@ledger.rooms.size) else return].id
+  is_in_use = @ledger.children.any(child => child.room_id == id)
+  expect @center.delete("/rooms/{id}").status() == if is_in_use { 409 } else { 204 }
+  if not is_in_use { @ledger.rooms.retain(room => room.id != id) }
+}
+
+fn Run.change_settings(edit self) {
+  zone = if @is_in_honolulu { "UTC" } else { "Pacific/Honolulu" }
+  today = days_from(@ledger.today, if @is_in_honolulu { 1 } else { -1 })
+  planning_months = @rng.between(1, 3)
+  body = json.object().put("time_zone", zone).put("planning_months", planning_months).finish()
+  @settle(@center.patch("", body), Ledger { ..@ledger, today, planning_months })
+  @is_in_honolulu = @center.get("").text_at("time_zone") != "UTC"
+}
+
+fn Run.pass_days(edit self) {
+  count = @rng.between(1, 12)
+  move_clock(day * count)
+  @ledger.today = days_from(@ledger.today, count)
+}
+
+// ## Children
+
+fn details(child: Enrolled) -> Text {
+  json.object()
+    .put("name", "child")
+    .put("born_on", child.born_on)
+    .put("weekdays", child.weekdays)
+    .put("room_id", child.room_id)
+    .put("last_day", child.last_day)
+    .finish()
+}
+
+// Yesterday, today and tomorrow are where a slip would hide.
+fn Run.last_day(edit self, born_on: Date) -> Date? {
+  if @rng.chance(0.3) { return none }
+  last = if @rng.chance(0.4) { @near_today(-1, 1) } else { @near_today(2, 100) }
+  if last < born_on { born_on } else { last }
+}
+
+fn Run.add_child(edit self) {
+  if @is_large() { return }
+  room = copy @ledger.rooms[@pick(@ledger.rooms.size) else return]
+  born_on = @near_today(-31 * room.max_age, -30 * room.min_age + 3)
+  weekdays = model.random_weekdays(edit @rng)
+  child = Enrolled { id: 0, born_on, weekdays, room_id: room.id, last_day: @last_day(born_on) }
+
+  reply = @center.post("/children", details(child))
+  @settle(reply, Ledger {
+    ..@ledger,
+    children: @ledger.children + [Enrolled { ..child, id: new_id(reply) }],
+  })
+}
+
+fn Run.change_child(edit self) {
+  var changed = copy @ledger
+  edit child = changed.children[@pick(changed.children.size) else return]
+  match @rng.below(5) {
+    0 => child.weekdays = model.random_weekdays(edit @rng)
+    1 | 2 => child.room_id = changed.rooms[@rng.below(changed.rooms.size)].id
+    else => child.last_day = @last_day(child.born_on)
+  }
+
+  @settle(@center.patch("/children/{child.id}", details(child)), changed)
+}
+
+fn Run.delete_child(edit self) {
+  id = @ledger.children[@pick(@ledger.children.size) else return].id
+  expect @center.delete("/children/{id}").status() == 204
+  @ledger.children.retain(child => child.id != id)
+  @ledger.requests.retain(request => request.id != id)
+}
+
+fn Run.what_if(edit self) {
+  present = @ledger.present()
+  id = present[@pick(present.size) else return].id
+  last_day = @near_today(0, 100)
+
+  var changed = copy @ledger
+  for edit child in changed.children {
+    if child.id == id { child.last_day = last_day }
+  }
+
+  changed.check_report(
+    json.decode<Report>(@center.get("/children/{id}/what-if?last_day={last_day}").body)
+  )
+}
+
+// ## Requests
+
+fn Run.ask(edit self) {
+  family = @rng.below(families.size)
+  (name, weekdays) = (families[family], model.random_weekdays(edit @rng))
+  (born_on, wanted_from) = (@near_today(-90, 20), @near_today(-20, 25))
+  body = json.object().put("name", name).put("born_on", born_on).put("weekdays", weekdays)
+  reply =
+    @parents[family].post("{@center.path}/requests", body.put("wanted_from", wanted_from).finish())
+  @ledger.requests.push(Asked { id: reply.int_at("id"), name, born_on, weekdays, wanted_from })
+}
+
+// Takes a request to its next stage, or now and then drops it.
+fn Run.advance_request(edit self) {
+  at = @pick(@ledger.requests.size) else return @ask()
+  request = copy @ledger.requests[at]
+  path = "/requests/{request.id}"
+  if request.status == "enrolled" { return @change_child() }
+
+  if @rng.chance(0.1) {
+    expect @center.delete(path).status() == 204
+    _ = @ledger.requests.remove(at)
+  } else if request.status == "waiting" {
+    if not @is_large() { @offer(at) }
+  } else if @rng.chance(0.15) {
+    expect @center.delete("{path}/offer").status() == 204
+    @ledger.requests[at] = Asked { ..request, status: "waiting", starts_on: none }
+  } else if request.status == "offered" {
+    body = json.object().put("starts_on", request.starts_on).finish()
+    expect @center.post("{path}/accept", body).status() == 200
+    @ledger.requests[at].status = "accepted"
+  } else {
+    @enroll(at)
+  }
+}
+
+fn date_or_refusal(reply: Reply) -> Text {
+  reply.text_at(if reply.status() == 409 { "code" } else { "starts_on" })
+}
+
+fn Run.offer(edit self, at: Size) {
+  request = copy @ledger.requests[at]
+  expected = @ledger.answer(request)
+  expect date_or_refusal(@center.get("/requests/{request.id}/opening")) == expected
+  expect date_or_refusal(@center.offer(request.id)) == expected
+
+  starts_on = Date.parse(expected) else {
+    @seen.add(expected)
+    return
+  }
+
+  _ = @ledger.requests.remove(at)
+  @ledger.requests.push(Asked { ..request, status: "offered", starts_on })
+
+  // Whatever the ledger expected, an offer has to leave everyone with a place.
+  plan = json.decode<Report>(@center.get("/plan").body)
+  expect plan.threatened_promises.is_empty() and plan.children_without_room.is_empty()
+
+  behind = json.decode<List<Move>>(@center.get("/requests/{request.id}/opening").json_at("moves"))
+  expect behind.all(move => plan.moves.has(move))
+  expect behind.any(
+    move => move.child.id == request.id and move.date == starts_on and move.from is none
+  )
+  if behind.any(move => move.child.id != request.id) { @seen.add("offer behind a move") }
+}
+
+fn Run.enroll(edit self, at: Size) {
+  Asked { id, born_on, weekdays, starts_on, .. } = copy @ledger.requests[at]
+  room_id = @ledger.rooms[@pick(@ledger.rooms.size) else return].id
+  reply = @center.post("/requests/{id}/enroll", json.object().put("room_id", room_id).finish())
+  if starts_on is some(date) and @ledger.today < date {
+    expect reply.text_at("code") == "too_early"
+    return
+  }
+
+  var changed = copy @ledger
+  changed.requests[at].status = "enrolled"
+  changed.children.push(Enrolled { id, born_on, weekdays, room_id, last_day: none })
+  @settle(reply, changed)
+  if reply.status() == 200 { @seen.add("enrolled") }
+}
+
+// ## After each step
+
+fn Run.check(edit self) {
+  children = json.decode<List<Enrolled>>(@center.get("/children").json_at("items"))
+  expect children.sorted_by(child => child.id) == @ledger.children.sorted_by(child => child.id)
+
+  for at, parent in @parents {
+    listed = json.decode<List<Asked>>(parent.get("{@center.path}/requests").json_at("items"))
+    own = @ledger.requests.filter(request => request.name == families[at])
+    expect listed.sorted_by(request => request.id) == own.sorted_by(request => request.id)
+  }
+
+  report = json.decode<Report>(@center.get("/plan").body)
+  @ledger.check_report(report)
+  if not report.threatened_promises.is_empty() { @seen.add("threat") }
+  if not report.children_without_room.is_empty() { @seen.add("wait") }
+}
+
+test "these runs keep every rule, and between them reach each kind of trouble" {
+  set_time_limit(5m)
+  with_server(() => {
+    var seen = Set<Text>()
+    for seed in 0..16 { seen.add_all(play(u64(seed))) }
+    expect seen.keys().sorted() == [
+      "center_overfull",
+      "enrolled",
+      "no_place",
+      "offer behind a move",
+      "room_full",
+      "threat",
+      "too_young",
+      "wait",
+    ]
+  })
+}
+
+test "any run keeps every rule" (seed: u64) {
+  set_time_limit(2m)
+  with_server(() => { _ = play(seed) })
+}

@@ -21,6 +21,7 @@ In production, set `DATABASE_URL` and run the program by itself. It listens on `
     call() { curl -s "127.0.0.1:8080$2" -H "Authorization: Bearer $1" ${3:+--json "$3"}; echo; }
     token() { sed 's/.*"token":"\([^"]*\)".*/\1/'; }
     WEEK='["monday","tuesday","wednesday","thursday","friday"]'
+    id() { sed 's/^{"id":\([0-9]*\).*/\1/'; }
     in_months() { date -d "$1 months" +%F; }
 
     call $ADMIN_TOKEN /centers '{"name":"Acorn","time_zone":"America/Chicago"}'
@@ -34,10 +35,10 @@ In production, set `DATABASE_URL` and run the program by itself. It listens on `
     call $DANA /centers/1/children '{"name":"Tom","born_on":"'$(in_months -19)'","weekdays":'$WEEK',"room_id":2,"last_day":"'$(in_months 3)'"}'
 
     # Ann asks for Mondays, and is offered the first one after Tom leaves, when Ivy can move up.
-    call $ANN /centers/1/requests '{"name":"Bea","born_on":"'$(in_months -2)'","weekdays":["monday"],"wanted_from":"'$(in_months 0)'"}'
-    call $DANA /centers/1/requests/3/offer '{}'
-    call $DANA /centers/1/requests/3/opening
-    call $ANN /centers/1/requests/3
+    BEA=$(call $ANN /centers/1/requests '{"name":"Bea","born_on":"'$(in_months -2)'","weekdays":["monday"],"wanted_from":"'$(in_months 0)'"}' | id)
+    call $DANA /centers/1/requests/$BEA/offer '{}'
+    call $DANA /centers/1/requests/$BEA/opening
+    call $ANN /centers/1/requests/$BEA
 
     # If Tom stayed another month, the promise to Bea would be threatened.
     call $DANA "/centers/1/children/2/what-if?last_day=$(in_months 4)"

@@ -17,7 +17,7 @@ import server/verbs
 // Whoever runs the service. The library calls them staff.
 pub type Operator = Staff<Text>
 pub const operator_role = 1
-const operator_id: Str = "0"  // Accounts are numbered from 1.
+const operator_id: Str = "0"  // No account has this id.
 
 // An account's role at its center isn't given to the library, since `admit` reads it.
 const account_role = 0

@@ -10,6 +10,7 @@ import server/row
 import server/verbs { Verbs }
 import ./access { Director, Operator, Role }
 import ./centers { Name }
+import ./database { private_id }
 
 // Only a token's hash is stored, so each token is shown once.
 pub fn add_routes(edit router: http.Router<Text>) {
@@ -19,7 +20,7 @@ pub fn add_routes(edit router: http.Router<Text>) {
   router.change("POST /centers/:center/accounts/:id/token", replace_token, key: :ignored)
 }
 
-data Account is Json, Row { id: Int, name: Text, role: Role }
+data Account is Json, Row { id: Int, name: Text, role: Role, added_at: Moment }
 data NewDirector is Json { name: Name }
 data NewAccount is Json { name: Name, role: Role }
 
@@ -28,20 +29,22 @@ fn add_director(operator: Operator, edit tx: Tx, center: Int, new: NewDirector) 
   token = auth.new_token()
   account = row.required(tx.execute_one<Account>("""
     insert into {access.all_accounts(operator)} (center_id, name, role, token_hash)
-    values ({center}, {new.name}, {Role.director}, {token.hash}) returning id, name, role
+    values ({center}, {new.name}, {Role.director}, {token.hash})
+    returning id, name, role, added_at
     """))
   http.json(201, json.encode(account)).with_token("token", token)
 }
 
 fn list_accounts(director: Director, edit tx: Tx, paging: owned.Wanted<100>) -> Page<Account> {
-  tx.page<Account>(director.accounts(), "id", paging.page())
+  tx.page<Account>(director.accounts(), "added_at, id", paging.page())
 }
 
 fn add_account(director: Director, edit tx: Tx, new: NewAccount) -> http.Response {
   token = auth.new_token()
   account = row.required(tx.execute_one<Account>("""
-    insert into {director.accounts()} (name, role, token_hash)
-    values ({new.name}, {new.role}, {token.hash}) returning id, name, role
+    insert into {director.accounts()} (id, name, role, token_hash)
+    values ({private_id()}, {new.name}, {new.role}, {token.hash})
+    returning id, name, role, added_at
     """))
   http.json(201, json.encode(account)).with_token("token", token)
 }

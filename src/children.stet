@@ -36,12 +36,13 @@ data ChildRow is Row {
   weekdays: Weekdays,
   room_id: Int,
   last_day: GivenDate?,
+  added_at: Moment,
 }
 
 ChildRow is Json { writes_null = true }
 
 fn list_children(director: Director, edit tx: Tx, paging: owned.Wanted<100>) -> Page<ChildRow> {
-  tx.page<ChildRow>(director.children(), "id", paging.page())
+  tx.page<ChildRow>(director.children(), "added_at, id", paging.page())
 }
 
 fn add_child(director: Director, edit tx: Tx, new: ChildDetails) -> Created<ChildRow> {
@@ -64,7 +65,7 @@ fn change_child(
   ChildDetails { name, born_on, weekdays, room_id, last_day } = patch.applied_to(child.details())
   rooms.check_exists(director, edit tx, room_id)
 
-  changed = ChildRow { id: child.id, name, born_on, weekdays, room_id, last_day }
+  changed = ChildRow { ..copy child, name, born_on, weekdays, room_id, last_day }
   records.change(director, edit tx, (same, editor) => same.save(editor.children(), child, changed))
   changed
 }

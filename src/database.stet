@@ -1,4 +1,5 @@
 // The tables.
+import clock
 import server/db
 import server/idempotency_sql
 
@@ -61,7 +62,7 @@ pub Migrations is db.Schema {
           foreign key (center_id, room_id) references room (center_id, id))
         """,
     ),
-    // Requests and children are numbered together, so that a child keeps their id on enrolling.
+    // A child keeps their request's id on enrolling, so no other child may have it.
     db.step(
       "create_request",
       """
@@ -96,5 +97,28 @@ pub Migrations is db.Schema {
           foreign key (center_id, room_id) references room (center_id, id) on delete cascade)
         """,
     ),
+    // Ids that a parent sees are now random, so lists need another way to keep their order. The
+    // rows that are already there get the same time, and so stay in the order of their ids.
+    db.step(
+      "add_request_added_at",
+      "alter table request add added_at timestamptz not null default now()",
+    ),
+    db.step(
+      "add_child_added_at",
+      "alter table child add added_at timestamptz not null default now()",
+    ),
+    db.step(
+      "add_account_added_at",
+      "alter table account add added_at timestamptz not null default now()",
+    ),
+    db.step(
+      "index_request_by_time",
+      "create index concurrently if not exists request_by_time on request (center_id, added_at, id)",
+    ),
   ]
 }
+
+// Returns an id for a row that a parent can see, where a counter would tell them how many rows
+// other families have. It has 15 digits, which JavaScript reads exactly and no counter will reach.
+// If it's ever taken, the primary key fails the request.
+pub fn private_id() -> Int { 100_000_000_000_000 + clock.random_id(900_000_000_000_000) }

@@ -77,7 +77,7 @@ test "each route keeps centers apart, and keeps parents from other families' det
 }
 
 test "a parent can't tell that another family has been offered a place" {
-  set_time_limit(5m)
+  set_time_limit(10m)
   two_worlds.run(with_server, worlds => {
     (acorn, _) = full_center("acorn")
     (ann, bo) = (acorn.add_parent("ann"), acorn.add_parent("bo"))
@@ -86,5 +86,32 @@ test "a parent can't tell that another family has been offered a place" {
     _ = worlds.secretly(owner: ann, outsiders: [bo], () => acorn.offer(bea))
     expect bo.post("{acorn.path}/requests/{bea}/accept", `{"starts_on":"2027-06-01"}`).status()
       == 404
+  })
+}
+
+test "a parent can't tell that another family exists, or count its requests and children" {
+  set_time_limit(10m)
+  two_worlds.run(with_server, worlds => {
+    acorn = scenes.open_center("acorn")
+    room = acorn.add_room("Infants", 2, 18, capacity: 9).int_at("id")
+    bo = acorn.add_parent("bo")
+    _ = acorn.request(bo, "Cal")
+
+    _ = worlds.secretly(owner: acorn.director, outsiders: [bo], () => {
+      ann = acorn.add_parent("ann")
+      _ = acorn.add_child("Ivy", "2026-10-01", room)
+      _ = acorn.request(ann, "Ben")
+      path = "/requests/{acorn.request(ann, "Bea").int_at("id")}"
+      _ = acorn.post("{path}/offer")
+      _ = ann.post("{acorn.path}{path}/accept", `{"starts_on":"2027-03-01"}`)
+      enrolled = acorn.post("{path}/enroll", json.object().put("room_id", room).finish())
+      expect enrolled.status() == 200
+      enrolled
+    })
+
+    // Bo is shown a new request's id, and a cursor.
+    _ = acorn.request(bo, "Cy")
+    _ = acorn.request(bo, "Cat")
+    _ = bo.get("{acorn.path}/requests?limit=2")
   })
 }

@@ -48,8 +48,9 @@ test "a director sees which promise a longer stay threatens, and offers the fami
     bea = promise_bea(acorn)
 
     what_if = acorn.get("/children/{ids.pia}/what-if?last_day=2027-07-30")
-    expect what_if.json_at("threatened_promises")
-      == `[{"child":{"id":4,"name":"Bea"},"promised_from":"2027-06-01","could_start_on":"2027-08-02"}]`
+    threat =
+      `{"child":{"id":BEA,"name":"Bea"},"promised_from":"2027-06-01","could_start_on":"2027-08-02"}`
+    expect what_if.json_at("threatened_promises") == "[{threat.replace("BEA", "{bea}")}]"
     expect acorn.get("/plan").int_at("threatened_promises.size") == 0
 
     acorn.set_last_day(ids.pia, "2027-07-30")

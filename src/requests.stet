@@ -13,6 +13,7 @@ import server/verbs { Verbs }
 import ./access { Requests, Member }
 import ./calendar { GivenDate, Weekdays }
 import ./centers { Name }
+import ./database { private_id }
 
 pub fn add_routes(edit router: http.Router<Text>) {
   router.query("GET /centers/:center/requests", list_requests)
@@ -45,6 +46,7 @@ pub data Request is Row {
   wanted_from: Date,
   status: Status,
   starts_on: Date?,
+  added_at: Moment,
 }
 
 pub Request is Json { writes_null = true }
@@ -65,7 +67,7 @@ fn list_requests(
 ) -> Page<Request> {
   var rows = member.requests()
   if filter.status is some(status) { rows = rows.where("status = {status}") }
-  tx.page<Request>(rows, "id", paging.page())
+  tx.page<Request>(rows, "added_at, id", paging.page())
 }
 
 fn add_request(member: Member, edit tx: Tx, new: NewRequest) -> Created<Request> {
@@ -79,9 +81,9 @@ fn add_request(member: Member, edit tx: Tx, new: NewRequest) -> Created<Request>
   }
 
   Created(row.required(tx.execute_one<Request>("""
-    insert into {member.requests()} (status, family_id, name, born_on, weekdays, wanted_from)
-    values ({Status.waiting}, {member.id()}, {new.name}, {new.born_on}, {new.weekdays}::text[],
-      {new.wanted_from})
+    insert into {member.requests()} (id, status, family_id, name, born_on, weekdays, wanted_from)
+    values ({private_id()}, {Status.waiting}, {member.id()}, {new.name}, {new.born_on},
+      {new.weekdays}::text[], {new.wanted_from})
     returning *
     """)))
 }

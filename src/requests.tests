@@ -1,6 +1,11 @@
 import keys
 import server/scenarios
-import ./scenes { full_center, open_center, test_keys, with_server }
+import server/test_db
+import ./database
+import ./main
+import ./scenes {
+  TestCenter, operator, with_token, full_center, open_center, test_keys, with_server,
+}
 
 with scenarios
 with Keys, keys.KeyChecks = test_keys()
@@ -41,5 +46,61 @@ test "a family has a quota of requests" {
     expect acorn.request(ann, "Bea").text_at("code") == "too_many_requests"
     expect acorn.request(acorn.add_parent("bo"), "Cal").status() == 201
     expect acorn.request(acorn.director, "Dee").status() == 201
+  })
+}
+
+data Listed is Json { name: Text }
+
+// Reads the list a few rows at a time.
+fn names_in(center: TestCenter, list: Str) -> List<Text> {
+  var names = List<Text>(), after = ""
+  loop {
+    page = center.get("/{list}?limit=3&after={after}")
+    names.append(json.decode<List<Listed>>(page.json_at("items")).map(row => row.name))
+    after = json.parse(page.body).at("next").opt_text() else return names
+  }
+}
+
+test "lists keep the order of arrival, though a parent's ids don't show it" {
+  with_server(() => {
+    acorn = open_center("acorn")
+    room = acorn.add_room("Infants", 2, 18, capacity: 20).int_at("id")
+    names = List.filled_by(10, at => "n{at}")
+    added = names.map(name => acorn.request(acorn.add_parent(name), name))
+    for field in ["id", "family_id"] {
+      expect not added.map(reply => reply.int_at(field)).is_sorted()
+    }
+
+    for reply in added {
+      path = "/requests/{reply.int_at("id")}"
+      _ = acorn.post("{path}/offer")
+      _ = acorn.post("{path}/accept", `{"starts_on":"2027-03-01"}`)
+      _ = acorn.post("{path}/enroll", json.object().put("room_id", room).finish())
+    }
+
+    _ = acorn.add_child("Ivy", "2026-10-01", room)
+    expect names_in(acorn, "requests") == names
+    expect names_in(acorn, "children") == names + ["Ivy"]
+    expect names_in(acorn, "accounts")[1..] == names
+  })
+}
+
+test "requests from before ids were random keep their ids and their places in the list" {
+  old_rows: [Sql] = [
+    "insert into center (name, time_zone, planning_months) values ('Acorn', 'UTC', 12)",
+    "insert into account (center_id, name, role, token_hash) values (1, 'ann', 'parent', 'x')",
+    """
+      insert into request (center_id, family_id, name, born_on, weekdays, wanted_from, status)
+      select 1, 1, 'old ' || n, '2027-01-01', array['monday'], '2027-03-01', 'waiting'
+      from generate_series(1, 4) n
+      """,
+  ]
+
+  test_db.run(main.main, database.Migrations.steps[..8], inserts: old_rows, () => {
+    token = operator().post("/centers/1/directors", `{"name":"Dana"}`).text_at("token")
+    acorn = TestCenter { path: "/centers/1", director: with_token("dana", token) }
+    _ = acorn.request(acorn.director, "new")
+    expect names_in(acorn, "requests") == ["old 1", "old 2", "old 3", "old 4", "new"]
+    expect acorn.get("/requests/2").text_at("name") == "old 2"
   })
 }

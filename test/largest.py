@@ -64,11 +64,11 @@ def race_for_the_last_places():
         center.add("/requests", born_on=TODAY, weekdays=WEEK, wanted_from=TODAY) for _ in range(12)
     ]
 
-    def offer(request):
-        return center.send("POST", f"/requests/{request['id']}/offer", port=PORTS[request["id"] % 2])
+    def offer(request, port):
+        return center.send("POST", f"/requests/{request['id']}/offer", port=port)
 
     with ThreadPoolExecutor(12) as pool:
-        statuses = sorted(status for status, _ in pool.map(offer, requests))
+        statuses = sorted(status for status, _ in pool.map(offer, requests, PORTS * 6))
     assert statuses == [201] * 3 + [409] * 9, statuses
 
 

@@ -2,6 +2,7 @@
 import json
 import keys
 import server/access_test { Customer }
+import server/request_search
 import server/scenarios
 import server/test_db
 import server/two_worlds
@@ -18,6 +19,10 @@ fn set_up_center(name: Str) -> Customer {
   _ = center.delete("/rooms/{center.add_room("{name} annex", 2, 18).int_at("id")}")
   _ = center.add_room("{name} toddlers", 12, 36, capacity: 99)
   child = center.add_child("{name} enrolled child", "2026-10-01", room).int_at("id")
+  for weekday in Weekday.all {
+    _ = center.patch("/children/{child}", json.object().put("weekdays", [weekday]).finish())
+  }
+
   _ = center.patch(
     "/children/{child}",
     json.object().put("weekdays", Weekday.all).put("last_day", "2027-12-31").finish(),
@@ -74,6 +79,15 @@ test "each route keeps centers apart, and keeps parents from other families' det
     [:untested("POST /centers"), :untested("POST /centers/:center/directors")],
     read_rows: test_db.rows,
   )
+}
+
+// The server panics if a plan fails its check, or if the saved rows leave it none.
+test "no run of made-up requests gets a 500" (seed: request_search.Seed) {
+  set_time_limit(10m)
+  request_search.run(with_server, seed, set_up_center, except: [
+    "POST /centers",
+    "POST /centers/:center/directors",
+  ])
 }
 
 test "a parent can't tell that another family has been offered a place" {

@@ -6,7 +6,7 @@ import server/db { Tx }
 import server/http { Created }
 import server/verbs { Verbs }
 import ./access { Director, Member }
-import ./calendar { date_of }
+import ./calendar { date_of, is_before }
 import ./centers
 import ./offer { NoOffer, Offer }
 import ./records
@@ -62,6 +62,16 @@ spec fn makes_room_beside(offer: Offer, roster: Roster) -> Bool {
 
 pub fn plan_offer(roster: Roster, last_plan: Guide, request: Request) -> Offer {
   claim if succeeds { makes_room_beside(result, roster) }
+
+  // The child that it adds is the request's, and starts no sooner than the family asked.
+  claim if succeeds {
+    result.plan.roster.children.last() is some(added)
+      and added.id == request.id.value
+      and added.born_on == request.born_on
+      and added.weekdays == request.weekdays
+      and added.overstay is none
+      and not is_before(result.start, request.wanted_from)
+  }
 
   applicant = records.applicant(roster, request)
   offer.earliest(roster, applicant, last_plan) catch reason { fail refusal(reason) }

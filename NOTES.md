@@ -9,6 +9,9 @@
   then promises in the order of their offers, whether or not they've been accepted.
 - **Does "earliest" have to be certain?** The search's effort is limited, and a reply says when it
   couldn't rule out an earlier date.
+- **What should a report say about a promise when its search gave up?** Here it errs toward warning.
+  Once it has given up on a child or a promise, it lists every promise that comes after them as
+  threatened. One that may well be safe can then have its own start as its `could_start_on`.
 - **Do offers expire?** Here one holds its place, even past its start date, until it's taken back,
   withdrawn or enrolled.
 
@@ -19,7 +22,8 @@
 4. A place that was promised to one family is never offered to another.
 5. The date that's offered is the earliest that keeps working, or the director is told it may not be.
 6. When a child stays longer, the director sees every promise that this threatens.
-7. Parents never see another family's details.
+7. Parents never see another family's details, and can't count other families, requests or children.
+8. No write leaves a room crowded today, or a child too young for the room that they're in.
 
 ## Other rules
 - Centers open from Monday to Friday, with no holidays. A weekend birthday counts from Monday.
@@ -32,17 +36,18 @@
   moved between rooms for the same ages, though a director may record any move that fits.
 - A child is moved only when they outgrow their room, or someone needs their place.
 - Moves don't record themselves. One that's overdue is planned for today.
-- A write is refused if it would crowd a room today, or leave a child too young for theirs. One that
-  causes trouble later is saved, and the plan reports it. A promised date never changes by itself.
+- A write that causes trouble on a later day is saved, and the plan reports it.
+- A promised date never changes by itself. Once it has passed, reports give today as that start.
 - A child with no suitable room keeps a place in one that they've outgrown. If that happens to them
   twice, the report gives one range of dates that covers both.
-- Once a report's search has given up on someone, it lists every promise that comes after them as
-  threatened. One that may well be safe can then have its own start as its `could_start_on`.
 - A new child may start in any room that suits their age.
 - The planning period always reaches the latest promised start, even after it has been shortened.
 - Directors choose which request gets an offer. Parents can't ask what a date would be, and aren't
   told that a promise is threatened, since both depend on other families.
 - A family is one account. A director may make and accept requests for a family that has none.
+- Requests, and the accounts that a director adds, have random 15-digit ids. Older ones keep theirs.
+- Requests, children and accounts are listed in the order of their `added_at`. For older rows, that's
+  when the column was added.
 - Accounts aren't deleted. To shut someone out, replace their token.
 - Withdrawing a request deletes it, and deleting an enrolled child deletes their request.
 - A room can't be deleted while a child's record names it.

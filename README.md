@@ -73,38 +73,61 @@ or one that begins with `too_many_`.
 
 ## What's proved, and what isn't
 
-**Checked on every call.** The search only proposes a plan. Before its moves are shown or an offer
+**Checked on every plan.** The search only proposes a plan. Before its moves are shown or an offer
 is made on it, a separate check goes through each open day of the planning period. It's proved that
 in a plan which passes:
 
 - No room has more children than its capacity, for any weekday, on any day.
 - On each day that a child attends, they have a room that they're old enough for and haven't
-  outgrown. The one exception is the waits that a report lists in `children_without_room`.
+  outgrown. The one exception is the waits in a report's plan. On other days they have no room.
+- Each child sets out from the room that they're in today, and only ever moves up.
 
-**Proved.**
+**Checked on every write.** After a director changes the center's settings, rooms or children, the
+rows are read back, and the write is undone if a room is crowded today or a child is too young for
+theirs. The compiler refuses a route that writes them any other way. It's proved that the check
+refuses just those centers, and those with over 500 children. The database doesn't check this
+itself, so it doesn't cover another program's writes, or a route that's added for the operator.
 
-- The plan behind an offer has the new child, and everyone who was read from the database, with
-  their dates and weekdays unchanged. Reading the right rows, and saving the offer, are only tested.
-- The offered day is in the planning period, on one of the family's weekdays, and no sooner than
-  the first day that they asked for. Turning dates and ages into the planner's days, and back, is
-  only tested, apart from the arithmetic that skips weekends.
+**Proved.** These start from the rows that a query returned, and end before a reply is written or a
+row is saved. They share one helper that's only tested, which adds months to a date.
+
+- The planner is given each room and child that was read, with their ages, capacities, weekdays and
+  present room. A child holds a place on each date that they're expected. The period has every open
+  day of the planned months, and every promised start.
+- An offer is only saved with a checked plan for everyone who was just read and the request's child,
+  in which nobody waits in a room that they've outgrown.
+- The offered day is in the planning period, on one of the family's weekdays, and no sooner than the
+  date that they asked for.
+- A report's plan has every enrolled child. Each promise is either kept in that plan or counted as
+  threatened, even if the search gives up.
+- The list of a plan's moves has each change of room in that plan, and no move that the plan doesn't
+  make. The moves behind an offer are also ones that it makes.
 
 **Only tested.**
 
-- That the date is the earliest, that children only move up, and that the right promises are called
-  threatened. These are compared with a slow, exhaustive planner on thousands of small centers.
-- That the moves in a reply match the plan that was checked, which of them are behind an offer, and
-  a threatened promise's `could_start_on`.
-- That simultaneous offers never share a place, even from two copies of the server.
-- That parents see nothing of other families, and centers nothing of each other, on every route
-  that they can call.
+- That the date is the earliest, that a promise is only called threatened if it is, that each wait
+  is needed, and each `could_start_on`. These are compared with a slow, exhaustive planner on
+  thousands of small centers, starting from no saved plan, an outdated one and a nonsensical one.
+- That a search which gives up says so, and that its report still lists every promise that a full
+  search would. This is tried with small limits on those centers, and with the real ones on a few.
+- Which moves are behind an offer, against a slow model.
+- That the right rows are read and saved, that "today" is right, and that a reply shows what was
+  planned. Drawn runs of writes, offers and passing days go through the routes, and are compared
+  after each step with a ledger that shares none of the server's code.
+- That simultaneous offers never share a place, even from two copies of the server, and that
+  simultaneous writes never crowd a room.
+- That parents see nothing of other families, and centers nothing of each other, on every route that
+  they can call. A parent's replies are also compared byte for byte with and without another
+  family's account, requests, offer and child. The date of their own offer does depend on other
+  families, and how long a reply takes isn't compared.
 
 **The search can give up.** Packing part-time weeks into rooms is a hard problem, so its effort is
 limited. In made-up centers, that mattered where several full rooms had the same ages and many
 children were part-time: there it affected a fifth to a half of the offers. Such an offer is as safe
-as any other, but says `"is_earliest": false`, since an earlier date wasn't ruled out. A report says
-`"is_exact": false` if it may list more trouble than there is. At 500 children in 40 rooms, an offer
-took about 0.15 s, and the report on a badly overfull center 5 s.
+as any other, but says `"is_earliest": false`, since an earlier date wasn't ruled out. If it finds
+no date at all, the refusal is `undecided`. A report says `"is_exact": false` if it may list more
+trouble than there is. At 500 children in 40 rooms, an offer took about 0.15 s, and the report on a
+badly overfull center 3 to 5 s.
 
 NOTES.md has the decisions that the spec left open. To read the code, start with src/plan.stet and
 src/search.stet.

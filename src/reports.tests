@@ -14,6 +14,11 @@ fn moves_in(reply: Reply) -> List<Text> {
   )
 }
 
+fn waits_in(reply: Reply) -> List<Text> {
+  json.decode<PlanReport>(reply.body).children_without_room
+    .map(wait => "{wait.child.name} from {wait.from} through {wait.through}")
+}
+
 fn chain_on(date: Str) -> List<Text> {
   [
     "{date} Pia: Preschool to home",
@@ -69,6 +74,29 @@ test "the plan names the enrolled children whom a longer stay leaves without a r
     acorn.set_last_day(ids.pia, "2027-10-29")
     expect acorn.get("/plan").json_at("children_without_room")
       == `[{"child":{"id":1,"name":"Ivy"},"from":"2027-10-15","through":"2027-10-29"}]`
+  })
+}
+
+test "a child who waits twice needs a place in between, and that can threaten a promise" {
+  with_server(() => {
+    acorn = open_center("acorn")
+    infants = acorn.add_room("Infants", 2, 18, capacity: 2).int_at("id")
+    toddlers = acorn.add_room("Toddlers", 18, 36).int_at("id")
+    _ = acorn.add_room("Preschool", 36, 60, capacity: 2)
+    ivy = acorn.add_child("Ivy", "2025-10-01", infants).int_at("id")
+    tom = acorn.add_child("Tom", "2024-12-01", toddlers).int_at("id")
+    acorn.set_last_day(ivy, "2027-12-31")
+    acorn.set_last_day(tom, "2027-03-31")
+    _ = promise_bea(acorn)
+
+    // Ivy waits a week for Tom's place, and stays for a month after her fifth birthday. She's still
+    // a toddler when Bea outgrows the infants.
+    acorn.set_last_day(tom, "2027-04-07")
+    plan = acorn.get("/children/{ivy}/what-if?last_day=2030-10-31")
+    expect moves_in(plan).has("2027-04-08 Ivy: Infants to Toddlers")
+    expect plan.text_at("threatened_promises.0.could_start_on") == "2028-10-02"
+    expect waits_in(plan)
+      == ["Ivy from 2027-04-01 through 2027-04-07", "Ivy from 2030-10-01 through 2030-10-31"]
   })
 }
 

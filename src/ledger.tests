@@ -149,7 +149,10 @@ pub fn Ledger.check_report(self, report: Report) {
   for wait in report.children_without_room {
     edit child =
       kept.children.first_where(each => each.id == wait.child.id) else panic("not enrolled")
-    child.overstay = Span { start: open_day_from(wait.from), end: open_day_from(wait.through) + 1 }
+    child.overstays.push(Span {
+      start: open_day_from(wait.from),
+      end: open_day_from(wait.through) + 1,
+    })
   }
 
   var broken = List<Child>()

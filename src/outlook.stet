@@ -7,7 +7,7 @@ import ./search { Effort, Guide, find_routes, guide_from }
 
 pub data Outlook {
   // It has every enrolled child, and the promises that can be kept. An enrolled child who will have
-  // no suitable room has an `overstay` here, and so still takes up a place.
+  // no suitable room has `overstays` here, and so still takes up a place.
   plan: Plan,
   threats: List<Threat>,
   // It's false if a search gave up, so that things may be better than this says. `threats` then has
@@ -32,7 +32,7 @@ pub fn assess(roster: Roster, last_plan: Guide, allowed: Effort = Effort {}) -> 
     }
   }
 
-  // No enrolled child is left out of the plan, or changed in anything but their `overstay`.
+  // No enrolled child is left out of the plan, or changed in anything but their `overstays`.
   claim every child in roster.children {
     if child.room is not none {
       any planned in result.plan.roster.children { is_same_child(planned, child) }
@@ -63,7 +63,7 @@ pub fn assess(roster: Roster, last_plan: Guide, allowed: Effort = Effort {}) -> 
   Outlook { plan, threats, is_exact: draft.is_exact }
 }
 
-spec fn is_same_child(a: Child, b: Child) -> Bool { a == Child { ..b, overstay: a.overstay } }
+spec fn is_same_child(a: Child, b: Child) -> Bool { a == Child { ..b, overstays: a.overstays } }
 
 spec fn differs_only_in_overstays(a: Roster, b: Roster) -> Bool {
   a.period == b.period
@@ -86,7 +86,7 @@ fn Draft.with_nobody_moving(take roster: Roster, take guide: Guide, take effort:
   claim differs_only_in_overstays(result.roster, old roster)
 
   period = roster.period
-  for edit child in roster.children { child.overstay = period }
+  for edit child in roster.children { child.overstays = [period] }
 
   // This search has no choices to make, and mustn't fail for lack of effort.
   var own_effort = Effort {}
@@ -127,7 +127,7 @@ fn Draft.move_on_time(edit self, first: Size, end: Size) {
   claim differs_only_in_overstays(@roster, old @roster)
 
   var punctual = @roster
-  for at in first..end { punctual.children[at].overstay = none }
+  for at in first..end { punctual.children[at].overstays = [] }
   if first == end or @propose(punctual) is :adopted { return }
   if end - first == 1 { return @shorten_overstay(first) }
 
@@ -161,7 +161,7 @@ fn Draft.adopt_overstay(edit self, child: Size, overstay: Span) -> Bool {
   claim differs_only_in_overstays(@roster, old @roster)
 
   var changed = @roster
-  changed.children[child].overstay = if overstay.start < overstay.end { overstay } else { none }
+  changed.children[child].overstays = if overstay.start < overstay.end { [overstay] } else { [] }
   @adopt(changed)
 }
 

@@ -9,10 +9,11 @@ fn troubles(roster: Roster) -> List<Text> {
   outlook = assess(roster, Map())
   expect outlook.is_exact
 
-  overstays = outlook.plan.roster.children.filter_map(each => {
-    span = try each.overstay
-    "{each.name} waits from {date_of(span.start)} to {date_of(span.end)}"
-  })
+  overstays = outlook.plan.roster.children.flat_map(
+    each => each.overstays.map(
+      span => "{each.name} waits from {date_of(span.start)} to {date_of(span.end)}"
+    )
+  )
 
   overstays + outlook.threats.map(threat => match threat.could_start {
     some(day) => "{threat.child.name} could start on {date_of(day)}"
@@ -70,16 +71,20 @@ test "the slow model agrees about each threat, its new date, and that each overs
       children: outlook.plan.roster.children.filter(each => each.room is not none),
     }
 
-    expect kept.children.map(each => Child { ..each, overstay: none }).sorted_by(each => each.id)
+    expect kept.children.map(each => Child { ..each, overstays: [] }).sorted_by(each => each.id)
       == enrolled.children
-    expect model.has_plan(enrolled) == kept.children.all(each => each.overstay is none)
+    expect model.has_plan(enrolled) == kept.children.all(each => each.overstays.is_empty())
 
     for at, waiting in kept.children {
-      span = waiting.overstay else continue
-      for shorter in [Span { ..span, start: span.start + 1 }, Span { ..span, end: span.end - 1 }] {
-        var tighter = copy kept
-        tighter.children[at].overstay = shorter
-        expect (seed, model.has_plan(tighter)) == (seed, false)
+      for nth, span in waiting.overstays {
+        for shorter in [
+          Span { ..span, start: span.start + 1 },
+          Span { ..span, end: span.end - 1 },
+        ] {
+          var tighter = copy kept
+          tighter.children[at].overstays[nth] = shorter
+          expect (seed, model.has_plan(tighter)) == (seed, false)
+        }
       }
     }
 
@@ -123,7 +128,7 @@ test "wherever a search gives up, the report says so and still lists every threa
         listed = hurried.threats.map(threat => threat.child)
         expect (seed, full.threats.filter(threat => not listed.has(threat.child))) == (seed, [])
         for each in hurried.plan.roster.children {
-          if each.overstay is some(span) { expect span.start < span.end }
+          expect each.overstays.all(span => span.start < span.end)
         }
 
         if hurried.is_exact {

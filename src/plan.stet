@@ -97,7 +97,7 @@ spec fn has_suitable_room(rooms: [Room], child: Child, route: Route, day: Day) -
     and rooms.get(index) is some(room)
     and day >= day_at_age(child.born_on, room.min_age)
     and (day < day_at_age(child.born_on, room.max_age)
-      or (child.overstay is some(span) and span.start <= day < span.end))
+      or any span in child.overstays { span.start <= day < span.end })
 }
 
 // Returns none if the routes break a rule.

@@ -69,7 +69,7 @@ pub fn plan_offer(roster: Roster, last_plan: Guide, request: Request) -> Offer {
       and added.id == request.id.value
       and added.born_on == request.born_on
       and added.weekdays == request.weekdays
-      and added.overstay is none
+      and added.overstays.is_empty()
       and not is_before(result.start, request.wanted_from)
   }
 

@@ -46,7 +46,7 @@ pub fn load(director: Director, edit tx: Tx) -> (Roster, Guide) {
 fn load_roster(director: Director, edit tx: Tx) -> Roster {
   // So no offer relies on keeping a child in a room that they've outgrown.
   claim if succeeds {
-    every child in result.children { child.overstay is none }
+    every child in result.children { child.overstays.is_empty() }
   }
 
   center = centers.load(director, edit tx)
@@ -122,7 +122,7 @@ spec fn stands_for(roster: Roster, child: Child, row: PlannedChild) -> Bool {
     and child.id == row.id
     and child.born_on == row.born_on
     and child.weekdays == row.weekdays
-    and child.overstay is none
+    and child.overstays.is_empty()
     and every day in roster.period.start..roster.period.end {
       not is_expected(roster.rooms, row.born_on, row.starts_on, row.last_day, day)
         or child.attends.start <= day < child.attends.end
@@ -135,7 +135,7 @@ pub fn applicant(roster: Roster, request: Request) -> Child {
     and result.born_on == request.born_on
     and result.weekdays == request.weekdays
     and result.room is none
-    and result.overstay is none
+    and result.overstays.is_empty()
 
   // They start no sooner than their family asked, and stay until they outgrow the oldest room.
   claim not is_before(result.attends.start, request.wanted_from)

@@ -68,16 +68,17 @@ fn report(roster: Roster, last_plan: Guide) -> PlanReport {
       promised_from: date_of(threat.child.attends.start),
       could_start_on: threat.could_start.map(day => date_of(day)),
     }),
-    children_without_room: plan.roster.children.filter_map(child => {
-      span = try child.overstay
-      ShownOverstay {
-        child: named_child(child),
-        from: date_of(span.start),
-        through: date_of(span.end - 1),
-      }
-    }),
+    children_without_room: plan.roster.children.flat_map(shown_overstays),
     moves: moves.all_in(plan).map(move => shown(plan, move)),
   }
+}
+
+fn shown_overstays(child: Child) -> List<ShownOverstay> {
+  child.overstays.map(span => ShownOverstay {
+    child: named_child(child),
+    from: date_of(span.start),
+    through: date_of(span.end - 1),
+  })
 }
 
 // ## One request

@@ -26,12 +26,12 @@ pub data Child {
   room: RoomIndex?,
   // The child holds all of their weekdays on each of these days.
   attends: Span,
-  // The days on which the child may be kept in a room that they've outgrown. This is only for
-  // reporting on a center that has too few places.
-  overstay: Span? = none,
+  // The days on which the child may be kept in a room that they've outgrown, in order. This is only
+  // for reporting on a center that has too few places.
+  overstays: List<Span> = [],
 }
 
-pub fn Child.is_overstaying(self, day: Day) -> Bool { @overstay is some(span) and span.has(day) }
+pub fn Child.is_overstaying(self, day: Day) -> Bool { @overstays.any(span => span.has(day)) }
 
 pub data Roster { period: Span, rooms: List<Room>, children: List<Child> }
 

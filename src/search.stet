@@ -195,7 +195,10 @@ fn Search.routes(self) -> List<Route> {
 // center.
 fn Search.must_leave(self, child: ChildIndex, room: RoomIndex, day: Day) -> Day {
   var outgrown = max(day, @of_age[child][room].end)
-  if @roster.children[child].overstay is some(span) and span.has(outgrown) { outgrown = span.end }
+  for span in @roster.children[child].overstays {
+    if span.has(outgrown) { outgrown = span.end }
+  }
+
   min(outgrown, @roster.children[child].attends.end)
 }
 

@@ -81,7 +81,6 @@ def date_at_age(child, months):
 def replay(plan, rooms, children):
     """Follows a plan's moves as a director would, and checks the rules on every open day."""
     places = {id: child["room_id"] for id, child in children.items() if "room_id" in child}
-    waits = {wait["child"]["id"]: wait for wait in plan["children_without_room"]}
     moves = plan["moves"][::-1]
     first = datetime.now(timezone.utc).date()
     for count in range((date.fromisoformat(plan["planned_through"]) - first).days + 1):
@@ -96,11 +95,15 @@ def replay(plan, rooms, children):
                 places[move["child"]["id"]] = move["to"]["id"]
 
         free = {id: dict.fromkeys(WEEK, room["capacity"]) for id, room in rooms.items()}
+        waiting = {
+            wait["child"]["id"]
+            for wait in plan["children_without_room"]
+            if wait["from"] <= day <= wait["through"]
+        }
         for id, room_id in places.items():
             child, room = children[id], rooms[room_id]
-            is_reported = id in waits and waits[id]["from"] <= day <= waits[id]["through"]
             assert day >= date_at_age(child, room["min_age_months"]), (day, id)
-            assert day < date_at_age(child, room["max_age_months"]) or is_reported, (day, id)
+            assert day < date_at_age(child, room["max_age_months"]) or id in waiting, (day, id)
             for weekday in child["weekdays"]:
                 free[room_id][weekday] -= 1
                 assert free[room_id][weekday] >= 0, (day, room_id)

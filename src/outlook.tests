@@ -109,6 +109,42 @@ test "the slow model agrees about each threat, its new date, and that each overs
   expect could_start_later > 100
 }
 
+fn days_in(spans: [Span]) -> List<Day> {
+  spans.flat_map(span => List.filled_by(span.end - span.start, at => span.start + at))
+}
+
+// A day that's excused without need frees the child's rightful place, which can hide a threat.
+test "a child is only said to wait on days when no plan has a room for them" {
+  set_time_limit(120s)
+  var waited_twice = 0
+  for seed in 0..600 {
+    var rng = random.new(u64(seed))
+    var center = model.random_center(edit rng)
+    center.children.retain(each => each.room is not none)
+
+    // Gaps between the rooms' ages make it common to wait more than once.
+    for edit room in center.rooms { room.max_age = room.min_age + rng.between(1, 2) }
+
+    kept = assess(center, Map()).plan.roster
+    for at, waiting in kept.children {
+      days = days_in(waiting.overstays)
+      for day in days {
+        var tighter = copy kept
+        tighter.children[at].overstays =
+          days.filter(other => other != day).map(other => Span { start: other, end: other + 1 })
+        expect (seed, day, model.has_plan(tighter)) == (seed, day, false)
+      }
+
+      if waiting.overstays.size > 1 { waited_twice += 1 }
+      for nth in 1..waiting.overstays.size {
+        expect waiting.overstays[nth - 1].end < waiting.overstays[nth].start
+      }
+    }
+  }
+
+  expect waited_twice > 20
+}
+
 fn planned(outlook: Outlook) -> List<Child> {
   outlook.plan.roster.children.sorted_by(each => each.id)
 }

@@ -38,8 +38,8 @@
 - Moves don't record themselves. One that's overdue is planned for today.
 - A write that causes trouble on a later day is saved, and the plan reports it.
 - A promised date never changes by itself. Once it has passed, reports give today as that start.
-- A child with no suitable room keeps a place in one that they've outgrown. If that happens to them
-  twice, the report gives one range of dates that covers both.
+- A child with no suitable room keeps a place in one that they've outgrown, until one opens. If that
+  happens to them twice, the report lists them twice.
 - A new child may start in any room that suits their age.
 - The planning period always reaches the latest promised start, even after it has been shortened.
 - Directors choose which request gets an offer. Parents can't ask what a date would be, and aren't

@@ -26,6 +26,13 @@ pub data Span { start: Day, end: Day }
 
 pub fn Span.has(self, day: Day) -> Bool { @start <= day < @end }
 
+// Returns what's left of this span before `gap`, and after it.
+pub fn Span.without(self, gap: Span) -> List<Span> {
+  before = Span { start: @start, end: min(@end, gap.start) }
+  after = Span { start: max(@start, gap.end), end: @end }
+  [before, after].filter(span => span.start < span.end)
+}
+
 // These say how an open day compares with a date, without rounding either.
 pub spec fn is_before(day: Int, date: Date) -> Bool { calendar_number(day) < date.day_number() }
 pub spec fn is_after(day: Int, date: Date) -> Bool { calendar_number(day) > date.day_number() }

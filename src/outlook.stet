@@ -129,7 +129,7 @@ fn Draft.move_on_time(edit self, first: Size, end: Size) {
   var punctual = @roster
   for at in first..end { punctual.children[at].overstays = [] }
   if first == end or @propose(punctual) is :adopted { return }
-  if end - first == 1 { return @shorten_overstay(first) }
+  if end - first == 1 { return @shorten_overstays(first) }
 
   middle = (first + end) / 2
 
@@ -138,30 +138,36 @@ fn Draft.move_on_time(edit self, first: Size, end: Size) {
   @move_on_time(middle, end)
 }
 
-// Bisects for the overstay's earliest end, and then for its latest start.
-fn Draft.shorten_overstay(edit self, child: Size) {
+// A child can wait each time that they outgrow a room. Once they've moved to one that suits them,
+// they don't wait again until they outgrow the next. So this bisects for each wait's end.
+fn Draft.shorten_overstays(edit self, child: Size) {
   claim differs_only_in_overstays(@roster, old @roster)
 
   period = @roster.period
-  days = List.filled_by(period.end - period.start, at => period.start + at)
-  end = period.start + days.partition_point(day => not @adopt_overstay(child, Span {
-    start: period.start,
-    end: day,
-  }))
-
-  // It can only start when the child outgrows a room.
   born_on = @roster.children[child].born_on
-  var starts =
-    @roster.rooms.map(room => max(day_at_age(born_on, room.max_age), period.start)).sorted()
-  starts.dedup()
-  _ = starts.partition_point(start => start < end and @adopt_overstay(child, Span { start, end }))
+  outgrown = @roster.rooms.map(room => day_at_age(born_on, room.max_age))
+  var bounds = [period.start] + outgrown.filter(day => period.has(day)).sorted() + [period.end]
+  bounds.dedup()
+
+  for at in reverse 1..bounds.size {
+    (start, end) = (bounds[at - 1], bounds[at])
+    if @adopt_no_overstay(child, Span { start, end }) { continue }
+
+    // Every later search would give up too, and there may be hundreds for each child.
+    if @effort.left <= 0 and not @is_exact { return }
+
+    days = List.filled_by(end - start - 1, later => start + 1 + later)
+    _ = days.partition_point(day => not @adopt_no_overstay(child, Span { start: day, end }))
+  }
 }
 
-fn Draft.adopt_overstay(edit self, child: Size, overstay: Span) -> Bool {
+// Tries to give the child a suitable room on these days.
+fn Draft.adopt_no_overstay(edit self, child: Size, days: Span) -> Bool {
   claim differs_only_in_overstays(@roster, old @roster)
 
   var changed = @roster
-  changed.children[child].overstays = if overstay.start < overstay.end { [overstay] } else { [] }
+  changed.children[child].overstays =
+    @roster.children[child].overstays.flat_map(span => span.without(days))
   @adopt(changed)
 }
 

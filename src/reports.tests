@@ -68,6 +68,20 @@ test "a director sees which promise a longer stay threatens, and offers the fami
   })
 }
 
+test "a director can ask about a longer stay after the child's last day has passed" {
+  with_server(() => {
+    (acorn, ids) = full_center("acorn")
+    _ = promise_bea(acorn)
+    skip_days(92)  // to the day after Pia's last
+
+    path = "/children/{ids.pia}/what-if?last_day=2027-07-30"
+    expect acorn.get(path).text_at("threatened_promises.0.could_start_on") == "2027-08-02"
+
+    expect acorn.move(ids.tom, ids.preschool).status() == 200
+    expect acorn.get(path).text_at("code") == "room_full"
+  })
+}
+
 test "the plan names the enrolled children whom a longer stay leaves without a room" {
   with_server(() => {
     (acorn, ids) = full_center("acorn")

@@ -72,9 +72,13 @@ fn Run.settle(edit self, reply: Reply, changed: Ledger) {
     expect reply.status() is 200 | 201 | 204
     @ledger = changed
   } else {
-    expect reply.text_at("code") == "room_full" or reply.text_at("code") == "too_young"
-    @seen.add(reply.text_at("code"))
+    @check_refused(reply)
   }
+}
+
+fn Run.check_refused(edit self, reply: Reply) {
+  expect reply.text_at("code") == "room_full" or reply.text_at("code") == "too_young"
+  @seen.add(reply.text_at("code"))
 }
 
 fn new_id(reply: Reply) -> Int {
@@ -189,19 +193,23 @@ fn Run.delete_child(edit self) {
   @ledger.requests.retain(request => request.id != id)
 }
 
+// For any child, it has to show what saving that last day would lead to, or else be refused too.
 fn Run.what_if(edit self) {
-  present = @ledger.present()
-  id = present[@pick(present.size) else return].id
-  last_day = @near_today(0, 100)
-
   var changed = copy @ledger
-  for edit child in changed.children {
-    if child.id == id { child.last_day = last_day }
+  edit child = changed.children[@pick(changed.children.size) else return]
+  has_left = child.last_day is some(last) and last < @ledger.today
+  last_day = @last_day(child.born_on) else @near_today(0, 100)
+  child.last_day = last_day
+
+  reply = @center.get("/children/{child.id}/what-if?last_day={last_day}")
+  if changed.is_sound_today() {
+    expect reply.status() == 200
+    changed.check_report(json.decode<Report>(reply.body))
+  } else {
+    @check_refused(reply)
   }
 
-  changed.check_report(
-    json.decode<Report>(@center.get("/children/{id}/what-if?last_day={last_day}").body)
-  )
+  if has_left { @seen.add("what if a leaver stayed") }
 }
 
 // ## Requests
@@ -318,6 +326,7 @@ test "these runs keep every rule, and between them reach each kind of trouble" {
       "threat",
       "too_young",
       "wait",
+      "what if a leaver stayed",
     ]
   })
 }

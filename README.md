@@ -63,7 +63,7 @@ are under `/centers/:center`.
 | `POST /requests/:id/accept` | parent or director | Accepts the offer for `starts_on` |
 | `POST /requests/:id/enroll` | director | Records that the child has started in `room_id` |
 | `GET /plan` | director | Lists all `moves`, `threatened_promises` (each with the date that it `could_start_on`), and `children_without_room` |
-| `GET /children/:id/what-if?last_day=` | director | The same, as if that child had another last day. Saves nothing |
+| `GET /children/:id/what-if?last_day=` | director | The same, as if that child had another last day, even if theirs has passed. Saves nothing, and is refused if that would crowd a room today |
 
 A move's `from` is null for a start, and its `to` is null for a departure, whose date is the first
 open day without the child. Lists take `limit` and `after`, writes take an `Idempotency-Key`, and

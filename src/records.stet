@@ -42,8 +42,22 @@ pub fn load(director: Director, edit tx: Tx) -> (Roster, Guide) {
   (roster, last_plan)
 }
 
+pub data LastDay { child_id: Int, date: Date }
+
+// Like `load`, as if this last day had been saved. It fails if `change` would refuse that, as when
+// the child has left and someone else has their place.
+pub fn load_supposing(director: Director, edit tx: Tx, supposed: LastDay) -> (Roster, Guide) {
+  _ = error.found(
+    tx.one<Int>("select id from {director.children()} where id = {supposed.child_id}")
+  )
+  roster = load_roster(director, edit tx, supposed)
+  check_today(roster)
+  last_plan = load_plan(director, edit tx, roster)
+  (roster, last_plan)
+}
+
 // The enrolled children come first, and then the promised ones, in the order of their offers.
-fn load_roster(director: Director, edit tx: Tx) -> Roster {
+fn load_roster(director: Director, edit tx: Tx, supposed: LastDay? = none) -> Roster {
   // So no offer relies on keeping a child in a room that they've outgrown.
   claim if succeeds {
     every child in result.children { child.overstays.is_empty() }
@@ -55,7 +69,12 @@ fn load_roster(director: Director, edit tx: Tx) -> Roster {
   children = tx.all<PlannedChild>("""
     select id, name, born_on, weekdays, room_id, null::date as starts_on, last_day,
         0::bigint as offer_number
-      from {director.children()} where last_day is null or last_day >= {today}
+      from (
+        select id, name, born_on, weekdays, room_id,
+            case when id = {supposed?.child_id} then {supposed?.date} else last_day end as last_day
+          from {director.children()}
+      ) as enrolled
+      where last_day is null or last_day >= {today}
     union all
     select id, name, born_on, weekdays, null, starts_on, null, offer_number
       from {director.requests()} where status not in ({Status.waiting}, {Status.enrolled})

@@ -50,12 +50,9 @@ data WhatIf is http.Query { last_day: GivenDate }
 
 // Shows the plan as it would be if this child had another last day, and saves nothing.
 fn show_what_if(director: Director, call: http.Request, id: Int, what_if: WhatIf) -> PlanReport {
-  (roster, last_plan) = db.snapshot(tx => records.load(director, edit tx))
-  var changed = copy roster
-  edit child = changed.children.first_where(each => each.id == id and each.room is not none)
-    else fail error.not_found()
-  child.attends = roster.attendance(child.born_on, starts_on: none, last_day: what_if.last_day)
-  call.compute(() => report(changed, last_plan))
+  supposed = records.LastDay { child_id: id, date: what_if.last_day }
+  (roster, last_plan) = db.snapshot(tx => records.load_supposing(director, edit tx, supposed))
+  call.compute(() => report(roster, last_plan))
 }
 
 fn report(roster: Roster, last_plan: Guide) -> PlanReport {

@@ -40,6 +40,17 @@ test "each weekday has its own chain, and other weekdays' moves are left out" {
     == ["2027-03-09 Ivy to home", "2027-03-17 Ian to home", "2027-03-22 Bea to Infants"]
 }
 
+test "nobody moves up early when another child's move frees their weekdays too" {
+  var center = small_center([
+    child("Amy", "2026-01-01", infants, last_day: "2027-06-30", weekdays: [:monday]),
+    child("Ben", "2026-02-01", infants, weekdays: [:monday, :tuesday]),
+    child("Cy", "2026-11-01", infants, weekdays: [:tuesday]),
+  ])
+  for edit room in center.rooms { room.capacity = 2 }
+  expect behind_offer(center, child("Bea", "2026-12-01", weekdays: [:monday, :tuesday]))
+    == ["2027-03-01 Ben to Toddlers", "2027-03-01 Bea to Infants"]
+}
+
 // ## Made-up centers
 
 // Finds the moves by comparing each day with the one before.

@@ -191,7 +191,7 @@ fn follow(center: Roster, moves: [Move]) {
       made += 1
     }
 
-    expect model.fits(center, placing)
+    expect model.fits(center, placing) and not model.has_needless_move(center, before, placing, day)
     for at, child in center.children {
       expect model.places_for(center.rooms, child, before[at], day).has(placing[at])
     }

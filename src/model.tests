@@ -48,6 +48,22 @@ pub fn fits(roster: Roster, placing: Placing) -> Bool {
   counts.all((key, count) => count <= roster.rooms[key.0].capacity)
 }
 
+// Returns whether a child who changed rooms on this day could have stayed, with nobody else's place
+// any different.
+pub fn has_needless_move(roster: Roster, before: Placing, after: Placing, day: Day) -> Bool {
+  for at, child in roster.children {
+    if before[at] == after[at] { continue }
+
+    var stayed = copy after
+    stayed[at] = before[at]
+    if places_for(roster.rooms, child, before[at], day).has(before[at]) and fits(roster, stayed) {
+      return true
+    }
+  }
+
+  false
+}
+
 pub fn has_plan(roster: Roster) -> Bool {
   var placings: List<Placing> = [roster.children.map(child => child.room)]
   for day in roster.period.start..roster.period.end {

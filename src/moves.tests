@@ -1,5 +1,6 @@
 import random
 import ./calendar { date_of }
+import ./guides
 import ./model
 import ./offer
 import ./outlook
@@ -121,4 +122,46 @@ test "the moves behind a place are just those that it waits for, however long th
   }
 
   expect long_chains > 200
+}
+
+fn days_with_needless_moves(plan: Plan) -> List<Day> {
+  changes_of_room(plan).map(move => move.day).filter(day => {
+    before = plan.routes.map(route => room_on(route, day - 1))
+    model.has_needless_move(plan.roster, before, plan.routes.map(route => room_on(route, day)), day)
+  })
+}
+
+// Its rooms are larger than the exhaustive planner could take, so that several children have to
+// make way for one.
+fn busy_center(edit rng: random.Rng) -> Roster {
+  var center = model.random_center(edit rng)
+  for edit room in center.rooms { room.capacity += 2 }
+  for id in 20..40 {
+    room = rng.below(center.rooms.size)
+    age_in_days = center.rooms[room].min_age * 31 + rng.below(90)
+    drawn = model.random_child(edit rng, center.period, id, age_in_days)
+    center.children.push(Child { ..drawn, room })
+    if not model.fits(center, center.children.map(each => each.room)) { _ = center.children.pop() }
+  }
+
+  center
+}
+
+test "no report or offer moves a child who could have stayed another day" {
+  set_time_limit(120s)
+  var offers = 0
+  for seed in 0..600 {
+    var rng = random.new(u64(seed))
+    center = busy_center(edit rng)
+    applicant = model.random_child(edit rng, center.period, id: 99, age_in_days: seed % 90)
+
+    for guide in guides.for_center(edit rng, center) {
+      expect (seed, days_with_needless_moves(outlook.assess(center, guide).plan)) == (seed, [])
+      made = offer.earliest(center, applicant, guide) catch _ { continue }
+      expect (seed, days_with_needless_moves(made.plan)) == (seed, [])
+      offers += 1
+    }
+  }
+
+  expect offers > 100
 }

@@ -7,6 +7,7 @@
 // choice that helped to cause it, and tries another (conflict-directed backjumping).
 import ./calendar { Day, Span, Weekday, day_at_age }
 import ./plan { Plan, Route, Step, room_on }
+import ./postpone
 import ./roster { ChildIndex, RoomIndex, Roster }
 import ./shortage { Need }
 
@@ -69,8 +70,9 @@ pub fn find_routes(roster: Roster, guide: Guide, edit effort: Effort) -> Outcome
 }
 
 // Routes that were found go through here before anyone is shown them or promised anything.
-pub fn checked(take roster: Roster, take routes: List<Route>) -> Plan {
-  Plan.of(roster, routes) else panic("the search found routes that break a rule")
+pub fn checked(take roster: Roster, routes: [Route]) -> Plan {
+  needed = postpone.needless_moves(roster, routes)
+  Plan.of(roster, needed) else panic("the search found routes that break a rule")
 }
 
 // ## The state of a search

@@ -185,5 +185,9 @@ test "a promise isn't called safe because the search gave up on an earlier one" 
     expect json.decode<List<ShownThreat>>(plan.json_at("threatened_promises"))
         .map(threat => threat.child.name)
       == ["Kid 9", "Tom"]
+
+    // Nor is Kid 9's promise called threatened, since it can in fact be kept.
+    kid = plan.int_at("threatened_promises.0.child.id")
+    expect acorn.get("/requests/{kid}/opening").text_at("code") == "undecided"
   })
 }

@@ -9,12 +9,12 @@ import server/verbs { Verbs }
 import ./access { Director }
 import ./calendar { GivenDate, date_of }
 import ./moves { Move }
-import ./outlook
+import ./outlook { Outlook }
 import ./plan { Plan }
 import ./promises
 import ./records
 import ./requests { Request }
-import ./roster { Child, Room, Roster }
+import ./roster { Child, ChildIndex, Room, Roster }
 import ./search { Guide }
 
 pub fn add_routes(edit router: http.Router<Text>) {
@@ -56,7 +56,7 @@ fn show_what_if(director: Director, call: http.Request, id: Int, what_if: WhatIf
 }
 
 fn report(roster: Roster, last_plan: Guide) -> PlanReport {
-  outlook.Outlook { plan, threats, is_exact } = outlook.assess(roster, last_plan)
+  Outlook { plan, threats, is_exact } = outlook.assess(roster, last_plan)
   PlanReport {
     planned_through: date_of(roster.period.end - 1),
     is_exact,
@@ -93,17 +93,24 @@ fn show_opening(director: Director, call: http.Request, id: Int) -> Opening {
   request.check_status([:waiting, :offered, :accepted])
 
   call.compute(() => {
-    if request.status is not :waiting { return opening(outlook.assess(roster, last_plan).plan, id) }
+    if request.status is not :waiting {
+      return promised_opening(outlook.assess(roster, last_plan), id)
+    }
+
     offer = promises.plan_offer(roster, last_plan, request)
-    Opening { ..opening(offer.plan, id), is_earliest: offer.is_earliest }
+    Opening { ..opening(offer.plan, roster.children.size), is_earliest: offer.is_earliest }
   })
 }
 
-fn opening(plan: Plan, id: Int) -> Opening {
-  child = plan.roster.children.find_where(each => each.id == id) else fail error.conflict(
+fn promised_opening(found: Outlook, id: Int) -> Opening {
+  child = found.plan.roster.children.find_where(each => each.id == id) else fail error.conflict(
     "This promise is threatened. See the center's plan.",
     code: "threatened",
   )
+  opening(found.plan, child)
+}
+
+fn opening(plan: Plan, child: ChildIndex) -> Opening {
   Opening {
     starts_on: date_of(plan.roster.children[child].attends.start),
     moves: moves.behind(plan, child).map(move => shown(plan, move)),

@@ -1,5 +1,8 @@
 import keys
+import random
 import server/scenarios { Reply }
+import ./guides
+import ./model
 import ./scenes {
   TestCenter, clashing_weeks, tangled_center, full_center, open_center, skip_days, test_keys,
   with_server,
@@ -190,4 +193,34 @@ test "a promise isn't called safe because the search gave up on an earlier one" 
     kid = plan.int_at("threatened_promises.0.child.id")
     expect acorn.get("/requests/{kid}/opening").text_at("code") == "undecided"
   })
+}
+
+fn standing(found: Outlook, id: Int) -> Text {
+  _ = promised_opening(found, id) catch refusal { return refusal.code }
+  "kept"
+}
+
+test "wherever a search gives up, a promise's opening has the full search's verdict or none" {
+  set_time_limit(120s)
+  var undecided = 0
+  for seed in 0..500 {
+    var rng = random.new(u64(seed))
+    center = model.random_center(edit rng)
+    full = outlook.assess(center, Map())
+
+    for effort in guides.small_efforts(edit rng) {
+      hurried = outlook.assess(center, Map(), effort)
+      for promised in center.children.filter(each => each.room is none) {
+        verdict = standing(hurried, promised.id)
+        if verdict == "undecided" and not hurried.is_exact {
+          undecided += 1
+        } else {
+          is_threatened = full.threats.any(threat => threat.child == promised)
+          expect (seed, verdict) == (seed, if is_threatened { "threatened" } else { "kept" })
+        }
+      }
+    }
+  }
+
+  expect undecided > 100
 }

@@ -11,7 +11,8 @@
   couldn't rule out an earlier date.
 - **What should a report say about a promise when its search gave up?** Here it errs toward warning.
   Once it has given up on a child or a promise, it lists every promise that comes after them as
-  threatened. One that may well be safe can then have its own start as its `could_start_on`.
+  threatened. One that may well be safe can then have its own start as its `could_start_on`. The
+  opening of a promise that such a report lists is refused as `undecided`, and not as `threatened`.
 - **Do offers expire?** Here one holds its place, even past its start date, until it's taken back,
   withdrawn or enrolled.
 

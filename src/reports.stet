@@ -103,11 +103,18 @@ fn show_opening(director: Director, call: http.Request, id: Int) -> Opening {
 }
 
 fn promised_opening(found: Outlook, id: Int) -> Opening {
-  child = found.plan.roster.children.find_where(each => each.id == id) else fail error.conflict(
-    "This promise is threatened. See the center's plan.",
-    code: "threatened",
+  if found.plan.roster.children.find_where(each => each.id == id) is some(child) {
+    return opening(found.plan, child)
+  }
+
+  if found.is_exact {
+    fail error.conflict("This promise is threatened. See the center's plan.", code: "threatened")
+  }
+
+  fail error.conflict(
+    "The search gave up, so this promise may be threatened. See the center's plan.",
+    code: "undecided",
   )
-  opening(found.plan, child)
 }
 
 fn opening(plan: Plan, child: ChildIndex) -> Opening {

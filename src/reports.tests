@@ -126,6 +126,18 @@ test "moves that nobody has recorded are planned for today" {
   })
 }
 
+test "a promised date is still shown once it has passed" {
+  with_server(() => {
+    (acorn, ids) = full_center("acorn")
+    bea = promise_bea(acorn)
+    skip_days(96)
+    expect acorn.get("/requests/{bea}/opening").text_at("starts_on") == "2027-06-01"
+
+    acorn.set_last_day(ids.pia, "2027-07-30")
+    expect acorn.get("/plan").text_at("threatened_promises.0.promised_from") == "2027-06-01"
+  })
+}
+
 test "the later offer is the one that's threatened, even if its request came first" {
   with_server(() => {
     acorn = open_center("acorn")

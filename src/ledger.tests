@@ -168,7 +168,8 @@ pub fn Ledger.check_report(self, report: Report) {
     start = model.first_start(kept, child)
     threats.push(Threat {
       child: Named { id: child.id },
-      promised_from: date_for(child.attends.start),
+      promised_from: @requests.first_where(each => each.id == child.id)?.starts_on
+        else panic("not promised"),
       could_start_on: start.map(day => date_for(day)),
     })
 

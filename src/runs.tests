@@ -231,6 +231,13 @@ fn Run.advance_request(edit self) {
   path = "/requests/{request.id}"
   if request.status == "enrolled" { return @change_child() }
 
+  // A director is told the date that the family was, however long ago that is.
+  if request.starts_on is some(promised) {
+    shown = date_or_refusal(@center.get("{path}/opening"))
+    expect shown == "{promised}" or shown == "threatened"
+    if promised < @ledger.today { @seen.add("overdue promise") }
+  }
+
   if @rng.chance(0.1) {
     expect @center.delete(path).status() == 204
     _ = @ledger.requests.remove(at)
@@ -322,6 +329,7 @@ test "these runs keep every rule, and between them reach each kind of trouble" {
       "enrolled",
       "no_place",
       "offer behind a move",
+      "overdue promise",
       "room_full",
       "threat",
       "too_young",

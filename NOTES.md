@@ -38,7 +38,8 @@
 - A child is moved only when they outgrow their room, or someone needs their place.
 - Moves don't record themselves. One that's overdue is planned for today.
 - A write that causes trouble on a later day is saved, and the plan reports it.
-- A promised date never changes by itself. Once it has passed, reports give today as that start.
+- A promised date never changes by itself. Once it has passed, the move that starts the child is
+  planned for today.
 - A child with no suitable room keeps a place in one that they've outgrown, until one opens. If that
   happens to them twice, the report lists them twice.
 - A new child may start in any room that suits their age.

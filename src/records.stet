@@ -141,6 +141,7 @@ spec fn stands_for(roster: Roster, child: Child, row: PlannedChild) -> Bool {
     and child.id == row.id
     and child.born_on == row.born_on
     and child.weekdays == row.weekdays
+    and child.starts_on == row.starts_on
     and child.overstays.is_empty()
     and every day in roster.period.start..roster.period.end {
       not is_expected(roster.rooms, row.born_on, row.starts_on, row.last_day, day)
@@ -193,6 +194,7 @@ fn PlannedChild.for_planner(self, roster: Roster) -> Child {
     born_on: @born_on,
     weekdays: @weekdays,
     room: @room_id.map(id => room_index(roster, id)),
+    starts_on: @starts_on,
     attends: roster.attendance(@born_on, @starts_on, @last_day),
   }
 }

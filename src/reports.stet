@@ -62,7 +62,7 @@ fn report(roster: Roster, last_plan: Guide) -> PlanReport {
     is_exact,
     threatened_promises: threats.map(threat => ShownThreat {
       child: named_child(threat.child),
-      promised_from: date_of(threat.child.attends.start),
+      promised_from: threat.child.starts_on else panic("only a promise can be threatened"),
       could_start_on: threat.could_start.map(day => date_of(day)),
     }),
     children_without_room: plan.roster.children.flat_map(shown_overstays),
@@ -93,8 +93,9 @@ fn show_opening(director: Director, call: http.Request, id: Int) -> Opening {
   request.check_status([:waiting, :offered, :accepted])
 
   call.compute(() => {
-    if request.status is not :waiting {
-      return promised_opening(outlook.assess(roster, last_plan), id)
+    // A start that's overdue is planned for today, but the promised date stays as it was.
+    if request.starts_on is some(starts_on) {
+      return Opening { ..promised_opening(outlook.assess(roster, last_plan), id), starts_on }
     }
 
     offer = promises.plan_offer(roster, last_plan, request)

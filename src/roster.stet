@@ -24,6 +24,9 @@ pub data Child {
   weekdays: List<Weekday>,
   // Where an enrolled child is now. It's none for one who has yet to start.
   room: RoomIndex?,
+  // For one who has yet to start, the date that they were promised or asked for. It may have
+  // passed.
+  starts_on: Date? = none,
   // The child holds all of their weekdays on each of these days.
   attends: Span,
   // The days on which the child may be kept in a room that they've outgrown, in order. This is only

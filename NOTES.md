@@ -4,7 +4,8 @@
 - **How long is the planning period?** Each center chooses, up to the default of six years. A
   shorter one gives earlier dates, but an offer may then cause a shortage just beyond it.
 - **May a center that's already short of places make offers?** Here it may not, even on weekdays
-  that the shortage doesn't touch. A director first has to resolve what the plan reports.
+  that the shortage doesn't touch. A director first has to resolve what the plan reports. One child
+  whose last day is after they outgrow the oldest room is enough to stop every offer.
 - **Who gives way when not everyone fits?** Enrolled children come first, from the oldest down, and
   then promises in the order of their offers, whether or not they've been accepted.
 - **Does "earliest" have to be certain?** The search's effort is limited, and a reply says when it
@@ -13,6 +14,14 @@
   Once it has given up on a child or a promise, it lists every promise that comes after them as
   threatened. One that may well be safe can then have its own start as its `could_start_on`. The
   opening of a promise that such a report lists is refused as `undecided`, and not as `threatened`.
+- **Which moves are behind an offer?** Here they're the child's own, and the chains that open a place
+  for each. A baby who takes a spare crib shows no chain, even if that makes another child move up
+  when a later baby arrives. So a longer stay can threaten an offer that doesn't list that child, and
+  only what-if shows it. Listing those moves too would add most of the turnover in a full room.
+- **May a due date be corrected?** Here a request can't be changed, only withdrawn and made again.
+  Until it is, a baby who's born late is planned for, and can be enrolled, by their due date.
+- **Does "stays longer" include staying longer in a room?** Here it only means a later last day. A
+  director can't hold back a child who's old enough to move up.
 - **Do offers expire?** Here one holds its place, even past its start date, until it's taken back,
   withdrawn or enrolled.
 

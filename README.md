@@ -58,11 +58,11 @@ are under `/centers/:center`.
 | `GET`, `POST /rooms`; `PATCH`, `DELETE /rooms/:id` | director | `name`, `min_age_months`, `max_age_months`, `capacity` |
 | `GET`, `POST /children`; `PATCH`, `DELETE /children/:id` | director | `name`, `born_on`, `weekdays`, `room_id`, and optionally `last_day`. Change `room_id` to record a move |
 | `GET`, `POST /requests`; `GET`, `DELETE /requests/:id` | parent or director | `name`, `born_on` (or the due date), `weekdays`, `wanted_from`. The list takes `?status=`: `waiting`, `offered`, `accepted` or `enrolled` |
-| `GET /requests/:id/opening` | director | Shows the start date and the moves behind it, for an offer that was made or that would be |
+| `GET /requests/:id/opening` | director | Shows the start date, and the moves that open each of the child's places, for an offer that was made or that would be |
 | `POST`, `DELETE /requests/:id/offer` | director | Offers the earliest date and holds the place, or takes the offer back |
 | `POST /requests/:id/accept` | parent or director | Accepts the offer for `starts_on` |
 | `POST /requests/:id/enroll` | director | Records that the child has started in `room_id` |
-| `GET /plan` | director | Lists all `moves`, `threatened_promises` (each with the date that it `could_start_on`), and `children_without_room` |
+| `GET /plan` | director | Lists all `moves`, `threatened_promises` (each with the date that it `could_start_on`), and `children_without_room` (one entry for each wait) |
 | `GET /children/:id/what-if?last_day=` | director | The same, as if that child had another last day, even if theirs has passed. Saves nothing, and is refused if that would crowd a room today |
 
 A move's `from` is null for a start, and its `to` is null for a departure, whose date is the first
@@ -86,7 +86,8 @@ in a plan which passes:
 rows are read back, and the write is undone if a room is crowded today or a child is too young for
 theirs. The compiler refuses a route that writes them any other way. It's proved that the check
 refuses just those centers, and those with over 500 children. The database doesn't check this
-itself, so it doesn't cover another program's writes, or a route that's added for the operator.
+itself, so it doesn't cover another program's writes, or a route that's added for the operator. If
+one of those crowds a room, the plan fails with a 500 until that's put right.
 
 **Proved.** These start from the rows that a query returned, and end before a reply is written or a
 row is saved. They share one helper that's only tested, which adds months to a date.
@@ -94,8 +95,9 @@ row is saved. They share one helper that's only tested, which adds months to a d
 - The planner is given each room and child that was read, with their ages, capacities, weekdays and
   present room. A child holds a place on each date that they're expected. The period has every open
   day of the planned months, and every promised start.
-- An offer is only saved with a checked plan for everyone who was just read and the request's child,
-  in which nobody waits in a room that they've outgrown.
+- The route that makes an offer only saves it with a checked plan for everyone who was just read and
+  the request's child, in which nobody waits in a room that they've outgrown. That no other route
+  makes or changes a promised date is only tested.
 - The offered day is in the planning period, on one of the family's weekdays, and no sooner than the
   date that they asked for.
 - A report's plan has every enrolled child. Each promise is either kept in that plan or counted as
@@ -105,15 +107,17 @@ row is saved. They share one helper that's only tested, which adds months to a d
 
 **Only tested.**
 
-- That the date is the earliest, that a promise is only called threatened if it is, that each wait
-  is needed, and each `could_start_on`. These are compared with a slow, exhaustive planner on
-  thousands of small centers, starting from no saved plan, an outdated one and a nonsensical one.
+- That the date is the earliest, that a promise is only called threatened if it is, that each day
+  of a wait is needed, and each `could_start_on`. These are compared with a slow, exhaustive planner
+  on thousands of small centers, most of them from no saved plan, an outdated one and a nonsensical
+  one.
 - That a search which gives up says so, and that its report still lists every promise that a full
   search would. This is tried with small limits on those centers, and with the real ones on a few.
-- Which moves are behind an offer, against a slow model.
+- Which moves are behind an offer, and that nobody is moved who could have stayed, against slow
+  models.
 - That the right rows are read and saved, that "today" is right, and that a reply shows what was
-  planned. Drawn runs of writes, offers and passing days go through the routes, and are compared
-  after each step with a ledger that shares none of the server's code.
+  planned. Drawn runs of writes, offers, what-ifs and passing days go through the routes, and are
+  compared after each step with a ledger that shares none of the server's code.
 - That simultaneous offers never share a place, even from two copies of the server, and that
   simultaneous writes never crowd a room.
 - That parents see nothing of other families, and centers nothing of each other, on every route that
@@ -126,8 +130,9 @@ limited. In made-up centers, that mattered where several full rooms had the same
 children were part-time: there it affected a fifth to a half of the offers. Such an offer is as safe
 as any other, but says `"is_earliest": false`, since an earlier date wasn't ruled out. If it finds
 no date at all, the refusal is `undecided`. A report says `"is_exact": false` if it may list more
-trouble than there is. At 500 children in 40 rooms, an offer took about 0.15 s, and the report on a
-badly overfull center 3 to 5 s.
+trouble than there is. That can be much more: with two full rooms for each age and some 70 promises,
+asking about one very long stay listed up to 45 of them. At 500 children in 40 rooms, an offer took
+about 0.15 s, and the report on a badly overfull center 3 to 5 s.
 
 NOTES.md has the decisions that the spec left open. To read the code, start with src/plan.stet and
 src/search.stet.

@@ -214,7 +214,9 @@ pub fn change<R: Owned>(
   edit tx: Tx,
   write: fn(edit Tx, Editor) -> R fails error.Error,
 ) -> R {
-  claim if succeeds { last load_roster returned saved and is_sound_today(saved) } except [write]
+  claim if succeeds {
+    last load_roster(supposed: none) returned saved and is_sound_today(saved)
+  } except [write]
 
   // Dooming the transaction undoes the write even if the caller catches the failure.
   {

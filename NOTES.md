@@ -14,10 +14,11 @@
   Once it has given up on a child or a promise, it lists every promise that comes after them as
   threatened. One that may well be safe can then have its own start as its `could_start_on`. The
   opening of a promise that such a report lists is refused as `undecided`, and not as `threatened`.
-- **Which moves are behind an offer?** Here they're the child's own, and the chains that open a place
-  for each. A baby who takes a spare crib shows no chain, even if that makes another child move up
-  when a later baby arrives. So a longer stay can threaten an offer that doesn't list that child, and
-  only what-if shows it. Listing those moves too would add most of the turnover in a full room.
+- **Which moves are behind an offer?** Here they're the child's own, and the chains that open a
+  place for each. A baby who takes a spare crib shows no chain, even if that makes another child
+  move up when a later baby arrives. So a longer stay can threaten an offer that doesn't list that
+  child, and only what-if shows it. Listing those moves too would add most of the turnover in a full
+  room.
 - **May a due date be corrected?** Here a request can't be changed, only withdrawn and made again.
   Until it is, a baby who's born late is planned for, and can be enrolled, by their due date.
 - **Does "stays longer" include staying longer in a room?** Here it only means a later last day. A

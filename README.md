@@ -97,7 +97,7 @@ row is saved. They share one helper that's only tested, which adds months to a d
   day of the planned months, and every promised start.
 - The route that makes an offer only saves it with a checked plan for everyone who was just read and
   the request's child, in which nobody waits in a room that they've outgrown. That no other route
-  makes or changes a promised date is only tested.
+  promises a date is only tested.
 - The offered day is in the planning period, on one of the family's weekdays, and no sooner than the
   date that they asked for.
 - A report's plan has every enrolled child. Each promise is either kept in that plan or counted as
@@ -131,7 +131,7 @@ children were part-time: there it affected a fifth to a half of the offers. Such
 as any other, but says `"is_earliest": false`, since an earlier date wasn't ruled out. If it finds
 no date at all, the refusal is `undecided`. A report says `"is_exact": false` if it may list more
 trouble than there is. That can be much more: with two full rooms for each age and some 70 promises,
-asking about one very long stay listed up to 45 of them. At 500 children in 40 rooms, an offer took
+asking about one very long stay could list half of them. At 500 children in 40 rooms, an offer took
 about 0.15 s, and the report on a badly overfull center 3 to 5 s.
 
 NOTES.md has the decisions that the spec left open. To read the code, start with src/plan.stet and

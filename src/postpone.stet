@@ -4,8 +4,8 @@ import ./calendar { Day, day_at_age }
 import ./plan { Route, Step, room_on }
 import ./roster { ChildIndex, RoomIndex, Roster }
 
-// Returns routes in which a child only catches up with their own once they can't stay where they
-// are.
+// Each child stays in their room for as long as they can, and then goes to wherever `routes` has
+// them on that day.
 pub fn needless_moves(roster: Roster, routes: [Route]) -> List<Route> {
   var postponed = routes.map(route => route.filter(step => step.day < roster.period.start))
   for day in roster.period.start..roster.period.end {

@@ -1,40 +1,25 @@
 # Notes
 
 ## Open questions about the spec
-- **How long is the planning period?** Each center chooses, up to the default of six years. A
-  shorter one gives earlier dates, but an offer may then cause a shortage just beyond it.
-- **May a center that's already short of places make offers?** Here it may not, even on weekdays
-  that the shortage doesn't touch. A director first has to resolve what the plan reports. One child
-  whose last day is after they outgrow the oldest room is enough to stop every offer.
-- **Who gives way when not everyone fits?** Enrolled children come first, from the oldest down, and
-  then promises in the order of their offers, whether or not they've been accepted.
-- **Does "earliest" have to be certain?** The search's effort is limited, and a reply says when it
-  couldn't rule out an earlier date.
-- **What should a report say about a promise when its search gave up?** Here it errs toward warning.
-  Once it has given up on a child or a promise, it lists every promise that comes after them as
-  threatened. One that may well be safe can then have its own start as its `could_start_on`. The
-  opening of a promise that such a report lists is refused as `undecided`, and not as `threatened`.
-- **Which moves are behind an offer?** Here they're the child's own, and the chains that open a
-  place for each. A baby who takes a spare crib shows no chain, even if that makes another child
-  move up when a later baby arrives. So a longer stay can threaten an offer that doesn't list that
-  child, and only what-if shows it. Listing those moves too would add most of the turnover in a full
-  room.
-- **May a due date be corrected?** Here a request can't be changed, only withdrawn and made again.
-  Until it is, a baby who's born late is planned for, and can be enrolled, by their due date.
-- **Does "stays longer" include staying longer in a room?** Here it only means a later last day. A
-  director can't hold back a child who's old enough to move up.
-- **Do offers expire?** Here one holds its place, even past its start date, until it's taken back,
-  withdrawn or enrolled.
+- **Which refusal comes first, when a plan lists a threat and isn't exact?** Here it's `undecided`,
+  even if no child waits, since such a plan may list promises that are safe.
+- **May a child be enrolled on a weekend, if they'll be old enough by Monday?** Here they may not,
+  whether or not their birth date was corrected. A director's other writes on a weekend are still
+  judged by Monday's ages.
 
 ## Rules that must always hold
 1. No room is planned to have more children than its capacity, on any day.
 2. No child moves up before reaching the room's minimum age.
-3. An offer never leaves an enrolled child without a suitable room within the planning period.
+3. An offer never costs an enrolled child a day in a suitable room within the planning period, and
+   never threatens another promise. In its plan, a child only waits on days that the center's plan
+   listed for that same child just before, and the new child never waits.
 4. A place that was promised to one family is never offered to another.
 5. The date that's offered is the earliest that keeps working, or the director is told it may not be.
 6. When a child stays longer, the director sees every promise that this threatens.
 7. Parents never see another family's details, and can't count other families, requests or children.
 8. No write leaves a room crowded today, or a child too young for the room that they're in.
+9. Once a birth date is corrected, that child is never planned into a room, or enrolled in one,
+   before reaching its minimum age.
 
 ## Other rules
 - Centers open from Monday to Friday, with no holidays. A weekend birthday counts from Monday.
@@ -52,12 +37,40 @@
   planned for today.
 - A child with no suitable room keeps a place in one that they've outgrown, until one opens. If that
   happens to them twice, the report lists them twice.
+- When not everyone fits, enrolled children come first, from the oldest down, and then promises in
+  the order of their offers, whether or not they've been accepted.
+- "Stays longer" means a later last day. A director can't hold back a child who's old enough to move
+  up.
 - A new child may start in any room that suits their age.
+- Each center chooses its planning period, up to the default of six years. A shorter one gives
+  earlier dates, but an offer may then cause a shortage just beyond it.
 - The planning period always reaches the latest promised start, even after it has been shortened.
+- A center whose plan lists `children_without_room` may make an offer that keeps rule 3, and the
+  refusal is `no_place` if no date does. While a promise is threatened, it's `center_overfull`. If
+  the center is short and its plan isn't exact, it's `undecided`. A waiting request's opening shows
+  the same date or refusal.
+- The search's effort is limited, and `is_earliest` is false when it couldn't rule out an earlier
+  date.
+- A report whose search gave up errs toward warning. Once it has given up on a child or a promise,
+  it lists every promise that comes after them as threatened. One that may well be safe can then
+  have its own start as its `could_start_on`. The opening of a promise that such a report lists is
+  refused as `undecided`, and not as `threatened`.
+- The moves behind an offer are the child's own, and the chains that open a place for each. A baby
+  who takes a spare crib shows no chain, even if that makes another child move up when a later baby
+  arrives. So a longer stay can threaten an offer that doesn't list that child, and only what-if
+  shows it.
+- Offers don't expire. One holds its place, even past its start date, until it's taken back,
+  withdrawn or enrolled.
+- A request's `born_on` and `name` may be corrected, by a director until it's enrolled, and by its
+  parent while it's waiting. A correction that names neither changes nothing.
+- A corrected birth date is saved whatever it does to the plan, which lists the promises that it
+  threatens. The request keeps its status, its promised date, and its place in the list and in the
+  order of offers.
 - Directors choose which request gets an offer. Parents can't ask what a date would be, and aren't
   told that a promise is threatened, since both depend on other families.
 - A family is one account. A director may make and accept requests for a family that has none.
-- Requests, and the accounts that a director adds, have random 15-digit ids. Older ones keep theirs.
+- Requests, and the accounts that a director adds, have random 15-digit ids. Older ones keep their
+  sequential ids, though those hint at how many there were.
 - Requests, children and accounts are listed in the order of their `added_at`. For older rows, that's
   when the column was added.
 - Accounts aren't deleted. To shut someone out, replace their token.

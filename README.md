@@ -58,6 +58,7 @@ are under `/centers/:center`.
 | `GET`, `POST /rooms`; `PATCH`, `DELETE /rooms/:id` | director | `name`, `min_age_months`, `max_age_months`, `capacity` |
 | `GET`, `POST /children`; `PATCH`, `DELETE /children/:id` | director | `name`, `born_on`, `weekdays`, `room_id`, and optionally `last_day`. Change `room_id` to record a move |
 | `GET`, `POST /requests`; `GET`, `DELETE /requests/:id` | parent or director | `name`, `born_on` (or the due date), `weekdays`, `wanted_from`. The list takes `?status=`: `waiting`, `offered`, `accepted` or `enrolled` |
+| `PATCH /requests/:id` | parent, while it's waiting; director, until it's enrolled | Corrects `born_on`, `name` or both. A promise keeps its date, and the plan lists any that this threatens |
 | `GET /requests/:id/opening` | director | Shows the start date, and the moves that open each of the child's places, for an offer that was made or that would be |
 | `POST`, `DELETE /requests/:id/offer` | director | Offers the earliest date and holds the place, or takes the offer back |
 | `POST /requests/:id/accept` | parent or director | Accepts the offer for `starts_on` |

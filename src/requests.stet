@@ -19,6 +19,7 @@ pub fn add_routes(edit router: http.Router<Text>) {
   router.query("GET /centers/:center/requests", list_requests)
   router.change("POST /centers/:center/requests", add_request)
   router.query("GET /centers/:center/requests/:id", show_request)
+  router.change("PATCH /centers/:center/requests/:id", correct)
   router.change("DELETE /centers/:center/requests/:id", withdraw)
 }
 
@@ -91,6 +92,23 @@ fn add_request(member: Member, edit tx: Tx, new: NewRequest) -> Created<Request>
 // Another family's request gets 404, as if it didn't exist.
 fn show_request(member: Member, edit tx: Tx, id: Int) -> Request {
   error.found(tx.find<Request>(member.requests(), id))
+}
+
+data Correction is Json { name: Name, born_on: GivenDate }
+
+// A birth is a fact, so it's saved without planning. The plan reports any promise that it
+// threatens.
+fn correct(member: Member, edit tx: Tx, id: Int, patch: http.Patch<Correction>) -> Request {
+  request = error.found(tx.find<Request>(member.requests(), id))
+  request.check_status(
+    if member.is_parent() { [:waiting] } else { [:waiting, :offered, :accepted] }
+  )
+
+  Correction { name, born_on } =
+    patch.applied_to(Correction { name: request.name, born_on: request.born_on })
+  corrected = Request { ..request, name, born_on }
+  tx.save(member.requests(), request, corrected)
+  corrected
 }
 
 fn withdraw(member: Member, edit tx: Tx, id: Int) {

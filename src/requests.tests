@@ -1,10 +1,12 @@
 import keys
-import server/scenarios
+import tasks
+import server/scenarios { TestClient }
 import server/test_db
+import ./calendar { Weekday }
 import ./database
 import ./main
 import ./scenes {
-  TestCenter, operator, with_token, full_center, open_center, test_keys, with_server,
+  TestCenter, operator, with_token, full_center, go_to, open_center, test_keys, with_server,
 }
 
 with scenarios
@@ -102,5 +104,132 @@ test "requests from before ids were random keep their ids and their places in th
     _ = acorn.request(acorn.director, "new")
     expect names_in(acorn, "requests") == ["old 1", "old 2", "old 3", "old 4", "new"]
     expect acorn.get("/requests/2").text_at("name") == "old 2"
+  })
+}
+
+// ## Corrections
+
+// Returns a center that has one empty crib, on Monday 2027-01-11, and its room.
+fn one_crib() -> (TestCenter, Int) {
+  go_to("2027-01-11")
+  acorn = open_center("acorn")
+  (acorn, acorn.add_room("Infants", 2, 12).int_at("id"))
+}
+
+fn ask(center: TestCenter, parent: TestClient, name: Str, due: Str, wanted_from: Str) -> Int {
+  baby = json.object().put("name", name).put("born_on", due).put("weekdays", Weekday.all)
+  parent.post("{center.path}/requests", baby.put("wanted_from", wanted_from).finish()).int_at("id")
+}
+
+test "a baby who's born late keeps their promise, which is threatened, and can't start too young" {
+  with_server(() => {
+    (acorn, room) = one_crib()
+    ann = acorn.add_parent("ann")
+    bea = ask(acorn, ann, "Bea", due: "2027-02-01", wanted_from: "2027-04-01")
+    expect acorn.offer(bea).text_at("starts_on") == "2027-04-01"
+    _ = ann.post("{acorn.path}/requests/{bea}/accept", `{"starts_on":"2027-04-01"}`)
+
+    go_to("2027-02-10")
+    corrected = acorn.correct(bea, "2027-02-10")
+    expect corrected.status() == 200 and corrected.body == acorn.get("/requests/{bea}").body
+    expect ["born_on", "status", "starts_on"].map(field => corrected.text_at(field))
+      == ["2027-02-10", "accepted", "2027-04-01"]
+    expect acorn.troubles() == ["Bea could start on 2027-04-12"]
+    expect acorn.get("/requests/{bea}/opening").text_at("code") == "threatened"
+
+    in_infants = json.object().put("room_id", room).finish()
+    go_to("2027-04-01")
+    expect acorn.post("/requests/{bea}/enroll", in_infants).text_at("code") == "too_young"
+    go_to("2027-04-12")
+    expect acorn.post("/requests/{bea}/enroll", in_infants).status() == 200
+    expect acorn.get("/children").text_at("items.0.born_on") == "2027-02-10"
+  })
+}
+
+test "a late birth can threaten the next family's promise, and that family sees no change" {
+  with_server(() => {
+    (acorn, _) = one_crib()
+    (ann, bo) = (acorn.add_parent("ann"), acorn.add_parent("bo"))
+    bea = ask(acorn, ann, "Bea", due: "2027-02-01", wanted_from: "2027-05-03")
+    cal = ask(acorn, bo, "Cal", due: "2027-08-02", wanted_from: "2027-11-01")
+    expect acorn.offer(bea).text_at("starts_on") == "2027-05-03"
+    expect acorn.offer(cal).text_at("starts_on") == "2028-02-01"
+    seen = bo.get("{acorn.path}/requests/{cal}").body
+
+    expect acorn.correct(bea, "2027-02-10").status() == 200
+    expect acorn.troubles() == ["Cal could start on 2028-02-10"]
+    expect bo.get("{acorn.path}/requests/{cal}").body == seen
+
+    expect acorn.correct(bea, "2027-01-25").status() == 200
+    expect acorn.troubles() == []
+    listed = acorn.get("/requests")
+    expect [0, 1].map(at => listed.text_at("items.{at}.starts_on")) == ["2027-05-03", "2028-02-01"]
+  })
+}
+
+test "a parent corrects their own request while it waits, and a director until it's enrolled" {
+  with_server(() => {
+    (acorn, room) = one_crib()
+    (ann, bo) = (acorn.add_parent("ann"), acorn.add_parent("bo"))
+    bea = ask(acorn, ann, "Baby", due: "2027-02-01", wanted_from: "2027-04-01")
+    path = "{acorn.path}/requests/{bea}"
+
+    corrected = ann.patch(path, `{"name":"Bea","born_on":"2027-02-03"}`)
+    expect corrected.status() == 200
+    expect corrected.text_at("name") == "Bea" and corrected.text_at("born_on") == "2027-02-03"
+    for body in [
+      `{"weekdays":["monday"]}`,
+      `{"name":"Cal","status":"accepted"}`,
+      `{"name":"Cal","born_on":"2027-02-30"}`,
+      `{"born_on":"3000-01-01"}`,
+      `{"born_on":null}`,
+      `{"name":" "}`,
+    ] {
+      expect (body, ann.patch(path, body).status()) == (body, 400)
+    }
+
+    expect bo.patch(path, `{"name":"Cal"}`).status() == 404
+    expect ann.patch(path, "\{}").body == corrected.body and ann.get(path).body == corrected.body
+
+    expect acorn.offer(bea).text_at("starts_on") == "2027-04-05"
+    expect ann.patch(path, `{"name":"Bee"}`).text_at("code") == "wrong_status"
+    expect bo.patch(path, `{"name":"Cal"}`).status() == 404
+    _ = ann.post("{path}/accept", `{"starts_on":"2027-04-05"}`)
+    expect ann.patch(path, `{"name":"Bee"}`).text_at("code") == "wrong_status"
+    expect acorn.director.patch(path, `{"name":"Bee"}`).text_at("born_on") == "2027-02-03"
+
+    go_to("2027-04-05")
+    _ = acorn.director.post("{path}/enroll", json.object().put("room_id", room).finish())
+    expect acorn.correct(bea, "2027-02-04").text_at("code") == "wrong_status"
+  })
+}
+
+test "a birth date is saved even if it suits no room in the planning period" {
+  with_server(() => {
+    (acorn, _) = one_crib()
+    bea = acorn.request_for("Bea", "2027-02-01")
+    _ = acorn.offer(bea)
+    for born_on in ["1970-01-01", "2999-12-31"] {
+      expect acorn.correct(bea, born_on).status() == 200
+      expect acorn.troubles() == ["Bea could start on no day"]
+    }
+  })
+}
+
+test "a parent's correction at the same time as an offer is either planned for or refused" {
+  with_server(() => {
+    (acorn, _) = one_crib()
+    ann = acorn.add_parent("ann")
+    bea = ask(acorn, ann, "Bea", due: "2027-02-01", wanted_from: "2027-04-01")
+    offer_at = each(0, 1)
+    replies = tasks.map_index(2, at => if at == offer_at {
+      acorn.offer(bea)
+    } else {
+      ann.patch("{acorn.path}/requests/{bea}", `{"born_on":"2027-02-10"}`)
+    })
+
+    outcome = (replies[1 - offer_at].status(), replies[offer_at].text_at("starts_on"))
+    expect outcome == (200, "2027-04-12") or outcome == (409, "2027-04-01")
+    expect acorn.troubles() == []
   })
 }

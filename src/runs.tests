@@ -51,7 +51,7 @@ fn play(seed: u64) -> Set<Text> {
 }
 
 fn Run.step(edit self) {
-  match @rng.below(30) {
+  match @rng.below(32) {
     0 => @add_room()
     1..=2 => @change_room()
     3 => @delete_room()
@@ -62,6 +62,7 @@ fn Run.step(edit self) {
     15..=24 => @advance_request()
     25 => @change_settings()
     26 => @what_if()
+    27..=28 => @correct()
     else => @pass_days()
   }
 }
@@ -224,6 +225,29 @@ fn Run.ask(edit self) {
   @ledger.requests.push(Asked { id: reply.int_at("id"), name, born_on, weekdays, wanted_from })
 }
 
+// Whatever it does to the plan, only the birth date changes.
+fn Run.correct(edit self) {
+  at = @pick(@ledger.requests.size) else return
+  request = copy @ledger.requests[at]
+  born_on = days_from(request.born_on, @rng.between(-30, 30))
+  is_by_parent = @rng.chance(0.3)
+  family = families.find(request.name) else panic("a request is named after its family")
+  caller = if is_by_parent { @parents[family] } else { @center.director }
+  reply = caller.patch(
+    "{@center.path}/requests/{request.id}",
+    json.object().put("born_on", born_on).finish(),
+  )
+
+  if request.status == "enrolled" or (is_by_parent and request.is_promised()) {
+    expect reply.text_at("code") == "wrong_status"
+    return
+  }
+
+  expect reply.status() == 200
+  @ledger.requests[at].born_on = born_on
+  if request.is_promised() { @seen.add("corrected promise") }
+}
+
 // Takes a request to its next stage, or now and then drops it.
 fn Run.advance_request(edit self) {
   at = @pick(@ledger.requests.size) else return @ask()
@@ -326,6 +350,7 @@ test "these runs keep every rule, and between them reach each kind of trouble" {
     for seed in 0..16 { seen.add_all(play(u64(seed))) }
     expect seen.keys().sorted() == [
       "center_overfull",
+      "corrected promise",
       "enrolled",
       "no_place",
       "offer behind a move",

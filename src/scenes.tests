@@ -3,11 +3,12 @@
 import json
 import keys { FakeKeys }
 import server/db { Schema }
-import server/scenarios { Reply, TestClient, as_user, day, kill, start, wait }
+import server/scenarios { Reply, TestClient, as_user, day, kill, move_clock, start, wait }
 import server/test_db
 import ./calendar { Weekday }
 import ./database
 import ./main
+import ./samples
 
 const admin_token: Str = "the admin's token for tests"
 
@@ -100,6 +101,11 @@ pub fn skip_days(count: Int) {
   start([])
 }
 
+// Sets the clock, forward or back.
+pub fn go_to(date: Str) {
+  move_clock(day * (samples.date(date).day_number() - Clock.now().seconds() / 86_400))
+}
+
 // Asks for a place as soon as possible, for a baby who's two months old.
 pub fn TestCenter.request(
   self,
@@ -113,10 +119,39 @@ pub fn TestCenter.request(
 
 pub fn TestCenter.offer(self, request_id: Int) -> Reply { @post("/requests/{request_id}/offer") }
 
-// Asks, as the director, for a place from today.
-pub fn TestCenter.request_for(self, name: Str, born_on: Str, weekdays: [Weekday]) -> Int {
+// Asks for a place as the director.
+pub fn TestCenter.request_for(
+  self,
+  name: Str,
+  born_on: Str,
+  weekdays: [Weekday] = Weekday.all,
+  wanted_from: Str = "2027-03-01",
+) -> Int {
   baby = json.object().put("name", name).put("born_on", born_on).put("weekdays", weekdays)
-  @post("/requests", baby.put("wanted_from", "2027-03-01").finish()).int_at("id")
+  @post("/requests", baby.put("wanted_from", wanted_from).finish()).int_at("id")
+}
+
+pub fn TestCenter.correct(self, request_id: Int, born_on: Str) -> Reply {
+  @patch("/requests/{request_id}", json.object().put("born_on", born_on).finish())
+}
+
+// Describes each wait and each threat in the plan, which has to be exact.
+pub fn TestCenter.troubles(self) -> List<Text> {
+  plan = json.parse(@get("/plan").body)
+  expect plan.at("is_exact").bool()
+
+  var troubles = List<Text>()
+  for each_wait in plan.at("children_without_room").items() {
+    (from, through) = (each_wait.at("from").text(), each_wait.at("through").text())
+    troubles.push("{each_wait.at("child").at("name").text()} waits from {from} through {through}")
+  }
+
+  for threat in plan.at("threatened_promises").items() {
+    start = threat.at("could_start_on").opt_text() else "no day"
+    troubles.push("{threat.at("child").at("name").text()} could start on {start}")
+  }
+
+  troubles
 }
 
 // Each of these shares a weekday with the others.

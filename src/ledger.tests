@@ -37,7 +37,10 @@ pub data Ledger {
 }
 
 pub fn days_from(date: Date, days: Int) -> Date { date.plus_days(days) else panic("out of range") }
-fn months_from(date: Date, months: Int) -> Date { date.plus_months(months) else panic("too late") }
+
+pub fn months_from(date: Date, months: Int) -> Date {
+  date.plus_months(months) else panic("too late")
+}
 
 pub fn open_day_from(date: Date) -> Day {
   var day = date.day_number() * 5 / 7 - 5

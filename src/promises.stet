@@ -6,7 +6,7 @@ import server/db { Tx }
 import server/http { Created }
 import server/verbs { Verbs }
 import ./access { Director, Member }
-import ./calendar { date_of, is_before }
+import ./calendar { date_at_age, date_of, is_before }
 import ./centers
 import ./offer { NoOffer, Offer }
 import ./records
@@ -119,11 +119,18 @@ data Arrival is Json { room_id: Int }
 fn enroll(director: Director, edit tx: Tx, id: Int, arrival: Arrival) -> Request {
   request = error.found(tx.find<Request>(director.requests(), id))
   request.check_status([:accepted])
-  rooms.check_exists(director, edit tx, arrival.room_id)
+  min_age = rooms.min_age(director, edit tx, arrival.room_id)
 
   starts_on = request.starts_on else panic("a constraint gives each offer a date")
-  if centers.load(director, edit tx).today() < starts_on {
+  today = centers.load(director, edit tx).today()
+  if today < starts_on {
     fail error.conflict("The start date hasn't come yet.", code: "too_early")
+  }
+
+  // After a late birth, the start date can come before the child is old enough. On a weekend,
+  // `records.change` would miss that, since it goes by Monday's ages.
+  if today < date_at_age(request.born_on, min_age) {
+    fail error.conflict("A child would be too young for room {arrival.room_id}.", code: "too_young")
   }
 
   enrolled = Request { ..request, status: :enrolled }

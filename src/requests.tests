@@ -146,6 +146,25 @@ test "a baby who's born late keeps their promise, which is threatened, and can't
   })
 }
 
+test "a baby who's born late can't be enrolled on the weekend before they're old enough" {
+  with_server(() => {
+    (acorn, room) = one_crib()
+    bea = acorn.request_for("Bea", "2027-02-01", wanted_from: "2027-04-01")
+    _ = acorn.offer(bea)
+    _ = acorn.post("/requests/{bea}/accept", `{"starts_on":"2027-04-01"}`)
+
+    in_infants = json.object().put("room_id", room).finish()
+    go_to("2027-04-10")  // a Saturday
+    for born_on in ["2027-02-12", "2027-02-11"] {
+      expect acorn.correct(bea, born_on).status() == 200
+      expect acorn.post("/requests/{bea}/enroll", in_infants).text_at("code") == "too_young"
+    }
+
+    expect acorn.correct(bea, "2027-02-10").status() == 200
+    expect acorn.post("/requests/{bea}/enroll", in_infants).status() == 200
+  })
+}
+
 test "a late birth can threaten the next family's promise, and that family sees no change" {
   with_server(() => {
     (acorn, _) = one_crib()

@@ -91,10 +91,13 @@ fn delete_room(director: Director, edit tx: Tx, id: Int) {
 }
 
 // Checks the `room_id` in a request's body.
-pub fn check_exists(director: Director, edit tx: Tx, id: Int) {
-  _ = error.check_field(
+pub fn check_exists(director: Director, edit tx: Tx, id: Int) { _ = min_age(director, edit tx, id) }
+
+// Like `check_exists`, and returns the room's minimum age.
+pub fn min_age(director: Director, edit tx: Tx, id: Int) -> Months {
+  error.check_field(
     "room_id",
     tx.find<RoomRow>(director.rooms(), id),
     "isn't one of this center's rooms",
-  )
+  ).min_age_months
 }

@@ -5,7 +5,7 @@ import keys
 import random
 import time { Date }
 import server/scenarios { Reply, TestClient, day, move_clock }
-import ./ledger { Asked, Enrolled, Ledger, Move, Report, days_from }
+import ./ledger { Asked, Enrolled, Ledger, Move, Report, days_from, months_from }
 import ./model
 import ./roster { Room }
 import ./scenes { TestCenter, open_center, test_keys, with_server }
@@ -311,10 +311,15 @@ fn Run.offer(edit self, at: Size) {
 
 fn Run.enroll(edit self, at: Size) {
   Asked { id, born_on, weekdays, starts_on, .. } = copy @ledger.requests[at]
-  room_id = @ledger.rooms[@pick(@ledger.rooms.size) else return].id
+  Room { id: room_id, min_age, .. } = copy @ledger.rooms[@pick(@ledger.rooms.size) else return]
   reply = @center.post("/requests/{id}/enroll", json.object().put("room_id", room_id).finish())
   if starts_on is some(date) and @ledger.today < date {
     expect reply.text_at("code") == "too_early"
+    return
+  }
+
+  if @ledger.today < months_from(born_on, min_age) {
+    expect reply.text_at("code") == "too_young"
     return
   }
 

@@ -122,12 +122,12 @@ pub fn Ledger.enrolled(self) -> Roster {
   Roster { period: @period(), rooms: @rooms, children }
 }
 
-// Returns the date that a waiting request should be offered, or the code of its refusal.
-pub fn Ledger.answer(self, request: Asked) -> Text {
-  var center = @enrolled()
+// Returns the date that a waiting request should be offered, or the code of its refusal, given the
+// plan that was shown just before.
+pub fn Ledger.answer(self, request: Asked, report: Report) -> Text {
+  var center = @enrolled_with_waits(report)
   center.children.append(@promised())
-  if not model.has_plan(center) { return "center_overfull" }
-  "{date_for(model.first_start(center, @newcomer(request)) else return "no_place")}"
+  model.answer(center, @newcomer(request))
 }
 
 // ## Reports
@@ -145,18 +145,24 @@ pub data Report is Json {
   moves: List<Move>,
 }
 
-pub fn Ledger.check_report(self, report: Report) {
-  var kept = @enrolled()
-  expect report.is_exact and report.planned_through == date_for(kept.period.end - 1)
-  expect report.children_without_room.is_empty() == model.has_plan(kept)
+fn Ledger.enrolled_with_waits(self, report: Report) -> Roster {
+  var center = @enrolled()
   for wait in report.children_without_room {
     edit child =
-      kept.children.first_where(each => each.id == wait.child.id) else panic("not enrolled")
+      center.children.first_where(each => each.id == wait.child.id) else panic("not enrolled")
     child.overstays.push(Span {
       start: open_day_from(wait.from),
       end: open_day_from(wait.through) + 1,
     })
   }
+
+  center
+}
+
+pub fn Ledger.check_report(self, report: Report) {
+  var kept = @enrolled_with_waits(report)
+  expect report.is_exact and report.planned_through == date_for(kept.period.end - 1)
+  expect report.children_without_room.is_empty() == model.has_plan(@enrolled())
 
   var broken = List<Child>()
   for child in @promised() {

@@ -100,6 +100,13 @@ pub fn first_start(roster: Roster, child: Child) -> Day? {
   none
 }
 
+// Returns the date to offer, or the code of the refusal. The center's enrolled children have the
+// waits that its plan lists, so if it has no plan even then, a promise is threatened.
+pub fn answer(center: Roster, applicant: Child) -> Text {
+  if not has_plan(center) { return "center_overfull" }
+  "{date_for(first_start(center, applicant) else return "no_place")}"
+}
+
 // ## Made-up centers
 // They're tiny and crowded, and their children grow up in a few months, so that chains are common.
 

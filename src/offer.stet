@@ -1,5 +1,6 @@
 // Finds the earliest day from which one more child can be promised a place.
 import ./calendar { Day, Span, weekday_of }
+import ./outlook { Outlook, is_same_child }
 import ./plan { Plan, Route }
 import ./roster { Child, Roster }
 import ./search { Effort, Guide, find_routes, guide_from }
@@ -15,9 +16,9 @@ pub type Offer {
 pub type NoOffer =
   // No day in the planning period keeps working.
   | no_place
-  // Even without this child, the center can't seat everyone who's enrolled or promised.
+  // Even without this child, a promise is threatened.
   | center_overfull
-  // The search gave up.
+  // The search gave up, on this child or on the center's own plan.
   | undecided
 
 // The applicant's `attends` begins on the first day that their family would accept.
@@ -28,14 +29,18 @@ pub fn earliest(
   allowed: Effort = Effort {},
 ) -> Offer {
   // The plan behind an offer covers the whole period and the real rooms. It has everyone who was
-  // enrolled or promised, with their dates and weekdays unchanged, and the applicant.
+  // enrolled or promised, none of them worse off than in the center's report, and the applicant.
   claim if succeeds {
     result.plan.roster.period == roster.period
       and result.plan.roster.rooms == roster.rooms
-      and result.plan.roster.children
-        == roster.children + [
-          Child { ..applicant, attends: Span { start: result.start, end: applicant.attends.end } },
-        ]
+      and result.plan.roster.children.size == roster.children.size + 1
+      and result.plan.roster.children[roster.children.size]
+        == Child { ..applicant, attends: Span { start: result.start, end: applicant.attends.end } }
+      and is_no_worse(
+        result.plan.roster.children[..roster.children.size],
+        roster.children,
+        outlook.assess(roster, last_plan, allowed),
+      )
   }
 
   // The applicant starts within that period, on one of their weekdays, and no sooner than they
@@ -47,10 +52,17 @@ pub fn earliest(
   }
 
   var effort = allowed
-  var guide = match find_routes(roster, last_plan, edit effort) {
-    :found(routes) => guide_from(roster, routes)
-    :impossible => fail NoOffer.center_overfull
-    :undecided => fail NoOffer.undecided
+  var center = roster, guide = Guide()
+  if find_routes(roster, last_plan, edit effort) is :found(routes) {
+    guide = guide_from(roster, routes)
+  } else {
+    // This has its own effort, so that it's the very report that a director is shown.
+    report = outlook.assess(roster, last_plan, allowed)
+    if not report.is_exact { fail NoOffer.undecided }
+    if not report.threats.is_empty() { fail NoOffer.center_overfull }
+
+    center.children = roster.children.map(child => with_listed_waits(child, report))
+    guide = guide_from(report.plan.roster, report.plan.routes)
   }
 
   // A plan still works if the applicant starts later, so the days can be bisected.
@@ -58,7 +70,7 @@ pub fn earliest(
   var low = 0, high = days.size, best_routes = List<Route>(), is_earliest = true
   while low < high {
     middle = (low + high) / 2
-    tried = with_applicant(roster, applicant, days[middle])
+    tried = with_applicant(center, applicant, days[middle])
     outcome = find_routes(tried, guide, edit effort)
     if outcome is :found(routes) {
       high = middle
@@ -73,9 +85,38 @@ pub fn earliest(
   start = days.get(high) else fail if is_earliest { NoOffer.no_place } else { NoOffer.undecided }
   Offer {
     start,
-    plan: search.checked(with_applicant(roster, applicant, start), best_routes),
+    plan: search.checked(with_applicant(center, applicant, start), best_routes),
     is_earliest,
   }
+}
+
+// Either nobody is changed at all, or the report is exact and has no threat, and the only change is
+// that enrolled children may wait when it says that they do.
+pub spec fn is_no_worse(planned: [Child], before: [Child], report: Outlook) -> Bool {
+  planned == before
+    or (report.is_exact
+      and report.threats.is_empty()
+      and planned.size == before.size
+      and every at, child in before {
+        if child.room is none {
+          planned[at] == child
+        } else {
+          is_same_child(planned[at], child) and waits_as_listed(planned[at], report)
+        }
+      })
+}
+
+spec fn waits_as_listed(child: Child, report: Outlook) -> Bool {
+  any listed in report.plan.roster.children {
+    listed.id == child.id and listed.overstays == child.overstays
+  }
+}
+
+fn with_listed_waits(child: Child, report: Outlook) -> Child {
+  if child.room is none { return child }
+  listed = report.plan.roster.children.first_where(each => each.id == child.id)
+    else panic("a report has every enrolled child")
+  Child { ..child, overstays: listed.overstays }
 }
 
 pub fn possible_starts(period: Span, applicant: Child) -> List<Day> {

@@ -3,6 +3,7 @@ import time { Date }
 import ./calendar { Weekday, date_of }
 import ./guides
 import ./model
+import ./plan { room_on }
 import ./samples { child, full_rooms, infants, preschool, small_center, toddlers }
 
 // Returns the date that's offered, or why none is.
@@ -51,35 +52,46 @@ test "a free place isn't offered if an enrolled child will need it" {
   expect answer(center, child("Pat", "2023-12-01")) == "no_place"
 }
 
-test "nothing is offered while an enrolled child has no room to move to" {
-  expect answer(small_center(full_rooms(pias_last_day: "2027-12-31")), bea()) == "center_overfull"
+test "while children wait, a crib is offered once they've moved, unless a promise is threatened" {
+  // Ivy and Tom wait until Pia has left.
+  children = full_rooms(pias_last_day: "2027-12-31")
+  expect answer(small_center(children), bea()) == "2028-01-03"
+
+  cal = child("Cal", "2027-01-01", first_day: "2027-06-01", weekdays: [:monday])
+  expect answer(small_center(children + [cal]), bea([:friday])) == "center_overfull"
 }
 
-fn models_answer(center: Roster, applicant: Child) -> Text {
-  if not model.has_plan(center) { return "center_overfull" }
-  start = model.first_start(center, applicant) else return "no_place"
-  "{date_of(start)}"
+// Returns the center with the waits that its report lists, which outlook.tests checks.
+fn as_listed(center: Roster) -> Roster {
+  enrolled =
+    outlook.assess(center, Map()).plan.roster.children.filter(each => each.room is not none)
+  Roster { ..center, children: enrolled + center.children.filter(each => each.room is none) }
 }
+
+fn has_waits(center: Roster) -> Bool { center.children.any(each => not each.overstays.is_empty()) }
 
 test "the day that's offered is the first for which the slow model has a plan" {
   set_time_limit(120s)
-  var delayed = 0
+  var delayed = 0, despite_waits = 0
   for seed in 0..600 {
     var rng = random.new(u64(seed))
     center = model.random_center(edit rng)
     applicant = model.random_child(edit rng, center.period, id: 99, age_in_days: seed % 90)
 
-    expected = models_answer(center, applicant)
+    listed = as_listed(center)
+    expected = model.answer(listed, applicant)
     if Date.parse(expected) is some(date) and date >= date_of(center.period.start + 5) {
       delayed += 1
     }
+
+    if Date.parse(expected) is not none and has_waits(listed) { despite_waits += 1 }
 
     for guide in guides.for_center(edit rng, center) {
       expect (seed, answer(center, applicant, guide)) == (seed, expected)
     }
   }
 
-  expect delayed > 50
+  expect delayed > 50 and despite_waits > 50
 }
 
 test "wherever the search gives up, its answer is the slow model's or says that it may not be" {
@@ -89,7 +101,8 @@ test "wherever the search gives up, its answer is the slow model's or says that 
     var rng = random.new(u64(seed))
     center = model.random_center(edit rng)
     applicant = model.random_child(edit rng, center.period, id: 99, age_in_days: seed % 90)
-    expected = models_answer(center, applicant)
+    listed = as_listed(center)
+    expected = model.answer(listed, applicant)
     guide = guides.for_center(edit rng, center)[seed % 3]
 
     for effort in List.filled_by(24, at => Effort { left: at * 5 })
@@ -106,11 +119,55 @@ test "wherever the search gives up, its answer is the slow model's or says that 
 
       if "{date_of(offer.start)}" != expected {
         expect (seed, offer.is_earliest) == (seed, false)
-        expect model.has_plan(model.with_starter(center, applicant, offer.start))
+        expect model.has_plan(model.with_starter(listed, applicant, offer.start))
         late += 1
       }
     }
   }
 
   expect refused > 500 and late > 200
+}
+
+// Returns the days on which each child is in a room that they've outgrown, read from the routes.
+fn days_too_old(plan: Plan) -> Set<(Int, Day)> {
+  var days = Set<(Int, Day)>()
+  for at, each in plan.roster.children {
+    for day in plan.roster.period.start..plan.roster.period.end {
+      room = plan.roster.rooms[room_on(plan.routes[at], day) else continue]
+      if each.born_on.plus_months(room.max_age) is some(limit) and model.date_for(day) >= limit {
+        days.add((each.id, day))
+      }
+    }
+  }
+
+  days
+}
+
+test "however hurried, an offer costs nobody a day in a suitable room, and threatens no promise" {
+  set_time_limit(120s)
+  var despite_waits = 0, inexact = 0
+  for seed in 0..1_500 {
+    var rng = random.new(u64(seed))
+    center = model.random_center(edit rng)
+    applicant = model.random_child(edit rng, center.period, id: 99, age_in_days: seed % 90)
+    guide = guides.for_center(edit rng, center)[seed % 3]
+    before = days_too_old(outlook.assess(center, guide).plan)
+
+    for effort in [Effort {}] + guides.small_efforts(edit rng) {
+      if not outlook.assess(center, guide, effort).is_exact {
+        expect earliest(center, applicant, guide, effort) fails :undecided
+        inexact += 1
+        continue
+      }
+
+      made = earliest(center, applicant, guide, effort) catch _ { continue }
+      saved = guide_from(made.plan.roster, made.plan.routes)
+      after = outlook.assess(model.with_starter(center, applicant, made.start), saved)
+      expect (seed, days_too_old(made.plan), days_too_old(after.plan)) == (seed, before, before)
+      expect (seed, after.threats) == (seed, [])
+      if not before.is_empty() { despite_waits += 1 }
+    }
+  }
+
+  expect despite_waits > 200 and inexact > 200
 }

@@ -63,7 +63,7 @@ pub fn assess(roster: Roster, last_plan: Guide, allowed: Effort = Effort {}) -> 
   Outlook { plan, threats, is_exact: draft.is_exact }
 }
 
-spec fn is_same_child(a: Child, b: Child) -> Bool { a == Child { ..b, overstays: a.overstays } }
+pub spec fn is_same_child(a: Child, b: Child) -> Bool { a == Child { ..b, overstays: a.overstays } }
 
 spec fn differs_only_in_overstays(a: Roster, b: Roster) -> Bool {
   a.period == b.period

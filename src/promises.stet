@@ -8,7 +8,8 @@ import server/verbs { Verbs }
 import ./access { Director, Member }
 import ./calendar { date_at_age, date_of, is_before }
 import ./centers
-import ./offer { NoOffer, Offer }
+import ./offer { NoOffer, Offer, is_no_worse }
+import ./outlook { Outlook }
 import ./records
 import ./requests { Request, Status }
 import ./rooms
@@ -17,7 +18,8 @@ import ./search { Guide }
 
 pub fn add_routes(edit router: http.Router<Text>) {
   // An offer is planned inside its transaction, so that offers take turns, and that can't be done
-  // on a helper thread. It usually takes milliseconds, and the search limits its own effort.
+  // on a helper thread. It usually takes milliseconds, or seconds in a large center that's short
+  // of places, and the search limits its own effort.
   router.with(http.Options { cpu: 20s }, group => {
     group.change("POST /centers/:center/requests/:id/offer", make_offer)
   })
@@ -31,9 +33,12 @@ data Terms is Json { starts_on: Date, is_earliest: Bool, planned_through: Date }
 
 // The center is locked from before the roster is read until the offer is saved.
 fn make_offer(director: Director, edit tx: Tx, id: Int) -> Created<Terms> {
-  // The offer that's saved has a checked plan for everyone in the roster that was just read.
+  // The offer that's saved has a checked plan for everyone in the roster that was just read, in
+  // which nobody waits unless the report on that roster says so.
   claim before records.save_offer(_, _, saved_id, saved) {
-    saved_id == id and last records.load returned loaded and makes_room_beside(saved, loaded.0)
+    saved_id == id
+      and last records.load returned loaded
+      and makes_room_beside(saved, loaded.0, outlook.assess(loaded.0, loaded.1))
   }
 
   request = error.found(tx.find<Request>(director.requests(), id))
@@ -51,17 +56,19 @@ fn make_offer(director: Director, edit tx: Tx, id: Int) -> Created<Terms> {
   })
 }
 
-spec fn makes_room_beside(offer: Offer, roster: Roster) -> Bool {
+spec fn makes_room_beside(offer: Offer, roster: Roster, report: Outlook) -> Bool {
   planned = offer.plan.roster
   planned.period == roster.period
     and planned.rooms == roster.rooms
     and planned.children.size == roster.children.size + 1
-    and planned.children[..roster.children.size] == roster.children
+    and is_no_worse(planned.children[..roster.children.size], roster.children, report)
     and planned.children[roster.children.size].attends.start == offer.start
 }
 
 pub fn plan_offer(roster: Roster, last_plan: Guide, request: Request) -> Offer {
-  claim if succeeds { makes_room_beside(result, roster) }
+  claim if succeeds {
+    makes_room_beside(result, roster, outlook.assess(roster, last_plan))
+  }
 
   // The child that it adds is the request's, and starts no sooner than the family asked.
   claim if succeeds {
@@ -81,7 +88,8 @@ fn refusal(reason: NoOffer) -> error.Error {
   error.conflict(
     match reason {
       :no_place => "No start date in the planning period keeps working."
-      :center_overfull => "Those who are enrolled or promised don't all fit. See the center's plan."
+      :center_overfull =>
+        "Take back the threatened offers, or make room for them. See the center's plan."
       :undecided => "The search for a start date gave up. Try a shorter planning period."
     },
     code: "{reason}",

@@ -2,8 +2,10 @@ import json
 import keys
 import tasks
 import server/scenarios
+import ./ledger { Move }
 import ./scenes {
-  clashing_weeks, tangled_center, full_center, open_center, skip_days, test_keys, with_server,
+  TestCenter, clashing_weeks, tangled_center, full_center, go_to, open_center, skip_days, test_keys,
+  with_server,
 }
 
 with scenarios
@@ -66,7 +68,7 @@ test "a promise holds its place beyond a shortened period, and after its date ha
   })
 }
 
-test "a center with no rooms, or with too few places for its own children, offers nothing" {
+test "a center with no rooms offers nothing, and one that's short waits for its own children" {
   with_server(() => {
     birch = open_center("birch")
     expect birch.offer(birch.request(birch.director, "Bea").int_at("id")).text_at("code")
@@ -75,7 +77,7 @@ test "a center with no rooms, or with too few places for its own children, offer
     (acorn, ids) = full_center("acorn")
     acorn.set_last_day(ids.pia, "2027-12-31")
     bea = acorn.request(acorn.director, "Bea").int_at("id")
-    expect acorn.offer(bea).text_at("code") == "center_overfull"
+    expect acorn.offer(bea).text_at("starts_on") == "2028-01-03"
   })
 }
 
@@ -142,5 +144,98 @@ test "a search that gives up on every date promises nothing, and doesn't say the
     cal = acorn.request_for("Cal", "2025-09-15", clashing_weeks[2])
     expect acorn.offer(cal).text_at("code") == "undecided"
     expect acorn.get("/requests/{cal}").text_at("status") == "waiting"
+  })
+}
+
+// ## Centers that are short of places
+
+// Makes the offer, and returns its date or its refusal, which the opening has to have shown.
+fn offered(center: TestCenter, id: Int) -> Text {
+  opening = center.get("/requests/{id}/opening")
+  reply = center.offer(id)
+  field = if reply.status() == 201 { "starts_on" } else { "code" }
+  expect opening.text_at(field) == reply.text_at(field)
+  reply.text_at(field)
+}
+
+test "a preschooler who stays the summer doesn't stop the offer of an empty crib" {
+  with_server(() => {
+    go_to("2027-01-11")
+    acorn = open_center("acorn")
+    _ = acorn.add_room("Infants", 2, 18)
+    preschool = acorn.add_room("Preschool", 18, 60, capacity: 2).int_at("id")
+    acorn.set_last_day(acorn.add_child("Pia", "2022-06-15", preschool).int_at("id"), "2027-08-20")
+    expect acorn.troubles() == ["Pia waits from 2027-06-15 through 2027-08-20"]
+
+    expect offered(acorn, acorn.request_for("Bea", "2026-10-01", wanted_from: "2027-02-01"))
+      == "2027-02-01"
+    expect acorn.troubles() == ["Pia waits from 2027-06-15 through 2027-08-20"]
+  })
+}
+
+const ivy_waits: Text = "Ivy waits from 2027-03-01 through 2027-05-31"
+
+// Returns a center in which Ivy waits for Tom's place, and Tom's id.
+fn ivy_behind_tom() -> (TestCenter, Int) {
+  go_to("2027-01-11")
+  acorn = open_center("acorn")
+  _ = acorn.add_child("Ivy", "2026-03-01", acorn.add_room("Infants", 2, 12).int_at("id"))
+  tom = acorn.add_child("Tom", "2025-06-01", acorn.add_room("Toddlers", 12, 24).int_at("id"))
+  expect acorn.troubles() == [ivy_waits]
+  (acorn, tom.int_at("id"))
+}
+
+test "a child who waits keeps their crib, and a threatened promise stops offers until it's remade" {
+  with_server(() => {
+    (acorn, tom) = ivy_behind_tom()
+    bea = acorn.request_for("Bea", "2027-03-01", wanted_from: "2027-05-03")
+    expect offered(acorn, bea) == "2027-06-01"
+    expect acorn.troubles() == [ivy_waits]
+
+    acorn.set_last_day(tom, "2027-06-30")
+    expect acorn.troubles().last() == "Bea could start on 2027-07-01"
+    cal = acorn.request_for("Cal", "2029-01-01", wanted_from: "2029-06-01")
+    expect offered(acorn, cal) == "center_overfull"
+    expect acorn.offer(cal).contains("Take back the threatened offers, or make room for them.")
+
+    expect acorn.delete("/requests/{bea}/offer").status() == 204
+    expect offered(acorn, bea) == "2027-07-01"
+  })
+}
+
+test "no offer makes a child wait longer, or lets the new child wait" {
+  with_server(() => {
+    (acorn, _) = ivy_behind_tom()
+    expect offered(acorn, acorn.request_for("Cal", "2025-12-01", wanted_from: "2027-02-01"))
+      == "no_place"
+
+    bea = acorn.request_for("Bea", "2026-12-01", wanted_from: "2027-02-01")
+    expect offered(acorn, bea) == "2028-03-01"
+    moves = json.decode<List<Move>>(acorn.get("/requests/{bea}/opening").json_at("moves"))
+    expect moves.last()?.to?.id == acorn.get("/rooms").int_at("items.1.id")  // Toddlers
+    expect acorn.troubles() == [ivy_waits]
+  })
+}
+
+test "offers that are made at the same time in a center that's short never share a place" {
+  with_server(() => {
+    (acorn, _) = ivy_behind_tom()
+    ids = ["Bea", "Cal", "Dee"].map(name => acorn.request_for(name, "2027-03-01"))
+    expect tasks.map_index(3, at => acorn.offer(ids[at]).status()).sorted() == [201, 409, 409]
+    expect acorn.troubles() == [ivy_waits]
+  })
+}
+
+test "a center that's short offers nothing while its plan isn't exact" {
+  set_time_limit(120s)
+  with_server(() => {
+    (acorn, room) = tangled_center("acorn", room_count: 9)
+    _ = acorn.patch("/rooms/{room}", `{"capacity":0}`)
+
+    // Pia is too old for every room, so the center is certainly short.
+    newborns = acorn.add_room("Newborns", 0, 1).int_at("id")
+    acorn.set_last_day(acorn.add_child("Pia", "2025-01-15", newborns).int_at("id"), "2027-03-05")
+    expect acorn.get("/plan").json_at("is_exact") == "false"
+    expect offered(acorn, acorn.request_for("Bea", "2027-01-01", [:friday])) == "undecided"
   })
 }

@@ -58,7 +58,7 @@ pub fn load_supposing(director: Director, edit tx: Tx, supposed: LastDay) -> (Ro
 
 // The enrolled children come first, and then the promised ones, in the order of their offers.
 fn load_roster(director: Director, edit tx: Tx, supposed: LastDay? = none) -> Roster {
-  // So no offer relies on keeping a child in a room that they've outgrown.
+  // So the only waits that an offer can rely on are those that a report finds.
   claim if succeeds {
     every child in result.children { child.overstays.is_empty() }
   }

@@ -29,8 +29,8 @@ pub data Child {
   starts_on: Date? = none,
   // The child holds all of their weekdays on each of these days.
   attends: Span,
-  // The days on which the child may be kept in a room that they've outgrown, in order. This is only
-  // for reporting on a center that has too few places.
+  // The days on which the child may be kept in a room that they've outgrown, in order. These are
+  // the waits that a report finds, in a center that has too few places.
   overstays: List<Span> = [],
 }
 

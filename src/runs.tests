@@ -285,7 +285,8 @@ fn date_or_refusal(reply: Reply) -> Text {
 
 fn Run.offer(edit self, at: Size) {
   request = copy @ledger.requests[at]
-  expected = @ledger.answer(request)
+  before = json.decode<Report>(@center.get("/plan").body)
+  expected = @ledger.answer(request, before)
   expect date_or_refusal(@center.get("/requests/{request.id}/opening")) == expected
   expect date_or_refusal(@center.offer(request.id)) == expected
 
@@ -297,9 +298,11 @@ fn Run.offer(edit self, at: Size) {
   _ = @ledger.requests.remove(at)
   @ledger.requests.push(Asked { ..request, status: "offered", starts_on })
 
-  // Whatever the ledger expected, an offer has to leave everyone with a place.
+  // Whatever the ledger expected, an offer mustn't threaten a promise or change a wait.
   plan = json.decode<Report>(@center.get("/plan").body)
-  expect plan.threatened_promises.is_empty() and plan.children_without_room.is_empty()
+  expect plan.threatened_promises.is_empty()
+  expect plan.children_without_room == before.children_without_room
+  if not plan.children_without_room.is_empty() { @seen.add("offer despite a wait") }
 
   behind = json.decode<List<Move>>(@center.get("/requests/{request.id}/opening").json_at("moves"))
   expect behind.all(move => plan.moves.has(move))
@@ -359,6 +362,7 @@ test "these runs keep every rule, and between them reach each kind of trouble" {
       "enrolled",
       "no_place",
       "offer behind a move",
+      "offer despite a wait",
       "overdue promise",
       "room_full",
       "threat",

@@ -160,3 +160,19 @@ pub fn random_center(edit rng: random.Rng) -> Roster {
 
   roster
 }
+
+// Its rooms are larger than the exhaustive planner could take, so that several children have to
+// make way for one.
+pub fn busy_center(edit rng: random.Rng) -> Roster {
+  var center = random_center(edit rng)
+  for edit room in center.rooms { room.capacity += 2 }
+  for id in 20..40 {
+    room = rng.below(center.rooms.size)
+    age_in_days = center.rooms[room].min_age * 31 + rng.below(90)
+    drawn = random_child(edit rng, center.period, id, age_in_days)
+    center.children.push(Child { ..drawn, room })
+    if not fits(center, center.children.map(each => each.room)) { _ = center.children.pop() }
+  }
+
+  center
+}

@@ -131,28 +131,12 @@ fn days_with_needless_moves(plan: Plan) -> List<Day> {
   })
 }
 
-// Its rooms are larger than the exhaustive planner could take, so that several children have to
-// make way for one.
-fn busy_center(edit rng: random.Rng) -> Roster {
-  var center = model.random_center(edit rng)
-  for edit room in center.rooms { room.capacity += 2 }
-  for id in 20..40 {
-    room = rng.below(center.rooms.size)
-    age_in_days = center.rooms[room].min_age * 31 + rng.below(90)
-    drawn = model.random_child(edit rng, center.period, id, age_in_days)
-    center.children.push(Child { ..drawn, room })
-    if not model.fits(center, center.children.map(each => each.room)) { _ = center.children.pop() }
-  }
-
-  center
-}
-
 test "no report or offer moves a child who could have stayed another day" {
   set_time_limit(120s)
   var offers = 0
   for seed in 0..600 {
     var rng = random.new(u64(seed))
-    center = busy_center(edit rng)
+    center = model.busy_center(edit rng)
     applicant = model.random_child(edit rng, center.period, id: 99, age_in_days: seed % 90)
 
     for guide in guides.for_center(edit rng, center) {

@@ -171,3 +171,27 @@ test "however hurried, an offer costs nobody a day in a suitable room, and threa
 
   expect despite_waits > 200 and inexact > 200
 }
+
+// A search that may not go back stands in for a large center, where a plan is hard to find again.
+test "the report after an offer keeps every promise without having to search for their plan" {
+  set_time_limit(120s)
+  hasty = Effort { max_moves_undone: 1 }
+  var despite_waits = 0
+  for seed in 0..3_000 {
+    var rng = random.new(u64(seed))
+    center = model.busy_center(edit rng)
+    applicant = model.random_child(edit rng, center.period, id: 99, age_in_days: seed % 90)
+    made = earliest(center, applicant, Map()) catch _ { continue }
+    saved = guide_from(made.plan.roster, made.plan.routes)
+
+    // The saved plan doesn't say that each wait is needed, so that still takes a search.
+    enrolled = Roster { ..center, children: center.children.filter(each => each.room is not none) }
+    if not outlook.assess(enrolled, saved, hasty).is_exact { continue }
+
+    after = outlook.assess(model.with_starter(center, applicant, made.start), saved, hasty)
+    expect (seed, after.threats) == (seed, [])
+    if has_waits(after.plan.roster) { despite_waits += 1 }
+  }
+
+  expect despite_waits > 200
+}

@@ -50,7 +50,22 @@ pub fn assess(roster: Roster, last_plan: Guide, allowed: Effort = Effort {}) -> 
   var draft = Draft.with_nobody_moving(Roster { ..roster, children: enrolled }, last_plan, effort)
   draft.move_on_time(0, enrolled.size)
 
-  broken = draft.keep_promises(roster.children.filter(child => child.room is none))
+  // The last offer may have been planned around these same waits. The draft's guide has drifted
+  // from that plan, and without it the search could give up on promises that it's known to keep.
+  promised = roster.children.filter(child => child.room is none)
+  if draft.is_exact and draft.has_waits() and not promised.is_empty() {
+    var resumed = Draft { ..draft, guide: last_plan, effort: allowed }
+    if resumed.propose(Roster { ..draft.roster, children: draft.roster.children + promised })
+        is :adopted {
+      return Outlook {
+        plan: search.checked(resumed.roster, resumed.routes),
+        threats: [],
+        is_exact: true,
+      }
+    }
+  }
+
+  broken = draft.keep_promises(promised)
   plan = search.checked(draft.roster, draft.routes)
 
   var threats = List<Threat>()
@@ -93,6 +108,10 @@ fn Draft.with_nobody_moving(take roster: Roster, take guide: Guide, take effort:
   :found(routes) = find_routes(roster, guide, edit own_effort)
     else panic("enrolled children fit in their present rooms")
   Draft { roster, routes, guide, effort }
+}
+
+fn Draft.has_waits(self) -> Bool {
+  @roster.children.any(child => not child.overstays.is_empty())
 }
 
 type Verdict = adopted | impossible | undecided

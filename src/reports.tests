@@ -166,6 +166,24 @@ test "a baby keeps the room that their offer planned, when another becomes as go
   })
 }
 
+test "the moves behind an offer stay the same in a center that's short" {
+  with_server(() => {
+    acorn = open_center("acorn")
+    infants = acorn.add_room("Infants", 2, 18).int_at("id")
+    closed = acorn.add_room("Ducklings", 12, 36, capacity: 0).int_at("id")
+    _ = acorn.add_room("Goslings", 12, 36, capacity: 2)
+    preschool = acorn.add_room("Preschool", 36, 60, capacity: 2).int_at("id")
+    _ = acorn.add_child("Ivy", "2026-02-01", infants)
+    acorn.set_last_day(acorn.add_child("Pia", "2022-06-15", preschool).int_at("id"), "2027-08-20")
+    path = "/requests/{promise_bea(acorn)}/opening"
+    planned = moves_in(acorn.get(path))
+    expect planned.has("2027-03-01 Ivy: Infants to Goslings")
+
+    _ = acorn.patch("/rooms/{closed}", `{"capacity":3}`)
+    expect moves_in(acorn.get(path)) == planned
+  })
+}
+
 test "a report whose search gave up says so, and lists the promise that can't be kept" {
   with_server(() => {
     (acorn, room) = tangled_center("acorn", room_count: 9)

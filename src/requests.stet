@@ -104,6 +104,7 @@ fn correct(member: Member, edit tx: Tx, id: Int, patch: http.Patch<Correction>) 
     if member.is_parent() { [:waiting] } else { [:waiting, :offered, :accepted] }
   )
 
+  // allow(slow-guard): a name has at most 200 characters.
   Correction { name, born_on } =
     patch.applied_to(Correction { name: request.name, born_on: request.born_on })
   corrected = Request { ..request, name, born_on }

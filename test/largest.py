@@ -50,9 +50,9 @@ class Center:
     def add(self, path, **body):
         return expect(201, self.send("POST", path, {"name": "n" * 200, **body}))
 
-    def timed(self, status, method, path):
+    def timed(self, status, method, path, body=None):
         began = time.monotonic()
-        reply = expect(status, self.send(method, path))
+        reply = expect(status, self.send(method, path, body))
         print(f"{time.monotonic() - began:5.2f} s  {method} {path}")
         return reply
 
@@ -147,6 +147,27 @@ def plan_the_largest_center():
     assert child["id"] in [wait["child"]["id"] for wait in what_if["children_without_room"]]
     replay(what_if, rooms, children)
 
+    # That child does stay a summer too long, which doesn't stop the 500th from being offered again.
+    path, stayer = f"/requests/{request['id']}", f"/children/{child['id']}"
+    expect(204, center.send("DELETE", path + "/offer"))
+    expect(200, center.send("PATCH", stayer, {"last_day": date_at_age(child, 62)}))
+    waits = center.timed(200, "GET", "/plan")["children_without_room"]
+    opening = center.timed(200, "GET", path + "/opening")
+    assert center.timed(201, "POST", path + "/offer")["starts_on"] == opening["starts_on"]
+    plan = center.timed(200, "GET", "/plan")
+    assert waits and plan["children_without_room"] == waits and plan["threatened_promises"] == []
+    replay(plan, rooms, children)
+
+    # Their birth date is corrected to the day that they were promised, when they're too young.
+    correction = {"name": "m" * 200, "born_on": opening["starts_on"]}
+    children[request["id"]] = center.timed(200, "PATCH", path, correction)
+    plan = center.timed(200, "GET", "/plan")
+    assert [threat["child"]["id"] for threat in plan["threatened_promises"]] == [request["id"]]
+    replay(plan, rooms, children)
+    assert center.timed(409, "POST", f"/requests/{one_more}/offer")["code"] == "center_overfull"
+    children[request["id"]] = expect(200, center.send("PATCH", path, {"born_on": request["born_on"]}))
+    expect(200, center.send("PATCH", stayer, {"last_day": None}))
+
     # At its busiest the oldest group is now a few places short, which should strand only a few.
     for id, room in rooms.items():
         if room["max_age_months"] == 60:
@@ -162,6 +183,9 @@ def plan_the_largest_center():
     plan = center.timed(200, "GET", "/plan")
     assert plan["threatened_promises"] and plan["children_without_room"]
     replay(plan, rooms, children)
+    refusal = "center_overfull" if plan["is_exact"] else "undecided"
+    assert center.timed(409, "GET", f"/requests/{one_more}/opening")["code"] == refusal
+    assert center.timed(409, "POST", f"/requests/{one_more}/offer")["code"] == refusal
 
 
 def wait_until_ready(port):

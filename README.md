@@ -72,6 +72,10 @@ open day without the child. Lists take `limit` and `after`, writes take an `Idem
 `threatened`, `room_full`, `too_young`, `too_early`, `offer_changed`, `wrong_status`, `room_in_use`,
 or one that begins with `too_many_`.
 
+A center whose plan lists `children_without_room` can still make an offer that makes nothing worse.
+Offers are refused as `center_overfull` while a promise is threatened, and as `undecided` while the
+center is short and its plan isn't exact.
+
 ## What's proved, and what isn't
 
 **Checked on every plan.** The search only proposes a plan. Before its moves are shown or an offer
@@ -80,15 +84,17 @@ in a plan which passes:
 
 - No room has more children than its capacity, for any weekday, on any day.
 - On each day that a child attends, they have a room that they're old enough for and haven't
-  outgrown. The one exception is the waits in a report's plan. On other days they have no room.
+  outgrown. The one exception is the waits that a report lists, which an offer's plan may have too.
+  On other days they have no room.
 - Each child sets out from the room that they're in today, and only ever moves up.
 
 **Checked on every write.** After a director changes the center's settings, rooms or children, the
 rows are read back, and the write is undone if a room is crowded today or a child is too young for
 theirs. The compiler refuses a route that writes them any other way. It's proved that the check
-refuses just those centers, and those with over 500 children. The database doesn't check this
-itself, so it doesn't cover another program's writes, or a route that's added for the operator. If
-one of those crowds a room, the plan fails with a 500 until that's put right.
+refuses just those centers, and those with over 500 children. The database doesn't check
+capacity or ages itself, so this doesn't cover another program's writes, or a route that's added for
+the operator. If one of those crowds a room, the plan, openings and offers fail with a 500 until
+that's put right.
 
 **Proved.** These start from the rows that a query returned, and end before a reply is written or a
 row is saved. They share one helper that's only tested, which adds months to a date.
@@ -97,8 +103,10 @@ row is saved. They share one helper that's only tested, which adds months to a d
   present room. A child holds a place on each date that they're expected. The period has every open
   day of the planned months, and every promised start.
 - The route that makes an offer only saves it with a checked plan for everyone who was just read and
-  the request's child, in which nobody waits in a room that they've outgrown. That no other route
-  promises a date is only tested.
+  the request's child. In it, every promise is kept on its date, and neither the new child nor a
+  promised one waits in a room that they've outgrown. An enrolled child may only wait on the days
+  that the report on those same rows gives them, and only if that report is exact and has no threat.
+  That no other route promises a date is only tested.
 - The offered day is in the planning period, on one of the family's weekdays, and no sooner than the
   date that they asked for.
 - A report's plan has every enrolled child. Each promise is either kept in that plan or counted as
@@ -112,13 +120,17 @@ row is saved. They share one helper that's only tested, which adds months to a d
   of a wait is needed, and each `could_start_on`. These are compared with a slow, exhaustive planner
   on thousands of small centers, most of them from no saved plan, an outdated one and a nonsensical
   one.
+- That the report after an offer has the same waits as before, and no threat. That's tried on small
+  centers, and on the largest. It has to find the waits again, so it may still give up, and say so.
+- That a correction changes only the name and the birth date, that later plans, offers and enrolling
+  use the new date, and that nobody is enrolled on the weekend before they're old enough.
 - That a search which gives up says so, and that its report still lists every promise that a full
   search would. This is tried with small limits on those centers, and with the real ones on a few.
 - Which moves are behind an offer, and that nobody is moved who could have stayed, against slow
   models.
 - That the right rows are read and saved, that "today" is right, and that a reply shows what was
-  planned. Drawn runs of writes, offers, what-ifs and passing days go through the routes, and are
-  compared after each step with a ledger that shares none of the server's code.
+  planned. Drawn runs of writes, offers, corrections, what-ifs and passing days go through the
+  routes, and are compared after each step with a ledger that shares none of the server's code.
 - That simultaneous offers never share a place, even from two copies of the server, and that
   simultaneous writes never crowd a room.
 - That parents see nothing of other families, and centers nothing of each other, on every route that
@@ -133,7 +145,8 @@ as any other, but says `"is_earliest": false`, since an earlier date wasn't rule
 no date at all, the refusal is `undecided`. A report says `"is_exact": false` if it may list more
 trouble than there is. That can be much more: with two full rooms for each age and some 70 promises,
 asking about one very long stay could list half of them. At 500 children in 40 rooms, an offer took
-about 0.15 s, and the report on a badly overfull center 3 to 5 s.
+about 0.15 s, and the report on a badly overfull center 3 to 5 s. An offer in a center that's short
+begins with that report, so it can take as long, and the center's other writes wait for it.
 
 NOTES.md has the decisions that the spec left open. To read the code, start with src/plan.stet and
 src/search.stet.

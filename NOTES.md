@@ -1,11 +1,11 @@
 # Notes
 
 ## Open questions about the spec
-- **Which refusal comes first, when a plan lists a threat and isn't exact?** Here it's `undecided`,
-  even if no child waits, since such a plan may list promises that are safe.
-- **May a child be enrolled on a weekend, if they'll be old enough by Monday?** Here they may not,
-  whether or not their birth date was corrected. A director's other writes on a weekend are still
-  judged by Monday's ages.
+- **Does a child's old agreement count toward the planning period that a new one has to be in?** It
+  only matters once the period has been shortened. Here it does, so any date up to the plan's
+  `planned_through` may be agreed.
+- **Can an agreed move be kept if the child has since outgrown the agreed room?** Here it can, but
+  only if the plan lists them as without a suitable room on that day anyway.
 
 ## Rules that must always hold
 1. No room is planned to have more children than its capacity, on any day.
@@ -20,9 +20,15 @@
 8. No write leaves a room crowded today, or a child too young for the room that they're in.
 9. Once a birth date is corrected, that child is never planned into a room, or enrolled in one,
    before reaching its minimum age.
+10. No plan moves a child earlier, later or elsewhere than was agreed, unless it lists that move as
+    threatened, and no offer ever threatens one.
+11. An agreement never costs any enrolled child a day in a suitable room, crowds a room, or moves a
+    child who's too young.
 
 ## Other rules
 - Centers open from Monday to Friday, with no holidays. A weekend birthday counts from Monday.
+- On a weekend, a child can't be enrolled until they're old enough. A director's other writes are
+  judged by Monday's ages.
 - "Today" is the date in the center's time zone.
 - A child holds all of their weekdays in a room, from the day they join it through their last day.
 - A child may join a room on reaching its minimum age, and has to be out on reaching its maximum.
@@ -30,31 +36,32 @@
   that is reported as having no room.
 - Plans only move children up: to a higher maximum age, or the same with a higher minimum. Nobody is
   moved between rooms for the same ages, though a director may record any move that fits.
-- A child is moved only when they outgrow their room, or someone needs their place.
+- A child is moved only when they outgrow their room, someone needs their place, or it was agreed.
 - Moves don't record themselves. One that's overdue is planned for today.
 - A write that causes trouble on a later day is saved, and the plan reports it.
 - A promised date never changes by itself. Once it has passed, the move that starts the child is
   planned for today.
 - A child with no suitable room keeps a place in one that they've outgrown, until one opens. If that
   happens to them twice, the report lists them twice.
-- When not everyone fits, enrolled children come first, from the oldest down, and then promises in
-  the order of their offers, whether or not they've been accepted.
-- "Stays longer" means a later last day. A director can't hold back a child who's old enough to move
-  up.
+- When not everyone fits, enrolled children come first, from the oldest down, and their waits are
+  found as if nothing were agreed. Then come agreed moves, in the order that they were agreed, and
+  then promises in the order of their offers, whether or not they've been accepted.
+- "Stays longer" means a later last day, or an agreed move that holds a child back.
 - A new child may start in any room that suits their age.
 - Each center chooses its planning period, up to the default of six years. A shorter one gives
   earlier dates, but an offer may then cause a shortage just beyond it.
-- The planning period always reaches the latest promised start, even after it has been shortened.
+- The planning period always reaches the latest promised start, and every agreed move that's within
+  its child's stay, even after it has been shortened.
 - A center whose plan lists `children_without_room` may make an offer that keeps rule 3, and the
-  refusal is `no_place` if no date does. While a promise is threatened, it's `center_overfull`. If
-  the center is short and its plan isn't exact, it's `undecided`. A waiting request's opening shows
-  the same date or refusal.
+  refusal is `no_place` if no date does. While a promise or an agreed move is threatened, it's
+  `center_overfull`. If the plan isn't exact, it's `undecided` instead, even if no child waits. A
+  waiting request's opening shows the same date or refusal.
 - The search's effort is limited, and `is_earliest` is false when it couldn't rule out an earlier
   date.
-- A report whose search gave up errs toward warning. Once it has given up on a child or a promise,
-  it lists every promise that comes after them as threatened. One that may well be safe can then
-  have its own start as its `could_start_on`. The opening of a promise that such a report lists is
-  refused as `undecided`, and not as `threatened`.
+- A report whose search gave up errs toward warning. Once it has given up on a child, an agreed move
+  or a promise, it lists every agreed move and promise that comes after them as threatened. A promise
+  that may well be safe can then have its own start as its `could_start_on`. The opening of a promise
+  that such a report lists is refused as `undecided`, and not as `threatened`.
 - The moves behind an offer are the child's own, and the chains that open a place for each. A baby
   who takes a spare crib shows no chain, even if that makes another child move up when a later baby
   arrives. So a longer stay can threaten an offer that doesn't list that child, and only what-if
@@ -75,6 +82,23 @@
   when the column was added.
 - Accounts aren't deleted. To shut someone out, replace their token.
 - Withdrawing a request deletes it, and deleting an enrolled child deletes their request.
-- A room can't be deleted while a child's record names it.
+- A room can't be deleted while a child's record or agreement names it, even if they've left.
 - A center may have 40 rooms of up to 500 places, and 500 children who are enrolled or promised. A
   family may have 50 requests. Ages go up to 216 months, and names to 200 characters.
+
+### Agreed moves
+- A plan keeps an agreed move if the child stays in their present room until `on`, and moves to the
+  agreed room on that day. After that they're planned as usual. If they leave before `on`, keeping it
+  means staying in their room until they do.
+- A child has one agreement at most. A new one replaces it and counts as agreed last, even if it's
+  the same. A refusal changes nothing.
+- Agreeing is refused with the first of these that applies:
+  - `unsuitable_move`: `on` is past, on a weekend, after the child's last day or beyond the planning
+    period, or the room isn't above theirs, or they've outgrown it by then.
+  - `too_young`: they're under the room's minimum age on `on`.
+  - `no_place`: the plan wouldn't keep it. It's `undecided` if the search gave up before it could
+    tell. Promises make no difference, so it's saved even if it threatens some.
+- Other writes are saved whatever they do to an agreement. A child whose move is threatened is
+  planned as if nothing were agreed. The agreement stays saved, and is kept again once it can be.
+- An overdue agreed move is planned for today, and its `on` stays as it was.
+- Recording a change of the child's room, to any room, ends their agreement. No other change does.

@@ -4,7 +4,7 @@
 import random
 import time { Date }
 import ./calendar { Day, Span, Weekday }
-import ./roster { Child, Room, RoomIndex, Roster }
+import ./roster { Agreement, Child, Room, RoomIndex, Roster }
 
 // Where each child is.
 pub type Placing = List<RoomIndex?>
@@ -30,12 +30,19 @@ pub fn places_for(rooms: [Room], child: Child, before: RoomIndex?, day: Day) -> 
     is_excused = child.overstays.any(span => span.start <= day < span.end)
     if date_for(day) >= old_enough
         and (date_for(day) < too_old or is_excused)
-        and may_follow(rooms, before, at) {
+        and may_follow(rooms, before, at)
+        and is_as_agreed(child, before, at, day) {
       places.push(at)
     }
   }
 
   places
+}
+
+// The child stays put until the agreed day, and on that day moves to the agreed room.
+fn is_as_agreed(child: Child, before: RoomIndex?, after: RoomIndex, day: Day) -> Bool {
+  agreed = child.agreement else return true
+  if day == agreed.day { after == agreed.room } else { day > agreed.day or before == after }
 }
 
 pub fn fits(roster: Roster, placing: Placing) -> Bool {
@@ -172,6 +179,30 @@ pub fn busy_center(edit rng: random.Rng) -> Roster {
     drawn = random_child(edit rng, center.period, id, age_in_days)
     center.children.push(Child { ..drawn, room })
     if not fits(center, center.children.map(each => each.room)) { _ = center.children.pop() }
+  }
+
+  center
+}
+
+// About half of the enrolled children get an agreed move. Most are to a room that suits the child
+// by then, but later writes can leave any other, or one that's after the child has left.
+pub fn with_agreements(edit rng: random.Rng, take center: Roster) -> Roster {
+  var numbers = List.filled_by(center.children.size, at => at)
+  rng.shuffle(edit numbers)
+  for at, child in copy center.children {
+    if child.room is none or rng.chance(0.5) { continue }
+
+    // Overdue moves pile up on the first day.
+    day = center.period.start + max(rng.between(-5, 40), 0)
+    rooms: List<RoomIndex?> = if rng.chance(0.8) {
+      places_for(center.rooms, child, child.room, day)
+    } else {
+      List.filled_by(center.rooms.size, room => some(room))
+    }
+
+    others = rooms.filter_map(room => if room == child.room { none } else { room })
+    room = rng.choice(others) else continue
+    center.children[at].agreement = Agreement { on: date_for(day), day, room, number: numbers[at] }
   }
 
   center

@@ -56,6 +56,19 @@ pub type Plan { pub readonly roster: Roster, pub readonly routes: List<Route> }
     }
   }
 
+  // A child with an agreement is in their present room on each day that they attend before it, and
+  // in the agreed room on its day.
+  claim every day in @roster.period.start..@roster.period.end {
+    every at, child in @roster.children { keeps_agreement(child, @routes[at], day) }
+  }
+
+spec fn keeps_agreement(child: Child, route: Route, day: Day) -> Bool {
+  agreed = child.agreement else return true
+  if day < child.attends.start or day >= child.attends.end { return true }
+  (day >= agreed.day or room_on(route, day) == child.room)
+    and (day != agreed.day or room_on(route, day) == agreed.room)
+}
+
 pub spec fn is_in_order(route: [Step]) -> Bool {
   every later in 0..route.size {
     every earlier in 0..later { route[earlier].day < route[later].day }
@@ -115,6 +128,7 @@ pub fn Plan.of(take roster: Roster, take routes: List<Route>) -> Plan? {
   keeps_rules = every day in roster.period.start..roster.period.end {
     everyone_has_a_room(roster, routes, day)
       and everyone_stays_or_rises(roster, routes, day)
+      and everyone_is_where_agreed(roster, routes, day)
       and Weekday.all.all(weekday => rooms_have_space(roster, routes, day, weekday))
   }
 
@@ -152,6 +166,18 @@ fn may_follow(rooms: [Room], before: RoomIndex?, after: RoomIndex) -> Bool {
   was = before else return true
   was == after
     or (rooms.get(was) is some(from) and rooms.get(after) is some(to) and to.is_above(from))
+}
+
+fn everyone_is_where_agreed(roster: Roster, routes: [Route], day: Day) -> Bool {
+  require routes.size == roster.children.size
+  claim result == every at, child in roster.children { keeps_agreement(child, routes[at], day) }
+
+  every at, child in roster.children {
+    child.agreement is not some(agreed)
+      or day > agreed.day
+      or not child.attends.has(day)
+      or room_on(routes[at], day) == if day < agreed.day { child.room } else { agreed.room }
+  }
 }
 
 fn everyone_has_a_room(roster: Roster, routes: [Route], day: Day) -> Bool {

@@ -1,4 +1,4 @@
-import ./samples { child, infants, on, small_center, toddlers }
+import ./samples { agreeing, child, infants, on, small_center, toddlers }
 
 fn route(steps: [(Str, RoomIndex?)]) -> Route {
   steps.map(((day, room)) => Step { day: on(day), room })
@@ -74,4 +74,21 @@ test "a route has its steps in order, and ends when the child leaves" {
     (second, infants),
     leaves,
   ])
+}
+
+test "a route makes an agreed move on its day, and to its room" {
+  ivy = agreeing(child("Ivy", "2026-02-01", infants), "2027-04-01", toddlers)
+  var center = small_center([ivy])
+  center.rooms.push(Room { ..center.rooms[toddlers], id: 13 })
+
+  (day, room) = (each("2027-03-01", "2027-03-31", "2027-04-01", "2027-04-02"), each(toddlers, 3))
+  plan = Plan.of(center, [route([(yesterday, infants), (day, room)])])
+  expect (plan is not none) == (day == "2027-04-01" and room == toddlers)
+}
+
+test "a child who leaves before their agreed move stays in their room until then" {
+  ivy = child("Ivy", "2026-02-01", infants, last_day: "2027-05-31")
+  center = small_center([agreeing(ivy, each("2027-06-01", "2029-01-01"), toddlers)])
+  expect Plan.of(center, [route([(yesterday, infants), leaves])]) is not none
+  expect Plan.of(center, [route([(yesterday, infants), ("2027-05-31", toddlers), leaves])]) is none
 }

@@ -52,6 +52,8 @@ fn can_stay(
   day: Day,
 ) -> Bool {
   child = roster.children[at]
+  if child.agreement?.day == day { return false }
+
   is_outgrown = day >= day_at_age(child.born_on, roster.rooms[room].max_age)
   if is_outgrown and not child.is_overstaying(day) { return false }
 

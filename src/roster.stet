@@ -17,6 +17,17 @@ pub fn Room.is_above(self, other: Room) -> Bool {
 pub type RoomIndex = Size
 pub type ChildIndex = Size
 
+// An enrolled child is to stay in their present room until `day`, and then move to `room`. If they
+// leave first, they only have to stay.
+pub data Agreement {
+  // The date that the family was told. If it has passed, `day` is the first of the period.
+  on: Date,
+  day: Day,
+  room: RoomIndex,
+  // One that was agreed earlier has a lower number.
+  number: Int,
+}
+
 pub data Child {
   id: Int,
   name: Text,
@@ -32,6 +43,7 @@ pub data Child {
   // The days on which the child may be kept in a room that they've outgrown, in order. These are
   // the waits that a report finds, in a center that has too few places.
   overstays: List<Span> = [],
+  agreement: Agreement? = none,
 }
 
 pub fn Child.is_overstaying(self, day: Day) -> Bool { @overstays.any(span => span.has(day)) }

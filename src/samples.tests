@@ -1,7 +1,7 @@
 // Small rosters for the planner's tests.
 import time { Date }
 import ./calendar { Day, Span, Weekday, day_after, day_at_age, day_of }
-import ./roster { Child, Room, RoomIndex, Roster }
+import ./roster { Agreement, Child, Room, RoomIndex, Roster }
 
 pub const infants = 0
 pub const toddlers = 1
@@ -37,6 +37,10 @@ pub fn child(
   born_on = date(born)
   end = if last_day is some(last) { day_after(date(last)) } else { day_at_age(born_on, 60) }
   Child { id: 99, name, born_on, weekdays, room, attends: Span { start: on(first_day), end } }
+}
+
+pub fn agreeing(take enrolled: Child, day: Str, room: RoomIndex, number: Int = 0) -> Child {
+  Child { ..enrolled, agreement: Agreement { on: date(day), day: on(day), room, number } }
 }
 
 // Each room is full. Ivy may move up from 2027-04-15 and Tom from 2027-05-10.

@@ -1,6 +1,7 @@
 // Looks for a route for every child. It goes forward in time, and moves a child only when it has
-// to: when they start, outgrow their room or leave, or when their room has too many children. That
-// last move can crowd the room above, which is how a chain of moves is followed.
+// to: when they start, outgrow their room or leave, when it was agreed, or when their room has too
+// many children. That last move can crowd the room above, which is how a chain of moves is
+// followed.
 //
 // Moving late loses no plan, since a child who could have moved up earlier can still do so. But
 // which child moves, and where, does matter. So at a dead end the search goes back to the latest
@@ -194,18 +195,28 @@ fn Search.routes(self) -> List<Route> {
 // ## Where a child may go
 
 // Returns the first day, from `day` on, on which the child has outgrown the room or left the
-// center.
+// center, or the day of their agreed move out of it if that's sooner.
 fn Search.must_leave(self, child: ChildIndex, room: RoomIndex, day: Day) -> Day {
   var outgrown = max(day, @of_age[child][room].end)
   for span in @roster.children[child].overstays {
     if span.has(outgrown) { outgrown = span.end }
   }
 
-  min(outgrown, @roster.children[child].attends.end)
+  end = min(outgrown, @roster.children[child].attends.end)
+  agreed = @roster.children[child].agreement else return end
+  if @roster.children[child].room == room { min(end, agreed.day) } else { end }
 }
 
 fn Search.suits(self, child: ChildIndex, room: RoomIndex, day: Day) -> Bool {
   @of_age[child][room].start <= day < @must_leave(child, room, day)
+    and @agreement_allows(child, room, day)
+}
+
+fn Search.agreement_allows(self, child: ChildIndex, room: RoomIndex, day: Day) -> Bool {
+  agreed = @roster.children[child].agreement else return true
+  if day < agreed.day { return @roster.children[child].room == room }
+  room == agreed.room
+    or (day > agreed.day and @roster.rooms[room].is_above(@roster.rooms[agreed.room]))
 }
 
 // Returns the rooms that suit the child on this day, and that are above `from` if it's given.
@@ -261,8 +272,8 @@ fn Search.next_choice(self) -> Choice? {
     return Choice { day: due, options: [Move { child, room: none }] }
   }
 
-  // Every room that suits a child is above one that they've outgrown, so no earlier move is to
-  // blame.
+  // Every room that suits a child is above one that they've outgrown, and an agreed move is their
+  // first, so no earlier move is to blame.
   Choice { day: due, options: @ranked(@moves_up(child, due), due) }
 }
 

@@ -2,7 +2,7 @@ import random
 import ./guides
 import ./model
 import ./roster { Room }
-import ./samples { child, full_rooms, infants, on, preschool, small_center, toddlers }
+import ./samples { agreeing, child, full_rooms, infants, on, preschool, small_center, toddlers }
 
 fn routes_for(roster: Roster, guide: Guide = Map()) -> List<Route>? {
   var effort = Effort {}
@@ -102,4 +102,42 @@ test "a part-time baby joins the room where that leaves a whole place free" {
 
   routes = routes_for(center) else panic("no plan")
   expect room_on(routes[1], center.period.start) == center.children[0].room
+}
+
+// ## Agreed moves
+
+test "a child makes their agreed move though nobody needs their place, and then moves as usual" {
+  ivy = agreeing(child("Ivy", "2026-02-01", infants), "2027-04-01", toddlers)
+  var center = small_center([ivy])
+  center.rooms[toddlers].max_age = 19
+  center.rooms[preschool].min_age = 12
+
+  plan = checked(center, routes_for(center) else panic("no plan"))
+  expect plan.routes[0][1..] == [
+    Step { day: on("2027-04-01"), room: toddlers },
+    Step { day: on("2027-09-01"), room: preschool },
+  ]
+}
+
+test "with agreed moves, the search still finds a plan exactly when the slow model does" {
+  set_time_limit(120s)
+  var kept = 0, ruled_out = 0
+  for seed in 0..4_000 {
+    var rng = random.new(u64(seed))
+    var unagreed = model.random_center(edit rng)
+    if seed % 2 == 0 { unagreed.children.retain(each => each.room is not none) }
+    center = model.with_agreements(edit rng, unagreed)
+    if center == unagreed { continue }
+
+    has_plan = model.has_plan(center)
+    if has_plan { kept += 1 } else if model.has_plan(unagreed) { ruled_out += 1 }
+
+    for guide in guides.for_center(edit rng, center) {
+      routes = routes_for(center, guide)
+      expect (seed, routes is not none) == (seed, has_plan)
+      _ = checked(center, routes else continue)
+    }
+  }
+
+  expect kept > 300 and ruled_out > 300
 }

@@ -108,10 +108,26 @@ pub fn first_start(roster: Roster, child: Child) -> Day? {
 }
 
 // Returns the date to offer, or the code of the refusal. The center's enrolled children have the
-// waits that its plan lists, so if it has no plan even then, a promise is threatened.
+// waits that its plan lists, so if it has no plan even then, a promise or a move is threatened.
 pub fn answer(center: Roster, applicant: Child) -> Text {
   if not has_plan(center) { return "center_overfull" }
   "{date_for(first_start(center, applicant) else return "no_place")}"
+}
+
+// Adds the agreements of these children, who are in the center without them, in the order that they
+// were made. Returns those that can't be kept.
+pub fn keep_agreements(edit center: Roster, children: [Child]) -> List<Child> {
+  var threatened = List<Child>()
+  agreed = children.filter(child => child.agreement is not none)
+  for child in agreed.sorted_by(each => each.agreement?.number else 0) {
+    var tried = copy center
+    edit planned =
+      tried.children.first_where(each => each.id == child.id) else panic("not enrolled")
+    planned.agreement = child.agreement
+    if has_plan(tried) { center = tried } else { threatened.push(child) }
+  }
+
+  threatened
 }
 
 // ## Made-up centers
@@ -184,25 +200,33 @@ pub fn busy_center(edit rng: random.Rng) -> Roster {
   center
 }
 
-// About half of the enrolled children get an agreed move. Most are to a room that suits the child
-// by then, but later writes can leave any other, or one that's after the child has left.
+// Most enrolled children get an agreed move. It's usually one that they could make if they were
+// alone, but later writes can leave any other, or one that's after the child has left.
 pub fn with_agreements(edit rng: random.Rng, take center: Roster) -> Roster {
   var numbers = List.filled_by(center.children.size, at => at)
   rng.shuffle(edit numbers)
   for at, child in copy center.children {
-    if child.room is none or rng.chance(0.5) { continue }
+    if child.room is none or rng.chance(0.3) { continue }
 
-    // Overdue moves pile up on the first day.
-    day = center.period.start + max(rng.between(-5, 40), 0)
-    rooms: List<RoomIndex?> = if rng.chance(0.8) {
-      places_for(center.rooms, child, child.room, day)
-    } else {
-      List.filled_by(center.rooms.size, room => some(room))
+    is_suitable = rng.chance(0.9)
+    for _ in 0..10 {
+      // Overdue moves pile up on the first day.
+      day = center.period.start + max(rng.between(-5, 59), 0)
+      room = rng.below(center.rooms.size)
+      could_move = places_for(center.rooms, child, child.room, day).has(room)
+        and (day == center.period.start
+          or places_for(center.rooms, child, child.room, day - 1).has(child.room))
+      if room != child.room and (could_move or not is_suitable) {
+        center.children[at].agreement = Agreement {
+          on: date_for(day),
+          day,
+          room,
+          number: numbers[at],
+        }
+
+        break
+      }
     }
-
-    others = rooms.filter_map(room => if room == child.room { none } else { room })
-    room = rng.choice(others) else continue
-    center.children[at].agreement = Agreement { on: date_for(day), day, room, number: numbers[at] }
   }
 
   center

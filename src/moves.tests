@@ -149,3 +149,15 @@ test "no report or offer moves a child who could have stayed another day" {
 
   expect offers > 100
 }
+
+test "agreed moves don't make anyone else move who could have stayed another day" {
+  set_time_limit(120s)
+  for seed in 0..600 {
+    var rng = random.new(u64(seed))
+    unagreed = model.busy_center(edit rng)
+    center = model.with_agreements(edit rng, unagreed)
+    for guide in guides.for_center(edit rng, center) {
+      expect (seed, days_with_needless_moves(outlook.assess(center, guide).plan)) == (seed, [])
+    }
+  }
+}

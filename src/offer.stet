@@ -16,7 +16,7 @@ pub type Offer {
 pub type NoOffer =
   // No day in the planning period keeps working.
   | no_place
-  // Even without this child, a promise is threatened.
+  // Even without this child, a promise or an agreed move is threatened.
   | center_overfull
   // The search gave up, on this child or on the center's own plan.
   | undecided
@@ -59,7 +59,9 @@ pub fn earliest(
     // This has its own effort, so that it's the very report that a director is shown.
     report = outlook.assess(roster, last_plan, allowed)
     if not report.is_exact { fail NoOffer.undecided }
-    if not report.threats.is_empty() { fail NoOffer.center_overfull }
+    if not report.threats.is_empty() or not report.threatened_moves.is_empty() {
+      fail NoOffer.center_overfull
+    }
 
     center.children = roster.children.map(child => with_listed_waits(child, report))
     guide = guide_from(report.plan.roster, report.plan.routes)
@@ -96,6 +98,7 @@ pub spec fn is_no_worse(planned: [Child], before: [Child], report: Outlook) -> B
   planned == before
     or (report.is_exact
       and report.threats.is_empty()
+      and report.threatened_moves.is_empty()
       and planned.size == before.size
       and every at, child in before {
         if child.room is none {

@@ -195,3 +195,63 @@ test "the report after an offer keeps every promise without having to search for
 
   expect despite_waits > 200
 }
+
+// ## Agreed moves
+
+test "the day that's offered is the first for which the slow model keeps every agreed move too" {
+  set_time_limit(120s)
+  var delayed = 0, refused = 0
+  for seed in 0..2_500 {
+    var rng = random.new(u64(seed))
+    var unagreed = model.random_center(edit rng)
+    if seed % 2 == 0 { unagreed.children.retain(each => each.room is not none) }
+    center = model.with_agreements(edit rng, unagreed)
+    applicant = model.random_child(edit rng, center.period, id: 99, age_in_days: seed % 90)
+    if center == unagreed { continue }
+
+    var listed = as_listed(unagreed)
+    for edit each in listed.children {
+      each.agreement = center.children.first_where(other => other.id == each.id)?.agreement
+    }
+
+    expected = model.answer(listed, applicant)
+    if expected != answer(unagreed, applicant) {
+      if expected == "center_overfull" { refused += 1 } else { delayed += 1 }
+    }
+
+    for guide in guides.for_center(edit rng, center) {
+      expect (seed, answer(center, applicant, guide)) == (seed, expected)
+    }
+  }
+
+  expect delayed > 30 and refused > 100
+}
+
+test "the report after an offer keeps every agreed move without having to search for their plan" {
+  set_time_limit(120s)
+  hasty = Effort { max_moves_undone: 1 }
+  var despite_waits = 0
+  for seed in 0..3_000 {
+    var rng = random.new(u64(seed))
+    unagreed = model.busy_center(edit rng)
+    drawn = model.with_agreements(edit rng, unagreed)
+    applicant = model.random_child(edit rng, drawn.period, id: 99, age_in_days: seed % 90)
+
+    // The director has ended the agreements and promises that were threatened.
+    kept = outlook.assess(drawn, Map()).plan.roster
+    center = Roster { ..kept, children: kept.children.map(each => Child { ..each, overstays: [] }) }
+    if center.children.all(each => each.agreement is none) { continue }
+
+    made = earliest(center, applicant, Map()) catch _ { continue }
+    saved = guide_from(made.plan.roster, made.plan.routes)
+    enrolled = Roster { ..kept, children: unagreed.children.filter(each => each.room is not none) }
+    if not outlook.assess(enrolled, saved, hasty).is_exact { continue }
+
+    after = outlook.assess(model.with_starter(center, applicant, made.start), saved, hasty)
+    expect (seed, after.threatened_moves, after.threats) == (seed, [], [])
+    expect (seed, days_too_old(after.plan)) == (seed, days_too_old(made.plan))
+    if has_waits(after.plan.roster) { despite_waits += 1 }
+  }
+
+  expect despite_waits > 200
+}

@@ -2,23 +2,28 @@
 import ./calendar { Day, Span, day_at_age }
 import ./offer { possible_starts, with_applicant }
 import ./plan { Plan, Route }
-import ./roster { Child, Roster }
+import ./roster { Child, ChildIndex, Roster }
 import ./search { Effort, Guide, find_routes, guide_from }
 
 pub data Outlook {
-  // It has every enrolled child, and the promises that can be kept. An enrolled child who will have
-  // no suitable room has `overstays` here, and so still takes up a place.
+  // It has every enrolled child, and the agreed moves and promises that can be kept. An enrolled
+  // child who will have no suitable room has `overstays` here, and so still takes up a place.
   plan: Plan,
+  // The children whose agreements the plan leaves out, in the order that those were made.
+  threatened_moves: List<Child>,
   threats: List<Threat>,
-  // It's false if a search gave up, so that things may be better than this says. `threats` then has
-  // every promise that might be threatened.
+  // It's false if a search gave up, so that things may be better than this says. The lists then
+  // have every move and promise that might be threatened.
   is_exact: Bool,
+  // It's still true if searches only gave up on promises, which come after the moves.
+  are_moves_exact: Bool,
 }
 
 // A promise that the plan doesn't keep, and the day on which its child could start instead.
 pub data Threat { child: Child, could_start: Day? }
 
-// Enrolled children come first, from the oldest down. Then come promises, in the roster's order.
+// Enrolled children come first, from the oldest down. Then come agreed moves, in the order that
+// they were agreed, and then promises, in the roster's order.
 pub fn assess(roster: Roster, last_plan: Guide, allowed: Effort = Effort {}) -> Outlook {
   // The plan covers the whole period and the real rooms.
   claim result.plan.roster.period == roster.period and result.plan.roster.rooms == roster.rooms
@@ -32,40 +37,63 @@ pub fn assess(roster: Roster, last_plan: Guide, allowed: Effort = Effort {}) -> 
     }
   }
 
-  // No enrolled child is left out of the plan, or changed in anything but their `overstays`.
+  // No enrolled child is left out of the plan, or changed in anything but their `overstays`, except
+  // that an agreement may be left out if it's listed as threatened.
   claim every child in roster.children {
     if child.room is not none {
-      any planned in result.plan.roster.children { is_same_child(planned, child) }
-    }
-  }
-
-  var effort = allowed
-  outcome = find_routes(roster, last_plan, edit effort)
-  if outcome is :found(routes) {
-    return Outlook { plan: search.checked(roster, routes), threats: [], is_exact: true }
-  }
-
-  enrolled =
-    roster.children.filter(child => child.room is not none).sorted_by(child => child.born_on)
-  var draft = Draft.with_nobody_moving(Roster { ..roster, children: enrolled }, last_plan, effort)
-  draft.move_on_time(0, enrolled.size)
-
-  // The last offer may have been planned around these same waits. The draft's guide has drifted
-  // from that plan, and without it the search could give up on promises that it's known to keep.
-  promised = roster.children.filter(child => child.room is none)
-  if draft.is_exact and draft.has_waits() and not promised.is_empty() {
-    var resumed = Draft { ..draft, guide: last_plan, effort: allowed }
-    if resumed.propose(Roster { ..draft.roster, children: draft.roster.children + promised })
-        is :adopted {
-      return Outlook {
-        plan: search.checked(resumed.roster, resumed.routes),
-        threats: [],
-        is_exact: true,
+      any planned in result.plan.roster.children {
+        is_same_child(planned, child)
+          or (is_same_child(planned, Child { ..child, agreement: none })
+            and result.threatened_moves.has(child))
       }
     }
   }
 
-  broken = draft.keep_promises(promised)
+  var effort = allowed
+  var outcome = find_routes(roster, last_plan, edit effort)
+  if outcome is :found(routes) {
+    return Outlook {
+      plan: search.checked(roster, routes),
+      threatened_moves: [],
+      threats: [],
+      is_exact: true,
+      are_moves_exact: true,
+    }
+  }
+
+  enrolled =
+    roster.children.filter(child => child.room is not none).sorted_by(child => child.born_on)
+  agreed = in_order_agreed(enrolled)
+
+  // Starting afresh gives the same waits as if nothing were agreed, even if a search gives up.
+  if not agreed.is_empty() {
+    effort = allowed
+    outcome = find_routes(without_agreements(roster), last_plan, edit effort)
+  }
+
+  unagreed = without_agreements(Roster { ..roster, children: enrolled })
+  var draft = if outcome is :found(routes) {
+    Draft.following(unagreed, guide_from(roster, routes), effort)
+  } else {
+    Draft.with_needed_waits(unagreed, last_plan, effort)
+  }
+
+  keeps_all_moves = not agreed.is_empty()
+    and draft.resume(draft.with_agreements(enrolled, agreed), last_plan, allowed)
+  dropped = if keeps_all_moves {
+    List<ChildIndex>()
+  } else {
+    draft.keep_agreements(enrolled, agreed)
+  }
+
+  are_moves_exact = draft.is_exact
+
+  // With no wait and no move dropped, this would only repeat the first search.
+  promised = roster.children.filter(child => child.room is none)
+  keeps_all_promises = not promised.is_empty()
+    and (draft.has_waits() or not dropped.is_empty())
+    and draft.resume(draft.with_promises(promised), last_plan, allowed)
+  broken = if keeps_all_promises { List<Child>() } else { draft.keep_promises(promised) }
   plan = search.checked(draft.roster, draft.routes)
 
   var threats = List<Threat>()
@@ -75,7 +103,22 @@ pub fn assess(roster: Roster, last_plan: Guide, allowed: Effort = Effort {}) -> 
     threats.push(Threat { child, could_start: draft.start_later(child) })
   }
 
-  Outlook { plan, threats, is_exact: draft.is_exact }
+  threatened_moves = dropped.map(at => enrolled[at])
+  Outlook { plan, threatened_moves, threats, is_exact: draft.is_exact, are_moves_exact }
+}
+
+// Returns the positions of the children who have agreements.
+fn in_order_agreed(children: [Child]) -> List<ChildIndex> {
+  var agreed = List<ChildIndex>()
+  for at, child in children {
+    if child.agreement is not none { agreed.push(at) }
+  }
+
+  agreed.sorted_by(at => children[at].agreement?.number else panic("each has an agreement"))
+}
+
+fn without_agreements(roster: Roster) -> Roster {
+  Roster { ..roster, children: roster.children.map(child => Child { ..child, agreement: none }) }
 }
 
 pub spec fn is_same_child(a: Child, b: Child) -> Bool { a == Child { ..b, overstays: a.overstays } }
@@ -95,6 +138,20 @@ type Draft {
   guide: Guide,
   effort: Effort,
   is_exact: Bool = true,
+}
+
+// The guide has to have routes that work for this roster.
+fn Draft.following(take roster: Roster, take guide: Guide, take effort: Effort) -> Draft {
+  routes = roster.children.map(child => guide.get(child.id) else panic("everyone has a route"))
+  Draft { roster, routes, guide, effort }
+}
+
+fn Draft.with_needed_waits(take roster: Roster, take guide: Guide, take effort: Effort) -> Draft {
+  claim differs_only_in_overstays(result.roster, old roster)
+
+  var draft = Draft.with_nobody_moving(roster, guide, effort)
+  draft.move_on_time(0, draft.roster.children.size)
+  draft
 }
 
 fn Draft.with_nobody_moving(take roster: Roster, take guide: Guide, take effort: Effort) -> Draft {
@@ -138,6 +195,20 @@ fn Draft.propose(edit self, take roster: Roster) -> Verdict {
   @roster = roster
   @routes = routes
   :adopted
+}
+
+// Like `propose`, but follows the last offer's plan, with its own effort. That offer may have been
+// planned around these same waits. The draft's guide has drifted from its plan, and without it the
+// search could give up on moves and promises that it's known to keep.
+fn Draft.resume(edit self, take roster: Roster, last_plan: Guide, allowed: Effort) -> Bool {
+  claim @roster == if result { old roster } else { old @roster }
+
+  if not @is_exact { return false }
+
+  var resumed = Draft { ..self, guide: last_plan, effort: allowed }
+  if resumed.propose(roster) is not :adopted { return false }
+  self = Draft { ..resumed, effort: @effort }
+  true
 }
 
 // Ends the overstays of the children from `first` up to `end`, or shortens those that are needed.
@@ -190,6 +261,36 @@ fn Draft.adopt_no_overstay(edit self, child: Size, days: Span) -> Bool {
   @adopt(changed)
 }
 
+// `enrolled` has the draft's children in the same order, and `agreed` has positions in both.
+fn Draft.with_agreements(self, enrolled: [Child], agreed: [ChildIndex]) -> Roster {
+  var roster = @roster
+  for at in agreed { roster.children[at].agreement = enrolled[at].agreement }
+  roster
+}
+
+// Adds each of these agreements that can be kept after those before it, and returns the others.
+fn Draft.keep_agreements(edit self, enrolled: [Child], agreed: [ChildIndex]) -> List<ChildIndex> {
+  // As with promises, none can be called safe once a search has given up.
+  if agreed.is_empty() or not @is_exact { return agreed }
+
+  with_all = @with_agreements(enrolled, agreed)
+  if agreed.size == 1 {
+    return if @adopt(with_all) { [] } else { agreed }
+  }
+
+  if @propose(with_all) is :adopted { return [] }
+
+  middle = agreed.size / 2
+
+  // allow(may-not-terminate): each call has half as many agreements.
+  dropped = @keep_agreements(enrolled, agreed[..middle])
+  dropped + @keep_agreements(enrolled, agreed[middle..])
+}
+
+fn Draft.with_promises(self, promised: [Child]) -> Roster {
+  Roster { ..@roster, children: @roster.children + promised }
+}
+
 // Adds each of these children who fits after those before them, and returns the others.
 fn Draft.keep_promises(edit self, promised: [Child]) -> List<Child> {
   claim @roster.period == (old @roster).period and @roster.rooms == (old @roster).rooms
@@ -200,7 +301,7 @@ fn Draft.keep_promises(edit self, promised: [Child]) -> List<Child> {
   // left out. So no later promise can be called safe.
   if promised.is_empty() or not @is_exact { return promised }
 
-  with_all = Roster { ..@roster, children: @roster.children + promised }
+  with_all = @with_promises(promised)
   if promised.size == 1 {
     return if @adopt(with_all) { [] } else { promised }
   }

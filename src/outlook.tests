@@ -2,6 +2,7 @@ import random
 import ./calendar { date_of }
 import ./guides
 import ./model
+import ./plan { room_on }
 import ./samples { child, full_rooms, small_center }
 
 // Describes each overstay and each threat.
@@ -177,4 +178,113 @@ test "wherever a search gives up, the report says so and still lists every threa
   }
 
   expect inexact_with_threats > 500
+}
+
+// ## Agreed moves
+
+// Returns the enrolled children, with their waits and without their agreements.
+fn waits_in(outlook: Outlook) -> List<Child> {
+  planned(outlook)
+    .filter(each => each.room is not none)
+    .map(each => Child { ..each, agreement: none })
+}
+
+test "the slow model agrees about which agreed moves are kept, and which promises after them" {
+  set_time_limit(120s)
+  var gave_way = 0, cost_a_promise = 0, despite_waits = 0
+  for seed in 0..4_000 {
+    var rng = random.new(u64(seed))
+    unagreed = model.random_center(edit rng)
+    center = model.with_agreements(edit rng, unagreed)
+    if center == unagreed { continue }
+
+    before = assess(unagreed, Map())
+    waiting = Roster { ..center, children: waits_in(before) }
+    var kept = copy waiting
+    threatened = model.keep_agreements(edit kept, center.children)
+    for each in threatened {
+      var alone = copy waiting
+      if model.keep_agreements(edit alone, [each]).is_empty() { gave_way += 1 }
+    }
+
+    if kept != waiting and kept.children.any(each => not each.overstays.is_empty()) {
+      despite_waits += 1
+    }
+
+    var broken = List<Child>()
+    for promised in center.children.filter(each => each.room is none) {
+      with_promise = Roster { ..kept, children: kept.children + [promised] }
+      if model.has_plan(with_promise) { kept = with_promise } else { broken.push(promised) }
+    }
+
+    if broken.size > before.threats.size { cost_a_promise += 1 }
+
+    var later = copy kept, threats = List<Threat>()
+    for promised in broken {
+      could_start = model.first_start(later, promised)
+      threats.push(Threat { child: promised, could_start })
+      later = model.with_starter(later, promised, could_start else continue)
+    }
+
+    for guide in guides.for_center(edit rng, center) {
+      outlook = assess(center, guide)
+      expect outlook.is_exact and outlook.are_moves_exact
+      expect (seed, planned(outlook), outlook.threatened_moves, outlook.threats)
+        == (seed, kept.children, threatened, threats)
+    }
+  }
+
+  expect gave_way > 20 and cost_a_promise > 20 and despite_waits > 100
+}
+
+// Reads the child's route a day at a time.
+fn is_moved_as_agreed(plan: Plan, child: Child) -> Bool {
+  agreed = child.agreement else return true
+  at = plan.roster.children.find_where(each => each.id == child.id) else return false
+  days_in([child.attends]).all(day => {
+    room = room_on(plan.routes[at], day)
+    day > agreed.day or room == if day == agreed.day { agreed.room } else { child.room }
+  })
+}
+
+test "however hurried, agreements change no wait, and each is kept or listed as threatened" {
+  set_time_limit(120s)
+  var undecided = 0, only_promises_undecided = 0
+  for seed in 0..1_500 {
+    var rng = random.new(u64(seed))
+    unagreed = if seed % 3 == 0 {
+      model.busy_center(edit rng)
+    } else {
+      model.random_center(edit rng)
+    }
+
+    center = model.with_agreements(edit rng, unagreed)
+    full = assess(center, Map())
+
+    for guide in guides.for_center(edit rng, center) {
+      for effort in [Effort {}] + guides.small_efforts(edit rng) {
+        hurried = assess(center, guide, effort)
+        for each in center.children {
+          expect hurried.threatened_moves.has(each) or is_moved_as_agreed(hurried.plan, each)
+        }
+
+        // An agreement can only spare a search the waits that it lists on giving up.
+        if hurried.plan.roster != center {
+          expect (seed, waits_in(hurried)) == (seed, waits_in(assess(unagreed, guide, effort)))
+        }
+
+        expect full.threatened_moves.all(each => hurried.threatened_moves.has(each))
+        expect full.threats.all(threat => hurried.threats.any(each => each.child == threat.child))
+        if hurried.are_moves_exact {
+          expect (seed, hurried.threatened_moves) == (seed, full.threatened_moves)
+          if not hurried.is_exact { only_promises_undecided += 1 }
+        } else {
+          expect not hurried.is_exact
+          if hurried.threatened_moves != full.threatened_moves { undecided += 1 }
+        }
+      }
+    }
+  }
+
+  expect undecided > 500 and only_promises_undecided > 100
 }

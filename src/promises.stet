@@ -88,8 +88,7 @@ fn refusal(reason: NoOffer) -> error.Error {
   error.conflict(
     match reason {
       :no_place => "No start date in the planning period keeps working."
-      :center_overfull =>
-        "Take back the threatened offers, or make room for them. See the center's plan."
+      :center_overfull => "Take back the threatened offers, or make room for them. Change or end any threatened move. See the center's plan."
       :undecided => "The search for a start date gave up. Try a shorter planning period."
     },
     code: "{reason}",

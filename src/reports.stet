@@ -56,7 +56,7 @@ fn show_what_if(director: Director, call: http.Request, id: Int, what_if: WhatIf
 }
 
 fn report(roster: Roster, last_plan: Guide) -> PlanReport {
-  Outlook { plan, threats, is_exact } = outlook.assess(roster, last_plan)
+  Outlook { plan, threats, is_exact, .. } = outlook.assess(roster, last_plan)
   PlanReport {
     planned_through: date_of(roster.period.end - 1),
     is_exact,

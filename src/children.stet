@@ -37,22 +37,60 @@ data ChildRow is Row {
   room_id: Int,
   last_day: GivenDate?,
   added_at: Moment,
+  agreed_on: GivenDate?,
+  agreed_room_id: Int?,
 }
 
-ChildRow is Json { writes_null = true }
+pub data AgreedMove is Json { on: GivenDate, room_id: Int }
 
-fn list_children(director: Director, edit tx: Tx, paging: owned.Wanted<100>) -> Page<ChildRow> {
-  tx.page<ChildRow>(director.children(), "added_at, id", paging.page())
+pub data ShownChild {
+  id: Id<Children>,
+  name: Name,
+  born_on: GivenDate,
+  weekdays: Weekdays,
+  room_id: Int,
+  last_day: GivenDate?,
+  added_at: Moment,
+  agreed_move: AgreedMove?,
 }
 
-fn add_child(director: Director, edit tx: Tx, new: ChildDetails) -> Created<ChildRow> {
+pub ShownChild is Json { writes_null = true }
+
+fn ChildRow.shown(self) -> ShownChild {
+  ChildRow { id, name, born_on, weekdays, room_id, last_day, added_at, .. } = self
+  ShownChild {
+    id,
+    name,
+    born_on,
+    weekdays,
+    room_id,
+    last_day,
+    added_at,
+    agreed_move: @agreed_move(),
+  }
+}
+
+fn ChildRow.agreed_move(self) -> AgreedMove? {
+  AgreedMove { on: try @agreed_on, room_id: try @agreed_room_id }
+}
+
+pub fn load(director: Director, edit tx: Tx, id: Int) -> ShownChild {
+  error.found(tx.find<ChildRow>(director.children(), id)).shown()
+}
+
+fn list_children(director: Director, edit tx: Tx, paging: owned.Wanted<100>) -> Page<ShownChild> {
+  page = tx.page<ChildRow>(director.children(), "added_at, id", paging.page())
+  Page { items: page.items.map(child => child.shown()), next: page.next }
+}
+
+fn add_child(director: Director, edit tx: Tx, new: ChildDetails) -> Created<ShownChild> {
   rooms.check_exists(director, edit tx, new.room_id)
   added = records.change(director, edit tx, (same, editor) => same.execute_one<ChildRow>("""
     insert into {editor.children()} (name, born_on, weekdays, room_id, last_day)
     values ({new.name}, {new.born_on}, {new.weekdays}::text[], {new.room_id}, {new.last_day})
     returning *
     """))
-  Created(row.required(added))
+  Created(row.required(added).shown())
 }
 
 fn change_child(
@@ -60,14 +98,19 @@ fn change_child(
   edit tx: Tx,
   id: Int,
   patch: http.Patch<ChildDetails>,
-) -> ChildRow {
+) -> ShownChild {
   child = error.found(tx.find<ChildRow>(director.children(), id))
   ChildDetails { name, born_on, weekdays, room_id, last_day } = patch.applied_to(child.details())
   rooms.check_exists(director, edit tx, room_id)
 
-  changed = ChildRow { ..copy child, name, born_on, weekdays, room_id, last_day }
+  var changed = ChildRow { ..copy child, name, born_on, weekdays, room_id, last_day }
+  if room_id != child.room_id {
+    changed.agreed_on = none
+    changed.agreed_room_id = none
+  }
+
   records.change(director, edit tx, (same, editor) => same.save(editor.children(), child, changed))
-  changed
+  changed.shown()
 }
 
 fn ChildRow.details(self) -> ChildDetails {

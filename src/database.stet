@@ -115,6 +115,21 @@ pub Migrations is db.Schema {
       "index_request_by_time",
       "create index concurrently if not exists request_by_time on request (center_id, added_at, id)",
     ),
+    // An agreement's number gives its place in the order, and means nothing once it has ended.
+    db.step(
+      "add_agreed_moves",
+      """
+        create sequence agreement_number;
+        alter table child
+          add agreed_on date,
+          add agreed_room_id bigint,
+          add agreement_number bigint,
+          add constraint agreement_has_room check ((agreed_on is null) = (agreed_room_id is null)),
+          add constraint agreement_has_number check (agreed_on is null or agreement_number is not null),
+          add constraint agreement_is_a_move check (agreed_room_id <> room_id),
+          add foreign key (center_id, agreed_room_id) references room (center_id, id)
+        """,
+    ),
   ]
 }
 

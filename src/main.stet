@@ -10,6 +10,7 @@ import server/db { Db }
 import server/http
 import ./access
 import ./accounts
+import ./agreements
 import ./centers
 import ./children
 import ./database
@@ -30,6 +31,7 @@ fn add_routes(edit router: http.Router<Text>) {
   accounts.add_routes(edit router)
   rooms.add_routes(edit router)
   children.add_routes(edit router)
+  agreements.add_routes(edit router)
   requests.add_routes(edit router)
   promises.add_routes(edit router)
   reports.add_routes(edit router)

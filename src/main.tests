@@ -17,7 +17,7 @@ fn set_up_center(name: Str) -> Customer {
   _ = center.patch("", `{"planning_months":37}`)  // A small number would be taken for an id.
   room = center.add_room("{name} infants", 2, 18, capacity: 99).int_at("id")
   _ = center.delete("/rooms/{center.add_room("{name} annex", 2, 18).int_at("id")}")
-  _ = center.add_room("{name} toddlers", 12, 36, capacity: 99)
+  toddlers = center.add_room("{name} toddlers", 12, 36, capacity: 99).int_at("id")
   child = center.add_child("{name} enrolled child", "2026-10-01", room).int_at("id")
   for weekday in Weekday.all {
     _ = center.patch("/children/{child}", json.object().put("weekdays", [weekday]).finish())
@@ -28,6 +28,7 @@ fn set_up_center(name: Str) -> Customer {
     json.object().put("weekdays", Weekday.all).put("last_day", "2027-12-31").finish(),
   )
   _ = center.get("/children/{child}/what-if?last_day=2027-03-15")
+  _ = center.agree(child, "2027-11-01", toddlers)
 
   (parent, neighbor) = (center.add_parent("{name} parent"), center.add_parent("{name} neighbor"))
   own = center.request(parent, "{name} own baby")
@@ -127,5 +128,9 @@ test "a parent can't tell that another family exists, or count its requests and 
     _ = acorn.request(bo, "Cy")
     _ = acorn.request(bo, "Cat")
     _ = bo.get("{acorn.path}/requests?limit=2")
+
+    // Ivy is the first child, if she's there.
+    move = json.object().put("on", "2027-11-01").put("room_id", room).finish()
+    expect bo.put("{acorn.path}/children/1/agreed-move", move).status() == 403
   })
 }

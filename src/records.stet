@@ -12,7 +12,7 @@ import ./centers
 import ./offer { Offer }
 import ./plan { Route, Step }
 import ./requests { Request, Status }
-import ./roster { Child, Room, RoomIndex, Roster, is_expected }
+import ./roster { Agreement, Child, Room, RoomIndex, Roster, is_expected }
 import ./search { Guide }
 
 const max_children = 500
@@ -25,6 +25,9 @@ data PlannedChild is Row {
   room_id: Int?,
   starts_on: Date?,
   last_day: Date?,
+  agreed_on: Date? = none,
+  agreed_room_id: Int? = none,
+  agreement_number: Int? = none,
 }
 
 data PlannedRoom is Row {
@@ -56,8 +59,20 @@ pub fn load_supposing(director: Director, edit tx: Tx, supposed: LastDay) -> (Ro
   (roster, last_plan)
 }
 
+pub data NewAgreement { child_id: Int, on: Date, room_id: Int }
+
+// Returns the center as if this move had just been agreed, for a child who hasn't left.
+pub fn load_agreeing(director: Director, edit tx: Tx, agreed: NewAgreement) -> Roster {
+  load_roster(director, edit tx, agreeing: agreed)
+}
+
 // The enrolled children come first, and then the promised ones, in the order of their offers.
-fn load_roster(director: Director, edit tx: Tx, supposed: LastDay? = none) -> Roster {
+fn load_roster(
+  director: Director,
+  edit tx: Tx,
+  supposed: LastDay? = none,
+  agreeing: NewAgreement? = none,
+) -> Roster {
   // So the only waits that an offer can rely on are those that a report finds.
   claim if succeeds {
     every child in result.children { child.overstays.is_empty() }
@@ -66,20 +81,27 @@ fn load_roster(director: Director, edit tx: Tx, supposed: LastDay? = none) -> Ro
   center = centers.load(director, edit tx)
   today = center.today()
   rooms = tx.all<PlannedRoom>("select * from {director.rooms()} order by id")
-  children = tx.all<PlannedChild>("""
+  var children = tx.all<PlannedChild>("""
     select id, name, born_on, weekdays, room_id, null::date as starts_on, last_day,
-        0::bigint as offer_number
+        agreed_on, agreed_room_id, agreement_number, 0::bigint as offer_number
       from (
-        select id, name, born_on, weekdays, room_id,
+        select id, name, born_on, weekdays, room_id, agreed_on, agreed_room_id, agreement_number,
             case when id = {supposed?.child_id} then {supposed?.date} else last_day end as last_day
           from {director.children()}
       ) as enrolled
       where last_day is null or last_day >= {today}
     union all
-    select id, name, born_on, weekdays, null, starts_on, null, offer_number
+    select id, name, born_on, weekdays, null, starts_on, null, null, null, null, offer_number
       from {director.requests()} where status not in ({Status.waiting}, {Status.enrolled})
     order by offer_number, id
     """)
+
+  if agreeing is some(agreed)
+      and edit children.first_where(each => each.id == agreed.child_id) is some(row) {
+    row.agreed_on = agreed.on
+    row.agreed_room_id = agreed.room_id
+    row.agreement_number = Int.max_value()
+  }
 
   roster_of(today, center.planning_months, rooms, children)
 }
@@ -127,7 +149,17 @@ fn roster_of(
     children: [],
   }
 
-  Roster { ..empty, children: children.map(child => child.for_planner(empty)) }
+  var roster = Roster { ..empty, children: children.map(child => child.for_planner(empty)) }
+
+  // It also reaches every agreed move that's within its child's stay.
+  for child in roster.children {
+    if child.agreement is some(agreed) and child.attends.has(agreed.day) {
+      end = max(end, agreed.day + 1)
+    }
+  }
+
+  roster.period.end = end
+  roster
 }
 
 // The child is in the row's room, and holds its weekdays whenever they're expected.
@@ -196,10 +228,23 @@ fn PlannedChild.for_planner(self, roster: Roster) -> Child {
     room: @room_id.map(id => room_index(roster, id)),
     starts_on: @starts_on,
     attends: roster.attendance(@born_on, @starts_on, @last_day),
+    agreement: @agreement(roster),
   }
 }
 
-fn room_index(roster: Roster, id: Int) -> RoomIndex {
+fn PlannedChild.agreement(self, roster: Roster) -> Agreement? {
+  on = try @agreed_on
+  (some(room_id), some(number)) = (@agreed_room_id, @agreement_number)
+    else panic("constraints give each agreement a room and a number")
+  Agreement {
+    on,
+    day: max(day_of(on), roster.period.start),
+    room: room_index(roster, room_id),
+    number,
+  }
+}
+
+pub fn room_index(roster: Roster, id: Int) -> RoomIndex {
   roster.rooms.find_where(room => room.id == id)
     else panic("a foreign key keeps a room in its center")
 }
@@ -215,7 +260,7 @@ pub fn change<R: Owned>(
   write: fn(edit Tx, Editor) -> R fails error.Error,
 ) -> R {
   claim if succeeds {
-    last load_roster(supposed: none) returned saved and is_sound_today(saved)
+    last load_roster(supposed: none, agreeing: none) returned saved and is_sound_today(saved)
   } except [write]
 
   // Dooming the transaction undoes the write even if the caller catches the failure.

@@ -85,6 +85,11 @@ fn delete_room(director: Director, edit tx: Tx, id: Int) {
     )
   }
 
+  if tx.one<Int>("select id from {director.children()} where agreed_room_id = {id} limit 1")
+      is not none {
+    fail error.conflict("First end the agreed moves to it.", code: "room_in_use")
+  }
+
   records.change(director, edit tx, (same, editor) => {
     same.must_change("delete from {editor.rooms()} where id = {id}")
   })

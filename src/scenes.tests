@@ -76,6 +76,11 @@ pub fn TestCenter.set_last_day(self, child_id: Int, last_day: Str) {
     == 200
 }
 
+pub fn TestCenter.agree(self, child_id: Int, on: Str, room_id: Int) -> Reply {
+  move = json.object().put("on", on).put("room_id", room_id).finish()
+  @director.put("{@path}/children/{child_id}/agreed-move", move)
+}
+
 pub data Ids { infants: Int, toddlers: Int, preschool: Int, ivy: Int, tom: Int, pia: Int }
 
 // Three rooms with one place each, all taken. Ivy may move up from 2027-04-15 and Tom from

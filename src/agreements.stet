@@ -1,0 +1,98 @@
+// The routes by which a director agrees a child's next move with their family.
+import error
+import server/db { Tx }
+import server/http
+import server/verbs { Verbs }
+import ./access { Director }
+import ./calendar { date_of, day_at_age, day_of }
+import ./children { AgreedMove, ShownChild }
+import ./outlook { Outlook }
+import ./records
+import ./rooms
+import ./roster { Roster }
+import ./search { Guide }
+
+pub fn add_routes(edit router: http.Router<Text>) {
+  // Like an offer, an agreement is planned inside its transaction.
+  router.with(http.Options { cpu: 20s }, group => {
+    group.change("PUT /centers/:center/children/:id/agreed-move", agree_move)
+  })
+
+  router.change("DELETE /centers/:center/children/:id/agreed-move", end_agreement)
+}
+
+// The center is locked from before the roster is read until the agreement is saved.
+fn agree_move(director: Director, edit tx: Tx, id: Int, move: AgreedMove) -> ShownChild {
+  (roster, last_plan) = load_supposing(director, edit tx, id, move)
+  _ = assess_keeping(roster, last_plan, id)
+
+  records.change(director, edit tx, (same, editor) => same.must_change("""
+    update {editor.children()}
+    set agreed_on = {move.on}, agreed_room_id = {move.room_id},
+      agreement_number = nextval('agreement_number')
+    where id = {id}
+    """))
+  children.load(director, edit tx, id)
+}
+
+fn end_agreement(director: Director, edit tx: Tx, id: Int) {
+  records.change(director, edit tx, (same, editor) => same.must_change("""
+    update {editor.children()} set agreed_on = null, agreed_room_id = null where id = {id}
+    """))
+}
+
+// Returns the center as it would be with this move agreed, unless the move doesn't suit the child.
+fn load_supposing(director: Director, edit tx: Tx, id: Int, move: AgreedMove) -> (Roster, Guide) {
+  _ = children.load(director, edit tx, id)
+  rooms.check_exists(director, edit tx, move.room_id)
+
+  (as_saved, last_plan) = records.load(director, edit tx)
+  check_suitable(as_saved, id, move)
+
+  // The period may be shorter without the child's old agreement, so the roster is made anew.
+  supposed = records.NewAgreement { child_id: id, on: move.on, room_id: move.room_id }
+  (records.load_agreeing(director, edit tx, supposed), last_plan)
+}
+
+fn check_suitable(roster: Roster, id: Int, move: AgreedMove) {
+  child =
+    roster.children.first_where(each => each.id == id) else fail unsuitable("The child has left.")
+  from = roster.rooms[child.room else panic("a child's record has a room")]
+  to = roster.rooms[records.room_index(roster, move.room_id)]
+  day = day_of(move.on)
+
+  if date_of(day) != move.on { fail unsuitable("The center is closed on weekends.") }
+  if not roster.period.has(day) {
+    fail unsuitable("That date is past, or beyond the planning period.")
+  }
+
+  if not to.is_above(from) { fail unsuitable("That room isn't above the child's.") }
+  if day >= day_at_age(child.born_on, to.max_age) {
+    fail unsuitable("The child will have outgrown that room by then.")
+  }
+
+  if not child.attends.has(day) { fail unsuitable("That date is after the child's last day.") }
+  if day < day_at_age(child.born_on, to.min_age) {
+    fail error.conflict("A child would be too young for room {to.id}.", code: "too_young")
+  }
+}
+
+fn unsuitable(why: error.Sentence) -> error.Error { error.conflict(why, code: "unsuitable_move") }
+
+// Returns the report on this roster, unless its plan doesn't keep that child's agreement.
+fn assess_keeping(roster: Roster, last_plan: Guide, id: Int) -> Outlook {
+  found = outlook.assess(roster, last_plan)
+  if not found.threatened_moves.any(child => child.id == id) { return found }
+
+  if found.are_moves_exact {
+    fail error.conflict(
+      "That move would leave a child without a suitable room, or break one that was agreed before.",
+      code: "no_place",
+    )
+  }
+
+  fail error.conflict(
+    "The search for a plan with that move gave up. Try a shorter planning period.",
+    code: "undecided",
+  )
+}

@@ -42,7 +42,12 @@ fn end_agreement(director: Director, edit tx: Tx, id: Int) {
 }
 
 // Returns the center as it would be with this move agreed, unless the move doesn't suit the child.
-fn load_supposing(director: Director, edit tx: Tx, id: Int, move: AgreedMove) -> (Roster, Guide) {
+pub fn load_supposing(
+  director: Director,
+  edit tx: Tx,
+  id: Int,
+  move: AgreedMove,
+) -> (Roster, Guide) {
   _ = children.load(director, edit tx, id)
   rooms.check_exists(director, edit tx, move.room_id)
 
@@ -80,7 +85,7 @@ fn check_suitable(roster: Roster, id: Int, move: AgreedMove) {
 fn unsuitable(why: error.Sentence) -> error.Error { error.conflict(why, code: "unsuitable_move") }
 
 // Returns the report on this roster, unless its plan doesn't keep that child's agreement.
-fn assess_keeping(roster: Roster, last_plan: Guide, id: Int) -> Outlook {
+pub fn assess_keeping(roster: Roster, last_plan: Guide, id: Int) -> Outlook {
   found = outlook.assess(roster, last_plan)
   if not found.threatened_moves.any(child => child.id == id) { return found }
 

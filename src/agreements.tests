@@ -1,7 +1,12 @@
 import json
 import keys
+import sql
 import tasks
 import server/scenarios { Reply }
+import server/test_db
+import ./database
+import ./main
+import ./samples
 import ./scenes { TestCenter, go_to, open_center, tangled_center, test_keys, with_server }
 
 with scenarios
@@ -22,8 +27,18 @@ fn open_acorn(
   Acorn { center, infants: lower, toddlers: upper, ivy }
 }
 
-// Agrees Ivy's move to the toddlers, and returns "agreed" or the code of the refusal.
-fn Acorn.agree(self, on: Str) -> Text { verdict(@center.agree(@ivy, on, @toddlers)) }
+// Agrees Ivy's move to the toddlers, and returns "agreed" or the code of the refusal. What-if has
+// to have shown the same plan or refusal.
+fn Acorn.agree(self, on: Str) -> Text {
+  what_if = @what_if(on)
+  reply = @center.agree(@ivy, on, @toddlers)
+  expect what_if.body == if reply.status() == 200 { @center.get("/plan").body } else { reply.body }
+  verdict(reply)
+}
+
+fn Acorn.what_if(self, on: Str) -> Reply {
+  @center.get("/children/{@ivy}/what-if?move_on={on}&room_id={@toddlers}")
+}
 
 fn verdict(reply: Reply) -> Text {
   if reply.status() == 200 { return "agreed" }
@@ -45,6 +60,30 @@ fn Acorn.add_tom(self, last_day: Str) -> Int {
 
 fn Acorn.ask_for_bea(self) -> Int {
   @center.request_for("Bea", "2026-11-01", wanted_from: "2027-02-01")
+}
+
+fn moves_in(reply: Reply) -> List<Text> {
+  var moves = List<Text>()
+  body = json.parse(reply.body)
+  for move in body.at("moves").items() {
+    (name, to) =
+      (move.at("child").at("name").text(), move.at("to").at("name").opt_text() else "home")
+    mark = if move.at("is_agreed").bool() { ", as agreed" } else { "" }
+    moves.push("{move.at("date").text()} {name} to {to}{mark}")
+  }
+
+  moves
+}
+
+fn threatened_in(reply: Reply) -> List<Text> {
+  var moves = List<Text>()
+  body = json.parse(reply.body)
+  for move in body.at("threatened_moves").items() {
+    (name, to) = (move.at("child").at("name").text(), move.at("to").at("name").text())
+    moves.push("{move.at("on").text()} {name} to {to}")
+  }
+
+  moves
 }
 
 test "a refusal leaves an agreement as it is, and the agreed room can't be deleted" {
@@ -190,5 +229,222 @@ test "a move is undecided if the search gave up on it, but not if it gave up on 
     }
 
     expect verdict(center.agree(pia, "2027-03-11", open.int_at("id"))) == "undecided"
+    expect threatened_in(center.get("/plan")) == ["2027-03-10 Pia to Open"]
+  })
+}
+
+// ## Plans, offers and what-if
+
+test "an agreed move is planned though nobody needs the crib, and an offer waits for it" {
+  with_server(() => {
+    acorn = open_acorn()
+    bea = acorn.ask_for_bea()
+    expect acorn.center.get("/requests/{bea}/opening").text_at("starts_on") == "2027-03-01"
+
+    expect acorn.agree("2027-06-01") == "agreed"
+    expect moves_in(acorn.center.get("/plan"))
+      == ["2027-06-01 Ivy to Toddlers, as agreed", "2029-03-01 Ivy to home"]
+    expect acorn.center.offer(bea).text_at("starts_on") == "2027-06-01"
+    expect moves_in(acorn.center.get("/requests/{bea}/opening"))[..2]
+      == ["2027-06-01 Ivy to Toddlers, as agreed", "2027-06-01 Bea to Infants"]
+  })
+}
+
+test "holding a child back threatens a promise, which that family isn't told" {
+  with_server(() => {
+    acorn = open_acorn()
+    (center, ann) = (copy acorn.center, acorn.center.add_parent("ann"))
+    baby = json.object()
+      .put("name", "Bea")
+      .put("born_on", "2026-11-01")
+      .put("weekdays", samples.all_week)
+    bea = ann.post("{center.path}/requests", baby.put("wanted_from", "2027-02-01").finish())
+      .int_at("id")
+    expect center.offer(bea).text_at("starts_on") == "2027-03-01"
+    (seen, plan) = (ann.get("{center.path}/requests/{bea}"), center.get("/plan"))
+
+    expect acorn.what_if("2027-06-01").text_at("threatened_promises.0.could_start_on")
+      == "2027-06-01"
+    expect acorn.ivys_agreement() == "null" and center.get("/plan").body == plan.body
+
+    expect acorn.agree("2027-06-01") == "agreed"
+    expect center.troubles() == ["Bea could start on 2027-06-01"]
+    expect ann.get("{center.path}/requests/{bea}").body == seen.body
+
+    expect center.delete("/children/{acorn.ivy}/agreed-move").status() == 204
+    expect center.troubles() == []
+      and moves_in(center.get("/plan"))[0] == "2027-03-01 Ivy to Toddlers"
+  })
+}
+
+test "a longer stay threatens an agreed move, which stops offers until it's agreed anew" {
+  with_server(() => {
+    acorn = open_acorn(toddlers: (12, 36, 1))
+    (center, tom) = (copy acorn.center, acorn.add_tom(last_day: "2027-05-31"))
+    expect acorn.agree("2027-05-31") == "no_place" and acorn.agree("2027-06-01") == "agreed"
+
+    what_if = center.get("/children/{tom}/what-if?last_day=2027-06-30")
+    expect what_if.json_at("threatened_moves")
+      == `[{"child":{"id":1,"name":"Ivy"},"on":"2027-06-01","to":{"id":2,"name":"Toddlers"}}]`
+    expect moves_in(what_if).has("2027-09-01 Ivy to Toddlers")
+
+    center.set_last_day(tom, "2027-06-30")
+    expect center.get("/plan").body == what_if.body
+    bea = acorn.ask_for_bea()
+    expect center.get("/requests/{bea}/opening").text_at("code") == "center_overfull"
+    expect center.offer(bea).text_at("code") == "center_overfull"
+
+    expect acorn.agree("2027-07-01") == "agreed" and threatened_in(center.get("/plan")) == []
+  })
+}
+
+test "the move that was agreed first is kept, and the other is kept again once it can be" {
+  with_server(() => {
+    acorn = open_acorn(infants: (2, 18, 2))
+    center = copy acorn.center
+    joe = center.add_child("Joe", "2026-02-01", acorn.infants).int_at("id")
+    expect acorn.agree("2027-04-01") == "agreed"
+    expect verdict(center.agree(joe, "2027-04-01", acorn.toddlers)) == "agreed"
+
+    tom = acorn.add_tom(last_day: "2027-05-31")
+    expect threatened_in(center.get("/plan")) == ["2027-04-01 Joe to Toddlers"]
+    expect moves_in(center.get("/plan"))[0] == "2027-04-01 Ivy to Toddlers, as agreed"
+
+    // Agreed anew, Ivy's move would come after Joe's.
+    expect acorn.agree("2027-04-01") == "no_place"
+
+    center.set_last_day(tom, "2027-03-31")
+    expect threatened_in(center.get("/plan")) == []
+    expect moves_in(center.get("/plan"))[1..3]
+      == ["2027-04-01 Joe to Toddlers, as agreed", "2027-04-01 Ivy to Toddlers, as agreed"]
+
+    expect acorn.agree("2027-04-01") == "agreed"
+    center.set_last_day(tom, "2027-05-31")
+    expect threatened_in(center.get("/plan")) == ["2027-04-01 Ivy to Toddlers"]
+  })
+}
+
+test "a corrected birth date threatens an agreed move, and never moves a child too young" {
+  with_server(() => {
+    acorn = open_acorn()
+    expect acorn.agree("2027-06-01") == "agreed"
+    expect acorn.center.patch("/children/{acorn.ivy}", `{"born_on":"2026-07-01"}`).status() == 200
+
+    plan = acorn.center.get("/plan")
+    expect threatened_in(plan) == ["2027-06-01 Ivy to Toddlers"]
+    expect moves_in(plan)[0] == "2028-01-03 Ivy to Toddlers"
+  })
+}
+
+test "a child who leaves before their agreed move stays in their room until then" {
+  with_server(() => {
+    acorn = open_acorn()
+    center = copy acorn.center
+    expect acorn.agree("2027-06-01") == "agreed"
+    center.set_last_day(acorn.ivy, "2027-04-30")
+    expect threatened_in(center.get("/plan")) == []
+    expect moves_in(center.get("/plan")) == ["2027-05-03 Ivy to home"]
+    expect center.offer(acorn.ask_for_bea()).text_at("starts_on") == "2027-05-03"
+
+    // The period only reaches her move if she's still there.
+    _ = center.patch("", `{"planning_months":1}`)
+    for (last_day, through) in [("2027-05-31", "2027-05-03"), ("2027-06-01", "2027-06-01")] {
+      expect center.get("/children/{acorn.ivy}/what-if?last_day={last_day}")
+          .text_at("planned_through")
+        == through
+    }
+  })
+}
+
+test "an overdue agreed move is planned for today, until it's recorded" {
+  with_server(() => {
+    acorn = open_acorn()
+    center = copy acorn.center
+    expect acorn.agree("2027-06-01") == "agreed"
+
+    go_to("2027-06-03")
+    expect moves_in(center.get("/plan"))[0] == "2027-06-03 Ivy to Toddlers, as agreed"
+    expect acorn.ivys_agreement() == acorn.to_toddlers_on("2027-06-01")
+
+    _ = center.patch("/rooms/{acorn.toddlers}", `{"capacity":0}`)
+    expect threatened_in(center.get("/plan")) == ["2027-06-01 Ivy to Toddlers"]
+    _ = center.patch("/rooms/{acorn.toddlers}", `{"capacity":1}`)
+    expect center.move(acorn.ivy, acorn.toddlers).json_at("agreed_move") == "null"
+  })
+}
+
+test "what-if takes a last day or a move, and nothing in between" {
+  with_server(() => {
+    Acorn { center, ivy, toddlers, .. } = open_acorn()
+    (last_day, move_on, room_id) =
+      ("last_day=2027-07-30", "move_on=2027-06-01", "room_id={toddlers}")
+    for query in [
+      "",
+      move_on,
+      room_id,
+      "{last_day}&{move_on}",
+      "{last_day}&{room_id}",
+      "{last_day}&{move_on}&{room_id}",
+      "last_day=&{move_on}&{room_id}",
+      "{move_on}&room_id=99",
+      "move_on=2027-02-30&{room_id}",
+    ] {
+      expect (query, center.get("/children/{ivy}/what-if?{query}").status()) == (query, 400)
+    }
+
+    expect center.get("/children/99/what-if?{move_on}&{room_id}").status() == 404
+  })
+}
+
+// The test of every route only varies what-if's first form.
+test "what-if about a move reaches no other center's child or room, and isn't for parents" {
+  with_server(() => {
+    acorn = open_acorn()
+    (birch, ids) = scenes.full_center("birch")
+    path = "/children/{acorn.ivy}/what-if?move_on=2027-06-01"
+    expect birch.get("{path}&room_id={ids.toddlers}").status() == 404
+    expect acorn.center.get("{path}&room_id={ids.toddlers}").status() == 400
+
+    ann = acorn.center.add_parent("ann")
+    expect ann.get("{acorn.center.path}{path}&room_id={acorn.toddlers}").status() == 403
+  })
+}
+
+test "an offer that's made while a move is being agreed either waits for it or is listed" {
+  with_server(() => {
+    acorn = open_acorn()
+    (center, bea) = (copy acorn.center, acorn.ask_for_bea())
+    answers = simulate(only: [], () => tasks.map_index(2, at => match at {
+      0 => verdict(center.agree(acorn.ivy, "2027-06-01", acorn.toddlers))
+      else => center.offer(bea).text_at("starts_on")
+    }))
+
+    expect threatened_in(center.get("/plan")) == []
+    is_offer_first = answers[1] == "2027-03-01"
+    expect answers[0] == "agreed" and (is_offer_first or answers[1] == "2027-06-01")
+    expect center.troubles().size == if is_offer_first { 1 } else { 0 }
+  })
+}
+
+test "a child from before there were agreements has none, and can be given one" {
+  old_rows: [Sql] = [
+    "insert into center (name, time_zone, planning_months) values ('Acorn', 'UTC', 12)",
+    """
+      insert into room (center_id, name, min_age_months, max_age_months, capacity)
+      values (1, 'Infants', 2, 18, 1), (1, 'Toddlers', 12, 36, 1)
+      """,
+    """
+      insert into child (center_id, name, born_on, weekdays, room_id)
+      values (1, 'Ivy', '2026-03-01', array['monday'], 1)
+      """,
+  ]
+
+  test_db.run(main.main, database.Migrations.steps[..12], inserts: old_rows, () => {
+    token = scenes.operator().post("/centers/1/directors", `{"name":"Dana"}`).text_at("token")
+    center = TestCenter { path: "/centers/1", director: scenes.with_token("dana", token) }
+    acorn = Acorn { center, infants: 1, toddlers: 2, ivy: 1 }
+    expect acorn.ivys_agreement() == "null"
+    expect moves_in(acorn.center.get("/plan")) == ["2027-09-01 Ivy to Toddlers"]
+    expect acorn.agree("2027-06-01") == "agreed"
   })
 }

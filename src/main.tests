@@ -28,6 +28,7 @@ fn set_up_center(name: Str) -> Customer {
     json.object().put("weekdays", Weekday.all).put("last_day", "2027-12-31").finish(),
   )
   _ = center.get("/children/{child}/what-if?last_day=2027-03-15")
+  _ = center.get("/children/{child}/what-if?move_on=2027-11-01&room_id={toddlers}")
   _ = center.agree(child, "2027-11-01", toddlers)
 
   (parent, neighbor) = (center.add_parent("{name} parent"), center.add_parent("{name} neighbor"))

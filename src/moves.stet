@@ -6,6 +6,12 @@ import ./roster { ChildIndex, RoomIndex }
 // A start has no `from`, and a departure has no `to`.
 pub data Move { day: Day, child: ChildIndex, from: RoomIndex?, to: RoomIndex? }
 
+// A plan only has the agreements that it keeps.
+pub fn Move.is_agreed(self, plan: Plan) -> Bool {
+  agreed = plan.roster.children[@child].agreement else return false
+  @day == agreed.day and @to == agreed.room
+}
+
 // On each day the oldest child is listed first, which is the order in which a chain unfolds.
 pub fn all_in(plan: Plan) -> List<Move> {
   // Each move is one that the checked plan makes.

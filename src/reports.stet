@@ -1,5 +1,6 @@
-// The routes that show a director the plan: its moves, the moves behind one offer, and the promises
-// that are threatened. They name other families' children, so none of them is for parents.
+// The routes that show a director the plan: its moves, the moves behind one offer, and the agreed
+// moves and promises that are threatened. They name other families' children, so none of them is
+// for parents.
 import error
 import json { Json }
 import time { Date }
@@ -7,7 +8,9 @@ import server/db
 import server/http
 import server/verbs { Verbs }
 import ./access { Director }
+import ./agreements
 import ./calendar { GivenDate, date_of }
+import ./children { AgreedMove }
 import ./moves { Move }
 import ./outlook { Outlook }
 import ./plan { Plan }
@@ -15,7 +18,6 @@ import ./promises
 import ./records
 import ./requests { Request }
 import ./roster { Child, ChildIndex, Room, Roster }
-import ./search { Guide }
 
 pub fn add_routes(edit router: http.Router<Text>) {
   // The report on a large, overfull center takes seconds.
@@ -32,6 +34,7 @@ data PlanReport is Json {
   planned_through: Date,
   is_exact: Bool,
   threatened_promises: List<ShownThreat>,
+  threatened_moves: List<ShownAgreement>,
   children_without_room: List<ShownOverstay>,
   moves: List<ShownMove>,
 }
@@ -39,34 +42,57 @@ data PlanReport is Json {
 data ShownThreat { child: Named, promised_from: Date, could_start_on: Date? }
 ShownThreat is Json { writes_null = true }
 
+data ShownAgreement { child: Named, on: Date, to: Named }
 data ShownOverstay { child: Named, from: Date, through: Date }
 
 fn show_plan(director: Director, call: http.Request) -> PlanReport {
   (roster, last_plan) = db.snapshot(tx => records.load(director, edit tx))
-  call.compute(() => report(roster, last_plan))
+  call.compute(() => report(outlook.assess(roster, last_plan)))
 }
 
-data WhatIf is http.Query { last_day: GivenDate }
+data WhatIf { last_day: GivenDate? = none, move_on: GivenDate? = none, room_id: Int? = none }
+  where (last_day is none) != (move_on is none) and (move_on is none) == (room_id is none),
+    "needs either last_day, or move_on and room_id"
 
-// Shows the plan as it would be if this child had another last day, and saves nothing.
+WhatIf is http.Query { null_is_none = false }
+
+// Shows the plan as it would be if this child had another last day, or a newly agreed move, and
+// saves nothing.
 fn show_what_if(director: Director, call: http.Request, id: Int, what_if: WhatIf) -> PlanReport {
-  supposed = records.LastDay { child_id: id, date: what_if.last_day }
+  if (what_if.move_on, what_if.room_id) is (some(on), some(room_id)) {
+    move = AgreedMove { on, room_id }
+    (roster, last_plan) = db.snapshot(tx => agreements.load_supposing(director, edit tx, id, move))
+    return call.compute(() => report(agreements.assess_keeping(roster, last_plan, id)))
+  }
+
+  date = what_if.last_day else panic("a WhatIf has a move or a last day")
+  supposed = records.LastDay { child_id: id, date }
   (roster, last_plan) = db.snapshot(tx => records.load_supposing(director, edit tx, supposed))
-  call.compute(() => report(roster, last_plan))
+  call.compute(() => report(outlook.assess(roster, last_plan)))
 }
 
-fn report(roster: Roster, last_plan: Guide) -> PlanReport {
-  Outlook { plan, threats, is_exact, .. } = outlook.assess(roster, last_plan)
+fn report(found: Outlook) -> PlanReport {
+  Outlook { plan, threatened_moves, threats, is_exact, .. } = found
   PlanReport {
-    planned_through: date_of(roster.period.end - 1),
+    planned_through: date_of(plan.roster.period.end - 1),
     is_exact,
     threatened_promises: threats.map(threat => ShownThreat {
       child: named_child(threat.child),
       promised_from: threat.child.starts_on else panic("only a promise can be threatened"),
       could_start_on: threat.could_start.map(day => date_of(day)),
     }),
+    threatened_moves: threatened_moves.map(child => shown_agreement(plan.roster, child)),
     children_without_room: plan.roster.children.flat_map(shown_overstays),
     moves: moves.all_in(plan).map(move => shown(plan, move)),
+  }
+}
+
+fn shown_agreement(roster: Roster, child: Child) -> ShownAgreement {
+  agreed = child.agreement else panic("only an agreed move can be threatened")
+  ShownAgreement {
+    child: named_child(child),
+    on: agreed.on,
+    to: named_room(roster.rooms[agreed.room]),
   }
 }
 
@@ -129,7 +155,7 @@ fn opening(plan: Plan, child: ChildIndex) -> Opening {
 
 data Named { id: Int, name: Text }
 
-data ShownMove { date: Date, child: Named, from: Named?, to: Named? }
+data ShownMove { date: Date, child: Named, from: Named?, to: Named?, is_agreed: Bool }
 ShownMove is Json { writes_null = true }
 
 fn shown(plan: Plan, move: Move) -> ShownMove {
@@ -138,6 +164,7 @@ fn shown(plan: Plan, move: Move) -> ShownMove {
     child: named_child(plan.roster.children[move.child]),
     from: move.from.map(room => named_room(plan.roster.rooms[room])),
     to: move.to.map(room => named_room(plan.roster.rooms[room])),
+    is_agreed: move.is_agreed(plan),
   }
 }
 

@@ -5,7 +5,7 @@ import json { Json }
 import time { Date }
 import ./calendar { Day, Span, Weekday }
 import ./model { date_for }
-import ./roster { Child, Room, Roster }
+import ./roster { Agreement, Child, Room, Roster }
 
 pub data Enrolled is Json {
   id: Int,
@@ -13,7 +13,10 @@ pub data Enrolled is Json {
   weekdays: List<Weekday>,
   room_id: Int,
   last_day: Date?,
+  agreed_move: Agreed? = none,
 }
+
+pub data Agreed is Json { on: Date, room_id: Int }
 
 pub data Asked is Json {
   id: Int,
@@ -34,6 +37,8 @@ pub data Ledger {
   children: List<Enrolled> = [],
   // Those that have had an offer are in the order of their offers.
   requests: List<Asked> = [],
+  // The child's id for each move that has been agreed, in order.
+  agreed_for: List<Int> = [],
 }
 
 pub fn days_from(date: Date, days: Int) -> Date { date.plus_days(days) else panic("out of range") }
@@ -70,23 +75,27 @@ fn Ledger.period(self) -> Span {
     }
   }
 
+  for child in @children {
+    if child.agreed_move is some(agreed) and @is_here_on(agreed.on, child.born_on, child.last_day) {
+      end = max(end, open_day_from(agreed.on) + 1)
+    }
+  }
+
   Span { start: open_day_from(@today), end }
+}
+
+fn Ledger.is_here_on(self, date: Date, born_on: Date, last_day: Date?) -> Bool {
+  match last_day {
+    some(last) => date <= last
+    none => @rooms.any(room => date < months_from(born_on, room.max_age))
+  }
 }
 
 fn Ledger.stay(self, born_on: Date, from: Date, last_day: Date?) -> Span {
   period = @period()
   start = max(open_day_from(from), period.start)
   var end = start
-  while end < period.end {
-    is_here = match last_day {
-      some(last) => date_for(end) <= last
-      none => @rooms.any(room => date_for(end) < months_from(born_on, room.max_age))
-    }
-
-    if not is_here { break }
-    end += 1
-  }
-
+  while end < period.end and @is_here_on(date_for(end), born_on, last_day) { end += 1 }
   Span { start, end }
 }
 
@@ -108,7 +117,7 @@ pub fn Ledger.promised(self) -> List<Child> {
   @requests.filter(request => request.is_promised()).map(request => @newcomer(request))
 }
 
-// Returns the center with its enrolled children alone.
+// Returns the center with its enrolled children alone, and none of their agreements.
 pub fn Ledger.enrolled(self) -> Roster {
   children = @present().map(child => Child {
     id: child.id,
@@ -126,21 +135,75 @@ pub fn Ledger.enrolled(self) -> Roster {
 // plan that was shown just before.
 pub fn Ledger.answer(self, request: Asked, report: Report) -> Text {
   var center = @enrolled_with_waits(report)
+  if not @keep_agreements(edit center).is_empty() { return "center_overfull" }
+
   center.children.append(@promised())
   model.answer(center, @newcomer(request))
 }
+
+// ## Agreed moves
+
+// Adds the agreements that can be kept, and returns the others.
+fn Ledger.keep_agreements(self, edit center: Roster) -> List<ThreatenedMove> {
+  var agreed = List<Child>()
+  for child in center.children {
+    Agreed { on, room_id } =
+      @children.first_where(each => each.id == child.id)?.agreed_move else continue
+    agreement = Agreement {
+      on,
+      day: open_day_from(if on < @today { @today } else { on }),
+      room: @rooms.find_where(room => room.id == room_id) else panic("no such room"),
+      number: @agreed_for.find_last_where(id => id == child.id) else panic("never agreed"),
+    }
+
+    agreed.push(Child { ..child, agreement })
+  }
+
+  model.keep_agreements(edit center, agreed).map(child => {
+    agreement = child.agreement else panic("nothing was agreed")
+    ThreatenedMove {
+      child: Named { id: child.id },
+      on: agreement.on,
+      to: Named { id: @rooms[agreement.room].id },
+    }
+  })
+}
+
+// Returns the code of the refusal, if the move is wrong for this child whoever else is there.
+pub fn Ledger.objection(self, child: Enrolled, move: Agreed) -> Text? {
+  from = @rooms.first_where(room => room.id == child.room_id) else panic("no such room")
+  to = @rooms.first_where(room => room.id == move.room_id) else panic("no such room")
+  is_unsuitable = move.on < @today
+    or date_for(open_day_from(move.on)) != move.on
+    or move.on > (child.last_day else move.on)
+    or move.on > date_for(@period().end - 1)
+    or (to.max_age, to.min_age) <= (from.max_age, from.min_age)
+    or move.on >= months_from(child.born_on, to.max_age)
+  if is_unsuitable { return "unsuitable_move" }
+  if move.on < months_from(child.born_on, to.min_age) { "too_young" } else { none }
+}
+
+// Returns whether this child's agreement can be kept, given the waits in this report.
+pub fn Ledger.keeps_agreement(self, child_id: Int, report: Report) -> Bool {
+  var center = @enrolled_with_waits(report)
+  @keep_agreements(edit center).all(move => move.child.id != child_id)
+}
+
+pub fn Ledger.has_same_period(self, other: Ledger) -> Bool { @period() == other.period() }
 
 // ## Reports
 
 pub data Named { id: Int }
 pub data Threat { child: Named, promised_from: Date, could_start_on: Date? }
+pub data ThreatenedMove { child: Named, on: Date, to: Named }
 pub data Wait { child: Named, from: Date, through: Date }
-pub data Move is Json { date: Date, child: Named, from: Named?, to: Named? }
+pub data Move is Json { date: Date, child: Named, from: Named?, to: Named?, is_agreed: Bool }
 
 pub data Report is Json {
   planned_through: Date,
   is_exact: Bool,
   threatened_promises: List<Threat>,
+  threatened_moves: List<ThreatenedMove>,
   children_without_room: List<Wait>,
   moves: List<Move>,
 }
@@ -163,6 +226,7 @@ pub fn Ledger.check_report(self, report: Report) {
   var kept = @enrolled_with_waits(report)
   expect report.is_exact and report.planned_through == date_for(kept.period.end - 1)
   expect report.children_without_room.is_empty() == model.has_plan(@enrolled())
+  expect report.threatened_moves == @keep_agreements(edit kept)
 
   var broken = List<Child>()
   for child in @promised() {
@@ -198,6 +262,8 @@ fn follow(center: Roster, moves: [Move]) {
         center.children.find_where(each => each.id == move.child.id) else panic("a stranger moves")
       expect move.from?.id == placing[child].map(room => center.rooms[room].id)
       placing[child] = center.rooms.find_where(room => room.id == move.to?.id)
+      expect move.is_agreed
+        == (center.children[child].agreement?.day == day and move.to is not none)
       made += 1
     }
 

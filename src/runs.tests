@@ -1,11 +1,11 @@
-// Draws runs of writes, offers and passing days, and sends them through the routes. After each
-// step, the saved rows and the plan have to agree with a ledger.
+// Draws runs of writes, offers, agreed moves and passing days, and sends them through the routes.
+// After each step, the saved rows and the plan have to agree with a ledger.
 import json
 import keys
 import random
 import time { Date }
 import server/scenarios { Reply, TestClient, day, move_clock }
-import ./ledger { Asked, Enrolled, Ledger, Move, Report, days_from, months_from }
+import ./ledger { Agreed, Asked, Enrolled, Ledger, Move, Report, days_from, months_from }
 import ./model
 import ./roster { Room }
 import ./scenes { TestCenter, open_center, test_keys, with_server }
@@ -42,7 +42,7 @@ fn play(seed: u64) -> Set<Text> {
 
   for _ in 0..3 { run.add_room() }
   for _ in 0..4 { run.add_child() }
-  for _ in 0..50 {
+  for _ in 0..60 {
     run.step()
     run.check()
   }
@@ -51,7 +51,7 @@ fn play(seed: u64) -> Set<Text> {
 }
 
 fn Run.step(edit self) {
-  match @rng.below(32) {
+  match @rng.below(38) {
     0 => @add_room()
     1..=2 => @change_room()
     3 => @delete_room()
@@ -63,6 +63,8 @@ fn Run.step(edit self) {
     25 => @change_settings()
     26 => @what_if()
     27..=28 => @correct()
+    29..=33 => @agree()
+    34 => @end_agreement()
     else => @pass_days()
   }
 }
@@ -122,7 +124,7 @@ fn Run.change_room(edit self) {
 
 fn Run.delete_room(edit self) {
   id = @ledger.rooms[@pick(@ledger.rooms.size) else return].id
-  is_in_use = @ledger.children.any(child => child.room_id == id)
+  is_in_use = @ledger.children.any(child => child.room_id == id or child.agreed_move?.room_id == id)
   expect @center.delete("/rooms/{id}").status() == if is_in_use { 409 } else { 204 }
   if not is_in_use { @ledger.rooms.retain(room => room.id != id) }
 }
@@ -178,12 +180,14 @@ fn Run.add_child(edit self) {
 fn Run.change_child(edit self) {
   var changed = copy @ledger
   edit child = changed.children[@pick(changed.children.size) else return]
+  was_in = child.room_id
   match @rng.below(5) {
     0 => child.weekdays = model.random_weekdays(edit @rng)
     1 | 2 => child.room_id = changed.rooms[@rng.below(changed.rooms.size)].id
     else => child.last_day = @last_day(child.born_on)
   }
 
+  if child.room_id != was_in { child.agreed_move = none }
   @settle(@center.patch("/children/{child.id}", details(child)), changed)
 }
 
@@ -211,6 +215,57 @@ fn Run.what_if(edit self) {
   }
 
   if has_left { @seen.add("what if a leaver stayed") }
+}
+
+// ## Agreed moves
+
+// Few moves that are drawn blindly would suit the child, so it usually draws until one does.
+fn Run.draw_move(edit self) -> (Size, Agreed)? {
+  var draws_left = if @rng.chance(0.7) { 40 } else { 1 }
+  loop {
+    at = try @pick(@ledger.children.size)
+    on = if @rng.chance(0.2) { @near_today(-1, 1) } else { @near_today(2, 70) }
+    move = Agreed { on, room_id: @ledger.rooms[@rng.below(@ledger.rooms.size)].id }
+    draws_left -= 1
+    objection = @ledger.objection(@ledger.children[at], move) else return (at, move)
+    if draws_left == 0 or (objection == "too_young" and @rng.chance(0.3)) { return (at, move) }
+  }
+}
+
+fn Run.agree(edit self) {
+  (at, move) = @draw_move() else return
+  id = @ledger.children[at].id
+  var changed = copy @ledger
+  changed.children[at].agreed_move = move
+  changed.agreed_for.push(id)
+
+  before = json.decode<Report>(@center.get("/plan").body)
+  what_if = @center.get("/children/{id}/what-if?move_on={move.on}&room_id={move.room_id}")
+  reply = @center.agree(id, "{move.on}", move.room_id)
+  verdict = if reply.status() == 200 { "agreed" } else { reply.text_at("code") }
+  @seen.add("move: {verdict}")
+
+  plan = @center.get("/plan").body
+  expect what_if.body == if verdict == "agreed" { plan } else { reply.body }
+  if @ledger.objection(@ledger.children[at], move) is some(code) {
+    expect verdict == code
+    return
+  }
+
+  // If the child's old agreement had stretched the period, `before` has the waits of a longer one.
+  after = json.decode<Report>(plan)
+  if changed.has_same_period(@ledger) {
+    expect after.children_without_room == before.children_without_room
+  }
+
+  expect verdict == if changed.keeps_agreement(id, after) { "agreed" } else { "no_place" }
+  if verdict == "agreed" { @ledger = changed }
+}
+
+fn Run.end_agreement(edit self) {
+  at = @pick(@ledger.children.size) else return
+  expect @center.delete("/children/{@ledger.children[at].id}/agreed-move").status() == 204
+  @ledger.children[at].agreed_move = none
 }
 
 // ## Requests
@@ -298,11 +353,12 @@ fn Run.offer(edit self, at: Size) {
   _ = @ledger.requests.remove(at)
   @ledger.requests.push(Asked { ..request, status: "offered", starts_on })
 
-  // Whatever the ledger expected, an offer mustn't threaten a promise or change a wait.
+  // Whatever the ledger expected, an offer mustn't threaten anything or change a wait.
   plan = json.decode<Report>(@center.get("/plan").body)
-  expect plan.threatened_promises.is_empty()
+  expect plan.threatened_promises.is_empty() and plan.threatened_moves.is_empty()
   expect plan.children_without_room == before.children_without_room
   if not plan.children_without_room.is_empty() { @seen.add("offer despite a wait") }
+  if plan.moves.any(move => move.is_agreed) { @seen.add("offer beside an agreed move") }
 
   behind = json.decode<List<Move>>(@center.get("/requests/{request.id}/opening").json_at("moves"))
   expect behind.all(move => plan.moves.has(move))
@@ -348,7 +404,11 @@ fn Run.check(edit self) {
   report = json.decode<Report>(@center.get("/plan").body)
   @ledger.check_report(report)
   if not report.threatened_promises.is_empty() { @seen.add("threat") }
+  if not report.threatened_moves.is_empty() { @seen.add("threatened move") }
   if not report.children_without_room.is_empty() { @seen.add("wait") }
+  for child in @ledger.present() {
+    if child.agreed_move is some(move) and move.on < @ledger.today { @seen.add("overdue move") }
+  }
 }
 
 test "these runs keep every rule, and between them reach each kind of trouble" {
@@ -360,12 +420,19 @@ test "these runs keep every rule, and between them reach each kind of trouble" {
       "center_overfull",
       "corrected promise",
       "enrolled",
+      "move: agreed",
+      "move: no_place",
+      "move: too_young",
+      "move: unsuitable_move",
       "no_place",
       "offer behind a move",
+      "offer beside an agreed move",
       "offer despite a wait",
+      "overdue move",
       "overdue promise",
       "room_full",
       "threat",
+      "threatened move",
       "too_young",
       "wait",
       "what if a leaver stayed",

@@ -1,6 +1,6 @@
 // A plan says which room each child is in on each day. The search only proposes one. This module
 // decides whether it keeps the rules, and is the only one that can make a Plan.
-import ./calendar { Day, Weekday, day_at_age }
+import ./calendar { Day, Span, Weekday, day_at_age }
 import ./roster { Child, Room, RoomIndex, Roster }
 
 // From this day on, a child is in this room, or has left if it's none.
@@ -58,8 +58,10 @@ pub type Plan { pub readonly roster: Roster, pub readonly routes: List<Route> }
 
   // A child with an agreement is in their present room on each day that they attend before it, and
   // in the agreed room on its day.
-  claim every day in @roster.period.start..@roster.period.end {
-    every at, child in @roster.children { keeps_agreement(child, @routes[at], day) }
+  claim every at, child in @roster.children {
+    every day in @roster.period.start..@roster.period.end {
+      keeps_agreement(child, @routes[at], day)
+    }
   }
 
 spec fn keeps_agreement(child: Child, route: Route, day: Day) -> Bool {
@@ -123,12 +125,15 @@ pub fn Plan.of(take roster: Roster, take routes: List<Route>) -> Plan? {
     room_before(routes[at], roster.period.start) == child.room and has_steps_in_order(routes[at])
   }
 
-  if not starts_from_today { return none }
+  keeps_agreements = every at, child in roster.children {
+    goes_as_agreed(roster.period, child, routes[at])
+  }
+
+  if not starts_from_today or not keeps_agreements { return none }
 
   keeps_rules = every day in roster.period.start..roster.period.end {
     everyone_has_a_room(roster, routes, day)
       and everyone_stays_or_rises(roster, routes, day)
-      and everyone_is_where_agreed(roster, routes, day)
       and Weekday.all.all(weekday => rooms_have_space(roster, routes, day, weekday))
   }
 
@@ -168,15 +173,14 @@ fn may_follow(rooms: [Room], before: RoomIndex?, after: RoomIndex) -> Bool {
     or (rooms.get(was) is some(from) and rooms.get(after) is some(to) and to.is_above(from))
 }
 
-fn everyone_is_where_agreed(roster: Roster, routes: [Route], day: Day) -> Bool {
-  require routes.size == roster.children.size
-  claim result == every at, child in roster.children { keeps_agreement(child, routes[at], day) }
+fn goes_as_agreed(period: Span, child: Child, route: Route) -> Bool {
+  claim result == every day in period.start..period.end { keeps_agreement(child, route, day) }
 
-  every at, child in roster.children {
-    child.agreement is not some(agreed)
-      or day > agreed.day
+  agreed = child.agreement else return true
+  every day in period.start..period.end {
+    day > agreed.day
       or not child.attends.has(day)
-      or room_on(routes[at], day) == if day < agreed.day { child.room } else { agreed.room }
+      or room_on(route, day) == if day < agreed.day { child.room } else { agreed.room }
   }
 }
 

@@ -6,10 +6,10 @@
 // Moving late loses no plan, since a child who could have moved up earlier can still do so. But
 // which child moves, and where, does matter. So at a dead end the search goes back to the latest
 // choice that helped to cause it, and tries another (conflict-directed backjumping).
-import ./calendar { Day, Span, Weekday, day_at_age }
+import ./calendar { Day, Weekday, day_at_age }
 import ./plan { Plan, Route, Step, room_on }
 import ./postpone
-import ./roster { ChildIndex, RoomIndex, Roster }
+import ./roster { Child, ChildIndex, RoomIndex, Roster }
 import ./shortage { Need }
 
 pub type Outcome = found(List<Route>) | impossible | undecided
@@ -101,8 +101,8 @@ data Taken { move: Move, before: Position, rest: Choice }
 type Search {
   roster: read Roster,
   guide: read Guide,
-  // For each child and room, the days on which the child's age is in the room's range.
-  of_age: List<List<Span>>,
+  // There's one for each child and room.
+  windows: List<List<Window>>,
   positions: List<Position>,
   // For each room, who is in it, and how many of them come on each weekday.
   occupants: List<List<ChildIndex>>,
@@ -115,10 +115,9 @@ fn Search.new(roster: Roster, guide: Guide) -> Search {
   var search = Search {
     roster,
     guide,
-    of_age: roster.children.map(child => roster.rooms.map(room => Span {
-      start: day_at_age(child.born_on, room.min_age),
-      end: day_at_age(child.born_on, room.max_age),
-    })),
+    windows: roster.children.map(
+      child => List.filled_by(roster.rooms.size, room => Window.new(roster, child, room))
+    ),
     positions: roster.children.map(child => Position { room: none, due: child.attends.start }),
     occupants: List.filled(roster.rooms.size, List<ChildIndex>()),
     headcounts: List.filled(roster.rooms.size, [0; 5]),
@@ -194,29 +193,41 @@ fn Search.routes(self) -> List<Route> {
 
 // ## Where a child may go
 
-// Returns the first day, from `day` on, on which the child has outgrown the room or left the
-// center, or the day of their agreed move out of it if that's sooner.
+// A child may be in a room from `start` up to `end`, and from `outgrown` on only if they overstay.
+data Window { start: Day, outgrown: Day, end: Day }
+
+fn Window.new(roster: Roster, child: Child, at: RoomIndex) -> Window {
+  room = roster.rooms[at]
+  usual = Window {
+    start: day_at_age(child.born_on, room.min_age),
+    outgrown: day_at_age(child.born_on, room.max_age),
+    end: child.attends.end,
+  }
+
+  agreed = child.agreement else return usual
+  if child.room == at {
+    Window { ..usual, end: min(usual.end, agreed.day) }
+  } else if agreed.room == at {
+    Window { ..usual, start: max(usual.start, agreed.day) }
+  } else if room.is_above(roster.rooms[agreed.room]) {
+    Window { ..usual, start: max(usual.start, agreed.day + 1) }
+  } else {
+    Window { ..usual, start: usual.end }
+  }
+}
+
+// Returns the day by which a child who's in the room on `day` has to be out of it.
 fn Search.must_leave(self, child: ChildIndex, room: RoomIndex, day: Day) -> Day {
-  var outgrown = max(day, @of_age[child][room].end)
+  var outgrown = max(day, @windows[child][room].outgrown)
   for span in @roster.children[child].overstays {
     if span.has(outgrown) { outgrown = span.end }
   }
 
-  end = min(outgrown, @roster.children[child].attends.end)
-  agreed = @roster.children[child].agreement else return end
-  if @roster.children[child].room == room { min(end, agreed.day) } else { end }
+  min(outgrown, @windows[child][room].end)
 }
 
 fn Search.suits(self, child: ChildIndex, room: RoomIndex, day: Day) -> Bool {
-  @of_age[child][room].start <= day < @must_leave(child, room, day)
-    and @agreement_allows(child, room, day)
-}
-
-fn Search.agreement_allows(self, child: ChildIndex, room: RoomIndex, day: Day) -> Bool {
-  agreed = @roster.children[child].agreement else return true
-  if day < agreed.day { return @roster.children[child].room == room }
-  room == agreed.room
-    or (day > agreed.day and @roster.rooms[room].is_above(@roster.rooms[agreed.room]))
+  @windows[child][room].start <= day < @must_leave(child, room, day)
 }
 
 // Returns the rooms that suit the child on this day, and that are above `from` if it's given.

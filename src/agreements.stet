@@ -6,6 +6,7 @@ import server/verbs { Verbs }
 import ./access { Director }
 import ./calendar { date_of, day_at_age, day_of }
 import ./children { AgreedMove, ShownChild }
+import ./database
 import ./outlook { Outlook }
 import ./records
 import ./rooms
@@ -23,6 +24,7 @@ pub fn add_routes(edit router: http.Router<Text>) {
 
 // The center is locked from before the roster is read until the agreement is saved.
 fn agree_move(director: Director, edit tx: Tx, id: Int, move: AgreedMove) -> ShownChild {
+  database.allow_for_planning(edit tx)
   (roster, last_plan) = load_supposing(director, edit tx, id, move)
   _ = assess_keeping(roster, last_plan, id)
 

@@ -8,6 +8,7 @@ import server/verbs { Verbs }
 import ./access { Director, Member }
 import ./calendar { date_at_age, date_of, is_before }
 import ./centers
+import ./database
 import ./offer { NoOffer, Offer, is_no_worse }
 import ./outlook { Outlook }
 import ./records
@@ -41,6 +42,7 @@ fn make_offer(director: Director, edit tx: Tx, id: Int) -> Created<Terms> {
       and makes_room_beside(saved, loaded.0, outlook.assess(loaded.0, loaded.1))
   }
 
+  database.allow_for_planning(edit tx)
   request = error.found(tx.find<Request>(director.requests(), id))
   request.check_status([:waiting])
 

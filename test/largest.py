@@ -2,6 +2,7 @@
 """Runs two copies of the built server on one database. It races them for the last places in a
 room, and then takes the largest center that's allowed through each route that plans."""
 import calendar
+import functools
 import json
 import os
 import random
@@ -73,15 +74,69 @@ def race_for_the_last_places():
 
 
 def date_at_age(child, months):
-    born = date.fromisoformat(child["born_on"])
+    return months_after(child["born_on"], months)
+
+
+@functools.cache
+def months_after(born_on, months):
+    born = date.fromisoformat(born_on)
     year, month = divmod(born.year * 12 + born.month - 1 + months, 12)
     return str(date(year, month + 1, min(born.day, calendar.monthrange(year, month + 1)[1])))
+
+
+def first_moves(plan):
+    return {move["child"]["id"]: move for move in reversed(plan["moves"])}
+
+
+def check_agreed_moves(plan, children):
+    """Each agreed move is its child's first, unless it's listed as threatened."""
+    threatened, first = {move["child"]["id"] for move in plan["threatened_moves"]}, first_moves(plan)
+    kept = [id for id, child in children.items() if child.get("agreed_move") and id not in threatened]
+    for id in kept:
+        move = first[id]
+        assert children[id]["agreed_move"] == {"on": move["date"], "room_id": move["to"]["id"]}, move
+        assert move["is_agreed"], move
+    assert sum(move["is_agreed"] for move in plan["moves"]) == len(kept)
+
+
+def agree_moves(center, rooms, children, path):
+    """Agrees a hundred of the plan's own moves, remakes the offer at `path`, and holds some back."""
+    def offer_again():
+        expect(204, center.send("DELETE", path + "/offer"))
+        center.timed(201, "POST", path + "/offer")
+        plan = center.timed(200, "GET", "/plan")
+        assert plan["threatened_moves"] == plan["threatened_promises"] == []
+        replay(plan, rooms, children)
+        return plan
+
+    moves_up = [move for move in first_moves(offer_again()).values() if move["from"] and move["to"]]
+    for move in moves_up[-100:]:
+        id, agreed = move["child"]["id"], {"on": move["date"], "room_id": move["to"]["id"]}
+        children[id] = expect(200, center.send("PUT", f"/children/{id}/agreed-move", agreed))
+    offer_again()
+
+    for move in moves_up[-10:]:
+        id, room_id = move["child"]["id"], move["to"]["id"]
+        on = date.fromisoformat(date_at_age(children[id], rooms[move["from"]["id"]]["max_age_months"]))
+        on += timedelta({5: 2, 6: 1}.get(on.weekday(), 0))
+        what_if = center.send("GET", f"/children/{id}/what-if?move_on={on}&room_id={room_id}")
+        reply = center.send("PUT", f"/children/{id}/agreed-move", {"on": on, "room_id": room_id})
+        if what_if[0] == 200:
+            children[id] = expect(200, reply)
+            assert what_if[1] == center.timed(200, "GET", "/plan")
+        else:
+            assert reply == what_if and expect(409, reply)["code"] in ["no_place", "undecided"]
+
+    plan = center.timed(200, "GET", "/plan")
+    assert plan["threatened_moves"] == plan["children_without_room"] == []
+    replay(plan, rooms, children)
 
 
 def replay(plan, rooms, children):
     """Follows a plan's moves as a director would, and checks the rules on every open day."""
     places = {id: child["room_id"] for id, child in children.items() if "room_id" in child}
     moves = plan["moves"][::-1]
+    check_agreed_moves(plan, children)
     first = datetime.now(timezone.utc).date()
     for count in range((date.fromisoformat(plan["planned_through"]) - first).days + 1):
         if (first + timedelta(count)).weekday() >= 5:
@@ -168,6 +223,8 @@ def plan_the_largest_center():
     children[request["id"]] = expect(200, center.send("PATCH", path, {"born_on": request["born_on"]}))
     expect(200, center.send("PATCH", stayer, {"last_day": None}))
 
+    agree_moves(center, rooms, children, path)
+
     # At its busiest the oldest group is now a few places short, which should strand only a few.
     for id, room in rooms.items():
         if room["max_age_months"] == 60:
@@ -186,6 +243,13 @@ def plan_the_largest_center():
     refusal = "center_overfull" if plan["is_exact"] else "undecided"
     assert center.timed(409, "GET", f"/requests/{one_more}/opening")["code"] == refusal
     assert center.timed(409, "POST", f"/requests/{one_more}/offer")["code"] == refusal
+
+    # However far the search got, the waits are the same without the agreements.
+    assert plan["threatened_moves"]
+    for id, child in children.items():
+        if child.get("agreed_move"):
+            expect(204, center.send("DELETE", f"/children/{id}/agreed-move"))
+    assert center.timed(200, "GET", "/plan")["children_without_room"] == plan["children_without_room"]
 
 
 def wait_until_ready(port):

@@ -42,9 +42,7 @@ pub fn assess(roster: Roster, last_plan: Guide, allowed: Effort = Effort {}) -> 
   claim every child in roster.children {
     if child.room is not none {
       any planned in result.plan.roster.children {
-        is_same_child(planned, child)
-          or (is_same_child(planned, Child { ..child, agreement: none })
-            and result.threatened_moves.has(child))
+        is_planned_as(child, planned, result.threatened_moves)
       }
     }
   }
@@ -63,10 +61,9 @@ pub fn assess(roster: Roster, last_plan: Guide, allowed: Effort = Effort {}) -> 
 
   enrolled =
     roster.children.filter(child => child.room is not none).sorted_by(child => child.born_on)
-  agreed = in_order_agreed(enrolled)
 
   // Starting afresh gives the same waits as if nothing were agreed, even if a search gives up.
-  if not agreed.is_empty() {
+  if enrolled.any(child => child.agreement is not none) {
     effort = allowed
     outcome = find_routes(without_agreements(roster), last_plan, edit effort)
   }
@@ -78,22 +75,15 @@ pub fn assess(roster: Roster, last_plan: Guide, allowed: Effort = Effort {}) -> 
     Draft.with_needed_waits(unagreed, last_plan, effort)
   }
 
-  keeps_all_moves = not agreed.is_empty()
-    and draft.resume(draft.with_agreements(enrolled, agreed), last_plan, allowed)
-  dropped = if keeps_all_moves {
-    List<ChildIndex>()
-  } else {
-    draft.keep_agreements(enrolled, agreed)
-  }
-
+  threatened_moves = draft.add_agreements(enrolled, last_plan, allowed)
   are_moves_exact = draft.is_exact
 
-  // With no wait and no move dropped, this would only repeat the first search.
+  // With no wait and no move left out, resuming would only repeat the first search.
   promised = roster.children.filter(child => child.room is none)
-  keeps_all_promises = not promised.is_empty()
-    and (draft.has_waits() or not dropped.is_empty())
+  keeps_all = not promised.is_empty()
+    and (draft.has_waits() or not threatened_moves.is_empty())
     and draft.resume(draft.with_promises(promised), last_plan, allowed)
-  broken = if keeps_all_promises { List<Child>() } else { draft.keep_promises(promised) }
+  broken = if keeps_all { List<Child>() } else { draft.keep_promises(promised) }
   plan = search.checked(draft.roster, draft.routes)
 
   var threats = List<Threat>()
@@ -103,12 +93,13 @@ pub fn assess(roster: Roster, last_plan: Guide, allowed: Effort = Effort {}) -> 
     threats.push(Threat { child, could_start: draft.start_later(child) })
   }
 
-  threatened_moves = dropped.map(at => enrolled[at])
   Outlook { plan, threatened_moves, threats, is_exact: draft.is_exact, are_moves_exact }
 }
 
 // Returns the positions of the children who have agreements.
 fn in_order_agreed(children: [Child]) -> List<ChildIndex> {
+  claim every at, child in children { child.agreement is none or result.has(at) }
+
   var agreed = List<ChildIndex>()
   for at, child in children {
     if child.agreement is not none { agreed.push(at) }
@@ -118,16 +109,27 @@ fn in_order_agreed(children: [Child]) -> List<ChildIndex> {
 }
 
 fn without_agreements(roster: Roster) -> Roster {
+  claim has_same_shape(result, roster)
+  claim every at, child in roster.children {
+    result.children[at] == Child { ..child, agreement: none }
+  }
+
   Roster { ..roster, children: roster.children.map(child => Child { ..child, agreement: none }) }
 }
 
 pub spec fn is_same_child(a: Child, b: Child) -> Bool { a == Child { ..b, overstays: a.overstays } }
 
+spec fn is_planned_as(child: Child, planned: Child, threatened_moves: [Child]) -> Bool {
+  is_same_child(planned, child)
+    or (is_same_child(planned, Child { ..child, agreement: none }) and threatened_moves.has(child))
+}
+
+spec fn has_same_shape(a: Roster, b: Roster) -> Bool {
+  a.period == b.period and a.rooms == b.rooms and a.children.size == b.children.size
+}
+
 spec fn differs_only_in_overstays(a: Roster, b: Roster) -> Bool {
-  a.period == b.period
-    and a.rooms == b.rooms
-    and a.children.size == b.children.size
-    and every at, child in a.children { is_same_child(child, b.children[at]) }
+  has_same_shape(a, b) and every at, child in a.children { is_same_child(child, b.children[at]) }
 }
 
 // A roster that has routes. More is asked of it bit by bit, and each demand is kept if it can be
@@ -261,8 +263,52 @@ fn Draft.adopt_no_overstay(edit self, child: Size, days: Span) -> Bool {
   @adopt(changed)
 }
 
-// `enrolled` has the draft's children in the same order, and `agreed` has positions in both.
+// `enrolled` has the draft's children in the same order, with their agreements. This adds those
+// that can be kept, and returns the children whose can't.
+fn Draft.add_agreements(
+  edit self,
+  enrolled: [Child],
+  last_plan: Guide,
+  allowed: Effort,
+) -> List<Child> {
+  proved require enrolled.size == @roster.children.size and every at, child in enrolled {
+    is_same_child(@roster.children[at], Child { ..child, agreement: none })
+  }
+
+  claim has_same_shape(@roster, old @roster)
+  claim every at, child in enrolled { is_planned_as(child, @roster.children[at], result) }
+
+  // No agreement changes anyone's wait.
+  claim every at, child in @roster.children {
+    child.overstays == (old @roster).children[at].overstays
+  }
+
+  agreed = in_order_agreed(enrolled)
+  if agreed.is_empty() or @resume(@with_agreements(enrolled, agreed), last_plan, allowed) {
+    return []
+  }
+
+  @keep_agreements(enrolled, agreed).map(at => enrolled[at])
+}
+
+spec fn only_gains_agreements(after: Roster, before: Roster, enrolled: [Child]) -> Bool {
+  has_same_shape(after, before) and every at, child in before.children {
+    after.children[at] == child
+      or (enrolled.get(at) is some(agreeing)
+        and after.children[at] == Child { ..child, agreement: agreeing.agreement })
+  }
+}
+
+spec fn has_agreement(roster: Roster, enrolled: [Child], at: Int) -> Bool {
+  roster.children.get(at) is some(planned)
+    and enrolled.get(at) is some(child)
+    and planned.agreement == child.agreement
+}
+
 fn Draft.with_agreements(self, enrolled: [Child], agreed: [ChildIndex]) -> Roster {
+  claim only_gains_agreements(result, @roster, enrolled)
+  claim every at in agreed { has_agreement(result, enrolled, at) }
+
   var roster = @roster
   for at in agreed { roster.children[at].agreement = enrolled[at].agreement }
   roster
@@ -270,6 +316,9 @@ fn Draft.with_agreements(self, enrolled: [Child], agreed: [ChildIndex]) -> Roste
 
 // Adds each of these agreements that can be kept after those before it, and returns the others.
 fn Draft.keep_agreements(edit self, enrolled: [Child], agreed: [ChildIndex]) -> List<ChildIndex> {
+  claim only_gains_agreements(@roster, old @roster, enrolled)
+  claim every at in agreed { has_agreement(@roster, enrolled, at) or result.has(at) }
+
   // As with promises, none can be called safe once a search has given up.
   if agreed.is_empty() or not @is_exact { return agreed }
 

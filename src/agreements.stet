@@ -7,7 +7,7 @@ import ./access { Director }
 import ./calendar { date_of, day_at_age, day_of }
 import ./children { AgreedMove, ShownChild }
 import ./database
-import ./outlook { Outlook }
+import ./outlook { Outlook, is_same_child }
 import ./records
 import ./rooms
 import ./roster { Roster }
@@ -24,6 +24,12 @@ pub fn add_routes(edit router: http.Router<Text>) {
 
 // The center is locked from before the roster is read until the agreement is saved.
 fn agree_move(director: Director, edit tx: Tx, id: Int, move: AgreedMove) -> ShownChild {
+  // Nothing is saved unless the report on the center with this move keeps it.
+  claim before records.change(_, _, _) {
+    last load_supposing(_, _, id, move) returned loaded
+      and keeps_child(outlook.assess(loaded.0, loaded.1), loaded.0, id)
+  }
+
   database.allow_for_planning(edit tx)
   (roster, last_plan) = load_supposing(director, edit tx, id, move)
   _ = assess_keeping(roster, last_plan, id)
@@ -86,8 +92,19 @@ fn check_suitable(roster: Roster, id: Int, move: AgreedMove) {
 
 fn unsuitable(why: error.Sentence) -> error.Error { error.conflict(why, code: "unsuitable_move") }
 
+// The plan has the enrolled child with this id as they are in the roster, agreement and all.
+spec fn keeps_child(report: Outlook, roster: Roster, id: Int) -> Bool {
+  every child in roster.children {
+    if child.id == id and child.room is not none {
+      any planned in report.plan.roster.children { is_same_child(planned, child) }
+    }
+  }
+}
+
 // Returns the report on this roster, unless its plan doesn't keep that child's agreement.
 pub fn assess_keeping(roster: Roster, last_plan: Guide, id: Int) -> Outlook {
+  claim if succeeds { keeps_child(outlook.assess(roster, last_plan), roster, id) }
+
   found = outlook.assess(roster, last_plan)
   if not found.threatened_moves.any(child => child.id == id) { return found }
 

@@ -93,7 +93,7 @@ pub fn earliest(
 }
 
 // Either nobody is changed at all, or the report is exact and has no threat, and the only change is
-// that enrolled children may wait when it says that they do.
+// that enrolled children may wait when it says that they do. So everyone has their agreement.
 pub spec fn is_no_worse(planned: [Child], before: [Child], report: Outlook) -> Bool {
   planned == before
     or (report.is_exact

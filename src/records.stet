@@ -135,6 +135,15 @@ fn roster_of(
     if row.starts_on is some(date) { is_after(result.period.end, date) }
   }
 
+  // It has each agreed move that's still to come, if the child is expected on that day.
+  claim every row in children {
+    if row.agreed_on is some(date)
+        and day_of(date) >= result.period.start
+        and is_expected(result.rooms, row.born_on, row.starts_on, row.last_day, day_of(date)) {
+      day_of(date) < result.period.end
+    }
+  }
+
   claim not is_before(result.period.start, today)
 
   // The period reaches every promised start, even if it has been shortened since the offer.
@@ -152,14 +161,17 @@ fn roster_of(
   var roster = Roster { ..empty, children: children.map(child => child.for_planner(empty)) }
 
   // It also reaches every agreed move that's within its child's stay.
-  for child in roster.children {
-    if child.agreement is some(agreed) and child.attends.has(agreed.day) {
-      end = max(end, agreed.day + 1)
-    }
+  if roster.children.filter_map(day_of_agreed_move).max() is some(last) {
+    roster.period.end = max(end, last + 1)
   }
 
-  roster.period.end = end
   roster
+}
+
+// It's none if the child will have left by then.
+fn day_of_agreed_move(child: Child) -> Day? {
+  agreed = try child.agreement
+  if child.attends.has(agreed.day) { agreed.day } else { none }
 }
 
 // The child is in the row's room, and holds its weekdays whenever they're expected.
@@ -175,10 +187,23 @@ spec fn stands_for(roster: Roster, child: Child, row: PlannedChild) -> Bool {
     and child.weekdays == row.weekdays
     and child.starts_on == row.starts_on
     and child.overstays.is_empty()
+    and has_saved_agreement(roster, child, row)
     and every day in roster.period.start..roster.period.end {
       not is_expected(roster.rooms, row.born_on, row.starts_on, row.last_day, day)
         or child.attends.start <= day < child.attends.end
     }
+}
+
+// It's for the saved date, or for the first day of the period if that date has passed.
+spec fn has_saved_agreement(roster: Roster, child: Child, row: PlannedChild) -> Bool {
+  agreed = child.agreement else return row.agreed_on is none
+  row.agreed_on == agreed.on
+    and row.agreement_number == agreed.number
+    and roster.rooms.get(agreed.room) is some(room)
+    and row.agreed_room_id == room.id
+    and agreed.day >= roster.period.start
+    and not is_before(agreed.day, agreed.on)
+    and (agreed.day == roster.period.start or is_before(agreed.day - 1, agreed.on))
 }
 
 // Returns the child that a waiting request would add.

@@ -54,8 +54,10 @@ pub data Roster { period: Span, rooms: List<Room>, children: List<Child> }
 // outgrowing the last room.
 pub fn Roster.attendance(self, born_on: Date, starts_on: Date?, last_day: Date?) -> Span {
   // A place is held on every day that the child is expected.
-  claim every day in @period.start..@period.end {
-    if is_expected(@rooms, born_on, starts_on, last_day, day) { result.start <= day < result.end }
+  claim every day: Int {
+    if day >= @period.start and is_expected(@rooms, born_on, starts_on, last_day, day) {
+      result.start <= day < result.end
+    }
   }
 
   // It's held on no other, apart from the first day of one who has yet to start.

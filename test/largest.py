@@ -51,9 +51,9 @@ class Center:
     def add(self, path, **body):
         return expect(201, self.send("POST", path, {"name": "n" * 200, **body}))
 
-    def timed(self, status, method, path, body=None):
+    def timed(self, status, method, path, body=None, port=PORTS[0]):
         began = time.monotonic()
-        reply = expect(status, self.send(method, path, body))
+        reply = expect(status, self.send(method, path, body, port))
         print(f"{time.monotonic() - began:5.2f} s  {method} {path}")
         return reply
 
@@ -241,8 +241,10 @@ def plan_the_largest_center():
     assert plan["threatened_promises"] and plan["children_without_room"]
     replay(plan, rooms, children)
     refusal = "center_overfull" if plan["is_exact"] else "undecided"
-    assert center.timed(409, "GET", f"/requests/{one_more}/opening")["code"] == refusal
-    assert center.timed(409, "POST", f"/requests/{one_more}/offer")["code"] == refusal
+    with ThreadPoolExecutor(1) as pool:  # Each takes seconds, so each goes to its own copy.
+        opening = pool.submit(center.timed, 409, "GET", f"/requests/{one_more}/opening", port=PORTS[1])
+        assert center.timed(409, "POST", f"/requests/{one_more}/offer")["code"] == refusal
+        assert opening.result()["code"] == refusal
 
     # However far the search got, the waits are the same without the agreements.
     assert plan["threatened_moves"]

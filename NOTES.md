@@ -100,5 +100,6 @@
     tell. Promises make no difference, so it's saved even if it threatens some.
 - Other writes are saved whatever they do to an agreement. A child whose move is threatened is
   planned as if nothing were agreed. The agreement stays saved, and is kept again once it can be.
+- If an agreed move stretches a shortened period, the plan lists the waits in all of that period.
 - An overdue agreed move is planned for today, and its `on` stays as it was.
 - Recording a change of the child's room, to any room, ends their agreement. No other change does.

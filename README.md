@@ -4,7 +4,8 @@ An HTTP service, on Postgres, that finds the earliest date on which a daycare ca
 a place. A crib opens when an infant moves to the toddler room, which may wait on a toddler moving
 to preschool. The service follows those chains to the end of the planning period, so the date keeps
 working as everyone grows. Directors see the moves behind each offer, and which promises are
-threatened when a child stays longer. Parents see only their own requests.
+threatened when a child stays longer. They can also agree a child's next move with the family, and
+plans then keep it. Parents see only their own requests.
 
 ## Running it
 
@@ -43,6 +44,9 @@ In production, set `DATABASE_URL` and run the program by itself. It listens on `
     # If Tom stayed another month, the promise to Bea would be threatened.
     call $DANA "/centers/1/children/2/what-if?last_day=$(in_months 4)"
 
+    # So it would if Dana agreed to hold Ivy back until a Monday in five months.
+    call $DANA "/centers/1/children/1/what-if?move_on=$(date -d '22 weeks monday' +%F)&room_id=2"
+
 ## Routes
 
 Send JSON, with `Authorization: Bearer TOKEN`. The operator adds a center with `POST /centers`
@@ -56,25 +60,31 @@ are under `/centers/:center`.
 | `GET`, `POST /accounts` | director | Lists accounts, or adds one (`name`, `role`: `parent` or `director`) and shows its token once |
 | `POST /accounts/:id/token` | director | Replaces an account's token |
 | `GET`, `POST /rooms`; `PATCH`, `DELETE /rooms/:id` | director | `name`, `min_age_months`, `max_age_months`, `capacity` |
-| `GET`, `POST /children`; `PATCH`, `DELETE /children/:id` | director | `name`, `born_on`, `weekdays`, `room_id`, and optionally `last_day`. Change `room_id` to record a move |
+| `GET`, `POST /children`; `PATCH`, `DELETE /children/:id` | director | `name`, `born_on`, `weekdays`, `room_id`, and optionally `last_day`. Change `room_id` to record a move, which ends any `agreed_move` |
+| `PUT`, `DELETE /children/:id/agreed-move` | director | Agrees that the child stays in their room until `on` and then moves to `room_id`, or ends the agreement. A child's record shows it as `agreed_move`, or null |
 | `GET`, `POST /requests`; `GET`, `DELETE /requests/:id` | parent or director | `name`, `born_on` (or the due date), `weekdays`, `wanted_from`. The list takes `?status=`: `waiting`, `offered`, `accepted` or `enrolled` |
 | `PATCH /requests/:id` | parent, while it's waiting; director, until it's enrolled | Corrects `born_on`, `name` or both. A promise keeps its date, and the plan lists any that this threatens |
 | `GET /requests/:id/opening` | director | Shows the start date, and the moves that open each of the child's places, for an offer that was made or that would be |
 | `POST`, `DELETE /requests/:id/offer` | director | Offers the earliest date and holds the place, or takes the offer back |
 | `POST /requests/:id/accept` | parent or director | Accepts the offer for `starts_on` |
 | `POST /requests/:id/enroll` | director | Records that the child has started in `room_id` |
-| `GET /plan` | director | Lists all `moves`, `threatened_promises` (each with the date that it `could_start_on`), and `children_without_room` (one entry for each wait) |
+| `GET /plan` | director | Lists all `moves`, `threatened_promises` (each with the date that it `could_start_on`), `threatened_moves` (the agreed ones that it can't keep, each with `child`, `on` and `to`), and `children_without_room` (one entry for each wait) |
 | `GET /children/:id/what-if?last_day=` | director | The same, as if that child had another last day, even if theirs has passed. Saves nothing, and is refused if that would crowd a room today |
+| `GET /children/:id/what-if?move_on=&room_id=` | director | The plan or the refusal that agreeing that move would give. Saves nothing |
 
 A move's `from` is null for a start, and its `to` is null for a departure, whose date is the first
-open day without the child. Lists take `limit` and `after`, writes take an `Idempotency-Key`, and
-`/healthz` is for readiness checks. A 409 has a `code`: `no_place`, `center_overfull`, `undecided`,
-`threatened`, `room_full`, `too_young`, `too_early`, `offer_changed`, `wrong_status`, `room_in_use`,
-or one that begins with `too_many_`.
+open day without the child. Its `is_agreed` is true only for an agreed move that's kept. Lists take
+`limit` and `after`, writes take an `Idempotency-Key`, and `/healthz` is for readiness checks. A 409
+has a `code`: `no_place`, `center_overfull`, `undecided`, `threatened`, `unsuitable_move`,
+`room_full`, `too_young`, `too_early`, `offer_changed`, `wrong_status`, `room_in_use`, or one that
+begins with `too_many_`.
+
+Suitable rooms for enrolled children come first, then agreed moves in the order that they were
+agreed, and then promises. So an agreement never adds to a wait, but it can threaten a promise.
 
 A center whose plan lists `children_without_room` can still make an offer that makes nothing worse.
-Offers are refused as `center_overfull` while a promise is threatened, and as `undecided` while the
-center is short and its plan isn't exact.
+Offers are refused as `center_overfull` while a promise or an agreed move is threatened, and as
+`undecided` while the center is short and its plan isn't exact.
 
 ## What's proved, and what isn't
 
@@ -87,6 +97,8 @@ in a plan which passes:
   outgrown. The one exception is the waits that a report lists, which an offer's plan may have too.
   On other days they have no room.
 - Each child sets out from the room that they're in today, and only ever moves up.
+- A child whose agreement the plan keeps is in their present room until the agreed day, or until they
+  leave, and in the agreed room on that day.
 
 **Checked on every write.** After a director changes the center's settings, rooms or children, the
 rows are read back, and the write is undone if a room is crowded today or a child is too young for
@@ -99,18 +111,21 @@ that's put right.
 **Proved.** These start from the rows that a query returned, and end before a reply is written or a
 row is saved. They share one helper that's only tested, which adds months to a date.
 
-- The planner is given each room and child that was read, with their ages, capacities, weekdays and
-  present room. A child holds a place on each date that they're expected. The period has every open
-  day of the planned months, and every promised start.
+- The planner is given each room and child that was read, with their ages, capacities, weekdays,
+  present room and agreed move. A child holds a place on each date that they're expected. The period
+  has every open day of the planned months, every promised start, and every agreed move that's still
+  to come within its child's stay.
 - The route that makes an offer only saves it with a checked plan for everyone who was just read and
-  the request's child. In it, every promise is kept on its date, and neither the new child nor a
-  promised one waits in a room that they've outgrown. An enrolled child may only wait on the days
-  that the report on those same rows gives them, and only if that report is exact and has no threat.
-  That no other route promises a date is only tested.
+  the request's child. In it, every promise and agreed move is kept on its date, and neither the new
+  child nor a promised one waits in a room that they've outgrown. An enrolled child may only wait on
+  the days that the report on those same rows gives them, and only if that report is exact and has no
+  threat. That no other route promises a date is only tested.
 - The offered day is in the planning period, on one of the family's weekdays, and no sooner than the
   date that they asked for.
-- A report's plan has every enrolled child. Each promise is either kept in that plan or counted as
-  threatened, even if the search gives up.
+- A report's plan has every enrolled child. Each promise and each agreed move is either kept in that
+  plan or counted as threatened, even if the search gives up.
+- The route that agrees a move only saves it if the report on the center, as read with that move
+  added, keeps that child's agreement. Adding the move to what was read is only tested.
 - The list of a plan's moves has each change of room in that plan, and no move that the plan doesn't
   make. The moves behind an offer are also ones that it makes.
 
@@ -120,19 +135,25 @@ row is saved. They share one helper that's only tested, which adds months to a d
   of a wait is needed, and each `could_start_on`. These are compared with a slow, exhaustive planner
   on thousands of small centers, most of them from no saved plan, an outdated one and a nonsensical
   one.
+- That agreements change nobody's waits, even when the search gives up, that they give way in the
+  right order, and that one is only refused or called threatened if it can't be kept. These are
+  compared with the slow planner too. Which refusal a move gets, `is_agreed`, when an agreement ends,
+  and that what-if matches agreeing, are checked in the drawn runs below.
 - That the report after an offer has the same waits as before, and no threat. That's tried on small
   centers, and on the largest. It has to find the waits again, so it may still give up, and say so.
 - That a correction changes only the name and the birth date, that later plans, offers and enrolling
   use the new date, and that nobody is enrolled on the weekend before they're old enough.
-- That a search which gives up says so, and that its report still lists every promise that a full
-  search would. This is tried with small limits on those centers, and with the real ones on a few.
+- That a search which gives up says so, and that its report still lists every promise and agreed
+  move that a full search would. This is tried with small limits on those centers, and with the real
+  ones on a few.
 - Which moves are behind an offer, and that nobody is moved who could have stayed, against slow
   models.
 - That the right rows are read and saved, that "today" is right, and that a reply shows what was
-  planned. Drawn runs of writes, offers, corrections, what-ifs and passing days go through the
-  routes, and are compared after each step with a ledger that shares none of the server's code.
+  planned. Drawn runs of writes, offers, agreements, corrections, what-ifs and passing days go
+  through the routes, and are compared after each step with a ledger that shares none of the
+  server's code.
 - That simultaneous offers never share a place, even from two copies of the server, and that
-  simultaneous writes never crowd a room.
+  simultaneous writes never crowd a room or agree two moves to one place.
 - That parents see nothing of other families, and centers nothing of each other, on every route that
   they can call. A parent's replies are also compared byte for byte with and without another
   family's account, requests, offer and child. The date of their own offer does depend on other
@@ -147,6 +168,10 @@ trouble than there is. That can be much more: with two full rooms for each age a
 asking about one very long stay could list half of them. At 500 children in 40 rooms, an offer took
 about 0.15 s, and the report on a badly overfull center 3 to 5 s. An offer in a center that's short
 begins with that report, so it can take as long, and the center's other writes wait for it.
+
+Agreeing a move takes one report too, which was about 0.04 s at 500 children. Where rooms had the
+same ages and most children's moves were agreed for dates picked at random, the later ones were often
+`undecided`. A report that gives up on a wait lists every agreed move as threatened.
 
 NOTES.md has the decisions that the spec left open. To read the code, start with src/plan.stet and
 src/search.stet.

@@ -258,7 +258,12 @@ fn Run.agree(edit self) {
     expect after.children_without_room == before.children_without_room
   }
 
-  expect verdict == if changed.keeps_agreement(id, after) { "agreed" } else { "no_place" }
+  // So does `after` if the move was refused, and then the waits that decided it aren't shown.
+  has_right_waits = verdict == "agreed"
+    or changed.has_same_period(@ledger)
+    or after.children_without_room.is_empty()
+  expect verdict
+    == if has_right_waits and changed.keeps_agreement(id, after) { "agreed" } else { "no_place" }
   if verdict == "agreed" { @ledger = changed }
 }
 

@@ -1,11 +1,11 @@
 # Notes
 
 ## Open questions about the spec
-- **Does a child's old agreement count toward the planning period that a new one has to be in?** It
-  only matters once the period has been shortened. Here it does, so any date up to the plan's
-  `planned_through` may be agreed.
-- **Can an agreed move be kept if the child has since outgrown the agreed room?** Here it can, but
-  only if the plan lists them as without a suitable room on that day anyway.
+- **May a start be moved if that threatens another promise only by reviving a third?** A later start
+  can free a place for a threatened promise, which then pushes out one that was offered after it.
+  Here that's `no_place`, by rule 3. The director can first move or take back the threatened one.
+- **May a start be moved to the place that the plan suggests for another, threatened promise?** Here
+  it may, since a `could_start_on` holds no place. The other's suggestion then changes.
 
 ## Rules that must always hold
 1. No room is planned to have more children than its capacity, on any day.
@@ -14,7 +14,7 @@
    never threatens another promise. In its plan, a child only waits on days that the center's plan
    listed for that same child just before, and the new child never waits.
 4. A place that was promised to one family is never offered to another.
-5. The date that's offered is the earliest that keeps working, or the director is told it may not be.
+5. A new offer's date is the earliest that keeps working, or the director is told it may not be.
 6. When a child stays longer, the director sees every promise that this threatens.
 7. Parents never see another family's details, and can't count other families, requests or children.
 8. No write leaves a room crowded today, or a child too young for the room that they're in.
@@ -24,6 +24,10 @@
     threatened, and no offer ever threatens one.
 11. An agreement never costs any enrolled child a day in a suitable room, crowds a room, or moves a
     child who's too young.
+12. A promise is only moved to a date on which the plan then keeps it. Moving it offers that date, so
+    rules 3, 4 and 10 hold for it too.
+13. A threatened promise can be moved to the `could_start_on` that an exact plan gives it, unless the
+    search gives up.
 
 ## Other rules
 - Centers open from Monday to Friday, with no holidays. A weekend birthday counts from Monday.
@@ -52,7 +56,7 @@
   earlier dates, but an offer may then cause a shortage just beyond it.
 - The planning period always reaches the latest promised start, and every agreed move that's within
   its child's stay, even after it has been shortened.
-- A center whose plan lists `children_without_room` may make an offer that keeps rule 3, and the
+- A center whose plan lists `children_without_room` may make a new offer that keeps rule 3, and the
   refusal is `no_place` if no date does. While a promise or an agreed move is threatened, it's
   `center_overfull`. If the plan isn't exact, it's `undecided` instead, even if no child waits. A
   waiting request's opening shows the same date or refusal.
@@ -90,6 +94,8 @@
 - A plan keeps an agreed move if the child stays in their present room until `on`, and moves to the
   agreed room on that day. After that they're planned as usual. If they leave before `on`, keeping it
   means staying in their room until they do.
+- A move to a room that the child has since outgrown can only be kept if the plan lists them as
+  without a suitable room on that day anyway.
 - A child has one agreement at most. A new one replaces it and counts as agreed last, even if it's
   the same. A refusal changes nothing.
 - Agreeing is refused with the first of these that applies:
@@ -98,8 +104,25 @@
   - `too_young`: they're under the room's minimum age on `on`.
   - `no_place`: the plan wouldn't keep it. It's `undecided` if the search gave up before it could
     tell. Promises make no difference, so it's saved even if it threatens some.
+- The child's old agreement counts toward the period that a new one has to be in, so any date up to
+  the plan's `planned_through` may be agreed.
 - Other writes are saved whatever they do to an agreement. A child whose move is threatened is
   planned as if nothing were agreed. The agreement stays saved, and is kept again once it can be.
 - If an agreed move stretches a shortened period, the plan lists the waits in all of that period.
 - An overdue agreed move is planned for today, and its `on` stays as it was.
 - Recording a change of the child's room, to any room, ends their agreement. No other change does.
+
+### Moved starts
+- A director may move an offered or accepted start to any date that works, earlier or later. The
+  request becomes `offered`, and keeps its place in the list and in the order of offers.
+- Naming the date that it already has changes nothing, even if that date is past or threatened.
+- Any other date is refused with the first of these that applies, and a refusal changes nothing:
+  - `unsuitable_start`: it's past, before `wanted_from`, after the plan's `planned_through`, or not
+    one of the child's weekdays.
+  - `no_place`: the plan wouldn't keep it, as when the child would be too young or too old, or would
+    list a threat or a day of waiting that it doesn't list now. So an earlier offer can't take a
+    later one's place.
+  - `undecided`: the search gave up before it could tell. That includes giving up on whether another
+    promise is kept now, unless it's kept afterward.
+- Waits and threats that the plan already lists don't stop a move, so it's never `center_overfull`.
+- If the old date had stretched a shortened period, the new one is judged in the period that's left.

@@ -20,7 +20,12 @@ pub data Outlook {
 }
 
 // A promise that the plan doesn't keep, and the day on which its child could start instead.
-pub data Threat { child: Child, could_start: Day? }
+pub data Threat {
+  child: Child,
+  could_start: Day?,
+  // It's false if a search gave up on this promise, or on anything that comes before it.
+  is_certain: Bool = true,
+}
 
 // Enrolled children come first, from the oldest down. Then come agreed moves, in the order that
 // they were agreed, and then promises, in the roster's order.
@@ -90,7 +95,8 @@ pub fn assess(roster: Roster, last_plan: Guide, allowed: Effort = Effort {}) -> 
   for at, child in broken {
     invariant threats.map(threat => threat.child) == broken[..at]
 
-    threats.push(Threat { child, could_start: draft.start_later(child) })
+    is_certain = draft.ruled_out.has(child.id)
+    threats.push(Threat { child, could_start: draft.start_later(child), is_certain })
   }
 
   Outlook { plan, threatened_moves, threats, is_exact: draft.is_exact, are_moves_exact }
@@ -140,6 +146,8 @@ type Draft {
   guide: Guide,
   effort: Effort,
   is_exact: Bool = true,
+  // The ids of the promises that it has shown can't be kept.
+  ruled_out: List<Int> = [],
 }
 
 // The guide has to have routes that work for this roster.
@@ -352,7 +360,9 @@ fn Draft.keep_promises(edit self, promised: [Child]) -> List<Child> {
 
   with_all = @with_promises(promised)
   if promised.size == 1 {
-    return if @adopt(with_all) { [] } else { promised }
+    if @adopt(with_all) { return [] }
+    if @is_exact { @ruled_out.push(promised[0].id) }
+    return promised
   }
 
   if @propose(with_all) is :adopted { return [] }

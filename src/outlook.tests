@@ -153,7 +153,7 @@ fn planned(outlook: Outlook) -> List<Child> {
 // The test above compares the full search's answer with the slow model's.
 test "wherever a search gives up, the report says so and still lists every threatened promise" {
   set_time_limit(120s)
-  var inexact_with_threats = 0
+  var inexact_with_threats = 0, certain_anyway = 0
   for seed in 0..1_500 {
     var rng = random.new(u64(seed))
     center = model.random_center(edit rng)
@@ -168,6 +168,11 @@ test "wherever a search gives up, the report says so and still lists every threa
           expect each.overstays.all(span => span.start < span.end)
         }
 
+        for threat in hurried.threats.filter(each => each.is_certain) {
+          expect (seed, full.threats.any(each => each.child == threat.child)) == (seed, true)
+          if not hurried.is_exact { certain_anyway += 1 }
+        }
+
         if hurried.is_exact {
           expect (seed, planned(hurried), hurried.threats) == (seed, planned(full), full.threats)
         } else if not full.threats.is_empty() {
@@ -177,7 +182,7 @@ test "wherever a search gives up, the report says so and still lists every threa
     }
   }
 
-  expect inexact_with_threats > 500
+  expect inexact_with_threats > 500 and certain_anyway > 100
 }
 
 // ## Agreed moves

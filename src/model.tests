@@ -130,6 +130,17 @@ pub fn keep_agreements(edit center: Roster, children: [Child]) -> List<Child> {
   threatened
 }
 
+// Returns the ids of the promises that don't fit after the kept ones before them.
+pub fn broken_promises(center: Roster, promised: [Child]) -> List<Int> {
+  var kept = copy center, broken = List<Int>()
+  for child in promised {
+    with_promise = with_starter(kept, child, child.attends.start)
+    if has_plan(with_promise) { kept = with_promise } else { broken.push(child.id) }
+  }
+
+  broken
+}
+
 // ## Made-up centers
 // They're tiny and crowded, and their children grow up in a few months, so that chains are common.
 

@@ -6,13 +6,14 @@ import server/db { Tx }
 import server/http { Created }
 import server/verbs { Verbs }
 import ./access { Director, Member }
-import ./calendar { date_at_age, date_of, is_before }
+import ./calendar { GivenDate, Span, date_at_age, date_of, day_of, is_before, weekday_of }
 import ./centers
 import ./database
 import ./offer { NoOffer, Offer, is_no_worse }
 import ./outlook { Outlook }
 import ./records
 import ./requests { Request, Status }
+import ./reschedule
 import ./rooms
 import ./roster { Roster }
 import ./search { Guide }
@@ -23,6 +24,7 @@ pub fn add_routes(edit router: http.Router<Text>) {
   // of places, and the search limits its own effort.
   router.with(http.Options { cpu: 20s }, group => {
     group.change("POST /centers/:center/requests/:id/offer", make_offer)
+    group.change("PATCH /centers/:center/requests/:id/offer", move_start)
   })
 
   router.change("DELETE /centers/:center/requests/:id/offer", take_back_offer)
@@ -92,6 +94,55 @@ fn refusal(reason: NoOffer) -> error.Error {
       :no_place => "No start date in the planning period keeps working."
       :center_overfull => "Take back the threatened offers, or make room for them. Change or end any threatened move. See the center's plan."
       :undecided => "The search for a start date gave up. Try a shorter planning period."
+    },
+    code: "{reason}",
+  )
+}
+
+data NewStart is Json { starts_on: GivenDate }
+
+// The promise keeps its place in the order of offers, and the family has to accept the new date.
+fn move_start(director: Director, edit tx: Tx, id: Int, new: NewStart) -> Request {
+  database.allow_for_planning(edit tx)
+  request = error.found(tx.find<Request>(director.requests(), id))
+  request.check_status([:offered, :accepted])
+  if request.starts_on == new.starts_on { return request }
+
+  (before, last_plan) = records.load(director, edit tx)
+  check_suitable(before.period, request, new.starts_on)
+
+  // The rows are read back, since the period may be shorter without the old date. A refusal undoes
+  // the write. The saved plan is left alone, so the next report is the one that was checked.
+  moved = Request { ..request, status: :offered, starts_on: new.starts_on }
+  tx.save(director.requests(), request, moved)
+  (after, _) = records.load(director, edit tx)
+  reschedule.check(before, after, id, last_plan) catch reason { fail refusal_to_move(reason) }
+  moved
+}
+
+fn check_suitable(period: Span, request: Request, date: Date) {
+  day = day_of(date)
+  if date_of(day) != date or not request.weekdays.has(weekday_of(day)) {
+    fail unsuitable("That date isn't on one of the child's weekdays.")
+  }
+
+  if not period.has(day) {
+    fail unsuitable("That date is past, or beyond the planning period.")
+  }
+
+  if date < request.wanted_from {
+    fail unsuitable("That date is before the family wants a place.")
+  }
+}
+
+fn unsuitable(why: error.Sentence) -> error.Error { error.conflict(why, code: "unsuitable_start") }
+
+fn refusal_to_move(reason: reschedule.Refusal) -> error.Error {
+  error.conflict(
+    match reason {
+      :no_place =>
+        "A start on that date wouldn't keep working, or would cost another child their place."
+      :undecided => "The search for a plan with that start gave up. Try a shorter planning period."
     },
     code: "{reason}",
   )

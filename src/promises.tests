@@ -1,7 +1,8 @@
 import json
 import keys
 import tasks
-import server/scenarios
+import server/scenarios { Reply, TestClient }
+import ./calendar { Weekday }
 import ./ledger { Move }
 import ./scenes {
   TestCenter, clashing_weeks, tangled_center, full_center, go_to, open_center, skip_days, test_keys,
@@ -237,5 +238,180 @@ test "a center that's short offers nothing while its plan isn't exact" {
     acorn.set_last_day(acorn.add_child("Pia", "2025-01-15", newborns).int_at("id"), "2027-03-05")
     expect acorn.get("/plan").json_at("is_exact") == "false"
     expect offered(acorn, acorn.request_for("Bea", "2027-01-01", [:friday])) == "undecided"
+  })
+}
+
+// ## Moving a start
+
+// A center in which Ivy is in the infants' room, and Bea's family has asked for a place.
+data BeasCenter {
+  center: TestCenter,
+  family: TestClient,
+  infants: Int,
+  toddlers: Int,
+  ivy: Int,
+  bea: Int,
+}
+
+// Today is Monday 2027-01-11.
+fn bea_waiting(cribs: Int = 1, weekdays: [Weekday] = Weekday.all) -> BeasCenter {
+  go_to("2027-01-11")
+  center = open_center("acorn")
+  infants = center.add_room("Infants", 2, 18, capacity: cribs).int_at("id")
+  toddlers = center.add_room("Toddlers", 12, 36, capacity: 2 * cribs).int_at("id")
+  ivy = center.add_child("Ivy", "2026-03-01", infants).int_at("id")
+
+  family = center.add_parent("ann")
+  baby = json.object().put("name", "Bea").put("born_on", "2026-11-01").put("weekdays", weekdays)
+  bea = family.post("{center.path}/requests", baby.put("wanted_from", "2027-02-01").finish())
+    .int_at("id")
+  BeasCenter { center, family, infants, toddlers, ivy, bea }
+}
+
+fn at_acorn(weekdays: [Weekday] = Weekday.all) -> BeasCenter {
+  acorn = bea_waiting(weekdays: weekdays)
+  expect offered(acorn.center, acorn.bea) == "2027-03-01"
+  acorn
+}
+
+// It has a second crib, which Joe is in, and Cal was offered after Bea. Returns their ids too.
+fn at_birch() -> (BeasCenter, Int, Int) {
+  birch = bea_waiting(cribs: 2)
+  joe = birch.center.add_child("Joe", "2026-03-01", birch.infants).int_at("id")
+  cal = birch.center.request_for("Cal", "2026-11-01", wanted_from: "2027-02-01")
+  for id in [birch.bea, cal] { expect offered(birch.center, id) == "2027-03-01" }
+  (birch, joe, cal)
+}
+
+fn BeasCenter.path(self) -> Text { "{@center.path}/requests/{@bea}" }
+
+fn BeasCenter.accept(self, starts_on: Str) -> Text {
+  standing(@family.post("{@path()}/accept", json.object().put("starts_on", starts_on).finish()))
+}
+
+// Returns Bea's status and date, or the code of the refusal. Her family has to see the same
+// request, which is as it was if the move is refused.
+fn BeasCenter.move_to(self, starts_on: Str) -> Text {
+  before = @family.get(@path()).body
+  reply = @center.move_start(@bea, starts_on)
+  expect @family.get(@path()).body == if reply.status() == 200 { reply.body } else { before }
+  standing(reply)
+}
+
+fn standing(reply: Reply) -> Text {
+  if reply.status() == 409 { return reply.text_at("code") }
+  expect reply.status() == 200
+  "{reply.text_at("status")} {reply.text_at("starts_on")}"
+}
+
+fn BeasCenter.hold_back(self, child_id: Int) {
+  expect @center.agree(child_id, "2027-06-01", @toddlers).status() == 200
+}
+
+test "an accepted start is moved, and the family has to accept the new date" {
+  with_server(() => {
+    acorn = at_acorn()
+    expect acorn.accept("2027-03-01") == "accepted 2027-03-01"
+    expect acorn.move_to("2027-05-03") == "offered 2027-05-03"
+
+    opening = acorn.center.get("/requests/{acorn.bea}/opening")
+    expect opening.text_at("starts_on") == "2027-05-03"
+    for shown in [acorn.center.get("/plan"), opening] {
+      moves = json.decode<List<Move>>(shown.json_at("moves")).first_items(2)
+      expect moves.map(move => ("{move.date}", move.child.id, move.to?.id else 0))
+        == [("2027-05-03", acorn.ivy, acorn.toddlers), ("2027-05-03", acorn.bea, acorn.infants)]
+    }
+
+    expect acorn.accept("2027-03-01") == "offer_changed"
+    expect acorn.accept("2027-05-03") == "accepted 2027-05-03"
+  })
+}
+
+test "a start can be moved back, but not to before there's a place" {
+  with_server(() => {
+    acorn = at_acorn()
+    expect acorn.move_to("2027-05-03") == "offered 2027-05-03"
+    expect acorn.move_to("2027-04-01") == "offered 2027-04-01"
+    expect acorn.move_to("2027-02-26") == "no_place"
+    expect standing(acorn.family.get(acorn.path())) == "offered 2027-04-01"
+  })
+}
+
+test "a threatened promise is moved to the date that the plan gives it" {
+  with_server(() => {
+    acorn = at_acorn()
+    acorn.hold_back(acorn.ivy)
+    expect acorn.center.troubles() == ["Bea could start on 2027-06-01"]
+    expect acorn.move_to("2027-03-01") == "offered 2027-03-01"
+    expect acorn.move_to("2027-05-31") == "no_place"
+    expect acorn.move_to("2027-06-01") == "offered 2027-06-01"
+    expect acorn.center.troubles() == []
+  })
+}
+
+test "a refused move, or one to the same date, leaves a promise accepted" {
+  with_server(() => {
+    acorn = at_acorn([:monday, :wednesday])
+    BeasCenter { center, family, bea, .. } = copy acorn
+    expect acorn.accept("2027-03-01") == "accepted 2027-03-01"
+
+    for date in ["2027-03-02", "2027-03-06", "2027-01-25", "2033-02-07"] {
+      expect (date, acorn.move_to(date)) == (date, "unsuitable_start")
+    }
+
+    expect center.move_start(bea, "2027-02-30").status() == 400
+    expect center.patch("/requests/{bea}/offer", `{}`).status() == 400
+    expect family.patch("{acorn.path()}/offer", `{"starts_on":"2027-03-03"}`).status() == 403
+    expect acorn.move_to("2027-02-24") == "no_place"
+    expect acorn.move_to("2027-03-01") == "accepted 2027-03-01"
+
+    expect center.delete("/requests/{bea}/offer").status() == 204
+    expect acorn.move_to("2027-03-03") == "wrong_status"
+  })
+}
+
+test "a moved promise keeps its place in the list and in the order of offers" {
+  with_server(() => {
+    (birch, joe, _) = at_birch()
+    expect birch.move_to("2027-04-01") == "offered 2027-04-01"
+    expect birch.center.get("/requests").text_at("items.0.name") == "Bea"
+
+    birch.hold_back(joe)
+    expect birch.center.troubles() == ["Cal could start on 2027-06-01"]
+  })
+}
+
+test "two threatened promises are moved one at a time" {
+  with_server(() => {
+    (birch, joe, cal) = at_birch()
+    for child in [birch.ivy, joe] { birch.hold_back(child) }
+    expect birch.center.troubles()
+      == ["Bea could start on 2027-06-01", "Cal could start on 2027-06-01"]
+
+    expect birch.move_to("2027-06-01") == "offered 2027-06-01"
+    expect birch.center.troubles() == ["Cal could start on 2027-06-01"]
+    expect standing(birch.center.move_start(cal, "2027-06-01")) == "offered 2027-06-01"
+    expect birch.center.troubles() == []
+  })
+}
+
+test "an overdue start is moved, and enrolling goes by the new date" {
+  with_server(() => {
+    acorn = at_acorn()
+    expect acorn.accept("2027-03-01") == "accepted 2027-03-01"
+    go_to("2027-03-03")
+    expect acorn.center.move(acorn.ivy, acorn.toddlers).status() == 200
+
+    expect acorn.move_to("2027-03-01") == "accepted 2027-03-01"
+    expect acorn.move_to("2027-03-02") == "unsuitable_start"
+    expect acorn.move_to("2027-03-15") == "offered 2027-03-15"
+    expect acorn.accept("2027-03-15") == "accepted 2027-03-15"
+
+    (path, in_infants) =
+      ("/requests/{acorn.bea}/enroll", json.object().put("room_id", acorn.infants).finish())
+    expect standing(acorn.center.post(path, in_infants)) == "too_early"
+    go_to("2027-03-15")
+    expect standing(acorn.center.post(path, in_infants)) == "enrolled 2027-03-15"
+    expect acorn.move_to("2027-03-15") == "wrong_status"
   })
 }

@@ -124,6 +124,10 @@ pub fn TestCenter.request(
 
 pub fn TestCenter.offer(self, request_id: Int) -> Reply { @post("/requests/{request_id}/offer") }
 
+pub fn TestCenter.move_start(self, request_id: Int, starts_on: Str) -> Reply {
+  @patch("/requests/{request_id}/offer", json.object().put("starts_on", starts_on).finish())
+}
+
 // Asks for a place as the director.
 pub fn TestCenter.request_for(
   self,

@@ -415,3 +415,124 @@ test "an overdue start is moved, and enrolling goes by the new date" {
     expect acorn.move_to("2027-03-15") == "wrong_status"
   })
 }
+
+test "a start may be moved from the day that's wanted through the period's last" {
+  with_server(() => {
+    acorn = at_acorn()
+    expect acorn.center.delete("/children/{acorn.ivy}").status() == 204
+    expect acorn.move_to("2027-01-29") == "unsuitable_start"
+    expect acorn.move_to("2027-02-01") == "offered 2027-02-01"
+    expect acorn.move_to("2029-10-31") == "offered 2029-10-31"
+    expect acorn.move_to("2029-11-01") == "no_place"  // She has outgrown every room.
+    expect acorn.move_to("2033-01-10") == "no_place"
+    expect acorn.move_to("2033-01-11") == "unsuitable_start"
+
+    go_to("2027-03-03")
+    expect acorn.move_to("2027-03-03") == "offered 2027-03-03"
+
+    go_to("2027-03-06")  // Saturday
+    for date in ["2027-03-05", "2027-03-06", "2027-03-07"] {
+      expect (date, acorn.move_to(date)) == (date, "unsuitable_start")
+    }
+
+    expect acorn.center.correct(acorn.bea, "2027-02-01").status() == 200
+    expect acorn.move_to("2027-03-31") == "no_place"  // She's too young.
+    expect acorn.move_to("2027-04-01") == "offered 2027-04-01"
+  })
+}
+
+test "the old date counts toward a shortened period, but the new one is judged without it" {
+  with_server(() => {
+    acorn = at_acorn()
+    center = copy acorn.center
+    expect acorn.move_to("2029-03-01") == "offered 2029-03-01"
+
+    // From 2028-05-01, Bea has nowhere to go.
+    expect center.delete("/children/{acorn.ivy}").status() == 204
+    expect center.patch("/rooms/{acorn.toddlers}", `{"capacity":0}`).status() == 200
+    expect acorn.move_to("2027-06-01") == "no_place"
+
+    expect center.patch("", `{"planning_months":1}`).status() == 200
+    expect acorn.move_to("2029-03-02") == "unsuitable_start"
+    expect acorn.move_to("2027-06-01") == "offered 2027-06-01"
+    expect center.get("/plan").text_at("planned_through") == "2027-06-01"
+    expect center.troubles() == []
+    expect acorn.move_to("2027-06-02") == "unsuitable_start"
+  })
+}
+
+test "a place that a move frees can be offered, and the first family can't then move back to it" {
+  with_server(() => {
+    acorn = at_acorn()
+    expect acorn.move_to("2029-03-01") == "offered 2029-03-01"
+    cal = acorn.center.request_for("Cal", "2026-11-01", wanted_from: "2027-02-01")
+    expect offered(acorn.center, cal) == "2027-03-01"
+
+    expect acorn.move_to("2027-05-03") == "no_place"
+    expect acorn.center.troubles() == []
+  })
+}
+
+test "a start is moved while a child waits and an agreed move is threatened" {
+  with_server(() => {
+    (acorn, tom) = ivy_behind_tom()
+    bea = acorn.request_for("Bea", "2027-03-01", wanted_from: "2027-05-03")
+    expect offered(acorn, bea) == "2027-06-01"
+    (ivy, toddlers) =
+      (acorn.get("/children").int_at("items.0.id"), acorn.get("/rooms").int_at("items.1.id"))
+    expect acorn.agree(ivy, "2027-06-01", toddlers).status() == 200
+    acorn.set_last_day(tom, "2027-06-30")
+
+    expect standing(acorn.move_start(bea, "2027-06-30")) == "no_place"
+    expect standing(acorn.move_start(bea, "2027-07-01")) == "offered 2027-07-01"
+    expect acorn.troubles() == [
+      "Tom waits from 2027-06-01 through 2027-06-30",
+      "Ivy waits from 2027-03-01 through 2027-06-30",
+    ]
+    expect acorn.get("/plan").int_at("threatened_moves.size") == 1
+  })
+}
+
+test "a move that the search gives up on is undecided, and leaves the promise as it was" {
+  set_time_limit(120s)
+  with_server(() => {
+    (acorn, _) = tangled_center("acorn", room_count: 8)
+    bea = acorn.request_for("Bea", "2027-01-01", clashing_weeks[2])
+    expect acorn.offer(bea).text_at("starts_on") == "2027-03-15"
+    expect standing(acorn.move_start(bea, "2027-03-08")) == "undecided"
+    expect standing(acorn.get("/requests/{bea}")) == "offered 2027-03-15"
+  })
+}
+
+test "starts that are moved at the same time as each other and an offer never share a place" {
+  with_server(() => {
+    acorn = at_acorn()
+    center = copy acorn.center
+    (cal, dee) = (center.request_for("Cal", "2026-11-01"), center.request_for("Dee", "2026-11-01"))
+    _ = center.patch("/rooms/{acorn.toddlers}", `{"capacity":9}`)
+    expect acorn.move_to("2028-03-01") == "offered 2028-03-01"
+    expect offered(center, cal) == "2027-03-01"
+    expect standing(center.move_start(cal, "2028-03-01")) == "offered 2028-03-01"
+
+    replies = simulate(only: [], () => tasks.map_index(3, at => match at {
+      0 => center.move_start(acorn.bea, "2027-03-01")
+      1 => center.move_start(cal, "2027-03-01")
+      else => center.offer(dee)
+    }))
+
+    expect replies.count(reply => reply.contains("2027-03-01")) == 1
+    expect center.troubles() == []
+  })
+}
+
+// The test of every route may only name the date that a promise already has.
+test "no other center's director can move a start" {
+  with_server(() => {
+    acorn = at_acorn()
+    birch = open_center("birch")
+    expect birch.move_start(acorn.bea, "2027-05-03").status() == 404
+    expect birch.director.patch("{acorn.path()}/offer", `{"starts_on":"2027-05-03"}`).status()
+      == 404
+    expect standing(acorn.family.get(acorn.path())) == "offered 2027-03-01"
+  })
+}

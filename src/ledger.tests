@@ -191,6 +191,24 @@ pub fn Ledger.keeps_agreement(self, child_id: Int, report: Report) -> Bool {
 
 pub fn Ledger.has_same_period(self, other: Ledger) -> Bool { @period() == other.period() }
 
+// ## Moved starts
+
+pub fn Ledger.is_suitable_start(self, request: Asked, date: Date) -> Bool {
+  day = open_day_from(date)
+  date >= @today
+    and date >= request.wanted_from
+    and date <= date_for(@period().end - 1)
+    and date_for(day) == date
+    and request.weekdays.has(Weekday.all[day % 5])
+}
+
+// Returns whose agreed move or promise can't be kept, given the waits in this report.
+pub fn Ledger.threatened(self, report: Report) -> List<Int> {
+  var center = @enrolled_with_waits(report)
+  moves = @keep_agreements(edit center)
+  moves.map(move => move.child.id) + model.broken_promises(center, @promised())
+}
+
 // ## Reports
 
 pub data Named { id: Int }
@@ -206,6 +224,12 @@ pub data Report is Json {
   threatened_moves: List<ThreatenedMove>,
   children_without_room: List<Wait>,
   moves: List<Move>,
+}
+
+pub fn Report.waits_no_more_than(self, other: Report) -> Bool {
+  @children_without_room.all(wait => other.children_without_room.any(
+    listed => listed.child == wait.child and listed.from <= wait.from and wait.through <= listed.through
+  ))
 }
 
 fn Ledger.enrolled_with_waits(self, report: Report) -> Roster {

@@ -1,5 +1,5 @@
-// Draws runs of writes, offers, agreed moves and passing days, and sends them through the routes.
-// After each step, the saved rows and the plan have to agree with a ledger.
+// Draws runs of writes, offers, moved starts, agreed moves and passing days, and sends them through
+// the routes. After each step, the saved rows and the plan have to agree with a ledger.
 import json
 import keys
 import random
@@ -42,7 +42,7 @@ fn play(seed: u64) -> Set<Text> {
 
   for _ in 0..3 { run.add_room() }
   for _ in 0..4 { run.add_child() }
-  for _ in 0..60 {
+  for _ in 0..70 {
     run.step()
     run.check()
   }
@@ -51,7 +51,7 @@ fn play(seed: u64) -> Set<Text> {
 }
 
 fn Run.step(edit self) {
-  match @rng.below(38) {
+  match @rng.below(44) {
     0 => @add_room()
     1..=2 => @change_room()
     3 => @delete_room()
@@ -65,6 +65,7 @@ fn Run.step(edit self) {
     27..=28 => @correct()
     29..=33 => @agree()
     34 => @end_agreement()
+    35..=40 => @move_start()
     else => @pass_days()
   }
 }
@@ -373,6 +374,64 @@ fn Run.offer(edit self, at: Size) {
   if behind.any(move => move.child.id != request.id) { @seen.add("offer behind a move") }
 }
 
+// Few dates that are drawn blindly would suit the child, so it usually draws until one does.
+fn Run.draw_start(edit self, request: Asked) -> Date {
+  if request.starts_on is some(same) and @rng.chance(0.1) { return same }
+
+  var draws_left = if @rng.chance(0.8) { 40 } else { 1 }
+  loop {
+    date = if @rng.chance(0.2) { @near_today(-1, 1) } else { @near_today(2, 70) }
+    draws_left -= 1
+    if draws_left == 0 or @ledger.is_suitable_start(request, date) { return date }
+  }
+}
+
+fn Run.move_start(edit self) {
+  ids = if @rng.chance(0.8) {
+    @ledger.promised().map(child => child.id)
+  } else {
+    @ledger.requests.map(each => each.id)
+  }
+
+  id = ids[@pick(ids.size) else return]
+  at = @ledger.requests.find_where(each => each.id == id) else panic("no such request")
+  request = copy @ledger.requests[at]
+
+  before = json.decode<Report>(@center.get("/plan").body)
+  suggested = before.threatened_promises.first_where(each => each.child.id == id)?.could_start_on
+  date = if suggested is some(later) and @rng.chance(0.5) { later } else { @draw_start(request) }
+  reply = @center.move_start(id, "{date}")
+  verdict = if reply.status() == 200 { "moved" } else { reply.text_at("code") }
+  @seen.add("start: {verdict}")
+
+  if not request.is_promised() {
+    expect verdict == "wrong_status"
+  } else if request.starts_on == date {
+    expect verdict == "moved" and reply.text_at("status") == request.status
+  } else if suggested != date and not @ledger.is_suitable_start(request, date) {
+    expect verdict == "unsuitable_start"
+  } else {
+    var changed = copy @ledger
+    changed.requests[at] = Asked { ..request, status: "offered", starts_on: date }
+    after = json.decode<Report>(@center.get("/plan").body)
+    was_threatened = @ledger.threatened(before)
+    works = after.waits_no_more_than(before)
+      and changed.threatened(after).all(each => each != id and was_threatened.has(each))
+
+    // If a refused move would have shortened the period, the waits that decided it aren't shown.
+    has_right_waits = verdict == "moved"
+      or changed.has_same_period(@ledger)
+      or after.children_without_room.is_empty()
+    expect verdict == if has_right_waits and works { "moved" } else { "no_place" }
+    if suggested == date {
+      expect verdict == "moved"
+      @seen.add("start: as suggested")
+    }
+
+    if verdict == "moved" { @ledger = changed }
+  }
+}
+
 fn Run.enroll(edit self, at: Size) {
   Asked { id, born_on, weekdays, starts_on, .. } = copy @ledger.requests[at]
   Room { id: room_id, min_age, .. } = copy @ledger.rooms[@pick(@ledger.rooms.size) else return]
@@ -420,7 +479,7 @@ test "these runs keep every rule, and between them reach each kind of trouble" {
   set_time_limit(5m)
   with_server(() => {
     var seen = Set<Text>()
-    for seed in 0..16 { seen.add_all(play(u64(seed))) }
+    for seed in 0..20 { seen.add_all(play(u64(seed))) }
     expect seen.keys().sorted() == [
       "center_overfull",
       "corrected promise",
@@ -436,6 +495,11 @@ test "these runs keep every rule, and between them reach each kind of trouble" {
       "overdue move",
       "overdue promise",
       "room_full",
+      "start: as suggested",
+      "start: moved",
+      "start: no_place",
+      "start: unsuitable_start",
+      "start: wrong_status",
       "threat",
       "threatened move",
       "too_young",

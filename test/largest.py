@@ -132,6 +132,23 @@ def agree_moves(center, rooms, children, path):
     replay(plan, rooms, children)
 
 
+def move_start(center, id, starts_on, before):
+    """Moves a promise. Returns the plan, which has to keep it and list no trouble that's new."""
+    moved = center.timed(200, "PATCH", f"/requests/{id}/offer", {"starts_on": starts_on})
+    assert (moved["status"], moved["starts_on"]) == ("offered", starts_on)
+
+    plan = center.timed(200, "GET", "/plan")
+    assert first_moves(plan)[id]["date"] == starts_on
+    assert threatened_in(plan) <= threatened_in(before) - {id}
+    for trouble in ["children_without_room", "threatened_moves"]:
+        assert plan[trouble] == before[trouble]
+    return plan
+
+
+def threatened_in(plan):
+    return {threat["child"]["id"] for threat in plan["threatened_promises"]}
+
+
 def replay(plan, rooms, children):
     """Follows a plan's moves as a director would, and checks the rules on every open day."""
     places = {id: child["room_id"] for id, child in children.items() if "room_id" in child}
@@ -220,6 +237,12 @@ def plan_the_largest_center():
     assert [threat["child"]["id"] for threat in plan["threatened_promises"]] == [request["id"]]
     replay(plan, rooms, children)
     assert center.timed(409, "POST", f"/requests/{one_more}/offer")["code"] == "center_overfull"
+
+    # So they're moved to the date that the plan gives, and can't be moved back.
+    plan = move_start(center, request["id"], plan["threatened_promises"][0]["could_start_on"], plan)
+    replay(plan, rooms, children)
+    back = center.timed(409, "PATCH", path + "/offer", {"starts_on": opening["starts_on"]})
+    assert back["code"] == "no_place"
     children[request["id"]] = expect(200, center.send("PATCH", path, {"born_on": request["born_on"]}))
     expect(200, center.send("PATCH", stayer, {"last_day": None}))
 
@@ -237,7 +260,18 @@ def plan_the_largest_center():
     for id, room in rooms.items():
         if room["max_age_months"] == 18:
             rooms[id] = expect(200, center.send("PATCH", f"/rooms/{id}", {"max_age_months": 3}))
-    plan = center.timed(200, "GET", "/plan")
+
+    # No baby can start before that gap, so this move is refused while the other copy plans.
+    promised = expect(200, center.send("GET", path))
+    soon = next(
+        day for day in (TODAY + timedelta(count) for count in range(1, 15))
+        if day.weekday() in map(WEEK.index, promised["weekdays"]) and str(day) != promised["starts_on"]
+    )
+    with ThreadPoolExecutor(1) as pool:
+        moved = pool.submit(center.timed, 409, "PATCH", path + "/offer", {"starts_on": soon}, PORTS[1])
+        plan = center.timed(200, "GET", "/plan")
+        assert moved.result()["code"] in ["no_place", "undecided"]
+    assert expect(200, center.send("GET", path)) == promised
     assert plan["threatened_promises"] and plan["children_without_room"]
     replay(plan, rooms, children)
     refusal = "center_overfull" if plan["is_exact"] else "undecided"

@@ -227,9 +227,13 @@ pub data Report is Json {
 }
 
 pub fn Report.waits_no_more_than(self, other: Report) -> Bool {
-  @children_without_room.all(wait => other.children_without_room.any(
-    listed => listed.child == wait.child and listed.from <= wait.from and wait.through <= listed.through
-  ))
+  @children_without_room.all(
+    wait => other.children_without_room.any(
+      listed => listed.child == wait.child
+        and listed.from <= wait.from
+        and wait.through <= listed.through
+    )
+  )
 }
 
 fn Ledger.enrolled_with_waits(self, report: Report) -> Roster {

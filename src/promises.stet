@@ -13,7 +13,7 @@ import ./offer { NoOffer, Offer, is_no_worse }
 import ./outlook { Outlook }
 import ./records
 import ./requests { Request, Status }
-import ./reschedule
+import ./reschedule { keeps_promise }
 import ./rooms
 import ./roster { Roster }
 import ./search { Guide }
@@ -103,19 +103,27 @@ data NewStart is Json { starts_on: GivenDate }
 
 // The promise keeps its place in the order of offers, and the family has to accept the new date.
 fn move_start(director: Director, edit tx: Tx, id: Int, new: NewStart) -> Request {
+  // It only succeeds after a write if the report on the rows, as read back, keeps this promise.
+  claim if succeeds {
+    after Tx.save returned _ {
+      last records.load returned loaded
+        and keeps_promise(outlook.assess(loaded.0, loaded.1), loaded.0, id)
+    }
+  }
+
   database.allow_for_planning(edit tx)
   request = error.found(tx.find<Request>(director.requests(), id))
   request.check_status([:offered, :accepted])
   if request.starts_on == new.starts_on { return request }
 
-  (before, last_plan) = records.load(director, edit tx)
+  (before, _) = records.load(director, edit tx)
   check_suitable(before.period, request, new.starts_on)
 
   // The rows are read back, since the period may be shorter without the old date. A refusal undoes
   // the write. The saved plan is left alone, so the next report is the one that was checked.
   moved = Request { ..request, status: :offered, starts_on: new.starts_on }
   tx.save(director.requests(), request, moved)
-  (after, _) = records.load(director, edit tx)
+  (after, last_plan) = records.load(director, edit tx)
   reschedule.check(before, after, id, last_plan) catch reason { fail refusal_to_move(reason) }
   moved
 }

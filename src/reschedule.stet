@@ -1,4 +1,5 @@
 // Decides whether a promised start may be moved, by comparing the reports from before and after.
+import ./calendar { Span }
 import ./outlook { Outlook, Threat }
 import ./roster { Child, Roster }
 import ./search { Effort, Guide }
@@ -17,6 +18,26 @@ pub fn check(
   last_plan: Guide,
   allowed: Effort = Effort {},
 ) {
+  claim if succeeds {
+    keeps_promise(outlook.assess(moved, last_plan, allowed), moved, id)
+  }
+
+  claim if succeeds {
+    adds_no_trouble(
+      outlook.assess(moved, last_plan, allowed),
+      outlook.assess(unmoved, last_plan, allowed),
+    )
+  }
+
+  // No family loses its place: each is in the new plan, unless it was already known to have none.
+  claim if succeeds {
+    every child in moved.children {
+      child.room is not none
+        or outlook.assess(moved, last_plan, allowed).plan.roster.children.has(child)
+        or is_ruled_out(outlook.assess(unmoved, last_plan, allowed), child.id)
+    }
+  }
+
   after = outlook.assess(moved, last_plan, allowed)
   if threat_to(after, id) is some(own) { fail refusal(is_certain: own.is_certain) }
 
@@ -43,6 +64,38 @@ pub fn check(
   }
 }
 
+// The plan has the promised child with this id as they are in the roster, start and all.
+pub spec fn keeps_promise(report: Outlook, roster: Roster, id: Int) -> Bool {
+  every child in roster.children {
+    if child.id == id and child.room is none { report.plan.roster.children.has(child) }
+  }
+}
+
+// Each threat was listed before, and so was each day that a child waits.
+spec fn adds_no_trouble(after: Outlook, before: Outlook) -> Bool {
+  no_new_threat = every threat in after.threats { is_ruled_out(before, threat.child.id) }
+  no_new_threatened_move = every child in after.threatened_moves {
+    any listed in before.threatened_moves { listed.id == child.id }
+  }
+
+  no_new_wait = every child in after.plan.roster.children { waits_are_listed(child, before) }
+  no_new_threat and no_new_threatened_move and no_new_wait
+}
+
+spec fn is_ruled_out(report: Outlook, id: Int) -> Bool {
+  any threat in report.threats { threat.child.id == id and threat.is_certain }
+}
+
+spec fn waits_are_listed(child: Child, report: Outlook) -> Bool {
+  child.overstays.is_empty() or any listed in report.plan.roster.children {
+    listed.id == child.id and every span in child.overstays { is_inside_a_wait(span, listed) }
+  }
+}
+
+spec fn is_inside_a_wait(span: Span, child: Child) -> Bool {
+  any wait in child.overstays { wait.start <= span.start and span.end <= wait.end }
+}
+
 fn refusal(is_certain: Bool) -> Refusal {
   if is_certain { :no_place } else { :undecided }
 }
@@ -56,8 +109,10 @@ fn has_threatened_move(report: Outlook, id: Int) -> Bool {
 }
 
 fn already_waits(child: Child, report: Outlook) -> Bool {
+  claim if result { waits_are_listed(child, report) }
+
   listed = report.plan.roster.children.first_where(each => each.id == child.id) else return false
-  child.overstays.all(span => {
-    every day in span.start..span.end { listed.is_overstaying(day) }
-  })
+  child.overstays.all(
+    span => listed.overstays.any(wait => wait.start <= span.start and span.end <= wait.end)
+  )
 }

@@ -4,8 +4,8 @@ An HTTP service, on Postgres, that finds the earliest date on which a daycare ca
 a place. A crib opens when an infant moves to the toddler room, which may wait on a toddler moving
 to preschool. The service follows those chains to the end of the planning period, so the date keeps
 working as everyone grows. Directors see the moves behind each offer, and which promises are
-threatened when a child stays longer. They can also agree a child's next move with the family, and
-plans then keep it. Parents see only their own requests.
+threatened when a child stays longer. They can also agree a child's next move with the family, which
+plans then keep, and move a promised start to another date. Parents see only their own requests.
 
 ## Running it
 
@@ -66,6 +66,7 @@ are under `/centers/:center`.
 | `PATCH /requests/:id` | parent, while it's waiting; director, until it's enrolled | Corrects `born_on`, `name` or both. A promise keeps its date, and the plan lists any that this threatens |
 | `GET /requests/:id/opening` | director | Shows the start date, and the moves that open each of the child's places, for an offer that was made or that would be |
 | `POST`, `DELETE /requests/:id/offer` | director | Offers the earliest date and holds the place, or takes the offer back |
+| `PATCH /requests/:id/offer` | director | Moves an offered or accepted start to `starts_on`, and shows the request. The family has to accept a new date. It keeps its place in the order of offers |
 | `POST /requests/:id/accept` | parent or director | Accepts the offer for `starts_on` |
 | `POST /requests/:id/enroll` | director | Records that the child has started in `room_id` |
 | `GET /plan` | director | Lists all `moves`, `threatened_promises` (each with the date that it `could_start_on`), `threatened_moves` (the agreed ones that it can't keep, each with `child`, `on` and `to`), and `children_without_room` (one entry for each wait) |
@@ -76,15 +77,19 @@ A move's `from` is null for a start, and its `to` is null for a departure, whose
 open day without the child. Its `is_agreed` is true only for an agreed move that's kept. Lists take
 `limit` and `after`, writes take an `Idempotency-Key`, and `/healthz` is for readiness checks. A 409
 has a `code`: `no_place`, `center_overfull`, `undecided`, `threatened`, `unsuitable_move`,
-`room_full`, `too_young`, `too_early`, `offer_changed`, `wrong_status`, `room_in_use`, or one that
-begins with `too_many_`.
+`unsuitable_start`, `room_full`, `too_young`, `too_early`, `offer_changed`, `wrong_status`,
+`room_in_use`, or one that begins with `too_many_`.
 
 Suitable rooms for enrolled children come first, then agreed moves in the order that they were
 agreed, and then promises. So an agreement never adds to a wait, but it can threaten a promise.
 
 A center whose plan lists `children_without_room` can still make an offer that makes nothing worse.
-Offers are refused as `center_overfull` while a promise or an agreed move is threatened, and as
+New offers are refused as `center_overfull` while a promise or an agreed move is threatened, and as
 `undecided` while the center is short and its plan isn't exact.
+
+A start can be moved whatever the plan lists, so a threatened promise can be given its
+`could_start_on`. It's refused as `no_place` if the plan wouldn't keep it, or would list a new threat
+or wait for anyone else, even a family whose offer came later.
 
 ## What's proved, and what isn't
 
@@ -119,13 +124,18 @@ row is saved. They share one helper that's only tested, which adds months to a d
   the request's child. In it, every promise and agreed move is kept on its date, and neither the new
   child nor a promised one waits in a room that they've outgrown. An enrolled child may only wait on
   the days that the report on those same rows gives them, and only if that report is exact and has no
-  threat. That no other route promises a date is only tested.
+  threat. That no other route promises a date, but the one that moves a start, is only tested.
 - The offered day is in the planning period, on one of the family's weekdays, and no sooner than the
   date that they asked for.
 - A report's plan has every enrolled child. Each promise and each agreed move is either kept in that
   plan or counted as threatened, even if the search gives up.
 - The route that agrees a move only saves it if the report on the center, as read with that move
   added, keeps that child's agreement. Adding the move to what was read is only tested.
+- Once the route that moves a start has written the new date, it only succeeds if the report on the
+  rows, as read back, keeps that promise. Its check also only passes if that report lists no threat
+  and no day of waiting that the report from before doesn't, and leaves out no promise that the one
+  from before had only given up on. That the check is given the rows from before the write, and that
+  a refusal undoes the write, are only tested.
 - The list of a plan's moves has each change of room in that plan, and no move that the plan doesn't
   make. The moves behind an offer are also ones that it makes.
 
@@ -139,6 +149,10 @@ row is saved. They share one helper that's only tested, which adds months to a d
   right order, and that one is only refused or called threatened if it can't be kept. These are
   compared with the slow planner too. Which refusal a move gets, `is_agreed`, when an agreement ends,
   and that what-if matches agreeing, are checked in the drawn runs below.
+- That a move of a start is only `no_place` if it can't be kept or would cost someone else, and that
+  threatened promises can be moved to their `could_start_on`, in any order. These are tried on
+  thousands of small centers, the first against the slow planner. Which dates are `unsuitable_start`,
+  and that only the date and the status change, are checked in the drawn runs below.
 - That the report after an offer has the same waits as before, and no threat. That's tried on small
   centers, and on the largest. It has to find the waits again, so it may still give up, and say so.
 - That a correction changes only the name and the birth date, that later plans, offers and enrolling
@@ -149,11 +163,11 @@ row is saved. They share one helper that's only tested, which adds months to a d
 - Which moves are behind an offer, and that nobody is moved who could have stayed, against slow
   models.
 - That the right rows are read and saved, that "today" is right, and that a reply shows what was
-  planned. Drawn runs of writes, offers, agreements, corrections, what-ifs and passing days go
-  through the routes, and are compared after each step with a ledger that shares none of the
+  planned. Drawn runs of writes, offers, moved starts, agreements, corrections, what-ifs and passing
+  days go through the routes, and are compared after each step with a ledger that shares none of the
   server's code.
 - That simultaneous offers never share a place, even from two copies of the server, and that
-  simultaneous writes never crowd a room or agree two moves to one place.
+  simultaneous writes never crowd a room, or agree two moves or move two starts to one place.
 - That parents see nothing of other families, and centers nothing of each other, on every route that
   they can call. A parent's replies are also compared byte for byte with and without another
   family's account, requests, offer and child. The date of their own offer does depend on other
@@ -172,6 +186,10 @@ begins with that report, so it can take as long, and the center's other writes w
 Agreeing a move takes one report too, which was about 0.04 s at 500 children. Where rooms had the
 same ages and most children's moves were agreed for dates picked at random, the later ones were often
 `undecided`. A report that gives up on a wait lists every agreed move as threatened.
+
+Moving a start takes one report, or two if the plan then lists any trouble. That was 0.1 to 0.3 s at
+500 children, and about 5 s when the center was badly overfull. While reports give up on a wait or a
+promise, most moves are `undecided`, even to a later date.
 
 NOTES.md has the decisions that the spec left open. To read the code, start with src/plan.stet and
 src/search.stet.

@@ -151,7 +151,7 @@ row is saved. They share one helper that's only tested, which adds months to a d
   and that what-if matches agreeing, are checked in the drawn runs below.
 - That a move of a start is only `no_place` if it can't be kept or would cost someone else, and that
   threatened promises can be moved to their `could_start_on`, in any order. These are tried on
-  thousands of small centers, the first against the slow planner. Which dates are `unsuitable_start`,
+  hundreds of small centers, the first against the slow planner. Which dates are `unsuitable_start`,
   and that only the date and the status change, are checked in the drawn runs below.
 - That the report after an offer has the same waits as before, and no threat. That's tried on small
   centers, and on the largest. It has to find the waits again, so it may still give up, and say so.

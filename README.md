@@ -113,29 +113,31 @@ capacity or ages itself, so this doesn't cover another program's writes, or a ro
 the operator. If one of those crowds a room, the plan, openings and offers fail with a 500 until
 that's put right.
 
-**Proved.** These start from the rows that a query returned, and end before a reply is written or a
-row is saved. They share one helper that's only tested, which adds months to a date.
+**Proved.** These rules are about the steps between reading the rows and saving or showing an answer.
+They say that an answer is safe, and not that a refusal was needed. They rely on two helpers that are
+only tested: one adds months to a date, and the other tells which weekday a day is.
 
-- The planner is given each room and child that was read, with their ages, capacities, weekdays,
-  present room and agreed move. A child holds a place on each date that they're expected. The period
-  has every open day of the planned months, every promised start, and every agreed move that's still
-  to come within its child's stay.
-- The route that makes an offer only saves it with a checked plan for everyone who was just read and
-  the request's child. In it, every promise and agreed move is kept on its date, and neither the new
-  child nor a promised one waits in a room that they've outgrown. An enrolled child may only wait on
-  the days that the report on those same rows gives them, and only if that report is exact and has no
-  threat. That no other route promises a date, but the one that moves a start, is only tested.
+- Turning rows into the planner's input keeps each room and child, with their ages, capacities,
+  weekdays, present room and agreed move. A child holds a place on each date that they're expected.
+  The period has every open day of the planned months. It reaches every promised start, and every
+  agreed move that's still to come within its child's stay. That this step is handed every row that
+  was read is only tested.
+- An offer is only saved with a checked plan for everyone in that input, and for the new child. That
+  the plan follows the new child to the end of their stay is only tested.
+- An offer's plan keeps every promise and agreed move on its date, or today if that has passed. No new
+  or promised child waits in a room that they've outgrown. An enrolled child only waits on days that
+  the center's report already lists for them, and only if that report is exact and has no threat.
 - The offered day is in the planning period, on one of the family's weekdays, and no sooner than the
   date that they asked for.
 - A report's plan has every enrolled child. Each promise and each agreed move is either kept in that
   plan or counted as threatened, even if the search gives up.
-- The route that agrees a move only saves it if the report on the center, as read with that move
-  added, keeps that child's agreement. Adding the move to what was read is only tested.
-- Once the route that moves a start has written the new date, it only succeeds if the report on the
-  rows, as read back, keeps that promise. Its check also only passes if that report lists no threat
-  and no day of waiting that the report from before doesn't, and leaves out no promise that the one
-  from before had only given up on. That the check is given the rows from before the write, and that
-  a refusal undoes the write, are only tested.
+- A child's move is only agreed if the report with that move added keeps it. Adding the move to what
+  was read is only tested.
+- A start is only moved if the report afterward keeps that promise.
+- The check on a moved start only passes if the report afterward lists no threat and no day of waiting
+  that the report before didn't. Three things about it are only tested: that it's given the center as
+  it was before the move, that a refusal undoes the move, and that it protects a promise which the
+  report before listed only because its search gave up.
 - The list of a plan's moves has each change of room in that plan, and no move that the plan doesn't
   make. The moves behind an offer are also ones that it makes.
 
@@ -155,6 +157,7 @@ row is saved. They share one helper that's only tested, which adds months to a d
   and that only the date and the status change, are checked in the drawn runs below.
 - That the report after an offer has the same waits as before, and no threat. That's tried on small
   centers, and on the largest. It has to find the waits again, so it may still give up, and say so.
+- That no route promises a date, other than making an offer and moving a start.
 - That a correction changes only the name and the birth date, that later plans, offers and enrolling
   use the new date, and that nobody is enrolled on the weekend before they're old enough.
 - That a search which gives up says so, and that its report still lists every promise and agreed

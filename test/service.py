@@ -8,7 +8,7 @@ import subprocess
 import time
 import urllib.error
 import urllib.request
-from datetime import date, datetime, timezone
+from datetime import date, datetime, timedelta, timezone
 
 PORTS = [int(os.environ["PORT"]), int(os.environ["PORT"]) + 1]
 OPERATOR = "the-operator-token-for-this-script"
@@ -60,6 +60,36 @@ def months_after(born_on, months):
     born = date.fromisoformat(born_on)
     year, month = divmod(born.year * 12 + born.month - 1 + months, 12)
     return str(date(year, month + 1, min(born.day, calendar.monthrange(year, month + 1)[1])))
+
+
+# Each room has its ages in months, and its places.
+def four_ages(*places):
+    return [(*ages, count) for ages, count in zip([(2, 18), (12, 30), (24, 48), (36, 66)], places)]
+
+
+ELM = 2 * four_ages(9, 12, 15, 19)
+FIR = four_ages(100, 100, 100, 100)
+
+
+def fill(center, layout):
+    """Adds these rooms, each full of children of evenly spread ages, and returns those by room."""
+    children = []
+    for youngest, oldest, places in layout:
+        room = center.add("/rooms", min_age_months=youngest, max_age_months=oldest, capacity=places)
+        latest = date.fromisoformat(months_after(str(TODAY - timedelta(8)), -youngest))
+        births = [latest - timedelta(at * (oldest - youngest) * 30 // places) for at in range(places)]
+        children.append([
+            center.add("/children", born_on=born_on, weekdays=WEEK, room_id=room["id"])
+            for born_on in births
+        ])
+    return children
+
+
+def ask_for_a_baby(center):
+    """Returns the path of a new request."""
+    born_on, wanted_from = TODAY - timedelta(69), TODAY + timedelta(23)
+    request = center.add("/requests", born_on=born_on, weekdays=WEEK, wanted_from=wanted_from)
+    return f"/requests/{request['id']}"
 
 
 def wait_until_ready(port):

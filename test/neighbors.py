@@ -1,0 +1,67 @@
+#!/usr/bin/env python3
+"""Has a large center plan on the built server, and checks that nobody else notices."""
+import time
+import urllib.request
+from concurrent.futures import ThreadPoolExecutor
+
+from service import ELM, FIR, PORTS, Center, ask_for_a_baby, expect, fill, running
+
+
+def is_ready():
+    urllib.request.urlopen(f"http://127.0.0.1:{PORTS[0]}/healthz", timeout=60).close()
+
+
+def promptly(call):
+    began = time.monotonic()
+    call()
+    took = time.monotonic() - began
+    assert took < 1, f"{call.__name__} took {took:.1f} s"
+
+
+def meanwhile(slow, *calls):
+    """Makes these calls again and again, each on a new connection, until `slow` has returned."""
+    with ThreadPoolExecutor(1) as pool:
+        running_slow = pool.submit(slow)
+        while not running_slow.done():
+            for call in calls:
+                promptly(call)
+            time.sleep(0.02)
+        return running_slow.result()
+
+
+class Ash(Center):
+    def __init__(self):
+        super().__init__()
+        [[self.child]] = fill(self, [(2, 18, 1)])
+
+    def read(self):
+        expect(200, self.send("GET", "/rooms"))
+
+    def rename(self):
+        expect(200, self.send("PATCH", f"/children/{self.child['id']}", {"name": str(time.time())}))
+
+
+def offer(center, path):
+    status, reply = center.send("POST", path + "/offer")
+    assert status in [201, 409], reply
+    if status == 201:
+        expect(204, center.send("DELETE", path + "/offer"))
+
+
+def offer_with_writes_behind_it(center, path):
+    with ThreadPoolExecutor(14) as pool:
+        offering = pool.submit(offer, center, path)
+        time.sleep(0.1)
+        list(pool.map(ask_for_a_baby, 13 * [center]))
+        offering.result()
+
+
+with running(PORTS[:1]):
+    ash, elm, fir = Ash(), Center(), Center()
+    fill(elm, ELM)
+    fill(fir, FIR)
+    at_elm, at_fir = ask_for_a_baby(elm), ask_for_a_baby(fir)
+
+    meanwhile(lambda: offer(elm, at_elm), is_ready)
+    meanwhile(lambda: [offer(fir, at_fir) for _ in range(20)], ash.rename)
+    meanwhile(lambda: offer_with_writes_behind_it(fir, at_fir), ash.read)

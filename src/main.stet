@@ -19,12 +19,16 @@ import ./records
 import ./reports
 import ./requests
 import ./rooms
+import ./search
 
 // No route writes a center's settings, rooms or children without the check that follows it there.
 claim never uses access.Director.editor except [records.change]
 
 // Nor does any save an offer without planning it.
 claim never uses records.save_offer except [promises.make_offer]
+
+// Every search runs on a helper thread. On a core that serves, it would hold up other centers.
+claim before search.find_routes(_, _, _) inside http.Request.compute { true }
 
 fn add_routes(edit router: http.Router<Text>) {
   centers.add_routes(edit router)

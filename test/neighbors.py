@@ -4,7 +4,7 @@ import time
 import urllib.request
 from concurrent.futures import ThreadPoolExecutor
 
-from service import ELM, FIR, PORTS, Center, ask_for_a_baby, expect, fill, running
+from service import ELM, FIR, PORTS, Center, ask_for_a_baby, calls_that_plan, expect, fill, running
 
 
 def is_ready():
@@ -33,12 +33,19 @@ class Ash(Center):
     def __init__(self):
         super().__init__()
         [[self.child]] = fill(self, [(2, 18, 1)])
+        self.request = ask_for_a_baby(self)
 
     def read(self):
         expect(200, self.send("GET", "/rooms"))
 
     def rename(self):
         expect(200, self.send("PATCH", f"/children/{self.child['id']}", {"name": str(time.time())}))
+
+    def plan(self):
+        expect(200, self.send("GET", "/plan"))
+
+    def offer(self):
+        offer(self, self.request)
 
 
 def offer(center, path):
@@ -48,12 +55,18 @@ def offer(center, path):
         expect(204, center.send("DELETE", path + "/offer"))
 
 
-def offer_with_writes_behind_it(center, path):
-    with ThreadPoolExecutor(14) as pool:
-        offering = pool.submit(offer, center, path)
+def with_writes_behind(center, count, planning):
+    with ThreadPoolExecutor(count + 1) as pool:
+        planned = pool.submit(planning)
         time.sleep(0.1)
-        list(pool.map(ask_for_a_baby, 13 * [center]))
-        offering.result()
+        list(pool.map(ask_for_a_baby, count * [center]))
+        planned.result()
+
+
+def plan_at_once(center, calls):
+    with ThreadPoolExecutor(len(calls)) as pool:
+        for status, reply in pool.map(lambda call: center.send(*call), calls):
+            assert status in [200, 201, 409], reply
 
 
 with running(PORTS[:1]):
@@ -64,4 +77,11 @@ with running(PORTS[:1]):
 
     meanwhile(lambda: offer(elm, at_elm), is_ready)
     meanwhile(lambda: [offer(fir, at_fir) for _ in range(20)], ash.rename)
-    meanwhile(lambda: offer_with_writes_behind_it(fir, at_fir), ash.read)
+    meanwhile(lambda: with_writes_behind(fir, 13, lambda: offer(fir, at_fir)), ash.read)
+
+    # Whichever route plans, and whatever is waiting behind it, each kind of call is as quick.
+    others = [is_ready, ash.read, ash.rename, ash.plan, ash.offer]
+    large, calls = calls_that_plan(FIR)
+    for call in calls:
+        meanwhile(lambda: with_writes_behind(large, 48, lambda: plan_at_once(large, [call])), *others)
+    meanwhile(lambda: plan_at_once(large, calls), *others)

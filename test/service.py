@@ -92,6 +92,35 @@ def ask_for_a_baby(center):
     return f"/requests/{request['id']}"
 
 
+def open_day(days_from_now):
+    day = TODAY + timedelta(days_from_now)
+    return day + timedelta({5: 2, 6: 1}.get(day.weekday(), 0))
+
+
+def calls_that_plan(layout):
+    """Returns a full center that has a promise, and a call to each of its routes that plan."""
+    center = Center()
+    early_room = center.add("/rooms", min_age_months=0, max_age_months=12, capacity=1)
+    promised = ask_for_a_baby(center)
+    expect(201, center.send("POST", promised + "/offer"))
+    expect(204, center.send("DELETE", f"/rooms/{early_room['id']}"))
+
+    first_room, second_room, *_ = fill(center, layout)
+    waiting = ask_for_a_baby(center)
+    youngest, oldest = (f"/children/{first_room[at]['id']}" for at in [0, -1])
+    on, room_id = open_day(51), second_room[0]["room_id"]
+    return center, [
+        ("GET", "/plan", None),
+        ("GET", f"{youngest}/what-if?last_day={open_day(48)}", None),
+        ("GET", f"{oldest}/what-if?move_on={on}&room_id={room_id}", None),
+        ("GET", waiting + "/opening", None),
+        ("GET", promised + "/opening", None),
+        ("POST", waiting + "/offer", None),
+        ("PATCH", promised + "/offer", {"starts_on": on}),
+        ("PUT", oldest + "/agreed-move", {"on": on, "room_id": room_id}),
+    ]
+
+
 def wait_until_ready(port):
     for _ in range(300):
         try:

@@ -28,6 +28,7 @@
     rules 3, 4 and 10 hold for it too.
 13. A threatened promise can be moved to the `could_start_on` that an exact plan gives it, unless the
     search gives up.
+14. One center's planning never makes another center's call, or the readiness check, fail.
 
 ## Other rules
 - Centers open from Monday to Friday, with no holidays. A weekend birthday counts from Monday.

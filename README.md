@@ -17,6 +17,21 @@ Build it with `stet build`. It needs Postgres 14 or later, and creates its own t
 In production, set `DATABASE_URL` and run the program by itself. It listens on `HOST` and `PORT`
 (127.0.0.1:8080), and `HOSTS` lists the names that it answers to. Copies can share a database.
 
+### When centers are busy
+
+Planning runs on helper threads and holds no database connection, so `/healthz` and other centers'
+calls don't wait for it. In each copy, a center's writes run one at a time, and so do its plans,
+openings and what-ifs. Its other reads never wait for those.
+
+When more centers plan at once than a copy has cores, they share them, and each takes longer. Quick
+plans and calls that don't plan are still answered promptly. A call has 30 s in all, including its
+wait for the center's earlier calls. After that a write gets 503 and has saved nothing, and a read
+gets 503 or 504, so try again later. If that's common, add cores or copies.
+
+A write doesn't wait for planning in another copy. If it changes the center's rooms, children or
+promises, that copy plans again before it saves anything. So an unbroken stream of such changes can
+use up a slow offer's 30 s, unless each center's calls all go to one copy.
+
 ## An example
 
     call() { curl -s "127.0.0.1:8080$2" -H "Authorization: Bearer $1" ${3:+--json "$3"}; echo; }

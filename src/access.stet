@@ -44,7 +44,7 @@ pub type Role = parent | director
 pub Role is Json
 pub Role is Row
 
-data InCenter { center: Int }
+pub data InCenter { center: Int }
 data Membership is Row { id: Int, role: Role }
 
 // A parent or a director of the center in the path. Anyone else gets 404.
@@ -72,6 +72,8 @@ pub Director is verbs.Caller<Text> {
     Director { center }
   }
 }
+
+pub fn Director.center_id(self) -> Str { @center.id }
 
 // The right to write the tables that say who's in a room today: the center's settings, its rooms
 // and its children. Handlers get one from `records.change`, which checks what they've written.

@@ -6,33 +6,47 @@ import server/verbs { Verbs }
 import ./access { Director }
 import ./calendar { date_of, day_at_age, day_of }
 import ./children { AgreedMove, ShownChild }
-import ./database
 import ./outlook { Outlook, is_same_child }
-import ./records
+import ./planning { Planner, Question }
+import ./records { SavedPlan }
 import ./rooms
 import ./roster { Roster }
 import ./search { Guide }
 
 pub fn add_routes(edit router: http.Router<Text>) {
-  // Like an offer, an agreement is planned inside its transaction.
-  router.with(http.Options { cpu: 20s }, group => {
-    group.change("PUT /centers/:center/children/:id/agreed-move", agree_move)
-  })
-
+  planning.change(edit router, "PUT /centers/:center/children/:id/agreed-move", agree_move)
   router.change("DELETE /centers/:center/children/:id/agreed-move", end_agreement)
 }
 
+// Does the plan keep this child's agreement?
+data Agreeing { roster: Roster, last_plan: SavedPlan, id: Int }
+
+Agreeing is Question {
+  Answer = ()
+
+  spec fn is_answer(self, _answer: ()) -> Bool {
+    keeps_child(outlook.assess(@roster, @last_plan.guide()), @roster, @id)
+  }
+
+  fn work_out(self) { _ = assess_keeping(@roster, @last_plan.guide(), @id) }
+}
+
 // The center is locked from before the roster is read until the agreement is saved.
-fn agree_move(director: Director, edit tx: Tx, id: Int, move: AgreedMove) -> ShownChild {
+fn agree_move(
+  director: Director,
+  edit tx: Tx,
+  planner: Planner<Agreeing>,
+  id: Int,
+  move: AgreedMove,
+) -> ShownChild {
   // Nothing is saved unless the report on the center with this move keeps it.
   claim before records.change(_, _, _) {
     last load_supposing(_, _, id, move) returned loaded
-      and keeps_child(outlook.assess(loaded.0, loaded.1), loaded.0, id)
+      and keeps_child(outlook.assess(loaded.0, loaded.1.guide()), loaded.0, id)
   }
 
-  database.allow_for_planning(edit tx)
   (roster, last_plan) = load_supposing(director, edit tx, id, move)
-  _ = assess_keeping(roster, last_plan, id)
+  planner.ask(Agreeing { roster, last_plan, id })
 
   records.change(director, edit tx, (same, editor) => same.must_change("""
     update {editor.children()}
@@ -55,7 +69,7 @@ pub fn load_supposing(
   edit tx: Tx,
   id: Int,
   move: AgreedMove,
-) -> (Roster, Guide) {
+) -> (Roster, SavedPlan) {
   _ = children.load(director, edit tx, id)
   rooms.check_exists(director, edit tx, move.room_id)
 

@@ -133,12 +133,6 @@ pub Migrations is db.Schema {
   ]
 }
 
-// Postgres ends a transaction that's idle for 3 s, and planning a large center can take longer.
-// This allows it as long as those routes' limit on CPU time.
-pub fn allow_for_planning(edit tx: db.Tx) {
-  tx.execute("set local idle_in_transaction_session_timeout = '20s'")
-}
-
 // Returns an id for a row that a parent can see, where a counter would tell them how many rows
 // other families have. It has 15 digits, which JavaScript reads exactly and no counter will reach.
 // If it's ever taken, the primary key fails the request.

@@ -8,6 +8,7 @@ import system
 import server/config
 import server/db { Db }
 import server/http
+import server/slots { SlotTable, Slots }
 import ./access
 import ./accounts
 import ./agreements
@@ -20,6 +21,7 @@ import ./reports
 import ./requests
 import ./rooms
 import ./search
+import ./turns
 
 // No route writes a center's settings, rooms or children without the check that follows it there.
 claim never uses access.Director.editor except [records.change]
@@ -52,29 +54,32 @@ fn main() {
     fail config.invalid("ADMIN_TOKEN", "it's under 16 bytes, so it could be guessed")
   }
 
-  http_config = http.Config { max_body: 65_536, staff_role: access.operator_role }
+  http_config = http.Config { max_body: turns.max_body, staff_role: access.operator_role }
 
   // Check the settings first, since a migration can't be undone.
   http_config.validate(host)
 
   // Admitting a caller to a change locks their center, across all copies of the server. So a
-  // center's writes take turns, and what a handler has planned is still true when it commits.
+  // center's writes take turns, and what a handler has read is still true when it commits.
   var opened =
     db.open_from_settings(db.all_read_committed(), plain: db.plain_of<database.Migrations>)
   opened.migrate<database.Migrations>()
 
   // Up to four cores serve requests. They share what's created above, and the database's
   // connections. Each has its own copy of anything that's created inside this call.
-  cores.each(config.core_count(port), _ => {
-    with Db = opened {
-      http.serve(
-        host,
-        port,
-        http_config,
-        request => access.sign_in(request, admin_token),
-        http.json_errors,
-        add_routes,
-      )
-    }
-  })
+  with Slots = SlotTable.new() {
+    cores.each(config.core_count(port), _ => {
+      with Db = opened {
+        http.serve(
+          host,
+          port,
+          http_config,
+          request => access.sign_in(request, admin_token),
+          http.json_errors,
+          add_routes,
+          order: turns.WritesInTurn {},
+        )
+      }
+    })
+  }
 }

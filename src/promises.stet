@@ -8,10 +8,10 @@ import server/verbs { Verbs }
 import ./access { Director, Member }
 import ./calendar { GivenDate, Span, date_at_age, date_of, day_of, is_before, weekday_of }
 import ./centers
-import ./database
 import ./offer { NoOffer, Offer, is_no_worse }
 import ./outlook { Outlook }
-import ./records
+import ./planning { Planner, Question }
+import ./records { SavedPlan }
 import ./requests { Request, Status }
 import ./reschedule { keeps_promise }
 import ./rooms
@@ -19,14 +19,8 @@ import ./roster { Roster }
 import ./search { Guide }
 
 pub fn add_routes(edit router: http.Router<Text>) {
-  // An offer is planned inside its transaction, so that offers take turns, and that can't be done
-  // on a helper thread. It usually takes milliseconds, or seconds in a large center that's short
-  // of places, and the search limits its own effort.
-  router.with(http.Options { cpu: 20s }, group => {
-    group.change("POST /centers/:center/requests/:id/offer", make_offer)
-    group.change("PATCH /centers/:center/requests/:id/offer", move_start)
-  })
-
+  planning.change(edit router, "POST /centers/:center/requests/:id/offer", make_offer)
+  planning.change(edit router, "PATCH /centers/:center/requests/:id/offer", move_start)
   router.change("DELETE /centers/:center/requests/:id/offer", take_back_offer)
   router.change("POST /centers/:center/requests/:id/accept", accept_offer)
   router.change("POST /centers/:center/requests/:id/enroll", enroll)
@@ -34,22 +28,39 @@ pub fn add_routes(edit router: http.Router<Text>) {
 
 data Terms is Json { starts_on: Date, is_earliest: Bool, planned_through: Date }
 
+// What can this request be offered?
+data Offering { roster: Roster, last_plan: SavedPlan, request: Request }
+
+Offering is Question {
+  Answer = Offer
+
+  spec fn is_answer(self, answer: Offer) -> Bool {
+    makes_room_beside(answer, @roster, outlook.assess(@roster, @last_plan.guide()))
+  }
+
+  fn work_out(self) -> Offer { plan_offer(@roster, @last_plan.guide(), @request) }
+}
+
 // The center is locked from before the roster is read until the offer is saved.
-fn make_offer(director: Director, edit tx: Tx, id: Int) -> Created<Terms> {
+fn make_offer(
+  director: Director,
+  edit tx: Tx,
+  planner: Planner<Offering>,
+  id: Int,
+) -> Created<Terms> {
   // The offer that's saved has a checked plan for everyone in the roster that was just read, in
   // which nobody waits unless the report on that roster says so.
   claim before records.save_offer(_, _, saved_id, saved) {
     saved_id == id
       and last records.load returned loaded
-      and makes_room_beside(saved, loaded.0, outlook.assess(loaded.0, loaded.1))
+      and makes_room_beside(saved, loaded.0, outlook.assess(loaded.0, loaded.1.guide()))
   }
 
-  database.allow_for_planning(edit tx)
   request = error.found(tx.find<Request>(director.requests(), id))
   request.check_status([:waiting])
 
   (roster, last_plan) = records.load(director, edit tx)
-  made = plan_offer(roster, last_plan, request)
+  made = planner.ask(Offering { roster, last_plan, request })
 
   // The offer counts toward the children that a center may have.
   records.change(director, edit tx, (same, _) => records.save_offer(director, edit same, id, made))
@@ -101,17 +112,39 @@ fn refusal(reason: NoOffer) -> error.Error {
 
 data NewStart is Json { starts_on: GivenDate }
 
+// May this promise have the start that it has in `after`?
+data MovingStart { before: Roster, after: Roster, id: Int, last_plan: SavedPlan }
+
+MovingStart is Question {
+  Answer = ()
+
+  spec fn is_answer(self, _answer: ()) -> Bool {
+    keeps_promise(outlook.assess(@after, @last_plan.guide()), @after, @id)
+  }
+
+  fn work_out(self) {
+    reschedule.check(@before, @after, @id, @last_plan.guide()) catch reason {
+      fail refusal_to_move(reason)
+    }
+  }
+}
+
 // The promise keeps its place in the order of offers, and the family has to accept the new date.
-fn move_start(director: Director, edit tx: Tx, id: Int, new: NewStart) -> Request {
+fn move_start(
+  director: Director,
+  edit tx: Tx,
+  planner: Planner<MovingStart>,
+  id: Int,
+  new: NewStart,
+) -> Request {
   // It only succeeds after a write if the report on the rows, as read back, keeps this promise.
   claim if succeeds {
     after Tx.save returned _ {
       last records.load returned loaded
-        and keeps_promise(outlook.assess(loaded.0, loaded.1), loaded.0, id)
+        and keeps_promise(outlook.assess(loaded.0, loaded.1.guide()), loaded.0, id)
     }
   }
 
-  database.allow_for_planning(edit tx)
   request = error.found(tx.find<Request>(director.requests(), id))
   request.check_status([:offered, :accepted])
   if request.starts_on == new.starts_on { return request }
@@ -124,7 +157,7 @@ fn move_start(director: Director, edit tx: Tx, id: Int, new: NewStart) -> Reques
   moved = Request { ..request, status: :offered, starts_on: new.starts_on }
   tx.save(director.requests(), request, moved)
   (after, last_plan) = records.load(director, edit tx)
-  reschedule.check(before, after, id, last_plan) catch reason { fail refusal_to_move(reason) }
+  planner.ask(MovingStart { before, after, id, last_plan })
   moved
 }
 

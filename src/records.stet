@@ -39,7 +39,7 @@ data PlannedRoom is Row {
 }
 
 // Returns the center as it is today, and the plan behind its latest offer.
-pub fn load(director: Director, edit tx: Tx) -> (Roster, Guide) {
+pub fn load(director: Director, edit tx: Tx) -> (Roster, SavedPlan) {
   roster = load_roster(director, edit tx)
   last_plan = load_plan(director, edit tx, roster)
   (roster, last_plan)
@@ -49,7 +49,7 @@ pub data LastDay { child_id: Int, date: Date }
 
 // Like `load`, as if this last day had been saved. It fails if `change` would refuse that, as when
 // the child has left and someone else has their place.
-pub fn load_supposing(director: Director, edit tx: Tx, supposed: LastDay) -> (Roster, Guide) {
+pub fn load_supposing(director: Director, edit tx: Tx, supposed: LastDay) -> (Roster, SavedPlan) {
   _ = error.found(
     tx.one<Int>("select id from {director.children()} where id = {supposed.child_id}")
   )
@@ -367,14 +367,21 @@ pub fn save_offer(director: Director, edit tx: Tx, request_id: Int, offer: Offer
   _ = tx.insert_all(director.planned_steps(), steps)
 }
 
-fn load_plan(director: Director, edit tx: Tx, roster: Roster) -> Guide {
-  var guide = Map<Int, Route>()
-  for saved in tx.all<SavedStep>(
-    "select * from {director.planned_steps()} order by child_id, day"
-  ) {
-    step = Step { day: day_of(saved.day), room: room_index(roster, saved.room_id) }
-    guide.get_or_insert(saved.child_id, []).push(step)
-  }
+// Each step has its child's id. Unlike two Guides, two of these are only equal in the same order,
+// so a proof can take one for the other.
+pub data SavedPlan { steps: List<(Int, Step)> }
 
+fn load_plan(director: Director, edit tx: Tx, roster: Roster) -> SavedPlan {
+  rows = tx.all<SavedStep>("select * from {director.planned_steps()} order by child_id, day")
+  SavedPlan {
+    steps: rows.map(
+      row => (row.child_id, Step { day: day_of(row.day), room: room_index(roster, row.room_id) })
+    ),
+  }
+}
+
+pub fn SavedPlan.guide(self) -> Guide {
+  var guide = Map<Int, Route>()
+  for (id, step) in @steps { guide.get_or_insert(id, []).push(step) }
   guide
 }

@@ -18,10 +18,10 @@ import ./promises
 import ./records
 import ./requests { Request }
 import ./roster { Child, ChildIndex, Room, Roster }
+import ./turns
 
 pub fn add_routes(edit router: http.Router<Text>) {
-  // The report on a large, overfull center takes seconds.
-  router.with(http.Options { slow: :finish }, group => {
+  router.with(turns.planning_limits, group => {
     group.read("GET /centers/:center/plan", show_plan)
     group.read("GET /centers/:center/children/:id/what-if", show_what_if)
     group.read("GET /centers/:center/requests/:id/opening", show_opening)
@@ -47,7 +47,7 @@ data ShownOverstay { child: Named, from: Date, through: Date }
 
 fn show_plan(director: Director, call: http.Request) -> PlanReport {
   (roster, last_plan) = db.snapshot(tx => records.load(director, edit tx))
-  call.compute(() => report(outlook.assess(roster, last_plan)))
+  turns.plan_for_read(director, call, () => report(outlook.assess(roster, last_plan.guide())))
 }
 
 data WhatIf { last_day: GivenDate? = none, move_on: GivenDate? = none, room_id: Int? = none }
@@ -62,13 +62,17 @@ fn show_what_if(director: Director, call: http.Request, id: Int, what_if: WhatIf
   if (what_if.move_on, what_if.room_id) is (some(on), some(room_id)) {
     move = AgreedMove { on, room_id }
     (roster, last_plan) = db.snapshot(tx => agreements.load_supposing(director, edit tx, id, move))
-    return call.compute(() => report(agreements.assess_keeping(roster, last_plan, id)))
+    return turns.plan_for_read(
+      director,
+      call,
+      () => report(agreements.assess_keeping(roster, last_plan.guide(), id)),
+    )
   }
 
   date = what_if.last_day else panic("a WhatIf has a move or a last day")
   supposed = records.LastDay { child_id: id, date }
   (roster, last_plan) = db.snapshot(tx => records.load_supposing(director, edit tx, supposed))
-  call.compute(() => report(outlook.assess(roster, last_plan)))
+  turns.plan_for_read(director, call, () => report(outlook.assess(roster, last_plan.guide())))
 }
 
 fn report(found: Outlook) -> PlanReport {
@@ -118,13 +122,16 @@ fn show_opening(director: Director, call: http.Request, id: Int) -> Opening {
 
   request.check_status([:waiting, :offered, :accepted])
 
-  call.compute(() => {
+  turns.plan_for_read(director, call, () => {
     // A start that's overdue is planned for today, but the promised date stays as it was.
     if request.starts_on is some(starts_on) {
-      return Opening { ..promised_opening(outlook.assess(roster, last_plan), id), starts_on }
+      return Opening {
+        ..promised_opening(outlook.assess(roster, last_plan.guide()), id),
+        starts_on,
+      }
     }
 
-    offer = promises.plan_offer(roster, last_plan, request)
+    offer = promises.plan_offer(roster, last_plan.guide(), request)
     Opening { ..opening(offer.plan, roster.children.size), is_earliest: offer.is_earliest }
   })
 }

@@ -23,6 +23,15 @@ def race_for_the_last_places():
     assert statuses == [201] * 3 + [409] * 9, statuses
 
 
+def race_to_fill_a_room():
+    center = Center()
+    room = center.add("/rooms", min_age_months=0, max_age_months=12, capacity=3)
+    child = {"name": "Ivy", "born_on": TODAY, "weekdays": WEEK, "room_id": room["id"]}
+    with ThreadPoolExecutor(12) as pool:
+        replies = pool.map(lambda port: center.send("POST", "/children", child, port), PORTS * 6)
+    assert sorted(status for status, _ in replies) == [201] * 3 + [409] * 9
+
+
 def date_at_age(child, months):
     return months_after(child["born_on"], months)
 
@@ -232,5 +241,7 @@ def plan_the_largest_center():
 
 
 with running(PORTS):
-    race_for_the_last_places()
+    for _ in range(10):
+        race_for_the_last_places()
+        race_to_fill_a_room()
     plan_the_largest_center()

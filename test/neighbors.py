@@ -1,5 +1,6 @@
 #!/usr/bin/env python3
 """Has a large center plan on the built server, and checks that nobody else notices."""
+import socket
 import time
 import urllib.request
 from concurrent.futures import ThreadPoolExecutor
@@ -69,8 +70,20 @@ def plan_at_once(center, calls):
             assert status in [200, 201, 409], reply
 
 
+def stall_a_write(center):
+    """A write whose body never comes doesn't take the center's turn."""
+    with socket.create_connection(("127.0.0.1", PORTS[0])) as stalled:
+        stalled.sendall(
+            f"POST {center.path}/rooms HTTP/1.1\r\nhost: 127.0.0.1\r\n"
+            f"authorization: Bearer {center.token}\r\ncontent-length: 99\r\n\r\n".encode()
+        )
+        time.sleep(0.2)
+        promptly(center.rename)
+
+
 with running(PORTS[:1]):
     ash, elm, fir = Ash(), Center(), Center()
+    stall_a_write(ash)
     fill(elm, ELM)
     fill(fir, FIR)
     at_elm, at_fir = ask_for_a_baby(elm), ask_for_a_baby(fir)

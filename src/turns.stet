@@ -1,0 +1,46 @@
+// A center's slow work holds up only that center. Its calls wait here, where they hold no database
+// connection and no thread that another center needs.
+import error
+import server/http
+import server/slots
+import ./access { Director }
+
+pub const max_body = 65_536
+
+// For the routes that plan. The search limits its own effort, so they may compute for as long as a
+// request may take. With a time limit of their own, they don't use up the others' request slots.
+pub const planning_limits = http.Options { time_limit: 30s, cpu: 30s }
+
+// In each copy of the server, a center's writes run one at a time. So its rows stay as they are
+// while one of them plans.
+pub data WritesInTurn {}
+
+pub WritesInTurn is http.Order<Text> {
+  fn answer(self, edit arrived: http.Arrived<Text>, steps: http.OrderSteps<Text>) -> http.Response {
+    route = arrived.require_route()
+    center = arrived.values(route).first_where(((name, _)) => name == "center")?.1.to_int()
+    if route.writes and center is some(id) {
+      // Neither a stranger nor a client that's slow to send may keep the center waiting.
+      arrived.require_caller()
+      arrived.read_body(steps, max_body)
+      return in_turn("writes of {id}", () => arrived.run(steps, route))
+    }
+
+    arrived.run(steps, route)
+  }
+}
+
+// Runs a read's planning on a helper thread, once the center's earlier reads have planned.
+pub fn plan_for_read<R: Copy + Owned>(
+  director: Director,
+  call: http.Request,
+  plan: pure fn() -> R fails error.Error,
+) -> R {
+  in_turn("reports of {director.center_id()}", () => call.compute(plan))
+}
+
+// The wait ends at the request's time limit.
+fn in_turn<R>(line: Str, work: fn() -> R fails error.Error) -> R {
+  slots.run_when_free(line, () => 1, forever, work)
+    else fail error.unavailable("the center's earlier calls took too long")
+}

@@ -69,6 +69,7 @@ def four_ages(*places):
 
 ELM = 2 * four_ages(9, 12, 15, 19)
 FIR = four_ages(100, 100, 100, 100)
+GUM = 9 * four_ages(5, 7, 10, 13) + [(48, 144, 180)]
 
 
 def fill(center, layout):
@@ -119,6 +120,20 @@ def calls_that_plan(layout):
         ("PATCH", promised + "/offer", {"starts_on": on}),
         ("PUT", oldest + "/agreed-move", {"on": on, "room_id": room_id}),
     ]
+
+
+def check_answers_in_time(layout):
+    """Each call that plans has to give its ordinary answer within 10 s."""
+    center, calls = calls_that_plan(layout)
+    for method, path, body in calls:
+        began = time.monotonic()
+        status, reply = center.send(method, path, body)
+        took = time.monotonic() - began
+        print(f"{took:5.2f} s  {method} {path}  {status}")
+
+        can_be_refused = path != "/plan" and "last_day" not in path
+        assert status in [200, 201] or (status == 409 and can_be_refused), reply
+        assert took < 10, layout
 
 
 def wait_until_ready(port):

@@ -73,6 +73,13 @@ pub fn day_at_age(born_on: Date, age: Months) -> Day {
   day_of(date_at_age(born_on, age))
 }
 
+// Returns the greatest age that a child has reached on this date. It's negative before their birth.
+pub fn age_on(born_on: Date, date: Date) -> Int {
+  months = 12 * (date.year - born_on.year) + date.month - born_on.month
+  is_past_birthday = date.day >= born_on.day or Date.of(date.year, date.month, date.day + 1) is none
+  if is_past_birthday { months } else { months - 1 }
+}
+
 // A date's number counts every day from Thursday 1970-01-01.
 fn day_of_number(number: Int) -> Day {
   // Rounding never makes a day early, as a birthday or a leaving date, and never skips an open day.

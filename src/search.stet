@@ -6,10 +6,15 @@
 // Moving late loses no plan, since a child who could have moved up earlier can still do so. But
 // which child moves, and where, does matter. So at a dead end the search goes back to the latest
 // choice that helped to cause it, and tries another (conflict-directed backjumping).
-import ./calendar { Day, Weekday, day_at_age }
+import bitset { BitSet }
+import masks
+import time { Date }
+import ./agenda { Agenda }
+import ./calendar { Day, Weekday, age_on, date_of, day_at_age }
 import ./plan { Plan, Route, Step, room_on }
 import ./postpone
-import ./roster { Child, ChildIndex, RoomIndex, Roster }
+import ./room_sets { RoomSet, RoomSets, each_room, just }
+import ./roster { ChildIndex, RoomIndex, Roster }
 import ./shortage { Need }
 
 pub type Outcome = found(List<Route>) | impossible | undecided
@@ -86,7 +91,7 @@ data Move { child: ChildIndex, room: RoomIndex? }
 
 // One of the options has to happen on this day, unless one of the moves in `blame` is undone. The
 // best option is the last.
-data Choice { day: Day, options: List<Move>, blame: Set<TrailIndex> = Set() }
+data Choice { day: Day, options: List<Move>, blame: BitSet = BitSet() }
 
 data Position {
   room: RoomIndex?,
@@ -101,12 +106,13 @@ data Taken { move: Move, before: Position, rest: Choice }
 type Search {
   roster: read Roster,
   guide: read Guide,
-  // There's one for each child and room.
-  windows: List<List<Window>>,
+  sets: RoomSets,
   positions: List<Position>,
+  agenda: Agenda,
   // For each room, who is in it, and how many of them come on each weekday.
   occupants: List<List<ChildIndex>>,
   headcounts: List<[Int; 5]>,
+  crowded: RoomSet = 0,
   trail: List<Taken> = [],
   moves_undone: Int = 0,
 }
@@ -115,10 +121,9 @@ fn Search.new(roster: Roster, guide: Guide) -> Search {
   var search = Search {
     roster,
     guide,
-    windows: roster.children.map(
-      child => List.filled_by(roster.rooms.size, room => Window.new(roster, child, room))
-    ),
+    sets: RoomSets(roster.rooms),
     positions: roster.children.map(child => Position { room: none, due: child.attends.start }),
+    agenda: Agenda(roster.children),
     occupants: List.filled(roster.rooms.size, List<ChildIndex>()),
     headcounts: List.filled(roster.rooms.size, [0; 5]),
   }
@@ -133,18 +138,24 @@ fn Search.new(roster: Roster, guide: Guide) -> Search {
 }
 
 fn Search.put(edit self, child: ChildIndex, position: Position) {
-  weekdays = @roster.children[child].weekdays
   if @positions[child].room is some(room) {
-    @occupants[room].retain(other => other != child)
-    for weekday in weekdays { @headcounts[room][Int(weekday)] -= 1 }
+    _ = @occupants[room].remove(@occupants[room].find(child) else panic("they're in that room"))
+    @count(child, room, -1)
   }
 
   if position.room is some(room) {
     @occupants[room].push(child)
-    for weekday in weekdays { @headcounts[room][Int(weekday)] += 1 }
+    @count(child, room, 1)
   }
 
   @positions[child] = position
+  @agenda.set(child, position.due)
+}
+
+fn Search.count(edit self, child: ChildIndex, room: RoomIndex, change: Int) {
+  for weekday in @roster.children[child].weekdays { @headcounts[room][Int(weekday)] += change }
+  is_crowded = @headcounts[room].any(count => count > @roster.rooms[room].capacity)
+  @crowded = if is_crowded { @crowded | just(room) } else { @crowded & ~just(room) }
 }
 
 fn Search.take_best(edit self, take choice: Choice) {
@@ -161,13 +172,14 @@ fn Search.take_best(edit self, take choice: Choice) {
 
 // Undoes moves up to the latest one in `blame`, and returns what's left of its choice. Returns none
 // if no move is to blame.
-fn Search.go_back(edit self, blame: Set<TrailIndex>) -> Choice? {
+fn Search.go_back(edit self, blame: BitSet) -> Choice? {
   while @trail.pop() is some(taken) {
     @put(taken.move.child, taken.before)
     @moves_undone += 1
     if blame.has(@trail.size) {
       var choice = taken.rest
-      choice.blame.extend(blame.filter(index => index < @trail.size).keys())
+      choice.blame.add_all(blame)
+      choice.blame.remove(@trail.size)
       return choice
     }
   }
@@ -193,76 +205,56 @@ fn Search.routes(self) -> List<Route> {
 
 // ## Where a child may go
 
-// A child may be in a room from `start` up to `end`, and from `outgrown` on only if they overstay.
-data Window { start: Day, outgrown: Day, end: Day }
-
-fn Window.new(roster: Roster, child: Child, at: RoomIndex) -> Window {
-  room = roster.rooms[at]
-  usual = Window {
-    start: day_at_age(child.born_on, room.min_age),
-    outgrown: day_at_age(child.born_on, room.max_age),
-    end: child.attends.end,
-  }
-
-  agreed = child.agreement else return usual
-  if child.room == at {
-    Window { ..usual, end: min(usual.end, agreed.day) }
-  } else if agreed.room == at {
-    Window { ..usual, start: max(usual.start, agreed.day) }
-  } else if room.is_above(roster.rooms[agreed.room]) {
-    Window { ..usual, start: max(usual.start, agreed.day + 1) }
-  } else {
-    Window { ..usual, start: usual.end }
-  }
-}
-
 // Returns the day by which a child who's in the room on `day` has to be out of it.
-fn Search.must_leave(self, child: ChildIndex, room: RoomIndex, day: Day) -> Day {
-  var outgrown = max(day, @windows[child][room].outgrown)
-  for span in @roster.children[child].overstays {
+fn Search.must_leave(self, at: ChildIndex, room: RoomIndex, day: Day) -> Day {
+  child = @roster.children[at]
+  var outgrown = max(day, day_at_age(child.born_on, @roster.rooms[room].max_age))
+  for span in child.overstays {
     if span.has(outgrown) { outgrown = span.end }
   }
 
-  min(outgrown, @windows[child][room].end)
+  end = min(outgrown, child.attends.end)
+  if child.agreement is some(agreed) and child.room == room { min(end, agreed.day) } else { end }
 }
 
-fn Search.suits(self, child: ChildIndex, room: RoomIndex, day: Day) -> Bool {
-  @windows[child][room].start <= day < @must_leave(child, room, day)
+// Returns the rooms that suit the child on this day, and that their agreement allows. `date` is the
+// day's, which is too slow to work out for each child.
+fn Search.suitable_rooms(self, at: ChildIndex, day: Day, date: Date) -> RoomSet {
+  child = @roster.children[at]
+  if day >= child.attends.end { return 0 }
+
+  rooms = @sets.for_age(age_on(child.born_on, date), may_overstay: child.is_overstaying(day))
+  agreed = child.agreement else return rooms
+  present = just(child.room else panic("only an enrolled child has an agreement"))
+  if day < agreed.day { return rooms & present }
+
+  onward = if day == agreed.day { 0 } else { @sets.above[agreed.room] }
+  rooms & (just(agreed.room) | onward) & ~present
 }
 
-// Returns the rooms that suit the child on this day, and that are above `from` if it's given.
-fn Search.rooms_for(self, child: ChildIndex, from: RoomIndex?, day: Day) -> List<RoomIndex> {
-  var rooms = List<RoomIndex>()
-  for at, room in @roster.rooms {
-    if from is some(current) and not room.is_above(@roster.rooms[current]) { continue }
-    if @suits(child, at, day) { rooms.push(at) }
-  }
-
-  rooms
+// Returns those of the suitable rooms that some plan could have the child in, if they had space.
+fn Search.possible_rooms(self, child: ChildIndex, suitable: RoomSet) -> RoomSet {
+  first = @roster.children[child].room else return suitable
+  suitable & (just(first) | @sets.above[first])
 }
 
-// Returns every room that some plan could have the child in on this day, if it had space.
-fn Search.possible_rooms(self, child: ChildIndex, day: Day) -> List<RoomIndex> {
-  first_room = @roster.children[child].room
-  var rooms = @rooms_for(child, first_room, day)
-  if first_room is some(room) and @suits(child, room, day) { rooms.push(room) }
-  rooms
-}
-
-fn Search.moves_up(self, child: ChildIndex, day: Day) -> List<Move> {
-  @rooms_for(child, @positions[child].room, day).map(room => Move { child, room })
+// Returns those of the suitable rooms that the child could move to from where they are.
+fn Search.rooms_up(self, child: ChildIndex, suitable: RoomSet) -> RoomSet {
+  suitable & @sets.above[@positions[child].room else return suitable]
 }
 
 fn Search.is_short_on(self, day: Day, edit effort: Effort) -> Bool {
+  date = date_of(day)
   var needs = List<Need>()
   for at, child in @roster.children {
     if child.attends.has(day) {
-      needs.push(Need { weekdays: child.weekdays, rooms: @possible_rooms(at, day) })
+      rooms = @possible_rooms(at, @suitable_rooms(at, day, date))
+      needs.push(Need { weekdays: child.weekdays, rooms })
     }
   }
 
   effort.left -= needs.size
-  shortage.is_short(@roster.rooms, needs)
+  shortage.is_short(@roster.rooms, @sets, needs)
 }
 
 // ## Choices
@@ -270,7 +262,7 @@ fn Search.is_short_on(self, day: Day, edit effort: Effort) -> Bool {
 // Returns none once the whole period is planned.
 fn Search.next_choice(self) -> Choice? {
   today = @trail.last()?.rest.day else @roster.period.start
-  child = try @next_due()
+  child = try @agenda.next()
   due = @positions[child].due
 
   // A room isn't crowded until everyone who's due to leave it today has gone.
@@ -285,20 +277,10 @@ fn Search.next_choice(self) -> Choice? {
 
   // Every room that suits a child is above one that they've outgrown, and an agreed move is their
   // first, so no earlier move is to blame.
-  Choice { day: due, options: @ranked(@moves_up(child, due), due) }
-}
-
-// Of those who are due on the same day, the oldest goes first, and so makes space for the next.
-fn Search.next_due(self) -> ChildIndex? {
-  var next = try @positions.find_min_by(position => position.due)
-  for at, position in @positions {
-    if position.due == @positions[next].due
-        and @roster.children[at].born_on < @roster.children[next].born_on {
-      next = at
-    }
-  }
-
-  next
+  var options = List<Move>()
+  rooms = @rooms_up(child, @suitable_rooms(child, due, date_of(due)))
+  each_room(rooms, room => options.push(Move { child, room }))
+  Choice { day: due, options: @ranked(options, due) }
 }
 
 fn Search.free_places(self, room: RoomIndex, weekday: Weekday) -> Int {
@@ -306,72 +288,76 @@ fn Search.free_places(self, room: RoomIndex, weekday: Weekday) -> Int {
 }
 
 fn Search.crowded_room(self) -> (RoomIndex, Weekday)? {
-  for room in 0..@roster.rooms.size {
-    for weekday in Weekday.all {
-      if @free_places(room, weekday) < 0 { return (room, weekday) }
-    }
-  }
-
-  none
+  if @crowded == 0 { return none }
+  room = masks.first_set_bit(@crowded)
+  (room, try Weekday.all.first_where(weekday => @free_places(room, weekday) < 0))
 }
 
 // One of the children who come on the crowded weekday has to move up.
 fn Search.make_space(self, room: RoomIndex, weekday: Weekday, day: Day) -> Choice {
-  var options = List<Move>(), blame = Set<TrailIndex>()
+  date = date_of(day)
+  no_higher = ~(just(room) | @sets.above[room])
+  var options = List<Move>(), blame = BitSet()
   for child in @occupants[room] {
     if not @roster.children[child].weekdays.has(weekday) { continue }
 
-    moves = @moves_up(child, day)
+    suitable = @suitable_rooms(child, day, date)
+    rooms = suitable & @sets.above[room]
     if @positions[child].moved_by is some(index) {
-      if @had_room_no_higher(child, room, day) { blame.add(index) }
+      // Other choices could have left the child below this room today, or beside it.
+      if (@possible_rooms(child, suitable) & no_higher) != 0 { blame.add(index) }
 
       // A child moves once in a day. Their other rooms are options of the choice that moved them.
       if @trail[index].rest.day == day {
-        if not moves.is_empty() { blame.add(index) }
+        if rooms != 0 { blame.add(index) }
         continue
       }
     }
 
-    options.append(moves)
+    each_room(rooms, to => options.push(Move { child, room: to }))
   }
 
   Choice { day, options: @ranked(options, day), blame }
-}
-
-// Returns whether other choices could have left the child below this room today, or beside it.
-fn Search.had_room_no_higher(self, child: ChildIndex, room: RoomIndex, day: Day) -> Bool {
-  @possible_rooms(child, day)
-    .any(other => other != room and not @roster.rooms[other].is_above(@roster.rooms[room]))
 }
 
 // ## Which option to try first
 // This only affects which plan is found, and how soon.
 
 fn Search.ranked(self, take options: List<Move>, day: Day) -> List<Move> {
-  var ranked = options.map(move => (@rank(move, day), move))
+  if options.size <= 1 { return options }
+
+  date = date_of(day)
+  var vacancies = List<[Day; 5]?>.filled(@roster.rooms.size, none)
+  var ranked = options.map(move => (@rank(move, day, date, edit vacancies), move))
   ranked.sort_by(((rank, _)) => rank)
   ranked.reversed().map(((_, move)) => move)
 }
 
 // Lower is better. After the guide's move comes the one whose effect ends soonest: a child who
-// moves early only takes up an extra place until they would have had to move anyway.
-fn Search.rank(self, move: Move, day: Day) -> (Bool, Day, Int, Int) {
+// moves early only takes up an extra place until they would have had to move anyway. `vacancies`
+// keeps each room's, for the next option.
+fn Search.rank(
+  self,
+  move: Move,
+  day: Day,
+  date: Date,
+  edit vacancies: [[Day; 5]?],
+) -> (Bool, Day, Int, Int) {
   room = move.room else panic("leaving is never one of several options")
   child = @roster.children[move.child]
   is_guided = @guide.get(child.id) is some(route) and room_on(route, day) == room
 
   var effect_ends = day
-  for at, other in @roster.rooms {
-    if @roster.rooms[room].is_above(other) and @suits(move.child, at, day) {
-      effect_ends = max(effect_ends, @must_leave(move.child, at, day))
-    }
-  }
+  lower = @suitable_rooms(move.child, day, date) & @sets.below[room]
+  if @sets.highest(lower) is some(last) { effect_ends = @must_leave(move.child, last, day) }
 
   var full_weekdays = 0
   for weekday in child.weekdays {
     if @free_places(room, weekday) > 0 { continue }
     full_weekdays += 1
-    effect_ends = max(effect_ends, @next_vacancy(room, weekday))
+    next = vacancies[room] else @next_vacancies(room)
+    vacancies[room] = next
+    effect_ends = max(effect_ends, next[Int(weekday)])
   }
 
   // Filling a room's quietest weekdays keeps whole weeks free for others.
@@ -381,12 +367,14 @@ fn Search.rank(self, move: Move, day: Day) -> (Bool, Day, Int, Int) {
   (not is_guided, effect_ends, full_weekdays, unevenness)
 }
 
-fn Search.next_vacancy(self, room: RoomIndex, weekday: Weekday) -> Day {
-  var day = @roster.period.end
+// Returns the day on which a place next opens in this room, for each weekday.
+fn Search.next_vacancies(self, room: RoomIndex) -> [Day; 5] {
+  var days = [@roster.period.end; 5]
   for child in @occupants[room] {
-    due = @positions[child].due
-    if due < day and @roster.children[child].weekdays.has(weekday) { day = due }
+    for weekday in @roster.children[child].weekdays {
+      days[Int(weekday)] = min(days[Int(weekday)], @positions[child].due)
+    }
   }
 
-  day
+  days
 }

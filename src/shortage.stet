@@ -1,15 +1,16 @@
 // Tells by counting that a day has too few places, whichever moves come before it. Without that, a
 // search would try every order in which ten toddlers could take nine places.
 import ./calendar { Weekday }
-import ./roster { Room, RoomIndex }
+import ./room_sets { RoomSet, RoomSets }
+import ./roster { Room }
 
 // A child needs a place in one of these rooms.
-pub data Need { weekdays: [Weekday], rooms: List<RoomIndex> }
+pub data Need { weekdays: [Weekday], rooms: RoomSet }
 
 // True means that no plan exists. False doesn't mean that one does, since this pools the rooms that
 // are side by side, and counts each weekday by itself.
-pub fn is_short(rooms: [Room], needs: [Need]) -> Bool {
-  levels = rooms.map(room => rooms.count(other => room.is_above(other)))
+pub fn is_short(rooms: [Room], sets: RoomSets, needs: [Need]) -> Bool {
+  levels = sets.below.map(set => set.count_ones())
   var free = List.filled(rooms.size, [0; 5])
   for at, room in rooms {
     for edit places in free[levels[at]] { places += room.capacity }
@@ -17,9 +18,8 @@ pub fn is_short(rooms: [Room], needs: [Need]) -> Bool {
 
   var ranges = List<LevelRange>()
   for need in needs {
-    usable = need.rooms.map(room => levels[room])
-    (some(lowest), some(highest)) = (usable.min(), usable.max()) else return true
-    ranges.push(LevelRange { weekdays: need.weekdays, lowest, highest })
+    (some(low), some(high)) = (sets.lowest(need.rooms), sets.highest(need.rooms)) else return true
+    ranges.push(LevelRange { weekdays: need.weekdays, lowest: levels[low], highest: levels[high] })
   }
 
   // If those who can go least high choose first, and each takes the lowest place that they can,

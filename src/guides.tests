@@ -52,6 +52,7 @@ pub fn small_efforts(edit rng: random.Rng) -> List<Effort> {
   [
     Effort { left: rng.below(60) },
     Effort { left: rng.below(300) },
+    Effort { steps_left: rng.below(5_000) },
     Effort { max_moves_undone: 1 },
     Effort { max_moves_undone: rng.between(2, 6) },
   ]

@@ -1,10 +1,12 @@
 import random
 import time { Date }
-import ./calendar { Weekday, date_of }
+import ./calendar { Months, Weekday, date_of, day_at_age, day_of }
 import ./guides
+import ./ledger { days_from, months_from }
 import ./model
 import ./plan { room_on }
-import ./samples { child, full_rooms, infants, preschool, small_center, toddlers }
+import ./roster { Room }
+import ./samples { child, date, full_rooms, infants, preschool, small_center, toddlers }
 
 // Returns the date that's offered, or why none is.
 fn answer(roster: Roster, applicant: Child, last_plan: Guide = Map()) -> Text {
@@ -254,4 +256,64 @@ test "the report after an offer keeps every agreed move without having to search
   }
 
   expect despite_waits > 200
+}
+
+// ## Large, full centers
+
+// Each room has its ages in months, and its places.
+fn four_ages(places: [Size], times: Int) -> List<(Months, Months, Size)> {
+  ages: List<(Months, Months)> = [(2, 18), (12, 30), (24, 48), (36, 66)]
+  List.filled_by(4 * times, at => (ages[at % 4].0, ages[at % 4].1, places[at % 4]))
+}
+
+// Today is 2027-01-09, and each room is full of children of evenly spread ages.
+fn full_center(layout: [(Months, Months, Size)], months: Months) -> Roster {
+  today = date("2027-01-09")
+  var center = Roster {
+    period: Span { start: day_of(today), end: day_at_age(today, months) },
+    rooms: layout.map(((min_age, max_age, capacity)) => Room {
+      id: 0,
+      name: "room",
+      min_age,
+      max_age,
+      capacity,
+    }),
+    children: [],
+  }
+
+  for room, (youngest, oldest, places) in layout {
+    latest = months_from(date("2027-01-01"), -youngest)
+    for at in 0..places {
+      born_on = days_from(latest, -(at * (oldest - youngest) * 30 / places))
+      center.children.push(Child {
+        id: center.children.size,
+        name: "child",
+        born_on,
+        weekdays: Weekday.all,
+        room,
+        attends: center.attendance(born_on, none, none),
+      })
+    }
+  }
+
+  center
+}
+
+fn answer_for_a_baby(center: Roster) -> Text {
+  baby = child("Bea", "2026-11-01")
+  attends = center.attendance(baby.born_on, date("2027-02-01"), none)
+  answer(center, Child { ..baby, id: 999, attends })
+}
+
+test "the limits on effort leave enough for the earliest date at 495 children, over a year" {
+  set_time_limit(5m)
+  gum = full_center(four_ages([5, 7, 10, 13], times: 9) + [(48, 144, 180)], months: 12)
+  expect answer_for_a_baby(gum) == "2027-03-01"
+}
+
+test "they leave enough for an exact plan of six years, at a hundred children" {
+  center = full_center(four_ages([8, 10, 14, 20], times: 2), months: 72)
+  report = outlook.assess(center, Map())
+  expect report.is_exact and report.plan.roster.children.sum(each => each.overstays.size) == 6
+  expect answer_for_a_baby(center) == "2027-03-01"
 }

@@ -215,8 +215,12 @@ fn Draft.resume(edit self, take roster: Roster, last_plan: Guide, allowed: Effor
 
   if not @is_exact { return false }
 
-  var resumed = Draft { ..self, guide: last_plan, effort: allowed }
-  if resumed.propose(roster) is not :adopted { return false }
+  // It shares the draft's steps, which limit how long the whole report takes.
+  effort = Effort { ..allowed, steps_left: @effort.steps_left }
+  var resumed = Draft { ..self, guide: last_plan, effort }
+  verdict = resumed.propose(roster)
+  @effort.steps_left = resumed.effort.steps_left
+  if verdict is not :adopted { return false }
   self = Draft { ..resumed, effort: @effort }
   true
 }
@@ -254,7 +258,7 @@ fn Draft.shorten_overstays(edit self, child: Size) {
     if @adopt_no_overstay(child, Span { start, end }) { continue }
 
     // Every later search would give up too, and there may be hundreds for each child.
-    if @effort.left <= 0 and not @is_exact { return }
+    if @effort.is_spent() and not @is_exact { return }
 
     days = List.filled_by(end - start - 1, later => start + 1 + later)
     _ = days.partition_point(day => not @adopt_no_overstay(child, Span { start: day, end }))

@@ -36,6 +36,19 @@ pub data Effort {
   left: Int = 10_000_000,
   // One search also gives up once it has undone this many moves, and leaves the rest for the next.
   max_moves_undone: Int = 20_000,
+  // A unit takes longer in a large room, since all of its children are looked at for each choice.
+  // Steps count that too, at under 10 ns each, so they limit the time whatever a center's shape is.
+  steps_left: Int = 330_000_000,
+}
+
+const steps_per_unit = 12
+const steps_to_set_up_a_child = 25
+
+pub fn Effort.is_spent(self) -> Bool { @left <= 0 or @steps_left <= 0 }
+
+fn Effort.spend(edit self, units: Int) {
+  @left -= units
+  @steps_left -= steps_per_unit * units
 }
 
 // With less than this left, searches give up sooner, so that a few hard questions don't leave the
@@ -43,15 +56,16 @@ pub data Effort {
 const reserved_effort = 6_000_000
 
 pub fn find_routes(roster: Roster, guide: Guide, edit effort: Effort) -> Outcome {
-  if effort.left <= 0 { return :undecided }
+  if effort.is_spent() { return :undecided }
 
   is_hurried = effort.left < reserved_effort
   max_moves_undone = if is_hurried { 200 } else { effort.max_moves_undone }
+  effort.steps_left -= steps_to_set_up_a_child * roster.children.size
   var search = Search.new(roster, guide), counted_days = Set<Day>()
   while search.moves_undone < max_moves_undone {
-    var choice = search.next_choice() else return :found(search.routes())
-    effort.left -= 1 + choice.options.size
-    if effort.left <= 0 { return :undecided }
+    var choice = search.next_choice(edit effort) else return :found(search.routes())
+    effort.spend(1 + choice.options.size)
+    if effort.is_spent() { return :undecided }
 
     if choice.options.is_empty() and not counted_days.has(choice.day) {
       if search.is_short_on(choice.day, edit effort) { return :impossible }
@@ -253,21 +267,21 @@ fn Search.is_short_on(self, day: Day, edit effort: Effort) -> Bool {
     }
   }
 
-  effort.left -= needs.size
+  effort.spend(needs.size)
   shortage.is_short(@roster.rooms, @sets, needs)
 }
 
 // ## Choices
 
 // Returns none once the whole period is planned.
-fn Search.next_choice(self) -> Choice? {
+fn Search.next_choice(self, edit effort: Effort) -> Choice? {
   today = @trail.last()?.rest.day else @roster.period.start
   child = try @agenda.next()
   due = @positions[child].due
 
   // A room isn't crowded until everyone who's due to leave it today has gone.
   if due > today and @crowded_room() is some((room, weekday)) {
-    return @make_space(room, weekday, today)
+    return @make_space(room, weekday, today, edit effort)
   }
 
   if due >= @roster.period.end { return none }
@@ -280,7 +294,7 @@ fn Search.next_choice(self) -> Choice? {
   var options = List<Move>()
   rooms = @rooms_up(child, @suitable_rooms(child, due, date_of(due)))
   each_room(rooms, room => options.push(Move { child, room }))
-  Choice { day: due, options: @ranked(options, due) }
+  Choice { day: due, options: @ranked(options, due, edit effort) }
 }
 
 fn Search.free_places(self, room: RoomIndex, weekday: Weekday) -> Int {
@@ -294,7 +308,15 @@ fn Search.crowded_room(self) -> (RoomIndex, Weekday)? {
 }
 
 // One of the children who come on the crowded weekday has to move up.
-fn Search.make_space(self, room: RoomIndex, weekday: Weekday, day: Day) -> Choice {
+fn Search.make_space(
+  self,
+  room: RoomIndex,
+  weekday: Weekday,
+  day: Day,
+  edit effort: Effort,
+) -> Choice {
+  effort.steps_left -= @occupants[room].size
+
   date = date_of(day)
   no_higher = ~(just(room) | @sets.above[room])
   var options = List<Move>(), blame = BitSet()
@@ -317,18 +339,22 @@ fn Search.make_space(self, room: RoomIndex, weekday: Weekday, day: Day) -> Choic
     each_room(rooms, to => options.push(Move { child, room: to }))
   }
 
-  Choice { day, options: @ranked(options, day), blame }
+  Choice { day, options: @ranked(options, day, edit effort), blame }
 }
 
 // ## Which option to try first
 // This only affects which plan is found, and how soon.
 
-fn Search.ranked(self, take options: List<Move>, day: Day) -> List<Move> {
+fn Search.ranked(self, take options: List<Move>, day: Day, edit effort: Effort) -> List<Move> {
   if options.size <= 1 { return options }
 
   date = date_of(day)
   var vacancies = List<[Day; 5]?>.filled(@roster.rooms.size, none)
   var ranked = options.map(move => (@rank(move, day, date, edit vacancies), move))
+  for room, found in vacancies {
+    if found is not none { effort.steps_left -= @occupants[room].size }
+  }
+
   ranked.sort_by(((rank, _)) => rank)
   ranked.reversed().map(((_, move)) => move)
 }

@@ -89,8 +89,25 @@ test "a shortage is found without trying every order in which thirty infants cou
 }
 
 test "a search that runs out of effort doesn't call the plan impossible" {
-  var effort = Effort { left: each(0, 1, 2) }
+  var effort = each(Effort { left: each(0, 1, 2) }, Effort { steps_left: each(0, 1, 100) })
   expect find_routes(small_center(full_rooms("2027-05-31")), Map(), edit effort) is :undecided
+}
+
+test "a search counts the children that it looks at, even if none of them can move" {
+  costs = [1, 400].map(bystanders => {
+    too_young = List.filled(bystanders, child("Ian", "2026-12-01", infants, last_day: "2027-03-02"))
+    var center =
+      small_center(too_young + [child("Ivy", "2026-02-01", infants), child("Bea", "2026-12-01")])
+    center.rooms[infants].capacity = bystanders + 1
+    center.period.end = center.period.start + 1
+
+    var effort = Effort {}
+    expect find_routes(center, Map(), edit effort) is :found(_)
+    (Effort {}.left - effort.left, Effort {}.steps_left - effort.steps_left)
+  })
+
+  expect costs[1].0 == costs[0].0
+  expect costs[1].1 - costs[0].1 == 399 * (steps_to_set_up_a_child + 1)
 }
 
 test "a part-time baby joins the room where that leaves a whole place free" {

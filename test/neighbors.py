@@ -5,7 +5,7 @@ import time
 import urllib.request
 from concurrent.futures import ThreadPoolExecutor
 
-from service import ELM, FIR, PORTS, Center, ask_for_a_baby, calls_that_plan, expect, fill, running
+from service import ELM, FIR, GUM, PORTS, Center, ask_for_a_baby, calls_that_plan, expect, fill, running
 
 
 def is_ready():
@@ -94,7 +94,9 @@ with running(PORTS[:1]):
 
     # Whichever route plans, and whatever is waiting behind it, each kind of call is as quick.
     others = [is_ready, ash.read, ash.rename, ash.plan, ash.offer]
-    large, calls = calls_that_plan(FIR)
+    large, calls = calls_that_plan(GUM)
     for call in calls:
         meanwhile(lambda: with_writes_behind(large, 48, lambda: plan_at_once(large, [call])), *others)
-    meanwhile(lambda: plan_at_once(large, calls), *others)
+
+    crowded, calls = calls_that_plan(ELM)
+    meanwhile(lambda: plan_at_once(crowded, 3 * calls), *others)

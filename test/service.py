@@ -1,6 +1,7 @@
 """Starts the built server and calls it, for the scripts beside this file."""
 import calendar
 import contextlib
+import fcntl
 import functools
 import json
 import os
@@ -148,6 +149,10 @@ def wait_until_ready(port):
 @contextlib.contextmanager
 def running(ports):
     """Runs a copy of the server on each port, all on one database."""
+    # Scripts are started side by side, but some time their calls. So they take turns here.
+    turn = open(__file__)
+    fcntl.flock(turn, fcntl.LOCK_EX)
+
     servers = []
     try:
         for port in ports:
@@ -160,3 +165,4 @@ def running(ports):
         for server in servers:
             server.terminate()
             server.wait()
+        turn.close()

@@ -536,3 +536,68 @@ test "no other center's director can move a start" {
     expect standing(acorn.family.get(acorn.path())) == "offered 2027-03-01"
   })
 }
+
+// ## Enrolling a threatened promise
+
+// Cal's family has accepted today, which is Monday 2027-01-11.
+fn cal_accepts_today(center: TestCenter) -> Int {
+  cal = center.request_for("Cal", "2026-11-01", wanted_from: "2027-01-11")
+  expect offered(center, cal) == "2027-01-11"
+  expect center.post("/requests/{cal}/accept", `{"starts_on":"2027-01-11"}`).status() == 200
+  cal
+}
+
+data Hazel { center: TestCenter, infants: Int, bea: Int, cal: Int }
+
+// Bea and then Cal were offered the two cribs, and now there's one.
+fn at_hazel() -> Hazel {
+  go_to("2027-01-11")
+  center = open_center("hazel")
+  infants = center.add_room("Infants", 2, 18, capacity: 2).int_at("id")
+  bea = center.request_for("Bea", "2026-11-01", wanted_from: "2027-02-01")
+  expect offered(center, bea) == "2027-02-01"
+  cal = cal_accepts_today(center)
+
+  center.set_capacity(infants, 1)
+  expect center.troubles() == ["Cal could start on no day"]
+  Hazel { center, infants, bea, cal }
+}
+
+test "a threatened promise isn't enrolled into the place that the plan keeps for another" {
+  with_server(() => {
+    Hazel { center, infants, cal, .. } = at_hazel()
+    expect standing(center.enroll(cal, infants)) == "threatened"
+    expect standing(center.get("/requests/{cal}")) == "accepted 2027-01-11"
+    expect center.get("/children").int_at("items.size") == 0
+    expect center.troubles() == ["Cal could start on no day"]
+  })
+}
+
+test "it's enrolled once the other offer is taken back, or there's room for both" {
+  with_server(() => {
+    Hazel { center, infants, bea, cal } = at_hazel()
+    if each(true, false) {
+      expect center.delete("/requests/{bea}/offer").status() == 204
+    } else {
+      center.set_capacity(infants, 2)
+    }
+
+    expect standing(center.enroll(cal, infants)) == "enrolled 2027-01-11"
+    expect center.troubles() == []
+  })
+}
+
+test "a threatened promise that costs nobody else is enrolled, even to wait later on" {
+  with_server(() => {
+    go_to("2027-01-11")
+    center = open_center("acorn")
+    infants = center.add_room("Infants", 2, 18).int_at("id")
+    toddlers = center.add_room("Toddlers", 12, 36).int_at("id")
+    cal = cal_accepts_today(center)
+    center.set_capacity(toddlers, 0)
+    expect center.troubles() == ["Cal could start on no day"]
+
+    expect standing(center.enroll(cal, infants)) == "enrolled 2027-01-11"
+    expect center.troubles() == ["Cal waits from 2028-05-01 through 2029-10-31"]
+  })
+}

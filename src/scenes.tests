@@ -62,6 +62,10 @@ pub fn TestCenter.add_room(
   @post("/rooms", ages.put("name", name).put("capacity", capacity).finish())
 }
 
+pub fn TestCenter.set_capacity(self, room_id: Int, capacity: Int) {
+  expect @patch("/rooms/{room_id}", json.object().put("capacity", capacity).finish()).status() == 200
+}
+
 pub fn TestCenter.add_child(self, name: Str, born_on: Str, room_id: Int) -> Reply {
   child = json.object().put("name", name).put("born_on", born_on).put("weekdays", Weekday.all)
   @post("/children", child.put("room_id", room_id).finish())
@@ -126,6 +130,10 @@ pub fn TestCenter.offer(self, request_id: Int) -> Reply { @post("/requests/{requ
 
 pub fn TestCenter.move_start(self, request_id: Int, starts_on: Str) -> Reply {
   @patch("/requests/{request_id}/offer", json.object().put("starts_on", starts_on).finish())
+}
+
+pub fn TestCenter.enroll(self, request_id: Int, room_id: Int) -> Reply {
+  @post("/requests/{request_id}/enroll", json.object().put("room_id", room_id).finish())
 }
 
 // Asks for a place as the director.

@@ -26,11 +26,11 @@ type Run {
   seen: Set<Text> = Set(),
 }
 
-fn play(seed: u64) -> Set<Text> {
+fn Run.new(seed: u64) -> Run {
   center = open_center("center {seed}")
   expect center.patch("", `{"planning_months":2}`).status() == 200
 
-  var run = Run {
+  Run {
     rng: random.new(seed),
     center,
     parents: families.map(name => center.add_parent("{name} {seed}")),
@@ -39,11 +39,41 @@ fn play(seed: u64) -> Set<Text> {
       planning_months: 2,
     },
   }
+}
 
+fn play(seed: u64) -> Set<Text> {
+  var run = Run(seed)
   for _ in 0..3 { run.add_room() }
   for _ in 0..4 { run.add_child() }
   for _ in 0..70 {
     run.step()
+    run.check()
+  }
+
+  run.seen
+}
+
+// Places are promised, and then some are lost before the children arrive, in any order.
+fn play_arrivals(seed: u64) -> Set<Text> {
+  var run = Run(seed)
+  for _ in 0..2 { run.add_room() }
+  for at in 0..2 { run.set_capacity(at, 2) }
+  run.add_child()
+
+  for at in 0..4 {
+    run.ask()
+    run.offer(at)
+    if run.ledger.requests[at].is_promised() { run.accept(at) }
+  }
+
+  for at in 0..2 {
+    run.set_capacity(at, if run.rng.chance(0.8) { 1 } else { 2 })
+  }
+
+  for _ in 0..12 {
+    at = run.rng.below(4)
+    if run.ledger.requests[at].status == "accepted" { run.enroll(at) }
+    run.pass_days()
     run.check()
   }
 
@@ -121,6 +151,11 @@ fn Run.change_room(edit self) {
 
   ages = json.object().put("min_age_months", room.min_age).put("max_age_months", room.max_age)
   @settle(@center.patch("/rooms/{room.id}", ages.put("capacity", room.capacity).finish()), changed)
+}
+
+fn Run.set_capacity(edit self, at: Size, capacity: Size) {
+  @center.set_capacity(@ledger.rooms[at].id, capacity)
+  @ledger.rooms[at].capacity = capacity
 }
 
 fn Run.delete_room(edit self) {
@@ -332,9 +367,7 @@ fn Run.advance_request(edit self) {
     expect @center.delete("{path}/offer").status() == 204
     @ledger.requests[at] = Asked { ..request, status: "waiting", starts_on: none }
   } else if request.status == "offered" {
-    body = json.object().put("starts_on", request.starts_on).finish()
-    expect @center.post("{path}/accept", body).status() == 200
-    @ledger.requests[at].status = "accepted"
+    @accept(at)
   } else {
     @enroll(at)
   }
@@ -432,10 +465,17 @@ fn Run.move_start(edit self) {
   }
 }
 
+fn Run.accept(edit self, at: Size) {
+  body = json.object().put("starts_on", @ledger.requests[at].starts_on).finish()
+  expect @center.post("/requests/{@ledger.requests[at].id}/accept", body).status() == 200
+  @ledger.requests[at].status = "accepted"
+}
+
 fn Run.enroll(edit self, at: Size) {
   Asked { id, born_on, weekdays, starts_on, .. } = copy @ledger.requests[at]
   Room { id: room_id, min_age, .. } = copy @ledger.rooms[@pick(@ledger.rooms.size) else return]
-  reply = @center.post("/requests/{id}/enroll", json.object().put("room_id", room_id).finish())
+  before = json.decode<Report>(@center.get("/plan").body)
+  reply = @center.enroll(id, room_id)
   if starts_on is some(date) and @ledger.today < date {
     expect reply.text_at("code") == "too_early"
     return
@@ -449,8 +489,29 @@ fn Run.enroll(edit self, at: Size) {
   var changed = copy @ledger
   changed.requests[at].status = "enrolled"
   changed.children.push(Enrolled { id, born_on, weekdays, room_id, last_day: none })
-  @settle(reply, changed)
-  if reply.status() == 200 { @seen.add("enrolled") }
+  if not changed.is_sound_today() { return @check_refused(reply) }
+
+  was_threatened = before.threatened_promises.map(threat => threat.child.id)
+  kept = @ledger.promised().map(child => child.id).filter(each => not was_threatened.has(each))
+  after = json.decode<Report>(@center.get("/plan").body)
+  if reply.status() != 200 {
+    expect reply.text_at("code") == "threatened" and was_threatened.has(id) and not kept.is_empty()
+    @seen.add("enrolling: threatened")
+
+    // If anyone would have had to wait, the waits that decided it aren't shown.
+    if model.has_plan(changed.enrolled()) {
+      expect changed.threatened(after).any(each => kept.has(each))
+    }
+
+    return
+  }
+
+  @ledger = changed
+  @seen.add("enrolled")
+  costs_another = after.threatened_promises.any(threat => kept.has(threat.child.id))
+  expect not (was_threatened.has(id) and costs_another)
+  if was_threatened.has(id) { @seen.add("enrolled though threatened") }
+  if costs_another { @seen.add("enrolled though it threatens") }
 }
 
 // ## After each step
@@ -505,6 +566,20 @@ test "these runs keep every rule, and between them reach each kind of trouble" {
       "too_young",
       "wait",
       "what if a leaver stayed",
+    ]
+  })
+}
+
+test "however places are lost, enrolling a threatened promise costs no family one that was kept" {
+  set_time_limit(5m)
+  with_server(() => {
+    var seen = Set<Text>()
+    for seed in 0..60 { seen.add_all(play_arrivals(u64(seed))) }
+    expect seen.keys().filter(each => each.starts_with("enroll")).sorted() == [
+      "enrolled",
+      "enrolled though it threatens",
+      "enrolled though threatened",
+      "enrolling: threatened",
     ]
   })
 }

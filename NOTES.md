@@ -29,6 +29,8 @@
 13. A threatened promise can be moved to the `could_start_on` that an exact plan gives it, unless the
     search gives up.
 14. One center's planning never makes another center's call, or the readiness check, fail.
+15. Enrolling a threatened promise never costs another family a promise that the plan was keeping,
+    unless the search gives up.
 
 ## Other rules
 - Centers open from Monday to Friday, with no holidays. A weekend birthday counts from Monday.
@@ -43,7 +45,8 @@
   moved between rooms for the same ages, though a director may record any move that fits.
 - A child is moved only when they outgrow their room, someone needs their place, or it was agreed.
 - Moves don't record themselves. One that's overdue is planned for today.
-- A write that causes trouble on a later day is saved, and the plan reports it.
+- A write that causes trouble on a later day is saved, and the plan reports it. Rule 15 is an
+  exception.
 - A promised date never changes by itself. Once it has passed, the move that starts the child is
   planned for today.
 - A child with no suitable room keeps a place in one that they've outgrown, until one opens. If that
@@ -71,6 +74,9 @@
   who takes a spare crib shows no chain, even if that makes another child move up when a later baby
   arrives. So a longer stay can threaten an offer that doesn't list that child, and only what-if
   shows it.
+- Enrolling is refused as `threatened` after its other refusals, and only if the search has shown both
+  that this promise can't be kept, and that a kept one then couldn't be. So a promise that's listed
+  only because the search gave up is enrolled, whatever that costs.
 - Offers don't expire. One holds its place, even past its start date, until it's taken back,
   withdrawn or enrolled.
 - A request's `born_on` and `name` may be corrected, by a director until it's enrolled, and by its

@@ -106,6 +106,11 @@ A start can be moved whatever the plan lists, so a threatened promise can be giv
 `could_start_on`. It's refused as `no_place` if the plan wouldn't keep it, or would list a new threat
 or wait for anyone else, even a family whose offer came later.
 
+Enrolling is refused as `threatened` if the plan lists that promise as threatened, and would afterward
+list another that it keeps now. The director can then move or take back either offer, or make room.
+If the search gives up before it can tell, the child is enrolled. Adding a child directly is never
+refused for that.
+
 ## What's proved, and what isn't
 
 **Checked on every plan.** The search only proposes a plan. Before its moves are shown or an offer
@@ -153,6 +158,9 @@ only tested: one adds months to a date, and the other tells which weekday a day 
   that the report before didn't. Three things about it are only tested: that it's given the center as
   it was before the move, that a refusal undoes the move, and that it protects a promise which the
   report before listed only because its search gave up.
+- If the search shows that a promise can't be kept, it's only enrolled if each other promise is in the
+  plan afterward, or was listed before, or is one that the search then gives up on. That the first
+  report is on the center as it was before, and that a refusal undoes the write, are only tested.
 - The list of a plan's moves has each change of room in that plan, and no move that the plan doesn't
   make. The moves behind an offer are also ones that it makes.
 
@@ -170,6 +178,8 @@ only tested: one adds months to a date, and the other tells which weekday a day 
   threatened promises can be moved to their `could_start_on`, in any order. These are tried on
   hundreds of small centers, the first against the slow planner. Which dates are `unsuitable_start`,
   and that only the date and the status change, are checked in the drawn runs below.
+- That enrolling is only refused as `threatened` if it would cost another family their promise. This
+  is compared with the slow planner, and checked in the drawn runs below.
 - That the report after an offer has the same waits as before, and no threat. That's tried on small
   centers, and on the largest. It has to find the waits again, so it may still give up, and say so.
 - That no route promises a date, other than making an offer and moving a start.

@@ -27,6 +27,14 @@ pub data Threat {
   is_certain: Bool = true,
 }
 
+pub fn threat_to(report: Outlook, id: Int) -> read Threat? {
+  report.threats.first_where(threat => threat.child.id == id)
+}
+
+pub spec fn is_ruled_out(report: Outlook, id: Int) -> Bool {
+  any threat in report.threats { threat.child.id == id and threat.is_certain }
+}
+
 // Enrolled children come first, from the oldest down. Then come agreed moves, in the order that
 // they were agreed, and then promises, in the roster's order.
 pub fn assess(roster: Roster, last_plan: Guide, allowed: Effort = Effort {}) -> Outlook {

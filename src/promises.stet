@@ -6,6 +6,7 @@ import server/db { Tx }
 import server/http { Created }
 import server/verbs { Verbs }
 import ./access { Director, Member }
+import ./enrolling { spares_others, takes_a_kept_place }
 import ./calendar { GivenDate, Span, date_at_age, date_of, day_of, is_before, weekday_of }
 import ./centers
 import ./offer { NoOffer, Offer, is_no_worse }
@@ -16,14 +17,14 @@ import ./requests { Request, Status }
 import ./reschedule { keeps_promise }
 import ./rooms
 import ./roster { Roster }
-import ./search { Guide }
+import ./search { Effort, Guide }
 
 pub fn add_routes(edit router: http.Router<Text>) {
   planning.change(edit router, "POST /centers/:center/requests/:id/offer", make_offer)
   planning.change(edit router, "PATCH /centers/:center/requests/:id/offer", move_start)
   router.change("DELETE /centers/:center/requests/:id/offer", take_back_offer)
   router.change("POST /centers/:center/requests/:id/accept", accept_offer)
-  router.change("POST /centers/:center/requests/:id/enroll", enroll)
+  planning.change(edit router, "POST /centers/:center/requests/:id/enroll", enroll)
 }
 
 data Terms is Json { starts_on: Date, is_earliest: Bool, planned_through: Date }
@@ -216,8 +217,47 @@ fn accept_offer(member: Member, edit tx: Tx, id: Int, acceptance: Acceptance) ->
 
 data Arrival is Json { room_id: Int }
 
+// May this promise be enrolled, as it is in `after`?
+data Enrolling { before: Roster, after: Roster, id: Int, last_plan: SavedPlan }
+
+Enrolling is Question {
+  Answer = ()
+
+  spec fn is_answer(self, _answer: ()) -> Bool {
+    spares_others(@before, @after, @id, @last_plan.guide(), Effort {})
+  }
+
+  fn work_out(self) {
+    if takes_a_kept_place(@before, @after, @id, @last_plan.guide()) {
+      fail error.conflict(
+        "This promise is threatened, and enrolling it would take another family's place. Move or take back either offer, or make room.",
+        code: "threatened",
+      )
+    }
+  }
+}
+
 // Records that the child has started, which turns the promise into an enrolled child.
-fn enroll(director: Director, edit tx: Tx, id: Int, arrival: Arrival) -> Request {
+fn enroll(
+  director: Director,
+  edit tx: Tx,
+  planner: Planner<Enrolling>,
+  id: Int,
+  arrival: Arrival,
+) -> Request {
+  // It only succeeds if the rows, as read back after the write, spare the promises that were kept.
+  claim if succeeds {
+    after records.change returned _ { records.load returned _ }
+  }
+
+  claim if succeeds {
+    every records.load returned earlier {
+      last records.load returned latest
+        and (earlier == latest
+          or spares_others(earlier.0, latest.0, id, latest.1.guide(), Effort {}))
+    }
+  }
+
   request = error.found(tx.find<Request>(director.requests(), id))
   request.check_status([:accepted])
   min_age = rooms.min_age(director, edit tx, arrival.room_id)
@@ -234,6 +274,7 @@ fn enroll(director: Director, edit tx: Tx, id: Int, arrival: Arrival) -> Request
     fail error.conflict("A child would be too young for room {arrival.room_id}.", code: "too_young")
   }
 
+  (before, _) = records.load(director, edit tx)
   enrolled = Request { ..request, status: :enrolled }
   records.change(director, edit tx, (same, editor) => {
     same.execute("""
@@ -243,5 +284,8 @@ fn enroll(director: Director, edit tx: Tx, id: Int, arrival: Arrival) -> Request
     same.save(director.requests(), request, enrolled)
   })
 
+  // Today's refusals have come first. This one undoes the write too.
+  (after, last_plan) = records.load(director, edit tx)
+  planner.ask(Enrolling { before, after, id, last_plan })
   enrolled
 }

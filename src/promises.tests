@@ -601,3 +601,50 @@ test "a threatened promise that costs nobody else is enrolled, even to wait late
     expect center.troubles() == ["Cal waits from 2028-05-01 through 2029-10-31"]
   })
 }
+
+test "today's refusals come before that one, and a child who's added directly isn't refused" {
+  with_server(() => {
+    Hazel { center, infants, cal, .. } = at_hazel()
+    closed = center.add_room("Closed", 2, 18, capacity: 0).int_at("id")
+    expect standing(center.enroll(cal, closed)) == "room_full"
+    expect center.correct(cal, "2026-11-12").status() == 200
+    expect standing(center.enroll(cal, infants)) == "too_young"
+
+    expect center.add_child("Dee", "2026-11-01", infants).status() == 201
+    expect center.troubles().has("Bea could start on no day")
+  })
+}
+
+test "a child is enrolled if the search gives up on whether that takes another's place" {
+  set_time_limit(120s)
+  with_server(() => {
+    (acorn, closed) = tangled_center("acorn", room_count: 9)
+    acorn.set_capacity(closed, 0)
+    go_to("2027-03-03")
+    plan = acorn.get("/plan")
+    expect plan.json_at("is_exact") == "false" and plan.int_at("threatened_promises.size") == 1
+
+    last = plan.int_at("threatened_promises.0.child.id")
+    expect acorn.post("/requests/{last}/accept", `{"starts_on":"2027-03-01"}`).status() == 200
+    open = acorn.get("/rooms").int_at("items.1.id")
+    expect standing(acorn.enroll(last, open)) == "enrolled 2027-03-01"
+    expect acorn.get("/plan").text_at("threatened_promises.0.child.name") == "Kid 7"
+  })
+}
+
+test "enrolling at the same time as a room is cut is judged before the cut or after it" {
+  with_server(() => {
+    Hazel { center, infants, cal, .. } = at_hazel()
+    center.set_capacity(infants, 2)
+    replies = simulate(only: [], () => tasks.map_index(2, at => match at {
+      0 => center.enroll(cal, infants)
+      else => center.patch("/rooms/{infants}", `{"capacity":1}`)
+    }))
+
+    expect replies[1].status() == 200
+    expect (standing(replies[0]), center.troubles()[0]) is (
+      "enrolled 2027-01-11",
+      "Bea could start on no day",
+    ) | ("threatened", "Cal could start on no day")
+  })
+}

@@ -1,6 +1,6 @@
 // Decides whether a promised start may be moved, by comparing the reports from before and after.
 import ./calendar { Span }
-import ./outlook { Outlook, Threat }
+import ./outlook { Outlook, is_ruled_out, threat_to }
 import ./roster { Child, Roster }
 import ./search { Effort, Guide }
 
@@ -82,10 +82,6 @@ spec fn adds_no_trouble(after: Outlook, before: Outlook) -> Bool {
   no_new_threat and no_new_threatened_move and no_new_wait
 }
 
-spec fn is_ruled_out(report: Outlook, id: Int) -> Bool {
-  any threat in report.threats { threat.child.id == id and threat.is_certain }
-}
-
 spec fn waits_are_listed(child: Child, report: Outlook) -> Bool {
   child.overstays.is_empty() or any listed in report.plan.roster.children {
     listed.id == child.id and every span in child.overstays { is_inside_a_wait(span, listed) }
@@ -98,10 +94,6 @@ spec fn is_inside_a_wait(span: Span, child: Child) -> Bool {
 
 fn refusal(is_certain: Bool) -> Refusal {
   if is_certain { :no_place } else { :undecided }
-}
-
-fn threat_to(report: Outlook, id: Int) -> read Threat? {
-  report.threats.first_where(threat => threat.child.id == id)
 }
 
 fn has_threatened_move(report: Outlook, id: Int) -> Bool {

@@ -63,7 +63,8 @@ pub fn TestCenter.add_room(
 }
 
 pub fn TestCenter.set_capacity(self, room_id: Int, capacity: Int) {
-  expect @patch("/rooms/{room_id}", json.object().put("capacity", capacity).finish()).status() == 200
+  expect @patch("/rooms/{room_id}", json.object().put("capacity", capacity).finish()).status()
+    == 200
 }
 
 pub fn TestCenter.add_child(self, name: Str, born_on: Str, room_id: Int) -> Reply {

@@ -1,0 +1,45 @@
+// Decides whether a promised child may be enrolled, by comparing the reports from before and after.
+import ./outlook { is_ruled_out, threat_to }
+import ./roster { Roster }
+import ./search { Effort, Guide }
+
+// Returns whether the promise with this id is threatened, and enrolling it would threaten another
+// that's kept now. It's false if a search gives up before it can tell. `after` is the same center
+// as `before`, with that child enrolled.
+pub fn takes_a_kept_place(
+  before: Roster,
+  after: Roster,
+  id: Int,
+  last_plan: Guide,
+  allowed: Effort = Effort {},
+) -> Bool {
+  claim result or spares_others(before, after, id, last_plan, allowed)
+  claim if result { is_ruled_out(outlook.assess(before, last_plan, allowed), id) }
+
+  if after.children.all(child => child.room is not none) { return false }
+
+  now = outlook.assess(before, last_plan, allowed)
+  if not now.threats.any(threat => threat.child.id == id and threat.is_certain) { return false }
+
+  outlook.assess(after, last_plan, allowed).threats
+    .any(threat => threat.is_certain and threat_to(now, threat.child.id) is none)
+}
+
+// If this promise was known to be threatened, each other is in the plan afterward, unless it was
+// listed already or the search gave up on it.
+pub spec fn spares_others(
+  before: Roster,
+  after: Roster,
+  id: Int,
+  last_plan: Guide,
+  allowed: Effort,
+) -> Bool {
+  (now, then) =
+    (outlook.assess(before, last_plan, allowed), outlook.assess(after, last_plan, allowed))
+  not is_ruled_out(now, id) or every child in after.children {
+    child.room is not none
+      or then.plan.roster.children.has(child)
+      or (any threat in now.threats { threat.child.id == child.id })
+      or (any threat in then.threats { threat.child == child and not threat.is_certain })
+  }
+}

@@ -1,0 +1,69 @@
+import random
+import ./guides
+import ./model
+
+// Returns a center with a promise that's due today, and that center with the child in a room.
+fn drawn_arrival(edit rng: random.Rng) -> (Roster, Roster)? {
+  var before = model.random_center(edit rng)
+  if rng.chance(0.3) { before = model.with_agreements(edit rng, before) }
+  at = before.children.size
+  for id in 20..20 + rng.between(1, 2) {
+    before.children.push(model.random_child(edit rng, before.period, id, rng.below(60)))
+  }
+
+  var after = copy before
+  rooms = model.places_for(before.rooms, before.children[at], none, before.period.start)
+  after.children[at].room = try rng.choice(rooms)
+  if model.fits(after, after.children.map(child => child.room)) { (before, after) } else { none }
+}
+
+// The waits and the agreed moves are the report's, which outlook.tests checks.
+fn broken_in(center: Roster) -> List<Int> {
+  enrolled = Roster { ..center, children: center.children.filter(each => each.room is not none) }
+  promised = center.children.filter(each => each.room is none)
+  model.broken_promises(outlook.assess(enrolled, Map()).plan.roster, promised)
+}
+
+test "it's refused just when the slow model breaks that promise now, and a kept one afterward" {
+  set_time_limit(120s)
+  var seen = Map<(Bool, Bool), Int>()
+  for seed in 0..3_000 {
+    var rng = random.new(u64(seed))
+    (before, after) = drawn_arrival(edit rng) else continue
+    broken = broken_in(before)
+    (is_threatened, costs_another) =
+      (broken.has(20), broken_in(after).any(id => not broken.has(id)))
+    seen.increment((is_threatened, costs_another))
+
+    for guide in guides.for_center(edit rng, before) {
+      expect (seed, takes_a_kept_place(before, after, 20, guide))
+        == (seed, is_threatened and costs_another)
+    }
+  }
+
+  expect seen.size == 4 and seen.all((_, count) => count > 5)
+}
+
+test "wherever a search gives up, the answer is the full search's or the child is enrolled" {
+  set_time_limit(120s)
+  var let_in = 0, refused_anyway = 0
+  for seed in 0..3_000 {
+    var rng = random.new(u64(seed))
+    (before, after) = drawn_arrival(edit rng) else continue
+    guide = guides.for_center(edit rng, before)[seed % 3]
+    expected = takes_a_kept_place(before, after, 20, guide)
+
+    for effort in guides.small_efforts(edit rng) {
+      is_exact = [before, after].all(center => outlook.assess(center, guide, effort).is_exact)
+      if takes_a_kept_place(before, after, 20, guide, effort) {
+        expect (seed, expected) == (seed, true)
+        if not is_exact { refused_anyway += 1 }
+      } else if expected {
+        expect (seed, is_exact) == (seed, false)
+        let_in += 1
+      }
+    }
+  }
+
+  expect let_in > 20 and refused_anyway > 0
+}

@@ -1,11 +1,12 @@
 #!/usr/bin/env python3
 """Runs two copies of the built server on one database. It races them for the last places in a
 room, and then takes the largest center that's allowed through each route that plans."""
+import itertools
 import random
 from concurrent.futures import ThreadPoolExecutor
 from datetime import date, datetime, timedelta, timezone
 
-from service import PORTS, TODAY, WEEK, Center, expect, months_after, running
+from service import GUM, PORTS, TODAY, WEEK, Center, ask_for_a_baby, expect, fill, months_after, running
 
 
 def race_for_the_last_places():
@@ -30,6 +31,18 @@ def race_to_fill_a_room():
     with ThreadPoolExecutor(12) as pool:
         replies = pool.map(lambda port: center.send("POST", "/children", child, port), PORTS * 6)
     assert sorted(status for status, _ in replies) == [201] * 3 + [409] * 9
+
+
+def offer_despite_another_copy():
+    """Each rename would outdate the offer's plan, so they have to wait for it."""
+    center = Center()
+    [[child, *_], *_] = fill(center, GUM)
+    expect(200, center.send("PATCH", "", {"planning_months": 12}))
+    with ThreadPoolExecutor(1) as pool:
+        offer = pool.submit(center.timed, 201, "POST", ask_for_a_baby(center) + "/offer")
+        for count in itertools.takewhile(lambda _: not offer.done(), itertools.count()):
+            expect(200, center.send("PATCH", f"/children/{child['id']}", {"name": str(count)}, PORTS[1]))
+        offer.result()
 
 
 def date_at_age(child, months):
@@ -244,4 +257,5 @@ with running(PORTS):
     for _ in range(10):
         race_for_the_last_places()
         race_to_fill_a_room()
+    offer_despite_another_copy()
     plan_the_largest_center()

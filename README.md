@@ -19,7 +19,7 @@ In production, set `DATABASE_URL` and run the program by itself. It listens on `
 
 ### When centers are busy
 
-Planning runs on helper threads and holds no database connection, so `/healthz` and other centers'
+Planning runs on helper threads, outside the write's transaction, so `/healthz` and other centers'
 calls don't wait for it. In each copy, a center's writes run one at a time, and so do its plans,
 openings and what-ifs. Its other reads never wait for those.
 
@@ -28,9 +28,8 @@ plans and calls that don't plan are still answered promptly. A call has 30 s in 
 wait for the center's earlier calls. After that a write gets 503 and has saved nothing, and a read
 gets 503 or 504, so try again later. If that's common, add cores or copies.
 
-A write doesn't wait for planning in another copy. If it changes the center's rooms, children or
-promises, that copy plans again before it saves anything. So an unbroken stream of such changes can
-use up a slow offer's 30 s, unless each center's calls all go to one copy.
+If another copy changes the center while a write is planning, that write plans again before it saves
+anything, and this time the center's writes in other copies wait for it.
 
 ## An example
 

@@ -4,15 +4,16 @@
 // So when a handler wants an answer that it lacks, it's rolled back, the answer is worked out on a
 // helper thread, and the handler is run again from the top. It only gets that answer if it asks the
 // very same question, from rows that it has read with the center locked. So what it saves is right
-// even if another copy of the server has changed the center in between.
+// even if another copy of the server has changed the center in between. It then plans again, with
+// the other copies held back so that it can finish.
 import error
 import type_parts
-import server/db { Tx }
+import server/db { Recorded, Tx }
 import server/http { Input, SignedIn }
 import server/marks
 import server/repeats
-import server/row_ids
-import server/verbs
+import server/row_ids { Searchable }
+import server/verbs { Outcome }
 import ./access { Director }
 import ./turns
 
@@ -40,34 +41,50 @@ pub fn Planner.ask(self, take question: Q) -> Q.Answer fails Unanswered<Q> {
   fail Unanswered { question }
 }
 
+pub type Handler<Q: Question, A: record of Input, R> = pure fn(
+  Director,
+  edit Tx,
+  Planner<Q>,
+  ..A,
+) -> R fails error.Error | Unanswered<Q> allowing marks.InTx
+
 // Like `Verbs.change`, for a director.
-pub fn change<Q: Question, A: record of Input, R: row_ids.Searchable + verbs.Outcome of db.Recorded>(
+pub fn change<Q: Question, A: record of Input, R: Searchable + Outcome of Recorded>(
   edit router: http.Router<Text>,
   route: Route<A>,
-  handler: pure fn(
-    Director,
-    edit Tx,
-    Planner<Q>,
-    ..A,
-  ) -> R fails error.Error | Unanswered<Q> allowing marks.InTx,
+  handler: Handler<Q, A, R>,
 ) {
   from handler
 
   router.with(turns.planning_limits, group => group.writes(route.planned, call => {
-    key = repeats.key_sent(call)
-    var planner = Planner<Q> { latest: none }
-    loop {
-      return verbs.change_once<http.Router<Text>, Director, A, R, Unanswered<Q>>(
-        call,
-        key,
-        :optional,
-        (director, edit tx) => handler(director, edit tx, planner, ..call.inputs<A>()),
-      ) catch Unanswered { question } {
-        planner = call.request.compute(() => Planner<Q> { latest: (question, question.work_out()) })
-        continue
-      }
+    plan_and_save<Q, A, R>(call, handler) catch Unanswered { .. } {
+      turns.hold_back_other_copies(call.sent().param_int("center"), () => {
+        loop {
+          return plan_and_save<Q, A, R>(call, handler) catch Unanswered { .. } { continue }
+        }
+      })
     }
   }))
+}
+
+// It fails with Unanswered if the question has changed by the time that it has the answer.
+fn plan_and_save<Q: Question, A: record of Input, R: Searchable + Outcome of Recorded>(
+  call: http.Call<SignedIn<Text>>,
+  handler: Handler<Q, A, R>,
+) -> http.Response {
+  var planner = Planner<Q> { latest: none }
+  loop {
+    return verbs.change_once<http.Router<Text>, Director, A, R, Unanswered<Q>>(
+      call,
+      repeats.key_sent(call),
+      :optional,
+      (director, edit tx) => handler(director, edit tx, planner, ..call.inputs<A>()),
+    ) catch Unanswered { question } {
+      if planner.latest is not none { fail Unanswered { question } }
+      planner = call.request.compute(() => Planner<Q> { latest: (question, question.work_out()) })
+      continue
+    }
+  }
 }
 
 // A method and a path, which are checked against the handler's inputs when the program is built.

@@ -110,6 +110,19 @@ list another that it keeps now. The director can then move or take back either o
 If the search gives up before it can tell, the child is enrolled. Adding a child directly is never
 refused for that.
 
+### The oldest room
+
+A child with no last day leaves on outgrowing the oldest room. The records can't tell who will stay
+on, so take care when you change which room that is:
+
+- **Adding an older room makes every such child need a place in it,** and so does each new baby. A
+  room for 60 to 144 months with no places turns even an empty center's offer into `no_place`.
+- **Deleting the oldest room plans children out of the center sooner,** even if it was empty. The plan
+  lists no trouble, and only shows them leaving. Their places are then offered from that day.
+
+So leave out a room that children don't move up to, such as after-school care, or keep it as a center
+of its own.
+
 ## What's proved, and what isn't
 
 **Checked on every plan.** The search only proposes a plan. Before its moves are shown or an offer

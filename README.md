@@ -173,6 +173,7 @@ only tested: one adds months to a date, and the other tells which weekday a day 
 - If the search shows that a promise can't be kept, it's only enrolled if each other promise is in the
   plan afterward, or was listed before, or is one that the search then gives up on. That the first
   report is on the center as it was before, and that a refusal undoes the write, are only tested.
+- Every search is handed to the server library's `compute`, which runs it on a helper thread.
 - The list of a plan's moves has each change of room in that plan, and no move that the plan doesn't
   make. The moves behind an offer are also ones that it makes.
 
@@ -208,27 +209,43 @@ only tested: one adds months to a date, and the other tells which weekday a day 
   server's code.
 - That simultaneous offers never share a place, even from two copies of the server, and that
   simultaneous writes never crowd a room, or agree two moves or move two starts to one place.
+- That `/healthz` and another center's calls are answered within a second while a large center plans,
+  with dozens of its calls waiting, and that each plan, opening, what-if, offer, agreement and moved
+  start is answered within 10 s. Scripts time these on the built server. slow/layouts.py tries more
+  centers, and has to be run by hand.
 - That parents see nothing of other families, and centers nothing of each other, on every route that
   they can call. A parent's replies are also compared byte for byte with and without another
   family's account, requests, offer and child. The date of their own offer does depend on other
   families, and how long a reply takes isn't compared.
 
-**The search can give up.** Packing part-time weeks into rooms is a hard problem, so its effort is
-limited. In made-up centers, that mattered where several full rooms had the same ages and many
-children were part-time: there it affected a fifth to a half of the offers. Such an offer is as safe
-as any other, but says `"is_earliest": false`, since an earlier date wasn't ruled out. If it finds
-no date at all, the refusal is `undecided`. A report says `"is_exact": false` if it may list more
-trouble than there is. That can be much more: with two full rooms for each age and some 70 promises,
-asking about one very long stay could list half of them. At 500 children in 40 rooms, an offer took
-about 0.15 s, and the report on a badly overfull center 3 to 5 s. An offer in a center that's short
-begins with that report, so it can take as long, and the center's other writes wait for it.
+**The search can give up.** Packing children into rooms is a hard problem, so its effort is limited.
+That matters in ordinary centers, even if nobody is part-time. Of 14 made-up centers with two full
+rooms for each age, and about 100 children who all come all week, 9 had a plan that wasn't exact, and
+so could make no offer. Where several full rooms had the same ages and many children were part-time,
+it affected a fifth to a half of the offers.
+
+An offer that's made anyway is as safe as any other, but says `"is_earliest": false`, since an earlier
+date wasn't ruled out. If no date is found, or the center is short and its plan isn't exact, the
+refusal is `undecided`. A report says `"is_exact": false` if it may list more trouble than there is.
+That can be much more: with two full rooms for each age and some 70 promises, asking about one very
+long stay could list half of them.
+
+**If it gives up, try a shorter period,** by setting the center's `planning_months` to 12. That helped
+in two of the three centers in which it was tried. An offer is then only checked for that long, and
+may cause a shortage just beyond it.
+
+**How long it takes.** At 500 children in 40 rooms, an offer took about 0.1 s. The slowest report in
+hundreds of made-up centers took under 3 s, and that was in one which was badly overfull. An offer in
+a center that's short begins with that report, and the center's other writes wait for it. Enrolling
+takes one report if anyone else is promised a place, or two if this promise is threatened. The limit
+is on work and not on time, so a slower machine gives the same answers, later.
 
 Agreeing a move takes one report too, which was about 0.04 s at 500 children. Where rooms had the
 same ages and most children's moves were agreed for dates picked at random, the later ones were often
 `undecided`. A report that gives up on a wait lists every agreed move as threatened.
 
 Moving a start takes one report, or two if the plan then lists any trouble. That was 0.1 to 0.3 s at
-500 children, and about 5 s when the center was badly overfull. While reports give up on a wait or a
+500 children, and 1 to 3 s when the center was badly overfull. While reports give up on a wait or a
 promise, most moves are `undecided`, even to a later date.
 
 NOTES.md has the decisions that the spec left open. To read the code, start with src/plan.stet and

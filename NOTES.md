@@ -1,11 +1,7 @@
 # Notes
 
 ## Open questions about the spec
-- **May a start be moved if that threatens another promise only by reviving a third?** A later start
-  can free a place for a threatened promise, which then pushes out one that was offered after it.
-  Here that's `no_place`, by rule 3. The director can first move or take back the threatened one.
-- **May a start be moved to the place that the plan suggests for another, threatened promise?** Here
-  it may, since a `could_start_on` holds no place. The other's suggestion then changes.
+None.
 
 ## Rules that must always hold
 1. No room is planned to have more children than its capacity, on any day.
@@ -131,5 +127,8 @@
     later one's place.
   - `undecided`: the search gave up before it could tell. That includes giving up on whether another
     promise is kept now, unless it's kept afterward.
+- It's `no_place` even if the new threat only comes from reviving another promise, which then pushes
+  out a third. The director can first move or take back the threatened one.
+- A `could_start_on` holds no place, so another start may be moved there. The suggestion then changes.
 - Waits and threats that the plan already lists don't stop a move, so it's never `center_overfull`.
 - If the old date had stretched a shortened period, the new one is judged in the period that's left.

@@ -6,6 +6,7 @@ import server/scenarios { Reply }
 import server/test_db
 import ./database
 import ./main
+import ./replies { moves_in, outcome, troubles_in }
 import ./samples
 import ./scenes { TestCenter, go_to, open_center, tangled_center, test_keys, with_server }
 
@@ -27,23 +28,17 @@ fn open_acorn(
   Acorn { center, infants: lower, toddlers: upper, ivy }
 }
 
-// Agrees Ivy's move to the toddlers, and returns "agreed" or the code of the refusal. What-if has
+// Agrees Ivy's move to the toddlers, and returns "ok" or the code of the refusal. What-if has
 // to have shown the same plan or refusal.
 fn Acorn.agree(self, on: Str) -> Text {
   what_if = @what_if(on)
   reply = @center.agree(@ivy, on, @toddlers)
   expect what_if.body == if reply.status() == 200 { @center.get("/plan").body } else { reply.body }
-  verdict(reply)
+  outcome(reply)
 }
 
 fn Acorn.what_if(self, on: Str) -> Reply {
   @center.get("/children/{@ivy}/what-if?move_on={on}&room_id={@toddlers}")
-}
-
-fn verdict(reply: Reply) -> Text {
-  if reply.status() == 200 { return "agreed" }
-  expect reply.status() == 409
-  reply.text_at("code")
 }
 
 fn Acorn.ivys_agreement(self) -> Text { @center.get("/children").json_at("items.0.agreed_move") }
@@ -62,30 +57,6 @@ fn Acorn.ask_for_bea(self) -> Int {
   @center.request_for("Bea", "2026-11-01", wanted_from: "2027-02-01")
 }
 
-fn moves_in(reply: Reply) -> List<Text> {
-  var moves = List<Text>()
-  body = json.parse(reply.body)
-  for move in body.at("moves").items() {
-    (name, to) =
-      (move.at("child").at("name").text(), move.at("to").at("name").opt_text() else "home")
-    mark = if move.at("is_agreed").bool() { ", as agreed" } else { "" }
-    moves.push("{move.at("date").text()} {name} to {to}{mark}")
-  }
-
-  moves
-}
-
-fn threatened_in(reply: Reply) -> List<Text> {
-  var moves = List<Text>()
-  body = json.parse(reply.body)
-  for move in body.at("threatened_moves").items() {
-    (name, to) = (move.at("child").at("name").text(), move.at("to").at("name").text())
-    moves.push("{move.at("on").text()} {name} to {to}")
-  }
-
-  moves
-}
-
 test "a refusal leaves an agreement as it is, and the agreed room can't be deleted" {
   with_server(() => {
     acorn = open_acorn()
@@ -98,7 +69,7 @@ test "a refusal leaves an agreement as it is, and the agreed room can't be delet
     expect acorn.agree("2027-02-26") == "too_young"
     expect acorn.agree("2027-06-05") == "unsuitable_move"
     expect acorn.agree("2027-01-08") == "unsuitable_move"
-    expect verdict(center.agree(ivy, "2027-06-01", infants)) == "unsuitable_move"
+    expect outcome(center.agree(ivy, "2027-06-01", infants)) == "unsuitable_move"
     expect center.agree(ivy, "2027-02-30", toddlers).status() == 400
     expect center.agree(ivy, "2027-06-01", 99).status() == 400
 
@@ -120,20 +91,20 @@ test "a refusal leaves an agreement as it is, and the agreed room can't be delet
 test "a move may be agreed from today through the child's last day or the period's" {
   with_server(() => {
     acorn = open_acorn(infants: (2, 24, 1), toddlers: (6, 25, 1))
-    expect acorn.agree("2027-01-11") == "agreed"
-    expect acorn.agree("2028-03-01") == "agreed"
+    expect acorn.agree("2027-01-11") == "ok"
+    expect acorn.agree("2028-03-01") == "ok"
     expect acorn.agree("2028-03-31") == "no_place"
     expect acorn.agree("2028-04-03") == "unsuitable_move"  // She has outgrown the toddlers.
 
     acorn.center.set_last_day(acorn.ivy, "2027-04-29")
     expect acorn.agree("2027-04-30") == "unsuitable_move"
-    expect acorn.agree("2027-04-29") == "agreed"
+    expect acorn.agree("2027-04-29") == "ok"
 
     // Her agreement stretches the period, until it's replaced.
     _ = acorn.center.patch("", `{"planning_months":1}`)
     expect acorn.center.get("/plan").text_at("planned_through") == "2027-04-29"
-    expect acorn.agree("2027-04-29") == "agreed" and acorn.agree("2027-01-12") == "agreed"
-    expect acorn.agree("2027-02-11") == "unsuitable_move" and acorn.agree("2027-02-10") == "agreed"
+    expect acorn.agree("2027-04-29") == "ok" and acorn.agree("2027-01-12") == "ok"
+    expect acorn.agree("2027-02-11") == "unsuitable_move" and acorn.agree("2027-02-10") == "ok"
 
     acorn.center.set_last_day(acorn.ivy, "2027-01-08")
     expect acorn.agree("2027-01-11") == "unsuitable_move"
@@ -155,8 +126,8 @@ test "a move isn't agreed if another child would wait a day" {
     Acorn { center, toddlers, .. } = open_acorn(infants: (2, 12, 1), toddlers: (12, 30, 1))
     preschool = center.add_room("Preschool", 24, 60, capacity: 2).int_at("id")
     tom = center.add_child("Tom", "2025-01-01", toddlers).int_at("id")
-    expect verdict(center.agree(tom, "2027-03-02", preschool)) == "no_place"
-    expect verdict(center.agree(tom, "2027-03-01", preschool)) == "agreed"
+    expect outcome(center.agree(tom, "2027-03-02", preschool)) == "no_place"
+    expect outcome(center.agree(tom, "2027-03-01", preschool)) == "ok"
   })
 }
 
@@ -165,7 +136,7 @@ test "a child who waits can have their move agreed for the day that the wait end
     acorn = open_acorn(infants: (2, 12, 1), toddlers: (12, 24, 1))
     _ = acorn.center.add_child("Tom", "2025-06-01", acorn.toddlers)
     expect acorn.center.troubles() == ["Ivy waits from 2027-03-01 through 2027-05-31"]
-    expect acorn.agree("2027-06-02") == "no_place" and acorn.agree("2027-06-01") == "agreed"
+    expect acorn.agree("2027-06-02") == "no_place" and acorn.agree("2027-06-01") == "ok"
     expect acorn.center.troubles() == ["Ivy waits from 2027-03-01 through 2027-05-31"]
   })
 }
@@ -174,7 +145,7 @@ test "recording any change of room ends an agreement, and no other change does" 
   with_server(() => {
     acorn = open_acorn()
     Acorn { center, ivy, infants, .. } = copy acorn
-    expect acorn.agree("2027-06-01") == "agreed"
+    expect acorn.agree("2027-06-01") == "ok"
 
     renamed = center.patch("/children/{ivy}", `{"name":"Iva","weekdays":["friday"]}`)
     for reply in [renamed, center.move(ivy, infants)] {
@@ -200,11 +171,11 @@ test "moves that are agreed at the same time never share a place" {
     ids = others + [acorn.ivy]
     for id in ids { center.set_last_day(id, "2027-07-30") }
 
-    verdicts = simulate(
+    outcomes = simulate(
       only: [],
-      () => tasks.map_index(3, at => verdict(center.agree(ids[at], "2027-06-01", toddlers))),
+      () => tasks.map_index(3, at => outcome(center.agree(ids[at], "2027-06-01", toddlers))),
     )
-    expect verdicts.sorted() == ["agreed", "no_place", "no_place"]
+    expect outcomes.sorted() == ["no_place", "no_place", "ok"]
   })
 }
 
@@ -217,8 +188,8 @@ test "a move is undecided if the search gave up on it, but not if it gave up on 
     (open, shut) = (center.add_room("Open", 0, 2), center.add_room("Shut", 0, 2, capacity: 0))
     pia = center.add_child("Pia", "2027-02-20", cribs).int_at("id")
     expect center.get("/plan").json_at("is_exact") == "false"
-    expect verdict(center.agree(pia, "2027-03-10", open.int_at("id"))) == "agreed"
-    expect verdict(center.agree(pia, "2027-03-10", shut.int_at("id"))) == "no_place"
+    expect outcome(center.agree(pia, "2027-03-10", open.int_at("id"))) == "ok"
+    expect outcome(center.agree(pia, "2027-03-10", shut.int_at("id"))) == "no_place"
 
     // Nine newborns outgrow their room, and no two of them can share one of the eight places.
     newborns = center.add_room("Newborns", 0, 2, capacity: 9).int_at("id")
@@ -228,8 +199,9 @@ test "a move is undecided if the search gave up on it, but not if it gave up on 
       expect center.patch("/children/{id}", weekdays).status() == 200
     }
 
-    expect verdict(center.agree(pia, "2027-03-11", open.int_at("id"))) == "undecided"
-    expect threatened_in(center.get("/plan")) == ["2027-03-10 Pia to Open"]
+    expect outcome(center.agree(pia, "2027-03-11", open.int_at("id"))) == "undecided"
+    expect troubles_in(center.get("/plan")).filter(each => each.contains("can't move"))
+      == ["Pia can't move to Open on 2027-03-10"]
   })
 }
 
@@ -241,12 +213,12 @@ test "an agreed move is planned though nobody needs the crib, and an offer waits
     bea = acorn.ask_for_bea()
     expect acorn.center.get("/requests/{bea}/opening").text_at("starts_on") == "2027-03-01"
 
-    expect acorn.agree("2027-06-01") == "agreed"
+    expect acorn.agree("2027-06-01") == "ok"
     expect moves_in(acorn.center.get("/plan"))
-      == ["2027-06-01 Ivy to Toddlers, as agreed", "2029-03-01 Ivy to home"]
+      == ["2027-06-01 Ivy: Infants to Toddlers, as agreed", "2029-03-01 Ivy: Toddlers to home"]
     expect acorn.center.offer(bea).text_at("starts_on") == "2027-06-01"
     expect moves_in(acorn.center.get("/requests/{bea}/opening"))[..2]
-      == ["2027-06-01 Ivy to Toddlers, as agreed", "2027-06-01 Bea to Infants"]
+      == ["2027-06-01 Ivy: Infants to Toddlers, as agreed", "2027-06-01 Bea: home to Infants"]
   })
 }
 
@@ -267,13 +239,13 @@ test "holding a child back threatens a promise, which that family isn't told" {
       == "2027-06-01"
     expect acorn.ivys_agreement() == "null" and center.get("/plan").body == plan.body
 
-    expect acorn.agree("2027-06-01") == "agreed"
+    expect acorn.agree("2027-06-01") == "ok"
     expect center.troubles() == ["Bea could start on 2027-06-01"]
     expect ann.get("{center.path}/requests/{bea}").body == seen.body
 
     expect center.delete("/children/{acorn.ivy}/agreed-move").status() == 204
     expect center.troubles() == []
-      and moves_in(center.get("/plan"))[0] == "2027-03-01 Ivy to Toddlers"
+      and moves_in(center.get("/plan"))[0] == "2027-03-01 Ivy: Infants to Toddlers"
   })
 }
 
@@ -281,12 +253,12 @@ test "a longer stay threatens an agreed move, which stops offers until it's agre
   with_server(() => {
     acorn = open_acorn(toddlers: (12, 36, 1))
     (center, tom) = (copy acorn.center, acorn.add_tom(last_day: "2027-05-31"))
-    expect acorn.agree("2027-05-31") == "no_place" and acorn.agree("2027-06-01") == "agreed"
+    expect acorn.agree("2027-05-31") == "no_place" and acorn.agree("2027-06-01") == "ok"
 
     what_if = center.get("/children/{tom}/what-if?last_day=2027-06-30")
     expect what_if.json_at("threatened_moves")
       == `[{"child":{"id":1,"name":"Ivy"},"on":"2027-06-01","to":{"id":2,"name":"Toddlers"}}]`
-    expect moves_in(what_if).has("2027-09-01 Ivy to Toddlers")
+    expect moves_in(what_if).has("2027-09-01 Ivy: Infants to Toddlers")
 
     center.set_last_day(tom, "2027-06-30")
     expect center.get("/plan").body == what_if.body
@@ -294,7 +266,7 @@ test "a longer stay threatens an agreed move, which stops offers until it's agre
     expect center.get("/requests/{bea}/opening").text_at("code") == "center_overfull"
     expect center.offer(bea).text_at("code") == "center_overfull"
 
-    expect acorn.agree("2027-07-01") == "agreed" and threatened_in(center.get("/plan")) == []
+    expect acorn.agree("2027-07-01") == "ok" and center.troubles() == []
   })
 }
 
@@ -303,36 +275,38 @@ test "the move that was agreed first is kept, and the other is kept again once i
     acorn = open_acorn(infants: (2, 18, 2))
     center = copy acorn.center
     joe = center.add_child("Joe", "2026-02-01", acorn.infants).int_at("id")
-    expect acorn.agree("2027-04-01") == "agreed"
-    expect verdict(center.agree(joe, "2027-04-01", acorn.toddlers)) == "agreed"
+    expect acorn.agree("2027-04-01") == "ok"
+    expect outcome(center.agree(joe, "2027-04-01", acorn.toddlers)) == "ok"
 
     tom = acorn.add_tom(last_day: "2027-05-31")
-    expect threatened_in(center.get("/plan")) == ["2027-04-01 Joe to Toddlers"]
-    expect moves_in(center.get("/plan"))[0] == "2027-04-01 Ivy to Toddlers, as agreed"
+    expect center.troubles() == ["Joe can't move to Toddlers on 2027-04-01"]
+    expect moves_in(center.get("/plan"))[0] == "2027-04-01 Ivy: Infants to Toddlers, as agreed"
 
     // Agreed anew, Ivy's move would come after Joe's.
     expect acorn.agree("2027-04-01") == "no_place"
 
     center.set_last_day(tom, "2027-03-31")
-    expect threatened_in(center.get("/plan")) == []
-    expect moves_in(center.get("/plan"))[1..3]
-      == ["2027-04-01 Joe to Toddlers, as agreed", "2027-04-01 Ivy to Toddlers, as agreed"]
+    expect center.troubles() == []
+    expect moves_in(center.get("/plan"))[1..3] == [
+      "2027-04-01 Joe: Infants to Toddlers, as agreed",
+      "2027-04-01 Ivy: Infants to Toddlers, as agreed",
+    ]
 
-    expect acorn.agree("2027-04-01") == "agreed"
+    expect acorn.agree("2027-04-01") == "ok"
     center.set_last_day(tom, "2027-05-31")
-    expect threatened_in(center.get("/plan")) == ["2027-04-01 Ivy to Toddlers"]
+    expect center.troubles() == ["Ivy can't move to Toddlers on 2027-04-01"]
   })
 }
 
 test "a corrected birth date threatens an agreed move, and never moves a child too young" {
   with_server(() => {
     acorn = open_acorn()
-    expect acorn.agree("2027-06-01") == "agreed"
+    expect acorn.agree("2027-06-01") == "ok"
     expect acorn.center.patch("/children/{acorn.ivy}", `{"born_on":"2026-07-01"}`).status() == 200
 
     plan = acorn.center.get("/plan")
-    expect threatened_in(plan) == ["2027-06-01 Ivy to Toddlers"]
-    expect moves_in(plan)[0] == "2028-01-03 Ivy to Toddlers"
+    expect troubles_in(plan) == ["Ivy can't move to Toddlers on 2027-06-01"]
+    expect moves_in(plan)[0] == "2028-01-03 Ivy: Infants to Toddlers"
   })
 }
 
@@ -340,10 +314,10 @@ test "a child who leaves before their agreed move stays in their room until then
   with_server(() => {
     acorn = open_acorn()
     center = copy acorn.center
-    expect acorn.agree("2027-06-01") == "agreed"
+    expect acorn.agree("2027-06-01") == "ok"
     center.set_last_day(acorn.ivy, "2027-04-30")
-    expect threatened_in(center.get("/plan")) == []
-    expect moves_in(center.get("/plan")) == ["2027-05-03 Ivy to home"]
+    expect center.troubles() == []
+    expect moves_in(center.get("/plan")) == ["2027-05-03 Ivy: Infants to home"]
     expect center.offer(acorn.ask_for_bea()).text_at("starts_on") == "2027-05-03"
 
     // The period only reaches her move if she's still there.
@@ -360,14 +334,17 @@ test "an overdue agreed move is planned for today, until it's recorded" {
   with_server(() => {
     acorn = open_acorn()
     center = copy acorn.center
-    expect acorn.agree("2027-06-01") == "agreed"
+    expect acorn.agree("2027-06-01") == "ok"
 
     go_to("2027-06-03")
-    expect moves_in(center.get("/plan"))[0] == "2027-06-03 Ivy to Toddlers, as agreed"
+    expect moves_in(center.get("/plan"))[0] == "2027-06-03 Ivy: Infants to Toddlers, as agreed"
     expect acorn.ivys_agreement() == acorn.to_toddlers_on("2027-06-01")
 
     _ = center.patch("/rooms/{acorn.toddlers}", `{"capacity":0}`)
-    expect threatened_in(center.get("/plan")) == ["2027-06-01 Ivy to Toddlers"]
+    expect center.troubles() == [
+      "Ivy waits from 2027-09-01 through 2029-02-28",
+      "Ivy can't move to Toddlers on 2027-06-01",
+    ]
     _ = center.patch("/rooms/{acorn.toddlers}", `{"capacity":1}`)
     expect center.move(acorn.ivy, acorn.toddlers).json_at("agreed_move") == "null"
   })
@@ -415,14 +392,13 @@ test "an offer that's made while a move is being agreed either waits for it or i
     acorn = open_acorn()
     (center, bea) = (copy acorn.center, acorn.ask_for_bea())
     answers = simulate(only: [], () => tasks.map_index(2, at => match at {
-      0 => verdict(center.agree(acorn.ivy, "2027-06-01", acorn.toddlers))
+      0 => outcome(center.agree(acorn.ivy, "2027-06-01", acorn.toddlers))
       else => center.offer(bea).text_at("starts_on")
     }))
 
-    expect threatened_in(center.get("/plan")) == []
     is_offer_first = answers[1] == "2027-03-01"
-    expect answers[0] == "agreed" and (is_offer_first or answers[1] == "2027-06-01")
-    expect center.troubles().size == if is_offer_first { 1 } else { 0 }
+    expect answers[0] == "ok" and (is_offer_first or answers[1] == "2027-06-01")
+    expect center.troubles() == if is_offer_first { ["Bea could start on 2027-06-01"] } else { [] }
   })
 }
 
@@ -444,7 +420,7 @@ test "a child from before there were agreements has none, and can be given one" 
     center = TestCenter { path: "/centers/1", director: scenes.with_token("dana", token) }
     acorn = Acorn { center, infants: 1, toddlers: 2, ivy: 1 }
     expect acorn.ivys_agreement() == "null"
-    expect moves_in(acorn.center.get("/plan")) == ["2027-09-01 Ivy to Toddlers"]
-    expect acorn.agree("2027-06-01") == "agreed"
+    expect moves_in(acorn.center.get("/plan")) == ["2027-09-01 Ivy: Infants to Toddlers"]
+    expect acorn.agree("2027-06-01") == "ok"
   })
 }

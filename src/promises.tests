@@ -1,9 +1,10 @@
 import json
 import keys
 import tasks
-import server/scenarios { Reply, TestClient }
+import server/scenarios { TestClient }
 import ./calendar { Weekday }
 import ./ledger { Move }
+import ./replies { outcome }
 import ./scenes {
   TestCenter, clashing_weeks, tangled_center, full_center, go_to, open_center, skip_days, test_keys,
   with_server,
@@ -150,15 +151,6 @@ test "a search that gives up on every date promises nothing, and doesn't say the
 
 // ## Centers that are short of places
 
-// Makes the offer, and returns its date or its refusal, which the opening has to have shown.
-fn offered(center: TestCenter, id: Int) -> Text {
-  opening = center.get("/requests/{id}/opening")
-  reply = center.offer(id)
-  field = if reply.status() == 201 { "starts_on" } else { "code" }
-  expect opening.text_at(field) == reply.text_at(field)
-  reply.text_at(field)
-}
-
 test "a preschooler who stays the summer doesn't stop the offer of an empty crib" {
   with_server(() => {
     go_to("2027-01-11")
@@ -168,8 +160,9 @@ test "a preschooler who stays the summer doesn't stop the offer of an empty crib
     acorn.set_last_day(acorn.add_child("Pia", "2022-06-15", preschool).int_at("id"), "2027-08-20")
     expect acorn.troubles() == ["Pia waits from 2027-06-15 through 2027-08-20"]
 
-    expect offered(acorn, acorn.request_for("Bea", "2026-10-01", wanted_from: "2027-02-01"))
-      == "2027-02-01"
+    expect acorn.preview_and_offer(
+      acorn.request_for("Bea", "2026-10-01", wanted_from: "2027-02-01")
+    ) == "2027-02-01"
     expect acorn.troubles() == ["Pia waits from 2027-06-15 through 2027-08-20"]
   })
 }
@@ -190,28 +183,29 @@ test "a child who waits keeps their crib, and a threatened promise stops offers 
   with_server(() => {
     (acorn, tom) = ivy_behind_tom()
     bea = acorn.request_for("Bea", "2027-03-01", wanted_from: "2027-05-03")
-    expect offered(acorn, bea) == "2027-06-01"
+    expect acorn.preview_and_offer(bea) == "2027-06-01"
     expect acorn.troubles() == [ivy_waits]
 
     acorn.set_last_day(tom, "2027-06-30")
     expect acorn.troubles().last() == "Bea could start on 2027-07-01"
     cal = acorn.request_for("Cal", "2029-01-01", wanted_from: "2029-06-01")
-    expect offered(acorn, cal) == "center_overfull"
+    expect acorn.preview_and_offer(cal) == "center_overfull"
     expect acorn.offer(cal).contains("Take back the threatened offers, or make room for them.")
 
     expect acorn.delete("/requests/{bea}/offer").status() == 204
-    expect offered(acorn, bea) == "2027-07-01"
+    expect acorn.preview_and_offer(bea) == "2027-07-01"
   })
 }
 
 test "no offer makes a child wait longer, or lets the new child wait" {
   with_server(() => {
     (acorn, _) = ivy_behind_tom()
-    expect offered(acorn, acorn.request_for("Cal", "2025-12-01", wanted_from: "2027-02-01"))
-      == "no_place"
+    expect acorn.preview_and_offer(
+      acorn.request_for("Cal", "2025-12-01", wanted_from: "2027-02-01")
+    ) == "no_place"
 
     bea = acorn.request_for("Bea", "2026-12-01", wanted_from: "2027-02-01")
-    expect offered(acorn, bea) == "2028-03-01"
+    expect acorn.preview_and_offer(bea) == "2028-03-01"
     moves = json.decode<List<Move>>(acorn.get("/requests/{bea}/opening").json_at("moves"))
     expect moves.last()?.to?.id == acorn.get("/rooms").int_at("items.1.id")  // Toddlers
     expect acorn.troubles() == [ivy_waits]
@@ -237,7 +231,7 @@ test "a center that's short offers nothing while its plan isn't exact" {
     newborns = acorn.add_room("Newborns", 0, 1).int_at("id")
     acorn.set_last_day(acorn.add_child("Pia", "2025-01-15", newborns).int_at("id"), "2027-03-05")
     expect acorn.get("/plan").json_at("is_exact") == "false"
-    expect offered(acorn, acorn.request_for("Bea", "2027-01-01", [:friday])) == "undecided"
+    expect acorn.preview_and_offer(acorn.request_for("Bea", "2027-01-01", [:friday])) == "undecided"
   })
 }
 
@@ -270,7 +264,7 @@ fn bea_waiting(cribs: Int = 1, weekdays: [Weekday] = Weekday.all) -> BeasCenter 
 
 fn at_acorn(weekdays: [Weekday] = Weekday.all) -> BeasCenter {
   acorn = bea_waiting(weekdays: weekdays)
-  expect offered(acorn.center, acorn.bea) == "2027-03-01"
+  expect acorn.center.preview_and_offer(acorn.bea) == "2027-03-01"
   acorn
 }
 
@@ -279,14 +273,14 @@ fn at_birch() -> (BeasCenter, Int, Int) {
   birch = bea_waiting(cribs: 2)
   joe = birch.center.add_child("Joe", "2026-03-01", birch.infants).int_at("id")
   cal = birch.center.request_for("Cal", "2026-11-01", wanted_from: "2027-02-01")
-  for id in [birch.bea, cal] { expect offered(birch.center, id) == "2027-03-01" }
+  for id in [birch.bea, cal] { expect birch.center.preview_and_offer(id) == "2027-03-01" }
   (birch, joe, cal)
 }
 
 fn BeasCenter.path(self) -> Text { "{@center.path}/requests/{@bea}" }
 
 fn BeasCenter.accept(self, starts_on: Str) -> Text {
-  standing(@family.post("{@path()}/accept", json.object().put("starts_on", starts_on).finish()))
+  outcome(@family.post("{@path()}/accept", json.object().put("starts_on", starts_on).finish()))
 }
 
 // Returns Bea's status and date, or the code of the refusal. Her family has to see the same
@@ -295,13 +289,7 @@ fn BeasCenter.move_to(self, starts_on: Str) -> Text {
   before = @family.get(@path()).body
   reply = @center.move_start(@bea, starts_on)
   expect @family.get(@path()).body == if reply.status() == 200 { reply.body } else { before }
-  standing(reply)
-}
-
-fn standing(reply: Reply) -> Text {
-  if reply.status() == 409 { return reply.text_at("code") }
-  expect reply.status() == 200
-  "{reply.text_at("status")} {reply.text_at("starts_on")}"
+  outcome(reply)
 }
 
 fn BeasCenter.hold_back(self, child_id: Int) {
@@ -333,7 +321,7 @@ test "a start can be moved back, but not to before there's a place" {
     expect acorn.move_to("2027-05-03") == "offered 2027-05-03"
     expect acorn.move_to("2027-04-01") == "offered 2027-04-01"
     expect acorn.move_to("2027-02-26") == "no_place"
-    expect standing(acorn.family.get(acorn.path())) == "offered 2027-04-01"
+    expect outcome(acorn.family.get(acorn.path())) == "offered 2027-04-01"
   })
 }
 
@@ -390,7 +378,7 @@ test "two threatened promises are moved one at a time" {
 
     expect birch.move_to("2027-06-01") == "offered 2027-06-01"
     expect birch.center.troubles() == ["Cal could start on 2027-06-01"]
-    expect standing(birch.center.move_start(cal, "2027-06-01")) == "offered 2027-06-01"
+    expect outcome(birch.center.move_start(cal, "2027-06-01")) == "offered 2027-06-01"
     expect birch.center.troubles() == []
   })
 }
@@ -409,9 +397,9 @@ test "an overdue start is moved, and enrolling goes by the new date" {
 
     (path, in_infants) =
       ("/requests/{acorn.bea}/enroll", json.object().put("room_id", acorn.infants).finish())
-    expect standing(acorn.center.post(path, in_infants)) == "too_early"
+    expect outcome(acorn.center.post(path, in_infants)) == "too_early"
     go_to("2027-03-15")
-    expect standing(acorn.center.post(path, in_infants)) == "enrolled 2027-03-15"
+    expect outcome(acorn.center.post(path, in_infants)) == "enrolled 2027-03-15"
     expect acorn.move_to("2027-03-15") == "wrong_status"
   })
 }
@@ -466,7 +454,7 @@ test "a place that a move frees can be offered, and the first family can't then 
     acorn = at_acorn()
     expect acorn.move_to("2029-03-01") == "offered 2029-03-01"
     cal = acorn.center.request_for("Cal", "2026-11-01", wanted_from: "2027-02-01")
-    expect offered(acorn.center, cal) == "2027-03-01"
+    expect acorn.center.preview_and_offer(cal) == "2027-03-01"
 
     expect acorn.move_to("2027-05-03") == "no_place"
     expect acorn.center.troubles() == []
@@ -477,19 +465,19 @@ test "a start is moved while a child waits and an agreed move is threatened" {
   with_server(() => {
     (acorn, tom) = ivy_behind_tom()
     bea = acorn.request_for("Bea", "2027-03-01", wanted_from: "2027-05-03")
-    expect offered(acorn, bea) == "2027-06-01"
+    expect acorn.preview_and_offer(bea) == "2027-06-01"
     (ivy, toddlers) =
       (acorn.get("/children").int_at("items.0.id"), acorn.get("/rooms").int_at("items.1.id"))
     expect acorn.agree(ivy, "2027-06-01", toddlers).status() == 200
     acorn.set_last_day(tom, "2027-06-30")
 
-    expect standing(acorn.move_start(bea, "2027-06-30")) == "no_place"
-    expect standing(acorn.move_start(bea, "2027-07-01")) == "offered 2027-07-01"
+    expect outcome(acorn.move_start(bea, "2027-06-30")) == "no_place"
+    expect outcome(acorn.move_start(bea, "2027-07-01")) == "offered 2027-07-01"
     expect acorn.troubles() == [
       "Tom waits from 2027-06-01 through 2027-06-30",
       "Ivy waits from 2027-03-01 through 2027-06-30",
+      "Ivy can't move to Toddlers on 2027-06-01",
     ]
-    expect acorn.get("/plan").int_at("threatened_moves.size") == 1
   })
 }
 
@@ -499,8 +487,8 @@ test "a move that the search gives up on is undecided, and leaves the promise as
     (acorn, _) = tangled_center("acorn", room_count: 8)
     bea = acorn.request_for("Bea", "2027-01-01", clashing_weeks[2])
     expect acorn.offer(bea).text_at("starts_on") == "2027-03-15"
-    expect standing(acorn.move_start(bea, "2027-03-08")) == "undecided"
-    expect standing(acorn.get("/requests/{bea}")) == "offered 2027-03-15"
+    expect outcome(acorn.move_start(bea, "2027-03-08")) == "undecided"
+    expect outcome(acorn.get("/requests/{bea}")) == "offered 2027-03-15"
   })
 }
 
@@ -511,8 +499,8 @@ test "starts that are moved at the same time as each other and an offer never sh
     (cal, dee) = (center.request_for("Cal", "2026-11-01"), center.request_for("Dee", "2026-11-01"))
     _ = center.patch("/rooms/{acorn.toddlers}", `{"capacity":9}`)
     expect acorn.move_to("2028-03-01") == "offered 2028-03-01"
-    expect offered(center, cal) == "2027-03-01"
-    expect standing(center.move_start(cal, "2028-03-01")) == "offered 2028-03-01"
+    expect center.preview_and_offer(cal) == "2027-03-01"
+    expect outcome(center.move_start(cal, "2028-03-01")) == "offered 2028-03-01"
 
     replies = simulate(only: [], () => tasks.map_index(3, at => match at {
       0 => center.move_start(acorn.bea, "2027-03-01")
@@ -533,7 +521,7 @@ test "no other center's director can move a start" {
     expect birch.move_start(acorn.bea, "2027-05-03").status() == 404
     expect birch.director.patch("{acorn.path()}/offer", `{"starts_on":"2027-05-03"}`).status()
       == 404
-    expect standing(acorn.family.get(acorn.path())) == "offered 2027-03-01"
+    expect outcome(acorn.family.get(acorn.path())) == "offered 2027-03-01"
   })
 }
 
@@ -542,7 +530,7 @@ test "no other center's director can move a start" {
 // Cal's family has accepted today, which is Monday 2027-01-11.
 fn cal_accepts_today(center: TestCenter) -> Int {
   cal = center.request_for("Cal", "2026-11-01", wanted_from: "2027-01-11")
-  expect offered(center, cal) == "2027-01-11"
+  expect center.preview_and_offer(cal) == "2027-01-11"
   expect center.post("/requests/{cal}/accept", `{"starts_on":"2027-01-11"}`).status() == 200
   cal
 }
@@ -555,7 +543,7 @@ fn at_hazel() -> Hazel {
   center = open_center("hazel")
   infants = center.add_room("Infants", 2, 18, capacity: 2).int_at("id")
   bea = center.request_for("Bea", "2026-11-01", wanted_from: "2027-02-01")
-  expect offered(center, bea) == "2027-02-01"
+  expect center.preview_and_offer(bea) == "2027-02-01"
   cal = cal_accepts_today(center)
 
   center.set_capacity(infants, 1)
@@ -566,8 +554,8 @@ fn at_hazel() -> Hazel {
 test "a threatened promise isn't enrolled into the place that the plan keeps for another" {
   with_server(() => {
     Hazel { center, infants, cal, .. } = at_hazel()
-    expect standing(center.enroll(cal, infants)) == "threatened"
-    expect standing(center.get("/requests/{cal}")) == "accepted 2027-01-11"
+    expect outcome(center.enroll(cal, infants)) == "threatened"
+    expect outcome(center.get("/requests/{cal}")) == "accepted 2027-01-11"
     expect center.get("/children").int_at("items.size") == 0
     expect center.troubles() == ["Cal could start on no day"]
   })
@@ -582,7 +570,7 @@ test "it's enrolled once the other offer is taken back, or there's room for both
       center.set_capacity(infants, 2)
     }
 
-    expect standing(center.enroll(cal, infants)) == "enrolled 2027-01-11"
+    expect outcome(center.enroll(cal, infants)) == "enrolled 2027-01-11"
     expect center.troubles() == []
   })
 }
@@ -597,7 +585,7 @@ test "a threatened promise that costs nobody else is enrolled, even to wait late
     center.set_capacity(toddlers, 0)
     expect center.troubles() == ["Cal could start on no day"]
 
-    expect standing(center.enroll(cal, infants)) == "enrolled 2027-01-11"
+    expect outcome(center.enroll(cal, infants)) == "enrolled 2027-01-11"
     expect center.troubles() == ["Cal waits from 2028-05-01 through 2029-10-31"]
   })
 }
@@ -606,9 +594,9 @@ test "today's refusals come before that one, and a child who's added directly is
   with_server(() => {
     Hazel { center, infants, cal, .. } = at_hazel()
     closed = center.add_room("Closed", 2, 18, capacity: 0).int_at("id")
-    expect standing(center.enroll(cal, closed)) == "room_full"
+    expect outcome(center.enroll(cal, closed)) == "room_full"
     expect center.correct(cal, "2026-11-12").status() == 200
-    expect standing(center.enroll(cal, infants)) == "too_young"
+    expect outcome(center.enroll(cal, infants)) == "too_young"
 
     expect center.add_child("Dee", "2026-11-01", infants).status() == 201
     expect center.troubles().has("Bea could start on no day")
@@ -627,7 +615,7 @@ test "a child is enrolled if the search gives up on whether that takes another's
     last = plan.int_at("threatened_promises.0.child.id")
     expect acorn.post("/requests/{last}/accept", `{"starts_on":"2027-03-01"}`).status() == 200
     open = acorn.get("/rooms").int_at("items.1.id")
-    expect standing(acorn.enroll(last, open)) == "enrolled 2027-03-01"
+    expect outcome(acorn.enroll(last, open)) == "enrolled 2027-03-01"
     expect acorn.get("/plan").text_at("threatened_promises.0.child.name") == "Kid 7"
   })
 }
@@ -642,7 +630,7 @@ test "enrolling at the same time as a room is cut is judged before the cut or af
     }))
 
     expect replies[1].status() == 200
-    expect (standing(replies[0]), center.troubles()[0]) is (
+    expect (outcome(replies[0]), center.troubles()[0]) is (
       "enrolled 2027-01-11",
       "Bea could start on no day",
     ) | ("threatened", "Cal could start on no day")
@@ -671,6 +659,6 @@ test "without the oldest room, a child leaves on outgrowing the next, and their 
     expect acorn.delete("/rooms/{toddlers}").status() == 204
 
     expect acorn.troubles() == [] and acorn.get("/plan").json_at("moves.0.to") == "null"
-    expect offered(acorn, acorn.request_for("Bea", "2027-01-01")) == "2027-04-01"
+    expect acorn.preview_and_offer(acorn.request_for("Bea", "2027-01-01")) == "2027-04-01"
   })
 }

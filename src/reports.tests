@@ -1,8 +1,9 @@
 import keys
 import random
-import server/scenarios { Reply }
+import server/scenarios
 import ./guides
 import ./model
+import ./replies { moves_in, troubles_in }
 import ./scenes {
   TestCenter, clashing_weeks, tangled_center, full_center, open_center, skip_days, test_keys,
   with_server,
@@ -10,17 +11,6 @@ import ./scenes {
 
 with scenarios
 with Keys, keys.KeyChecks = test_keys()
-
-fn moves_in(reply: Reply) -> List<Text> {
-  json.decode<List<ShownMove>>(reply.json_at("moves")).map(
-    move => "{move.date} {move.child.name}: {move.from?.name else "home"} to {move.to?.name else "home"}"
-  )
-}
-
-fn waits_in(reply: Reply) -> List<Text> {
-  json.decode<PlanReport>(reply.body).children_without_room
-    .map(wait => "{wait.child.name} from {wait.from} through {wait.through}")
-}
 
 fn chain_on(date: Str) -> List<Text> {
   [
@@ -111,9 +101,11 @@ test "a child who waits twice needs a place in between, and that can threaten a 
     acorn.set_last_day(tom, "2027-04-07")
     plan = acorn.get("/children/{ivy}/what-if?last_day=2030-10-31")
     expect moves_in(plan).has("2027-04-08 Ivy: Infants to Toddlers")
-    expect plan.text_at("threatened_promises.0.could_start_on") == "2028-10-02"
-    expect waits_in(plan)
-      == ["Ivy from 2027-04-01 through 2027-04-07", "Ivy from 2030-10-01 through 2030-10-31"]
+    expect troubles_in(plan) == [
+      "Ivy waits from 2027-04-01 through 2027-04-07",
+      "Ivy waits from 2030-10-01 through 2030-10-31",
+      "Bea could start on 2028-10-02",
+    ]
   })
 }
 
@@ -225,7 +217,7 @@ test "a promise isn't called safe because the search gave up on an earlier one" 
   })
 }
 
-fn standing(found: Outlook, id: Int) -> Text {
+fn opening_verdict(found: Outlook, id: Int) -> Text {
   _ = promised_opening(found, id) catch refusal { return refusal.code }
   "kept"
 }
@@ -241,7 +233,7 @@ test "wherever a search gives up, a promise's opening has the full search's verd
     for effort in guides.small_efforts(edit rng) {
       hurried = outlook.assess(center, Map(), effort)
       for promised in center.children.filter(each => each.room is none) {
-        verdict = standing(hurried, promised.id)
+        verdict = opening_verdict(hurried, promised.id)
         if verdict == "undecided" and not hurried.is_exact {
           undecided += 1
         } else {

@@ -7,6 +7,7 @@ import time { Date }
 import server/scenarios { Reply, TestClient, day, move_clock }
 import ./ledger { Agreed, Asked, Enrolled, Ledger, Move, Report, days_from, months_from }
 import ./model
+import ./replies { outcome }
 import ./roster { Room }
 import ./scenes { TestCenter, open_center, test_keys, with_server }
 
@@ -278,11 +279,11 @@ fn Run.agree(edit self) {
   before = json.decode<Report>(@center.get("/plan").body)
   what_if = @center.get("/children/{id}/what-if?move_on={move.on}&room_id={move.room_id}")
   reply = @center.agree(id, "{move.on}", move.room_id)
-  verdict = if reply.status() == 200 { "agreed" } else { reply.text_at("code") }
+  verdict = outcome(reply)
   @seen.add("move: {verdict}")
 
   plan = @center.get("/plan").body
-  expect what_if.body == if verdict == "agreed" { plan } else { reply.body }
+  expect what_if.body == if verdict == "ok" { plan } else { reply.body }
   if @ledger.objection(@ledger.children[at], move) is some(code) {
     expect verdict == code
     return
@@ -295,12 +296,11 @@ fn Run.agree(edit self) {
   }
 
   // So does `after` if the move was refused, and then the waits that decided it aren't shown.
-  has_right_waits = verdict == "agreed"
-    or changed.has_same_period(@ledger)
-    or after.children_without_room.is_empty()
+  has_right_waits =
+    verdict == "ok" or changed.has_same_period(@ledger) or after.children_without_room.is_empty()
   expect verdict
-    == if has_right_waits and changed.keeps_agreement(id, after) { "agreed" } else { "no_place" }
-  if verdict == "agreed" { @ledger = changed }
+    == if has_right_waits and changed.keeps_agreement(id, after) { "ok" } else { "no_place" }
+  if verdict == "ok" { @ledger = changed }
 }
 
 fn Run.end_agreement(edit self) {
@@ -353,7 +353,7 @@ fn Run.advance_request(edit self) {
 
   // A director is told the date that the family was, however long ago that is.
   if request.starts_on is some(promised) {
-    shown = date_or_refusal(@center.get("{path}/opening"))
+    shown = outcome(@center.get("{path}/opening"))
     expect shown == "{promised}" or shown == "threatened"
     if promised < @ledger.today { @seen.add("overdue promise") }
   }
@@ -373,16 +373,11 @@ fn Run.advance_request(edit self) {
   }
 }
 
-fn date_or_refusal(reply: Reply) -> Text {
-  reply.text_at(if reply.status() == 409 { "code" } else { "starts_on" })
-}
-
 fn Run.offer(edit self, at: Size) {
   request = copy @ledger.requests[at]
   before = json.decode<Report>(@center.get("/plan").body)
   expected = @ledger.answer(request, before)
-  expect date_or_refusal(@center.get("/requests/{request.id}/opening")) == expected
-  expect date_or_refusal(@center.offer(request.id)) == expected
+  expect @center.preview_and_offer(request.id) == expected
 
   starts_on = Date.parse(expected) else {
     @seen.add(expected)
@@ -434,7 +429,7 @@ fn Run.move_start(edit self) {
   suggested = before.threatened_promises.first_where(each => each.child.id == id)?.could_start_on
   date = if suggested is some(later) and @rng.chance(0.5) { later } else { @draw_start(request) }
   reply = @center.move_start(id, "{date}")
-  verdict = if reply.status() == 200 { "moved" } else { reply.text_at("code") }
+  verdict = if reply.status() == 200 { "moved" } else { outcome(reply) }
   @seen.add("start: {verdict}")
 
   if not request.is_promised() {
@@ -545,8 +540,8 @@ test "these runs keep every rule, and between them reach each kind of trouble" {
       "center_overfull",
       "corrected promise",
       "enrolled",
-      "move: agreed",
       "move: no_place",
+      "move: ok",
       "move: too_young",
       "move: unsuitable_move",
       "no_place",

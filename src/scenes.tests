@@ -8,6 +8,7 @@ import server/test_db
 import ./calendar { Weekday }
 import ./database
 import ./main
+import ./replies { outcome, troubles_in }
 import ./samples
 
 const admin_token: Str = "the admin's token for tests"
@@ -129,6 +130,13 @@ pub fn TestCenter.request(
 
 pub fn TestCenter.offer(self, request_id: Int) -> Reply { @post("/requests/{request_id}/offer") }
 
+// Makes the offer, and returns its date or its refusal, which the opening has to have shown.
+pub fn TestCenter.preview_and_offer(self, request_id: Int) -> Text {
+  shown = outcome(@get("/requests/{request_id}/opening"))
+  expect outcome(@offer(request_id), success: 201) == shown
+  shown
+}
+
 pub fn TestCenter.move_start(self, request_id: Int, starts_on: Str) -> Reply {
   @patch("/requests/{request_id}/offer", json.object().put("starts_on", starts_on).finish())
 }
@@ -153,23 +161,11 @@ pub fn TestCenter.correct(self, request_id: Int, born_on: Str) -> Reply {
   @patch("/requests/{request_id}", json.object().put("born_on", born_on).finish())
 }
 
-// Describes each wait and each threat in the plan, which has to be exact.
+// Describes each wait, threatened move and threatened promise in the plan, which has to be exact.
 pub fn TestCenter.troubles(self) -> List<Text> {
-  plan = json.parse(@get("/plan").body)
-  expect plan.at("is_exact").bool()
-
-  var troubles = List<Text>()
-  for each_wait in plan.at("children_without_room").items() {
-    (from, through) = (each_wait.at("from").text(), each_wait.at("through").text())
-    troubles.push("{each_wait.at("child").at("name").text()} waits from {from} through {through}")
-  }
-
-  for threat in plan.at("threatened_promises").items() {
-    start = threat.at("could_start_on").opt_text() else "no day"
-    troubles.push("{threat.at("child").at("name").text()} could start on {start}")
-  }
-
-  troubles
+  plan = @get("/plan")
+  expect plan.json_at("is_exact") == "true"
+  troubles_in(plan)
 }
 
 // Each of these shares a weekday with the others.

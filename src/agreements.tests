@@ -7,7 +7,6 @@ import server/test_db
 import ./database
 import ./main
 import ./replies { moves_in, outcome, troubles_in }
-import ./samples
 import ./scenes { TestCenter, go_to, open_center, tangled_center, test_keys, with_server }
 
 with scenarios
@@ -54,7 +53,7 @@ fn Acorn.add_tom(self, last_day: Str) -> Int {
 }
 
 fn Acorn.ask_for_bea(self) -> Int {
-  @center.request_for("Bea", "2026-11-01", wanted_from: "2027-02-01")
+  @center.request("Bea", "2026-11-01", wanted_from: "2027-02-01")
 }
 
 test "a refusal leaves an agreement as it is, and the agreed room can't be deleted" {
@@ -101,7 +100,7 @@ test "a move may be agreed from today through the child's last day or the period
     expect acorn.agree("2027-04-29") == "ok"
 
     // Her agreement stretches the period, until it's replaced.
-    _ = acorn.center.patch("", `{"planning_months":1}`)
+    acorn.center.set_planning_months(1)
     expect acorn.center.get("/plan").text_at("planned_through") == "2027-04-29"
     expect acorn.agree("2027-04-29") == "ok" and acorn.agree("2027-01-12") == "ok"
     expect acorn.agree("2027-02-11") == "unsuitable_move" and acorn.agree("2027-02-10") == "ok"
@@ -183,7 +182,7 @@ test "a move is undecided if the search gave up on it, but not if it gave up on 
   set_time_limit(120s)
   with_server(() => {
     (center, room) = tangled_center("acorn", room_count: 9)
-    _ = center.patch("/rooms/{room}", `{"capacity":0}`)
+    center.set_capacity(room, 0)
     cribs = center.add_room("Cribs", 0, 1).int_at("id")
     (open, shut) = (center.add_room("Open", 0, 2), center.add_room("Shut", 0, 2, capacity: 0))
     pia = center.add_child("Pia", "2027-02-20", cribs).int_at("id")
@@ -226,12 +225,7 @@ test "holding a child back threatens a promise, which that family isn't told" {
   with_server(() => {
     acorn = open_acorn()
     (center, ann) = (copy acorn.center, acorn.center.add_parent("ann"))
-    baby = json.object()
-      .put("name", "Bea")
-      .put("born_on", "2026-11-01")
-      .put("weekdays", samples.all_week)
-    bea = ann.post("{center.path}/requests", baby.put("wanted_from", "2027-02-01").finish())
-      .int_at("id")
+    bea = center.request("Bea", "2026-11-01", wanted_from: "2027-02-01", parent: ann)
     expect center.offer(bea).text_at("starts_on") == "2027-03-01"
     (seen, plan) = (ann.get("{center.path}/requests/{bea}"), center.get("/plan"))
 
@@ -321,7 +315,7 @@ test "a child who leaves before their agreed move stays in their room until then
     expect center.offer(acorn.ask_for_bea()).text_at("starts_on") == "2027-05-03"
 
     // The period only reaches her move if she's still there.
-    _ = center.patch("", `{"planning_months":1}`)
+    center.set_planning_months(1)
     for (last_day, through) in [("2027-05-31", "2027-05-03"), ("2027-06-01", "2027-06-01")] {
       expect center.get("/children/{acorn.ivy}/what-if?last_day={last_day}")
           .text_at("planned_through")
@@ -340,12 +334,12 @@ test "an overdue agreed move is planned for today, until it's recorded" {
     expect moves_in(center.get("/plan"))[0] == "2027-06-03 Ivy: Infants to Toddlers, as agreed"
     expect acorn.ivys_agreement() == acorn.to_toddlers_on("2027-06-01")
 
-    _ = center.patch("/rooms/{acorn.toddlers}", `{"capacity":0}`)
+    center.set_capacity(acorn.toddlers, 0)
     expect center.troubles() == [
       "Ivy waits from 2027-09-01 through 2029-02-28",
       "Ivy can't move to Toddlers on 2027-06-01",
     ]
-    _ = center.patch("/rooms/{acorn.toddlers}", `{"capacity":1}`)
+    center.set_capacity(acorn.toddlers, 1)
     expect center.move(acorn.ivy, acorn.toddlers).json_at("agreed_move") == "null"
   })
 }

@@ -26,7 +26,7 @@ test "no write puts a room over its capacity today" {
   with_server(() => {
     (acorn, ids) = full_center("acorn")
     expect acorn.add_child("Ian", "2026-10-01", ids.infants).text_at("code") == "room_full"
-    expect acorn.patch("/rooms/{ids.infants}", `{"capacity":0}`).text_at("code") == "room_full"
+    expect acorn.try_capacity(ids.infants, 0).text_at("code") == "room_full"
     expect acorn.move(ids.pia, ids.toddlers).text_at("code") == "room_full"
     expect acorn.get("/children").int_at("items.size") == 3
   })
@@ -35,7 +35,7 @@ test "no write puts a room over its capacity today" {
 test "no write leaves a child too young for their room" {
   with_server(() => {
     (acorn, ids) = full_center("acorn")
-    _ = acorn.patch("/rooms/{ids.toddlers}", `{"capacity":5}`)
+    acorn.set_capacity(ids.toddlers, 5)
     for refused in [
       acorn.move(ids.ivy, ids.toddlers),
       acorn.add_child("Ian", "2026-03-02", ids.toddlers),
@@ -82,13 +82,13 @@ test "a child's details have to make sense" {
 test "writes at the same time can't crowd a room between them" {
   with_server(() => {
     (acorn, ids) = full_center("acorn")
-    _ = acorn.patch("/rooms/{ids.toddlers}", `{"capacity":2}`)
+    acorn.set_capacity(ids.toddlers, 2)
 
     // Each needs the toddlers' spare place.
     statuses = simulate(only: [], () => tasks.map_index(3, at => match at {
       0 => acorn.add_child("Ian", "2025-10-01", ids.toddlers).status()
       1 => acorn.move(ids.pia, ids.toddlers).status()
-      else => acorn.patch("/rooms/{ids.toddlers}", `{"capacity":1}`).status()
+      else => acorn.try_capacity(ids.toddlers, 1).status()
     }))
 
     expect statuses is [201, 409, 409] | [409, 200, 409] | [409, 409, 200]

@@ -14,7 +14,7 @@ with Keys, keys.KeyChecks = test_keys()
 
 fn set_up_center(name: Str) -> Customer {
   center = scenes.open_center(name)
-  _ = center.patch("", `{"planning_months":37}`)  // A small number would be taken for an id.
+  center.set_planning_months(37)  // A small number would be taken for an id.
   room = center.add_room("{name} infants", 2, 18, capacity: 99).int_at("id")
   _ = center.delete("/rooms/{center.add_room("{name} annex", 2, 18).int_at("id")}")
   toddlers = center.add_room("{name} toddlers", 12, 36, capacity: 99).int_at("id")
@@ -32,18 +32,16 @@ fn set_up_center(name: Str) -> Customer {
   _ = center.agree(child, "2027-11-01", toddlers)
 
   (parent, neighbor) = (center.add_parent("{name} parent"), center.add_parent("{name} neighbor"))
-  own = center.request(parent, "{name} own baby")
+  own = center.try_request("{name} own baby", parent: parent)
   family = own.int_at("family_id")
   _ = center.offer(own.int_at("id"))
 
   // The neighbor has a request at each stage.
-  ids = [0, 1, 2, 3].map(n => center.request(neighbor, "{name} other baby {n}").int_at("id"))
+  ids = [0, 1, 2, 3].map(n => center.request("{name} other baby {n}", parent: neighbor))
   for id in ids[1..] { _ = center.offer(id) }
-  for id in ids[2..] {
-    _ = center.post("/requests/{id}/accept", `{"starts_on":"2027-03-01"}`)
-  }
+  for id in ids[2..] { _ = center.accept(id, "2027-03-01") }
 
-  _ = center.post("/requests/{ids[3]}/enroll", json.object().put("room_id", room).finish())
+  _ = center.enroll(ids[3], room)
 
   for list in ["accounts", "rooms", "children", "requests"] {
     _ = center.get("/{list}?after={center.get("/{list}?limit=1").text_at("next")}")
@@ -97,11 +95,10 @@ test "a parent can't tell that another family has been offered a place" {
   two_worlds.run(with_server, worlds => {
     (acorn, _) = full_center("acorn")
     (ann, bo) = (acorn.add_parent("ann"), acorn.add_parent("bo"))
-    _ = acorn.request(bo, "Cal")
-    bea = acorn.request(ann, "Bea").int_at("id")
+    _ = acorn.request("Cal", parent: bo)
+    bea = acorn.request("Bea", parent: ann)
     _ = worlds.secretly(owner: ann, outsiders: [bo], () => acorn.offer(bea))
-    expect bo.post("{acorn.path}/requests/{bea}/accept", `{"starts_on":"2027-06-01"}`).status()
-      == 404
+    expect acorn.accept(bea, "2027-06-01", parent: bo).status() == 404
   })
 }
 
@@ -111,23 +108,23 @@ test "a parent can't tell that another family exists, or count its requests and 
     acorn = scenes.open_center("acorn")
     room = acorn.add_room("Infants", 2, 18, capacity: 9).int_at("id")
     bo = acorn.add_parent("bo")
-    _ = acorn.request(bo, "Cal")
+    _ = acorn.request("Cal", parent: bo)
 
     _ = worlds.secretly(owner: acorn.director, outsiders: [bo], () => {
       ann = acorn.add_parent("ann")
       _ = acorn.add_child("Ivy", "2026-10-01", room)
-      _ = acorn.request(ann, "Ben")
-      path = "/requests/{acorn.request(ann, "Bea").int_at("id")}"
-      _ = acorn.post("{path}/offer")
-      _ = ann.post("{acorn.path}{path}/accept", `{"starts_on":"2027-03-01"}`)
-      enrolled = acorn.post("{path}/enroll", json.object().put("room_id", room).finish())
+      _ = acorn.request("Ben", parent: ann)
+      bea = acorn.request("Bea", parent: ann)
+      _ = acorn.offer(bea)
+      _ = acorn.accept(bea, "2027-03-01", parent: ann)
+      enrolled = acorn.enroll(bea, room)
       expect enrolled.status() == 200
       enrolled
     })
 
     // Bo is shown a new request's id, and a cursor.
-    _ = acorn.request(bo, "Cy")
-    _ = acorn.request(bo, "Cat")
+    _ = acorn.request("Cy", parent: bo)
+    _ = acorn.request("Cat", parent: bo)
     _ = bo.get("{acorn.path}/requests?limit=2")
 
     // Ivy is the first child, if she's there.

@@ -13,7 +13,7 @@ fn TestCenter.with_key(self, key: Str) -> TestCenter {
 test "a write that plans is done once for each key, and a repeat gets its first reply" {
   with_server(() => {
     (acorn, ids) = full_center("acorn")
-    bea = acorn.request_for("Bea", "2027-01-01")
+    bea = acorn.request("Bea")
 
     twins = tasks.map_index(2, _ => acorn.with_key("offer").offer(bea))
     expect twins.map(reply => reply.status()) == [201, 201] and twins[0].body == twins[1].body

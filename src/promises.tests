@@ -17,7 +17,7 @@ test "a baby is offered the day on which the chain of moves frees a crib" {
   with_server(() => {
     (acorn, _) = full_center("acorn")
     ann = acorn.add_parent("ann")
-    bea = acorn.request(ann, "Bea").int_at("id")
+    bea = acorn.request("Bea", parent: ann)
 
     expect acorn.offer(bea).body
       == `{"starts_on":"2027-06-01","is_earliest":true,"planned_through":"2028-02-29"}`
@@ -31,9 +31,7 @@ test "a baby is offered the day on which the chain of moves frees a crib" {
 test "offers that are made at the same time never share a place" {
   with_server(() => {
     (acorn, _) = full_center("acorn")
-    ids = ["Bea", "Cal", "Dee"].map(
-      name => acorn.request(acorn.add_parent(name), name).int_at("id")
-    )
+    ids = ["Bea", "Cal", "Dee"].map(name => acorn.request(name, parent: acorn.add_parent(name)))
     expect tasks.map_index(3, at => acorn.offer(ids[at]).status()).sorted() == [201, 409, 409]
     expect acorn.get("/requests?status=offered").int_at("items.size") == 1
   })
@@ -43,7 +41,7 @@ test "a place is free again once its offer is taken back, or its request withdra
   with_server(() => {
     (acorn, _) = full_center("acorn")
     ann = acorn.add_parent("ann")
-    (bea, cal) = (acorn.request(ann, "Bea").int_at("id"), acorn.request(ann, "Cal").int_at("id"))
+    (bea, cal) = (acorn.request("Bea", parent: ann), acorn.request("Cal", parent: ann))
     _ = acorn.offer(bea)
     expect acorn.offer(cal).text_at("code") == "no_place"
 
@@ -59,11 +57,12 @@ test "a promise holds its place beyond a shortened period, and after its date ha
   with_server(() => {
     acorn = open_center("acorn")
     _ = acorn.add_room("Infants", 2, 18)
-    late = `{"name":"Bea","born_on":"2027-01-01","weekdays":["monday"],"wanted_from":"2027-09-06"}`
-    expect acorn.offer(acorn.post("/requests", late).int_at("id")).status() == 201
+    expect acorn.offer(acorn.request("Bea", weekdays: [:monday], wanted_from: "2027-09-06"))
+        .status()
+      == 201
 
-    cal = acorn.request(acorn.director, "Cal").int_at("id")
-    _ = acorn.patch("", `{"planning_months":1}`)
+    cal = acorn.request("Cal")
+    acorn.set_planning_months(1)
     expect acorn.offer(cal).text_at("code") == "no_place"
     skip_days(200)
     expect acorn.offer(cal).text_at("code") == "no_place"
@@ -73,12 +72,11 @@ test "a promise holds its place beyond a shortened period, and after its date ha
 test "a center with no rooms offers nothing, and one that's short waits for its own children" {
   with_server(() => {
     birch = open_center("birch")
-    expect birch.offer(birch.request(birch.director, "Bea").int_at("id")).text_at("code")
-      == "no_place"
+    expect birch.offer(birch.request("Bea")).text_at("code") == "no_place"
 
     (acorn, ids) = full_center("acorn")
     acorn.set_last_day(ids.pia, "2027-12-31")
-    bea = acorn.request(acorn.director, "Bea").int_at("id")
+    bea = acorn.request("Bea")
     expect acorn.offer(bea).text_at("starts_on") == "2028-01-03"
   })
 }
@@ -87,26 +85,24 @@ test "a family accepts its offer, and the baby is enrolled once the others have 
   with_server(() => {
     (acorn, ids) = full_center("acorn")
     ann = acorn.add_parent("ann")
-    bea = acorn.request(ann, "Bea").int_at("id")
-    (path, in_infants) =
-      ("{acorn.path}/requests/{bea}", json.object().put("room_id", ids.infants).finish())
-    expect ann.post("{path}/accept", `{"starts_on":"2027-06-01"}`).text_at("code") == "wrong_status"
+    bea = acorn.request("Bea", parent: ann)
+    expect acorn.accept(bea, "2027-06-01", parent: ann).text_at("code") == "wrong_status"
 
     _ = acorn.offer(bea)
-    expect acorn.director.post("{path}/enroll", in_infants).text_at("code") == "wrong_status"
-    expect ann.post("{path}/accept", `{"starts_on":"2027-05-03"}`).text_at("code")
-      == "offer_changed"
-    expect ann.post("{path}/accept", `{"starts_on":"2027-06-01"}`).text_at("status") == "accepted"
-    expect acorn.offer(acorn.request(ann, "Cal").int_at("id")).text_at("code") == "no_place"
-    expect acorn.director.post("{path}/enroll", in_infants).text_at("code") == "too_early"
+    expect acorn.enroll(bea, ids.infants).text_at("code") == "wrong_status"
+    expect acorn.accept(bea, "2027-05-03", parent: ann).text_at("code") == "offer_changed"
+    expect acorn.accept(bea, "2027-06-01", parent: ann).text_at("status") == "accepted"
+    expect acorn.offer(acorn.request("Cal", parent: ann)).text_at("code") == "no_place"
+    expect acorn.enroll(bea, ids.infants).text_at("code") == "too_early"
 
     skip_days(92)
-    expect acorn.director.post("{path}/enroll", in_infants).text_at("code") == "room_full"
+    expect acorn.enroll(bea, ids.infants).text_at("code") == "room_full"
     expect acorn.move(ids.tom, ids.preschool).status() == 200
     expect acorn.move(ids.ivy, ids.toddlers).status() == 200
-    expect acorn.director.post("{path}/enroll", in_infants).text_at("status") == "enrolled"
+    expect acorn.enroll(bea, ids.infants).text_at("status") == "enrolled"
     expect acorn.get("/children").text_at("items.3.name") == "Bea"
 
+    path = "{acorn.path}/requests/{bea}"
     expect ann.delete(path).text_at("code") == "wrong_status"
     expect acorn.delete("/children/{bea}").status() == 204 and ann.get(path).status() == 404
   })
@@ -120,7 +116,7 @@ test "by default, an offer has to keep working until the baby starts school" {
     _ = acorn.add_child("Ivy", "2026-04-15", nursery)
 
     // There's a place today, but both would need Pre-K in 2031.
-    bea = acorn.request(acorn.director, "Bea").int_at("id")
+    bea = acorn.request("Bea")
     expect acorn.offer(bea).text_at("starts_on") == "2031-04-15"
   })
 }
@@ -129,7 +125,7 @@ test "the director is told when the search couldn't rule out an earlier date" {
   set_time_limit(120s)
   with_server(() => {
     (acorn, _) = tangled_center("acorn", room_count: 8)
-    bea = acorn.request_for("Bea", "2027-01-01", clashing_weeks[2])
+    bea = acorn.request("Bea", "2027-01-01", clashing_weeks[2])
 
     opening = acorn.get("/requests/{bea}/opening")
     expect opening.text_at("starts_on") == "2027-03-15"
@@ -143,7 +139,7 @@ test "a search that gives up on every date promises nothing, and doesn't say the
   set_time_limit(120s)
   with_server(() => {
     (acorn, _) = tangled_center("acorn", room_count: 8)
-    cal = acorn.request_for("Cal", "2025-09-15", clashing_weeks[2])
+    cal = acorn.request("Cal", "2025-09-15", clashing_weeks[2])
     expect acorn.offer(cal).text_at("code") == "undecided"
     expect acorn.get("/requests/{cal}").text_at("status") == "waiting"
   })
@@ -160,9 +156,8 @@ test "a preschooler who stays the summer doesn't stop the offer of an empty crib
     acorn.set_last_day(acorn.add_child("Pia", "2022-06-15", preschool).int_at("id"), "2027-08-20")
     expect acorn.troubles() == ["Pia waits from 2027-06-15 through 2027-08-20"]
 
-    expect acorn.preview_and_offer(
-      acorn.request_for("Bea", "2026-10-01", wanted_from: "2027-02-01")
-    ) == "2027-02-01"
+    expect acorn.preview_and_offer(acorn.request("Bea", "2026-10-01", wanted_from: "2027-02-01"))
+      == "2027-02-01"
     expect acorn.troubles() == ["Pia waits from 2027-06-15 through 2027-08-20"]
   })
 }
@@ -182,13 +177,13 @@ fn ivy_behind_tom() -> (TestCenter, Int) {
 test "a child who waits keeps their crib, and a threatened promise stops offers until it's remade" {
   with_server(() => {
     (acorn, tom) = ivy_behind_tom()
-    bea = acorn.request_for("Bea", "2027-03-01", wanted_from: "2027-05-03")
+    bea = acorn.request("Bea", "2027-03-01", wanted_from: "2027-05-03")
     expect acorn.preview_and_offer(bea) == "2027-06-01"
     expect acorn.troubles() == [ivy_waits]
 
     acorn.set_last_day(tom, "2027-06-30")
     expect acorn.troubles().last() == "Bea could start on 2027-07-01"
-    cal = acorn.request_for("Cal", "2029-01-01", wanted_from: "2029-06-01")
+    cal = acorn.request("Cal", "2029-01-01", wanted_from: "2029-06-01")
     expect acorn.preview_and_offer(cal) == "center_overfull"
     expect acorn.offer(cal).contains("Take back the threatened offers, or make room for them.")
 
@@ -200,11 +195,10 @@ test "a child who waits keeps their crib, and a threatened promise stops offers 
 test "no offer makes a child wait longer, or lets the new child wait" {
   with_server(() => {
     (acorn, _) = ivy_behind_tom()
-    expect acorn.preview_and_offer(
-      acorn.request_for("Cal", "2025-12-01", wanted_from: "2027-02-01")
-    ) == "no_place"
+    expect acorn.preview_and_offer(acorn.request("Cal", "2025-12-01", wanted_from: "2027-02-01"))
+      == "no_place"
 
-    bea = acorn.request_for("Bea", "2026-12-01", wanted_from: "2027-02-01")
+    bea = acorn.request("Bea", "2026-12-01", wanted_from: "2027-02-01")
     expect acorn.preview_and_offer(bea) == "2028-03-01"
     moves = json.decode<List<Move>>(acorn.get("/requests/{bea}/opening").json_at("moves"))
     expect moves.last()?.to?.id == acorn.get("/rooms").int_at("items.1.id")  // Toddlers
@@ -215,7 +209,7 @@ test "no offer makes a child wait longer, or lets the new child wait" {
 test "offers that are made at the same time in a center that's short never share a place" {
   with_server(() => {
     (acorn, _) = ivy_behind_tom()
-    ids = ["Bea", "Cal", "Dee"].map(name => acorn.request_for(name, "2027-03-01"))
+    ids = ["Bea", "Cal", "Dee"].map(name => acorn.request(name, "2027-03-01"))
     expect tasks.map_index(3, at => acorn.offer(ids[at]).status()).sorted() == [201, 409, 409]
     expect acorn.troubles() == [ivy_waits]
   })
@@ -225,13 +219,13 @@ test "a center that's short offers nothing while its plan isn't exact" {
   set_time_limit(120s)
   with_server(() => {
     (acorn, room) = tangled_center("acorn", room_count: 9)
-    _ = acorn.patch("/rooms/{room}", `{"capacity":0}`)
+    acorn.set_capacity(room, 0)
 
     // Pia is too old for every room, so the center is certainly short.
     newborns = acorn.add_room("Newborns", 0, 1).int_at("id")
     acorn.set_last_day(acorn.add_child("Pia", "2025-01-15", newborns).int_at("id"), "2027-03-05")
     expect acorn.get("/plan").json_at("is_exact") == "false"
-    expect acorn.preview_and_offer(acorn.request_for("Bea", "2027-01-01", [:friday])) == "undecided"
+    expect acorn.preview_and_offer(acorn.request("Bea", "2027-01-01", [:friday])) == "undecided"
   })
 }
 
@@ -256,9 +250,7 @@ fn bea_waiting(cribs: Int = 1, weekdays: [Weekday] = Weekday.all) -> BeasCenter 
   ivy = center.add_child("Ivy", "2026-03-01", infants).int_at("id")
 
   family = center.add_parent("ann")
-  baby = json.object().put("name", "Bea").put("born_on", "2026-11-01").put("weekdays", weekdays)
-  bea = family.post("{center.path}/requests", baby.put("wanted_from", "2027-02-01").finish())
-    .int_at("id")
+  bea = center.request("Bea", "2026-11-01", weekdays, wanted_from: "2027-02-01", parent: family)
   BeasCenter { center, family, infants, toddlers, ivy, bea }
 }
 
@@ -272,7 +264,7 @@ fn at_acorn(weekdays: [Weekday] = Weekday.all) -> BeasCenter {
 fn at_birch() -> (BeasCenter, Int, Int) {
   birch = bea_waiting(cribs: 2)
   joe = birch.center.add_child("Joe", "2026-03-01", birch.infants).int_at("id")
-  cal = birch.center.request_for("Cal", "2026-11-01", wanted_from: "2027-02-01")
+  cal = birch.center.request("Cal", "2026-11-01", wanted_from: "2027-02-01")
   for id in [birch.bea, cal] { expect birch.center.preview_and_offer(id) == "2027-03-01" }
   (birch, joe, cal)
 }
@@ -280,7 +272,7 @@ fn at_birch() -> (BeasCenter, Int, Int) {
 fn BeasCenter.path(self) -> Text { "{@center.path}/requests/{@bea}" }
 
 fn BeasCenter.accept(self, starts_on: Str) -> Text {
-  outcome(@family.post("{@path()}/accept", json.object().put("starts_on", starts_on).finish()))
+  outcome(@center.accept(@bea, starts_on, parent: @family))
 }
 
 // Returns Bea's status and date, or the code of the refusal. Her family has to see the same
@@ -395,11 +387,9 @@ test "an overdue start is moved, and enrolling goes by the new date" {
     expect acorn.move_to("2027-03-15") == "offered 2027-03-15"
     expect acorn.accept("2027-03-15") == "accepted 2027-03-15"
 
-    (path, in_infants) =
-      ("/requests/{acorn.bea}/enroll", json.object().put("room_id", acorn.infants).finish())
-    expect outcome(acorn.center.post(path, in_infants)) == "too_early"
+    expect outcome(acorn.center.enroll(acorn.bea, acorn.infants)) == "too_early"
     go_to("2027-03-15")
-    expect outcome(acorn.center.post(path, in_infants)) == "enrolled 2027-03-15"
+    expect outcome(acorn.center.enroll(acorn.bea, acorn.infants)) == "enrolled 2027-03-15"
     expect acorn.move_to("2027-03-15") == "wrong_status"
   })
 }
@@ -437,10 +427,10 @@ test "the old date counts toward a shortened period, but the new one is judged w
 
     // From 2028-05-01, Bea has nowhere to go.
     expect center.delete("/children/{acorn.ivy}").status() == 204
-    expect center.patch("/rooms/{acorn.toddlers}", `{"capacity":0}`).status() == 200
+    center.set_capacity(acorn.toddlers, 0)
     expect acorn.move_to("2027-06-01") == "no_place"
 
-    expect center.patch("", `{"planning_months":1}`).status() == 200
+    center.set_planning_months(1)
     expect acorn.move_to("2029-03-02") == "unsuitable_start"
     expect acorn.move_to("2027-06-01") == "offered 2027-06-01"
     expect center.get("/plan").text_at("planned_through") == "2027-06-01"
@@ -453,7 +443,7 @@ test "a place that a move frees can be offered, and the first family can't then 
   with_server(() => {
     acorn = at_acorn()
     expect acorn.move_to("2029-03-01") == "offered 2029-03-01"
-    cal = acorn.center.request_for("Cal", "2026-11-01", wanted_from: "2027-02-01")
+    cal = acorn.center.request("Cal", "2026-11-01", wanted_from: "2027-02-01")
     expect acorn.center.preview_and_offer(cal) == "2027-03-01"
 
     expect acorn.move_to("2027-05-03") == "no_place"
@@ -464,7 +454,7 @@ test "a place that a move frees can be offered, and the first family can't then 
 test "a start is moved while a child waits and an agreed move is threatened" {
   with_server(() => {
     (acorn, tom) = ivy_behind_tom()
-    bea = acorn.request_for("Bea", "2027-03-01", wanted_from: "2027-05-03")
+    bea = acorn.request("Bea", "2027-03-01", wanted_from: "2027-05-03")
     expect acorn.preview_and_offer(bea) == "2027-06-01"
     (ivy, toddlers) =
       (acorn.get("/children").int_at("items.0.id"), acorn.get("/rooms").int_at("items.1.id"))
@@ -485,7 +475,7 @@ test "a move that the search gives up on is undecided, and leaves the promise as
   set_time_limit(120s)
   with_server(() => {
     (acorn, _) = tangled_center("acorn", room_count: 8)
-    bea = acorn.request_for("Bea", "2027-01-01", clashing_weeks[2])
+    bea = acorn.request("Bea", "2027-01-01", clashing_weeks[2])
     expect acorn.offer(bea).text_at("starts_on") == "2027-03-15"
     expect outcome(acorn.move_start(bea, "2027-03-08")) == "undecided"
     expect outcome(acorn.get("/requests/{bea}")) == "offered 2027-03-15"
@@ -496,8 +486,8 @@ test "starts that are moved at the same time as each other and an offer never sh
   with_server(() => {
     acorn = at_acorn()
     center = copy acorn.center
-    (cal, dee) = (center.request_for("Cal", "2026-11-01"), center.request_for("Dee", "2026-11-01"))
-    _ = center.patch("/rooms/{acorn.toddlers}", `{"capacity":9}`)
+    (cal, dee) = (center.request("Cal", "2026-11-01"), center.request("Dee", "2026-11-01"))
+    center.set_capacity(acorn.toddlers, 9)
     expect acorn.move_to("2028-03-01") == "offered 2028-03-01"
     expect center.preview_and_offer(cal) == "2027-03-01"
     expect outcome(center.move_start(cal, "2028-03-01")) == "offered 2028-03-01"
@@ -529,9 +519,9 @@ test "no other center's director can move a start" {
 
 // Cal's family has accepted today, which is Monday 2027-01-11.
 fn cal_accepts_today(center: TestCenter) -> Int {
-  cal = center.request_for("Cal", "2026-11-01", wanted_from: "2027-01-11")
+  cal = center.request("Cal", "2026-11-01", wanted_from: "2027-01-11")
   expect center.preview_and_offer(cal) == "2027-01-11"
-  expect center.post("/requests/{cal}/accept", `{"starts_on":"2027-01-11"}`).status() == 200
+  expect center.accept(cal, "2027-01-11").status() == 200
   cal
 }
 
@@ -542,7 +532,7 @@ fn at_hazel() -> Hazel {
   go_to("2027-01-11")
   center = open_center("hazel")
   infants = center.add_room("Infants", 2, 18, capacity: 2).int_at("id")
-  bea = center.request_for("Bea", "2026-11-01", wanted_from: "2027-02-01")
+  bea = center.request("Bea", "2026-11-01", wanted_from: "2027-02-01")
   expect center.preview_and_offer(bea) == "2027-02-01"
   cal = cal_accepts_today(center)
 
@@ -613,7 +603,7 @@ test "a child is enrolled if the search gives up on whether that takes another's
     expect plan.json_at("is_exact") == "false" and plan.int_at("threatened_promises.size") == 1
 
     last = plan.int_at("threatened_promises.0.child.id")
-    expect acorn.post("/requests/{last}/accept", `{"starts_on":"2027-03-01"}`).status() == 200
+    expect acorn.accept(last, "2027-03-01").status() == 200
     open = acorn.get("/rooms").int_at("items.1.id")
     expect outcome(acorn.enroll(last, open)) == "enrolled 2027-03-01"
     expect acorn.get("/plan").text_at("threatened_promises.0.child.name") == "Kid 7"
@@ -626,7 +616,7 @@ test "enrolling at the same time as a room is cut is judged before the cut or af
     center.set_capacity(infants, 2)
     replies = simulate(only: [], () => tasks.map_index(2, at => match at {
       0 => center.enroll(cal, infants)
-      else => center.patch("/rooms/{infants}", `{"capacity":1}`)
+      else => center.try_capacity(infants, 1)
     }))
 
     expect replies[1].status() == 200
@@ -643,7 +633,7 @@ test "a room for older children is one that every baby needs a place in" {
   with_server(() => {
     acorn = open_center("acorn")
     _ = acorn.add_room("Nursery", 2, 60)
-    opening = "/requests/{acorn.request_for("Bea", "2027-01-01")}/opening"
+    opening = "/requests/{acorn.request("Bea")}/opening"
     expect acorn.get(opening).text_at("starts_on") == "2027-03-01"
 
     _ = acorn.add_room("After school", 60, 144, capacity: 0)
@@ -659,6 +649,6 @@ test "without the oldest room, a child leaves on outgrowing the next, and their 
     expect acorn.delete("/rooms/{toddlers}").status() == 204
 
     expect acorn.troubles() == [] and acorn.get("/plan").json_at("moves.0.to") == "null"
-    expect acorn.preview_and_offer(acorn.request_for("Bea", "2027-01-01")) == "2027-04-01"
+    expect acorn.preview_and_offer(acorn.request("Bea")) == "2027-04-01"
   })
 }

@@ -22,7 +22,7 @@ fn chain_on(date: Str) -> List<Text> {
 }
 
 fn promise_bea(center: TestCenter) -> Int {
-  bea = center.request(center.add_parent("ann"), "Bea").int_at("id")
+  bea = center.request("Bea", parent: center.add_parent("ann"))
   expect center.offer(bea).status() == 201
   bea
 }
@@ -30,7 +30,7 @@ fn promise_bea(center: TestCenter) -> Int {
 test "a director sees the moves behind an offer, before and after making it" {
   with_server(() => {
     (acorn, _) = full_center("acorn")
-    bea = acorn.request(acorn.add_parent("ann"), "Bea").int_at("id")
+    bea = acorn.request("Bea", parent: acorn.add_parent("ann"))
     expect moves_in(acorn.get("/requests/{bea}/opening")) == chain_on("2027-06-01")
     expect not acorn.get("/plan").contains("Bea")
 
@@ -134,11 +134,11 @@ test "the later offer is the one that's threatened, even if its request came fir
   with_server(() => {
     acorn = open_center("acorn")
     room = acorn.add_room("Infants", 2, 18, capacity: 2).int_at("id")
-    cal = acorn.request(acorn.director, "Cal").int_at("id")
+    cal = acorn.request("Cal")
     _ = promise_bea(acorn)
     _ = acorn.offer(cal)
 
-    _ = acorn.patch("/rooms/{room}", `{"capacity":1}`)
+    acorn.set_capacity(room, 1)
     expect acorn.get("/plan").text_at("threatened_promises.0.child.name") == "Cal"
 
     expect acorn.delete("/rooms/{room}").status() == 204
@@ -153,7 +153,7 @@ test "a baby keeps the room that their offer planned, when another becomes as go
     _ = acorn.add_room("Goslings", 2, 18)
     bea = promise_bea(acorn)
 
-    _ = acorn.patch("/rooms/{closed}", `{"capacity":1}`)
+    acorn.set_capacity(closed, 1)
     expect moves_in(acorn.get("/requests/{bea}/opening")) == ["2027-03-01 Bea: home to Goslings"]
   })
 }
@@ -171,7 +171,7 @@ test "the moves behind an offer stay the same in a center that's short" {
     planned = moves_in(acorn.get(path))
     expect planned.has("2027-03-01 Ivy: Infants to Goslings")
 
-    _ = acorn.patch("/rooms/{closed}", `{"capacity":3}`)
+    acorn.set_capacity(closed, 3)
     expect moves_in(acorn.get(path)) == planned
   })
 }
@@ -181,7 +181,7 @@ test "a report whose search gave up says so, and lists the promise that can't be
     (acorn, room) = tangled_center("acorn", room_count: 9)
     expect acorn.get("/plan").json_at("is_exact") == "true"
 
-    _ = acorn.patch("/rooms/{room}", `{"capacity":0}`)
+    acorn.set_capacity(room, 0)
     plan = acorn.get("/plan")
     expect plan.json_at("is_exact") == "false" and plan.int_at("threatened_promises.size") == 1
     expect plan.text_at("threatened_promises.0.child.name") == "Kid 8"
@@ -191,20 +191,20 @@ test "a report whose search gave up says so, and lists the promise that can't be
 test "a promise isn't called safe because the search gave up on an earlier one" {
   with_server(() => {
     acorn = open_center("acorn")
-    _ = acorn.patch("", `{"planning_months":1}`)
+    acorn.set_planning_months(1)
     rooms = List.filled_by(10, at => acorn.add_room("Infants {at}", 2, 18).int_at("id"))
-    _ = acorn.offer(acorn.request_for("Ivy", "2026-01-01", clashing_weeks[0]))
+    _ = acorn.offer(acorn.request("Ivy", "2026-01-01", clashing_weeks[0]))
     for at in 1..10 {
-      _ = acorn.offer(acorn.request_for("Kid {at}", "2026-12-01", clashing_weeks[at % 3]))
+      _ = acorn.offer(acorn.request("Kid {at}", "2026-12-01", clashing_weeks[at % 3]))
     }
 
     _ = acorn.add_room("Toddlers", 12, 36)
-    expect acorn.offer(acorn.request_for("Tom", "2025-06-01", [:monday])).status() == 201
+    expect acorn.offer(acorn.request("Tom", "2025-06-01", [:monday])).status() == 201
 
     // They're all overdue now, and so start on the same day. Kid 9 fits if Ivy takes Tom's place,
     // but the search gives up before it tries that.
     skip_days(7)
-    _ = acorn.patch("/rooms/{rooms[9]}", `{"capacity":0}`)
+    acorn.set_capacity(rooms[9], 0)
     plan = acorn.get("/plan")
     expect plan.json_at("is_exact") == "false"
     expect json.decode<List<ShownThreat>>(plan.json_at("threatened_promises"))

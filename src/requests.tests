@@ -1,8 +1,7 @@
 import keys
 import tasks
-import server/scenarios { TestClient }
+import server/scenarios
 import server/test_db
-import ./calendar { Weekday }
 import ./database
 import ./main
 import ./scenes {
@@ -16,7 +15,7 @@ test "a director sees every request, and a parent only their own" {
   with_server(() => {
     (acorn, ids) = full_center("acorn")
     (ann, bo) = (acorn.add_parent("ann"), acorn.add_parent("bo"))
-    path = "{acorn.path}/requests/{acorn.request(ann, "Bea").int_at("id")}"
+    path = "{acorn.path}/requests/{acorn.request("Bea", parent: ann)}"
 
     expect acorn.get("/requests?status=waiting").int_at("items.size") == 1
     expect acorn.get("/requests?status=enrolled").int_at("items.size") == 0
@@ -34,8 +33,8 @@ test "a retry doesn't make a second request, even if a reply is lost" {
   with_server(() => {
     acorn = open_center("acorn")
     ann = acorn.add_parent("ann").with_header("idempotency-key", "k")
-    _ = simulate(only: [:lost_reply], () => acorn.request(ann, "Bea"))
-    expect acorn.request(ann, "Bea").status() == 201
+    _ = simulate(only: [:lost_reply], () => acorn.try_request("Bea", parent: ann))
+    expect acorn.try_request("Bea", parent: ann).status() == 201
     expect acorn.get("/requests").int_at("items.size") == 1
   })
 }
@@ -44,10 +43,10 @@ test "a family has a quota of requests" {
   with_server(() => {
     acorn = open_center("acorn")
     ann = acorn.add_parent("ann")
-    for _ in 0..50 { expect acorn.request(ann, "Bea").status() == 201 }
-    expect acorn.request(ann, "Bea").text_at("code") == "too_many_requests"
-    expect acorn.request(acorn.add_parent("bo"), "Cal").status() == 201
-    expect acorn.request(acorn.director, "Dee").status() == 201
+    for _ in 0..50 { expect acorn.try_request("Bea", parent: ann).status() == 201 }
+    expect acorn.try_request("Bea", parent: ann).text_at("code") == "too_many_requests"
+    expect acorn.try_request("Cal", parent: acorn.add_parent("bo")).status() == 201
+    expect acorn.try_request("Dee").status() == 201
   })
 }
 
@@ -68,16 +67,16 @@ test "lists keep the order of arrival, though a parent's ids don't show it" {
     acorn = open_center("acorn")
     room = acorn.add_room("Infants", 2, 18, capacity: 20).int_at("id")
     names = List.filled_by(10, at => "n{at}")
-    added = names.map(name => acorn.request(acorn.add_parent(name), name))
+    added = names.map(name => acorn.try_request(name, parent: acorn.add_parent(name)))
     for field in ["id", "family_id"] {
       expect not added.map(reply => reply.int_at(field)).is_sorted()
     }
 
     for reply in added {
-      path = "/requests/{reply.int_at("id")}"
-      _ = acorn.post("{path}/offer")
-      _ = acorn.post("{path}/accept", `{"starts_on":"2027-03-01"}`)
-      _ = acorn.post("{path}/enroll", json.object().put("room_id", room).finish())
+      id = reply.int_at("id")
+      _ = acorn.offer(id)
+      _ = acorn.accept(id, "2027-03-01")
+      _ = acorn.enroll(id, room)
     }
 
     _ = acorn.add_child("Ivy", "2026-10-01", room)
@@ -101,7 +100,7 @@ test "requests from before ids were random keep their ids and their places in th
   test_db.run(main.main, database.Migrations.steps[..8], inserts: old_rows, () => {
     token = operator().post("/centers/1/directors", `{"name":"Dana"}`).text_at("token")
     acorn = TestCenter { path: "/centers/1", director: with_token("dana", token) }
-    _ = acorn.request(acorn.director, "new")
+    _ = acorn.request("new")
     expect names_in(acorn, "requests") == ["old 1", "old 2", "old 3", "old 4", "new"]
     expect acorn.get("/requests/2").text_at("name") == "old 2"
   })
@@ -116,18 +115,13 @@ fn one_crib() -> (TestCenter, Int) {
   (acorn, acorn.add_room("Infants", 2, 12).int_at("id"))
 }
 
-fn ask(center: TestCenter, parent: TestClient, name: Str, due: Str, wanted_from: Str) -> Int {
-  baby = json.object().put("name", name).put("born_on", due).put("weekdays", Weekday.all)
-  parent.post("{center.path}/requests", baby.put("wanted_from", wanted_from).finish()).int_at("id")
-}
-
 test "a baby who's born late keeps their promise, which is threatened, and can't start too young" {
   with_server(() => {
     (acorn, room) = one_crib()
     ann = acorn.add_parent("ann")
-    bea = ask(acorn, ann, "Bea", due: "2027-02-01", wanted_from: "2027-04-01")
+    bea = acorn.request("Bea", "2027-02-01", wanted_from: "2027-04-01", parent: ann)
     expect acorn.offer(bea).text_at("starts_on") == "2027-04-01"
-    _ = ann.post("{acorn.path}/requests/{bea}/accept", `{"starts_on":"2027-04-01"}`)
+    _ = acorn.accept(bea, "2027-04-01", parent: ann)
 
     go_to("2027-02-10")
     corrected = acorn.correct(bea, "2027-02-10")
@@ -137,11 +131,10 @@ test "a baby who's born late keeps their promise, which is threatened, and can't
     expect acorn.troubles() == ["Bea could start on 2027-04-12"]
     expect acorn.get("/requests/{bea}/opening").text_at("code") == "threatened"
 
-    in_infants = json.object().put("room_id", room).finish()
     go_to("2027-04-01")
-    expect acorn.post("/requests/{bea}/enroll", in_infants).text_at("code") == "too_young"
+    expect acorn.enroll(bea, room).text_at("code") == "too_young"
     go_to("2027-04-12")
-    expect acorn.post("/requests/{bea}/enroll", in_infants).status() == 200
+    expect acorn.enroll(bea, room).status() == 200
     expect acorn.get("/children").text_at("items.0.born_on") == "2027-02-10"
   })
 }
@@ -149,19 +142,18 @@ test "a baby who's born late keeps their promise, which is threatened, and can't
 test "a baby who's born late can't be enrolled on the weekend before they're old enough" {
   with_server(() => {
     (acorn, room) = one_crib()
-    bea = acorn.request_for("Bea", "2027-02-01", wanted_from: "2027-04-01")
+    bea = acorn.request("Bea", "2027-02-01", wanted_from: "2027-04-01")
     _ = acorn.offer(bea)
-    _ = acorn.post("/requests/{bea}/accept", `{"starts_on":"2027-04-01"}`)
+    _ = acorn.accept(bea, "2027-04-01")
 
-    in_infants = json.object().put("room_id", room).finish()
     go_to("2027-04-10")  // a Saturday
     for born_on in ["2027-02-12", "2027-02-11"] {
       expect acorn.correct(bea, born_on).status() == 200
-      expect acorn.post("/requests/{bea}/enroll", in_infants).text_at("code") == "too_young"
+      expect acorn.enroll(bea, room).text_at("code") == "too_young"
     }
 
     expect acorn.correct(bea, "2027-02-10").status() == 200
-    expect acorn.post("/requests/{bea}/enroll", in_infants).status() == 200
+    expect acorn.enroll(bea, room).status() == 200
   })
 }
 
@@ -169,8 +161,8 @@ test "a late birth can threaten the next family's promise, and that family sees 
   with_server(() => {
     (acorn, _) = one_crib()
     (ann, bo) = (acorn.add_parent("ann"), acorn.add_parent("bo"))
-    bea = ask(acorn, ann, "Bea", due: "2027-02-01", wanted_from: "2027-05-03")
-    cal = ask(acorn, bo, "Cal", due: "2027-08-02", wanted_from: "2027-11-01")
+    bea = acorn.request("Bea", "2027-02-01", wanted_from: "2027-05-03", parent: ann)
+    cal = acorn.request("Cal", "2027-08-02", wanted_from: "2027-11-01", parent: bo)
     expect acorn.offer(bea).text_at("starts_on") == "2027-05-03"
     expect acorn.offer(cal).text_at("starts_on") == "2028-02-01"
     seen = bo.get("{acorn.path}/requests/{cal}").body
@@ -190,7 +182,7 @@ test "a parent corrects their own request while it waits, and a director until i
   with_server(() => {
     (acorn, room) = one_crib()
     (ann, bo) = (acorn.add_parent("ann"), acorn.add_parent("bo"))
-    bea = ask(acorn, ann, "Baby", due: "2027-02-01", wanted_from: "2027-04-01")
+    bea = acorn.request("Baby", "2027-02-01", wanted_from: "2027-04-01", parent: ann)
     path = "{acorn.path}/requests/{bea}"
 
     corrected = ann.patch(path, `{"name":"Bea","born_on":"2027-02-03"}`)
@@ -213,12 +205,12 @@ test "a parent corrects their own request while it waits, and a director until i
     expect acorn.offer(bea).text_at("starts_on") == "2027-04-05"
     expect ann.patch(path, `{"name":"Bee"}`).text_at("code") == "wrong_status"
     expect bo.patch(path, `{"name":"Cal"}`).status() == 404
-    _ = ann.post("{path}/accept", `{"starts_on":"2027-04-05"}`)
+    _ = acorn.accept(bea, "2027-04-05", parent: ann)
     expect ann.patch(path, `{"name":"Bee"}`).text_at("code") == "wrong_status"
     expect acorn.director.patch(path, `{"name":"Bee"}`).text_at("born_on") == "2027-02-03"
 
     go_to("2027-04-05")
-    _ = acorn.director.post("{path}/enroll", json.object().put("room_id", room).finish())
+    _ = acorn.enroll(bea, room)
     expect acorn.correct(bea, "2027-02-04").text_at("code") == "wrong_status"
   })
 }
@@ -226,7 +218,7 @@ test "a parent corrects their own request while it waits, and a director until i
 test "a birth date is saved even if it suits no room in the planning period" {
   with_server(() => {
     (acorn, _) = one_crib()
-    bea = acorn.request_for("Bea", "2027-02-01")
+    bea = acorn.request("Bea", "2027-02-01")
     _ = acorn.offer(bea)
     for born_on in ["1970-01-01", "2999-12-31"] {
       expect acorn.correct(bea, born_on).status() == 200
@@ -239,7 +231,7 @@ test "a parent's correction at the same time as an offer is either planned for o
   with_server(() => {
     (acorn, _) = one_crib()
     ann = acorn.add_parent("ann")
-    bea = ask(acorn, ann, "Bea", due: "2027-02-01", wanted_from: "2027-04-01")
+    bea = acorn.request("Bea", "2027-02-01", wanted_from: "2027-04-01", parent: ann)
     offer_at = each(0, 1)
     replies = tasks.map_index(2, at => if at == offer_at {
       acorn.offer(bea)

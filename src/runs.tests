@@ -29,7 +29,7 @@ type Run {
 
 fn Run.new(seed: u64) -> Run {
   center = open_center("center {seed}")
-  expect center.patch("", `{"planning_months":2}`).status() == 200
+  center.set_planning_months(2)
 
   Run {
     rng: random.new(seed),
@@ -315,10 +315,8 @@ fn Run.ask(edit self) {
   family = @rng.below(families.size)
   (name, weekdays) = (families[family], model.random_weekdays(edit @rng))
   (born_on, wanted_from) = (@near_today(-90, 20), @near_today(-20, 25))
-  body = json.object().put("name", name).put("born_on", born_on).put("weekdays", weekdays)
-  reply =
-    @parents[family].post("{@center.path}/requests", body.put("wanted_from", wanted_from).finish())
-  @ledger.requests.push(Asked { id: reply.int_at("id"), name, born_on, weekdays, wanted_from })
+  id = @center.request(name, "{born_on}", weekdays, "{wanted_from}", parent: @parents[family])
+  @ledger.requests.push(Asked { id, name, born_on, weekdays, wanted_from })
 }
 
 // Whatever it does to the plan, only the birth date changes.
@@ -461,8 +459,8 @@ fn Run.move_start(edit self) {
 }
 
 fn Run.accept(edit self, at: Size) {
-  body = json.object().put("starts_on", @ledger.requests[at].starts_on).finish()
-  expect @center.post("/requests/{@ledger.requests[at].id}/accept", body).status() == 200
+  starts_on = @ledger.requests[at].starts_on else panic("it has an offer")
+  expect @center.accept(@ledger.requests[at].id, "{starts_on}").status() == 200
   @ledger.requests[at].status = "accepted"
 }
 

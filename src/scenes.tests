@@ -47,6 +47,10 @@ pub fn TestCenter.patch(self, path: Str, body: Str) -> Reply {
   @director.patch("{@path}{path}", body)
 }
 
+pub fn TestCenter.set_planning_months(self, months: Int) {
+  expect @patch("", json.object().put("planning_months", months).finish()).status() == 200
+}
+
 pub fn TestCenter.add_parent(self, name: Str) -> TestClient {
   added = @post("/accounts", json.object().put("name", name).put("role", "parent").finish())
   with_token(name, added.text_at("token"))
@@ -64,8 +68,11 @@ pub fn TestCenter.add_room(
 }
 
 pub fn TestCenter.set_capacity(self, room_id: Int, capacity: Int) {
-  expect @patch("/rooms/{room_id}", json.object().put("capacity", capacity).finish()).status()
-    == 200
+  expect @try_capacity(room_id, capacity).status() == 200
+}
+
+pub fn TestCenter.try_capacity(self, room_id: Int, capacity: Int) -> Reply {
+  @patch("/rooms/{room_id}", json.object().put("capacity", capacity).finish())
 }
 
 pub fn TestCenter.add_child(self, name: Str, born_on: Str, room_id: Int) -> Reply {
@@ -93,7 +100,7 @@ pub data Ids { infants: Int, toddlers: Int, preschool: Int, ivy: Int, tom: Int, 
 // 2027-05-10, and Pia's last day is 2027-05-31.
 pub fn full_center(name: Str) -> (TestCenter, Ids) {
   center = open_center(name)
-  expect center.patch("", `{"planning_months":12}`).status() == 200
+  center.set_planning_months(12)
 
   infants = center.add_room("Infants", 2, 18).int_at("id")
   toddlers = center.add_room("Toddlers", 12, 36).int_at("id")
@@ -117,15 +124,31 @@ pub fn go_to(date: Str) {
   move_clock(day * (samples.date(date).day_number() - Clock.now().seconds() / 86_400))
 }
 
-// Asks for a place as soon as possible, for a baby who's two months old.
+// Asks for a place and returns the request's id. By default the director asks, for a baby who's two
+// months old when the clock starts.
 pub fn TestCenter.request(
   self,
-  parent: TestClient,
   name: Str,
+  born_on: Str = "2027-01-01",
   weekdays: [Weekday] = Weekday.all,
+  wanted_from: Str = "2027-03-01",
+  parent: TestClient? = none,
+) -> Int {
+  reply = @try_request(name, born_on, weekdays, wanted_from, parent)
+  expect reply.status() == 201
+  reply.int_at("id")
+}
+
+pub fn TestCenter.try_request(
+  self,
+  name: Str,
+  born_on: Str = "2027-01-01",
+  weekdays: [Weekday] = Weekday.all,
+  wanted_from: Str = "2027-03-01",
+  parent: TestClient? = none,
 ) -> Reply {
-  baby = json.object().put("name", name).put("born_on", "2027-01-01").put("weekdays", weekdays)
-  parent.post("{@path}/requests", baby.put("wanted_from", "2027-03-01").finish())
+  baby = json.object().put("name", name).put("born_on", born_on).put("weekdays", weekdays)
+  (parent else @director).post("{@path}/requests", baby.put("wanted_from", wanted_from).finish())
 }
 
 pub fn TestCenter.offer(self, request_id: Int) -> Reply { @post("/requests/{request_id}/offer") }
@@ -141,20 +164,18 @@ pub fn TestCenter.move_start(self, request_id: Int, starts_on: Str) -> Reply {
   @patch("/requests/{request_id}/offer", json.object().put("starts_on", starts_on).finish())
 }
 
-pub fn TestCenter.enroll(self, request_id: Int, room_id: Int) -> Reply {
-  @post("/requests/{request_id}/enroll", json.object().put("room_id", room_id).finish())
+pub fn TestCenter.accept(
+  self,
+  request_id: Int,
+  starts_on: Str,
+  parent: TestClient? = none,
+) -> Reply {
+  acceptance = json.object().put("starts_on", starts_on).finish()
+  (parent else @director).post("{@path}/requests/{request_id}/accept", acceptance)
 }
 
-// Asks for a place as the director.
-pub fn TestCenter.request_for(
-  self,
-  name: Str,
-  born_on: Str,
-  weekdays: [Weekday] = Weekday.all,
-  wanted_from: Str = "2027-03-01",
-) -> Int {
-  baby = json.object().put("name", name).put("born_on", born_on).put("weekdays", weekdays)
-  @post("/requests", baby.put("wanted_from", wanted_from).finish()).int_at("id")
+pub fn TestCenter.enroll(self, request_id: Int, room_id: Int) -> Reply {
+  @post("/requests/{request_id}/enroll", json.object().put("room_id", room_id).finish())
 }
 
 pub fn TestCenter.correct(self, request_id: Int, born_on: Str) -> Reply {
@@ -180,11 +201,11 @@ pub const clashing_weeks: List<List<Weekday>> = [
 // search has to try every order, and gives up. Returns the center and one of its rooms.
 pub fn tangled_center(name: Str, room_count: Int) -> (TestCenter, Int) {
   center = open_center(name)
-  expect center.patch("", `{"planning_months":1}`).status() == 200
+  center.set_planning_months(1)
 
   rooms = List.filled_by(room_count, at => center.add_room("Room {at}", 2, 18).int_at("id"))
   for at in 0..room_count {
-    id = center.request_for("Kid {at}", "2025-09-15", clashing_weeks[at % 3])
+    id = center.request("Kid {at}", "2025-09-15", clashing_weeks[at % 3])
     expect center.offer(id).json_at("is_earliest") == "true"
   }
 

@@ -1,4 +1,4 @@
-fn date(text: Str) -> Date { Date.parse(text) else panic("not a date") }
+import ./samples { date }
 
 test "a date's day is that date, or the Monday after a weekend" (given: GivenDate) {
   days_closed = match given.weekday() {

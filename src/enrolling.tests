@@ -1,6 +1,7 @@
 import random
 import ./guides
 import ./model
+import ./samples { broken_in }
 
 // Returns a center with a promise that's due today, and that center with the child in a room.
 fn drawn_arrival(edit rng: random.Rng) -> (Roster, Roster)? {
@@ -15,13 +16,6 @@ fn drawn_arrival(edit rng: random.Rng) -> (Roster, Roster)? {
   rooms = model.places_for(before.rooms, before.children[at], none, before.period.start)
   after.children[at].room = try rng.choice(rooms)
   if model.fits(after, after.children.map(child => child.room)) { (before, after) } else { none }
-}
-
-// The waits and the agreed moves are the report's, which outlook.tests checks.
-fn broken_in(center: Roster) -> List<Int> {
-  enrolled = Roster { ..center, children: center.children.filter(each => each.room is not none) }
-  promised = center.children.filter(each => each.room is none)
-  model.broken_promises(outlook.assess(enrolled, Map()).plan.roster, promised)
 }
 
 test "it's refused just when the slow model breaks that promise now, and a kept one afterward" {

@@ -6,10 +6,12 @@ import ./ledger { days_from, months_from }
 import ./model
 import ./plan { room_on }
 import ./roster { Room }
-import ./samples { child, date, full_rooms, infants, preschool, small_center, toddlers }
+import ./samples {
+  child, date, enrolled_in, full_rooms, infants, promised_in, small_center, toddlers,
+}
 
 // Returns the date that's offered, or why none is.
-fn answer(roster: Roster, applicant: Child, last_plan: Guide = Map()) -> Text {
+fn offered_date(roster: Roster, applicant: Child, last_plan: Guide = Map()) -> Text {
   offer = earliest(roster, applicant, last_plan) catch reason { return "{reason.name}" }
   expect offer.is_earliest
   "{date_of(offer.start)}"
@@ -20,54 +22,55 @@ fn bea(weekdays: [Weekday] = samples.all_week) -> Child {
 }
 
 test "a crib opens when the last link of the chain is ready" {
-  expect answer(small_center(full_rooms(pias_last_day: "2027-05-31")), bea()) == "2027-06-01"
+  expect offered_date(small_center(full_rooms(pias_last_day: "2027-05-31")), bea()) == "2027-06-01"
 
   // Here Pia leaves before Tom is old enough for her place.
-  expect answer(small_center(full_rooms(pias_last_day: "2027-03-31")), bea()) == "2027-05-10"
+  expect offered_date(small_center(full_rooms(pias_last_day: "2027-03-31")), bea()) == "2027-05-10"
 }
 
 test "the first day is one of the family's weekdays" {
-  expect answer(small_center(full_rooms("2027-05-31")), bea([:monday, :friday])) == "2027-06-04"
+  expect offered_date(small_center(full_rooms("2027-05-31")), bea([:monday, :friday]))
+    == "2027-06-04"
 }
 
 test "a baby starts when they're old enough, and no sooner than the family wants" {
-  expect answer(small_center([]), child("Unborn", "2027-07-09")) == "2027-09-09"
-  expect answer(small_center([]), child("Bea", "2027-01-01", first_day: "2027-08-02"))
+  expect offered_date(small_center([]), child("Unborn", "2027-07-09")) == "2027-09-09"
+  expect offered_date(small_center([]), child("Bea", "2027-01-01", first_day: "2027-08-02"))
     == "2027-08-02"
-  expect answer(small_center([]), child("Bea", "2027-01-01", first_day: "2028-03-01")) == "no_place"
+  expect offered_date(small_center([]), child("Bea", "2027-01-01", first_day: "2028-03-01"))
+    == "no_place"
 }
 
 test "a part-time baby takes the weekdays that another leaves free" {
   center = small_center([child("Ivy", "2026-04-15", infants, weekdays: [:monday, :tuesday])])
-  expect answer(center, bea([:wednesday, :thursday])) == "2027-03-03"
-  expect answer(center, bea([:tuesday, :thursday])) == "2027-04-15"
+  expect offered_date(center, bea([:wednesday, :thursday])) == "2027-03-03"
+  expect offered_date(center, bea([:tuesday, :thursday])) == "2027-04-15"
 }
 
 test "an empty crib isn't offered if the baby would outgrow it with nowhere to go" {
   // Tom can't leave the toddlers until 2027-12-01, and Cal would have to join them on 2027-11-01.
   center = small_center([child("Tom", "2025-06-01", toddlers)])
-  expect answer(center, child("Cal", "2026-05-01")) == "2027-12-01"
+  expect offered_date(center, child("Cal", "2026-05-01")) == "2027-12-01"
 }
 
 test "a free place isn't offered if an enrolled child will need it" {
   center = small_center([child("Tom", "2024-11-10", toddlers)])
-  expect answer(center, child("Pat", "2023-12-01")) == "no_place"
+  expect offered_date(center, child("Pat", "2023-12-01")) == "no_place"
 }
 
 test "while children wait, a crib is offered once they've moved, unless a promise is threatened" {
   // Ivy and Tom wait until Pia has left.
   children = full_rooms(pias_last_day: "2027-12-31")
-  expect answer(small_center(children), bea()) == "2028-01-03"
+  expect offered_date(small_center(children), bea()) == "2028-01-03"
 
   cal = child("Cal", "2027-01-01", first_day: "2027-06-01", weekdays: [:monday])
-  expect answer(small_center(children + [cal]), bea([:friday])) == "center_overfull"
+  expect offered_date(small_center(children + [cal]), bea([:friday])) == "center_overfull"
 }
 
 // Returns the center with the waits that its report lists, which outlook.tests checks.
 fn as_listed(center: Roster) -> Roster {
-  enrolled =
-    outlook.assess(center, Map()).plan.roster.children.filter(each => each.room is not none)
-  Roster { ..center, children: enrolled + center.children.filter(each => each.room is none) }
+  enrolled = enrolled_in(outlook.assess(center, Map()).plan.roster)
+  Roster { ..center, children: enrolled + promised_in(center) }
 }
 
 fn has_waits(center: Roster) -> Bool { center.children.any(each => not each.overstays.is_empty()) }
@@ -89,7 +92,7 @@ test "the day that's offered is the first for which the slow model has a plan" {
     if Date.parse(expected) is not none and has_waits(listed) { despite_waits += 1 }
 
     for guide in guides.for_center(edit rng, center) {
-      expect (seed, answer(center, applicant, guide)) == (seed, expected)
+      expect (seed, offered_date(center, applicant, guide)) == (seed, expected)
     }
   }
 
@@ -187,7 +190,7 @@ test "the report after an offer keeps every promise without having to search for
     saved = guide_from(made.plan.roster, made.plan.routes)
 
     // The saved plan doesn't say that each wait is needed, so that still takes a search.
-    enrolled = Roster { ..center, children: center.children.filter(each => each.room is not none) }
+    enrolled = Roster { ..center, children: enrolled_in(center) }
     if not outlook.assess(enrolled, saved, hasty).is_exact { continue }
 
     after = outlook.assess(model.with_starter(center, applicant, made.start), saved, hasty)
@@ -217,12 +220,12 @@ test "the day that's offered is the first for which the slow model keeps every a
     }
 
     expected = model.answer(listed, applicant)
-    if expected != answer(unagreed, applicant) {
+    if expected != offered_date(unagreed, applicant) {
       if expected == "center_overfull" { refused += 1 } else { delayed += 1 }
     }
 
     for guide in guides.for_center(edit rng, center) {
-      expect (seed, answer(center, applicant, guide)) == (seed, expected)
+      expect (seed, offered_date(center, applicant, guide)) == (seed, expected)
     }
   }
 
@@ -246,7 +249,7 @@ test "the report after an offer keeps every agreed move without having to search
 
     made = earliest(center, applicant, Map()) catch _ { continue }
     saved = guide_from(made.plan.roster, made.plan.routes)
-    enrolled = Roster { ..kept, children: unagreed.children.filter(each => each.room is not none) }
+    enrolled = Roster { ..kept, children: enrolled_in(unagreed) }
     if not outlook.assess(enrolled, saved, hasty).is_exact { continue }
 
     after = outlook.assess(model.with_starter(center, applicant, made.start), saved, hasty)
@@ -267,7 +270,7 @@ fn four_ages(places: [Size], times: Int) -> List<(Months, Months, Size)> {
 }
 
 // Today is 2027-01-09, and each room is full of children of evenly spread ages.
-fn full_center(layout: [(Months, Months, Size)], months: Months) -> Roster {
+fn with_full_rooms(layout: [(Months, Months, Size)], months: Months) -> Roster {
   today = date("2027-01-09")
   var center = Roster {
     period: Span { start: day_of(today), end: day_at_age(today, months) },
@@ -299,21 +302,23 @@ fn full_center(layout: [(Months, Months, Size)], months: Months) -> Roster {
   center
 }
 
-fn answer_for_a_baby(center: Roster) -> Text {
+fn date_for_a_baby(center: Roster) -> Text {
   baby = child("Bea", "2026-11-01")
   attends = center.attendance(baby.born_on, date("2027-02-01"), none)
-  answer(center, Child { ..baby, id: 999, attends })
+  offered_date(center, Child { ..baby, id: 999, attends })
 }
 
 test "the limits on effort leave enough for the earliest date at 495 children, over a year" {
   set_time_limit(5m)
-  gum = full_center(four_ages([5, 7, 10, 13], times: 9) + [(48, 144, 180)], months: 12)
-  expect answer_for_a_baby(gum) == "2027-03-01"
+
+  // Many small rooms and one large one for school ages make the slowest center that's known.
+  center = with_full_rooms(four_ages([5, 7, 10, 13], times: 9) + [(48, 144, 180)], months: 12)
+  expect date_for_a_baby(center) == "2027-03-01"
 }
 
 test "they leave enough for an exact plan of six years, at a hundred children" {
-  center = full_center(four_ages([8, 10, 14, 20], times: 2), months: 72)
+  center = with_full_rooms(four_ages([8, 10, 14, 20], times: 2), months: 72)
   report = outlook.assess(center, Map())
   expect report.is_exact and report.plan.roster.children.sum(each => each.overstays.size) == 6
-  expect answer_for_a_baby(center) == "2027-03-01"
+  expect date_for_a_baby(center) == "2027-03-01"
 }

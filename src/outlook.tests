@@ -3,10 +3,10 @@ import ./calendar { date_of }
 import ./guides
 import ./model
 import ./plan { room_on }
-import ./samples { child, full_rooms, small_center }
+import ./samples { child, enrolled_in, full_rooms, promised_in, small_center }
 
-// Describes each overstay and each threat.
-fn troubles(roster: Roster) -> List<Text> {
+// Describes each wait and each threatened promise.
+fn waits_and_threats(roster: Roster) -> List<Text> {
   outlook = assess(roster, Map())
   expect outlook.is_exact
 
@@ -27,13 +27,13 @@ fn with_bea_promised(pias_last_day: Str) -> Roster {
 }
 
 test "a preschooler who stays one more day threatens a baby's promise" {
-  expect troubles(with_bea_promised(pias_last_day: "2027-05-31")) == []
-  expect troubles(with_bea_promised(pias_last_day: "2027-06-01"))
+  expect waits_and_threats(with_bea_promised(pias_last_day: "2027-05-31")) == []
+  expect waits_and_threats(with_bea_promised(pias_last_day: "2027-06-01"))
     == ["Bea could start on 2027-06-02"]
 }
 
 test "children with nowhere to move keep their places, and so hold up those below" {
-  expect troubles(with_bea_promised(pias_last_day: "2027-12-31")) == [
+  expect waits_and_threats(with_bea_promised(pias_last_day: "2027-12-31")) == [
     "Tom waits from 2027-11-10 to 2028-01-03",
     "Ivy waits from 2027-10-15 to 2028-01-03",
     "Bea could start on 2028-01-03",
@@ -47,7 +47,7 @@ test "of two promises for one place the earlier is kept, and one on other weekda
     child("Dee", "2027-01-01", first_day: "2027-06-04", weekdays: [:friday]),
     child("Eli", "2027-02-01", first_day: "2027-06-07", weekdays: [:monday]),
   ])
-  expect troubles(center) == ["Cal could start on 2028-01-03", "Eli can't start"]
+  expect waits_and_threats(center) == ["Cal could start on 2028-01-03", "Eli can't start"]
 }
 
 test "the slow model agrees about each threat, its new date, and that each overstay is needed" {
@@ -66,11 +66,8 @@ test "the slow model agrees about each threat, its new date, and that each overs
         == (seed, outlook.plan.roster, outlook.threats)
     }
 
-    enrolled = Roster { ..center, children: center.children.filter(each => each.room is not none) }
-    var kept = Roster {
-      ..center,
-      children: outlook.plan.roster.children.filter(each => each.room is not none),
-    }
+    enrolled = Roster { ..center, children: enrolled_in(center) }
+    var kept = Roster { ..center, children: enrolled_in(outlook.plan.roster) }
 
     expect kept.children.map(each => Child { ..each, overstays: [] }).sorted_by(each => each.id)
       == enrolled.children
@@ -90,7 +87,7 @@ test "the slow model agrees about each threat, its new date, and that each overs
     }
 
     var broken = List<Child>()
-    for promised in center.children.filter(each => each.room is none) {
+    for promised in promised_in(center) {
       with_promise = Roster { ..kept, children: kept.children + [promised] }
       if model.has_plan(with_promise) { kept = with_promise } else { broken.push(promised) }
     }
@@ -150,7 +147,7 @@ fn planned(outlook: Outlook) -> List<Child> {
   outlook.plan.roster.children.sorted_by(each => each.id)
 }
 
-// The test above compares the full search's answer with the slow model's.
+// It relies on the full search, which "the slow model agrees about each threat" checks.
 test "wherever a search gives up, the report says so and still lists every threatened promise" {
   set_time_limit(120s)
   var inexact_with_threats = 0, certain_anyway = 0
@@ -188,7 +185,7 @@ test "wherever a search gives up, the report says so and still lists every threa
 // ## Agreed moves
 
 // Returns the enrolled children, with their waits and without their agreements.
-fn waits_in(outlook: Outlook) -> List<Child> {
+fn enrolled_with_waits(outlook: Outlook) -> List<Child> {
   planned(outlook)
     .filter(each => each.room is not none)
     .map(each => Child { ..each, agreement: none })
@@ -204,7 +201,7 @@ test "the slow model agrees about which agreed moves are kept, and which promise
     if center == unagreed { continue }
 
     before = assess(unagreed, Map())
-    waiting = Roster { ..center, children: waits_in(before) }
+    waiting = Roster { ..center, children: enrolled_with_waits(before) }
     var kept = copy waiting
     threatened = model.keep_agreements(edit kept, center.children)
     for each in threatened {
@@ -217,7 +214,7 @@ test "the slow model agrees about which agreed moves are kept, and which promise
     }
 
     var broken = List<Child>()
-    for promised in center.children.filter(each => each.room is none) {
+    for promised in promised_in(center) {
       with_promise = Roster { ..kept, children: kept.children + [promised] }
       if model.has_plan(with_promise) { kept = with_promise } else { broken.push(promised) }
     }
@@ -275,7 +272,8 @@ test "however hurried, agreements change no wait, and each is kept or listed as 
 
         // An agreement can only spare a search the waits that it lists on giving up.
         if hurried.plan.roster != center {
-          expect (seed, waits_in(hurried)) == (seed, waits_in(assess(unagreed, guide, effort)))
+          expect (seed, enrolled_with_waits(hurried))
+            == (seed, enrolled_with_waits(assess(unagreed, guide, effort)))
         }
 
         expect full.threatened_moves.all(each => hurried.threatened_moves.has(each))

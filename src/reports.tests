@@ -4,6 +4,7 @@ import server/scenarios
 import ./guides
 import ./model
 import ./replies { moves_in, troubles_in }
+import ./samples { promised_in }
 import ./scenes {
   TestCenter, clashing_weeks, tangled_center, full_center, open_center, skip_days, test_keys,
   with_server,
@@ -232,7 +233,7 @@ test "wherever a search gives up, a promise's opening has the full search's verd
 
     for effort in guides.small_efforts(edit rng) {
       hurried = outlook.assess(center, Map(), effort)
-      for promised in center.children.filter(each => each.room is none) {
+      for promised in promised_in(center) {
         verdict = opening_verdict(hurried, promised.id)
         if verdict == "undecided" and not hurried.is_exact {
           undecided += 1

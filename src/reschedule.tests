@@ -3,7 +3,7 @@ import ./calendar { Day, Span }
 import ./guides
 import ./model
 import ./roster { Room }
-import ./samples { child, on, small_center }
+import ./samples { broken_in, child, on, promised_in, small_center }
 
 fn with_start(center: Roster, id: Int, day: Day) -> Roster {
   var moved = copy center
@@ -12,7 +12,7 @@ fn with_start(center: Roster, id: Int, day: Day) -> Roster {
   moved
 }
 
-fn answer(
+fn verdict_on_move(
   center: Roster,
   moved: Roster,
   id: Int,
@@ -23,7 +23,9 @@ fn answer(
   "moved"
 }
 
-fn move_first(center: Roster, to: Str) -> Text { answer(center, with_start(center, 0, on(to)), 0) }
+fn move_first(center: Roster, to: Str) -> Text {
+  verdict_on_move(center, with_start(center, 0, on(to)), 0)
+}
 
 test "the first offer can't be moved into the place of a later one" {
   center = small_center([
@@ -58,19 +60,11 @@ fn drawn_center(edit rng: random.Rng) -> Roster {
   center
 }
 
-fn promises_in(center: Roster) -> List<Child> { center.children.filter(each => each.room is none) }
-
 // Returns a promise's id, and the center with that promise moved to any day of the child's stay.
 fn drawn_move(edit rng: random.Rng, center: Roster) -> (Int, Roster) {
-  promises = promises_in(center)
+  promises = promised_in(center)
   Child { id, attends, .. } = promises[rng.below(promises.size)]
   (id, with_start(center, id, rng.between(center.period.start, attends.end - 1)))
-}
-
-// The waits and the agreed moves are the report's, which outlook.tests checks.
-fn broken_in(center: Roster) -> List<Int> {
-  enrolled = Roster { ..center, children: center.children.filter(each => each.room is not none) }
-  model.broken_promises(outlook.assess(enrolled, Map()).plan.roster, promises_in(center))
 }
 
 test "a start is moved just when the slow model keeps it, and every promise that it kept before" {
@@ -86,7 +80,7 @@ test "a start is moved just when the slow model keeps it, and every promise that
     if not works and not after.has(id) { for_another += 1 }
 
     for guide in guides.for_center(edit rng, center) {
-      expect (seed, answer(center, moved, id, guide))
+      expect (seed, verdict_on_move(center, moved, id, guide))
         == (seed, if works { "moved" } else { "no_place" })
     }
   }
@@ -102,10 +96,10 @@ test "wherever a search gives up, the answer is the full search's or is undecide
     center = drawn_center(edit rng)
     (id, moved) = drawn_move(edit rng, center)
     guide = guides.for_center(edit rng, center)[seed % 3]
-    expected = answer(center, moved, id, guide)
+    expected = verdict_on_move(center, moved, id, guide)
 
     for effort in guides.small_efforts(edit rng) {
-      hurried = answer(center, moved, id, guide, effort)
+      hurried = verdict_on_move(center, moved, id, guide, effort)
       if hurried == "undecided" {
         expect not outlook.assess(center, guide, effort).is_exact
           or not outlook.assess(moved, guide, effort).is_exact
@@ -134,7 +128,7 @@ test "threatened promises can be moved to the days that a report gives them, in 
     rng.shuffle(edit movable)
     for threat in movable {
       moved = with_start(center, threat.child.id, threat.could_start else panic("filtered out"))
-      expect (seed, answer(center, moved, threat.child.id, guide)) == (seed, "moved")
+      expect (seed, verdict_on_move(center, moved, threat.child.id, guide)) == (seed, "moved")
       center = moved
     }
 
@@ -182,7 +176,7 @@ test "a move that shortens the period costs no child a day in a suitable room, o
 
     after = troubles_of_enrolled(moved)
     added = after.difference(troubles_of_enrolled(center))
-    expect (seed, answer(center, moved, 99))
+    expect (seed, verdict_on_move(center, moved, 99))
       == (seed, if added.is_empty() { "moved" } else { "no_place" })
 
     if added.any(each => each.contains("waits")) { new_waits += 1 }

@@ -1,6 +1,8 @@
-// Small rosters for the planner's tests.
+// Small rosters for the planner's tests, and helpers that those tests share.
 import time { Date }
 import ./calendar { Day, Span, Weekday, day_after, day_at_age, day_of }
+import ./model
+import ./outlook
 import ./roster { Agreement, Child, Room, RoomIndex, Roster }
 
 pub const infants = 0
@@ -50,4 +52,19 @@ pub fn full_rooms(pias_last_day: Str) -> List<Child> {
     child("Tom", "2024-11-10", toddlers),
     child("Pia", "2023-06-01", preschool, last_day: pias_last_day),
   ]
+}
+
+pub fn enrolled_in(center: Roster) -> List<Child> {
+  center.children.filter(each => each.room is not none)
+}
+
+pub fn promised_in(center: Roster) -> List<Child> {
+  center.children.filter(each => each.room is none)
+}
+
+// Returns the ids of the promises that the slow model can't keep. It takes the waits and the agreed
+// moves from the real planner, whose answers for those are checked in outlook.tests.
+pub fn broken_in(center: Roster) -> List<Int> {
+  enrolled = Roster { ..center, children: enrolled_in(center) }
+  model.broken_promises(outlook.assess(enrolled, Map()).plan.roster, promised_in(center))
 }

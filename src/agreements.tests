@@ -12,54 +12,56 @@ import ./scenes { TestCenter, go_to, open_center, tangled_center, test_keys, wit
 with scenarios
 with Keys, keys.KeyChecks = test_keys()
 
-data Acorn { center: TestCenter, infants: Int, toddlers: Int, ivy: Int }
+data IvysCenter { center: TestCenter, infants: Int, toddlers: Int, ivy: Int }
 
 // Today is Monday 2027-01-11, and Ivy is the only child.
-fn open_acorn(
+fn ivy_alone(
   infants: (Int, Int, Int) = (2, 18, 1),
   toddlers: (Int, Int, Int) = (12, 36, 2),
-) -> Acorn {
+) -> IvysCenter {
   go_to("2027-01-11")
   center = open_center("acorn")
   lower = center.add_room("Infants", infants.0, infants.1, capacity: infants.2).int_at("id")
   upper = center.add_room("Toddlers", toddlers.0, toddlers.1, capacity: toddlers.2).int_at("id")
   ivy = center.add_child("Ivy", "2026-03-01", lower).int_at("id")
-  Acorn { center, infants: lower, toddlers: upper, ivy }
+  IvysCenter { center, infants: lower, toddlers: upper, ivy }
 }
 
 // Agrees Ivy's move to the toddlers, and returns "ok" or the code of the refusal. What-if has
 // to have shown the same plan or refusal.
-fn Acorn.agree(self, on: Str) -> Text {
+fn IvysCenter.agree(self, on: Str) -> Text {
   what_if = @what_if(on)
   reply = @center.agree(@ivy, on, @toddlers)
   expect what_if.body == if reply.status() == 200 { @center.get("/plan").body } else { reply.body }
   outcome(reply)
 }
 
-fn Acorn.what_if(self, on: Str) -> Reply {
+fn IvysCenter.what_if(self, on: Str) -> Reply {
   @center.get("/children/{@ivy}/what-if?move_on={on}&room_id={@toddlers}")
 }
 
-fn Acorn.ivys_agreement(self) -> Text { @center.get("/children").json_at("items.0.agreed_move") }
+fn IvysCenter.ivys_agreement(self) -> Text {
+  @center.get("/children").json_at("items.0.agreed_move")
+}
 
-fn Acorn.to_toddlers_on(self, on: Str) -> Text {
+fn IvysCenter.to_toddlers_on(self, on: Str) -> Text {
   json.object().put("on", on).put("room_id", @toddlers).finish()
 }
 
-fn Acorn.add_tom(self, last_day: Str) -> Int {
+fn IvysCenter.add_tom(self, last_day: Str) -> Int {
   tom = @center.add_child("Tom", "2025-06-01", @toddlers).int_at("id")
   @center.set_last_day(tom, last_day)
   tom
 }
 
-fn Acorn.ask_for_bea(self) -> Int {
+fn IvysCenter.ask_for_bea(self) -> Int {
   @center.request("Bea", "2026-11-01", wanted_from: "2027-02-01")
 }
 
 test "a refusal leaves an agreement as it is, and the agreed room can't be deleted" {
   with_server(() => {
-    acorn = open_acorn()
-    Acorn { center, ivy, infants, toddlers } = copy acorn
+    acorn = ivy_alone()
+    IvysCenter { center, ivy, infants, toddlers } = copy acorn
     expect acorn.ivys_agreement() == "null"
     expect center.agree(ivy, "2027-09-01", toddlers).json_at("agreed_move")
       == acorn.to_toddlers_on("2027-09-01")
@@ -89,7 +91,7 @@ test "a refusal leaves an agreement as it is, and the agreed room can't be delet
 
 test "a move may be agreed from today through the child's last day or the period's" {
   with_server(() => {
-    acorn = open_acorn(infants: (2, 24, 1), toddlers: (6, 25, 1))
+    acorn = ivy_alone(infants: (2, 24, 1), toddlers: (6, 25, 1))
     expect acorn.agree("2027-01-11") == "ok"
     expect acorn.agree("2028-03-01") == "ok"
     expect acorn.agree("2028-03-31") == "no_place"
@@ -112,7 +114,7 @@ test "a move may be agreed from today through the child's last day or the period
 
 test "only an enrolled child has an agreed move" {
   with_server(() => {
-    acorn = open_acorn()
+    acorn = ivy_alone()
     bea = acorn.ask_for_bea()
     expect acorn.center.offer(bea).status() == 201
     expect acorn.center.agree(bea, "2028-01-03", acorn.toddlers).status() == 404
@@ -122,7 +124,7 @@ test "only an enrolled child has an agreed move" {
 
 test "a move isn't agreed if another child would wait a day" {
   with_server(() => {
-    Acorn { center, toddlers, .. } = open_acorn(infants: (2, 12, 1), toddlers: (12, 30, 1))
+    IvysCenter { center, toddlers, .. } = ivy_alone(infants: (2, 12, 1), toddlers: (12, 30, 1))
     preschool = center.add_room("Preschool", 24, 60, capacity: 2).int_at("id")
     tom = center.add_child("Tom", "2025-01-01", toddlers).int_at("id")
     expect outcome(center.agree(tom, "2027-03-02", preschool)) == "no_place"
@@ -132,7 +134,7 @@ test "a move isn't agreed if another child would wait a day" {
 
 test "a child who waits can have their move agreed for the day that the wait ends" {
   with_server(() => {
-    acorn = open_acorn(infants: (2, 12, 1), toddlers: (12, 24, 1))
+    acorn = ivy_alone(infants: (2, 12, 1), toddlers: (12, 24, 1))
     _ = acorn.center.add_child("Tom", "2025-06-01", acorn.toddlers)
     expect acorn.center.troubles() == ["Ivy waits from 2027-03-01 through 2027-05-31"]
     expect acorn.agree("2027-06-02") == "no_place" and acorn.agree("2027-06-01") == "ok"
@@ -142,8 +144,8 @@ test "a child who waits can have their move agreed for the day that the wait end
 
 test "recording any change of room ends an agreement, and no other change does" {
   with_server(() => {
-    acorn = open_acorn()
-    Acorn { center, ivy, infants, .. } = copy acorn
+    acorn = ivy_alone()
+    IvysCenter { center, ivy, infants, .. } = copy acorn
     expect acorn.agree("2027-06-01") == "ok"
 
     renamed = center.patch("/children/{ivy}", `{"name":"Iva","weekdays":["friday"]}`)
@@ -164,8 +166,8 @@ test "recording any change of room ends an agreement, and no other change does" 
 
 test "moves that are agreed at the same time never share a place" {
   with_server(() => {
-    acorn = open_acorn(infants: (2, 18, 3), toddlers: (12, 36, 1))
-    Acorn { center, infants, toddlers, .. } = copy acorn
+    acorn = ivy_alone(infants: (2, 18, 3), toddlers: (12, 36, 1))
+    IvysCenter { center, infants, toddlers, .. } = copy acorn
     others = ["Joe", "Kim"].map(name => center.add_child(name, "2026-03-01", infants).int_at("id"))
     ids = others + [acorn.ivy]
     for id in ids { center.set_last_day(id, "2027-07-30") }
@@ -208,7 +210,7 @@ test "a move is undecided if the search gave up on it, but not if it gave up on 
 
 test "an agreed move is planned though nobody needs the crib, and an offer waits for it" {
   with_server(() => {
-    acorn = open_acorn()
+    acorn = ivy_alone()
     bea = acorn.ask_for_bea()
     expect acorn.center.get("/requests/{bea}/opening").text_at("starts_on") == "2027-03-01"
 
@@ -223,7 +225,7 @@ test "an agreed move is planned though nobody needs the crib, and an offer waits
 
 test "holding a child back threatens a promise, which that family isn't told" {
   with_server(() => {
-    acorn = open_acorn()
+    acorn = ivy_alone()
     (center, ann) = (copy acorn.center, acorn.center.add_parent("ann"))
     bea = center.request("Bea", "2026-11-01", wanted_from: "2027-02-01", parent: ann)
     expect center.offer(bea).text_at("starts_on") == "2027-03-01"
@@ -245,7 +247,7 @@ test "holding a child back threatens a promise, which that family isn't told" {
 
 test "a longer stay threatens an agreed move, which stops offers until it's agreed anew" {
   with_server(() => {
-    acorn = open_acorn(toddlers: (12, 36, 1))
+    acorn = ivy_alone(toddlers: (12, 36, 1))
     (center, tom) = (copy acorn.center, acorn.add_tom(last_day: "2027-05-31"))
     expect acorn.agree("2027-05-31") == "no_place" and acorn.agree("2027-06-01") == "ok"
 
@@ -266,7 +268,7 @@ test "a longer stay threatens an agreed move, which stops offers until it's agre
 
 test "the move that was agreed first is kept, and the other is kept again once it can be" {
   with_server(() => {
-    acorn = open_acorn(infants: (2, 18, 2))
+    acorn = ivy_alone(infants: (2, 18, 2))
     center = copy acorn.center
     joe = center.add_child("Joe", "2026-02-01", acorn.infants).int_at("id")
     expect acorn.agree("2027-04-01") == "ok"
@@ -294,7 +296,7 @@ test "the move that was agreed first is kept, and the other is kept again once i
 
 test "a corrected birth date threatens an agreed move, and never moves a child too young" {
   with_server(() => {
-    acorn = open_acorn()
+    acorn = ivy_alone()
     expect acorn.agree("2027-06-01") == "ok"
     expect acorn.center.patch("/children/{acorn.ivy}", `{"born_on":"2026-07-01"}`).status() == 200
 
@@ -306,7 +308,7 @@ test "a corrected birth date threatens an agreed move, and never moves a child t
 
 test "a child who leaves before their agreed move stays in their room until then" {
   with_server(() => {
-    acorn = open_acorn()
+    acorn = ivy_alone()
     center = copy acorn.center
     expect acorn.agree("2027-06-01") == "ok"
     center.set_last_day(acorn.ivy, "2027-04-30")
@@ -326,7 +328,7 @@ test "a child who leaves before their agreed move stays in their room until then
 
 test "an overdue agreed move is planned for today, until it's recorded" {
   with_server(() => {
-    acorn = open_acorn()
+    acorn = ivy_alone()
     center = copy acorn.center
     expect acorn.agree("2027-06-01") == "ok"
 
@@ -346,7 +348,7 @@ test "an overdue agreed move is planned for today, until it's recorded" {
 
 test "what-if takes a last day or a move, and nothing in between" {
   with_server(() => {
-    Acorn { center, ivy, toddlers, .. } = open_acorn()
+    IvysCenter { center, ivy, toddlers, .. } = ivy_alone()
     (last_day, move_on, room_id) =
       ("last_day=2027-07-30", "move_on=2027-06-01", "room_id={toddlers}")
     for query in [
@@ -370,7 +372,7 @@ test "what-if takes a last day or a move, and nothing in between" {
 // The test of every route only varies what-if's first form.
 test "what-if about a move reaches no other center's child or room, and isn't for parents" {
   with_server(() => {
-    acorn = open_acorn()
+    acorn = ivy_alone()
     (birch, ids) = scenes.full_center("birch")
     path = "/children/{acorn.ivy}/what-if?move_on=2027-06-01"
     expect birch.get("{path}&room_id={ids.toddlers}").status() == 404
@@ -383,7 +385,7 @@ test "what-if about a move reaches no other center's child or room, and isn't fo
 
 test "an offer that's made while a move is being agreed either waits for it or is listed" {
   with_server(() => {
-    acorn = open_acorn()
+    acorn = ivy_alone()
     (center, bea) = (copy acorn.center, acorn.ask_for_bea())
     answers = simulate(only: [], () => tasks.map_index(2, at => match at {
       0 => outcome(center.agree(acorn.ivy, "2027-06-01", acorn.toddlers))
@@ -412,7 +414,7 @@ test "a child from before there were agreements has none, and can be given one" 
   test_db.run(main.main, database.Migrations.steps[..12], inserts: old_rows, () => {
     token = scenes.operator().post("/centers/1/directors", `{"name":"Dana"}`).text_at("token")
     center = TestCenter { path: "/centers/1", director: scenes.with_token("dana", token) }
-    acorn = Acorn { center, infants: 1, toddlers: 2, ivy: 1 }
+    acorn = IvysCenter { center, infants: 1, toddlers: 2, ivy: 1 }
     expect acorn.ivys_agreement() == "null"
     expect moves_in(acorn.center.get("/plan")) == ["2027-09-01 Ivy: Infants to Toddlers"]
     expect acorn.agree("2027-06-01") == "ok"

@@ -18,7 +18,7 @@ fn drawn_arrival(edit rng: random.Rng) -> (Roster, Roster)? {
   if model.fits(after, after.children.map(child => child.room)) { (before, after) } else { none }
 }
 
-test "it's refused just when the slow model breaks that promise now, and a kept one afterward" {
+test "enrolling is refused just when the slow model breaks that promise now, and a kept one after" {
   set_time_limit(120s)
   var seen = Map<(Bool, Bool), Int>()
   for seed in 0..3_000 {

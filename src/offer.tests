@@ -316,7 +316,7 @@ test "the limits on effort leave enough for the earliest date at 495 children, o
   expect date_for_a_baby(center) == "2027-03-01"
 }
 
-test "they leave enough for an exact plan of six years, at a hundred children" {
+test "the limits on effort leave enough for an exact plan of six years, at a hundred children" {
   center = with_full_rooms(four_ages([8, 10, 14, 20], times: 2), months: 72)
   report = outlook.assess(center, Map())
   expect report.is_exact and report.plan.roster.children.sum(each => each.overstays.size) == 6

@@ -36,3 +36,29 @@ test "a center has a quota of rooms" {
     expect acorn.add_room("Infants", 2, 18).text_at("code") == "too_many_rooms"
   })
 }
+
+// ## The oldest room
+
+test "a room for older children is one that every baby needs a place in" {
+  with_server(() => {
+    acorn = open_center("acorn")
+    _ = acorn.add_room("Nursery", 2, 60)
+    opening = "/requests/{acorn.request("Bea")}/opening"
+    expect acorn.get(opening).text_at("starts_on") == "2027-03-01"
+
+    _ = acorn.add_room("After school", 60, 144, capacity: 0)
+    expect acorn.get(opening).text_at("code") == "no_place"
+  })
+}
+
+test "without the oldest room, a child leaves on outgrowing the next, and their place is offered" {
+  with_server(() => {
+    acorn = open_center("acorn")
+    _ = acorn.add_child("Ivy", "2025-10-01", acorn.add_room("Infants", 2, 18).int_at("id"))
+    toddlers = acorn.add_room("Toddlers", 12, 36).int_at("id")
+    expect acorn.delete("/rooms/{toddlers}").status() == 204
+
+    expect acorn.troubles() == [] and acorn.get("/plan").json_at("moves.0.to") == "null"
+    expect acorn.preview_and_offer(acorn.request("Bea")) == "2027-04-01"
+  })
+}

@@ -189,6 +189,18 @@ pub fn TestCenter.troubles(self) -> List<Text> {
   troubles_in(plan)
 }
 
+pub const ivy_waits: Text = "Ivy waits from 2027-03-01 through 2027-05-31"
+
+// Returns a center in which Ivy waits for Tom's place, and Tom's id. Today is Monday 2027-01-11.
+pub fn ivy_behind_tom() -> (TestCenter, Int) {
+  go_to("2027-01-11")
+  acorn = open_center("acorn")
+  _ = acorn.add_child("Ivy", "2026-03-01", acorn.add_room("Infants", 2, 12).int_at("id"))
+  tom = acorn.add_child("Tom", "2025-06-01", acorn.add_room("Toddlers", 12, 24).int_at("id"))
+  expect acorn.troubles() == [ivy_waits]
+  (acorn, tom.int_at("id"))
+}
+
 // Each of these shares a weekday with the others.
 pub const clashing_weeks: List<List<Weekday>> = [
   [:monday, :tuesday],

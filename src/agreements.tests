@@ -223,6 +223,22 @@ test "an agreed move is planned though nobody needs the crib, and an offer waits
   })
 }
 
+test "of two rooms with the same maximum age, a move is only agreed to the higher minimum" {
+  with_server(() => {
+    go_to("2027-01-11")
+    center = open_center("acorn")
+    mixed = center.add_room("Mixed", 2, 36).int_at("id")
+    toddlers = center.add_room("Toddlers", 12, 36, capacity: 2).int_at("id")
+    ivy = center.add_child("Ivy", "2026-03-01", mixed).int_at("id")
+    tom = center.add_child("Tom", "2025-06-01", toddlers).int_at("id")
+    expect outcome(center.agree(tom, "2027-06-01", mixed)) == "unsuitable_move"
+    expect outcome(center.agree(ivy, "2027-06-01", toddlers)) == "ok"
+
+    bea = center.request("Bea", "2026-11-01", wanted_from: "2027-02-01")
+    expect center.preview_and_offer(bea) == "2027-06-01"
+  })
+}
+
 test "holding a child back threatens a promise, which that family isn't told" {
   with_server(() => {
     acorn = ivy_alone()

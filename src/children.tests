@@ -1,7 +1,8 @@
 import keys
 import tasks
 import server/scenarios
-import ./scenes { full_center, skip_days, test_keys, with_server }
+import ./replies { outcome }
+import ./scenes { full_center, go_to, open_center, skip_days, test_keys, with_server }
 
 with scenarios
 with Keys, keys.KeyChecks = test_keys()
@@ -46,6 +47,37 @@ test "no write leaves a child too young for their room" {
     }
 
     expect acorn.add_child("Ian", "2026-03-01", ids.toddlers).status() == 201
+  })
+}
+
+test "a child who's added on a weekend has to be old enough by Monday" {
+  with_server(() => {
+    go_to("2027-01-09")
+    acorn = open_center("acorn")
+    infants = acorn.add_room("Infants", 2, 18, capacity: 2).int_at("id")
+    expect outcome(acorn.add_child("Ian", "2026-11-12", infants)) == "too_young"
+    expect acorn.add_child("Ivy", "2026-11-11", infants).status() == 201
+  })
+}
+
+test "the quota of children counts a promised child once, and not one who has left" {
+  set_time_limit(120s)
+  with_server(() => {
+    go_to("2027-01-11")
+    acorn = open_center("acorn")
+    acorn.set_planning_months(1)
+    large = acorn.add_room("Large", 2, 18, capacity: 500).int_at("id")
+    small = acorn.add_room("Small", 2, 18).int_at("id")
+    cal = acorn.request("Cal", "2026-11-01", wanted_from: "2027-01-11")
+    expect acorn.preview_and_offer(cal) == "2027-01-11"
+    expect acorn.accept(cal, "2027-01-11").status() == 200
+    for at in 0..499 {
+      expect acorn.add_child("Kid {at}", "2026-11-01", large).status() == 201
+    }
+
+    expect outcome(acorn.add_child("Ivy", "2026-11-01", small)) == "too_many_children"
+    expect acorn.add_child("Ivy", "2026-11-01", small, last_day: "2027-01-08").status() == 201
+    expect outcome(acorn.enroll(cal, large)) == "enrolled 2027-01-11"
   })
 }
 

@@ -102,6 +102,40 @@ test "a threatened promise that costs nobody else is enrolled, even to wait late
   })
 }
 
+test "a promise that's kept is enrolled, even into a room that threatens another" {
+  with_server(() => {
+    go_to("2027-01-11")
+    center = open_center("acorn")
+    _ = center.add_room("Cribs", 2, 12)
+    infants = center.add_room("Infants", 2, 18).int_at("id")
+    bea = center.request("Bea", "2025-12-01", wanted_from: "2027-02-01")
+    expect center.preview_and_offer(bea) == "2027-02-01"
+    cal = cal_accepts_today(center)
+    expect center.troubles() == []
+
+    expect outcome(center.enroll(cal, infants)) == "enrolled 2027-01-11"
+    expect center.troubles() == ["Bea could start on no day"]
+  })
+}
+
+test "a child is enrolled once, with the key that was refused before" {
+  with_server(() => {
+    OneCribForTwo { center, infants, cal, .. } = one_crib_for_two()
+    keyed = center.with_key("enroll")
+    expect outcome(keyed.enroll(cal, infants)) == "threatened"
+
+    center.set_capacity(infants, 2)
+    (first, repeat) = (keyed.enroll(cal, infants), keyed.enroll(cal, infants))
+    expect outcome(first) == "enrolled 2027-01-11"
+    expect repeat.status() == 200 and repeat.body == first.body
+    expect center.get("/children").int_at("items.size") == 1
+
+    expect outcome(center.enroll(cal, infants)) == "wrong_status"
+    expect outcome(center.get("/requests/{cal}/opening")) == "wrong_status"
+    expect outcome(center.delete("/requests/{cal}/offer")) == "wrong_status"
+  })
+}
+
 test "today's refusals come before `threatened`, and a child who's added directly isn't refused" {
   with_server(() => {
     OneCribForTwo { center, infants, cal, .. } = one_crib_for_two()

@@ -4,6 +4,7 @@ import keys
 import tasks
 import server/scenarios
 import ./ledger { Move }
+import ./replies { moves_in }
 import ./scenes {
   clashing_weeks, full_center, go_to, ivy_behind_tom, ivy_waits, open_center, skip_days,
   tangled_center, test_keys, with_server,
@@ -90,6 +91,18 @@ test "by default, an offer has to keep working until the baby starts school" {
     // There's a place today, but both would need Pre-K in 2031.
     bea = acorn.request("Bea")
     expect acorn.offer(bea).text_at("starts_on") == "2031-04-15"
+  })
+}
+
+test "a baby who's due on the 31st reaches each age on the last day of a shorter month" {
+  with_server(() => {
+    go_to("2027-01-11")
+    acorn = open_center("acorn")
+    _ = acorn.add_room("Infants", 2, 19)
+    bea = acorn.request("Bea", "2027-07-31", wanted_from: "2027-08-02")
+    expect acorn.preview_and_offer(bea) == "2027-09-30"
+    expect moves_in(acorn.get("/plan"))
+      == ["2027-09-30 Bea: home to Infants", "2029-02-28 Bea: Infants to home"]
   })
 }
 

@@ -6,10 +6,6 @@ import ./scenes { TestCenter, full_center, test_keys, with_server }
 with scenarios
 with Keys, keys.KeyChecks = test_keys()
 
-fn TestCenter.with_key(self, key: Str) -> TestCenter {
-  TestCenter { ..self, director: @director.with_header("idempotency-key", key) }
-}
-
 test "a write that plans is done once for each key, and a repeat gets its first reply" {
   with_server(() => {
     (acorn, ids) = full_center("acorn")

@@ -1,6 +1,7 @@
 import keys
 import server/scenarios
-import ./scenes { open_center, test_keys, with_server }
+import ./replies { moves_in, outcome }
+import ./scenes { go_to, open_center, test_keys, with_server }
 
 with scenarios
 with Keys, keys.KeyChecks = test_keys()
@@ -26,6 +27,31 @@ test "a room's ages and capacity have to make sense" {
 
     id = acorn.add_room("Infants", 2, 18).int_at("id")
     expect acorn.patch("/rooms/{id}", `{"min_age_months":18}`).status() == 400
+  })
+}
+
+test "a room may have the largest name, ages and capacity, but no more" {
+  with_server(() => {
+    acorn = open_center("acorn")
+    name = "é".repeat(200)
+    expect acorn.add_room(name, 0, 216, capacity: 500).status() == 201
+    expect acorn.add_room(name + "é", 0, 216, capacity: 500).status() == 400
+    expect acorn.add_room(name, 0, 217, capacity: 500).status() == 400
+    expect acorn.add_room(name, 0, 216, capacity: 501).status() == 400
+  })
+}
+
+test "a room can't be deleted while it has the record of a child who has left" {
+  with_server(() => {
+    go_to("2027-01-11")
+    acorn = open_center("acorn")
+    infants = acorn.add_room("Infants", 2, 18).int_at("id")
+    ivy = acorn.add_child("Ivy", "2026-03-01", infants, last_day: "2027-01-08").int_at("id")
+    expect moves_in(acorn.get("/plan")) == []
+
+    expect outcome(acorn.delete("/rooms/{infants}")) == "room_in_use"
+    expect acorn.delete("/children/{ivy}").status() == 204
+    expect acorn.delete("/rooms/{infants}").status() == 204
   })
 }
 

@@ -47,6 +47,10 @@ pub fn TestCenter.patch(self, path: Str, body: Str) -> Reply {
   @director.patch("{@path}{path}", body)
 }
 
+pub fn TestCenter.with_key(self, key: Str) -> TestCenter {
+  TestCenter { ..self, director: @director.with_header("idempotency-key", key) }
+}
+
 pub fn TestCenter.set_planning_months(self, months: Int) {
   expect @patch("", json.object().put("planning_months", months).finish()).status() == 200
 }
@@ -75,9 +79,15 @@ pub fn TestCenter.try_capacity(self, room_id: Int, capacity: Int) -> Reply {
   @patch("/rooms/{room_id}", json.object().put("capacity", capacity).finish())
 }
 
-pub fn TestCenter.add_child(self, name: Str, born_on: Str, room_id: Int) -> Reply {
+pub fn TestCenter.add_child(
+  self,
+  name: Str,
+  born_on: Str,
+  room_id: Int,
+  last_day: Str? = none,
+) -> Reply {
   child = json.object().put("name", name).put("born_on", born_on).put("weekdays", Weekday.all)
-  @post("/children", child.put("room_id", room_id).finish())
+  @post("/children", child.put("room_id", room_id).put("last_day", last_day).finish())
 }
 
 pub fn TestCenter.move(self, child_id: Int, room_id: Int) -> Reply {

@@ -39,7 +39,7 @@ fn agree_move(
   id: Int,
   move: AgreedMove,
 ) -> ShownChild {
-  // Nothing is saved unless the report on the center with this move keeps it.
+  // Nothing is saved unless the outlook for the center with this move keeps it.
   claim before records.change(_, _, _) {
     last load_supposing(_, _, id, move) returned loaded
       and keeps_child(outlook.assess(loaded.0, loaded.1.guide()), loaded.0, id)
@@ -107,22 +107,22 @@ fn check_suitable(roster: Roster, id: Int, move: AgreedMove) {
 fn unsuitable(why: error.Sentence) -> error.Error { error.conflict(why, code: "unsuitable_move") }
 
 // The plan has the enrolled child with this id as they are in the roster, agreement and all.
-spec fn keeps_child(report: Outlook, roster: Roster, id: Int) -> Bool {
+spec fn keeps_child(ahead: Outlook, roster: Roster, id: Int) -> Bool {
   every child in roster.children {
     if child.id == id and child.room is not none {
-      any planned in report.plan.roster.children { is_same_child(planned, child) }
+      any planned in ahead.plan.roster.children { is_same_child(planned, child) }
     }
   }
 }
 
-// Returns the report on this roster, unless its plan doesn't keep that child's agreement.
+// Returns the outlook for this roster, unless its plan doesn't keep that child's agreement.
 pub fn assess_keeping(roster: Roster, last_plan: Guide, id: Int) -> Outlook {
   claim if succeeds { keeps_child(outlook.assess(roster, last_plan), roster, id) }
 
-  found = outlook.assess(roster, last_plan)
-  if not found.threatened_moves.any(child => child.id == id) { return found }
+  ahead = outlook.assess(roster, last_plan)
+  if not ahead.threatened_moves.any(child => child.id == id) { return ahead }
 
-  if found.are_moves_exact {
+  if ahead.are_moves_exact {
     fail error.conflict(
       "That move would leave a child without a suitable room, or break one that was agreed before.",
       code: "no_place",

@@ -1,4 +1,5 @@
-// Decides whether a promised child may be enrolled, by comparing the reports from before and after.
+// Decides whether a promised child may be enrolled, by comparing the outlooks from before and
+// after.
 import ./outlook { is_ruled_out, threat_to }
 import ./roster { Roster }
 import ./search { Effort, Guide }

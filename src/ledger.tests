@@ -241,10 +241,7 @@ fn Ledger.enrolled_with_waits(self, report: Report) -> Roster {
   for wait in report.children_without_room {
     edit child =
       center.children.first_where(each => each.id == wait.child.id) else panic("not enrolled")
-    child.overstays.push(Span {
-      start: open_day_from(wait.from),
-      end: open_day_from(wait.through) + 1,
-    })
+    child.waits.push(Span { start: open_day_from(wait.from), end: open_day_from(wait.through) + 1 })
   }
 
   center

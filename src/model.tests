@@ -27,7 +27,7 @@ pub fn places_for(rooms: [Room], child: Child, before: RoomIndex?, day: Day) -> 
   for at, room in rooms {
     old_enough = child.born_on.plus_months(room.min_age) else panic("too late")
     too_old = child.born_on.plus_months(room.max_age) else panic("too late")
-    is_excused = child.overstays.any(span => span.start <= day < span.end)
+    is_excused = child.waits.any(span => span.start <= day < span.end)
     if date_for(day) >= old_enough
         and (date_for(day) < too_old or is_excused)
         and may_follow(rooms, before, at)

@@ -131,7 +131,7 @@ fn days_with_needless_moves(plan: Plan) -> List<Day> {
   })
 }
 
-test "no report or offer moves a child who could have stayed another day" {
+test "no outlook or offer moves a child who could have stayed another day" {
   set_time_limit(120s)
   var offers = 0
   for seed in 0..600 {

@@ -29,7 +29,7 @@ pub fn earliest(
   allowed: Effort = Effort {},
 ) -> Offer {
   // The plan behind an offer covers the whole period and the real rooms. It has everyone who was
-  // enrolled or promised, none of them worse off than in the center's report, and the applicant.
+  // enrolled or promised, none of them worse off than in the center's outlook, and the applicant.
   claim if succeeds {
     result.plan.roster.period == roster.period
       and result.plan.roster.rooms == roster.rooms
@@ -56,15 +56,15 @@ pub fn earliest(
   if find_routes(roster, last_plan, edit effort) is :found(routes) {
     guide = guide_from(roster, routes)
   } else {
-    // This has its own effort, so that it's the very report that a director is shown.
-    report = outlook.assess(roster, last_plan, allowed)
-    if not report.is_exact { fail NoOffer.undecided }
-    if not report.threats.is_empty() or not report.threatened_moves.is_empty() {
+    // This has its own effort, so that it's the very outlook that a director is shown.
+    ahead = outlook.assess(roster, last_plan, allowed)
+    if not ahead.is_exact { fail NoOffer.undecided }
+    if not ahead.threats.is_empty() or not ahead.threatened_moves.is_empty() {
       fail NoOffer.center_overfull
     }
 
-    center.children = roster.children.map(child => with_listed_waits(child, report))
-    guide = guide_from(report.plan.roster, report.plan.routes)
+    center.children = roster.children.map(child => with_listed_waits(child, ahead))
+    guide = guide_from(ahead.plan.roster, ahead.plan.routes)
   }
 
   // A plan still works if the applicant starts later, so the days can be bisected.
@@ -92,34 +92,32 @@ pub fn earliest(
   }
 }
 
-// Either nobody is changed at all, or the report is exact and has no threat, and the only change is
-// that enrolled children may wait when it says that they do. So everyone has their agreement.
-pub spec fn is_no_worse(planned: [Child], before: [Child], report: Outlook) -> Bool {
+// Either nobody is changed at all, or the outlook is exact and has no threat, and the only change
+// is that enrolled children may wait when it says that they do. So everyone has their agreement.
+pub spec fn is_no_worse(planned: [Child], before: [Child], ahead: Outlook) -> Bool {
   planned == before
-    or (report.is_exact
-      and report.threats.is_empty()
-      and report.threatened_moves.is_empty()
+    or (ahead.is_exact
+      and ahead.threats.is_empty()
+      and ahead.threatened_moves.is_empty()
       and planned.size == before.size
       and every at, child in before {
         if child.room is none {
           planned[at] == child
         } else {
-          is_same_child(planned[at], child) and waits_as_listed(planned[at], report)
+          is_same_child(planned[at], child) and waits_as_listed(planned[at], ahead)
         }
       })
 }
 
-spec fn waits_as_listed(child: Child, report: Outlook) -> Bool {
-  any listed in report.plan.roster.children {
-    listed.id == child.id and listed.overstays == child.overstays
-  }
+spec fn waits_as_listed(child: Child, ahead: Outlook) -> Bool {
+  any listed in ahead.plan.roster.children { listed.id == child.id and listed.waits == child.waits }
 }
 
-fn with_listed_waits(child: Child, report: Outlook) -> Child {
+fn with_listed_waits(child: Child, ahead: Outlook) -> Child {
   if child.room is none { return child }
-  listed = report.plan.roster.children.first_where(each => each.id == child.id)
-    else panic("a report has every enrolled child")
-  Child { ..child, overstays: listed.overstays }
+  listed = ahead.plan.roster.children.first_where(each => each.id == child.id)
+    else panic("an outlook has every enrolled child")
+  Child { ..child, waits: listed.waits }
 }
 
 pub fn possible_starts(period: Span, applicant: Child) -> List<Day> {

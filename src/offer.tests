@@ -67,13 +67,13 @@ test "while children wait, a crib is offered once they've moved, unless a promis
   expect offered_date(small_center(children + [cal]), bea([:friday])) == "center_overfull"
 }
 
-// Returns the center with the waits that its report lists, which outlook.tests checks.
+// Returns the center with the waits that its outlook lists, which outlook.tests checks.
 fn as_listed(center: Roster) -> Roster {
   enrolled = enrolled_in(outlook.assess(center, Map()).plan.roster)
   Roster { ..center, children: enrolled + promised_in(center) }
 }
 
-fn has_waits(center: Roster) -> Bool { center.children.any(each => not each.overstays.is_empty()) }
+fn has_waits(center: Roster) -> Bool { center.children.any(each => not each.waits.is_empty()) }
 
 test "the day that's offered is the first for which the slow model has a plan" {
   set_time_limit(120s)
@@ -178,7 +178,7 @@ test "however hurried, an offer costs nobody a day in a suitable room, and threa
 }
 
 // A search that may not go back stands in for a large center, where a plan is hard to find again.
-test "the report after an offer keeps every promise without having to search for their plan" {
+test "the outlook after an offer keeps every promise without having to search for their plan" {
   set_time_limit(120s)
   hasty = Effort { max_moves_undone: 1 }
   var despite_waits = 0
@@ -232,7 +232,7 @@ test "the day that's offered is the first for which the slow model keeps every a
   expect delayed > 30 and refused > 100
 }
 
-test "the report after an offer keeps every agreed move without having to search for their plan" {
+test "the outlook after an offer keeps every agreed move without having to search for their plan" {
   set_time_limit(120s)
   hasty = Effort { max_moves_undone: 1 }
   var despite_waits = 0
@@ -244,7 +244,7 @@ test "the report after an offer keeps every agreed move without having to search
 
     // The director has ended the agreements and promises that were threatened.
     kept = outlook.assess(drawn, Map()).plan.roster
-    center = Roster { ..kept, children: kept.children.map(each => Child { ..each, overstays: [] }) }
+    center = Roster { ..kept, children: kept.children.map(each => Child { ..each, waits: [] }) }
     if center.children.all(each => each.agreement is none) { continue }
 
     made = earliest(center, applicant, Map()) catch _ { continue }
@@ -318,7 +318,7 @@ test "the limits on effort leave enough for the earliest date at 495 children, o
 
 test "the limits on effort leave enough for an exact plan of six years, at a hundred children" {
   center = with_full_rooms(four_ages([8, 10, 14, 20], times: 2), months: 72)
-  report = outlook.assess(center, Map())
-  expect report.is_exact and report.plan.roster.children.sum(each => each.overstays.size) == 6
+  ahead = outlook.assess(center, Map())
+  expect ahead.is_exact and ahead.plan.roster.children.sum(each => each.waits.size) == 6
   expect date_for_a_baby(center) == "2027-03-01"
 }

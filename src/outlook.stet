@@ -7,7 +7,7 @@ import ./search { Effort, Guide, find_routes, guide_from }
 
 pub data Outlook {
   // It has every enrolled child, and the agreed moves and promises that can be kept. An enrolled
-  // child who will have no suitable room has `overstays` here, and so still takes up a place.
+  // child who will have no suitable room has `waits` here, and so still takes up a place.
   plan: Plan,
   // The children whose agreements the plan leaves out, in the order that those were made.
   threatened_moves: List<Child>,
@@ -27,12 +27,12 @@ pub data Threat {
   is_certain: Bool = true,
 }
 
-pub fn threat_to(report: Outlook, id: Int) -> read Threat? {
-  report.threats.first_where(threat => threat.child.id == id)
+pub fn threat_to(ahead: Outlook, id: Int) -> read Threat? {
+  ahead.threats.first_where(threat => threat.child.id == id)
 }
 
-pub spec fn is_ruled_out(report: Outlook, id: Int) -> Bool {
-  any threat in report.threats { threat.child.id == id and threat.is_certain }
+pub spec fn is_ruled_out(ahead: Outlook, id: Int) -> Bool {
+  any threat in ahead.threats { threat.child.id == id and threat.is_certain }
 }
 
 // Enrolled children come first, from the oldest down. Then come agreed moves, in the order that
@@ -50,7 +50,7 @@ pub fn assess(roster: Roster, last_plan: Guide, allowed: Effort = Effort {}) -> 
     }
   }
 
-  // No enrolled child is left out of the plan, or changed in anything but their `overstays`, except
+  // No enrolled child is left out of the plan, or changed in anything but their `waits`, except
   // that an agreement may be left out if it's listed as threatened.
   claim every child in roster.children {
     if child.room is not none {
@@ -131,7 +131,7 @@ fn without_agreements(roster: Roster) -> Roster {
   Roster { ..roster, children: roster.children.map(child => Child { ..child, agreement: none }) }
 }
 
-pub spec fn is_same_child(a: Child, b: Child) -> Bool { a == Child { ..b, overstays: a.overstays } }
+pub spec fn is_same_child(a: Child, b: Child) -> Bool { a == Child { ..b, waits: a.waits } }
 
 spec fn is_planned_as(child: Child, planned: Child, threatened_moves: [Child]) -> Bool {
   is_same_child(planned, child)
@@ -142,7 +142,7 @@ spec fn has_same_shape(a: Roster, b: Roster) -> Bool {
   a.period == b.period and a.rooms == b.rooms and a.children.size == b.children.size
 }
 
-spec fn differs_only_in_overstays(a: Roster, b: Roster) -> Bool {
+spec fn differs_only_in_waits(a: Roster, b: Roster) -> Bool {
   has_same_shape(a, b) and every at, child in a.children { is_same_child(child, b.children[at]) }
 }
 
@@ -165,7 +165,7 @@ fn Draft.following(take roster: Roster, take guide: Guide, take effort: Effort) 
 }
 
 fn Draft.with_needed_waits(take roster: Roster, take guide: Guide, take effort: Effort) -> Draft {
-  claim differs_only_in_overstays(result.roster, old roster)
+  claim differs_only_in_waits(result.roster, old roster)
 
   var draft = Draft.with_nobody_moving(roster, guide, effort)
   draft.move_on_time(0, draft.roster.children.size)
@@ -173,10 +173,10 @@ fn Draft.with_needed_waits(take roster: Roster, take guide: Guide, take effort: 
 }
 
 fn Draft.with_nobody_moving(take roster: Roster, take guide: Guide, take effort: Effort) -> Draft {
-  claim differs_only_in_overstays(result.roster, old roster)
+  claim differs_only_in_waits(result.roster, old roster)
 
   period = roster.period
-  for edit child in roster.children { child.overstays = [period] }
+  for edit child in roster.children { child.waits = [period] }
 
   // This search has no choices to make, and mustn't fail for lack of effort.
   var own_effort = Effort {}
@@ -185,9 +185,7 @@ fn Draft.with_nobody_moving(take roster: Roster, take guide: Guide, take effort:
   Draft { roster, routes, guide, effort }
 }
 
-fn Draft.has_waits(self) -> Bool {
-  @roster.children.any(child => not child.overstays.is_empty())
-}
+fn Draft.has_waits(self) -> Bool { @roster.children.any(child => not child.waits.is_empty()) }
 
 type Verdict = adopted | impossible | undecided
 
@@ -223,7 +221,7 @@ fn Draft.resume(edit self, take roster: Roster, last_plan: Guide, allowed: Effor
 
   if not @is_exact { return false }
 
-  // It shares the draft's steps, which limit how long the whole report takes.
+  // It shares the draft's steps, which limit how long the whole outlook takes.
   effort = Effort { ..allowed, steps_left: @effort.steps_left }
   var resumed = Draft { ..self, guide: last_plan, effort }
   verdict = resumed.propose(roster)
@@ -233,15 +231,15 @@ fn Draft.resume(edit self, take roster: Roster, last_plan: Guide, allowed: Effor
   true
 }
 
-// Ends the overstays of the children from `first` up to `end`, or shortens those that are needed.
+// Ends the waits of the children from `first` up to `end`, or shortens those that are needed.
 // Most aren't, so it tries many at once.
 fn Draft.move_on_time(edit self, first: Size, end: Size) {
-  claim differs_only_in_overstays(@roster, old @roster)
+  claim differs_only_in_waits(@roster, old @roster)
 
   var punctual = @roster
-  for at in first..end { punctual.children[at].overstays = [] }
+  for at in first..end { punctual.children[at].waits = [] }
   if first == end or @propose(punctual) is :adopted { return }
-  if end - first == 1 { return @shorten_overstays(first) }
+  if end - first == 1 { return @shorten_waits(first) }
 
   middle = (first + end) / 2
 
@@ -252,8 +250,8 @@ fn Draft.move_on_time(edit self, first: Size, end: Size) {
 
 // A child can wait each time that they outgrow a room. Once they've moved to one that suits them,
 // they don't wait again until they outgrow the next. So this bisects for each wait's end.
-fn Draft.shorten_overstays(edit self, child: Size) {
-  claim differs_only_in_overstays(@roster, old @roster)
+fn Draft.shorten_waits(edit self, child: Size) {
+  claim differs_only_in_waits(@roster, old @roster)
 
   period = @roster.period
   born_on = @roster.children[child].born_on
@@ -263,23 +261,22 @@ fn Draft.shorten_overstays(edit self, child: Size) {
 
   for at in reverse 1..bounds.size {
     (start, end) = (bounds[at - 1], bounds[at])
-    if @adopt_no_overstay(child, Span { start, end }) { continue }
+    if @adopt_no_wait(child, Span { start, end }) { continue }
 
     // Every later search would give up too, and there may be hundreds for each child.
     if @effort.is_spent() and not @is_exact { return }
 
     days = List.filled_by(end - start - 1, later => start + 1 + later)
-    _ = days.partition_point(day => not @adopt_no_overstay(child, Span { start: day, end }))
+    _ = days.partition_point(day => not @adopt_no_wait(child, Span { start: day, end }))
   }
 }
 
 // Tries to give the child a suitable room on these days.
-fn Draft.adopt_no_overstay(edit self, child: Size, days: Span) -> Bool {
-  claim differs_only_in_overstays(@roster, old @roster)
+fn Draft.adopt_no_wait(edit self, child: Size, days: Span) -> Bool {
+  claim differs_only_in_waits(@roster, old @roster)
 
   var changed = @roster
-  changed.children[child].overstays =
-    @roster.children[child].overstays.flat_map(span => span.without(days))
+  changed.children[child].waits = @roster.children[child].waits.flat_map(span => span.without(days))
   @adopt(changed)
 }
 
@@ -299,9 +296,7 @@ fn Draft.add_agreements(
   claim every at, child in enrolled { is_planned_as(child, @roster.children[at], result) }
 
   // No agreement changes anyone's wait.
-  claim every at, child in @roster.children {
-    child.overstays == (old @roster).children[at].overstays
-  }
+  claim every at, child in @roster.children { child.waits == (old @roster).children[at].waits }
 
   agreed = in_order_agreed(enrolled)
   if agreed.is_empty() or @resume(@with_agreements(enrolled, agreed), last_plan, allowed) {

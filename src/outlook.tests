@@ -10,13 +10,13 @@ fn waits_and_threats(roster: Roster) -> List<Text> {
   outlook = assess(roster, Map())
   expect outlook.is_exact
 
-  overstays = outlook.plan.roster.children.flat_map(
-    each => each.overstays.map(
+  waits = outlook.plan.roster.children.flat_map(
+    each => each.waits.map(
       span => "{each.name} waits from {date_of(span.start)} to {date_of(span.end)}"
     )
   )
 
-  overstays + outlook.threats.map(threat => match threat.could_start {
+  waits + outlook.threats.map(threat => match threat.could_start {
     some(day) => "{threat.child.name} could start on {date_of(day)}"
     none => "{threat.child.name} can't start"
   })
@@ -50,7 +50,7 @@ test "of two promises for one place the earlier is kept, and one on other weekda
   expect waits_and_threats(center) == ["Cal could start on 2028-01-03", "Eli can't start"]
 }
 
-test "the slow model agrees about each threat, its new date, and that each overstay is needed" {
+test "the slow model agrees about each threat, its new date, and that each wait is needed" {
   set_time_limit(120s)
   var could_start_later = 0
   for seed in 0..1_500 {
@@ -69,18 +69,18 @@ test "the slow model agrees about each threat, its new date, and that each overs
     enrolled = Roster { ..center, children: enrolled_in(center) }
     var kept = Roster { ..center, children: enrolled_in(outlook.plan.roster) }
 
-    expect kept.children.map(each => Child { ..each, overstays: [] }).sorted_by(each => each.id)
+    expect kept.children.map(each => Child { ..each, waits: [] }).sorted_by(each => each.id)
       == enrolled.children
-    expect model.has_plan(enrolled) == kept.children.all(each => each.overstays.is_empty())
+    expect model.has_plan(enrolled) == kept.children.all(each => each.waits.is_empty())
 
     for at, waiting in kept.children {
-      for nth, span in waiting.overstays {
+      for nth, span in waiting.waits {
         for shorter in [
           Span { ..span, start: span.start + 1 },
           Span { ..span, end: span.end - 1 },
         ] {
           var tighter = copy kept
-          tighter.children[at].overstays[nth] = shorter
+          tighter.children[at].waits[nth] = shorter
           expect (seed, model.has_plan(tighter)) == (seed, false)
         }
       }
@@ -125,17 +125,17 @@ test "a child is only said to wait on days when no plan has a room for them" {
 
     kept = assess(center, Map()).plan.roster
     for at, waiting in kept.children {
-      days = days_in(waiting.overstays)
+      days = days_in(waiting.waits)
       for day in days {
         var tighter = copy kept
-        tighter.children[at].overstays =
+        tighter.children[at].waits =
           days.filter(other => other != day).map(other => Span { start: other, end: other + 1 })
         expect (seed, day, model.has_plan(tighter)) == (seed, day, false)
       }
 
-      if waiting.overstays.size > 1 { waited_twice += 1 }
-      for nth in 1..waiting.overstays.size {
-        expect waiting.overstays[nth - 1].end < waiting.overstays[nth].start
+      if waiting.waits.size > 1 { waited_twice += 1 }
+      for nth in 1..waiting.waits.size {
+        expect waiting.waits[nth - 1].end < waiting.waits[nth].start
       }
     }
   }
@@ -148,7 +148,7 @@ fn planned(outlook: Outlook) -> List<Child> {
 }
 
 // It relies on the full search, which "the slow model agrees about each threat" checks.
-test "wherever a search gives up, the report says so and still lists every threatened promise" {
+test "wherever a search gives up, the outlook says so and still lists every threatened promise" {
   set_time_limit(120s)
   var inexact_with_threats = 0, certain_anyway = 0
   for seed in 0..1_500 {
@@ -162,7 +162,7 @@ test "wherever a search gives up, the report says so and still lists every threa
         listed = hurried.threats.map(threat => threat.child)
         expect (seed, full.threats.filter(threat => not listed.has(threat.child))) == (seed, [])
         for each in hurried.plan.roster.children {
-          expect each.overstays.all(span => span.start < span.end)
+          expect each.waits.all(span => span.start < span.end)
         }
 
         for threat in hurried.threats.filter(each => each.is_certain) {
@@ -209,7 +209,7 @@ test "the slow model agrees about which agreed moves are kept, and which promise
       if model.keep_agreements(edit alone, [each]).is_empty() { gave_way += 1 }
     }
 
-    if kept != waiting and kept.children.any(each => not each.overstays.is_empty()) {
+    if kept != waiting and kept.children.any(each => not each.waits.is_empty()) {
       despite_waits += 1
     }
 

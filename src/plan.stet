@@ -112,7 +112,7 @@ spec fn has_suitable_room(rooms: [Room], child: Child, route: Route, day: Day) -
     and rooms.get(index) is some(room)
     and day >= day_at_age(child.born_on, room.min_age)
     and (day < day_at_age(child.born_on, room.max_age)
-      or any span in child.overstays { span.start <= day < span.end })
+      or any span in child.waits { span.start <= day < span.end })
 }
 
 // Returns none if the routes break a rule.
@@ -205,7 +205,7 @@ fn is_suitable(rooms: [Room], child: Child, route: Route, day: Day) -> Bool {
   index = room_on(route, day) else return false
   room = rooms.get(index) else return false
   if day < day_at_age(child.born_on, room.min_age) { return false }
-  day < day_at_age(child.born_on, room.max_age) or child.is_overstaying(day)
+  day < day_at_age(child.born_on, room.max_age) or child.waits_on(day)
 }
 
 fn rooms_have_space(roster: Roster, routes: [Route], day: Day, weekday: Weekday) -> Bool {

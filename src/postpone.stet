@@ -55,7 +55,7 @@ fn can_stay(
   if child.agreement?.day == day { return false }
 
   is_outgrown = day >= day_at_age(child.born_on, roster.rooms[room].max_age)
-  if is_outgrown and not child.is_overstaying(day) { return false }
+  if is_outgrown and not child.waits_on(day) { return false }
 
   child.weekdays.all(weekday => {
     var others = 0

@@ -50,7 +50,7 @@ fn make_offer(
   id: Int,
 ) -> Created<Terms> {
   // The offer that's saved has a checked plan for everyone in the roster that was just read, in
-  // which nobody waits unless the report on that roster says so.
+  // which nobody waits unless the outlook for that roster says so.
   claim before records.save_offer(_, _, saved_id, saved) {
     saved_id == id
       and last records.load returned loaded
@@ -72,12 +72,12 @@ fn make_offer(
   })
 }
 
-spec fn makes_room_beside(offer: Offer, roster: Roster, report: Outlook) -> Bool {
+spec fn makes_room_beside(offer: Offer, roster: Roster, ahead: Outlook) -> Bool {
   planned = offer.plan.roster
   planned.period == roster.period
     and planned.rooms == roster.rooms
     and planned.children.size == roster.children.size + 1
-    and is_no_worse(planned.children[..roster.children.size], roster.children, report)
+    and is_no_worse(planned.children[..roster.children.size], roster.children, ahead)
     and planned.children[roster.children.size].attends.start == offer.start
 }
 
@@ -92,7 +92,7 @@ pub fn plan_offer(roster: Roster, last_plan: Guide, request: Request) -> Offer {
       and added.id == request.id.value
       and added.born_on == request.born_on
       and added.weekdays == request.weekdays
-      and added.overstays.is_empty()
+      and added.waits.is_empty()
       and not is_before(result.start, request.wanted_from)
   }
 
@@ -138,7 +138,7 @@ fn move_start(
   id: Int,
   new: NewStart,
 ) -> Request {
-  // It only succeeds after a write if the report on the rows, as read back, keeps this promise.
+  // It only succeeds after a write if the outlook for the rows, as read back, keeps this promise.
   claim if succeeds {
     after Tx.save returned _ {
       last records.load returned loaded
@@ -154,7 +154,7 @@ fn move_start(
   check_suitable(before.period, request, new.starts_on)
 
   // The rows are read back, since the period may be shorter without the old date. A refusal undoes
-  // the write. The saved plan is left alone, so the next report is the one that was checked.
+  // the write. The saved plan is left alone, so the next outlook is the one that was checked.
   moved = Request { ..request, status: :offered, starts_on: new.starts_on }
   tx.save(director.requests(), request, moved)
   (after, last_plan) = records.load(director, edit tx)

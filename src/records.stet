@@ -73,9 +73,9 @@ fn load_roster(
   supposed: LastDay? = none,
   agreeing: NewAgreement? = none,
 ) -> Roster {
-  // So the only waits that an offer can rely on are those that a report finds.
+  // So the only waits that an offer can rely on are those that an outlook finds.
   claim if succeeds {
-    every child in result.children { child.overstays.is_empty() }
+    every child in result.children { child.waits.is_empty() }
   }
 
   center = centers.load(director, edit tx)
@@ -186,7 +186,7 @@ spec fn stands_for(roster: Roster, child: Child, row: PlannedChild) -> Bool {
     and child.born_on == row.born_on
     and child.weekdays == row.weekdays
     and child.starts_on == row.starts_on
-    and child.overstays.is_empty()
+    and child.waits.is_empty()
     and has_saved_agreement(roster, child, row)
     and every day in roster.period.start..roster.period.end {
       not is_expected(roster.rooms, row.born_on, row.starts_on, row.last_day, day)
@@ -212,7 +212,7 @@ pub fn applicant(roster: Roster, request: Request) -> Child {
     and result.born_on == request.born_on
     and result.weekdays == request.weekdays
     and result.room is none
-    and result.overstays.is_empty()
+    and result.waits.is_empty()
 
   // They start no sooner than their family asked, and stay until they outgrow the oldest room.
   claim not is_before(result.attends.start, request.wanted_from)

@@ -35,7 +35,7 @@ data PlanReport is Json {
   is_exact: Bool,
   threatened_promises: List<ShownThreat>,
   threatened_moves: List<ShownAgreement>,
-  children_without_room: List<ShownOverstay>,
+  children_without_room: List<ShownWait>,
   moves: List<ShownMove>,
 }
 
@@ -43,7 +43,7 @@ data ShownThreat { child: Named, promised_from: Date, could_start_on: Date? }
 ShownThreat is Json { writes_null = true }
 
 data ShownAgreement { child: Named, on: Date, to: Named }
-data ShownOverstay { child: Named, from: Date, through: Date }
+data ShownWait { child: Named, from: Date, through: Date }
 
 fn show_plan(director: Director, call: http.Request) -> PlanReport {
   (roster, last_plan) = db.snapshot(tx => records.load(director, edit tx))
@@ -75,8 +75,8 @@ fn show_what_if(director: Director, call: http.Request, id: Int, what_if: WhatIf
   turns.plan_for_read(director, call, () => report(outlook.assess(roster, last_plan.guide())))
 }
 
-fn report(found: Outlook) -> PlanReport {
-  Outlook { plan, threatened_moves, threats, is_exact, .. } = found
+fn report(ahead: Outlook) -> PlanReport {
+  Outlook { plan, threatened_moves, threats, is_exact, .. } = ahead
   PlanReport {
     planned_through: date_of(plan.roster.period.end - 1),
     is_exact,
@@ -86,7 +86,7 @@ fn report(found: Outlook) -> PlanReport {
       could_start_on: threat.could_start.map(day => date_of(day)),
     }),
     threatened_moves: threatened_moves.map(child => shown_agreement(plan.roster, child)),
-    children_without_room: plan.roster.children.flat_map(shown_overstays),
+    children_without_room: plan.roster.children.flat_map(shown_waits),
     moves: moves.all_in(plan).map(move => shown(plan, move)),
   }
 }
@@ -100,8 +100,8 @@ fn shown_agreement(roster: Roster, child: Child) -> ShownAgreement {
   }
 }
 
-fn shown_overstays(child: Child) -> List<ShownOverstay> {
-  child.overstays.map(span => ShownOverstay {
+fn shown_waits(child: Child) -> List<ShownWait> {
+  child.waits.map(span => ShownWait {
     child: named_child(child),
     from: date_of(span.start),
     through: date_of(span.end - 1),
@@ -136,12 +136,12 @@ fn show_opening(director: Director, call: http.Request, id: Int) -> Opening {
   })
 }
 
-fn promised_opening(found: Outlook, id: Int) -> Opening {
-  if found.plan.roster.children.find_where(each => each.id == id) is some(child) {
-    return opening(found.plan, child)
+fn promised_opening(ahead: Outlook, id: Int) -> Opening {
+  if ahead.plan.roster.children.find_where(each => each.id == id) is some(child) {
+    return opening(ahead.plan, child)
   }
 
-  if found.is_exact {
+  if ahead.is_exact {
     fail error.conflict("This promise is threatened. See the center's plan.", code: "threatened")
   }
 

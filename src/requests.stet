@@ -96,8 +96,7 @@ fn show_request(member: Member, edit tx: Tx, id: Int) -> Request {
 
 data Correction is Json { name: Name, born_on: GivenDate }
 
-// A birth is a fact, so it's saved without planning. The plan reports any promise that it
-// threatens.
+// A birth is a fact, so it's saved without planning. The plan lists any promise that it threatens.
 fn correct(member: Member, edit tx: Tx, id: Int, patch: http.Patch<Correction>) -> Request {
   request = error.found(tx.find<Request>(member.requests(), id))
   request.check_status(

@@ -1,4 +1,4 @@
-// Decides whether a promised start may be moved, by comparing the reports from before and after.
+// Decides whether a promised start may be moved, by comparing the outlooks from before and after.
 import ./calendar { Span }
 import ./outlook { Outlook, is_ruled_out, threat_to }
 import ./roster { Child, Roster }
@@ -42,7 +42,7 @@ pub fn check(
   if threat_to(after, id) is some(own) { fail refusal(is_certain: own.is_certain) }
 
   // With no trouble at all, none can be new.
-  waiting = after.plan.roster.children.filter(child => not child.overstays.is_empty())
+  waiting = after.plan.roster.children.filter(child => not child.waits.is_empty())
   if waiting.is_empty() and after.threatened_moves.is_empty() and after.threats.is_empty() {
     return
   }
@@ -65,9 +65,9 @@ pub fn check(
 }
 
 // The plan has the promised child with this id as they are in the roster, start and all.
-pub spec fn keeps_promise(report: Outlook, roster: Roster, id: Int) -> Bool {
+pub spec fn keeps_promise(ahead: Outlook, roster: Roster, id: Int) -> Bool {
   every child in roster.children {
-    if child.id == id and child.room is none { report.plan.roster.children.has(child) }
+    if child.id == id and child.room is none { ahead.plan.roster.children.has(child) }
   }
 }
 
@@ -82,29 +82,29 @@ spec fn adds_no_trouble(after: Outlook, before: Outlook) -> Bool {
   no_new_threat and no_new_threatened_move and no_new_wait
 }
 
-spec fn waits_are_listed(child: Child, report: Outlook) -> Bool {
-  child.overstays.is_empty() or any listed in report.plan.roster.children {
-    listed.id == child.id and every span in child.overstays { is_inside_a_wait(span, listed) }
+spec fn waits_are_listed(child: Child, ahead: Outlook) -> Bool {
+  child.waits.is_empty() or any listed in ahead.plan.roster.children {
+    listed.id == child.id and every span in child.waits { is_inside_a_wait(span, listed) }
   }
 }
 
 spec fn is_inside_a_wait(span: Span, child: Child) -> Bool {
-  any wait in child.overstays { wait.start <= span.start and span.end <= wait.end }
+  any wait in child.waits { wait.start <= span.start and span.end <= wait.end }
 }
 
 fn refusal(is_certain: Bool) -> Refusal {
   if is_certain { :no_place } else { :undecided }
 }
 
-fn has_threatened_move(report: Outlook, id: Int) -> Bool {
-  report.threatened_moves.any(child => child.id == id)
+fn has_threatened_move(ahead: Outlook, id: Int) -> Bool {
+  ahead.threatened_moves.any(child => child.id == id)
 }
 
-fn already_waits(child: Child, report: Outlook) -> Bool {
-  claim if result { waits_are_listed(child, report) }
+fn already_waits(child: Child, ahead: Outlook) -> Bool {
+  claim if result { waits_are_listed(child, ahead) }
 
-  listed = report.plan.roster.children.first_where(each => each.id == child.id) else return false
-  child.overstays.all(
-    span => listed.overstays.any(wait => wait.start <= span.start and span.end <= wait.end)
+  listed = ahead.plan.roster.children.first_where(each => each.id == child.id) else return false
+  child.waits.all(
+    span => listed.waits.any(wait => wait.start <= span.start and span.end <= wait.end)
   )
 }

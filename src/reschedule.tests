@@ -114,17 +114,17 @@ test "wherever a search gives up, the answer is the full search's or is undecide
   expect undecided > 500 and told_anyway.size == 2
 }
 
-test "threatened promises can be moved to the days that a report gives them, in any order" {
+test "threatened promises can be moved to the days that an outlook gives them, in any order" {
   set_time_limit(120s)
   var moved_several = 0
   for seed in 0..1_000 {
     var rng = random.new(u64(seed))
     var center = drawn_center(edit rng)
     guide = guides.for_center(edit rng, center)[seed % 3]
-    report = outlook.assess(center, guide)
-    expect report.is_exact
+    ahead = outlook.assess(center, guide)
+    expect ahead.is_exact
 
-    var movable = report.threats.filter(threat => threat.could_start is not none)
+    var movable = ahead.threats.filter(threat => threat.could_start is not none)
     rng.shuffle(edit movable)
     for threat in movable {
       moved = with_start(center, threat.child.id, threat.could_start else panic("filtered out"))
@@ -133,7 +133,7 @@ test "threatened promises can be moved to the days that a report gives them, in 
     }
 
     expect outlook.assess(center, guide).threats.map(threat => threat.child)
-      == report.threats.filter(threat => threat.could_start is none).map(threat => threat.child)
+      == ahead.threats.filter(threat => threat.could_start is none).map(threat => threat.child)
     if movable.size > 1 { moved_several += 1 }
   }
 
@@ -144,10 +144,10 @@ test "threatened promises can be moved to the days that a report gives them, in 
 
 // Returns each day that a child waits, and each agreed move that's threatened.
 fn troubles_of_enrolled(center: Roster) -> Set<Text> {
-  report = outlook.assess(center, Map())
-  var troubles = Set.of(report.threatened_moves.map(each => "{each.name}'s move"))
-  for each in report.plan.roster.children {
-    for span in each.overstays {
+  ahead = outlook.assess(center, Map())
+  var troubles = Set.of(ahead.threatened_moves.map(each => "{each.name}'s move"))
+  for each in ahead.plan.roster.children {
+    for span in each.waits {
       for day in span.start..span.end { troubles.add("{each.name} waits on {day}") }
     }
   }

@@ -45,10 +45,10 @@ fn those(rooms: [Room], is_wanted: fn(Room) -> Bool) -> RoomSet {
 }
 
 // Returns the rooms for a child of this age, which is negative before their birth.
-pub fn RoomSets.for_age(self, age: Int, may_overstay: Bool) -> RoomSet {
+pub fn RoomSets.for_age(self, age: Int, may_wait: Bool) -> RoomSet {
   if age < 0 { return 0 }
   at = min(age, @reached.size - 1)
-  if may_overstay { @reached[at] } else { @reached[at] & ~@outgrown[at] }
+  if may_wait { @reached[at] } else { @reached[at] & ~@outgrown[at] }
 }
 
 // Returns a room that none of the others is above, or none if the set is empty.

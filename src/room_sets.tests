@@ -14,9 +14,9 @@ test "the sets agree with the rooms' ages, in up to forty rooms in any order" (s
   })
 
   sets = RoomSets(rooms)
-  (age, may_overstay) = (rng.between(-2, 16), rng.chance(0.5))
-  suitable = sets.for_age(age, may_overstay)
-  expected = rooms.filter(room => age >= room.min_age and (may_overstay or age < room.max_age))
+  (age, may_wait) = (rng.between(-2, 16), rng.chance(0.5))
+  suitable = sets.for_age(age, may_wait)
+  expected = rooms.filter(room => age >= room.min_age and (may_wait or age < room.max_age))
   expect listed(suitable).map(at => rooms[at]) == expected
 
   levels = expected.map(room => (room.max_age, room.min_age))

@@ -40,13 +40,13 @@ pub data Child {
   starts_on: Date? = none,
   // The child holds all of their weekdays on each of these days.
   attends: Span,
-  // The days on which the child may be kept in a room that they've outgrown, in order. These are
-  // the waits that a report finds, in a center that has too few places.
-  overstays: List<Span> = [],
+  // The days on which the child may be kept in a room that they've outgrown, in order. An outlook
+  // finds these, in a center that has too few places.
+  waits: List<Span> = [],
   agreement: Agreement? = none,
 }
 
-pub fn Child.is_overstaying(self, day: Day) -> Bool { @overstays.any(span => span.has(day)) }
+pub fn Child.waits_on(self, day: Day) -> Bool { @waits.any(span => span.has(day)) }
 
 pub data Roster { period: Span, rooms: List<Room>, children: List<Child> }
 

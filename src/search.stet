@@ -223,7 +223,7 @@ fn Search.routes(self) -> List<Route> {
 fn Search.must_leave(self, at: ChildIndex, room: RoomIndex, day: Day) -> Day {
   child = @roster.children[at]
   var outgrown = max(day, day_at_age(child.born_on, @roster.rooms[room].max_age))
-  for span in child.overstays {
+  for span in child.waits {
     if span.has(outgrown) { outgrown = span.end }
   }
 
@@ -237,7 +237,7 @@ fn Search.suitable_rooms(self, at: ChildIndex, day: Day, date: Date) -> RoomSet 
   child = @roster.children[at]
   if day >= child.attends.end { return 0 }
 
-  rooms = @sets.for_age(age_on(child.born_on, date), may_overstay: child.is_overstaying(day))
+  rooms = @sets.for_age(age_on(child.born_on, date), may_wait: child.waits_on(day))
   agreed = child.agreement else return rooms
   present = just(child.room else panic("only an enrolled child has an agreement"))
   if day < agreed.day { return rooms & present }

@@ -72,7 +72,7 @@ pub fn plan_for_read<R: Copy + Owned>(
   call: http.Request,
   plan: pure fn() -> R fails error.Error,
 ) -> R {
-  in_turn("reports of {director.center_id()}", () => call.compute(plan))
+  in_turn("reads of {director.center_id()}", () => call.compute(plan))
 }
 
 // The wait ends at the request's time limit.

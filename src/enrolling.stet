@@ -1,8 +1,9 @@
 // Decides whether a promised child may be enrolled, by comparing the outlooks from before and
 // after.
+import ./effort { Limits }
 import ./outlook { is_ruled_out, threat_to }
 import ./roster { Roster }
-import ./search { Effort, Guide }
+import ./search { Guide }
 
 // Returns whether the promise with this id is threatened, and enrolling it would threaten another
 // that's kept now. It's false if a search gives up before it can tell. `after` is the same center
@@ -12,17 +13,17 @@ pub fn takes_a_kept_place(
   after: Roster,
   id: Int,
   last_plan: Guide,
-  allowed: Effort = Effort {},
+  limits: Limits = Limits {},
 ) -> Bool {
-  claim result or spares_others(before, after, id, last_plan, allowed)
-  claim if result { is_ruled_out(outlook.assess(before, last_plan, allowed), id) }
+  claim result or spares_others(before, after, id, last_plan, limits)
+  claim if result { is_ruled_out(outlook.assess(before, last_plan, limits), id) }
 
   if after.children.all(child => child.room is not none) { return false }
 
-  now = outlook.assess(before, last_plan, allowed)
+  now = outlook.assess(before, last_plan, limits)
   if not now.threats.any(threat => threat.child.id == id and threat.is_certain) { return false }
 
-  outlook.assess(after, last_plan, allowed).threats
+  outlook.assess(after, last_plan, limits).threats
     .any(threat => threat.is_certain and threat_to(now, threat.child.id) is none)
 }
 
@@ -33,10 +34,10 @@ pub spec fn spares_others(
   after: Roster,
   id: Int,
   last_plan: Guide,
-  allowed: Effort,
+  limits: Limits,
 ) -> Bool {
   (now, then) =
-    (outlook.assess(before, last_plan, allowed), outlook.assess(after, last_plan, allowed))
+    (outlook.assess(before, last_plan, limits), outlook.assess(after, last_plan, limits))
   not is_ruled_out(now, id) or every child in after.children {
     child.room is not none
       or then.plan.roster.children.has(child)

@@ -47,9 +47,9 @@ test "wherever a search gives up, the answer is the full search's or the child i
     guide = guides.for_center(edit rng, before)[seed % 3]
     expected = takes_a_kept_place(before, after, 20, guide)
 
-    for effort in guides.small_efforts(edit rng) {
-      is_exact = [before, after].all(center => outlook.assess(center, guide, effort).is_exact)
-      if takes_a_kept_place(before, after, 20, guide, effort) {
+    for limits in guides.small_limits(edit rng) {
+      is_exact = [before, after].all(center => outlook.assess(center, guide, limits).is_exact)
+      if takes_a_kept_place(before, after, 20, guide, limits) {
         expect (seed, expected) == (seed, true)
         if not is_exact { refused_anyway += 1 }
       } else if expected {

@@ -1,10 +1,11 @@
 // Saved plans and limits for the planner's tests. A real saved plan is often out of date, and has
 // to make no difference to any answer but which plan is found.
 import random
+import ./effort { Effort, Limits }
 import ./model
 import ./plan { Route, Step }
 import ./roster { Roster }
-import ./search { Effort, Guide }
+import ./search { Guide }
 
 // Returns no plan, a nonsensical one, and one from before the center changed.
 pub fn for_center(edit rng: random.Rng, center: Roster) -> List<Guide> {
@@ -38,7 +39,7 @@ fn outdated(edit rng: random.Rng, center: Roster) -> Guide {
   }
 
   loop {
-    var effort = Effort {}
+    var effort = Effort()
     if search.find_routes(was, Map(), edit effort) is :found(routes) {
       return search.guide_from(was, routes)
     }
@@ -48,12 +49,12 @@ fn outdated(edit rng: random.Rng, center: Roster) -> Guide {
 }
 
 // These make searches in a tiny center give up. With the last two, a later one can still succeed.
-pub fn small_efforts(edit rng: random.Rng) -> List<Effort> {
+pub fn small_limits(edit rng: random.Rng) -> List<Limits> {
   [
-    Effort { left: rng.below(60) },
-    Effort { left: rng.below(300) },
-    Effort { steps_left: rng.below(5_000) },
-    Effort { max_moves_undone: 1 },
-    Effort { max_moves_undone: rng.between(2, 6) },
+    Limits { units: rng.below(60) },
+    Limits { units: rng.below(300) },
+    Limits { steps: rng.below(5_000) },
+    Limits { moves_undone: 1 },
+    Limits { moves_undone: rng.between(2, 6) },
   ]
 }

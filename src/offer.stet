@@ -1,9 +1,10 @@
 // Finds the earliest day from which one more child can be promised a place.
 import ./calendar { Day, Span, weekday_of }
+import ./effort { Effort, Limits }
 import ./outlook { Outlook, is_same_child }
 import ./plan { Plan, Route }
 import ./roster { Child, Roster }
-import ./search { Effort, Guide, find_routes, guide_from }
+import ./search { Guide, find_routes, guide_from }
 
 pub type Offer {
   pub readonly start: Day,
@@ -26,7 +27,7 @@ pub fn earliest(
   roster: Roster,
   applicant: Child,
   last_plan: Guide,
-  allowed: Effort = Effort {},
+  limits: Limits = Limits {},
 ) -> Offer {
   // The plan behind an offer covers the whole period and the real rooms. It has everyone who was
   // enrolled or promised, none of them worse off than in the center's outlook, and the applicant.
@@ -39,7 +40,7 @@ pub fn earliest(
       and is_no_worse(
         result.plan.roster.children[..roster.children.size],
         roster.children,
-        outlook.assess(roster, last_plan, allowed),
+        outlook.assess(roster, last_plan, limits),
       )
   }
 
@@ -51,13 +52,13 @@ pub fn earliest(
       and applicant.weekdays.has(weekday_of(result.start))
   }
 
-  var effort = allowed
+  var effort = Effort(limits)
   var center = roster, guide = Guide()
   if find_routes(roster, last_plan, edit effort) is :found(routes) {
     guide = guide_from(roster, routes)
   } else {
     // This has its own effort, so that it's the very outlook that a director is shown.
-    ahead = outlook.assess(roster, last_plan, allowed)
+    ahead = outlook.assess(roster, last_plan, limits)
     if not ahead.is_exact { fail NoOffer.undecided }
     if not ahead.threats.is_empty() or not ahead.threatened_moves.is_empty() {
       fail NoOffer.center_overfull

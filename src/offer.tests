@@ -110,9 +110,9 @@ test "wherever the search gives up, its answer is the slow model's or says that 
     expected = model.answer(listed, applicant)
     guide = guides.for_center(edit rng, center)[seed % 3]
 
-    for effort in List.filled_by(24, at => Effort { left: at * 5 })
-        + guides.small_efforts(edit rng) {
-      offer = earliest(center, applicant, guide, effort) catch reason {
+    for limits in List.filled_by(24, at => Limits { units: at * 5 })
+        + guides.small_limits(edit rng) {
+      offer = earliest(center, applicant, guide, limits) catch reason {
         if reason is :undecided {
           refused += 1
         } else {
@@ -158,14 +158,14 @@ test "however hurried, an offer costs nobody a day in a suitable room, and threa
     guide = guides.for_center(edit rng, center)[seed % 3]
     before = days_too_old(outlook.assess(center, guide).plan)
 
-    for effort in [Effort {}] + guides.small_efforts(edit rng) {
-      if not outlook.assess(center, guide, effort).is_exact {
-        expect earliest(center, applicant, guide, effort) fails :undecided
+    for limits in [Limits {}] + guides.small_limits(edit rng) {
+      if not outlook.assess(center, guide, limits).is_exact {
+        expect earliest(center, applicant, guide, limits) fails :undecided
         inexact += 1
         continue
       }
 
-      made = earliest(center, applicant, guide, effort) catch _ { continue }
+      made = earliest(center, applicant, guide, limits) catch _ { continue }
       saved = guide_from(made.plan.roster, made.plan.routes)
       after = outlook.assess(model.with_starter(center, applicant, made.start), saved)
       expect (seed, days_too_old(made.plan), days_too_old(after.plan)) == (seed, before, before)
@@ -180,7 +180,7 @@ test "however hurried, an offer costs nobody a day in a suitable room, and threa
 // A search that may not go back stands in for a large center, where a plan is hard to find again.
 test "the outlook after an offer keeps every promise without having to search for their plan" {
   set_time_limit(120s)
-  hasty = Effort { max_moves_undone: 1 }
+  hasty = Limits { moves_undone: 1 }
   var despite_waits = 0
   for seed in 0..3_000 {
     var rng = random.new(u64(seed))
@@ -234,7 +234,7 @@ test "the day that's offered is the first for which the slow model keeps every a
 
 test "the outlook after an offer keeps every agreed move without having to search for their plan" {
   set_time_limit(120s)
-  hasty = Effort { max_moves_undone: 1 }
+  hasty = Limits { moves_undone: 1 }
   var despite_waits = 0
   for seed in 0..3_000 {
     var rng = random.new(u64(seed))

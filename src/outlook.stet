@@ -1,9 +1,10 @@
 // Plans for everyone who's enrolled or promised. If they don't all fit, it says who's affected.
 import ./calendar { Day, Span, day_at_age }
+import ./effort { Effort, Limits }
 import ./offer { possible_starts, with_applicant }
 import ./plan { Plan, Route }
 import ./roster { Child, ChildIndex, Roster }
-import ./search { Effort, Guide, find_routes, guide_from }
+import ./search { Guide, find_routes, guide_from }
 
 pub data Outlook {
   // It has every enrolled child, and the agreed moves and promises that can be kept. An enrolled
@@ -37,7 +38,7 @@ pub spec fn is_ruled_out(ahead: Outlook, id: Int) -> Bool {
 
 // Enrolled children come first, from the oldest down. Then come agreed moves, in the order that
 // they were agreed, and then promises, in the roster's order.
-pub fn assess(roster: Roster, last_plan: Guide, allowed: Effort = Effort {}) -> Outlook {
+pub fn assess(roster: Roster, last_plan: Guide, limits: Limits = Limits {}) -> Outlook {
   // The plan covers the whole period and the real rooms.
   claim result.plan.roster.period == roster.period and result.plan.roster.rooms == roster.rooms
 
@@ -60,7 +61,7 @@ pub fn assess(roster: Roster, last_plan: Guide, allowed: Effort = Effort {}) -> 
     }
   }
 
-  var effort = allowed
+  var effort = Effort(limits)
   var outcome = find_routes(roster, last_plan, edit effort)
   if outcome is :found(routes) {
     return Outlook {
@@ -77,7 +78,7 @@ pub fn assess(roster: Roster, last_plan: Guide, allowed: Effort = Effort {}) -> 
 
   // Starting afresh gives the same waits as if nothing were agreed, even if a search gives up.
   if enrolled.any(child => child.agreement is not none) {
-    effort = allowed
+    effort = Effort(limits)
     outcome = find_routes(without_agreements(roster), last_plan, edit effort)
   }
 
@@ -88,14 +89,14 @@ pub fn assess(roster: Roster, last_plan: Guide, allowed: Effort = Effort {}) -> 
     Draft.with_needed_waits(unagreed, last_plan, effort)
   }
 
-  threatened_moves = draft.add_agreements(enrolled, last_plan, allowed)
+  threatened_moves = draft.add_agreements(enrolled, last_plan)
   are_moves_exact = draft.is_exact
 
   // With no wait and no move left out, resuming would only repeat the first search.
   promised = roster.children.filter(child => child.room is none)
   keeps_all = not promised.is_empty()
     and (draft.has_waits() or not threatened_moves.is_empty())
-    and draft.resume(draft.with_promises(promised), last_plan, allowed)
+    and draft.resume(draft.with_promises(promised), last_plan)
   broken = if keeps_all { List<Child>() } else { draft.keep_promises(promised) }
   plan = search.checked(draft.roster, draft.routes)
 
@@ -179,7 +180,7 @@ fn Draft.with_nobody_moving(take roster: Roster, take guide: Guide, take effort:
   for edit child in roster.children { child.waits = [period] }
 
   // This search has no choices to make, and mustn't fail for lack of effort.
-  var own_effort = Effort {}
+  var own_effort = Effort()
   :found(routes) = find_routes(roster, guide, edit own_effort)
     else panic("enrolled children fit in their present rooms")
   Draft { roster, routes, guide, effort }
@@ -206,28 +207,29 @@ fn Draft.propose(edit self, take roster: Roster) -> Verdict {
     :undecided => return :undecided
   }
 
+  @change_to(roster, routes)
+  :adopted
+}
+
+fn Draft.change_to(edit self, take roster: Roster, take routes: List<Route>) {
   // The next search starts from these routes, or it would have to solve their tight spots again.
   for id, route in guide_from(roster, routes) { @guide[id] = route }
   @roster = roster
   @routes = routes
-  :adopted
 }
 
 // Like `propose`, but follows the last offer's plan, with its own effort. That offer may have been
 // planned around these same waits. The draft's guide has drifted from its plan, and without it the
 // search could give up on moves and promises that it's known to keep.
-fn Draft.resume(edit self, take roster: Roster, last_plan: Guide, allowed: Effort) -> Bool {
+fn Draft.resume(edit self, take roster: Roster, last_plan: Guide) -> Bool {
   claim @roster == if result { old roster } else { old @roster }
 
   if not @is_exact { return false }
 
-  // It shares the draft's steps, which limit how long the whole outlook takes.
-  effort = Effort { ..allowed, steps_left: @effort.steps_left }
-  var resumed = Draft { ..self, guide: last_plan, effort }
-  verdict = resumed.propose(roster)
-  @effort.steps_left = resumed.effort.steps_left
-  if verdict is not :adopted { return false }
-  self = Draft { ..resumed, effort: @effort }
+  :found(routes) =
+    @effort.with_own_units(own => find_routes(roster, last_plan, edit own)) else return false
+  @guide = last_plan
+  @change_to(roster, routes)
   true
 }
 
@@ -282,12 +284,7 @@ fn Draft.adopt_no_wait(edit self, child: Size, days: Span) -> Bool {
 
 // `enrolled` has the draft's children in the same order, with their agreements. This adds those
 // that can be kept, and returns the children whose can't.
-fn Draft.add_agreements(
-  edit self,
-  enrolled: [Child],
-  last_plan: Guide,
-  allowed: Effort,
-) -> List<Child> {
+fn Draft.add_agreements(edit self, enrolled: [Child], last_plan: Guide) -> List<Child> {
   proved require enrolled.size == @roster.children.size and every at, child in enrolled {
     is_same_child(@roster.children[at], Child { ..child, agreement: none })
   }
@@ -299,9 +296,7 @@ fn Draft.add_agreements(
   claim every at, child in @roster.children { child.waits == (old @roster).children[at].waits }
 
   agreed = in_order_agreed(enrolled)
-  if agreed.is_empty() or @resume(@with_agreements(enrolled, agreed), last_plan, allowed) {
-    return []
-  }
+  if agreed.is_empty() or @resume(@with_agreements(enrolled, agreed), last_plan) { return [] }
 
   @keep_agreements(enrolled, agreed).map(at => enrolled[at])
 }

@@ -157,8 +157,8 @@ test "wherever a search gives up, the outlook says so and still lists every thre
     full = assess(center, Map())
 
     for guide in guides.for_center(edit rng, center) {
-      for effort in guides.small_efforts(edit rng) {
-        hurried = assess(center, guide, effort)
+      for limits in guides.small_limits(edit rng) {
+        hurried = assess(center, guide, limits)
         listed = hurried.threats.map(threat => threat.child)
         expect (seed, full.threats.filter(threat => not listed.has(threat.child))) == (seed, [])
         for each in hurried.plan.roster.children {
@@ -264,8 +264,8 @@ test "however hurried, agreements change no wait, and each is kept or listed as 
     full = assess(center, Map())
 
     for guide in guides.for_center(edit rng, center) {
-      for effort in [Effort {}] + guides.small_efforts(edit rng) {
-        hurried = assess(center, guide, effort)
+      for limits in [Limits {}] + guides.small_limits(edit rng) {
+        hurried = assess(center, guide, limits)
         for each in center.children {
           expect hurried.threatened_moves.has(each) or is_moved_as_agreed(hurried.plan, each)
         }
@@ -273,7 +273,7 @@ test "however hurried, agreements change no wait, and each is kept or listed as 
         // An agreement can only spare a search the waits that it lists on giving up.
         if hurried.plan.roster != center {
           expect (seed, enrolled_with_waits(hurried))
-            == (seed, enrolled_with_waits(assess(unagreed, guide, effort)))
+            == (seed, enrolled_with_waits(assess(unagreed, guide, limits)))
         }
 
         expect full.threatened_moves.all(each => hurried.threatened_moves.has(each))

@@ -8,6 +8,7 @@ import server/verbs { Verbs }
 import ./access { Director, Member }
 import ./enrolling { spares_others, takes_a_kept_place }
 import ./calendar { GivenDate, Span, date_at_age, date_of, day_of, is_before, weekday_of }
+import ./effort { Limits }
 import ./centers
 import ./offer { NoOffer, Offer, is_no_worse }
 import ./outlook { Outlook }
@@ -17,7 +18,7 @@ import ./requests { Request, Status }
 import ./reschedule { keeps_promise }
 import ./rooms
 import ./roster { Roster }
-import ./search { Effort, Guide }
+import ./search { Guide }
 
 pub fn add_routes(edit router: http.Router<Text>) {
   planning.change(edit router, "POST /centers/:center/requests/:id/offer", make_offer)
@@ -224,7 +225,7 @@ Enrolling is Question {
   Answer = ()
 
   spec fn is_answer(self, _answer: ()) -> Bool {
-    spares_others(@before, @after, @id, @last_plan.guide(), Effort {})
+    spares_others(@before, @after, @id, @last_plan.guide(), Limits {})
   }
 
   fn work_out(self) {
@@ -254,7 +255,7 @@ fn enroll(
     every records.load returned earlier {
       last records.load returned latest
         and (earlier == latest
-          or spares_others(earlier.0, latest.0, id, latest.1.guide(), Effort {}))
+          or spares_others(earlier.0, latest.0, id, latest.1.guide(), Limits {}))
     }
   }
 

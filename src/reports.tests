@@ -231,8 +231,8 @@ test "wherever a search gives up, a promise's opening has the full search's verd
     center = model.random_center(edit rng)
     full = outlook.assess(center, Map())
 
-    for effort in guides.small_efforts(edit rng) {
-      hurried = outlook.assess(center, Map(), effort)
+    for limits in guides.small_limits(edit rng) {
+      hurried = outlook.assess(center, Map(), limits)
       for promised in promised_in(center) {
         verdict = opening_verdict(hurried, promised.id)
         if verdict == "undecided" and not hurried.is_exact {

@@ -1,8 +1,9 @@
 // Decides whether a promised start may be moved, by comparing the outlooks from before and after.
 import ./calendar { Span }
+import ./effort { Limits }
 import ./outlook { Outlook, is_ruled_out, threat_to }
 import ./roster { Child, Roster }
-import ./search { Effort, Guide }
+import ./search { Guide }
 
 pub type Refusal =
   // The plan wouldn't keep the promise, or it would list new trouble for someone else.
@@ -16,16 +17,16 @@ pub fn check(
   moved: Roster,
   id: Int,
   last_plan: Guide,
-  allowed: Effort = Effort {},
+  limits: Limits = Limits {},
 ) {
   claim if succeeds {
-    keeps_promise(outlook.assess(moved, last_plan, allowed), moved, id)
+    keeps_promise(outlook.assess(moved, last_plan, limits), moved, id)
   }
 
   claim if succeeds {
     adds_no_trouble(
-      outlook.assess(moved, last_plan, allowed),
-      outlook.assess(unmoved, last_plan, allowed),
+      outlook.assess(moved, last_plan, limits),
+      outlook.assess(unmoved, last_plan, limits),
     )
   }
 
@@ -33,12 +34,12 @@ pub fn check(
   claim if succeeds {
     every child in moved.children {
       child.room is not none
-        or outlook.assess(moved, last_plan, allowed).plan.roster.children.has(child)
-        or is_ruled_out(outlook.assess(unmoved, last_plan, allowed), child.id)
+        or outlook.assess(moved, last_plan, limits).plan.roster.children.has(child)
+        or is_ruled_out(outlook.assess(unmoved, last_plan, limits), child.id)
     }
   }
 
-  after = outlook.assess(moved, last_plan, allowed)
+  after = outlook.assess(moved, last_plan, limits)
   if threat_to(after, id) is some(own) { fail refusal(is_certain: own.is_certain) }
 
   // With no trouble at all, none can be new.
@@ -47,7 +48,7 @@ pub fn check(
     return
   }
 
-  before = outlook.assess(unmoved, last_plan, allowed)
+  before = outlook.assess(unmoved, last_plan, limits)
 
   // Waits and agreed moves come before promises. So they only change if the old start had
   // stretched the period, and others then come first in the shorter one.

@@ -17,9 +17,9 @@ fn verdict_on_move(
   moved: Roster,
   id: Int,
   guide: Guide = Map(),
-  effort: Effort = Effort {},
+  limits: Limits = Limits {},
 ) -> Text {
-  check(center, moved, id, guide, effort) catch reason { return "{reason.name}" }
+  check(center, moved, id, guide, limits) catch reason { return "{reason.name}" }
   "moved"
 }
 
@@ -98,15 +98,15 @@ test "wherever a search gives up, the answer is the full search's or is undecide
     guide = guides.for_center(edit rng, center)[seed % 3]
     expected = verdict_on_move(center, moved, id, guide)
 
-    for effort in guides.small_efforts(edit rng) {
-      hurried = verdict_on_move(center, moved, id, guide, effort)
+    for limits in guides.small_limits(edit rng) {
+      hurried = verdict_on_move(center, moved, id, guide, limits)
       if hurried == "undecided" {
-        expect not outlook.assess(center, guide, effort).is_exact
-          or not outlook.assess(moved, guide, effort).is_exact
+        expect not outlook.assess(center, guide, limits).is_exact
+          or not outlook.assess(moved, guide, limits).is_exact
         undecided += 1
       } else {
         expect (seed, hurried) == (seed, expected)
-        if not outlook.assess(moved, guide, effort).is_exact { told_anyway.add(hurried) }
+        if not outlook.assess(moved, guide, limits).is_exact { told_anyway.add(hurried) }
       }
     }
   }

@@ -11,6 +11,7 @@ import masks
 import time { Date }
 import ./agenda { Agenda }
 import ./calendar { Day, Weekday, age_on, date_of, day_at_age }
+import ./effort { Effort }
 import ./plan { Plan, Route, Step, room_on }
 import ./postpone
 import ./room_sets { RoomSet, RoomSets, each_room, just }
@@ -29,42 +30,17 @@ pub fn guide_from(roster: Roster, routes: [Route]) -> Guide {
   guide
 }
 
-// Packing weekdays into rooms is NP-hard, so a search has to be able to give up. This is the work
-// that all of a request's searches may still do, where a unit is weighing one move or counting one
-// child. Unlike a time limit, it gives the same answer however busy the machine is.
-pub data Effort {
-  left: Int = 10_000_000,
-  // One search also gives up once it has undone this many moves, and leaves the rest for the next.
-  max_moves_undone: Int = 20_000,
-  // A unit takes longer in a large room, since all of its children are looked at for each choice.
-  // Steps count that too, at under 10 ns each, so they limit the time whatever a center's shape is.
-  steps_left: Int = 330_000_000,
-}
-
-const steps_per_unit = 12
 const steps_to_set_up_a_child = 25
-
-pub fn Effort.is_spent(self) -> Bool { @left <= 0 or @steps_left <= 0 }
-
-fn Effort.spend(edit self, units: Int) {
-  @left -= units
-  @steps_left -= steps_per_unit * units
-}
-
-// With less than this left, searches give up sooner, so that a few hard questions don't leave the
-// many easy ones unanswered.
-const reserved_effort = 6_000_000
 
 pub fn find_routes(roster: Roster, guide: Guide, edit effort: Effort) -> Outcome {
   if effort.is_spent() { return :undecided }
 
-  is_hurried = effort.left < reserved_effort
-  max_moves_undone = if is_hurried { 200 } else { effort.max_moves_undone }
-  effort.steps_left -= steps_to_set_up_a_child * roster.children.size
+  (is_hurried, max_moves_undone) = (effort.is_hurried(), effort.max_moves_undone())
+  effort.spend_steps(steps_to_set_up_a_child * roster.children.size)
   var search = Search.new(roster, guide), counted_days = Set<Day>()
   while search.moves_undone < max_moves_undone {
     var choice = search.next_choice(edit effort) else return :found(search.routes())
-    effort.spend(1 + choice.options.size)
+    effort.spend_units(1 + choice.options.size)
     if effort.is_spent() { return :undecided }
 
     if choice.options.is_empty() and not counted_days.has(choice.day) {
@@ -267,7 +243,7 @@ fn Search.is_short_on(self, day: Day, edit effort: Effort) -> Bool {
     }
   }
 
-  effort.spend(needs.size)
+  effort.spend_units(needs.size)
   shortage.is_short(@roster.rooms, @sets, needs)
 }
 
@@ -315,7 +291,7 @@ fn Search.make_space(
   day: Day,
   edit effort: Effort,
 ) -> Choice {
-  effort.steps_left -= @occupants[room].size
+  effort.spend_steps(@occupants[room].size)
 
   date = date_of(day)
   no_higher = ~(just(room) | @sets.above[room])
@@ -352,7 +328,7 @@ fn Search.ranked(self, take options: List<Move>, day: Day, edit effort: Effort) 
   var vacancies = List<[Day; 5]?>.filled(@roster.rooms.size, none)
   var ranked = options.map(move => (@rank(move, day, date, edit vacancies), move))
   for room, found in vacancies {
-    if found is not none { effort.steps_left -= @occupants[room].size }
+    if found is not none { effort.spend_steps(@occupants[room].size) }
   }
 
   ranked.sort_by(((rank, _)) => rank)

@@ -1,11 +1,12 @@
 import random
+import ./effort { Limits }
 import ./guides
 import ./model
 import ./roster { Room }
 import ./samples { agreeing, child, full_rooms, infants, on, preschool, small_center, toddlers }
 
 fn routes_for(roster: Roster, guide: Guide = Map()) -> List<Route>? {
-  var effort = Effort {}
+  var effort = Effort()
   match find_routes(roster, guide, edit effort) {
     :found(routes) => {
       expect Plan.of(roster, routes) is not none
@@ -89,7 +90,7 @@ test "a shortage is found without trying every order in which thirty infants cou
 }
 
 test "a search that runs out of effort doesn't call the plan impossible" {
-  var effort = each(Effort { left: each(0, 1, 2) }, Effort { steps_left: each(0, 1, 100) })
+  var effort = Effort(each(Limits { units: each(0, 1, 2) }, Limits { steps: each(0, 1, 100) }))
   expect find_routes(small_center(full_rooms("2027-05-31")), Map(), edit effort) is :undecided
 }
 
@@ -101,9 +102,9 @@ test "a search counts the children that it looks at, even if none of them can mo
     center.rooms[infants].capacity = bystanders + 1
     center.period.end = center.period.start + 1
 
-    var effort = Effort {}
+    var effort = Effort()
     expect find_routes(center, Map(), edit effort) is :found(_)
-    (Effort {}.left - effort.left, Effort {}.steps_left - effort.steps_left)
+    (Limits {}.units - effort.units_left, Limits {}.steps - effort.steps_left)
   })
 
   expect costs[1].0 == costs[0].0

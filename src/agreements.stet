@@ -120,9 +120,9 @@ pub fn assess_keeping(roster: Roster, last_plan: Guide, id: Int) -> Outlook {
   claim if succeeds { keeps_child(outlook.assess(roster, last_plan), roster, id) }
 
   ahead = outlook.assess(roster, last_plan)
-  if not ahead.threatened_moves.any(child => child.id == id) { return ahead }
+  if not ahead.threatens_move(id) { return ahead }
 
-  if ahead.are_moves_exact {
+  if ahead.are_moves_exact() {
     fail error.conflict(
       "That move would leave a child without a suitable room, or break one that was agreed before.",
       code: "no_place",

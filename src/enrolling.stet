@@ -1,7 +1,7 @@
 // Decides whether a promised child may be enrolled, by comparing the outlooks from before and
 // after.
 import ./effort { Limits }
-import ./outlook { is_ruled_out, threat_to }
+import ./outlook { is_ruled_out }
 import ./roster { Roster }
 import ./search { Guide }
 
@@ -21,10 +21,12 @@ pub fn takes_a_kept_place(
   if after.children.all(child => child.room is not none) { return false }
 
   now = outlook.assess(before, last_plan, limits)
-  if not now.threats.any(threat => threat.child.id == id and threat.is_certain) { return false }
+  if not now.rules_out(id) { return false }
 
-  outlook.assess(after, last_plan, limits).threats
-    .any(threat => threat.is_certain and threat_to(now, threat.child.id) is none)
+  then = outlook.assess(after, last_plan, limits)
+  then.threats.any(
+    threat => then.rules_out(threat.child.id) and not now.threatens_promise(threat.child.id)
+  )
 }
 
 // If this promise was known to be threatened, each other is in the plan afterward, unless it was
@@ -42,6 +44,6 @@ pub spec fn spares_others(
     child.room is not none
       or then.plan.roster.children.has(child)
       or (any threat in now.threats { threat.child.id == child.id })
-      or (any threat in then.threats { threat.child == child and not threat.is_certain })
+      or (any threat in then.threats { threat.child == child and not is_ruled_out(then, child.id) })
   }
 }

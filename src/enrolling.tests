@@ -48,7 +48,7 @@ test "wherever a search gives up, the answer is the full search's or the child i
     expected = takes_a_kept_place(before, after, 20, guide)
 
     for limits in guides.small_limits(edit rng) {
-      is_exact = [before, after].all(center => outlook.assess(center, guide, limits).is_exact)
+      is_exact = [before, after].all(center => outlook.assess(center, guide, limits).is_exact())
       if takes_a_kept_place(before, after, 20, guide, limits) {
         expect (seed, expected) == (seed, true)
         if not is_exact { refused_anyway += 1 }

@@ -59,7 +59,7 @@ pub fn earliest(
   } else {
     // This has its own effort, so that it's the very outlook that a director is shown.
     ahead = outlook.assess(roster, last_plan, limits)
-    if not ahead.is_exact { fail NoOffer.undecided }
+    if not ahead.is_exact() { fail NoOffer.undecided }
     if not ahead.threats.is_empty() or not ahead.threatened_moves.is_empty() {
       fail NoOffer.center_overfull
     }
@@ -97,7 +97,7 @@ pub fn earliest(
 // is that enrolled children may wait when it says that they do. So everyone has their agreement.
 pub spec fn is_no_worse(planned: [Child], before: [Child], ahead: Outlook) -> Bool {
   planned == before
-    or (ahead.is_exact
+    or (ahead.is_exact()
       and ahead.threats.is_empty()
       and ahead.threatened_moves.is_empty()
       and planned.size == before.size

@@ -159,7 +159,7 @@ test "however hurried, an offer costs nobody a day in a suitable room, and threa
     before = days_too_old(outlook.assess(center, guide).plan)
 
     for limits in [Limits {}] + guides.small_limits(edit rng) {
-      if not outlook.assess(center, guide, limits).is_exact {
+      if not outlook.assess(center, guide, limits).is_exact() {
         expect earliest(center, applicant, guide, limits) fails :undecided
         inexact += 1
         continue
@@ -191,7 +191,7 @@ test "the outlook after an offer keeps every promise without having to search fo
 
     // The saved plan doesn't say that each wait is needed, so that still takes a search.
     enrolled = Roster { ..center, children: enrolled_in(center) }
-    if not outlook.assess(enrolled, saved, hasty).is_exact { continue }
+    if not outlook.assess(enrolled, saved, hasty).is_exact() { continue }
 
     after = outlook.assess(model.with_starter(center, applicant, made.start), saved, hasty)
     expect (seed, after.threats) == (seed, [])
@@ -250,7 +250,7 @@ test "the outlook after an offer keeps every agreed move without having to searc
     made = earliest(center, applicant, Map()) catch _ { continue }
     saved = guide_from(made.plan.roster, made.plan.routes)
     enrolled = Roster { ..kept, children: enrolled_in(unagreed) }
-    if not outlook.assess(enrolled, saved, hasty).is_exact { continue }
+    if not outlook.assess(enrolled, saved, hasty).is_exact() { continue }
 
     after = outlook.assess(model.with_starter(center, applicant, made.start), saved, hasty)
     expect (seed, after.threatened_moves, after.threats) == (seed, [], [])
@@ -319,6 +319,6 @@ test "the limits on effort leave enough for the earliest date at 495 children, o
 test "the limits on effort leave enough for an exact plan of six years, at a hundred children" {
   center = with_full_rooms(four_ages([8, 10, 14, 20], times: 2), months: 72)
   ahead = outlook.assess(center, Map())
-  expect ahead.is_exact and ahead.plan.roster.children.sum(each => each.waits.size) == 6
+  expect ahead.is_exact() and ahead.plan.roster.children.sum(each => each.waits.size) == 6
   expect date_for_a_baby(center) == "2027-03-01"
 }

@@ -13,27 +13,55 @@ pub data Outlook {
   // The children whose agreements the plan leaves out, in the order that those were made.
   threatened_moves: List<Child>,
   threats: List<Threat>,
-  // It's false if a search gave up, so that things may be better than this says. The lists then
-  // have every move and promise that might be threatened.
-  is_exact: Bool,
-  // It's still true if searches only gave up on promises, which come after the moves.
-  are_moves_exact: Bool,
+  gave_up: GaveUp,
 }
 
 // A promise that the plan doesn't keep, and the day on which its child could start instead.
-pub data Threat {
-  child: Child,
-  could_start: Day?,
-  // It's false if a search gave up on this promise, or on anything that comes before it.
-  is_certain: Bool = true,
+pub data Threat { child: Child, could_start: Day? }
+
+// The first question on which a search gave up. They're asked in this order, and every answer
+// before that one is exact. From there on, things may be better than they look: each agreed move
+// and promise counts as threatened, and a wait or a later start may be longer or later than it need
+// be.
+pub type GaveUp = on_wait | on_agreed_move | on_promise(id: Int) | on_later_start | nowhere
+
+pub fn Outlook.is_exact(self) -> Bool { @gave_up is :nowhere }
+
+// Returns whether the waits and the threatened moves are exact, whatever came after them.
+pub fn Outlook.are_moves_exact(self) -> Bool { @gave_up is not :on_wait | :on_agreed_move }
+
+pub fn Outlook.threatens_move(self, id: Int) -> Bool {
+  @threatened_moves.any(child => child.id == id)
 }
 
-pub fn threat_to(ahead: Outlook, id: Int) -> read Threat? {
-  ahead.threats.first_where(threat => threat.child.id == id)
+pub fn Outlook.threatens_promise(self, id: Int) -> Bool {
+  @threats.any(threat => threat.child.id == id)
 }
 
+// Returns whether the search has shown that this promise can't be kept.
+pub fn Outlook.rules_out(self, id: Int) -> Bool {
+  claim result == is_ruled_out(self, id)
+
+  if not @are_moves_exact() { return false }
+  for threat in @threats {
+    if @gave_up == :on_promise(threat.child.id) { return false }
+    if threat.child.id == id { return true }
+  }
+
+  false
+}
+
+// The promise is listed, and no search gave up on it or on anything that comes before it.
 pub spec fn is_ruled_out(ahead: Outlook, id: Int) -> Bool {
-  any threat in ahead.threats { threat.child.id == id and threat.is_certain }
+  any at, threat in ahead.threats {
+    threat.child.id == id and match ahead.gave_up {
+      :on_wait | :on_agreed_move => false
+      :on_promise(undecided) => every earlier in 0..=at {
+        ahead.threats[earlier].child.id != undecided
+      }
+      :on_later_start | :nowhere => true
+    }
+  }
 }
 
 // Enrolled children come first, from the oldest down. Then come agreed moves, in the order that
@@ -68,8 +96,7 @@ pub fn assess(roster: Roster, last_plan: Guide, limits: Limits = Limits {}) -> O
       plan: search.checked(roster, routes),
       threatened_moves: [],
       threats: [],
-      is_exact: true,
-      are_moves_exact: true,
+      gave_up: :nowhere,
     }
   }
 
@@ -90,13 +117,12 @@ pub fn assess(roster: Roster, last_plan: Guide, limits: Limits = Limits {}) -> O
   }
 
   threatened_moves = draft.add_agreements(enrolled, last_plan)
-  are_moves_exact = draft.is_exact
 
-  // With no wait and no move left out, resuming would only repeat the first search.
+  // With no wait and no move left out, following the last plan would only repeat the first search.
   promised = roster.children.filter(child => child.room is none)
   keeps_all = not promised.is_empty()
     and (draft.has_waits() or not threatened_moves.is_empty())
-    and draft.resume(draft.with_promises(promised), last_plan)
+    and draft.adopt_as_last_planned(draft.with_promises(promised), last_plan)
   broken = if keeps_all { List<Child>() } else { draft.keep_promises(promised) }
   plan = search.checked(draft.roster, draft.routes)
 
@@ -104,11 +130,10 @@ pub fn assess(roster: Roster, last_plan: Guide, limits: Limits = Limits {}) -> O
   for at, child in broken {
     invariant threats.map(threat => threat.child) == broken[..at]
 
-    is_certain = draft.ruled_out.has(child.id)
-    threats.push(Threat { child, could_start: draft.start_later(child), is_certain })
+    threats.push(Threat { child, could_start: draft.start_later(child) })
   }
 
-  Outlook { plan, threatened_moves, threats, is_exact: draft.is_exact, are_moves_exact }
+  Outlook { plan, threatened_moves, threats, gave_up: draft.gave_up }
 }
 
 // Returns the positions of the children who have agreements.
@@ -154,9 +179,7 @@ type Draft {
   routes: List<Route>,
   guide: Guide,
   effort: Effort,
-  is_exact: Bool = true,
-  // The ids of the promises that it has shown can't be kept.
-  ruled_out: List<Int> = [],
+  gave_up: GaveUp = :nowhere,
 }
 
 // The guide has to have routes that work for this roster.
@@ -188,27 +211,19 @@ fn Draft.with_nobody_moving(take roster: Roster, take guide: Guide, take effort:
 
 fn Draft.has_waits(self) -> Bool { @roster.children.any(child => not child.waits.is_empty()) }
 
-type Verdict = adopted | impossible | undecided
+fn Draft.has_given_up(self) -> Bool { @gave_up is not :nowhere }
 
-// Like `propose`, for when someone's place hangs on the answer.
-fn Draft.adopt(edit self, take roster: Roster) -> Bool {
-  verdict = @propose(roster)
-  if verdict is :undecided { @is_exact = false }
-  verdict is :adopted
-}
+// Changes to this roster if the search finds it a plan. `if_undecided` is what it means if the
+// search gives up. Leave that out when trying many demands at once, if each will then be tried by
+// itself.
+fn Draft.adopt(edit self, take roster: Roster, if_undecided: GaveUp = :nowhere) -> Bool {
+  claim @roster == if result { old roster } else { old @roster }
 
-// Changes to this roster if the search finds it a plan.
-fn Draft.propose(edit self, take roster: Roster) -> Verdict {
-  claim @roster == if result is :adopted { old roster } else { old @roster }
-
-  routes = match find_routes(roster, @guide, edit @effort) {
-    :found(found) => found
-    :impossible => return :impossible
-    :undecided => return :undecided
-  }
-
+  outcome = find_routes(roster, @guide, edit @effort)
+  if outcome is :undecided and not @has_given_up() { @gave_up = if_undecided }
+  :found(routes) = take outcome else return false
   @change_to(roster, routes)
-  :adopted
+  true
 }
 
 fn Draft.change_to(edit self, take roster: Roster, take routes: List<Route>) {
@@ -218,13 +233,13 @@ fn Draft.change_to(edit self, take roster: Roster, take routes: List<Route>) {
   @routes = routes
 }
 
-// Like `propose`, but follows the last offer's plan, with its own effort. That offer may have been
+// Like `adopt`, but follows the last offer's plan, with its own effort. That offer may have been
 // planned around these same waits. The draft's guide has drifted from its plan, and without it the
 // search could give up on moves and promises that it's known to keep.
-fn Draft.resume(edit self, take roster: Roster, last_plan: Guide) -> Bool {
+fn Draft.adopt_as_last_planned(edit self, take roster: Roster, last_plan: Guide) -> Bool {
   claim @roster == if result { old roster } else { old @roster }
 
-  if not @is_exact { return false }
+  if @has_given_up() { return false }
 
   :found(routes) =
     @effort.with_own_units(own => find_routes(roster, last_plan, edit own)) else return false
@@ -240,7 +255,7 @@ fn Draft.move_on_time(edit self, first: Size, end: Size) {
 
   var punctual = @roster
   for at in first..end { punctual.children[at].waits = [] }
-  if first == end or @propose(punctual) is :adopted { return }
+  if first == end or @adopt(punctual) { return }
   if end - first == 1 { return @shorten_waits(first) }
 
   middle = (first + end) / 2
@@ -266,7 +281,7 @@ fn Draft.shorten_waits(edit self, child: Size) {
     if @adopt_no_wait(child, Span { start, end }) { continue }
 
     // Every later search would give up too, and there may be hundreds for each child.
-    if @effort.is_spent() and not @is_exact { return }
+    if @effort.is_spent() and @has_given_up() { return }
 
     days = List.filled_by(end - start - 1, later => start + 1 + later)
     _ = days.partition_point(day => not @adopt_no_wait(child, Span { start: day, end }))
@@ -279,7 +294,7 @@ fn Draft.adopt_no_wait(edit self, child: Size, days: Span) -> Bool {
 
   var changed = @roster
   changed.children[child].waits = @roster.children[child].waits.flat_map(span => span.without(days))
-  @adopt(changed)
+  @adopt(changed, if_undecided: :on_wait)
 }
 
 // `enrolled` has the draft's children in the same order, with their agreements. This adds those
@@ -296,7 +311,9 @@ fn Draft.add_agreements(edit self, enrolled: [Child], last_plan: Guide) -> List<
   claim every at, child in @roster.children { child.waits == (old @roster).children[at].waits }
 
   agreed = in_order_agreed(enrolled)
-  if agreed.is_empty() or @resume(@with_agreements(enrolled, agreed), last_plan) { return [] }
+  if agreed.is_empty() or @adopt_as_last_planned(@with_agreements(enrolled, agreed), last_plan) {
+    return []
+  }
 
   @keep_agreements(enrolled, agreed).map(at => enrolled[at])
 }
@@ -330,14 +347,14 @@ fn Draft.keep_agreements(edit self, enrolled: [Child], agreed: [ChildIndex]) -> 
   claim every at in agreed { has_agreement(@roster, enrolled, at) or result.has(at) }
 
   // As with promises, none can be called safe once a search has given up.
-  if agreed.is_empty() or not @is_exact { return agreed }
+  if agreed.is_empty() or @has_given_up() { return agreed }
 
   with_all = @with_agreements(enrolled, agreed)
   if agreed.size == 1 {
-    return if @adopt(with_all) { [] } else { agreed }
+    return if @adopt(with_all, if_undecided: :on_agreed_move) { [] } else { agreed }
   }
 
-  if @propose(with_all) is :adopted { return [] }
+  if @adopt(with_all) { return [] }
 
   middle = agreed.size / 2
 
@@ -358,16 +375,14 @@ fn Draft.keep_promises(edit self, promised: [Child]) -> List<Child> {
 
   // Once a search has given up, a place may only look free because whoever comes first for it was
   // left out. So no later promise can be called safe.
-  if promised.is_empty() or not @is_exact { return promised }
+  if promised.is_empty() or @has_given_up() { return promised }
 
   with_all = @with_promises(promised)
   if promised.size == 1 {
-    if @adopt(with_all) { return [] }
-    if @is_exact { @ruled_out.push(promised[0].id) }
-    return promised
+    return if @adopt(with_all, if_undecided: :on_promise(promised[0].id)) { [] } else { promised }
   }
 
-  if @propose(with_all) is :adopted { return [] }
+  if @adopt(with_all) { return [] }
 
   middle = promised.size / 2
 
@@ -380,5 +395,9 @@ fn Draft.keep_promises(edit self, promised: [Child]) -> List<Child> {
 fn Draft.start_later(edit self, child: Child) -> Day? {
   before = copy @roster
   days = possible_starts(before.period, child)
-  days.get(days.partition_point(day => not @adopt(with_applicant(before, child, day))))
+  days.get(
+    days.partition_point(
+      day => not @adopt(with_applicant(before, child, day), if_undecided: :on_later_start)
+    )
+  )
 }

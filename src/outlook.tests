@@ -8,7 +8,7 @@ import ./samples { child, enrolled_in, full_rooms, promised_in, small_center }
 // Describes each wait and each threatened promise.
 fn waits_and_threats(roster: Roster) -> List<Text> {
   outlook = assess(roster, Map())
-  expect outlook.is_exact
+  expect outlook.is_exact()
 
   waits = outlook.plan.roster.children.flat_map(
     each => each.waits.map(
@@ -61,7 +61,7 @@ test "the slow model agrees about each threat, its new date, and that each wait 
     // A saved plan can change the moves, but not who's in trouble.
     for guide in guides.for_center(edit rng, center) {
       guided = assess(center, guide)
-      expect guided.is_exact
+      expect guided.is_exact()
       expect (seed, guided.plan.roster, guided.threats)
         == (seed, outlook.plan.roster, outlook.threats)
     }
@@ -165,13 +165,14 @@ test "wherever a search gives up, the outlook says so and still lists every thre
           expect each.waits.all(span => span.start < span.end)
         }
 
-        for threat in hurried.threats.filter(each => each.is_certain) {
+        for threat in hurried.threats.filter(each => hurried.rules_out(each.child.id)) {
           expect (seed, full.threats.any(each => each.child == threat.child)) == (seed, true)
-          if not hurried.is_exact { certain_anyway += 1 }
+          if not hurried.is_exact() { certain_anyway += 1 }
         }
 
-        if hurried.is_exact {
+        if hurried.is_exact() {
           expect (seed, planned(hurried), hurried.threats) == (seed, planned(full), full.threats)
+          expect hurried.threats.all(each => hurried.rules_out(each.child.id))
         } else if not full.threats.is_empty() {
           inexact_with_threats += 1
         }
@@ -230,7 +231,7 @@ test "the slow model agrees about which agreed moves are kept, and which promise
 
     for guide in guides.for_center(edit rng, center) {
       outlook = assess(center, guide)
-      expect outlook.is_exact and outlook.are_moves_exact
+      expect outlook.is_exact() and outlook.are_moves_exact()
       expect (seed, planned(outlook), outlook.threatened_moves, outlook.threats)
         == (seed, kept.children, threatened, threats)
     }
@@ -278,11 +279,11 @@ test "however hurried, agreements change no wait, and each is kept or listed as 
 
         expect full.threatened_moves.all(each => hurried.threatened_moves.has(each))
         expect full.threats.all(threat => hurried.threats.any(each => each.child == threat.child))
-        if hurried.are_moves_exact {
+        if hurried.are_moves_exact() {
           expect (seed, hurried.threatened_moves) == (seed, full.threatened_moves)
-          if not hurried.is_exact { only_promises_undecided += 1 }
+          if not hurried.is_exact() { only_promises_undecided += 1 }
         } else {
-          expect not hurried.is_exact
+          expect not hurried.is_exact()
           if hurried.threatened_moves != full.threatened_moves { undecided += 1 }
         }
       }

@@ -76,10 +76,10 @@ fn show_what_if(director: Director, call: http.Request, id: Int, what_if: WhatIf
 }
 
 fn report(ahead: Outlook) -> PlanReport {
-  Outlook { plan, threatened_moves, threats, is_exact, .. } = ahead
+  Outlook { plan, threatened_moves, threats, .. } = ahead
   PlanReport {
     planned_through: date_of(plan.roster.period.end - 1),
-    is_exact,
+    is_exact: ahead.is_exact(),
     threatened_promises: threats.map(threat => ShownThreat {
       child: named_child(threat.child),
       promised_from: threat.child.starts_on else panic("only a promise can be threatened"),
@@ -141,7 +141,7 @@ fn promised_opening(ahead: Outlook, id: Int) -> Opening {
     return opening(ahead.plan, child)
   }
 
-  if ahead.is_exact {
+  if ahead.is_exact() {
     fail error.conflict("This promise is threatened. See the center's plan.", code: "threatened")
   }
 

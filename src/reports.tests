@@ -235,7 +235,7 @@ test "wherever a search gives up, a promise's opening has the full search's verd
       hurried = outlook.assess(center, Map(), limits)
       for promised in promised_in(center) {
         verdict = opening_verdict(hurried, promised.id)
-        if verdict == "undecided" and not hurried.is_exact {
+        if verdict == "undecided" and not hurried.is_exact() {
           undecided += 1
         } else {
           is_threatened = full.threats.any(threat => threat.child == promised)

@@ -1,7 +1,7 @@
 // Decides whether a promised start may be moved, by comparing the outlooks from before and after.
 import ./calendar { Span }
 import ./effort { Limits }
-import ./outlook { Outlook, is_ruled_out, threat_to }
+import ./outlook { Outlook, is_ruled_out }
 import ./roster { Child, Roster }
 import ./search { Guide }
 
@@ -40,7 +40,7 @@ pub fn check(
   }
 
   after = outlook.assess(moved, last_plan, limits)
-  if threat_to(after, id) is some(own) { fail refusal(is_certain: own.is_certain) }
+  if after.threatens_promise(id) { fail refusal(is_certain: after.rules_out(id)) }
 
   // With no trouble at all, none can be new.
   waiting = after.plan.roster.children.filter(child => not child.waits.is_empty())
@@ -53,15 +53,16 @@ pub fn check(
   // Waits and agreed moves come before promises. So they only change if the old start had
   // stretched the period, and others then come first in the shorter one.
   if not waiting.all(child => already_waits(child, before))
-      or not after.threatened_moves.all(child => has_threatened_move(before, child.id)) {
-    fail refusal(is_certain: before.are_moves_exact)
+      or not after.threatened_moves.all(child => before.threatens_move(child.id)) {
+    fail refusal(is_certain: before.are_moves_exact())
   }
 
   for threat in after.threats {
-    listed = threat_to(before, threat.child.id) else fail refusal(is_certain: threat.is_certain)
+    other = threat.child.id
+    if not before.threatens_promise(other) { fail refusal(is_certain: after.rules_out(other)) }
 
     // If it was only listed because a search gave up, it may have had a place to lose.
-    if not listed.is_certain { fail Refusal.undecided }
+    if not before.rules_out(other) { fail Refusal.undecided }
   }
 }
 
@@ -95,10 +96,6 @@ spec fn is_inside_a_wait(span: Span, child: Child) -> Bool {
 
 fn refusal(is_certain: Bool) -> Refusal {
   if is_certain { :no_place } else { :undecided }
-}
-
-fn has_threatened_move(ahead: Outlook, id: Int) -> Bool {
-  ahead.threatened_moves.any(child => child.id == id)
 }
 
 fn already_waits(child: Child, ahead: Outlook) -> Bool {

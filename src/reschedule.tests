@@ -101,12 +101,12 @@ test "wherever a search gives up, the answer is the full search's or is undecide
     for limits in guides.small_limits(edit rng) {
       hurried = verdict_on_move(center, moved, id, guide, limits)
       if hurried == "undecided" {
-        expect not outlook.assess(center, guide, limits).is_exact
-          or not outlook.assess(moved, guide, limits).is_exact
+        expect not outlook.assess(center, guide, limits).is_exact()
+          or not outlook.assess(moved, guide, limits).is_exact()
         undecided += 1
       } else {
         expect (seed, hurried) == (seed, expected)
-        if not outlook.assess(moved, guide, limits).is_exact { told_anyway.add(hurried) }
+        if not outlook.assess(moved, guide, limits).is_exact() { told_anyway.add(hurried) }
       }
     }
   }
@@ -122,7 +122,7 @@ test "threatened promises can be moved to the days that an outlook gives them, i
     var center = drawn_center(edit rng)
     guide = guides.for_center(edit rng, center)[seed % 3]
     ahead = outlook.assess(center, guide)
-    expect ahead.is_exact
+    expect ahead.is_exact()
 
     var movable = ahead.threats.filter(threat => threat.could_start is not none)
     rng.shuffle(edit movable)

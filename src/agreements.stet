@@ -6,11 +6,11 @@ import server/verbs { Verbs }
 import ./access { Director }
 import ./calendar { date_of, day_at_age, day_of }
 import ./children { AgreedMove, ShownChild }
-import ./outlook { Outlook, is_same_child }
+import ./outlook { Outlook }
 import ./planning { Planner, Question }
 import ./records { SavedPlan }
 import ./rooms
-import ./roster { Roster }
+import ./roster { Roster, is_same_child }
 import ./search { Guide }
 
 pub fn add_routes(edit router: http.Router<Text>) {

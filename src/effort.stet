@@ -20,6 +20,8 @@ pub fn Effort.new(limits: Limits = Limits {}) -> Effort {
   Effort { limits, units_left: limits.units, steps_left: limits.steps }
 }
 
+pub fn Effort.start_afresh(edit self) { self = Effort(@limits) }
+
 const steps_per_unit = 12
 
 pub fn Effort.spend_units(edit self, units: Int) {

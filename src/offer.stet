@@ -1,9 +1,9 @@
 // Finds the earliest day from which one more child can be promised a place.
 import ./calendar { Day, Span, weekday_of }
 import ./effort { Effort, Limits }
-import ./outlook { Outlook, is_same_child }
+import ./outlook { Outlook }
 import ./plan { Plan, Route }
-import ./roster { Child, Roster }
+import ./roster { Child, Roster, is_same_child, possible_starts, with_applicant }
 import ./search { Guide, find_routes, guide_from }
 
 pub type Offer {
@@ -119,22 +119,4 @@ fn with_listed_waits(child: Child, ahead: Outlook) -> Child {
   listed = ahead.plan.roster.children.first_where(each => each.id == child.id)
     else panic("an outlook has every enrolled child")
   Child { ..child, waits: listed.waits }
-}
-
-pub fn possible_starts(period: Span, applicant: Child) -> List<Day> {
-  claim every day in result {
-    period.has(day) and applicant.attends.has(day) and applicant.weekdays.has(weekday_of(day))
-  }
-
-  var days = List<Day>()
-  for day in period.start..period.end {
-    if applicant.attends.has(day) and applicant.weekdays.has(weekday_of(day)) { days.push(day) }
-  }
-
-  days
-}
-
-pub fn with_applicant(roster: Roster, applicant: Child, start: Day) -> Roster {
-  starter = Child { ..applicant, attends: Span { start, end: applicant.attends.end } }
-  Roster { ..roster, children: roster.children + [starter] }
 }

@@ -1,5 +1,5 @@
 import random
-import ./calendar { date_of }
+import ./calendar { Span, date_of }
 import ./guides
 import ./model
 import ./plan { room_on }

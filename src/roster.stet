@@ -2,6 +2,7 @@
 import time { Date }
 import ./calendar {
   Day, Months, Span, Weekday, date_at_age, day_after, day_at_age, day_of, is_after, is_before,
+  weekday_of,
 }
 
 // A child may join on reaching `min_age`, and has to be out on reaching `max_age`.
@@ -48,7 +49,14 @@ pub data Child {
 
 pub fn Child.waits_on(self, day: Day) -> Bool { @waits.any(span => span.has(day)) }
 
+// It's the same child, but for their waits.
+pub spec fn is_same_child(a: Child, b: Child) -> Bool { a == Child { ..b, waits: a.waits } }
+
 pub data Roster { period: Span, rooms: List<Room>, children: List<Child> }
+
+pub spec fn has_same_shape(a: Roster, b: Roster) -> Bool {
+  a.period == b.period and a.rooms == b.rooms and a.children.size == b.children.size
+}
 
 // Returns the days from now on for which a child needs a place. One who has no `last_day` leaves on
 // outgrowing the last room.
@@ -89,4 +97,23 @@ pub spec fn is_expected(
     some(last) => not is_after(day, last)
     none => any room in rooms { is_before(day, date_at_age(born_on, room.max_age)) }
   }
+}
+
+// Returns the days on which a child who has yet to start could do so, if there were a place.
+pub fn possible_starts(period: Span, applicant: Child) -> List<Day> {
+  claim every day in result {
+    period.has(day) and applicant.attends.has(day) and applicant.weekdays.has(weekday_of(day))
+  }
+
+  var days = List<Day>()
+  for day in period.start..period.end {
+    if applicant.attends.has(day) and applicant.weekdays.has(weekday_of(day)) { days.push(day) }
+  }
+
+  days
+}
+
+pub fn with_applicant(roster: Roster, applicant: Child, start: Day) -> Roster {
+  starter = Child { ..applicant, attends: Span { start, end: applicant.attends.end } }
+  Roster { ..roster, children: roster.children + [starter] }
 }

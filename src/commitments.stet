@@ -1,6 +1,6 @@
 // The stages of an outlook that follow the waits: which agreed moves can be kept, and then which
-// promises.
-import ./draft { Draft }
+// promises. Both are commitments to a family, and are kept in the order that they were made.
+import ./draft { Draft, GaveUp }
 import ./roster { Child, ChildIndex, Roster, has_same_shape, is_same_child }
 import ./search { Guide }
 
@@ -19,13 +19,10 @@ pub fn add_agreements(edit draft: Draft, enrolled: [Child], last_plan: Guide) ->
     child.waits == (old draft.roster).children[at].waits
   }
 
-  agreed = in_order_agreed(enrolled)
-  if agreed.is_empty()
-      or draft.adopt_as_last_planned(with_agreements(draft, enrolled, agreed), last_plan) {
-    return []
-  }
-
-  keep_agreements(edit draft, enrolled, agreed).map(at => enrolled[at])
+  moves = Commitments { kind: :agreed_move, children: enrolled }
+  order = in_order_agreed(enrolled)
+  if adopt_all_as_last_planned(edit draft, moves, order, last_plan) { return [] }
+  keep_in_order(edit draft, moves, order).map(at => enrolled[at])
 }
 
 pub spec fn is_planned_as(child: Child, planned: Child, threatened_moves: [Child]) -> Bool {
@@ -45,51 +42,6 @@ fn in_order_agreed(children: [Child]) -> List<ChildIndex> {
   agreed.sorted_by(at => children[at].agreement?.number else panic("each has an agreement"))
 }
 
-spec fn only_gains_agreements(after: Roster, before: Roster, enrolled: [Child]) -> Bool {
-  has_same_shape(after, before) and every at, child in before.children {
-    after.children[at] == child
-      or (enrolled.get(at) is some(agreeing)
-        and after.children[at] == Child { ..child, agreement: agreeing.agreement })
-  }
-}
-
-spec fn has_agreement(roster: Roster, enrolled: [Child], at: Int) -> Bool {
-  roster.children.get(at) is some(planned)
-    and enrolled.get(at) is some(child)
-    and planned.agreement == child.agreement
-}
-
-fn with_agreements(draft: Draft, enrolled: [Child], agreed: [ChildIndex]) -> Roster {
-  claim only_gains_agreements(result, draft.roster, enrolled)
-  claim every at in agreed { has_agreement(result, enrolled, at) }
-
-  var roster = draft.roster
-  for at in agreed { roster.children[at].agreement = enrolled[at].agreement }
-  roster
-}
-
-// Adds each of these agreements that can be kept after those before it, and returns the others.
-fn keep_agreements(edit draft: Draft, enrolled: [Child], agreed: [ChildIndex]) -> List<ChildIndex> {
-  claim only_gains_agreements(draft.roster, old draft.roster, enrolled)
-  claim every at in agreed { has_agreement(draft.roster, enrolled, at) or result.has(at) }
-
-  // As with promises, none can be called safe once a search has given up.
-  if agreed.is_empty() or draft.has_given_up() { return agreed }
-
-  with_all = with_agreements(draft, enrolled, agreed)
-  if agreed.size == 1 {
-    return if draft.adopt(with_all, if_undecided: :on_agreed_move) { [] } else { agreed }
-  }
-
-  if draft.adopt(with_all) { return [] }
-
-  middle = agreed.size / 2
-
-  // allow(may-not-terminate): each call has half as many agreements.
-  dropped = keep_agreements(edit draft, enrolled, agreed[..middle])
-  dropped + keep_agreements(edit draft, enrolled, agreed[middle..])
-}
-
 // Adds each of these promised children who fits, and returns the others.
 pub fn add_promises(
   edit draft: Draft,
@@ -102,46 +54,96 @@ pub fn add_promises(
   claim every child in (old draft.roster).children { draft.roster.children.has(child) }
   claim every child in promised { draft.roster.children.has(child) or result.has(child) }
 
+  promises = Commitments { kind: :promise, children: promised }
+  order = List.filled_by(promised.size, at => ChildIndex(at))
+
   // With no wait and no move left out, following the last plan would only repeat the first search.
   is_new_search = draft.has_waits() or not keeps_every_move
-  if promised.is_empty()
-      or (is_new_search
-        and draft.adopt_as_last_planned(with_promises(draft, promised), last_plan)) {
+  if is_new_search and adopt_all_as_last_planned(edit draft, promises, order, last_plan) {
     return []
   }
 
-  keep_promises(edit draft, promised)
+  keep_in_order(edit draft, promises, order).map(at => promised[at])
 }
 
-fn with_promises(draft: Draft, promised: [Child]) -> Roster {
-  Roster { ..draft.roster, children: draft.roster.children + promised }
-}
+// ## Either kind
 
-// Adds each of these children who fits after those before them, and returns the others.
-fn keep_promises(edit draft: Draft, promised: [Child]) -> List<Child> {
-  claim draft.roster.period == (old draft.roster).period
-    and draft.roster.rooms == (old draft.roster).rooms
-  claim every child in (old draft.roster).children { draft.roster.children.has(child) }
-  claim every child in promised { draft.roster.children.has(child) or result.has(child) }
+type Kind = agreed_move | promise
+
+// The functions below pick some of these children by their positions. For agreed moves, each child
+// has the same position in the draft.
+data Commitments { kind: Kind, children: [Child] }
+
+// Adds each of these commitments that can be kept after those before it, and returns the others.
+// Most can, so it tries many at once.
+fn keep_in_order(edit draft: Draft, all: Commitments, order: [ChildIndex]) -> List<ChildIndex> {
+  claim only_gains(draft.roster, old draft.roster, all)
+  claim every at in order { is_kept(draft.roster, all, at) or result.has(at) }
 
   // Once a search has given up, a place may only look free because whoever comes first for it was
-  // left out. So no later promise can be called safe.
-  if promised.is_empty() or draft.has_given_up() { return promised }
+  // left out. So nothing later can be called safe.
+  if order.is_empty() or draft.has_given_up() { return order }
 
-  with_all = with_promises(draft, promised)
-  if promised.size == 1 {
-    return if draft.adopt(with_all, if_undecided: :on_promise(promised[0].id)) {
-      []
-    } else {
-      promised
-    }
+  with_all = all.added_to(draft.roster, order)
+  if order.size == 1 {
+    return if draft.adopt(with_all, if_undecided: all.question(order[0])) { [] } else { order }
   }
 
   if draft.adopt(with_all) { return [] }
 
-  middle = promised.size / 2
+  middle = order.size / 2
 
-  // allow(may-not-terminate): each call has half as many children.
-  broken = keep_promises(edit draft, promised[..middle])
-  broken + keep_promises(edit draft, promised[middle..])
+  // allow(may-not-terminate): each call has half as many commitments.
+  left_out = keep_in_order(edit draft, all, order[..middle])
+  left_out + keep_in_order(edit draft, all, order[middle..])
+}
+
+fn adopt_all_as_last_planned(
+  edit draft: Draft,
+  all: Commitments,
+  order: [ChildIndex],
+  last_plan: Guide,
+) -> Bool {
+  order.is_empty() or draft.adopt_as_last_planned(all.added_to(draft.roster, order), last_plan)
+}
+
+fn Commitments.added_to(self, roster: Roster, picked: [ChildIndex]) -> Roster {
+  claim only_gains(result, roster, self)
+  claim every at in picked { is_kept(result, self, at) }
+
+  var added = roster
+  match @kind {
+    :agreed_move => for at in picked { added.children[at].agreement = @children[at].agreement }
+    :promise => added.children.append(picked.map(at => @children[at]))
+  }
+
+  added
+}
+
+fn Commitments.question(self, at: ChildIndex) -> GaveUp {
+  match @kind {
+    :agreed_move => :on_agreed_move
+    :promise => :on_promise(@children[at].id)
+  }
+}
+
+spec fn is_kept(roster: Roster, all: Commitments, at: Int) -> Bool {
+  all.children.get(at) is some(child) and match all.kind {
+    :agreed_move =>
+      roster.children.get(at) is some(planned) and planned.agreement == child.agreement
+    :promise => roster.children.has(child)
+  }
+}
+
+spec fn only_gains(after: Roster, before: Roster, all: Commitments) -> Bool {
+  match all.kind {
+    :agreed_move => has_same_shape(after, before) and every at, child in before.children {
+      after.children[at] == child
+        or (all.children.get(at) is some(agreeing)
+          and after.children[at] == Child { ..child, agreement: agreeing.agreement })
+    }
+    :promise => after.period == before.period
+      and after.rooms == before.rooms
+      and every child in before.children { after.children.has(child) }
+  }
 }

@@ -41,11 +41,11 @@ fn agree_move(
 ) -> ShownChild {
   // Nothing is saved unless the outlook for the center with this move keeps it.
   claim before records.change(_, _, _) {
-    last load_supposing(_, _, id, move) returned loaded
+    last load_with_move(_, _, id, move) returned loaded
       and keeps_child(outlook.assess(loaded.0, loaded.1.guide()), loaded.0, id)
   }
 
-  (roster, last_plan) = load_supposing(director, edit tx, id, move)
+  (roster, last_plan) = load_with_move(director, edit tx, id, move)
   planner.ask(Agreeing { roster, last_plan, id })
 
   records.change(director, edit tx, (same, editor) => same.must_change("""
@@ -64,7 +64,7 @@ fn end_agreement(director: Director, edit tx: Tx, id: Int) {
 }
 
 // Returns the center as it would be with this move agreed, unless the move doesn't suit the child.
-pub fn load_supposing(
+pub fn load_with_move(
   director: Director,
   edit tx: Tx,
   id: Int,
@@ -73,12 +73,10 @@ pub fn load_supposing(
   _ = children.load(director, edit tx, id)
   rooms.check_exists(director, edit tx, move.room_id)
 
-  (as_saved, last_plan) = records.load(director, edit tx)
-  check_suitable(as_saved, id, move)
+  check_suitable(records.load_roster(director, edit tx), id, move)
 
   // The period may be shorter without the child's old agreement, so the roster is made anew.
-  supposed = records.NewAgreement { child_id: id, on: move.on, room_id: move.room_id }
-  (records.load_agreeing(director, edit tx, supposed), last_plan)
+  records.load(director, edit tx, supposed: :agreed_move(id, move.on, move.room_id))
 }
 
 fn check_suitable(roster: Roster, id: Int, move: AgreedMove) {

@@ -54,7 +54,7 @@ fn make_offer(
   // which nobody waits unless the outlook for that roster says so.
   claim before records.save_offer(_, _, saved_id, saved) {
     saved_id == id
-      and last records.load returned loaded
+      and last records.load(supposed: none) returned loaded
       and makes_room_beside(saved, loaded.0, outlook.assess(loaded.0, loaded.1.guide()))
   }
 
@@ -142,7 +142,7 @@ fn move_start(
   // It only succeeds after a write if the outlook for the rows, as read back, keeps this promise.
   claim if succeeds {
     after Tx.save returned _ {
-      last records.load returned loaded
+      last records.load(supposed: none) returned loaded
         and keeps_promise(outlook.assess(loaded.0, loaded.1.guide()), loaded.0, id)
     }
   }
@@ -248,12 +248,13 @@ fn enroll(
 ) -> Request {
   // It only succeeds if the rows, as read back after the write, spare the promises that were kept.
   claim if succeeds {
-    after records.change returned _ { records.load returned _ }
+    after records.change returned _ { records.load(supposed: none) returned _ }
   }
 
   claim if succeeds {
-    every records.load returned earlier {
-      last records.load returned latest
+    every records.load(_, _, supposed) returned earlier {
+      supposed is none
+        and last records.load(supposed: none) returned latest
         and (earlier == latest
           or spares_others(earlier.0, latest.0, id, latest.1.guide(), Limits {}))
     }

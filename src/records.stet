@@ -38,41 +38,21 @@ data PlannedRoom is Row {
   capacity: Size,
 }
 
-// Returns the center as it is today, and the plan behind its latest offer.
-pub fn load(director: Director, edit tx: Tx) -> (Roster, SavedPlan) {
-  roster = load_roster(director, edit tx)
-  last_plan = load_plan(director, edit tx, roster)
-  (roster, last_plan)
-}
+// A change to one child's row that hasn't been saved.
+pub type Supposed =
+  | last_day(child_id: Int, date: Date)
+  | agreed_move(child_id: Int, on: Date, room_id: Int)
 
-pub data LastDay { child_id: Int, date: Date }
-
-// Like `load`, as if this last day had been saved. It fails if `change` would refuse that, as when
-// the child has left and someone else has their place.
-pub fn load_supposing(director: Director, edit tx: Tx, supposed: LastDay) -> (Roster, SavedPlan) {
-  _ = error.found(
-    tx.one<Int>("select id from {director.children()} where id = {supposed.child_id}")
-  )
+// Returns the center as it is today, or would be with that change, and the plan behind its latest
+// offer.
+pub fn load(director: Director, edit tx: Tx, supposed: Supposed? = none) -> (Roster, SavedPlan) {
   roster = load_roster(director, edit tx, supposed)
-  check_today(roster)
   last_plan = load_plan(director, edit tx, roster)
   (roster, last_plan)
-}
-
-pub data NewAgreement { child_id: Int, on: Date, room_id: Int }
-
-// Returns the center as if this move had just been agreed, for a child who hasn't left.
-pub fn load_agreeing(director: Director, edit tx: Tx, agreed: NewAgreement) -> Roster {
-  load_roster(director, edit tx, agreeing: agreed)
 }
 
 // The enrolled children come first, and then the promised ones, in the order of their offers.
-fn load_roster(
-  director: Director,
-  edit tx: Tx,
-  supposed: LastDay? = none,
-  agreeing: NewAgreement? = none,
-) -> Roster {
+pub fn load_roster(director: Director, edit tx: Tx, supposed: Supposed? = none) -> Roster {
   // So the only waits that an offer can rely on are those that an outlook finds.
   claim if succeeds {
     every child in result.children { child.waits.is_empty() }
@@ -81,29 +61,47 @@ fn load_roster(
   center = centers.load(director, edit tx)
   today = center.today()
   rooms = tx.all<PlannedRoom>("select * from {director.rooms()} order by id")
+
+  // A child who has left is read if the change is theirs, since it may bring them back.
+  changed_id = supposed.map(change => change.child_id())
   var children = tx.all<PlannedChild>("""
     select id, name, born_on, weekdays, room_id, null::date as starts_on, last_day,
         agreed_on, agreed_room_id, agreement_number, 0::bigint as offer_number
-      from (
-        select id, name, born_on, weekdays, room_id, agreed_on, agreed_room_id, agreement_number,
-            case when id = {supposed?.child_id} then {supposed?.date} else last_day end as last_day
-          from {director.children()}
-      ) as enrolled
-      where last_day is null or last_day >= {today}
+      from {director.children()}
+      where last_day is null or last_day >= {today} or id = {changed_id}
     union all
     select id, name, born_on, weekdays, null, starts_on, null, null, null, null, offer_number
       from {director.requests()} where status not in ({Status.waiting}, {Status.enrolled})
     order by offer_number, id
     """)
 
-  if agreeing is some(agreed)
-      and edit children.first_where(each => each.id == agreed.child_id) is some(row) {
-    row.agreed_on = agreed.on
-    row.agreed_room_id = agreed.room_id
-    row.agreement_number = Int.max_value()
+  if supposed is some(change)
+      and edit children.first_where(row => row.id == changed_id) is some(row) {
+    row.suppose(change)
+    children.retain(each => (each.last_day else today) >= today)
   }
 
   roster_of(today, center.planning_months, rooms, children)
+}
+
+fn Supposed.child_id(self) -> Int {
+  match self {
+    :last_day(id, _) | :agreed_move(id, _, _) => id
+  }
+}
+
+// A new agreement comes after every saved one, whose numbers are from a counter.
+const number_of_a_new_agreement = Int.max_value()
+
+fn PlannedChild.suppose(edit self, change: Supposed) {
+  match change {
+    :last_day(_, date) => @last_day = date
+    :agreed_move(_, on, room_id) => {
+      @agreed_on = on
+      @agreed_room_id = room_id
+      @agreement_number = number_of_a_new_agreement
+    }
+  }
 }
 
 fn roster_of(
@@ -285,7 +283,7 @@ pub fn change<R: Owned>(
   write: fn(edit Tx, Editor) -> R fails error.Error,
 ) -> R {
   claim if succeeds {
-    last load_roster(supposed: none, agreeing: none) returned saved and is_sound_today(saved)
+    last load_roster(supposed: none) returned saved and is_sound_today(saved)
   } except [write]
 
   // Dooming the transaction undoes the write even if the caller catches the failure.
@@ -311,7 +309,7 @@ spec fn can_hold(room: Room, inside: [Child], day: Day) -> Bool {
   }
 }
 
-fn check_today(roster: Roster) {
+pub fn check_today(roster: Roster) {
   claim succeeds == (is_sound_today(roster) and roster.children.size <= 500)
 
   if roster.children.size > max_children {

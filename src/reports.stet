@@ -4,7 +4,7 @@
 import error
 import json { Json }
 import time { Date }
-import server/db
+import server/db { Tx }
 import server/http
 import server/verbs { Verbs }
 import ./access { Director }
@@ -15,7 +15,7 @@ import ./moves { Move }
 import ./outlook { Outlook }
 import ./plan { Plan }
 import ./promises
-import ./records
+import ./records { SavedPlan }
 import ./requests { Request }
 import ./roster { Child, ChildIndex, Room, Roster }
 import ./turns
@@ -61,7 +61,7 @@ WhatIf is http.Query { null_is_none = false }
 fn show_what_if(director: Director, call: http.Request, id: Int, what_if: WhatIf) -> PlanReport {
   if (what_if.move_on, what_if.room_id) is (some(on), some(room_id)) {
     move = AgreedMove { on, room_id }
-    (roster, last_plan) = db.snapshot(tx => agreements.load_supposing(director, edit tx, id, move))
+    (roster, last_plan) = db.snapshot(tx => agreements.load_with_move(director, edit tx, id, move))
     return turns.plan_for_read(
       director,
       call,
@@ -70,9 +70,17 @@ fn show_what_if(director: Director, call: http.Request, id: Int, what_if: WhatIf
   }
 
   date = what_if.last_day else panic("a WhatIf has a move or a last day")
-  supposed = records.LastDay { child_id: id, date }
-  (roster, last_plan) = db.snapshot(tx => records.load_supposing(director, edit tx, supposed))
+  (roster, last_plan) = db.snapshot(tx => load_with_last_day(director, edit tx, id, date))
   turns.plan_for_read(director, call, () => report(outlook.assess(roster, last_plan.guide())))
+}
+
+// It fails if saving that last day would, as when the child has left and someone else has their
+// place.
+fn load_with_last_day(director: Director, edit tx: Tx, id: Int, date: Date) -> (Roster, SavedPlan) {
+  _ = children.load(director, edit tx, id)
+  (roster, last_plan) = records.load(director, edit tx, supposed: :last_day(id, date))
+  records.check_today(roster)
+  (roster, last_plan)
 }
 
 fn report(ahead: Outlook) -> PlanReport {

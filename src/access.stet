@@ -76,7 +76,7 @@ pub Director is verbs.Caller<Text> {
 pub fn Director.center_id(self) -> Str { @center.id }
 
 // The right to write the tables that say who's in a room today: the center's settings, its rooms
-// and its children. Handlers get one from `records.change`, which checks what they've written.
+// and its children. Handlers get one from `edits.apply`, which checks what they've written.
 pub type Editor { director: read Director }
 
 pub fn Director.editor(self) -> Editor { Editor { director: self } }

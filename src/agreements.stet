@@ -6,11 +6,13 @@ import server/verbs { Verbs }
 import ./access { Director }
 import ./calendar { date_of, day_at_age, day_of }
 import ./children { AgreedMove, ShownChild }
+import ./edits
 import ./outlook { Outlook }
 import ./planning { Planner, Question }
-import ./records { SavedPlan }
+import ./records
 import ./rooms
 import ./roster { Roster, is_same_child }
+import ./saved_plan { SavedPlan }
 import ./search { Guide }
 
 pub fn add_routes(edit router: http.Router<Text>) {
@@ -40,7 +42,7 @@ fn agree_move(
   move: AgreedMove,
 ) -> ShownChild {
   // Nothing is saved unless the outlook for the center with this move keeps it.
-  claim before records.change(_, _, _) {
+  claim before edits.apply(_, _, _) {
     last load_with_move(_, _, id, move) returned loaded
       and keeps_child(outlook.assess(loaded.0, loaded.1.guide()), loaded.0, id)
   }
@@ -48,7 +50,7 @@ fn agree_move(
   (roster, last_plan) = load_with_move(director, edit tx, id, move)
   planner.ask(Agreeing { roster, last_plan, id })
 
-  records.change(director, edit tx, (same, editor) => same.must_change("""
+  edits.apply(director, edit tx, (same, editor) => same.must_change("""
     update {editor.children()}
     set agreed_on = {move.on}, agreed_room_id = {move.room_id},
       agreement_number = nextval('agreement_number')
@@ -58,7 +60,7 @@ fn agree_move(
 }
 
 fn end_agreement(director: Director, edit tx: Tx, id: Int) {
-  records.change(director, edit tx, (same, editor) => same.must_change("""
+  edits.apply(director, edit tx, (same, editor) => same.must_change("""
     update {editor.children()} set agreed_on = null, agreed_room_id = null where id = {id}
     """))
 }
@@ -83,7 +85,7 @@ fn check_suitable(roster: Roster, id: Int, move: AgreedMove) {
   child =
     roster.children.first_where(each => each.id == id) else fail unsuitable("The child has left.")
   from = roster.rooms[child.room else panic("a child's record has a room")]
-  to = roster.rooms[records.room_index(roster, move.room_id)]
+  to = roster.rooms[roster.room_index(move.room_id)]
   day = day_of(move.on)
 
   if date_of(day) != move.on { fail unsuitable("The center is closed on weekends.") }

@@ -9,7 +9,7 @@ import server/row
 import server/row_ids { Id }
 import server/verbs { Verbs }
 import ./access { Centers, Director, Member, Operator }
-import ./records
+import ./edits
 
 pub fn add_routes(edit router: http.Router<Text>) {
   router.change("POST /centers", add_center)
@@ -65,10 +65,6 @@ fn change_center(director: Director, edit tx: Tx, patch: http.Patch<Settings>) -
   changed = Center { id: center.id, name, time_zone, planning_months }
 
   // It may be another date in the new time zone.
-  records.change(
-    director,
-    edit tx,
-    (same, editor) => same.save(editor.own_center(), center, changed),
-  )
+  edits.apply(director, edit tx, (same, editor) => same.save(editor.own_center(), center, changed))
   changed
 }

@@ -11,7 +11,7 @@ import server/verbs { Verbs }
 import ./access { Children, Director }
 import ./calendar { GivenDate, Weekdays }
 import ./centers { Name }
-import ./records
+import ./edits
 import ./rooms
 
 pub fn add_routes(edit router: http.Router<Text>) {
@@ -85,7 +85,7 @@ fn list_children(director: Director, edit tx: Tx, paging: owned.Wanted<100>) -> 
 
 fn add_child(director: Director, edit tx: Tx, new: ChildDetails) -> Created<ShownChild> {
   rooms.check_exists(director, edit tx, new.room_id)
-  added = records.change(director, edit tx, (same, editor) => same.execute_one<ChildRow>("""
+  added = edits.apply(director, edit tx, (same, editor) => same.execute_one<ChildRow>("""
     insert into {editor.children()} (name, born_on, weekdays, room_id, last_day)
     values ({new.name}, {new.born_on}, {new.weekdays}::text[], {new.room_id}, {new.last_day})
     returning *
@@ -109,7 +109,7 @@ fn change_child(
     changed.agreed_room_id = none
   }
 
-  records.change(director, edit tx, (same, editor) => same.save(editor.children(), child, changed))
+  edits.apply(director, edit tx, (same, editor) => same.save(editor.children(), child, changed))
   changed.shown()
 }
 
@@ -124,7 +124,7 @@ fn ChildRow.details(self) -> ChildDetails {
 }
 
 fn delete_child(director: Director, edit tx: Tx, id: Int) {
-  records.change(director, edit tx, (same, editor) => {
+  edits.apply(director, edit tx, (same, editor) => {
     same.must_change("delete from {editor.children()} where id = {id}")
     same.execute("delete from {director.requests()} where id = {id}")
   })

@@ -15,19 +15,21 @@ import ./agreements
 import ./centers
 import ./children
 import ./database
+import ./edits
 import ./promises
-import ./records
 import ./reports
 import ./requests
 import ./rooms
+import ./saved_plan
 import ./search
 import ./turns
 
 // No route writes a center's settings, rooms or children without the check that follows it there.
-claim never uses access.Director.editor except [records.change]
+claim never uses access.Director.editor except [edits.apply]
 
 // Nor does any save an offer without planning it.
-claim never uses records.save_offer except [promises.make_offer]
+claim never uses promises.save_offer except [promises.make_offer]
+claim never uses saved_plan.save except [promises.make_offer]
 
 // Every search runs on a helper thread. On a core that serves, it would hold up other centers.
 claim before search.find_routes(_, _, _) inside http.Request.compute { true }

@@ -8,16 +8,18 @@ import server/verbs { Verbs }
 import ./access { Director, Member }
 import ./enrolling { spares_others, takes_a_kept_place }
 import ./calendar { GivenDate, Span, date_at_age, date_of, day_of, is_before, weekday_of }
+import ./edits
 import ./effort { Limits }
 import ./centers
 import ./offer { NoOffer, Offer, is_no_worse }
 import ./outlook { Outlook }
 import ./planning { Planner, Question }
-import ./records { SavedPlan }
+import ./records
 import ./requests { Request, Status }
 import ./reschedule { keeps_promise }
 import ./rooms
 import ./roster { Roster }
+import ./saved_plan { SavedPlan }
 import ./search { Guide }
 
 pub fn add_routes(edit router: http.Router<Text>) {
@@ -52,7 +54,7 @@ fn make_offer(
 ) -> Created<Terms> {
   // The offer that's saved has a checked plan for everyone in the roster that was just read, in
   // which nobody waits unless the outlook for that roster says so.
-  claim before records.save_offer(_, _, saved_id, saved) {
+  claim before save_offer(_, _, saved_id, saved) {
     saved_id == id
       and last records.load(supposed: none) returned loaded
       and makes_room_beside(saved, loaded.0, outlook.assess(loaded.0, loaded.1.guide()))
@@ -65,12 +67,23 @@ fn make_offer(
   made = planner.ask(Offering { roster, last_plan, request })
 
   // The offer counts toward the children that a center may have.
-  records.change(director, edit tx, (same, _) => records.save_offer(director, edit same, id, made))
+  edits.apply(director, edit tx, (same, _) => save_offer(director, edit same, id, made))
   Created(Terms {
     starts_on: date_of(made.start),
     is_earliest: made.is_earliest,
     planned_through: date_of(roster.period.end - 1),
   })
+}
+
+fn save_offer(director: Director, edit tx: Tx, request_id: Int, offer: Offer) {
+  tx.must_change("""
+    update {director.requests()}
+    set status = {Status.offered}, starts_on = {date_of(offer.start)},
+      offer_number = nextval('offer_number')
+    where id = {request_id}
+    """)
+
+  saved_plan.save(director, edit tx, offer.plan)
 }
 
 spec fn makes_room_beside(offer: Offer, roster: Roster, ahead: Outlook) -> Bool {
@@ -248,7 +261,7 @@ fn enroll(
 ) -> Request {
   // It only succeeds if the rows, as read back after the write, spare the promises that were kept.
   claim if succeeds {
-    after records.change returned _ { records.load(supposed: none) returned _ }
+    after edits.apply returned _ { records.load(supposed: none) returned _ }
   }
 
   claim if succeeds {
@@ -271,14 +284,14 @@ fn enroll(
   }
 
   // After a late birth, the start date can come before the child is old enough. On a weekend,
-  // `records.change` would miss that, since it goes by Monday's ages.
+  // `edits.apply` would miss that, since it goes by Monday's ages.
   if today < date_at_age(request.born_on, min_age) {
     fail error.conflict("A child would be too young for room {arrival.room_id}.", code: "too_young")
   }
 
   (before, _) = records.load(director, edit tx)
   enrolled = Request { ..request, status: :enrolled }
-  records.change(director, edit tx, (same, editor) => {
+  edits.apply(director, edit tx, (same, editor) => {
     same.execute("""
       insert into {editor.children()} (id, name, born_on, weekdays, room_id)
       values ({id}, {request.name}, {request.born_on}, {request.weekdays}::text[], {arrival.room_id})

@@ -1,21 +1,15 @@
-// Reads a center's rows as the planner's Roster, and saves what the planner decides.
-import error
+// Reads a center's rows as the planner's Roster.
 import sql { Row }
 import time { Date }
 import server/db { Tx }
-import ./access { Director, Editor }
+import ./access { Director }
 import ./calendar {
-  Day, Months, Span, Weekday, date_at_age, date_of, day_after, day_at_age, day_of, is_after,
-  is_before,
+  Day, Months, Span, Weekday, date_at_age, day_after, day_at_age, day_of, is_after, is_before,
 }
 import ./centers
-import ./offer { Offer }
-import ./plan { Route, Step }
 import ./requests { Request, Status }
-import ./roster { Agreement, Child, Room, RoomIndex, Roster, is_expected }
-import ./search { Guide }
-
-const max_children = 500
+import ./roster { Agreement, Child, Room, Roster, is_expected }
+import ./saved_plan { SavedPlan }
 
 data PlannedChild is Row {
   id: Int,
@@ -47,7 +41,7 @@ pub type Supposed =
 // offer.
 pub fn load(director: Director, edit tx: Tx, supposed: Supposed? = none) -> (Roster, SavedPlan) {
   roster = load_roster(director, edit tx, supposed)
-  last_plan = load_plan(director, edit tx, roster)
+  last_plan = saved_plan.load(director, edit tx, roster)
   (roster, last_plan)
 }
 
@@ -248,7 +242,7 @@ fn PlannedChild.for_planner(self, roster: Roster) -> Child {
     name: @name,
     born_on: @born_on,
     weekdays: @weekdays,
-    room: @room_id.map(id => room_index(roster, id)),
+    room: @room_id.map(id => roster.room_index(id)),
     starts_on: @starts_on,
     attends: roster.attendance(@born_on, @starts_on, @last_day),
     agreement: @agreement(roster),
@@ -262,124 +256,7 @@ fn PlannedChild.agreement(self, roster: Roster) -> Agreement? {
   Agreement {
     on,
     day: max(day_of(on), roster.period.start),
-    room: room_index(roster, room_id),
+    room: roster.room_index(room_id),
     number,
   }
-}
-
-pub fn room_index(roster: Roster, id: Int) -> RoomIndex {
-  roster.rooms.find_where(room => room.id == id)
-    else panic("a foreign key keeps a room in its center")
-}
-
-// ## Changes
-// Trouble on a later day isn't refused, since a director has to be able to record that a child
-// stays longer.
-
-// Makes a write that could affect who's in a room today, and undoes it if that breaks a rule.
-pub fn change<R: Owned>(
-  director: Director,
-  edit tx: Tx,
-  write: fn(edit Tx, Editor) -> R fails error.Error,
-) -> R {
-  claim if succeeds {
-    last load_roster(supposed: none) returned saved and is_sound_today(saved)
-  } except [write]
-
-  // Dooming the transaction undoes the write even if the caller catches the failure.
-  {
-    written = write(edit tx, director.editor())
-    check_today(load_roster(director, edit tx))
-    written
-  } catch failure {
-    fail tx.doom(failure)
-  }
-}
-
-// Everyone is old enough for the room that they're in, and no room is crowded on any weekday.
-spec fn is_sound_today(roster: Roster) -> Bool {
-  every at, room in roster.rooms {
-    can_hold(room, roster.children.filter(child => child.room == at), roster.period.start)
-  }
-}
-
-spec fn can_hold(room: Room, inside: [Child], day: Day) -> Bool {
-  inside.all(child => day >= day_at_age(child.born_on, room.min_age)) and every weekday: Weekday {
-    inside.count(child => child.weekdays.has(weekday)) <= room.capacity
-  }
-}
-
-pub fn check_today(roster: Roster) {
-  claim succeeds == (is_sound_today(roster) and roster.children.size <= 500)
-
-  if roster.children.size > max_children {
-    fail error.conflict("A center may plan for {max_children} children.", code: "too_many_children")
-  }
-
-  for at, room in roster.rooms {
-    check_room(room, roster.children.filter(child => child.room == at), roster.period.start)
-  }
-}
-
-fn check_room(room: Room, inside: [Child], day: Day) {
-  claim succeeds == can_hold(room, inside, day)
-
-  if inside.any(child => day < day_at_age(child.born_on, room.min_age)) {
-    fail error.conflict("A child would be too young for room {room.id}.", code: "too_young")
-  }
-
-  crowded = Weekday.all.first_where(
-    weekday => inside.count(child => child.weekdays.has(weekday)) > room.capacity
-  )
-  if crowded is some(weekday) {
-    fail error.conflict(
-      "Room {room.id} would be over its capacity on {weekday}.",
-      code: "room_full",
-    )
-  }
-}
-
-// ## Offers and their plans
-// The latest offer's plan guides later searches. So its moves stay the same while they work, and a
-// plan that was hard to find doesn't have to be found again.
-
-data SavedStep is Row { child_id: Int, day: Date, room_id: Int }
-
-pub fn save_offer(director: Director, edit tx: Tx, request_id: Int, offer: Offer) {
-  tx.must_change("""
-    update {director.requests()}
-    set status = {Status.offered}, starts_on = {date_of(offer.start)},
-      offer_number = nextval('offer_number')
-    where id = {request_id}
-    """)
-
-  var steps = List<SavedStep>()
-  for at, child in offer.plan.roster.children {
-    for step in offer.plan.routes[at] {
-      room = offer.plan.roster.rooms[step.room else continue]
-      steps.push(SavedStep { child_id: child.id, day: date_of(step.day), room_id: room.id })
-    }
-  }
-
-  tx.execute("delete from {director.planned_steps()}")
-  _ = tx.insert_all(director.planned_steps(), steps)
-}
-
-// Each step has its child's id. Unlike two Guides, two of these are only equal in the same order,
-// so a proof can take one for the other.
-pub data SavedPlan { steps: List<(Int, Step)> }
-
-fn load_plan(director: Director, edit tx: Tx, roster: Roster) -> SavedPlan {
-  rows = tx.all<SavedStep>("select * from {director.planned_steps()} order by child_id, day")
-  SavedPlan {
-    steps: rows.map(
-      row => (row.child_id, Step { day: day_of(row.day), room: room_index(roster, row.room_id) })
-    ),
-  }
-}
-
-pub fn SavedPlan.guide(self) -> Guide {
-  var guide = Map<Int, Route>()
-  for (id, step) in @steps { guide.get_or_insert(id, []).push(step) }
-  guide
 }

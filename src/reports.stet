@@ -11,13 +11,15 @@ import ./access { Director }
 import ./agreements
 import ./calendar { GivenDate, date_of }
 import ./children { AgreedMove }
+import ./edits
 import ./moves { Move }
 import ./outlook { Outlook }
 import ./plan { Plan }
 import ./promises
-import ./records { SavedPlan }
+import ./records
 import ./requests { Request }
 import ./roster { Child, ChildIndex, Room, Roster }
+import ./saved_plan { SavedPlan }
 import ./turns
 
 pub fn add_routes(edit router: http.Router<Text>) {
@@ -79,7 +81,7 @@ fn show_what_if(director: Director, call: http.Request, id: Int, what_if: WhatIf
 fn load_with_last_day(director: Director, edit tx: Tx, id: Int, date: Date) -> (Roster, SavedPlan) {
   _ = children.load(director, edit tx, id)
   (roster, last_plan) = records.load(director, edit tx, supposed: :last_day(id, date))
-  records.check_today(roster)
+  edits.check_today(roster)
   (roster, last_plan)
 }
 

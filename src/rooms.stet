@@ -11,7 +11,7 @@ import server/verbs { Verbs }
 import ./access { Director, Rooms }
 import ./calendar { Months }
 import ./centers { Name }
-import ./records
+import ./edits
 
 pub fn add_routes(edit router: http.Router<Text>) {
   router.query("GET /centers/:center/rooms", list_rooms)
@@ -48,7 +48,7 @@ fn add_room(director: Director, edit tx: Tx, new: RoomDetails) -> Created<RoomRo
     fail error.conflict("A center may have {max_rooms} rooms.", code: "too_many_rooms")
   }
 
-  added = records.change(director, edit tx, (same, editor) => same.execute_one<RoomRow>("""
+  added = edits.apply(director, edit tx, (same, editor) => same.execute_one<RoomRow>("""
     insert into {editor.rooms()} (name, min_age_months, max_age_months, capacity)
     values ({new.name}, {new.min_age_months}, {new.max_age_months}, {new.capacity}) returning *
     """))
@@ -64,7 +64,7 @@ fn change_room(
   room = error.found(tx.find<RoomRow>(director.rooms(), id))
   RoomDetails { name, min_age_months, max_age_months, capacity } = patch.applied_to(room.details())
   changed = RoomRow { id: room.id, name, min_age_months, max_age_months, capacity }
-  records.change(director, edit tx, (same, editor) => same.save(editor.rooms(), room, changed))
+  edits.apply(director, edit tx, (same, editor) => same.save(editor.rooms(), room, changed))
   changed
 }
 
@@ -90,7 +90,7 @@ fn delete_room(director: Director, edit tx: Tx, id: Int) {
     fail error.conflict("First end the agreed moves to it.", code: "room_in_use")
   }
 
-  records.change(director, edit tx, (same, editor) => {
+  edits.apply(director, edit tx, (same, editor) => {
     same.must_change("delete from {editor.rooms()} where id = {id}")
   })
 }

@@ -58,6 +58,10 @@ pub spec fn has_same_shape(a: Roster, b: Roster) -> Bool {
   a.period == b.period and a.rooms == b.rooms and a.children.size == b.children.size
 }
 
+pub fn Roster.room_index(self, id: Int) -> RoomIndex {
+  @rooms.find_where(room => room.id == id) else panic("a foreign key keeps a room in its center")
+}
+
 // Returns the days from now on for which a child needs a place. One who has no `last_day` leaves on
 // outgrowing the last room.
 pub fn Roster.attendance(self, born_on: Date, starts_on: Date?, last_day: Date?) -> Span {

@@ -9,11 +9,9 @@ import ./children { AgreedMove, ShownChild }
 import ./edits
 import ./outlook { Outlook }
 import ./planning { Planner, Question }
-import ./records
+import ./records { Records, outlook_for }
 import ./rooms
 import ./roster { Roster, is_same_child }
-import ./saved_plan { SavedPlan }
-import ./search { Guide }
 
 pub fn add_routes(edit router: http.Router<Text>) {
   planning.change(edit router, "PUT /centers/:center/children/:id/agreed-move", agree_move)
@@ -21,16 +19,16 @@ pub fn add_routes(edit router: http.Router<Text>) {
 }
 
 // Does the plan keep this child's agreement?
-data Agreeing { roster: Roster, last_plan: SavedPlan, id: Int }
+data Agreeing { center: Records, id: Int }
 
 Agreeing is Question {
   Answer = ()
 
   spec fn is_answer(self, _answer: ()) -> Bool {
-    keeps_child(outlook.assess(@roster, @last_plan.guide()), @roster, @id)
+    keeps_child(outlook_for(@center), @center.roster, @id)
   }
 
-  fn work_out(self) { _ = assess_keeping(@roster, @last_plan.guide(), @id) }
+  fn work_out(self) { _ = assess_keeping(@center, @id) }
 }
 
 // The center is locked from before the roster is read until the agreement is saved.
@@ -44,11 +42,11 @@ fn agree_move(
   // Nothing is saved unless the outlook for the center with this move keeps it.
   claim before edits.apply(_, _, _) {
     last load_with_move(_, _, id, move) returned loaded
-      and keeps_child(outlook.assess(loaded.0, loaded.1.guide()), loaded.0, id)
+      and keeps_child(outlook_for(loaded), loaded.roster, id)
   }
 
-  (roster, last_plan) = load_with_move(director, edit tx, id, move)
-  planner.ask(Agreeing { roster, last_plan, id })
+  center = load_with_move(director, edit tx, id, move)
+  planner.ask(Agreeing { center, id })
 
   edits.apply(director, edit tx, (same, editor) => same.must_change("""
     update {editor.children()}
@@ -66,12 +64,7 @@ fn end_agreement(director: Director, edit tx: Tx, id: Int) {
 }
 
 // Returns the center as it would be with this move agreed, unless the move doesn't suit the child.
-pub fn load_with_move(
-  director: Director,
-  edit tx: Tx,
-  id: Int,
-  move: AgreedMove,
-) -> (Roster, SavedPlan) {
+pub fn load_with_move(director: Director, edit tx: Tx, id: Int, move: AgreedMove) -> Records {
   _ = children.load(director, edit tx, id)
   rooms.check_exists(director, edit tx, move.room_id)
 
@@ -116,10 +109,10 @@ spec fn keeps_child(ahead: Outlook, roster: Roster, id: Int) -> Bool {
 }
 
 // Returns the outlook for this roster, unless its plan doesn't keep that child's agreement.
-pub fn assess_keeping(roster: Roster, last_plan: Guide, id: Int) -> Outlook {
-  claim if succeeds { keeps_child(outlook.assess(roster, last_plan), roster, id) }
+pub fn assess_keeping(center: Records, id: Int) -> Outlook {
+  claim if succeeds { keeps_child(outlook_for(center), center.roster, id) }
 
-  ahead = outlook.assess(roster, last_plan)
+  ahead = center.outlook()
   if not ahead.threatens_move(id) { return ahead }
 
   if ahead.are_moves_exact() {

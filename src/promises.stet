@@ -14,13 +14,12 @@ import ./centers
 import ./offer { NoOffer, Offer, is_no_worse }
 import ./outlook { Outlook }
 import ./planning { Planner, Question }
-import ./records
+import ./records { Records, outlook_for }
 import ./requests { Request, Status }
 import ./reschedule { keeps_promise }
 import ./rooms
 import ./roster { Roster }
-import ./saved_plan { SavedPlan }
-import ./search { Guide }
+import ./saved_plan
 
 pub fn add_routes(edit router: http.Router<Text>) {
   planning.change(edit router, "POST /centers/:center/requests/:id/offer", make_offer)
@@ -33,16 +32,16 @@ pub fn add_routes(edit router: http.Router<Text>) {
 data Terms is Json { starts_on: Date, is_earliest: Bool, planned_through: Date }
 
 // What can this request be offered?
-data Offering { roster: Roster, last_plan: SavedPlan, request: Request }
+data Offering { center: Records, request: Request }
 
 Offering is Question {
   Answer = Offer
 
   spec fn is_answer(self, answer: Offer) -> Bool {
-    makes_room_beside(answer, @roster, outlook.assess(@roster, @last_plan.guide()))
+    makes_room_beside(answer, @center.roster, outlook_for(@center))
   }
 
-  fn work_out(self) -> Offer { plan_offer(@roster, @last_plan.guide(), @request) }
+  fn work_out(self) -> Offer { plan_offer(@center, @request) }
 }
 
 // The center is locked from before the roster is read until the offer is saved.
@@ -57,21 +56,21 @@ fn make_offer(
   claim before save_offer(_, _, saved_id, saved) {
     saved_id == id
       and last records.load(supposed: none) returned loaded
-      and makes_room_beside(saved, loaded.0, outlook.assess(loaded.0, loaded.1.guide()))
+      and makes_room_beside(saved, loaded.roster, outlook_for(loaded))
   }
 
   request = error.found(tx.find<Request>(director.requests(), id))
   request.check_status([:waiting])
 
-  (roster, last_plan) = records.load(director, edit tx)
-  made = planner.ask(Offering { roster, last_plan, request })
+  center = records.load(director, edit tx)
+  made = planner.ask(Offering { center, request })
 
   // The offer counts toward the children that a center may have.
   edits.apply(director, edit tx, (same, _) => save_offer(director, edit same, id, made))
   Created(Terms {
     starts_on: date_of(made.start),
     is_earliest: made.is_earliest,
-    planned_through: date_of(roster.period.end - 1),
+    planned_through: date_of(center.roster.period.end - 1),
   })
 }
 
@@ -95,9 +94,9 @@ spec fn makes_room_beside(offer: Offer, roster: Roster, ahead: Outlook) -> Bool 
     and planned.children[roster.children.size].attends.start == offer.start
 }
 
-pub fn plan_offer(roster: Roster, last_plan: Guide, request: Request) -> Offer {
+pub fn plan_offer(center: Records, request: Request) -> Offer {
   claim if succeeds {
-    makes_room_beside(result, roster, outlook.assess(roster, last_plan))
+    makes_room_beside(result, center.roster, outlook_for(center))
   }
 
   // The child that it adds is the request's, and starts no sooner than the family asked.
@@ -110,8 +109,8 @@ pub fn plan_offer(roster: Roster, last_plan: Guide, request: Request) -> Offer {
       and not is_before(result.start, request.wanted_from)
   }
 
-  applicant = records.applicant(roster, request)
-  offer.earliest(roster, applicant, last_plan) catch reason { fail refusal(reason) }
+  applicant = records.applicant(center.roster, request)
+  offer.earliest(center.roster, applicant, center.last_plan()) catch reason { fail refusal(reason) }
 }
 
 fn refusal(reason: NoOffer) -> error.Error {
@@ -128,17 +127,17 @@ fn refusal(reason: NoOffer) -> error.Error {
 data NewStart is Json { starts_on: GivenDate }
 
 // May this promise have the start that it has in `after`?
-data MovingStart { before: Roster, after: Roster, id: Int, last_plan: SavedPlan }
+data MovingStart { before: Roster, after: Records, id: Int }
 
 MovingStart is Question {
   Answer = ()
 
   spec fn is_answer(self, _answer: ()) -> Bool {
-    keeps_promise(outlook.assess(@after, @last_plan.guide()), @after, @id)
+    keeps_promise(outlook_for(@after), @after.roster, @id)
   }
 
   fn work_out(self) {
-    reschedule.check(@before, @after, @id, @last_plan.guide()) catch reason {
+    reschedule.check(@before, @after.roster, @id, @after.last_plan()) catch reason {
       fail refusal_to_move(reason)
     }
   }
@@ -156,7 +155,7 @@ fn move_start(
   claim if succeeds {
     after Tx.save returned _ {
       last records.load(supposed: none) returned loaded
-        and keeps_promise(outlook.assess(loaded.0, loaded.1.guide()), loaded.0, id)
+        and keeps_promise(outlook_for(loaded), loaded.roster, id)
     }
   }
 
@@ -164,15 +163,15 @@ fn move_start(
   request.check_status([:offered, :accepted])
   if request.starts_on == new.starts_on { return request }
 
-  (before, _) = records.load(director, edit tx)
+  before = records.load(director, edit tx).roster
   check_suitable(before.period, request, new.starts_on)
 
   // The rows are read back, since the period may be shorter without the old date. A refusal undoes
   // the write. The saved plan is left alone, so the next outlook is the one that was checked.
   moved = Request { ..request, status: :offered, starts_on: new.starts_on }
   tx.save(director.requests(), request, moved)
-  (after, last_plan) = records.load(director, edit tx)
-  planner.ask(MovingStart { before, after, id, last_plan })
+  after = records.load(director, edit tx)
+  planner.ask(MovingStart { before, after, id })
   moved
 }
 
@@ -232,17 +231,17 @@ fn accept_offer(member: Member, edit tx: Tx, id: Int, acceptance: Acceptance) ->
 data Arrival is Json { room_id: Int }
 
 // May this promise be enrolled, as it is in `after`?
-data Enrolling { before: Roster, after: Roster, id: Int, last_plan: SavedPlan }
+data Enrolling { before: Roster, after: Records, id: Int }
 
 Enrolling is Question {
   Answer = ()
 
   spec fn is_answer(self, _answer: ()) -> Bool {
-    spares_others(@before, @after, @id, @last_plan.guide(), Limits {})
+    spares_others(@before, @after.roster, @id, @after.last_plan(), Limits {})
   }
 
   fn work_out(self) {
-    if takes_a_kept_place(@before, @after, @id, @last_plan.guide()) {
+    if takes_a_kept_place(@before, @after.roster, @id, @after.last_plan()) {
       fail error.conflict(
         "This promise is threatened, and enrolling it would take another family's place. Move or take back either offer, or make room.",
         code: "threatened",
@@ -269,7 +268,7 @@ fn enroll(
       supposed is none
         and last records.load(supposed: none) returned latest
         and (earlier == latest
-          or spares_others(earlier.0, latest.0, id, latest.1.guide(), Limits {}))
+          or spares_others(earlier.roster, latest.roster, id, latest.last_plan(), Limits {}))
     }
   }
 
@@ -289,7 +288,7 @@ fn enroll(
     fail error.conflict("A child would be too young for room {arrival.room_id}.", code: "too_young")
   }
 
-  (before, _) = records.load(director, edit tx)
+  before = records.load(director, edit tx).roster
   enrolled = Request { ..request, status: :enrolled }
   edits.apply(director, edit tx, (same, editor) => {
     same.execute("""
@@ -300,7 +299,7 @@ fn enroll(
   })
 
   // Today's refusals have come first. This one undoes the write too.
-  (after, last_plan) = records.load(director, edit tx)
-  planner.ask(Enrolling { before, after, id, last_plan })
+  after = records.load(director, edit tx)
+  planner.ask(Enrolling { before, after, id })
   enrolled
 }

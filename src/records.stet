@@ -7,9 +7,11 @@ import ./calendar {
   Day, Months, Span, Weekday, date_at_age, day_after, day_at_age, day_of, is_after, is_before,
 }
 import ./centers
+import ./outlook { Outlook, assess }
 import ./requests { Request, Status }
 import ./roster { Agreement, Child, Room, Roster, is_expected }
 import ./saved_plan { SavedPlan }
+import ./search { Guide }
 
 data PlannedChild is Row {
   id: Int,
@@ -37,12 +39,20 @@ pub type Supposed =
   | last_day(child_id: Int, date: Date)
   | agreed_move(child_id: Int, on: Date, room_id: Int)
 
-// Returns the center as it is today, or would be with that change, and the plan behind its latest
-// offer.
-pub fn load(director: Director, edit tx: Tx, supposed: Supposed? = none) -> (Roster, SavedPlan) {
+// All that planning depends on: a center's roster, and the plan behind its latest offer.
+pub type Records { pub readonly roster: Roster, saved: SavedPlan }
+
+pub fn Records.last_plan(self) -> Guide { @saved.guide() }
+pub fn Records.outlook(self) -> Outlook { assess(@roster, @last_plan()) }
+
+// The same, for claims. The prover can't relate a call of `Records.outlook` to a rule's own search.
+pub spec fn outlook_for(center: Records) -> Outlook { assess(center.roster, center.last_plan()) }
+
+// Returns the center as it is today, or would be with that change.
+pub fn load(director: Director, edit tx: Tx, supposed: Supposed? = none) -> Records {
   roster = load_roster(director, edit tx, supposed)
-  last_plan = saved_plan.load(director, edit tx, roster)
-  (roster, last_plan)
+  saved = saved_plan.load(director, edit tx, roster)
+  Records { roster, saved }
 }
 
 // The enrolled children come first, and then the promised ones, in the order of their offers.

@@ -16,10 +16,9 @@ import ./moves { Move }
 import ./outlook { Outlook }
 import ./plan { Plan }
 import ./promises
-import ./records
+import ./records { Records }
 import ./requests { Request }
 import ./roster { Child, ChildIndex, Room, Roster }
-import ./saved_plan { SavedPlan }
 import ./turns
 
 pub fn add_routes(edit router: http.Router<Text>) {
@@ -48,8 +47,8 @@ data ShownAgreement { child: Named, on: Date, to: Named }
 data ShownWait { child: Named, from: Date, through: Date }
 
 fn show_plan(director: Director, call: http.Request) -> PlanReport {
-  (roster, last_plan) = db.snapshot(tx => records.load(director, edit tx))
-  turns.plan_for_read(director, call, () => report(outlook.assess(roster, last_plan.guide())))
+  center = db.snapshot(tx => records.load(director, edit tx))
+  turns.plan_for_read(director, call, () => report(center.outlook()))
 }
 
 data WhatIf { last_day: GivenDate? = none, move_on: GivenDate? = none, room_id: Int? = none }
@@ -63,26 +62,22 @@ WhatIf is http.Query { null_is_none = false }
 fn show_what_if(director: Director, call: http.Request, id: Int, what_if: WhatIf) -> PlanReport {
   if (what_if.move_on, what_if.room_id) is (some(on), some(room_id)) {
     move = AgreedMove { on, room_id }
-    (roster, last_plan) = db.snapshot(tx => agreements.load_with_move(director, edit tx, id, move))
-    return turns.plan_for_read(
-      director,
-      call,
-      () => report(agreements.assess_keeping(roster, last_plan.guide(), id)),
-    )
+    center = db.snapshot(tx => agreements.load_with_move(director, edit tx, id, move))
+    return turns.plan_for_read(director, call, () => report(agreements.assess_keeping(center, id)))
   }
 
   date = what_if.last_day else panic("a WhatIf has a move or a last day")
-  (roster, last_plan) = db.snapshot(tx => load_with_last_day(director, edit tx, id, date))
-  turns.plan_for_read(director, call, () => report(outlook.assess(roster, last_plan.guide())))
+  center = db.snapshot(tx => load_with_last_day(director, edit tx, id, date))
+  turns.plan_for_read(director, call, () => report(center.outlook()))
 }
 
 // It fails if saving that last day would, as when the child has left and someone else has their
 // place.
-fn load_with_last_day(director: Director, edit tx: Tx, id: Int, date: Date) -> (Roster, SavedPlan) {
+fn load_with_last_day(director: Director, edit tx: Tx, id: Int, date: Date) -> Records {
   _ = children.load(director, edit tx, id)
-  (roster, last_plan) = records.load(director, edit tx, supposed: :last_day(id, date))
-  edits.check_today(roster)
-  (roster, last_plan)
+  center = records.load(director, edit tx, supposed: :last_day(id, date))
+  edits.check_today(center.roster)
+  center
 }
 
 fn report(ahead: Outlook) -> PlanReport {
@@ -125,7 +120,7 @@ data Opening is Json { starts_on: Date, is_earliest: Bool? = none, moves: List<S
 // Shows the moves that an offer depends on now. For a waiting request, it shows the offer that
 // would be made.
 fn show_opening(director: Director, call: http.Request, id: Int) -> Opening {
-  (request, (roster, last_plan)) = db.snapshot(tx => {
+  (request, center) = db.snapshot(tx => {
     found = error.found(tx.find<Request>(director.requests(), id))
     (found, records.load(director, edit tx))
   })
@@ -135,14 +130,11 @@ fn show_opening(director: Director, call: http.Request, id: Int) -> Opening {
   turns.plan_for_read(director, call, () => {
     // A start that's overdue is planned for today, but the promised date stays as it was.
     if request.starts_on is some(starts_on) {
-      return Opening {
-        ..promised_opening(outlook.assess(roster, last_plan.guide()), id),
-        starts_on,
-      }
+      return Opening { ..promised_opening(center.outlook(), id), starts_on }
     }
 
-    offer = promises.plan_offer(roster, last_plan.guide(), request)
-    Opening { ..opening(offer.plan, roster.children.size), is_earliest: offer.is_earliest }
+    offer = promises.plan_offer(center, request)
+    Opening { ..opening(offer.plan, center.roster.children.size), is_earliest: offer.is_earliest }
   })
 }
 

@@ -24,8 +24,9 @@ pub fn save(director: Director, edit tx: Tx, plan: Plan) {
   _ = tx.insert_all(director.planned_steps(), steps)
 }
 
-// Each step has its child's id. Unlike two Guides, two of these are only equal in the same order,
-// so a proof can take one for the other.
+// Each step has its child's id. `Records` keeps this in place of a Guide, for the proofs' sake. Two
+// of these are only equal in the same order, unlike two Maps, so a proof can take one for the
+// other.
 pub data SavedPlan { steps: List<(Int, Step)> }
 
 pub fn load(director: Director, edit tx: Tx, roster: Roster) -> SavedPlan {

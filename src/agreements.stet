@@ -8,13 +8,13 @@ import ./calendar { date_of, day_at_age, day_of }
 import ./children { AgreedMove, ShownChild }
 import ./edits
 import ./outlook { Outlook }
-import ./planning { Planner, Question }
+import ./slow_write { Planner, Question }
 import ./records { Records, outlook_for }
 import ./rooms
 import ./roster { Roster, is_same_child }
 
 pub fn add_routes(edit router: http.Router<Text>) {
-  planning.change(edit router, "PUT /centers/:center/children/:id/agreed-move", agree_move)
+  slow_write.add_route(edit router, "PUT /centers/:center/children/:id/agreed-move", agree_move)
   router.change("DELETE /centers/:center/children/:id/agreed-move", end_agreement)
 }
 

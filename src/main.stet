@@ -34,6 +34,8 @@ claim never uses saved_plan.save except [promises.make_offer]
 // Every search runs on a helper thread. On a core that serves, it would hold up other centers.
 claim before search.find_routes(_, _, _) inside http.Request.compute { true }
 
+const max_body = 65_536
+
 fn add_routes(edit router: http.Router<Text>) {
   centers.add_routes(edit router)
   accounts.add_routes(edit router)
@@ -56,7 +58,7 @@ fn main() {
     fail config.invalid("ADMIN_TOKEN", "it's under 16 bytes, so it could be guessed")
   }
 
-  http_config = http.Config { max_body: turns.max_body, staff_role: access.operator_role }
+  http_config = http.Config { max_body, staff_role: access.operator_role }
 
   // Check the settings first, since a migration can't be undone.
   http_config.validate(host)
@@ -79,7 +81,7 @@ fn main() {
           request => access.sign_in(request, admin_token),
           http.json_errors,
           add_routes,
-          order: turns.WritesInTurn {},
+          order: turns.WritesInTurn { max_body },
         )
       }
     })

@@ -13,7 +13,7 @@ import ./effort { Limits }
 import ./centers
 import ./offer { NoOffer, Offer, is_no_worse }
 import ./outlook { Outlook }
-import ./planning { Planner, Question }
+import ./slow_write { Planner, Question }
 import ./records { Records, outlook_for }
 import ./requests { Request, Status }
 import ./reschedule { keeps_promise }
@@ -22,11 +22,11 @@ import ./roster { Roster }
 import ./saved_plan
 
 pub fn add_routes(edit router: http.Router<Text>) {
-  planning.change(edit router, "POST /centers/:center/requests/:id/offer", make_offer)
-  planning.change(edit router, "PATCH /centers/:center/requests/:id/offer", move_start)
+  slow_write.add_route(edit router, "POST /centers/:center/requests/:id/offer", make_offer)
+  slow_write.add_route(edit router, "PATCH /centers/:center/requests/:id/offer", move_start)
   router.change("DELETE /centers/:center/requests/:id/offer", take_back_offer)
   router.change("POST /centers/:center/requests/:id/accept", accept_offer)
-  planning.change(edit router, "POST /centers/:center/requests/:id/enroll", enroll)
+  slow_write.add_route(edit router, "POST /centers/:center/requests/:id/enroll", enroll)
 }
 
 data Terms is Json { starts_on: Date, is_earliest: Bool, planned_through: Date }

@@ -8,15 +8,13 @@ import server/http
 import server/slots
 import ./access { Director }
 
-pub const max_body = 65_536
-
 // For the routes that plan. The search limits its own effort, so they may compute for as long as a
 // request may take. With a time limit of their own, they don't use up the others' request slots.
 pub const planning_limits = http.Options { time_limit: 30s, cpu: 30s }
 
 // In each copy of the server, a center's writes run one at a time. So its rows stay as they are
 // while one of them plans.
-pub data WritesInTurn {}
+pub data WritesInTurn { max_body: Size }
 
 pub WritesInTurn is http.Order<Text> {
   fn answer(self, edit arrived: http.Arrived<Text>, steps: http.OrderSteps<Text>) -> http.Response {
@@ -25,7 +23,7 @@ pub WritesInTurn is http.Order<Text> {
     if route.writes and center is some(id) {
       // Neither a stranger nor a client that's slow to send may keep the center waiting.
       arrived.require_caller()
-      arrived.read_body(steps, max_body)
+      arrived.read_body(steps, @max_body)
       return in_turn("writes of {id}", () => {
         wait_for_other_copies(id)
         arrived.run(steps, route)

@@ -49,7 +49,7 @@ pub type Handler<Q: Question, A: record of Input, R> = pure fn(
 ) -> R fails error.Error | Unanswered<Q> allowing marks.InTx
 
 // Like `Verbs.change`, for a director.
-pub fn change<Q: Question, A: record of Input, R: Searchable + Outcome of Recorded>(
+pub fn add_route<Q: Question, A: record of Input, R: Searchable + Outcome of Recorded>(
   edit router: http.Router<Text>,
   route: Route<A>,
   handler: Handler<Q, A, R>,

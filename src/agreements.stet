@@ -4,14 +4,15 @@ import server/db { Tx }
 import server/http
 import server/verbs { Verbs }
 import ./access { Director }
+import ./agreement_rule { Refusal, keeps_child }
 import ./calendar { date_of, day_at_age, day_of }
 import ./children { AgreedMove, ShownChild }
 import ./edits
 import ./outlook { Outlook }
-import ./slow_write { Planner, Question }
 import ./records { Records, outlook_for }
 import ./rooms
-import ./roster { Roster, is_same_child }
+import ./roster { Roster }
+import ./slow_write { Planner, Question }
 
 pub fn add_routes(edit router: http.Router<Text>) {
   slow_write.add_route(edit router, "PUT /centers/:center/children/:id/agreed-move", agree_move)
@@ -99,31 +100,19 @@ fn check_suitable(roster: Roster, id: Int, move: AgreedMove) {
 
 fn unsuitable(why: error.Sentence) -> error.Error { error.conflict(why, code: "unsuitable_move") }
 
-// The plan has the enrolled child with this id as they are in the roster, agreement and all.
-spec fn keeps_child(ahead: Outlook, roster: Roster, id: Int) -> Bool {
-  every child in roster.children {
-    if child.id == id and child.room is not none {
-      any planned in ahead.plan.roster.children { is_same_child(planned, child) }
-    }
-  }
-}
-
-// Returns the outlook for this roster, unless its plan doesn't keep that child's agreement.
+// Returns the outlook for a center from `load_with_move`, unless the move has to be refused.
 pub fn assess_keeping(center: Records, id: Int) -> Outlook {
   claim if succeeds { keeps_child(outlook_for(center), center.roster, id) }
 
-  ahead = center.outlook()
-  if not ahead.threatens_move(id) { return ahead }
+  agreement_rule.check(center.roster, id, center.last_plan()) catch reason { fail refusal(reason) }
+}
 
-  if ahead.are_moves_exact() {
-    fail error.conflict(
-      "That move would leave a child without a suitable room, or break one that was agreed before.",
-      code: "no_place",
-    )
-  }
-
-  fail error.conflict(
-    "The search for a plan with that move gave up. Try a shorter planning period.",
-    code: "undecided",
+fn refusal(reason: Refusal) -> error.Error {
+  error.conflict(
+    match reason {
+      :no_place => "That move would leave a child without a suitable room, or break one that was agreed before."
+      :undecided => "The search for a plan with that move gave up. Try a shorter planning period."
+    },
+    code: "{reason}",
   )
 }

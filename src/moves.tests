@@ -2,13 +2,13 @@ import random
 import ./calendar { date_of }
 import ./guides
 import ./model
-import ./offer
+import ./offer_rule
 import ./outlook
 import ./roster { Child, Roster }
 import ./samples { child, full_rooms, infants, small_center }
 
 fn behind_offer(center: Roster, applicant: Child) -> List<Text> {
-  made = offer.earliest(center, applicant, Map())
+  made = offer_rule.earliest(center, applicant, Map())
   behind(made.plan, center.children.size).map(move => {
     to = move.to.map(room => copy center.rooms[room].name) else "home"
     "{date_of(move.day)} {made.plan.roster.children[move.child].name} to {to}"
@@ -141,7 +141,7 @@ test "no outlook or offer moves a child who could have stayed another day" {
 
     for guide in guides.for_center(edit rng, center) {
       expect (seed, days_with_needless_moves(outlook.assess(center, guide).plan)) == (seed, [])
-      made = offer.earliest(center, applicant, guide) catch _ { continue }
+      made = offer_rule.earliest(center, applicant, guide) catch _ { continue }
       expect (seed, days_with_needless_moves(made.plan)) == (seed, [])
       offers += 1
     }

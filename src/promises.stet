@@ -6,20 +6,20 @@ import server/db { Tx }
 import server/http { Created }
 import server/verbs { Verbs }
 import ./access { Director, Member }
-import ./enrolling { spares_others, takes_a_kept_place }
 import ./calendar { GivenDate, Span, date_at_age, date_of, day_of, is_before, weekday_of }
+import ./centers
 import ./edits
 import ./effort { Limits }
-import ./centers
-import ./offer { NoOffer, Offer, is_no_worse }
+import ./enrollment_rule { spares_others }
+import ./offer_rule { Refusal, Offer, is_no_worse }
 import ./outlook { Outlook }
-import ./slow_write { Planner, Question }
 import ./records { Records, outlook_for }
 import ./requests { Request, Status }
-import ./reschedule { keeps_promise }
 import ./rooms
 import ./roster { Roster }
 import ./saved_plan
+import ./slow_write { Planner, Question }
+import ./start_rule { keeps_promise }
 
 pub fn add_routes(edit router: http.Router<Text>) {
   slow_write.add_route(edit router, "POST /centers/:center/requests/:id/offer", make_offer)
@@ -110,10 +110,12 @@ pub fn plan_offer(center: Records, request: Request) -> Offer {
   }
 
   applicant = records.applicant(center.roster, request)
-  offer.earliest(center.roster, applicant, center.last_plan()) catch reason { fail refusal(reason) }
+  offer_rule.earliest(center.roster, applicant, center.last_plan()) catch reason {
+    fail refusal(reason)
+  }
 }
 
-fn refusal(reason: NoOffer) -> error.Error {
+fn refusal(reason: Refusal) -> error.Error {
   error.conflict(
     match reason {
       :no_place => "No start date in the planning period keeps working."
@@ -137,7 +139,7 @@ MovingStart is Question {
   }
 
   fn work_out(self) {
-    reschedule.check(@before, @after.roster, @id, @after.last_plan()) catch reason {
+    start_rule.check(@before, @after.roster, @id, @after.last_plan()) catch reason {
       fail refusal_to_move(reason)
     }
   }
@@ -192,7 +194,7 @@ fn check_suitable(period: Span, request: Request, date: Date) {
 
 fn unsuitable(why: error.Sentence) -> error.Error { error.conflict(why, code: "unsuitable_start") }
 
-fn refusal_to_move(reason: reschedule.Refusal) -> error.Error {
+fn refusal_to_move(reason: start_rule.Refusal) -> error.Error {
   error.conflict(
     match reason {
       :no_place =>
@@ -241,13 +243,19 @@ Enrolling is Question {
   }
 
   fn work_out(self) {
-    if takes_a_kept_place(@before, @after.roster, @id, @after.last_plan()) {
-      fail error.conflict(
-        "This promise is threatened, and enrolling it would take another family's place. Move or take back either offer, or make room.",
-        code: "threatened",
-      )
+    enrollment_rule.check(@before, @after.roster, @id, @after.last_plan()) catch reason {
+      fail refusal_to_enroll(reason)
     }
   }
+}
+
+fn refusal_to_enroll(reason: enrollment_rule.Refusal) -> error.Error {
+  error.conflict(
+    match reason {
+      :threatened => "This promise is threatened, and enrolling it would take another family's place. Move or take back either offer, or make room."
+    },
+    code: "{reason}",
+  )
 }
 
 // Records that the child has started, which turns the promise into an enrolled child.

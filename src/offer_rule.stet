@@ -14,7 +14,7 @@ pub type Offer {
   pub readonly is_earliest: Bool,
 }
 
-pub type NoOffer =
+pub type Refusal =
   // No day in the planning period keeps working.
   | no_place
   // Even without this child, a promise or an agreed move is threatened.
@@ -59,9 +59,9 @@ pub fn earliest(
   } else {
     // This has its own effort, so that it's the very outlook that a director is shown.
     ahead = outlook.assess(roster, last_plan, limits)
-    if not ahead.is_exact() { fail NoOffer.undecided }
+    if not ahead.is_exact() { fail Refusal.undecided }
     if not ahead.threats.is_empty() or not ahead.threatened_moves.is_empty() {
-      fail NoOffer.center_overfull
+      fail Refusal.center_overfull
     }
 
     center.children = roster.children.map(child => with_listed_waits(child, ahead))
@@ -85,7 +85,7 @@ pub fn earliest(
     }
   }
 
-  start = days.get(high) else fail if is_earliest { NoOffer.no_place } else { NoOffer.undecided }
+  start = days.get(high) else fail if is_earliest { Refusal.no_place } else { Refusal.undecided }
   Offer {
     start,
     plan: search.checked(with_applicant(center, applicant, start), best_routes),

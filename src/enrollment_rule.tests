@@ -3,7 +3,7 @@ import ./guides
 import ./model
 import ./samples { broken_in }
 
-// Returns a center with a promise that's due today, and that center with the child in a room.
+// Returns a center in which promise 20 is due today, and that center with the child in a room.
 fn drawn_arrival(edit rng: random.Rng) -> (Roster, Roster)? {
   var before = model.random_center(edit rng)
   if rng.chance(0.3) { before = model.with_agreements(edit rng, before) }
@@ -18,6 +18,11 @@ fn drawn_arrival(edit rng: random.Rng) -> (Roster, Roster)? {
   if model.fits(after, after.children.map(child => child.room)) { (before, after) } else { none }
 }
 
+fn is_refused(before: Roster, after: Roster, guide: Guide, limits: Limits = Limits {}) -> Bool {
+  check(before, after, 20, guide, limits) catch :threatened { return true }
+  false
+}
+
 test "enrolling is refused just when the slow model breaks that promise now, and a kept one after" {
   set_time_limit(120s)
   var seen = Map<(Bool, Bool), Int>()
@@ -30,8 +35,7 @@ test "enrolling is refused just when the slow model breaks that promise now, and
     seen.increment((is_threatened, costs_another))
 
     for guide in guides.for_center(edit rng, before) {
-      expect (seed, takes_a_kept_place(before, after, 20, guide))
-        == (seed, is_threatened and costs_another)
+      expect (seed, is_refused(before, after, guide)) == (seed, is_threatened and costs_another)
     }
   }
 
@@ -45,11 +49,11 @@ test "wherever a search gives up, the answer is the full search's or the child i
     var rng = random.new(u64(seed))
     (before, after) = drawn_arrival(edit rng) else continue
     guide = guides.for_center(edit rng, before)[seed % 3]
-    expected = takes_a_kept_place(before, after, 20, guide)
+    expected = is_refused(before, after, guide)
 
     for limits in guides.small_limits(edit rng) {
       is_exact = [before, after].all(center => outlook.assess(center, guide, limits).is_exact())
-      if takes_a_kept_place(before, after, 20, guide, limits) {
+      if is_refused(before, after, guide, limits) {
         expect (seed, expected) == (seed, true)
         if not is_exact { refused_anyway += 1 }
       } else if expected {

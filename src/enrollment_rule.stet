@@ -5,28 +5,26 @@ import ./outlook { is_ruled_out }
 import ./roster { Roster }
 import ./search { Guide }
 
-// Returns whether the promise with this id is threatened, and enrolling it would threaten another
-// that's kept now. It's false if a search gives up before it can tell. `after` is the same center
-// as `before`, with that child enrolled.
-pub fn takes_a_kept_place(
-  before: Roster,
-  after: Roster,
-  id: Int,
-  last_plan: Guide,
-  limits: Limits = Limits {},
-) -> Bool {
-  claim result or spares_others(before, after, id, last_plan, limits)
-  claim if result { is_ruled_out(outlook.assess(before, last_plan, limits), id) }
+pub type Refusal =
+  // This promise is threatened, and enrolling it would threaten another that's kept now.
+  | threatened
 
-  if after.children.all(child => child.room is not none) { return false }
+// `after` is the same center as `before`, with the promise that has this id enrolled. It isn't
+// refused if a search gives up before it can tell.
+pub fn check(before: Roster, after: Roster, id: Int, last_plan: Guide, limits: Limits = Limits {}) {
+  claim if succeeds { spares_others(before, after, id, last_plan, limits) }
+  claim if fails { is_ruled_out(outlook.assess(before, last_plan, limits), id) }
+
+  if after.children.all(child => child.room is not none) { return }
 
   now = outlook.assess(before, last_plan, limits)
-  if not now.rules_out(id) { return false }
+  if not now.rules_out(id) { return }
 
   then = outlook.assess(after, last_plan, limits)
-  then.threats.any(
-    threat => then.rules_out(threat.child.id) and not now.threatens_promise(threat.child.id)
-  )
+  for threat in then.threats {
+    other = threat.child.id
+    if then.rules_out(other) and not now.threatens_promise(other) { fail Refusal.threatened }
+  }
 }
 
 // If this promise was known to be threatened, each other is in the plan afterward, unless it was

@@ -19,19 +19,6 @@ pub fn add_routes(edit router: http.Router<Text>) {
   router.change("DELETE /centers/:center/children/:id/agreed-move", end_agreement)
 }
 
-// Does the plan keep this child's agreement?
-data Agreeing { center: Records, id: Int }
-
-Agreeing is Question {
-  Answer = ()
-
-  spec fn is_answer(self, _answer: ()) -> Bool {
-    keeps_child(outlook_for(@center), @center.roster, @id)
-  }
-
-  fn work_out(self) { _ = assess_keeping(@center, @id) }
-}
-
 // The center is locked from before the roster is read until the agreement is saved.
 fn agree_move(
   director: Director,
@@ -99,6 +86,21 @@ fn check_suitable(roster: Roster, id: Int, move: AgreedMove) {
 }
 
 fn unsuitable(why: error.Sentence) -> error.Error { error.conflict(why, code: "unsuitable_move") }
+
+// ## Planning
+
+// Does the plan keep this child's agreement?
+data Agreeing { center: Records, id: Int }
+
+Agreeing is Question {
+  Answer = ()
+
+  spec fn is_answer(self, _answer: ()) -> Bool {
+    keeps_child(outlook_for(@center), @center.roster, @id)
+  }
+
+  fn work_out(self) { _ = assess_keeping(@center, @id) }
+}
 
 // Returns the outlook for a center from `load_with_move`, unless the move has to be refused.
 pub fn assess_keeping(center: Records, id: Int) -> Outlook {

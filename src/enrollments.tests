@@ -1,4 +1,3 @@
-// Enrolling a promised child, through the routes.
 import keys
 import tasks
 import server/scenarios

@@ -16,20 +16,22 @@ import ./centers
 import ./children
 import ./database
 import ./edits
-import ./promises
+import ./enrollments
+import ./offers
 import ./reports
 import ./requests
 import ./rooms
 import ./saved_plan
 import ./search
+import ./starts
 import ./turns
 
 // No route writes a center's settings, rooms or children without the check that follows it there.
 claim never uses access.Director.editor except [edits.apply]
 
 // Nor does any save an offer without planning it.
-claim never uses promises.save_offer except [promises.make_offer]
-claim never uses saved_plan.save except [promises.make_offer]
+claim never uses offers.save_offer except [offers.make_offer]
+claim never uses saved_plan.save except [offers.make_offer]
 
 // Every search runs on a helper thread. On a core that serves, it would hold up other centers.
 claim before search.find_routes(_, _, _) inside http.Request.compute { true }
@@ -43,7 +45,9 @@ fn add_routes(edit router: http.Router<Text>) {
   children.add_routes(edit router)
   agreements.add_routes(edit router)
   requests.add_routes(edit router)
-  promises.add_routes(edit router)
+  offers.add_routes(edit router)
+  starts.add_routes(edit router)
+  enrollments.add_routes(edit router)
   reports.add_routes(edit router)
   router.health("/healthz", () => true)
 }

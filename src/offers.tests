@@ -1,4 +1,3 @@
-// Making an offer and taking it back, through the routes.
 import json
 import keys
 import tasks

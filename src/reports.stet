@@ -13,9 +13,9 @@ import ./calendar { GivenDate, date_of }
 import ./children { AgreedMove }
 import ./edits
 import ./moves { Move }
+import ./offers
 import ./outlook { Outlook }
 import ./plan { Plan }
-import ./promises
 import ./records { Records }
 import ./requests { Request }
 import ./roster { Child, ChildIndex, Room, Roster }
@@ -133,7 +133,7 @@ fn show_opening(director: Director, call: http.Request, id: Int) -> Opening {
       return Opening { ..promised_opening(center.outlook(), id), starts_on }
     }
 
-    offer = promises.plan_offer(center, request)
+    offer = offers.plan_offer(center, request)
     Opening { ..opening(offer.plan, center.roster.children.size), is_earliest: offer.is_earliest }
   })
 }

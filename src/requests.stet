@@ -21,6 +21,7 @@ pub fn add_routes(edit router: http.Router<Text>) {
   router.query("GET /centers/:center/requests/:id", show_request)
   router.change("PATCH /centers/:center/requests/:id", correct)
   router.change("DELETE /centers/:center/requests/:id", withdraw)
+  router.change("POST /centers/:center/requests/:id/accept", accept_offer)
 }
 
 const max_requests_per_family = 50
@@ -109,6 +110,21 @@ fn correct(member: Member, edit tx: Tx, id: Int, patch: http.Patch<Correction>) 
   corrected = Request { ..request, name, born_on }
   tx.save(member.requests(), request, corrected)
   corrected
+}
+
+// The family names the date, in case it has been offered another since it looked.
+data Acceptance is Json { starts_on: Date }
+
+fn accept_offer(member: Member, edit tx: Tx, id: Int, acceptance: Acceptance) -> Request {
+  request = error.found(tx.find<Request>(member.requests(), id))
+  request.check_status([:offered])
+  if request.starts_on != acceptance.starts_on {
+    fail error.conflict("The offer is for another date.", code: "offer_changed")
+  }
+
+  accepted = Request { ..request, status: :accepted }
+  tx.save(member.requests(), request, accepted)
+  accepted
 }
 
 fn withdraw(member: Member, edit tx: Tx, id: Int) {

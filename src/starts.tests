@@ -1,4 +1,3 @@
-// Moving a promised start, through the routes.
 import json
 import keys
 import tasks

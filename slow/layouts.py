@@ -6,7 +6,9 @@ It takes some minutes. After `stet build`, run it from the project's top:
 """
 import random
 
-from service import PORTS, check_answers_in_time, four_ages, running
+from full_centers import four_ages
+from service import PORTS, running
+from slowest import check_answers_in_time
 
 
 def with_after_school_room(rng):

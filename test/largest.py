@@ -6,7 +6,9 @@ import random
 from concurrent.futures import ThreadPoolExecutor
 from datetime import date, datetime, timedelta, timezone
 
-from service import GUM, PORTS, TODAY, WEEK, Center, ask_for_a_baby, expect, fill, months_after, running
+from dates import TODAY, WEEK, months_after
+from full_centers import SLOWEST, ask_for_a_baby, fill
+from service import PORTS, Center, expect, running
 
 
 def race_for_the_last_places():
@@ -36,7 +38,7 @@ def race_to_fill_a_room():
 def offer_despite_another_copy():
     """Each rename would outdate the offer's plan, so they have to wait for it."""
     center = Center()
-    [[child, *_], *_] = fill(center, GUM)
+    [[child, *_], *_] = fill(center, SLOWEST)
     expect(200, center.send("PATCH", "", {"planning_months": 12}))
     with ThreadPoolExecutor(1) as pool:
         offer = pool.submit(center.timed, 201, "POST", ask_for_a_baby(center) + "/offer")

@@ -5,7 +5,10 @@ import time
 import urllib.request
 from concurrent.futures import ThreadPoolExecutor
 
-from service import ELM, FIR, GUM, PORTS, Center, ask_for_a_baby, calls_that_plan, expect, fill, running
+from full_centers import (
+    FOUR_HUGE_ROOMS, SLOWEST, TWO_ROOMS_FOR_EACH_AGE, ask_for_a_baby, calls_that_plan, fill
+)
+from service import PORTS, Center, expect, running
 
 
 def is_ready():
@@ -30,7 +33,9 @@ def meanwhile(slow, *calls):
         return running_slow.result()
 
 
-class Ash(Center):
+class Neighbor(Center):
+    """A center with one room and one child, whose calls should always be quick."""
+
     def __init__(self):
         super().__init__()
         [[self.child]] = fill(self, [(2, 18, 1)])
@@ -81,22 +86,31 @@ def stall_a_write(center):
         promptly(center.rename)
 
 
-with running(PORTS[:1]):
-    ash, elm, fir = Ash(), Center(), Center()
-    stall_a_write(ash)
-    fill(elm, ELM)
-    fill(fir, FIR)
-    at_elm, at_fir = ask_for_a_baby(elm), ask_for_a_baby(fir)
+def one_kind_of_call_at_a_time(neighbor):
+    ordinary, huge = Center(), Center()
+    fill(ordinary, TWO_ROOMS_FOR_EACH_AGE)
+    fill(huge, FOUR_HUGE_ROOMS)
+    at_ordinary, at_huge = ask_for_a_baby(ordinary), ask_for_a_baby(huge)
 
-    meanwhile(lambda: offer(elm, at_elm), is_ready)
-    meanwhile(lambda: [offer(fir, at_fir) for _ in range(20)], ash.rename)
-    meanwhile(lambda: with_writes_behind(fir, 13, lambda: offer(fir, at_fir)), ash.read)
+    meanwhile(lambda: offer(ordinary, at_ordinary), is_ready)
+    meanwhile(lambda: [offer(huge, at_huge) for _ in range(20)], neighbor.rename)
+    # If each of these writes held a database connection, 13 would leave the neighbor none.
+    meanwhile(lambda: with_writes_behind(huge, 13, lambda: offer(huge, at_huge)), neighbor.read)
 
-    # Whichever route plans, and whatever is waiting behind it, each kind of call is as quick.
-    others = [is_ready, ash.read, ash.rename, ash.plan, ash.offer]
-    large, calls = calls_that_plan(GUM)
+
+def every_kind_of_call(neighbor):
+    """Whichever route plans, and whatever is waiting behind it, each kind of call is as quick."""
+    others = [is_ready, neighbor.read, neighbor.rename, neighbor.plan, neighbor.offer]
+    large, calls = calls_that_plan(SLOWEST)
     for call in calls:
         meanwhile(lambda: with_writes_behind(large, 48, lambda: plan_at_once(large, [call])), *others)
 
-    crowded, calls = calls_that_plan(ELM)
+    crowded, calls = calls_that_plan(TWO_ROOMS_FOR_EACH_AGE)
     meanwhile(lambda: plan_at_once(crowded, 3 * calls), *others)
+
+
+with running(PORTS[:1]):
+    neighbor = Neighbor()
+    stall_a_write(neighbor)
+    one_kind_of_call_at_a_time(neighbor)
+    every_kind_of_call(neighbor)

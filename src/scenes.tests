@@ -86,8 +86,9 @@ pub fn TestCenter.add_child(
   room_id: Int,
   last_day: Str? = none,
 ) -> Reply {
-  child = json.object().put("name", name).put("born_on", born_on).put("weekdays", Weekday.all)
-  @post("/children", child.put("room_id", room_id).put("last_day", last_day).finish())
+  var child = json.object().put("name", name).put("born_on", born_on).put("weekdays", Weekday.all)
+  if last_day is some(last) { child = child.put("last_day", last) }
+  @post("/children", child.put("room_id", room_id).finish())
 }
 
 pub fn TestCenter.move(self, child_id: Int, room_id: Int) -> Reply {

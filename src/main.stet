@@ -1,5 +1,5 @@
 // When a Crib Opens finds the earliest date on which a daycare can promise a new baby a place.
-// NOTES.md lists the rules that must always hold, and README.md says how each one is checked.
+// NOTES.md lists the rules that must always hold, and README.md says what's proved and tested.
 
 import cores
 import keys

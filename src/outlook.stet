@@ -114,9 +114,7 @@ fn suggest_later_starts(edit draft: Draft, left_out: [Child]) -> List<Threat> {
   claim result.map(threat => threat.child) == left_out
 
   var threats = List<Threat>()
-  for at, child in left_out {
-    invariant threats.map(threat => threat.child) == left_out[..at]
-
+  for child in left_out {
     threats.push(Threat { child, could_start: start_later(edit draft, child) })
   }
 

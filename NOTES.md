@@ -4,8 +4,8 @@ README.md explains the words that are used here, such as promise, agreed move, w
 
 ## Rules that must always hold
 1. No room has more children than its capacity, either after a write or on any day of a plan.
-2. No child is put in a room, by a write or by a plan, before reaching its minimum age. Once a birth
-   date is corrected, this goes by the new one.
+2. No write leaves a child too young for their room, and no plan puts a child in a room before they
+   reach its minimum age. Once a birth date is corrected, both go by the new one.
 3. No plan moves a child earlier, later or elsewhere than was agreed, unless it lists that move as
    threatened.
 4. Offering a date, whether in a new offer or by moving a start, costs nobody anything. The plan then

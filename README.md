@@ -173,8 +173,8 @@ may cause a shortage just beyond it.
 ### Busy centers
 
 With 500 children in 40 rooms, a call that plans usually takes 0.3 s or less. In a center that's badly
-overfull, it can take about 4 s. The search's limit is on work and not on time, so a slower machine
-gives the same answers, later.
+overfull, it can take several seconds. The search's limit is on work and not on time, so a slower
+machine gives the same answers, later.
 
 Planning runs on helper threads, outside any transaction, so `/healthz` and other centers' calls
 aren't held up by it. In each copy of the server, a center's writes run one at a time, and so do its
@@ -189,9 +189,9 @@ time in the center's queue. After that a write gets 503 and has saved nothing, a
 
 ## What's proved
 
-Stet's compiler proves the statements in this section, for every input. They say that an answer is
-safe, and not that a refusal was needed. They rely on some code that's only tested, which is named
-first in the next section.
+Stet's compiler proves the rules in this section. They say that an answer is safe, and not that a
+refusal was needed. They rely on some code that's only tested, which is named first in the next
+section.
 
 **Every plan is checked before it's used.** The search itself isn't proved, and only proposes a plan.
 Before any moves are shown or an offer is made, a separate check goes through each open day of the
